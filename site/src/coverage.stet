@@ -1,0 +1,108 @@
+// How much ground some rectangles cover, when ground that's under several of them counts once.
+import ./geometry { Rect }
+
+// The area of the part of `window` that's under at least one of `rects`, in square centimetres.
+pub fn covered_area(window: Rect, rects: [Rect]) -> Int {
+  claim result == covered_squares(window, rects)
+  decreases rects.size
+
+  if rects.is_empty() or window.is_empty() {
+    proof nothing_covered(window, rects)
+    return 0
+  }
+
+  // Add the first to what the others cover, and take away what has then been counted twice.
+  first = window.overlap(rects[0])
+  proof first_counts_once(window, rects)
+  first.area() + covered_area(window, rects[1..]) - covered_area(first, rects[1..])
+}
+
+// What "counts once" means: go over the window a square centimetre at a time, and count each square
+// that has anything over it.
+pub spec fn covered_squares(window: Rect, rects: [Rect]) -> Int {
+  covered_in_rows(rects, window.left, window.right, window.front, window.rear)
+}
+
+spec fn covered_in_rows(rects: [Rect], left: Int, right: Int, front: Int, rear: Int) -> Int {
+  decreases rear - front
+
+  if rear <= front { return 0 }
+  covered_in_rows(rects, left, right, front, rear - 1)
+    + covered_in_row(rects, left, right, rear - 1)
+}
+
+spec fn covered_in_row(rects: [Rect], left: Int, right: Int, y: Int) -> Int {
+  decreases right - left
+
+  if right <= left { return 0 }
+  covered_in_row(rects, left, right - 1, y) + if is_covered(rects, right - 1, y) { 1 } else { 0 }
+}
+
+spec fn is_covered(rects: [Rect], x: Int, y: Int) -> Bool {
+  any rect in rects { rect.left <= x < rect.right and rect.front <= y < rect.rear }
+}
+
+proof fn nothing_covered(window: Rect, rects: [Rect]) {
+  require rects.is_empty() or window.is_empty()
+  claim covered_squares(window, rects) == 0
+
+  empty_rows(rects, window.left, window.right, window.front, window.rear)
+}
+
+proof fn empty_rows(rects: [Rect], left: Int, right: Int, front: Int, rear: Int) {
+  require rects.is_empty() or right <= left or rear <= front
+  claim covered_in_rows(rects, left, right, front, rear) == 0
+  decreases rear - front
+
+  if front < rear {
+    empty_rows(rects, left, right, front, rear - 1)
+    empty_row(rects, left, right, rear - 1)
+  }
+}
+
+proof fn empty_row(rects: [Rect], left: Int, right: Int, y: Int) {
+  require rects.is_empty() or right <= left
+  claim covered_in_row(rects, left, right, y) == 0
+}
+
+proof fn first_counts_once(window: Rect, rects: [Rect]) {
+  require rects.size > 0
+
+  spec first = window.overlap(rects[0])
+  claim covered_squares(window, rects)
+    == first.area() + covered_squares(window, rects[1..]) - covered_squares(first, rects[1..])
+
+  first_in_rows(rects, window.left, window.right, window.front, window.rear)
+}
+
+proof fn first_in_rows(rects: [Rect], left: Int, right: Int, front: Int, rear: Int) {
+  require rects.size > 0
+
+  spec (from_x, to_x) = (max(left, rects[0].left), min(right, rects[0].right))
+  spec (from_y, to_y) = (max(front, rects[0].front), min(rear, rects[0].rear))
+  claim covered_in_rows(rects, left, right, front, rear)
+    == max(0, to_x - from_x) * max(0, to_y - from_y)
+      + covered_in_rows(rects[1..], left, right, front, rear)
+      - covered_in_rows(rects[1..], from_x, to_x, from_y, to_y)
+
+  decreases rear - front
+
+  if front < rear {
+    first_in_rows(rects, left, right, front, rear - 1)
+    first_in_row(rects, left, right, rear - 1)
+  }
+}
+
+proof fn first_in_row(rects: [Rect], left: Int, right: Int, y: Int) {
+  require rects.size > 0
+
+  spec (from, to) = (max(left, rects[0].left), min(right, rects[0].right))
+  spec added = max(0, to - from) - covered_in_row(rects[1..], from, to, y)
+  claim covered_in_row(rects, left, right, y)
+    == covered_in_row(rects[1..], left, right, y)
+      + if rects[0].front <= y < rects[0].rear { added } else { 0 }
+
+  decreases right - left
+
+  if left < right { first_in_row(rects, left, right - 1, y) }
+}
