@@ -1,0 +1,71 @@
+// The outbuilding rules of Marrowgate, an invented city. A shed that keeps all four needs no
+// permit.
+import ./coverage { covered_area }
+import ./geometry { Side }
+import ./plan { Building, Level, Lot, Shed, Site }
+
+pub const front_street_setback = 600
+pub const other_street_setback = 300
+pub const fence_setback = 100
+pub const coverage_percent = 35
+pub const height_at_boundary = 240
+pub const rise_per_metre = 40
+pub const height_cap = 400
+pub const building_gap = 60
+
+pub fn needs_no_permit(site: Site, shed: Shed) -> Bool {
+  Side.all.all(side => keeps_setback(site.lot, shed, side) and keeps_height(site.lot, shed, side))
+    and site.buildings.all(building => keeps_gap(building, shed))
+    and ground_covered(site, shed) <= coverage_limit(site.lot)
+}
+
+// Rule 1: each wall stands back from its boundary, and further if that's a street.
+
+pub fn setback(lot: Lot, side: Side) -> Int {
+  if side == :front { return front_street_setback }
+  if lot.has_street(side) { other_street_setback } else { fence_setback }
+}
+
+pub fn wall_distance(lot: Lot, shed: Shed, side: Side) -> Int {
+  lot.bounds().distance_inside(shed.walls(), side)
+}
+
+pub fn keeps_setback(lot: Lot, shed: Shed, side: Side) -> Bool {
+  wall_distance(lot, shed, side) >= setback(lot, side)
+}
+
+// Rule 2: the roof stays under a limit that rises away from every boundary.
+
+// A roof's distances are multiples of 5 mm, so the division leaves nothing over.
+pub fn height_limit_mm(distance_mm: Int) -> Int {
+  min(height_cap * 10, height_at_boundary * 10 + distance_mm * rise_per_metre / 100)
+}
+
+pub fn roof_distance_mm(lot: Lot, shed: Shed, level: Level, side: Side) -> Int {
+  wall_distance(lot, shed, side) * 10 + shed.inset_mm(level, side)
+}
+
+pub fn keeps_height(lot: Lot, shed: Shed, side: Side) -> Bool {
+  Level.all.all(level => {
+    shed.roof.height(level) * 10 <= height_limit_mm(roof_distance_mm(lot, shed, level, side))
+  })
+}
+
+// Rule 3: all the roofs together cover no more than a share of the lot.
+
+// In square centimetres, rounded down to a whole one.
+pub fn coverage_limit(lot: Lot) -> Int { lot.width * lot.depth * coverage_percent / 100 }
+
+pub fn ground_covered(site: Site, shed: Shed) -> Int {
+  covered_area(site.lot.bounds(), [shed.roof_outline()] + site.roof_outlines())
+}
+
+pub fn ground_covered_already(site: Site) -> Int {
+  covered_area(site.lot.bounds(), site.roof_outlines())
+}
+
+// Rule 4: there's room to walk between the shed and each other building. Their roofs may overlap.
+
+pub fn keeps_gap(building: Building, shed: Shed) -> Bool {
+  shed.walls().gap_to(building.walls()) >= building_gap
+}
