@@ -3,10 +3,10 @@
 import ./coverage { covered_squares }
 import ./geometry { Side }
 import ./plan { Lot, Shed, Site }
-import ./zoning { needs_no_permit, roof_distance_mm }
+import ./zoning { is_exempt, roof_distance_mm }
 
 pub proof fn every_setback_is_kept(site: Site, shed: Shed) {
-  require needs_no_permit(site, shed)
+  require is_exempt(site, shed)
 
   spec lot = site.lot
   claim shed.y >= 600
@@ -16,7 +16,7 @@ pub proof fn every_setback_is_kept(site: Site, shed: Shed) {
 }
 
 pub proof fn no_building_is_crowded(site: Site, shed: Shed) {
-  require needs_no_permit(site, shed)
+  require is_exempt(site, shed)
   claim every other in site.buildings {
     shed.x + shed.width + 60 <= other.x
       or other.x + other.width + 60 <= shed.x
@@ -26,7 +26,7 @@ pub proof fn no_building_is_crowded(site: Site, shed: Shed) {
 }
 
 pub proof fn most_of_the_lot_stays_open(site: Site, shed: Shed) {
-  require needs_no_permit(site, shed)
+  require is_exempt(site, shed)
 
   spec roofs = [shed.roof_outline()] + site.roof_outlines()
   claim covered_squares(site.lot.bounds(), roofs) * 100 <= site.lot.width * site.lot.depth * 35
@@ -35,7 +35,7 @@ pub proof fn most_of_the_lot_stays_open(site: Site, shed: Shed) {
 // The rule only looks at the eaves and the peak. This says that it's enough for every point of the
 // slopes between them. The point is `x` and `y` millimetres from the lot's front left corner.
 pub proof fn no_point_is_too_high(site: Site, shed: Shed, x: Int, y: Int, side: Side) {
-  require needs_no_permit(site, shed) and is_under_roof(shed, x, y)
+  require is_exempt(site, shed) and is_under_roof(shed, x, y)
 
   spec (climbed, run) = (way_up(shed, x, y).0, way_up(shed, x, y).1)
   spec mm_high_times_run = 10 * (shed.roof.eaves * (run - climbed) + shed.roof.peak * climbed)

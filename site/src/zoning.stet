@@ -1,6 +1,6 @@
 // The outbuilding rules of Marrowgate, an invented city. A shed that keeps all four needs no
 // permit.
-import ./coverage { covered_area }
+import ./coverage { covered_area, covered_squares }
 import ./geometry { Side }
 import ./plan { Building, Level, Lot, Shed, Site }
 
@@ -13,7 +13,21 @@ pub const rise_per_metre = 40
 pub const height_cap = 400
 pub const building_gap = 60
 
+// The four rules together, as the claims in other files speak of them.
+pub spec fn is_exempt(site: Site, shed: Shed) -> Bool {
+  (every side: Side { keeps_setback(site.lot, shed, side) })
+    and (every side: Side { keeps_height(site.lot, shed, side) })
+    and (every building in site.buildings { keeps_gap(building, shed) })
+    and squares_covered(site, shed) <= coverage_limit(site.lot)
+}
+
+pub spec fn squares_covered(site: Site, shed: Shed) -> Int {
+  covered_squares(site.lot.bounds(), [shed.roof_outline()] + site.roof_outlines())
+}
+
 pub fn needs_no_permit(site: Site, shed: Shed) -> Bool {
+  claim result == is_exempt(site, shed)
+
   Side.all.all(side => keeps_setback(site.lot, shed, side) and keeps_height(site.lot, shed, side))
     and site.buildings.all(building => keeps_gap(building, shed))
     and ground_covered(site, shed) <= coverage_limit(site.lot)
