@@ -65,7 +65,7 @@ proof fn empty_row(rects: [Rect], left: Int, right: Int, y: Int) {
   claim covered_in_row(rects, left, right, y) == 0
 }
 
-proof fn first_counts_once(window: Rect, rects: [Rect]) {
+pub proof fn first_counts_once(window: Rect, rects: [Rect]) {
   require rects.size > 0
 
   spec first = window.overlap(rects[0])
@@ -105,4 +105,33 @@ proof fn first_in_row(rects: [Rect], left: Int, right: Int, y: Int) {
   decreases right - left
 
   if left < right { first_in_row(rects, left, right - 1, y) }
+}
+
+pub proof fn wider_window_covers_more(narrow: Rect, wide: Rect, rects: [Rect]) {
+  require wide.encloses(narrow)
+  claim covered_squares(narrow, rects) <= covered_squares(wide, rects)
+
+  wider_rows(rects, narrow, wide, wide.rear)
+}
+
+proof fn wider_rows(rects: [Rect], narrow: Rect, wide: Rect, rear: Int) {
+  require wide.encloses(narrow)
+  claim covered_in_rows(rects, narrow.left, narrow.right, narrow.front, min(rear, narrow.rear))
+    <= covered_in_rows(rects, wide.left, wide.right, wide.front, rear)
+  decreases rear - wide.front
+
+  if wide.front < rear {
+    wider_rows(rects, narrow, wide, rear - 1)
+    wider_row(rects, narrow, wide.left, wide.right, rear - 1)
+  }
+}
+
+proof fn wider_row(rects: [Rect], narrow: Rect, left: Int, right: Int, y: Int) {
+  require left <= narrow.left
+  claim 0
+    <= covered_in_row(rects, narrow.left, min(right, narrow.right), y)
+    <= covered_in_row(rects, left, right, y)
+  decreases right - left
+
+  if left < right { wider_row(rects, narrow, left, right - 1, y) }
 }

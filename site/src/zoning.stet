@@ -65,6 +65,21 @@ pub fn keeps_height(lot: Lot, shed: Shed, side: Side) -> Bool {
   })
 }
 
+// Rules 1 and 2 turned round: how near to a boundary this shed's wall may stand. It's no use for a
+// roof that's over the cap, which may stand nowhere.
+pub fn least_distance(lot: Lot, shed: Shed, side: Side) -> Int {
+  claim (keeps_setback(lot, shed, side) and keeps_height(lot, shed, side))
+    == (wall_distance(lot, shed, side) >= result and shed.roof.height(:peak) <= height_cap)
+
+  for_roof = max(distance_for(shed, :eaves, side), distance_for(shed, :peak, side))
+  max(setback(lot, side), for_roof)
+}
+
+fn distance_for(shed: Shed, level: Level, side: Side) -> Int {
+  needed_mm = (shed.roof.height(level) - height_at_boundary) * 1000 / rise_per_metre
+  (needed_mm - shed.inset_mm(level, side)).ceil_div(10)
+}
+
 // Rule 3: all the roofs together cover no more than a share of the lot.
 
 // In square centimetres, rounded down to a whole one.
