@@ -111,27 +111,39 @@ pub proof fn wider_window_covers_more(narrow: Rect, wide: Rect, rects: [Rect]) {
   require wide.encloses(narrow)
   claim covered_squares(narrow, rects) <= covered_squares(wide, rects)
 
-  wider_rows(rects, narrow, wide, wide.rear)
+  more_in_rows(rects, rects, narrow, wide, wide.rear)
 }
 
-proof fn wider_rows(rects: [Rect], narrow: Rect, wide: Rect, rear: Int) {
-  require wide.encloses(narrow)
-  claim covered_in_rows(rects, narrow.left, narrow.right, narrow.front, min(rear, narrow.rear))
-    <= covered_in_rows(rects, wide.left, wide.right, wide.front, rear)
+pub proof fn larger_rect_covers_more(window: Rect, small: Rect, large: Rect, others: [Rect]) {
+  require large.encloses(small)
+  claim covered_squares(window, [small] + others) <= covered_squares(window, [large] + others)
+
+  more_in_rows([small] + others, [large] + others, window, window, window.rear)
+}
+
+spec fn each_encloses(large: [Rect], small: [Rect]) -> Bool {
+  large.size == small.size and every i in 0..small.size { large[i].encloses(small[i]) }
+}
+
+proof fn more_in_rows(small: [Rect], large: [Rect], narrow: Rect, wide: Rect, rear: Int) {
+  require each_encloses(large, small) and wide.encloses(narrow)
+  claim covered_in_rows(small, narrow.left, narrow.right, narrow.front, min(rear, narrow.rear))
+    <= covered_in_rows(large, wide.left, wide.right, wide.front, rear)
   decreases rear - wide.front
 
   if wide.front < rear {
-    wider_rows(rects, narrow, wide, rear - 1)
-    wider_row(rects, narrow, wide.left, wide.right, rear - 1)
+    more_in_rows(small, large, narrow, wide, rear - 1)
+    more_in_row(small, large, narrow, wide.left, wide.right, rear - 1)
   }
 }
 
-proof fn wider_row(rects: [Rect], narrow: Rect, left: Int, right: Int, y: Int) {
-  require left <= narrow.left
-  claim 0
-    <= covered_in_row(rects, narrow.left, min(right, narrow.right), y)
-    <= covered_in_row(rects, left, right, y)
+proof fn more_in_row(small: [Rect], large: [Rect], narrow: Rect, left: Int, right: Int, y: Int) {
+  require each_encloses(large, small) and left <= narrow.left
+
+  spec in_narrow = covered_in_row(small, narrow.left, min(right, narrow.right), y)
+  claim 0 <= in_narrow <= covered_in_row(large, left, right, y)
+
   decreases right - left
 
-  if left < right { wider_row(rects, narrow, left, right - 1, y) }
+  if left < right { more_in_row(small, large, narrow, left, right - 1, y) }
 }
