@@ -1,0 +1,51 @@
+// Finds the least that has to come off a shed's roof for it to need no permit where it stands.
+import ./plan { Height, Level, Lot, Roof, Shed, ShedOverhang, Site }
+import ./verdict { height_finding }
+import ./zoning { height_at_boundary, is_exempt, needs_no_permit }
+
+// The same roof, with nothing higher than these. Eaves that would be above the peak come down too.
+pub fn capped(shed: Shed, eaves_cap: Height, peak_cap: Height) -> Shed {
+  peak = min(shed.roof.peak, peak_cap)
+  Shed {
+    ..shed,
+    roof: Roof { ..shed.roof, eaves: min(min(shed.roof.eaves, eaves_cap), peak), peak },
+  }
+}
+
+// Brings the eaves and the peak down to their limits, where the shed stands now.
+pub fn under_the_limit(lot: Lot, shed: Shed) -> Shed {
+  capped(shed, allowed(lot, shed, :eaves), allowed(lot, shed, :peak))
+}
+
+// The limit is only less than `height_at_boundary` over a neighbour's ground, where no height
+// helps.
+fn allowed(lot: Lot, shed: Shed, level: Level) -> Height {
+  max(height_finding(lot, shed, level).limit / 10, height_at_boundary)
+}
+
+pub fn least_lowering(site: Site, shed: Shed) -> Shed? {
+  claim if result is some(lower) { is_exempt(site, lower) and lower.walls() == shed.walls() }
+
+  lower = under_the_limit(site.lot, shed)
+  if needs_no_permit(site, lower) { lower } else { none }
+}
+
+pub fn with_overhang(shed: Shed, overhang: ShedOverhang) -> Shed {
+  Shed { ..shed, roof: Roof { ..shed.roof, overhang } }
+}
+
+pub fn longest_overhang(site: Site, shed: Shed) -> Shed? {
+  claim if result is some(cut) { is_exempt(site, cut) and cut.walls() == shed.walls() }
+  claim every overhang in 0..=shed.roof.overhang {
+    if is_exempt(site, with_overhang(shed, overhang)) {
+      result is some(cut) and cut.roof.overhang >= overhang
+    }
+  }
+
+  for overhang in reverse 0..=shed.roof.overhang {
+    cut = with_overhang(shed, overhang)
+    if needs_no_permit(site, cut) { return cut }
+  }
+
+  none
+}

@@ -1,0 +1,56 @@
+import ./helpers { house, low_roof, open_site, shed_at }
+import ./plan { Building, Lot }
+import ./verdict { all_pass, findings }
+
+fn ways(site: Site, shed: Shed) -> List<Way> { suggestions(site, shed).map(it => it.way) }
+
+test "a shed that passes gets no suggestions" { expect ways(open_site, shed_at(700, 1500)) == [] }
+
+test "the smallest change comes first" {
+  // The roof is 10 cm too high, which 25 cm more from the fence would allow. A turn gives 50.
+  roof = Roof { shape: :flat, eaves: 278, peak: 278, overhang: 30 }
+  expect ways(open_site, shed_at(100, 1500, roof)) == [:lower, :move, :trim, :overhang, :turn]
+}
+
+test "a lean-to with its top to the fence is turned round where it stands" {
+  roof = Roof { shape: :lean_to, facing: :left, eaves: 240, peak: 400 }
+  turn = suggestions(open_site, shed_at(100, 1500, roof)).first_where(it => it.way == :turn)
+  expect turn?.shed == some(shed_at(100, 1500, Roof { ..roof, facing: :right }))
+}
+
+test "a roof over the cap, inside a setback, takes two changes at once" {
+  roof = Roof { shape: :gable, eaves: 240, peak: 450 }
+  lower = Roof { ..roof, peak: 400 }
+  expected = Suggestion { way: :mix, shed: shed_at(700, 600, lower) }
+  expect suggestions(open_site, shed_at(700, 500, roof)) == [expected]
+}
+
+test "nothing is offered on a lot that's already full" {
+  site = Site { ..open_site, buildings: [house(0, 0, 2000, 1100)] }
+  expect ways(site, shed_at(700, 2000)) == []
+}
+
+// Generated plans are mostly huge and empty, so this folds one onto a lot where things meet.
+fn crowded(site: Site) -> Site {
+  lot = Lot { ..site.lot, width: 800 + site.lot.width % 900, depth: 1400 + site.lot.depth % 900 }
+  buildings = site.buildings.map(it => Building {
+    ..it,
+    x: it.x % lot.width,
+    y: it.y % lot.depth,
+    width: 200 + it.width % 500,
+    depth: 200 + it.depth % 500,
+  })
+
+  Site { lot, buildings }
+}
+
+test "whatever is offered passes, and something is if any shed could" (any_site: Site, shed: Shed) {
+  site = crowded(any_site)
+  placed = shed.at(shed.x % site.lot.width, shed.y % site.lot.depth)
+  offered = suggestions(site, placed)
+  expect offered.all(it => all_pass(findings(site, it.shed)))
+
+  tiny = Shed { ..placed, width: 150, depth: 150, roof: low_roof }
+  has_room = nearest_place(site, tiny, anywhere) is not none
+  expect offered.is_empty() == (needs_no_permit(site, placed) or not has_room)
+}
