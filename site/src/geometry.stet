@@ -42,6 +42,10 @@ pub fn Rect.grown(self, by_length: Int) -> Rect {
   }
 }
 
+pub fn Rect.shifted(self, across: Int, along: Int) -> Rect {
+  Rect { left: @left + across, right: @right + across, front: @front + along, rear: @rear + along }
+}
+
 pub fn Rect.overlap(self, other: Rect) -> Rect {
   Rect {
     left: max(@left, other.left),

@@ -1,0 +1,173 @@
+// The changes that can be made to a plan, by typing a measurement or by dragging.
+import ./geometry { Rect, Side }
+import ./plan { Building, Lot, Plan, Roof, Shed }
+
+// A building is known by its place in the list.
+pub type Piece = shed | building(Int)
+
+pub type Measure =
+  | lot_width
+  | lot_depth
+  | width(Piece)
+  | depth(Piece)
+  | distance(Piece, Side)
+  | overhang(Piece)
+  | eaves
+  | peak
+
+pub data Limits { least: Int, most: Int }
+
+pub fn Limits.allow(self, value: Int) -> Bool { @least <= value <= @most }
+
+pub fn walls_of(current: Plan, piece: Piece) -> Rect {
+  match piece {
+    :shed => current.shed.walls()
+    :building(index) => current.site.buildings[index].walls()
+  }
+}
+
+pub fn value_of(current: Plan, measure: Measure) -> Int {
+  lot = current.site.lot
+  match measure {
+    :lot_width => lot.width
+    :lot_depth => lot.depth
+    :width(piece) => walls_of(current, piece).width()
+    :depth(piece) => walls_of(current, piece).depth()
+    :distance(piece, side) => lot.bounds().distance_inside(walls_of(current, piece), side)
+    :overhang(:shed) => current.shed.roof.overhang
+    :overhang(:building(index)) => current.site.buildings[index].overhang
+    :eaves => current.shed.roof.eaves
+    :peak => current.shed.roof.peak
+  }
+}
+
+pub fn limits_of(current: Plan, measure: Measure) -> Limits {
+  lot = current.site.lot
+  (least, most) = match measure {
+    :lot_width | :lot_depth => (plan.min_lot_side, plan.max_lot_side)
+    :width(:shed) => (plan.min_shed_side, min(plan.max_shed_side, lot.width))
+    :depth(:shed) => (plan.min_shed_side, min(plan.max_shed_side, lot.depth))
+    :width(:building(_)) => (plan.min_building_side, lot.width)
+    :depth(:building(_)) => (plan.min_building_side, lot.depth)
+    :distance(piece, side) => (0, room_to_slide(lot, walls_of(current, piece), side))
+    :overhang(:shed) => (0, plan.max_shed_overhang)
+    :overhang(:building(_)) => (0, plan.max_building_overhang)
+    :eaves => (plan.min_height, plan.max_height)
+    :peak => (current.shed.roof.eaves, plan.max_height)
+  }
+
+  Limits { least, most }
+}
+
+fn room_to_slide(lot: Lot, walls: Rect, side: Side) -> Int {
+  max(0, if side.is_flank() { lot.width - walls.width() } else { lot.depth - walls.depth() })
+}
+
+pub fn with_value(current: Plan, measure: Measure, value: Int) -> Plan {
+  require limits_of(current, measure).allow(value)
+
+  (lot, roof) = (current.site.lot, current.shed.roof)
+  match measure {
+    :lot_width => with_lot(current, Lot { ..lot, width: value })
+    :lot_depth => with_lot(current, Lot { ..lot, depth: value })
+    :width(piece) => with_size(current, piece, value, walls_of(current, piece).depth())
+    :depth(piece) => with_size(current, piece, walls_of(current, piece).width(), value)
+    :distance(piece, side) => nudged(current, piece, side, value_of(current, measure) - value)
+    :overhang(:shed) => with_roof(current, Roof { ..roof, overhang: value })
+    :overhang(:building(index)) => {
+      var changed = current
+      changed.site.buildings[index].overhang = value
+      changed
+    }
+    :eaves => with_roof(current, Roof { ..roof, eaves: value, peak: max(roof.peak, value) })
+    :peak => with_roof(current, Roof { ..roof, peak: value })
+  }
+}
+
+pub fn with_roof(current: Plan, roof: Roof) -> Plan {
+  Plan { ..current, shed: Shed { ..current.shed, roof } }
+}
+
+pub fn with_shed(current: Plan, shed: Shed) -> Plan {
+  with_walls(Plan { ..current, shed }, :shed, shed.walls())
+}
+
+// Gives a piece these walls, and slides it back onto the lot if it would stick out.
+fn with_walls(current: Plan, piece: Piece, walls: Rect) -> Plan {
+  x = walls.left.clamp(0, room_to_slide(current.site.lot, walls, :left))
+  y = walls.front.clamp(0, room_to_slide(current.site.lot, walls, :front))
+  (width, depth) = (walls.width(), walls.depth())
+  var changed = current
+  match piece {
+    :shed => changed.shed = Shed { ..current.shed, x, y, width, depth }
+    :building(at) => changed.site.buildings[at] = Building {
+      ..current.site.buildings[at],
+      x,
+      y,
+      width,
+      depth,
+    }
+  }
+
+  changed
+}
+
+pub fn nudged(current: Plan, piece: Piece, toward: Side, length: Int) -> Plan {
+  walls = walls_of(current, piece)
+  with_walls(current, piece, match toward {
+    :left => walls.shifted(-length, 0)
+    :right => walls.shifted(length, 0)
+    :front => walls.shifted(0, -length)
+    :rear => walls.shifted(0, length)
+  })
+}
+
+// A building is measured from the left and the front. The shed is thought of as standing so far
+// from the boundaries that are nearest, so those are the distances that it keeps when a size
+// changes.
+fn anchors(current: Plan, piece: Piece) -> (Side, Side) {
+  if piece != :shed { return (:left, :front) }
+  (nearer(current, :left), nearer(current, :front))
+}
+
+// Whichever of this boundary and the opposite one is nearer to the shed.
+pub fn nearer(current: Plan, side: Side) -> Side {
+  to_opposite = value_of(current, :distance(:shed, side.opposite()))
+  if to_opposite < value_of(current, :distance(:shed, side)) { side.opposite() } else { side }
+}
+
+fn with_size(current: Plan, piece: Piece, width: Int, depth: Int) -> Plan {
+  (walls, (flank, end)) = (walls_of(current, piece), anchors(current, piece))
+  left = if flank == :left { walls.left } else { walls.right - width }
+  front = if end == :front { walls.front } else { walls.rear - depth }
+  with_walls(current, piece, Rect { left, right: left + width, front, rear: front + depth })
+}
+
+fn with_lot(current: Plan, lot: Lot) -> Plan {
+  var changed = current
+  changed.site.lot = lot
+  for piece in pieces(current) {
+    (flank, end) = anchors(current, piece)
+    across = if flank == :right { lot.width - current.site.lot.width } else { 0 }
+    along = if end == :rear { lot.depth - current.site.lot.depth } else { 0 }
+    changed = with_walls(changed, piece, walls_of(current, piece).shifted(across, along))
+  }
+
+  changed
+}
+
+pub fn pieces(current: Plan) -> List<Piece> {
+  List.filled_by(current.site.buildings.size, index => Piece.building(index)) + [Piece.shed]
+}
+
+pub fn with_street(current: Plan, side: Side, has_street: Bool) -> Plan {
+  var changed = current
+  match side {
+    :left => changed.site.lot.has_left_street = has_street
+    :right => changed.site.lot.has_right_street = has_street
+    :rear => changed.site.lot.has_rear_street = has_street
+    :front => {}
+  }
+
+  changed
+}

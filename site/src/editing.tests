@@ -1,0 +1,45 @@
+import ./helpers { house, open_site, shed_at }
+import ./plan { Site }
+
+// The shed is 1 m from the right fence and 2 m from the rear one.
+const start = Plan {
+  site: Site { ..open_site, buildings: [house(500, 600, 1000, 1000)] },
+  shed: shed_at(1500, 2500),
+}
+
+fn distances(current: Plan, piece: Piece) -> List<Int> {
+  [Side.left, :right, :front, :rear].map(side => value_of(current, :distance(piece, side)))
+}
+
+test "the shed stays by its fences when it or the lot changes size" {
+  expect distances(with_value(start, :width(:shed), 600), :shed) == [1300, 100, 2500, 200]
+  expect distances(with_value(start, :lot_depth, 4000), :shed) == [1500, 100, 3500, 200]
+  expect distances(with_value(start, :lot_width, 1600), :shed) == [1100, 100, 2500, 200]
+}
+
+test "a building stays put until the lot is too small for it, and is never shrunk" {
+  expect distances(with_value(start, :lot_width, 1600), :building(0)) == [500, 100, 600, 1400]
+  expect distances(with_value(start, :lot_width, 1200), :building(0)) == [200, 0, 600, 1400]
+  expect distances(with_value(start, :lot_width, 800), :building(0)) == [0, -200, 600, 1400]
+}
+
+test "eaves that pass the peak take it with them" {
+  expect with_value(start, :eaves, 300).shed.roof.peak == 300
+}
+
+test "a nudge stops at the boundary" {
+  expect distances(nudged(start, :shed, :rear, 250), :shed) == [1500, 100, 2700, 0]
+}
+
+test "a measurement that's allowed reads back as it was given" (measure: Measure, value: u16) {
+  is_of_a_missing_building = match measure {
+    :width(piece) | :depth(piece) | :overhang(piece) | :distance(piece, _) =>
+      not pieces(start).has(piece)
+    else => false
+  }
+
+  if is_of_a_missing_building { return }
+  limits = limits_of(start, measure)
+  allowed = Int(value).clamp(limits.least, limits.most)
+  expect value_of(with_value(start, measure, allowed), measure) == allowed
+}

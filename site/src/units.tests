@@ -1,0 +1,21 @@
+test "an amount has just the places that it needs to be exact" {
+  expect [metres(5), metres(1200), metres(-30)] == ["0.05 m", "12.00 m", "−0.30 m"]
+  expect [metres_from_mm(3400), metres_from_mm(8)] == ["3.40 m", "0.008 m"]
+  expect square_metres(1) == "0.0001 m²" and square_metres(35_001_230) == "3,500.123 m²"
+}
+
+test "metres may be typed in the usual ways" {
+  for typed in ["3.5", "3.50", "3,5", " 3.5 m ", "3.5m"] { expect read_metres(typed) == some(350) }
+  expect read_metres("3") == some(300) and read_metres("3.") == some(300)
+  expect read_metres(".05") == some(5)
+}
+
+test "anything else is refused" {
+  for typed in ["", ".", "m", "-1", "1,000", "3.555", "1.2.", "35 cm", "1e3", "9".repeat(30)] {
+    expect read_metres(typed) is none
+  }
+}
+
+test "what a field shows reads back the same" (cm: u16) {
+  expect read_metres(bare_metres(cm)) == some(Int(cm))
+}
