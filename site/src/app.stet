@@ -1,3 +1,17 @@
+import icons { Icon }
+import ./plan_view { PlanDrawing }
+
 view Page() {
-  <main class="flow narrow"><h1>"Does my shed need permission?"</h1></main>
+  <div class="page">
+    <header class="masthead">
+      <span class="emblem"><Icon name={icons.warehouse}/></span>
+      <hgroup>
+        <h1>"Does my shed need permission?"</h1>
+        <p>"A planning guide for Marrowgate, an invented city"</p>
+      </hgroup>
+    </header>
+    <main class="desk">
+      <div class="drawings"><PlanDrawing/></div>
+    </main>
+  </div>
 }

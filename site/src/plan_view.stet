@@ -1,0 +1,124 @@
+// The plan of the lot, from above.
+import ./editing { nearer }
+import ./frame { Frame, Point }
+import ./geometry { Side }
+import ./ground_view { Lawn, Streets }
+import ./plan { Plan }
+import ./roofs_view { BuildingRoof, ShedRoof }
+import ./shapes { Dimension, halfway }
+import ./state
+import ./units { metres }
+import ./wording { building_name }
+import ./zoning
+
+pub view PlanDrawing() {
+  live frame = Frame.around(state.shown)
+
+  <figure class="plan">
+    <svg viewBox="0 0 {@frame.width} {@frame.height}" role="group" aria-label="Plan of the lot">
+      <pattern
+        id="hatch"
+        width="7"
+        height="7"
+        patternUnits="userSpaceOnUse"
+        patternTransform="rotate(45)"
+      >
+        <line x1="1" y1="0" x2="1" y2="7"/>
+      </pattern>
+      <Streets lot={state.shown.site.lot} frame={@frame}/>
+      <Lawn current={state.shown} frame={@frame}/>
+      for index, building in state.shown.site.buildings key index {
+        <g class="building">
+          <BuildingRoof
+            building={building}
+            name={building_name(state.shown.site, index)}
+            frame={@frame}
+          />
+        </g>
+      }
+      <g class="shed" class.fails={not state.failures.is_empty()}>
+        <ShedRoof shed={state.shown.shed} frame={@frame}/>
+      </g>
+      <LotSize current={state.shown} frame={@frame}/>
+      <ShedDistances current={state.shown} frame={@frame}/>
+    </svg>
+    <figcaption>
+      <ul class="legend">
+        <li><span class="swatch open-ground"></span>"Room for these walls"</li>
+        <li><span class="swatch height-band"></span>"Needs a lower roof"</li>
+        <li><span class="swatch setback-band"></span>"Keep clear"</li>
+      </ul>
+    </figcaption>
+  </figure>
+}
+
+// These go along the boundaries that are further from the shed, out of the way of its own labels.
+view LotSize(current: Plan, frame: Frame) {
+  lot = current.site.lot
+  (near, far) = (frame.point(0, 0), frame.point(lot.width, lot.depth))
+  y = if nearer(current, :front) == :front { far.y - 15.0 } else { near.y + 15.0 }
+  x = if nearer(current, :left) == :left { far.x + 15.0 } else { near.x - 15.0 }
+  (left, right) = (Point { x: near.x, y }, Point { x: far.x, y })
+
+  <Dimension
+    class="dimension lot-size"
+    from={left}
+    to={right}
+    label_at={halfway(left, right)}
+    words={metres(lot.width)}
+  />
+  <g transform="translate({x} {near.y}) rotate(-90)">
+    (front, rear) = (Point { x: 0.0, y: 0.0 }, Point { x: near.y - far.y, y: 0.0 })
+    <Dimension
+      class="dimension lot-size"
+      from={front}
+      to={rear}
+      label_at={halfway(front, rear)}
+      words={metres(lot.depth)}
+    />
+  </g>
+}
+
+// The distances to the two nearest boundaries are drawn, and any other that's too short.
+view ShedDistances(current: Plan, frame: Frame) {
+  (lot, shed) = (current.site.lot, current.shed)
+  nearest = [nearer(current, :left), nearer(current, :front)]
+
+  for side in Side.all {
+    is_kept = zoning.keeps_setback(lot, shed, side)
+    if is_kept and not nearest.has(side) { continue }
+    (wall, boundary) = distance_line(current, frame, side)
+    <Dimension
+      class="dimension distance"
+      class.fails={not is_kept}
+      data-side={side.name}
+      from={wall}
+      to={boundary}
+      label_at={label_place(wall, boundary, side)}
+      words={metres(zoning.wall_distance(lot, shed, side))}
+    />
+  }
+}
+
+fn distance_line(current: Plan, frame: Frame, side: Side) -> (Point, Point) {
+  (lot, walls) = (current.site.lot, current.shed.walls())
+  (x, y) = ((walls.left + walls.right) / 2, (walls.front + walls.rear) / 2)
+  match side {
+    :left => (frame.point(walls.left, y), frame.point(0, y))
+    :right => (frame.point(walls.right, y), frame.point(lot.width, y))
+    :front => (frame.point(x, walls.front), frame.point(x, 0))
+    :rear => (frame.point(x, walls.rear), frame.point(x, lot.depth))
+  }
+}
+
+// A label that won't fit on its line goes just outside the lot.
+fn label_place(wall: Point, boundary: Point, side: Side) -> Point {
+  length = (wall.x - boundary.x).abs() + (wall.y - boundary.y).abs()
+  if length > (if side.is_flank() { 76.0 } else { 44.0 }) { return halfway(wall, boundary) }
+  match side {
+    :left => Point { ..boundary, x: boundary.x - 32.0 }
+    :right => Point { ..boundary, x: boundary.x + 32.0 }
+    :front => Point { ..boundary, y: boundary.y + 16.0 }
+    :rear => Point { ..boundary, y: boundary.y - 16.0 }
+  }
+}

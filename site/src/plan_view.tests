@@ -1,0 +1,44 @@
+import test_tabs { css }
+import ./helpers { drawn, house, number_in, open_site, open_with, shed_at }
+import ./plan { Lot, Roof, Site }
+
+with test_tabs
+
+const corner = Site {
+  lot: Lot { ..open_site.lot, has_right_street: true },
+  buildings: [house(500, 700, 900, 800, overhang: 50)],
+}
+
+test "each roof and its walls are drawn where they stand" {
+  roof = Roof { shape: :flat, eaves: 240, peak: 240, overhang: 30 }
+  tab = open_with(corner, shed_at(1350, 2500, roof))
+  expect drawn(tab, ".boundary") == (0, 0, 2000, 3000)
+  expect drawn(tab, ".building .walls") == (500, 700, 900, 800)
+  expect drawn(tab, ".building .roof") == (450, 650, 1000, 900)
+  expect drawn(tab, ".shed .walls") == (1350, 2500, 400, 300)
+  expect drawn(tab, ".shed .roof") == (1320, 2470, 460, 360)
+}
+
+test "the streets, the lot's size and the nearest distances are written on it" {
+  tab = open_with(corner, shed_at(1350, 2500))
+  expect tab.texts(css(".street-name")) == ["front street", "right street"]
+  expect tab.texts(css(".lot-size")) == ["20.00 m", "30.00 m"]
+  expect tab.texts(css(".distance")) == ["2.50 m", "2.00 m"]
+  expect tab.texts(css(".distance.fails")) == ["2.50 m"]
+}
+
+test "the open ground allows for the setbacks, and for the height of this roof" {
+  // A ridge of 3.6 m has to be 3 m in. That's 1 m for the walls beside it, and 3 m for its ends.
+  tab = open_with(corner, shed_at(700, 2000, Roof { shape: :gable, eaves: 240, peak: 360 }))
+  expect drawn(tab, "rect.height-band") == (100, 600, 1600, 2300)
+  expect drawn(tab, "rect.open-ground") == (100, 600, 1600, 2100)
+}
+
+test "a lean-to's high edge is drawn on the side that it faces" {
+  roof = Roof { shape: :lean_to, facing: :rear, eaves: 240, peak: 300 }
+  tab = open_with(corner, shed_at(700, 2000, roof))
+  top = number_in(tab, ".shed .roof", "y")
+  for end in ["y1", "y2"] {
+    expect (number_in(tab, ".shed .peak", end) - top).abs() < 0.001
+  }
+}
