@@ -1,5 +1,6 @@
 @import "stet/look";
 @import "./styles/plan.css";
+@import "./styles/answer.css";
 
 @palette { color: #2f6b4a; gray: warm }
 

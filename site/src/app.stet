@@ -1,5 +1,6 @@
 import icons { Icon }
 import ./plan_view { PlanDrawing }
+import ./verdict_view { Passes, Verdict }
 
 view Page() {
   <div class="page">
@@ -12,6 +13,7 @@ view Page() {
     </header>
     <main class="desk">
       <div class="drawings"><PlanDrawing/></div>
+      <div class="answer"><Verdict/><Passes/></div>
     </main>
   </div>
 }

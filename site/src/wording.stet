@@ -1,9 +1,86 @@
-// What things are called.
-import ./plan { Site }
+// What things are called, and each finding in a sentence.
+import ./geometry { Side }
+import ./plan { Level, Lot, Plan, Shape, Site }
+import ./units { metres_from_mm, square_metres }
+import ./verdict { Finding }
+import ./zoning
 
 // Buildings of one kind are told apart by a number.
 pub fn building_name(site: Site, index: Int) -> Text {
   kind = site.buildings[index].kind
   if site.buildings.count(it => it.kind == kind) == 1 { return kind.label }
   "{kind.label} {site.buildings[..index].count(it => it.kind == kind) + 1}"
+}
+
+pub fn boundary_name(lot: Lot, side: Side) -> Text {
+  "{side.name} {if lot.has_street(side) { "street" } else { "fence" }}"
+}
+
+pub table level_name(shape: Shape, level: Level) -> Str {
+  :flat    | _      => "roof"
+  :gable   | :eaves => "eaves"
+  :gable   | :peak  => "ridge"
+  :lean_to | :eaves => "low edge"
+  :lean_to | :peak  => "high edge"
+}
+
+pub fn capitalized(words: Str) -> Text { "{words[..1].upper_ascii()}{words[1..]}" }
+
+pub fn title(current: Plan, finding: Finding) -> Text {
+  match finding.rule {
+    :setback(side) => capitalized(boundary_name(current.site.lot, side))
+    :height(level, _) => "Height of the {level_name(current.shed.roof.shape, level)}"
+    :coverage => "Ground covered"
+    :gap(index) => "Gap to {building_name(current.site, index).lower_ascii()}"
+  }
+}
+
+// How far the limit is missed, or how much room is left.
+pub fn margin(finding: Finding) -> Text {
+  miss = finding.miss()
+  if miss == 0 { return "right on the limit" }
+  amount = if finding.rule == :coverage {
+    square_metres(miss.abs())
+  } else {
+    metres_from_mm(miss.abs())
+  }
+
+  if miss < 0 { return "{amount} to spare" }
+  match finding.rule {
+    :setback(_) | :gap(_) => "{amount} too close"
+    :height(_, _) => "{amount} too high"
+    :coverage => "{amount} too much"
+  }
+}
+
+pub fn reason(current: Plan, finding: Finding) -> Text {
+  (length, limit) = (metres_from_mm(finding.measured.abs()), metres_from_mm(finding.limit))
+  match finding.rule {
+    :setback(_) if finding.measured < 0 =>
+      "The wall is {length} past it, and has to be {limit} inside."
+    :setback(_) => "The wall is {length} from it, and has to be at least {limit}."
+    :gap(_) if finding.measured < 0 =>
+      "The walls overlap by {length}, and have to be {limit} apart."
+    :gap(_) => "The walls are {length} apart, and have to be at least {limit}."
+    :height(_, _) if finding.limit == zoning.height_cap * 10 =>
+      "It's {length} high, and nothing may be over {limit}."
+    :height(level, side) =>
+      "It's {length} high and {place(current, level, side)}, where the limit is {limit}."
+    :coverage => coverage_reason(current, finding)
+  }
+}
+
+fn place(current: Plan, level: Level, side: Side) -> Text {
+  distance = zoning.roof_distance_mm(current.site.lot, current.shed, level, side)
+  boundary = boundary_name(current.site.lot, side)
+  "{metres_from_mm(distance.abs())} {if distance < 0 { "past" } else { "from" }} the {boundary}"
+}
+
+fn coverage_reason(current: Plan, finding: Finding) -> Text {
+  (covered, limit) = (square_metres(finding.measured), square_metres(finding.limit))
+  totals = "Roofs cover {covered}, and {zoning.coverage_percent}% of the lot is {limit}."
+  roofs = current.site.roof_outlines() + [current.shed.roof_outline()]
+  overlap = roofs.sum(it => it.overlap(current.site.lot.bounds()).area()) - finding.measured
+  if overlap == 0 { return totals }
+  "{totals} Counting overlaps once has saved {square_metres(overlap)}."
 }

@@ -1,0 +1,80 @@
+import test_tabs { BrowserTab, css, open_tab }
+import ./helpers { house, open_site, open_with, shed_at }
+import ./plan { Lot, Roof, Site }
+
+with test_tabs
+
+fn failures(tab: BrowserTab) -> List<Text> { tab.texts(css(".failures li > :not(svg)")) }
+
+test "the first example misses the side street and the height limit" {
+  tab = open_tab("/")
+  expect tab.texts(css(".ruling h2, .ruling p"))
+    == ["This needs a permit", "It misses 2 of 9 checks."]
+  expect failures(tab) == [
+    "Right street",
+    "0.90 m too close",
+    "The wall is 2.10 m from it, and has to be at least 3.00 m.",
+    "Height of the ridge",
+    "0.46 m too high",
+    "It's 3.60 m high and 1.85 m from the right street, where the limit is 3.14 m.",
+  ]
+  expect tab.texts(css(".passes strong")) == [
+    "14.80 m to spare",
+    "0.20 m to spare",
+    "8.90 m to spare",
+    "0.48 m to spare",
+    "24.41 m² to spare",
+    "5.20 m to spare",
+    "7.10 m to spare",
+  ]
+}
+
+test "a shed that's on two limits needs no permit" {
+  tab = open_with(open_site, shed_at(100, 600))
+  expect tab.texts(css(".ruling h2, .ruling p")) == ["No permit needed", "It passes all 6 checks."]
+  expect tab.count(css(".passes strong", text: "right on the limit")) == 2
+  expect failures(tab) == []
+}
+
+test "a corner lot reports each street by its own amount" {
+  tab = open_with(Site { lot: Lot { ..open_site.lot, has_left_street: true } }, shed_at(255, 480))
+  expect tab.texts(css(".failures h3, .failures strong"))
+    == ["Front street", "1.20 m too close", "Left street", "0.45 m too close"]
+}
+
+test "overlapping roofs count once, and the bar shows the totals" {
+  // 150 m² and 100 m² share 50, and the shed adds 12.
+  site = Site { ..open_site, buildings: [house(0, 600, 1500, 1000), house(1000, 600, 1000, 1000)] }
+  tab = open_with(site, shed_at(700, 2000))
+  expect failures(tab) == [
+    "Ground covered",
+    "2.00 m² too much",
+    "Roofs cover 212.00 m², and 35% of the lot is 210.00 m². Counting overlaps once has saved 50.00 m².",
+  ]
+
+  expect bar_share(tab, ".already", "width") == "200.0"
+  expect bar_share(tab, ".with-shed", "width") == "212.0"
+  expect bar_share(tab, ".limit", "x") == "210.0"
+}
+
+// In square metres, given that 212 of them take up 90% of the bar.
+fn bar_share(tab: BrowserTab, part: Str, name: Str) -> Text {
+  percent = tab.attribute(css(".coverage-bar {part}"), name)?.replace("%", "").to_float() else 0.0
+  (percent / 90.0 * 212.0).to_fixed(1)
+}
+
+test "a roof over the fence, a roof over the cap and walls that overlap are each put in words" {
+  site = Site { ..open_site, buildings: [house(0, 0, 100, 100), house(380, 600, 1000, 1000)] }
+  roof = Roof { shape: :lean_to, facing: :right, eaves: 240, peak: 450, overhang: 40 }
+  expect failures(open_with(site, shed_at(10, 1000, roof)))[3..] == [
+    "Height of the low edge",
+    "0.12 m too high",
+    "It's 2.40 m high and 0.30 m past the left fence, where the limit is 2.28 m.",
+    "Height of the high edge",
+    "0.50 m too high",
+    "It's 4.50 m high, and nothing may be over 4.00 m.",
+    "Gap to house 2",
+    "0.90 m too close",
+    "The walls overlap by 0.30 m, and have to be 0.60 m apart.",
+  ]
+}

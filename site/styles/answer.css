@@ -1,0 +1,73 @@
+/* The verdict, its reasons and the alternatives. */
+.answer {
+  grid-area: answer;
+  display: grid;
+  gap: 1.1rem;
+
+  h2 { margin: 0 0 0.5rem; font-size: 1.2rem }
+  h3 { margin: 0; font: 600 0.95rem/1.35 var(--font-sans); letter-spacing: 0 }
+  p { margin: 0 }
+  ul { margin: 0; padding: 0; list-style: none }
+}
+
+.verdict {
+  --tone: var(--good);
+  --wash: var(--good-wash);
+
+  overflow: hidden;
+  border: 1px solid color-mix(in srgb, var(--tone) 40%, var(--sheet));
+  border-radius: 14px;
+  background: var(--sheet);
+
+  &.fails { --tone: var(--bad); --wash: var(--bad-wash) }
+}
+
+.ruling {
+  display: flex;
+  align-items: center;
+  gap: 0.85rem;
+  padding: 0.9rem 1rem;
+  background: var(--wash);
+  color: var(--tone);
+  transition: background 0.2s;
+
+  svg { flex: none; width: 2.3rem; height: 2.3rem }
+  h2 { margin: 0; font-size: 1.55rem; line-height: 1.15; color: inherit }
+  p { color: var(--ink); font-size: 0.9rem }
+}
+
+.findings li {
+  display: grid;
+  grid-template-columns: 1fr auto;
+  align-items: baseline;
+  gap: 0.1rem 0.75rem;
+  margin: 0;
+  padding-block: 0.6rem;
+  border-top: 1px solid var(--rule);
+
+  strong { color: var(--tone); font-size: 0.92rem; font-variant-numeric: tabular-nums }
+  p, svg { grid-column: 1 / -1 }
+  p { color: var(--muted-foreground); font-size: 0.87rem; line-height: 1.4 }
+}
+
+.findings.failures li { padding-inline: 1rem }
+
+.passed {
+  --tone: var(--good);
+
+  padding-inline: 0.25rem;
+
+  strong { font-weight: 500 }
+}
+
+.coverage-bar {
+  width: 100%;
+  height: 18px;
+  margin-top: 0.25rem;
+
+  rect { y: 4px; height: 10px }
+  .track { fill: var(--rule) }
+  .with-shed { fill: var(--tone) }
+  .already { fill: light-dark(#9a9fa6, #6b7179) }
+  .limit { y: 0; height: 18px; fill: var(--ink) }
+}
