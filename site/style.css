@@ -1,5 +1,6 @@
 @import "stet/look";
 @import "./styles/plan.css";
+@import "./styles/questions.css";
 @import "./styles/answer.css";
 
 @palette { color: #2f6b4a; gray: warm }

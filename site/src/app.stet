@@ -1,5 +1,7 @@
 import icons { Icon }
+import widgets/toasts
 import ./plan_view { PlanDrawing }
+import ./questions { Questions }
 import ./verdict_view { Passes, Verdict }
 
 view Page() {
@@ -12,8 +14,10 @@ view Page() {
       </hgroup>
     </header>
     <main class="desk">
+      <Questions/>
       <div class="drawings"><PlanDrawing/></div>
       <div class="answer"><Verdict/><Passes/></div>
     </main>
+    <toasts.ToastList/>
   </div>
 }

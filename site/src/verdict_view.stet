@@ -8,7 +8,7 @@ import ./zoning
 pub view Verdict() {
   live is_exempt = state.failures.is_empty()
 
-  <section class="verdict" class.fails={not @is_exempt}>
+  <section id="verdict" tabindex="-1" class="verdict" class.fails={not @is_exempt}>
     <div class="ruling" role="status">
       <Icon name={if @is_exempt { icons.circle_check } else { icons.stamp }}/>
       <div>

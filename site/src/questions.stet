@@ -1,0 +1,113 @@
+// The questions, a step at a time.
+import icons { Icon }
+import widgets/tabs
+import ./editing { with_shed, with_street }
+import ./geometry { Side }
+import ./guide { Step }
+import ./length_field { LengthField }
+import ./roof_question { RoofQuestion }
+import ./state
+import ./suggestions { turned }
+import ./units { metres, square_metres }
+import ./wording { boundary_name, capitalized }
+import ./zoning
+
+pub view Questions() {
+  <section class="questions">
+    <tabs.Tabs
+      id="steps"
+      aria-label="Questions"
+      items={Step.all}
+      selected={guide.step}
+      on.select={guide.go_to(value)}
+    >
+      view label(step) { {step.label} }
+    </tabs.Tabs>
+    <tabs.Panel id="steps">
+      <h2 id="question" tabindex="-1">{guide.step.question}</h2>
+      match guide.step {
+        :lot => <LotQuestion/>
+        :streets => <StreetsQuestion/>
+        :shed => <ShedQuestion/>
+        :roof => <RoofQuestion/>
+      }
+      <StepButtons/>
+    </tabs.Panel>
+  </section>
+}
+
+view StepButtons() {
+  fn go_to(step: Step) {
+    guide.go_to(step)
+    Window.focus("question")
+  }
+
+  <footer>
+    <small class="muted">"Step {Int(guide.step) + 1} of {Step.all.size}"</small>
+    if Step.all.get(Int(guide.step) - 1) is some(previous) {
+      <button class="ghost" on.click={go_to(previous)}>"Back"</button>
+    }
+    if Step.all.get(Int(guide.step) + 1) is some(next) {
+      <button class="primary" on.click={go_to(next)}>
+        "Next: {next.label}" <Icon name={icons.arrow_right}/>
+      </button>
+    } else {
+      <button class="primary" on.click={Window.focus("verdict")}>"See the verdict"</button>
+    }
+  </footer>
+}
+
+view LotQuestion() {
+  lot = state.shown.site.lot
+
+  <p>
+    "Stand in the front street and face your lot. Left and right are as you see them from there."
+  </p>
+  <div class="pair">
+    <LengthField label="Lot width" measure={:lot_width}/>
+    <LengthField label="Lot depth" measure={:lot_depth}/>
+  </div>
+  <p class="note">
+    "That's {square_metres(lot.bounds().area())}, of which roofs may cover {square_metres(zoning.coverage_limit(lot))}."
+  </p>
+}
+
+view StreetsQuestion() {
+  lot = state.shown.site.lot
+
+  <p>"Tick each boundary that runs along a street. On a corner lot, both streets count."</p>
+  <div class="streets">
+    for side in [Side.front, :left, :right, :rear] {
+      <label>
+        <input
+          type="checkbox"
+          aria-label="{capitalized(side.name)} boundary"
+          checked={lot.has_street(side)}
+          disabled={side == :front}
+          on.change={state.save(with_street(state.shown, side, checked))}
+        />
+        "{capitalized(side.name)} boundary"
+        <small>"keep back {metres(zoning.setback(lot, side))}"</small>
+      </label>
+    }
+  </div>
+}
+
+view ShedQuestion() {
+  (lot, shed) = (state.shown.site.lot, state.shown.shed)
+
+  <p>
+    "Measure the outside of its walls. Give a distance to one side, and the opposite one follows."
+  </p>
+  <div class="pair">
+    <LengthField label="Shed width" measure={:width(:shed)}/>
+    <LengthField label="Shed depth" measure={:depth(:shed)}/>
+    for side in [Side.left, :right, :front, :rear] {
+      <LengthField label="From the {boundary_name(lot, side)}" measure={:distance(:shed, side)}/>
+    }
+  </div>
+  <button on.click={state.save(with_shed(state.shown, turned(state.shown.shed)))}>
+    <Icon name={icons.rotate_cw}/> "Turn it a quarter"
+  </button>
+  <p class="note">"That's {square_metres(shed.walls().area())} of floor."</p>
+}

@@ -1,0 +1,97 @@
+import test_tabs { BrowserTab, css, open_tab }
+import ./helpers { drawn, open_site, open_with, shed_at }
+
+with test_tabs
+
+fn misses(tab: BrowserTab) -> List<Text> { tab.texts(css(".failures h3, .failures strong")) }
+
+test "answering each question in turn gives the verdict for those answers" {
+  tab = open_with(open_site, shed_at(700, 1500))
+  tab.type("Lot width", "12.5")
+  tab.type("Lot depth", "22")
+  expect tab.texts(css(".questions .note"))
+    == ["That's 275.00 m², of which roofs may cover 96.25 m²."]
+  tab.click("Next: Streets")
+  expect tab.is_focused(css("#question"))
+  tab.click("Left boundary")
+  expect tab.texts(css(".streets small"))
+    == ["keep back 6.00 m", "keep back 3.00 m", "keep back 1.00 m", "keep back 1.00 m"]
+  tab.click("Shed")
+  tab.type("Shed width", "3.2")
+  tab.type("Shed depth", "2,5")
+  tab.type("From the left street", "2.75")
+  tab.type("From the rear fence", "1.1")
+  expect tab.value("From the right fence") == "6.55"
+    and tab.value("From the front street") == "18.40"
+  expect tab.texts(css(".questions .note")) == ["That's 8.00 m² of floor."]
+  tab.click("Next: Roof")
+  tab.click("Lean-to")
+  tab.click("Rear")
+  tab.type("Height of the high edge", "3")
+  tab.type("Overhang", ".2")
+  expect tab.texts(css(".questions .note"))
+    == ["With its overhang all round, the roof covers 10.44 m²."]
+  tab.click("See the verdict")
+  expected: List<Text> = [
+    "Left street",
+    "0.25 m too close",
+    "Height of the high edge",
+    "0.24 m too high",
+  ]
+  expect misses(tab) == expected
+  expect drawn(tab, ".shed .walls", lot_width: 1250) == (275, 1840, 320, 250)
+  tab.reload()
+  expect misses(tab) == expected
+}
+
+test "an answer that can't be used is marked, explained and left out" {
+  tab = open_tab("/")
+
+  // "15" is a width that's allowed, and is typed on the way to this one.
+  tab.type("Lot width", "150")
+  expect tab.attribute("Lot width", "aria-invalid") == "true"
+  tab.press("tab")
+  expect tab.is_visible(
+    "“Lot width” takes 5.00 to 100.00 m, in whole centimetres. It's still 16.00 m."
+  )
+  expect tab.value("Lot width") == "16.00"
+  expect drawn(tab, ".shed .walls", lot_width: 1600) == (990, 2080, 400, 300)
+}
+
+test "a value on the way to an answer moves nothing for good" {
+  tab = open_with(open_site, shed_at(700, 1500))
+  tab.type("Lot width", "5")
+  expect drawn(tab, ".shed .walls", lot_width: 500).0 == 100
+  tab.type("Lot width", "50")
+  tab.press("enter")
+  expect drawn(tab, ".shed .walls", lot_width: 5000).0 == 700
+}
+
+test "the arrow keys step a measurement as far as its limit, and Escape puts it back" {
+  tab = open_tab("/")
+  tab.click("Roof")
+  tab.press_in("Overhang", "up")
+  expect tab.value("Overhang") == "0.35"
+  for _ in 0..5 { tab.press("down") }
+  expect tab.value("Overhang") == "0.00"
+  tab.press("escape")
+  expect tab.value("Overhang") == "0.25"
+}
+
+test "a quarter turn swaps the width and the depth, and turns the ridge" {
+  tab = open_tab("/")
+  tab.click("Shed")
+  tab.click("Turn it a quarter")
+  expect drawn(tab, ".shed .walls", lot_width: 1600) == (1040, 2030, 300, 400)
+  tab.click("Roof")
+  expect tab.attribute("Front to rear", "aria-pressed") == "true"
+}
+
+test "a flat roof isn't asked for a ridge, but the ridge is remembered" {
+  tab = open_tab("/")
+  tab.click("Roof")
+  tab.click("Flat")
+  expect tab.count(css(".questions input")) == 2 and misses(tab).size == 2
+  tab.click("Gable")
+  expect tab.value("Height of the ridge") == "3.60"
+}
