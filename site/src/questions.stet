@@ -1,6 +1,7 @@
 // The questions, a step at a time.
 import icons { Icon }
 import widgets/tabs
+import ./buildings_question { BuildingsQuestion }
 import ./editing { with_shed, with_street }
 import ./geometry { Side }
 import ./guide { Step }
@@ -28,6 +29,7 @@ pub view Questions() {
       match guide.step {
         :lot => <LotQuestion/>
         :streets => <StreetsQuestion/>
+        :buildings => <BuildingsQuestion/>
         :shed => <ShedQuestion/>
         :roof => <RoofQuestion/>
       }

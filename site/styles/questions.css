@@ -82,3 +82,19 @@
   .segmented { display: flex; width: 100% }
   button { flex: 1 }
 }
+
+.building-list {
+  display: grid;
+  gap: 0.4rem;
+  margin: 0;
+  padding: 0;
+  list-style: none;
+
+  li { margin: 0; border: 1px solid var(--rule); border-radius: 8px }
+  li.open { border-color: var(--good) }
+  .heading { display: flex; align-items: center }
+  .plain { display: flex; flex: 1; align-items: center; gap: 0.4rem; padding: 0.55rem 0.3rem 0.55rem 0.5rem }
+  small { margin-left: auto; color: var(--muted-foreground) }
+  .pair { gap: 0.6rem; padding: 0.15rem 0.6rem 0.7rem }
+  .overflow { padding: 0 0.6rem 0.55rem; color: var(--bad); font-size: 0.85rem }
+}
