@@ -1,5 +1,6 @@
 import icons { Icon }
 import widgets/toasts
+import ./alternatives { Alternatives }
 import ./plan_view { PlanDrawing }
 import ./questions { Questions }
 import ./verdict_view { Passes, Verdict }
@@ -16,7 +17,7 @@ view Page() {
     <main class="desk">
       <Questions/>
       <div class="drawings"><PlanDrawing/></div>
-      <div class="answer"><Verdict/><Passes/></div>
+      <div class="answer"><Verdict/><Alternatives/><Passes/></div>
     </main>
     <toasts.ToastList/>
   </div>

@@ -1,11 +1,12 @@
 // The plan of the lot, from above.
+import ./alternatives
 import ./editing { nearer }
 import ./frame { Frame, Point }
 import ./geometry { Side }
 import ./ground_view { Lawn, Streets }
 import ./plan { Plan }
 import ./roofs_view { BuildingRoof, ShedRoof }
-import ./shapes { Dimension, halfway }
+import ./shapes { Dimension, Patch, halfway }
 import ./state
 import ./units { metres }
 import ./wording { building_name }
@@ -39,6 +40,10 @@ pub view PlanDrawing() {
       <g class="shed" class.fails={not state.failures.is_empty()}>
         <ShedRoof shed={state.shown.shed} frame={@frame}/>
       </g>
+      if alternatives.outlined is some(suggestion) {
+        <Patch class="outline-halo" area={@frame.area(suggestion.shed.roof_outline())}/>
+        <Patch class="outline" area={@frame.area(suggestion.shed.roof_outline())}/>
+      }
       <LotSize current={state.shown} frame={@frame}/>
       <ShedDistances current={state.shown} frame={@frame}/>
     </svg>

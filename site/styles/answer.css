@@ -71,3 +71,27 @@
   .already { fill: light-dark(#9a9fa6, #6b7179) }
   .limit { y: 0; height: 18px; fill: var(--ink) }
 }
+
+.alternatives {
+  h2 { padding-inline: 0.25rem }
+  ul { display: grid; gap: 0.45rem }
+
+  li {
+    display: grid;
+    grid-template-columns: auto 1fr auto;
+    align-items: center;
+    gap: 0.7rem;
+    margin: 0;
+    padding: 0.65rem 0.75rem;
+    border: 1.5px solid var(--rule);
+    border-radius: 12px;
+    background: var(--sheet);
+
+    > svg { width: 1.25rem; height: 1.25rem; color: var(--idea) }
+  }
+
+  li.outlined { border: 1.5px dashed var(--idea); background: var(--idea-wash) }
+  li p { color: var(--muted-foreground); font-size: 0.87rem; line-height: 1.4 }
+  > p { padding: 0.45rem 0.25rem 0; font-size: 0.85rem }
+  .no-way { padding-top: 0; font-size: 1rem }
+}

@@ -83,3 +83,7 @@ figure .plate-words { font-weight: 600; font-variant-numeric: tabular-nums }
 .swatch.setback-band {
   background: repeating-linear-gradient(135deg, var(--kept-clear) 0 3px, var(--hatch) 3px 4px);
 }
+
+.outline, .outline-halo { fill: none; pointer-events: none; stroke-linejoin: round }
+.outline-halo { stroke: var(--sheet); stroke-width: 4; opacity: 0.8 }
+.outline { fill: var(--idea); fill-opacity: 0.14; stroke: var(--idea); stroke-width: 2.2; stroke-dasharray: 6 4 }

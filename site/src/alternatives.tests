@@ -1,0 +1,66 @@
+import test_tabs { BrowserTab, css, open_tab }
+import ./helpers { drawn, house, open_site, open_with, shed_at }
+import ./plan { Roof, Site }
+
+with test_tabs
+
+fn offers(tab: BrowserTab) -> List<Text> { tab.texts(css(".alternatives li :is(h3, p)")) }
+
+test "the first example can be moved or trimmed" {
+  // Its ridge has to be 3 m from each boundary.
+  expect offers(open_tab("/")) == [
+    "Move it 1.15 m to the left and 0.30 m to the front",
+    "Keep its size and height, and stand it 3.25 m from the right street and 1.50 m from the rear fence.",
+    "Trim it to 2.85 × 2.40 m",
+    "Take 1.15 m off the right and 0.60 m off the rear. That leaves 6.84 m² of floor.",
+  ]
+}
+
+test "using any suggestion leaves nothing to apply for" {
+  index = each(0..5)
+  roof = Roof { shape: :flat, eaves: 278, peak: 278, overhang: 30 }
+  tab = open_with(open_site, shed_at(100, 2000, roof))
+  headlines = tab.texts(css(".alternatives h3"))
+  expect headlines == [
+    "Lower the roof to 2.68 m",
+    "Move it 0.25 m to the right",
+    "Trim it to 3.75 × 3.00 m",
+    "Cut the overhang to 0.05 m",
+    "Turn it a quarter clockwise",
+  ]
+
+  tab.click("Use this: {headlines[index]}")
+  expect tab.is_visible("No permit needed") and tab.is_focused(css("#verdict"))
+  expect offers(tab) == [] and tab.count(css(".outline")) == 0
+}
+
+test "the first suggestion is outlined on the plan, until another is pointed at" {
+  tab = open_with(open_site, shed_at(70, 2000))
+  expect drawn(tab, ".outline") == (100, 2000, 400, 300)
+  tab.hover(css("h3", text: "Trim it to 3.70 × 3.00 m"))
+  expect drawn(tab, ".outline") == (100, 2000, 370, 300)
+  tab.focus("Use this: Move it 0.30 m to the right")
+  expect drawn(tab, ".outline") == (100, 2000, 400, 300)
+}
+
+test "when no one change is enough, several are spelled out" {
+  // 11.1 m² is left, the roof is over the cap, and the walls are inside the rear setback.
+  site = Site { ..open_site, buildings: [house(100, 600, 1800, 1105)] }
+  tab = open_with(site, shed_at(600, 2650, Roof {
+    shape: :gable,
+    facing: :left,
+    eaves: 240,
+    peak: 420,
+  }))
+
+  expect offers(tab) == [
+    "Change a few things together",
+    "Make it 3.70 × 3.00 m, lower the ridge to 4.00 m, and stand it 6.15 m from the left fence and 2.50 m from the rear fence.",
+  ]
+}
+
+test "a lot that's full says so" {
+  tab = open_with(Site { ..open_site, buildings: [house(0, 0, 2000, 1100)] }, shed_at(700, 2000))
+  expect tab.has_text(css(".no-way"), "Even a low shed of 1.50 × 1.50 m breaks a rule")
+  expect offers(tab) == []
+}
