@@ -11,9 +11,13 @@ pub fn covered_area(window: Rect, rects: [Rect]) -> Int {
     return 0
   }
 
-  // Add the first to what the others cover, and take away what has then been counted twice.
   first = window.overlap(rects[0])
   proof first_counts_once(window, rects)
+
+  // This shortcut keeps a pile of buildings from doubling the work for each one.
+  if first == window { return window.area() }
+
+  // Add the first to what the others cover, and take away what has then been counted twice.
   first.area() + covered_area(window, rects[1..]) - covered_area(first, rects[1..])
 }
 

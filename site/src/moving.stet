@@ -61,7 +61,7 @@ pub fn nearest_place(site: Site, shed: Shed, within: Patch) -> Shed? {
   claim none_is_nearer(site, shed, within, result)
 
   patch = try clear_of_boundaries(site, shed, within)
-  search(site, shed, patch, none)
+  search(site, zoning.ground_covered_already(site), shed, patch, none)
 }
 
 // The part of the patch where the shed keeps its setbacks and its height limit.
@@ -87,7 +87,8 @@ pub fn clear_of_boundaries(site: Site, shed: Shed, within: Patch) -> Patch? {
 }
 
 // Returns the nearest passing place in the patch if that beats `best`, and otherwise `best`.
-fn search(site: Site, shed: Shed, patch: Patch, best: Shed?) -> Shed? {
+fn search(site: Site, already: Int, shed: Shed, patch: Patch, best: Shed?) -> Shed? {
+  proved require is_covered_already(site, already)
   claim result == best or (result is some(moved) and is_passing_move(site, shed, patch, moved))
   claim if best is some(earlier) { is_as_near(shed, result, earlier.x, earlier.y) }
   claim none_is_nearer(site, shed, patch, result)
@@ -96,13 +97,17 @@ fn search(site: Site, shed: Shed, patch: Patch, best: Shed?) -> Shed? {
   nearest = patch.pull(shed)
   proof pull_is_nearest(shed, patch)
   if is_as_near(shed, best, nearest.x, nearest.y) { return best }
-  if is_blocked(site, shed, patch) or covers_too_much(site, shed, patch) { return best }
+  if is_blocked(site, shed, patch) or covers_too_much(site, already, shed, patch) { return best }
   if zoning.needs_no_permit(site, nearest) { return nearest }
   if patch.min_x == patch.max_x and patch.min_y == patch.max_y { return best }
 
   (low, high) = patch.halves()
   (near, far) = if low.has(nearest.x, nearest.y) { (low, high) } else { (high, low) }
-  search(site, shed, far, search(site, shed, near, best))
+  search(site, already, shed, far, search(site, already, shed, near, best))
+}
+
+spec fn is_covered_already(site: Site, area: Int) -> Bool {
+  area == coverage.covered_squares(site.lot.bounds(), site.roof_outlines())
 }
 
 // If two opposite corners of a patch are too near to one building, so is all that's between them.
@@ -114,11 +119,12 @@ fn is_blocked(site: Site, shed: Shed, patch: Patch) -> Bool {
 }
 
 // At best, the new roof overlaps every old one that it can reach from the patch.
-fn covers_too_much(site: Site, shed: Shed, patch: Patch) -> Bool {
+fn covers_too_much(site: Site, already: Int, shed: Shed, patch: Patch) -> Bool {
+  proved require is_covered_already(site, already)
   claim if result { none_is_nearer(site, shed, patch, none) }
 
   shared = covered_area(reach(shed, patch), site.roof_outlines())
-  least = zoning.ground_covered_already(site) + shed.roof_outline().area() - shared
+  least = already + shed.roof_outline().area() - shared
   prove every x: Position {
     every y: Position {
       if patch.has(x, y) and is_exempt(site, shed.at(x, y)) {
