@@ -93,7 +93,7 @@ pub fn with_shed(current: Plan, shed: Shed) -> Plan {
 }
 
 // Gives a piece these walls, and slides it back onto the lot if it would stick out.
-fn with_walls(current: Plan, piece: Piece, walls: Rect) -> Plan {
+pub fn with_walls(current: Plan, piece: Piece, walls: Rect) -> Plan {
   x = walls.left.clamp(0, room_to_slide(current.site.lot, walls, :left))
   y = walls.front.clamp(0, room_to_slide(current.site.lot, walls, :front))
   (width, depth) = (walls.width(), walls.depth())

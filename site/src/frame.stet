@@ -4,7 +4,7 @@ import ./geometry { Rect }
 import ./plan { Plan }
 
 // The longer side of the lot is drawn this long, with a margin round it for streets and labels.
-const longest = 520.0
+const longest = 460.0
 const margin = 70.0
 const bare_rear_margin = 44.0
 

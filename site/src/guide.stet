@@ -1,4 +1,5 @@
 // Which question is open, and which building it's about.
+import ./editing { Piece, pieces }
 import ./state
 
 pub table Step | label: Str  | question: Str {
@@ -12,6 +13,13 @@ pub table Step | label: Str  | question: Str {
 pub var step = Step.lot
 pub var building: Int? = none
 
+// The piece that has handles on the plan. An undo may have taken the open building away.
+pub live chosen: Piece = match @building {
+  some(index) if @step == :buildings and pieces(state.shown).has(:building(index)) =>
+    :building(index)
+  else => :shed
+}
+
 pub fn go_to(next: Step) {
   state.keep_draft()
   @step = next
@@ -20,4 +28,12 @@ pub fn go_to(next: Step) {
 pub fn choose_building(index: Int?) {
   go_to(:buildings)
   @building = index
+}
+
+// Opens the questions about a piece, unless they're open already.
+pub fn choose(piece: Piece) {
+  match piece {
+    :building(index) => choose_building(index)
+    :shed => go_to(if @step == :roof { :roof } else { :shed })
+  }
 }

@@ -4,19 +4,27 @@ import ./editing { nearer }
 import ./frame { Frame, Point }
 import ./geometry { Side }
 import ./ground_view { Lawn, Streets }
+import ./guide
+import ./hand
+import ./pieces_view { Handles, Pieces }
 import ./plan { Plan }
-import ./roofs_view { BuildingRoof, ShedRoof }
 import ./shapes { Dimension, Patch, halfway }
 import ./state
 import ./units { metres }
-import ./wording { building_name }
 import ./zoning
 
 pub view PlanDrawing() {
   live frame = Frame.around(state.shown)
 
   <figure class="plan">
-    <svg viewBox="0 0 {@frame.width} {@frame.height}" role="group" aria-label="Plan of the lot">
+    <svg
+      viewBox="0 0 {@frame.width} {@frame.height}"
+      role="group"
+      aria-label="Plan of the lot"
+      on.pointermove={hand.follow(event, @frame)}
+      on.pointerup={hand.let_go(event)}
+      on.pointercancel={hand.cancel()}
+    >
       <pattern
         id="hatch"
         width="7"
@@ -28,26 +36,19 @@ pub view PlanDrawing() {
       </pattern>
       <Streets lot={state.shown.site.lot} frame={@frame}/>
       <Lawn current={state.shown} frame={@frame}/>
-      for index, building in state.shown.site.buildings key index {
-        <g class="building">
-          <BuildingRoof
-            building={building}
-            name={building_name(state.shown.site, index)}
-            frame={@frame}
-          />
-        </g>
-      }
-      <g class="shed" class.fails={not state.failures.is_empty()}>
-        <ShedRoof shed={state.shown.shed} frame={@frame}/>
-      </g>
+      <Pieces frame={@frame}/>
       if alternatives.outlined is some(suggestion) {
         <Patch class="outline-halo" area={@frame.area(suggestion.shed.roof_outline())}/>
         <Patch class="outline" area={@frame.area(suggestion.shed.roof_outline())}/>
       }
       <LotSize current={state.shown} frame={@frame}/>
       <ShedDistances current={state.shown} frame={@frame}/>
+      <Handles piece={guide.chosen} frame={@frame}/>
     </svg>
     <figcaption>
+      <p id="plan-hint">
+        "Drag anything to move it, or a corner to resize it. Arrow keys work too."
+      </p>
       <ul class="legend">
         <li><span class="swatch open-ground"></span>"Room for these walls"</li>
         <li><span class="swatch height-band"></span>"Needs a lower roof"</li>

@@ -10,7 +10,7 @@
 }
 
 .plan > svg {
-  height: clamp(26rem, 100dvh - 21.5rem, 46rem);
+  height: clamp(31rem, 100dvh - 23.5rem, 46rem);
   background: var(--neighbours);
 }
 
@@ -87,3 +87,24 @@ figure .plate-words { font-weight: 600; font-variant-numeric: tabular-nums }
 .outline, .outline-halo { fill: none; pointer-events: none; stroke-linejoin: round }
 .outline-halo { stroke: var(--sheet); stroke-width: 4; opacity: 0.8 }
 .outline { fill: var(--idea); fill-opacity: 0.14; stroke: var(--idea); stroke-width: 2.2; stroke-dasharray: 6 4 }
+
+.building, .shed {
+  cursor: grab;
+  outline: none;
+
+  &:active { cursor: grabbing }
+  &:focus-visible .roof { stroke: var(--ink); stroke-width: 3 }
+}
+
+.reach { fill: transparent }
+.knob { fill: var(--sheet); stroke: var(--ink); stroke-width: 1.5 }
+.handle { cursor: nesw-resize }
+.handle:is([data-corner="rear-left"], [data-corner="front-right"]) { cursor: nwse-resize }
+.handles.tiny { visibility: hidden }
+
+#plan-hint {
+  margin: 0.5rem 0.75rem -0.3rem;
+  color: var(--muted-foreground);
+  font-size: 0.82rem;
+  text-align: center;
+}

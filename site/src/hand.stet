@@ -1,0 +1,71 @@
+// Moving and resizing things on the plan, with a pointer or the arrow keys.
+import ./dragging { Grip, dragged }
+import ./editing { Piece, nudged }
+import ./frame { Frame }
+import ./geometry { Side }
+import ./guide
+import ./plan { Plan }
+import ./state
+
+// A pointer that has gone fewer pixels than this has only clicked.
+const click_slop = 3.0
+
+// `from` is the plan as the drag found it, and `press` is in pixels of the window.
+data Drag { piece: Piece, grip: Grip, from: Plan, pointer: Int, press: (F64, F64) }
+
+var drag: Drag? = none
+
+pub fn grab(event: PointerEvent, piece: Piece, grip: Grip) {
+  if event.button != 0 or (@drag is some(held) and held.pointer != event.id) { return }
+  guide.choose(piece)
+  press = (event.client_x, event.client_y)
+  @drag = Drag { piece, grip, from: state.saved, pointer: event.id, press }
+  match piece {
+    :shed => Window.focus("shed")
+    :building(index) => Window.focus("building-{index}")
+  }
+}
+
+// The event has to be the whole drawing's, since its size gives the scale.
+pub fn follow(event: PointerEvent, frame: Frame) {
+  held = @drag else return
+  if held.pointer != event.id { return }
+
+  // Something else has changed the plan meanwhile, such as a key or another tab.
+  if held.from != state.saved { return cancel() }
+
+  (right, down) = (event.client_x - held.press.0, event.client_y - held.press.1)
+  if max(right.abs(), down.abs()) < click_slop { return state.drop_draft() }
+  pixels_per_cm = frame.scale * min(event.width / frame.width, event.height / frame.height)
+  (across, along) = (whole_cm(right / pixels_per_cm), whole_cm(-down / pixels_per_cm))
+  state.preview(dragged(held.from, held.piece, held.grip, across, along))
+}
+
+fn whole_cm(length: F64) -> Int {
+  length.round().to_int_clamped(-plan.max_lot_side, plan.max_lot_side)
+}
+
+pub fn let_go(event: PointerEvent) {
+  if @drag?.pointer != some(event.id) { return }
+  @drag = none
+  state.keep_draft()
+}
+
+pub fn cancel() {
+  if @drag.take() is not none { state.drop_draft() }
+}
+
+pub fn press_key(event: KeyEvent, piece: Piece) {
+  toward: Side = match event.key {
+    "ArrowLeft" => :left
+    "ArrowRight" => :right
+    "ArrowUp" => :rear
+    "ArrowDown" => :front
+    "Enter" => return guide.choose(piece)
+    "Escape" => return cancel()
+    else => return
+  }
+
+  event.prevent_default()
+  state.save(nudged(state.shown, piece, toward, if event.shift { 1 } else { 10 }))
+}

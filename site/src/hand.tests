@@ -1,0 +1,90 @@
+import test_tabs { BrowserTab, css, open_blank_tab, open_tab }
+import ./helpers { drawn }
+
+with test_tabs
+
+const first_place = (990, 2080, 400, 300)
+
+fn shed_walls(tab: BrowserTab) -> (Int, Int, Int, Int) {
+  drawn(tab, ".shed .walls", lot_width: 1600)
+}
+
+// The pixel of the drawing that's over a point of the first example's lot, given in metres.
+fn pixel(tab: BrowserTab, x: F64, y: F64) -> (F64, F64) {
+  drawing = tab.bounding_box(css(".plan"))
+  lot = tab.bounding_box(css(".plan rect.lot"))
+  (lot.x - drawing.x + lot.width * x / 16.0, lot.y - drawing.y + lot.height * (1.0 - y / 25.0))
+}
+
+fn point(tab: BrowserTab, x: F64, y: F64) {
+  (left, top) = pixel(tab, x, y)
+  tab.point_at(css(".plan"), left, top)
+}
+
+fn start_drag(tab: BrowserTab, from: (F64, F64), to: (F64, F64)) {
+  point(tab, from.0, from.1)
+  tab.pointer_down()
+  point(tab, to.0, to.1)
+}
+
+test "the verdict follows the shed as it's dragged, and the drop is saved" {
+  tab = open_tab("/")
+  start_drag(tab, (12.0, 22.0), (8.0, 19.0))
+  expect tab.is_visible("No permit needed")
+  tab.pointer_up()
+  point(tab, 3.0, 3.0)
+  expect tab.value("From the left fence") == "5.90"
+  tab.reload()
+  expect shed_walls(tab) == (590, 1780, 400, 300)
+}
+
+test "Escape drops a drag, and a click moves nothing" {
+  tab = open_tab("/")
+  start_drag(tab, (12.0, 22.0), (8.0, 19.0))
+  tab.press("escape")
+  point(tab, 7.0, 19.0)
+  tab.pointer_up()
+  tab.click("Shed on the plan")
+  expect shed_walls(tab) == first_place
+}
+
+test "a corner resizes the shed, or the building that was last picked" {
+  tab = open_tab("/")
+  start_drag(tab, (9.65, 20.55), (8.65, 21.05))
+  tab.pointer_up()
+  expect shed_walls(tab) == (890, 2130, 500, 250)
+  tab.click("House on the plan")
+  start_drag(tab, (12.9, 15.4), (11.9, 16.4))
+  tab.pointer_up()
+  expect tab.value("Width") == "7.00" and tab.value("Depth") == "9.50"
+}
+
+test "an answer that's still being typed survives a drag" {
+  tab = open_tab("/")
+  tab.click("Shed")
+  tab.type("Shed depth", "3.5")
+  start_drag(tab, (12.0, 22.0), (8.0, 22.0))
+  tab.pointer_up()
+  expect shed_walls(tab) == (590, 2030, 400, 350)
+}
+
+test "a finger drags the shed, and an interrupted touch puts it back" {
+  tab = open_blank_tab()
+  tab.add_touch_screen()
+  tab.visit("/")
+  (from, to) = (pixel(tab, 12.0, 22.0), pixel(tab, 8.0, 19.0))
+  tab.finger_down(css(".plan"), from.0, from.1)
+  tab.finger_move(css(".plan"), to.0, to.1)
+  expect shed_walls(tab) == (590, 1780, 400, 300)
+  tab.cancel_touch()
+  expect shed_walls(tab) == first_place
+}
+
+test "the arrow keys move the shed by 10 cm, or by 1 with Shift" {
+  tab = open_tab("/")
+  for key in ["left", "left", "up", "shift+down", "shift+right"] {
+    tab.press_in("Shed on the plan", key)
+  }
+
+  expect shed_walls(tab) == (971, 2089, 400, 300)
+}

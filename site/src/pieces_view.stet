@@ -1,0 +1,93 @@
+// The buildings and the shed on the plan, as things that can be picked up.
+import ./dragging { Grip }
+import ./editing { Piece }
+import ./frame { Frame }
+import ./geometry { Side }
+import ./hand
+import ./roofs_view { BuildingRoof, ShedRoof }
+import ./state
+import ./wording { building_name }
+
+// Anything that's drawn smaller than this is hard to grab, and handles would hide it.
+const finger = 32.0
+
+pub view Pieces(frame: Frame) {
+  (site, shed) = (state.shown.site, state.shown.shed)
+
+  for index, building in site.buildings key index {
+    name = building_name(site, index)
+    <Movable
+      piece={:building(index)}
+      id="building-{index}"
+      class="building"
+      aria-label="{name} on the plan"
+    >
+      <BuildingRoof building={building} name={name} frame={frame}/>
+    </Movable>
+  }
+  <Movable
+    piece={:shed}
+    id="shed"
+    class="shed"
+    class.fails={not state.failures.is_empty()}
+    aria-label="Shed on the plan"
+  >
+    middle = frame.area(shed.walls()).middle()
+    <circle class="reach" cx={middle.x} cy={middle.y} r={finger / 2.0}/>
+    <ShedRoof shed={shed} frame={frame}/>
+  </Movable>
+}
+
+view Movable(piece: Piece, children: view(), ...g) {
+  <Grabbable
+    piece={piece}
+    grip={:whole}
+    tabindex="0"
+    role="button"
+    aria-describedby="plan-hint"
+    on.keydown={hand.press_key(event, piece)}
+    ...
+  >
+    children()
+  </Grabbable>
+}
+
+// The empty pointermove keeps the pointer's events coming once it has left the element, and a touch
+// that starts here mustn't scroll the page.
+view Grabbable(piece: Piece, grip: Grip, children: view(), ...g) {
+  <g
+    on.pointerdown={hand.grab(event, piece, grip)}
+    on.pointermove={}
+    on.mousedown.prevent={}
+    on.touchstart.prevent={}
+    ...
+  >
+    children()
+  </g>
+}
+
+pub view Handles(piece: Piece, frame: Frame) {
+  roof = frame.area(match piece {
+    :shed => state.shown.shed.roof_outline()
+    :building(index) => state.shown.site.buildings[index].roof_outline()
+  })
+
+  // They're hidden and not removed, since one of them may be in her hand.
+  <g class="handles" class.tiny={min(roof.width, roof.height) < finger * 0.75}>
+    for flank in [Side.left, :right] {
+      for end in [Side.front, :rear] {
+        x = if flank == :left { roof.x } else { roof.x + roof.width }
+        y = if end == :rear { roof.y } else { roof.y + roof.height }
+        <Grabbable
+          piece={piece}
+          grip={:corner(flank, end)}
+          class="handle"
+          data-corner="{end.name}-{flank.name}"
+        >
+          <circle class="reach" cx={x} cy={y} r="11"/>
+          <circle class="knob" cx={x} cy={y} r="4.5"/>
+        </Grabbable>
+      }
+    }
+  </g>
+}
