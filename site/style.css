@@ -1,5 +1,6 @@
 @import "stet/look";
 @import "./styles/plan.css";
+@import "./styles/elevations.css";
 @import "./styles/questions.css";
 @import "./styles/answer.css";
 

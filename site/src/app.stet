@@ -1,6 +1,7 @@
 import icons { Icon }
 import widgets/toasts
 import ./alternatives { Alternatives }
+import ./elevation_view { Elevations }
 import ./plan_view { PlanDrawing }
 import ./questions { Questions }
 import ./verdict_view { Passes, Verdict }
@@ -16,7 +17,7 @@ view Page() {
     </header>
     <main class="desk">
       <Questions/>
-      <div class="drawings"><PlanDrawing/></div>
+      <div class="drawings"><PlanDrawing/><Elevations/></div>
       <div class="answer"><Verdict/><Alternatives/><Passes/></div>
     </main>
     <toasts.ToastList/>
