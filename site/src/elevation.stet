@@ -57,6 +57,12 @@ pub fn body(shed: Shed, from: Side) -> Outline {
     + [(end, height_at(top, end)), (end, 0.0)]
 }
 
+// Up one wall, out round the overhangs and down the other wall, in a single line.
+pub fn outline(shed: Shed, from: Side) -> Outline {
+  ((start, end), top) = (wall_ends(shed, from), skyline(shed, from))
+  [(start, 0.0), (start, height_at(top, start))] + top + [(end, height_at(top, end)), (end, 0.0)]
+}
+
 fn height_at(line: Outline, at: F64) -> F64 {
   next =
     line[1..].find_where(((position, _)) => position >= at) else panic("walls are under the roof")

@@ -1,7 +1,7 @@
 // Two views from the ground, which show the roof against the height limit.
 import ./alternatives
 import ./editing { nearer }
-import ./elevation { Outline, body, limit_line, lot_span, shows_slope, skyline, wall_ends }
+import ./elevation { Outline, body, limit_line, lot_span, outline, shows_slope, skyline, wall_ends }
 import ./frame { Point }
 import ./geometry { Side }
 import ./plan { Plan, Shed }
@@ -46,7 +46,7 @@ fn Camera.transform(self) -> Text {
   "translate({-@start * @scale} {ground_y}) scale({@scale} {-@scale})"
 }
 
-fn points(outline: Outline) -> Text { outline.map(((at, height)) => "{at},{height}").join(" ") }
+fn points(line: Outline) -> Text { line.map(((at, height)) => "{at},{height}").join(" ") }
 
 // The sky over the limit, and for some way over the neighbours.
 fn above(limit: Outline) -> Outline {
@@ -87,7 +87,7 @@ view Elevation(from: Side, caption: Str) {
         </g>
         <polyline class="limit" points={points(limit)}/>
         if alternatives.outlined is some(suggestion) {
-          <polyline class="outline" points={points(body(suggestion.shed, from))}/>
+          <polyline class="outline" points={points(outline(suggestion.shed, from))}/>
         }
       </g>
       <Boundary side={from} foot={camera.point(0.0, 0.0)} scale={camera.scale}/>

@@ -24,7 +24,8 @@ test "the first example shows a slope from the front and a gable from the side" 
 }
 
 test "the suggestion is outlined there too" {
-  expect corners(open_tab("/"), :left, ".outline") == "875,0 875,360 1275,360 1275,0"
+  expect corners(open_tab("/"), :left, ".outline")
+    == "875,0 875,360 850,360 1300,360 1275,360 1275,0"
 }
 
 test "a lean-to's walls meet its slope, and a narrow lot's limit never reaches the cap" {

@@ -16,7 +16,7 @@ test "the first example misses the side street and the height limit" {
     "The wall is 2.10 m from it, and has to be at least 3.00 m.",
     "Height of the ridge",
     "0.46 m too high",
-    "It's 3.60 m high and 1.85 m from the right street, where the limit is 3.14 m.",
+    "The roof reaches 3.60 m at 1.85 m from the right street, where the limit is 3.14 m. By the rear fence it's 0.12 m too high.",
   ]
   expect tab.texts(css(".passes strong")) == [
     "14.80 m to spare",
@@ -69,10 +69,10 @@ test "a roof over the fence, a roof over the cap and walls that overlap are each
   expect failures(open_with(site, shed_at(10, 1000, roof)))[3..] == [
     "Height of the low edge",
     "0.12 m too high",
-    "It's 2.40 m high and 0.30 m past the left fence, where the limit is 2.28 m.",
+    "The roof reaches 2.40 m at 0.30 m past the left fence, where the limit is 2.28 m.",
     "Height of the high edge",
     "0.50 m too high",
-    "It's 4.50 m high, and nothing may be over 4.00 m.",
+    "The roof reaches 4.50 m, and nothing may be over 4.00 m.",
     "Gap to house 2",
     "0.90 m too close",
     "The walls overlap by 0.30 m, and have to be 0.60 m apart.",

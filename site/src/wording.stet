@@ -62,12 +62,36 @@ pub fn reason(current: Plan, finding: Finding) -> Text {
     :gap(_) if finding.measured < 0 =>
       "The walls overlap by {length}, and have to be {limit} apart."
     :gap(_) => "The walls are {length} apart, and have to be at least {limit}."
-    :height(_, _) if finding.limit == zoning.height_cap * 10 =>
-      "It's {length} high, and nothing may be over {limit}."
-    :height(level, side) =>
-      "It's {length} high and {place(current, level, side)}, where the limit is {limit}."
+    :height(level, side) => height_reason(current, finding, level, side)
     :coverage => coverage_reason(current, finding)
   }
+}
+
+fn height_reason(current: Plan, finding: Finding, level: Level, nearest: Side) -> Text {
+  (height, limit) = (metres_from_mm(finding.measured), metres_from_mm(finding.limit))
+  if finding.limit == zoning.height_cap * 10 {
+    return "The roof reaches {height}, and nothing may be over {limit}."
+  }
+
+  var words =
+    "The roof reaches {height} at {place(current, level, nearest)}, where the limit is {limit}."
+  for side in Side.all {
+    if side == nearest { continue }
+    miss = miss_beside(current, level, side) else continue
+    words.add(
+      " By the {boundary_name(current.site.lot, side)} it's {metres_from_mm(miss)} too high."
+    )
+  }
+
+  words
+}
+
+// How far a level is over the sloping limit that rises from one boundary, if it is.
+fn miss_beside(current: Plan, level: Level, side: Side) -> Int? {
+  limit =
+    zoning.height_limit_mm(zoning.roof_distance_mm(current.site.lot, current.shed, level, side))
+  miss = current.shed.roof.height(level) * 10 - limit
+  if miss > 0 and limit < zoning.height_cap * 10 { miss } else { none }
 }
 
 fn place(current: Plan, level: Level, side: Side) -> Text {
