@@ -53,9 +53,14 @@ html, body { background: var(--paper) }
   font-size: 1.5rem;
 }
 
+.toolbar { display: flex; gap: 0.15rem; margin-left: auto }
+
 .desk {
   display: grid;
-  grid-template: "questions drawings answer" / 22rem minmax(0, 1fr) 25rem;
+  grid-template:
+    "questions drawings answer" auto
+    "rules drawings answer" 1fr
+    / 22rem minmax(0, 1fr) 25rem;
   align-items: start;
   gap: 1.1rem;
   padding: 0;
@@ -76,4 +81,17 @@ figure {
 
   > svg { display: block; width: 100%; user-select: none }
   text { fill: var(--ink); font-size: 13px; text-anchor: middle; dominant-baseline: central }
+}
+
+.rules {
+  grid-area: rules;
+  padding-inline: 0.4rem;
+  color: var(--muted-foreground);
+  font-size: 0.87rem;
+  line-height: 1.45;
+
+  h2 { margin: 0; color: var(--ink); font-size: 1.05rem }
+  p, li { margin: 0.35rem 0 0 }
+  ol { margin: 0 0 0.6rem; padding-left: 1.2rem }
+  strong { color: var(--ink) }
 }

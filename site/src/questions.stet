@@ -63,7 +63,7 @@ view LotQuestion() {
   lot = state.shown.site.lot
 
   <p>
-    "Stand in the front street and face your lot. Left and right are as you see them from there."
+    "Type over what's here, and the plan redraws as you answer. Left and right are as you see them from the front street."
   </p>
   <div class="pair">
     <LengthField label="Lot width" measure={:lot_width}/>

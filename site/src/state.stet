@@ -3,17 +3,29 @@
 // While a number is being typed or a piece dragged, the page shows a draft. Each new draft is made
 // from the saved plan, so the values on the way leave no trace, and a draft can simply be dropped.
 import storage
+import extra/undo { History }
 import ./examples
 import ./plan { Plan }
 import ./verdict
 
-live store = storage.slot("plan", examples.corner_lot, on.outside_change: @draft = none)
+live store = storage.slot("plan", examples.corner_lot, on.outside_change: forget())
+var history = History<Plan>.new()
 var draft: Plan? = none
 
 pub live saved = @store.value
 pub live shown = @draft else @saved
+pub live can_undo = @history.can_undo() or @shown != @saved
+pub live can_redo = @history.can_redo() and @shown == @saved
 pub live findings = verdict.findings(@shown.site, @shown.shed)
 pub live failures = @findings.filter(it => not it.passes())
+
+// A number that's still being typed when the tab is closed or reloaded isn't lost.
+task keep_on_leaving {
+  loop {
+    await Window.wait_for(["pagehide"])
+    keep_draft()
+  }
+}
 
 pub fn preview(next: Plan) { @draft = next }
 pub fn drop_draft() { @draft = none }
@@ -24,5 +36,25 @@ pub fn keep_draft() {
 
 pub fn save(next: Plan) {
   @draft = none
-  if next != @saved { @store.set(next) }
+  if next == @saved { return }
+  @history.record(copy @saved)
+  @store.set(next)
+}
+
+pub fn undo() {
+  keep_draft()
+  var current = copy @saved
+  if @history.undo(edit current) { @store.set(current) }
+}
+
+pub fn redo() {
+  keep_draft()
+  var current = copy @saved
+  if @history.redo(edit current) { @store.set(current) }
+}
+
+// Another tab has changed the plan, and an Undo here would erase its work.
+fn forget() {
+  @draft = none
+  @history.clear()
 }

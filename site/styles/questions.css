@@ -1,8 +1,6 @@
 /* The questions and their fields. */
 .questions {
   grid-area: questions;
-  position: sticky;
-  top: 1rem;
   border: 1px solid var(--rule);
   border-radius: 14px;
   background: var(--sheet);

@@ -1,0 +1,68 @@
+import test_tabs { BrowserTab, css, open_tab, role }
+
+with test_tabs
+
+fn choose_example(tab: BrowserTab, label: Str) {
+  tab.click("Start from")
+  tab.click(role(:menuitem, label))
+}
+
+fn headlines(tab: BrowserTab) -> List<Text> { tab.texts(css(".alternatives h3")) }
+
+test "the crowded lot's shed can tuck under the house's eaves" {
+  tab = open_tab("/")
+  choose_example(tab, "A crowded lot")
+
+  // The 0.41 m² is 10 cm along the 4.1 m side of the roof, or 12.5 cm along the 3.3 m side.
+  expect tab.texts(css(".failures strong")) == ["0.41 m² too much"]
+  expect headlines(tab)
+    == ["Cut the overhang to 0.27 m", "Trim it to 3.50 × 2.60 m", "Move it 2.80 m to the front"]
+}
+
+test "the narrow garden's lean-to can be turned round, and the empty lot passes" {
+  tab = open_tab("/")
+  choose_example(tab, "A narrow garden")
+  expect headlines(tab).has("Turn it to face the other way")
+  choose_example(tab, "An empty lot")
+  expect tab.is_visible("No permit needed")
+}
+
+test "a typed answer, a suggestion and an example are each one step to undo" {
+  tab = open_tab("/")
+  expect tab.is_disabled("Undo") and tab.is_disabled("Redo")
+  tab.type("Lot width", "17.25")
+  tab.click("Use this: Trim it to 2.85 × 2.40 m")
+  choose_example(tab, "An empty lot")
+  tab.click("Undo")
+  expect tab.value("Lot width") == "17.25" and tab.is_visible("No permit needed")
+  tab.press("ctrl+z")
+  expect tab.value("Lot width") == "17.25" and tab.is_visible("This needs a permit")
+  tab.click("Undo")
+  expect tab.value("Lot width") == "16.00" and tab.is_disabled("Undo")
+  tab.press("ctrl+shift+z")
+  expect tab.value("Lot width") == "17.25"
+}
+
+test "undoing the building that's open leaves the page whole" {
+  tab = open_tab("/")
+  tab.click("Buildings")
+  tab.click("Add a building")
+  tab.click(role(:menuitem, "Porch"))
+  tab.click("Undo")
+  expect tab.texts(css(".building-list strong")) == ["House", "Garage"]
+  expect tab.count(css(".handle")) == 4
+}
+
+test "two tabs share the plan, and neither can undo the other's work" {
+  (first, second) = (open_tab("/"), open_tab("/"))
+  first.type("Lot width", "18")
+  first.press("enter")
+  first.type("Lot depth", "40")
+  second.type("Lot depth", "30")
+  second.press("enter")
+  first.press("enter")
+  expect [first, second].all(
+    it => it.value("Lot width") == "18.00" and it.value("Lot depth") == "30.00"
+  )
+  expect first.is_disabled("Undo")
+}
