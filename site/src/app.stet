@@ -1,5 +1,6 @@
 // A planning guide that says whether a shed needs a permit, and how it could do without one.
 import icons { Icon }
+import widgets/dialog
 import widgets/shortcuts { Command }
 import widgets/toasts
 import ./alternatives { Alternatives }
@@ -43,6 +44,7 @@ view Page() {
       <div class="answer"><Verdict/><Alternatives/><Passes/></div>
       <Rules/>
     </main>
+    <dialog.ConfirmDialog/>
     <toasts.ToastList/>
   </div>
 }

@@ -4,6 +4,7 @@ import widgets/menus
 import widgets/toasts
 import ./examples { Example }
 import ./guide
+import ./sharing
 import ./state
 
 fn start_from(example: Example) {
@@ -40,5 +41,7 @@ pub view Toolbar() {
         <menus.MenuItem on.click={start_from(example)}>{example.label}</menus.MenuItem>
       }
     </menus.Menu>
+    <button class="ghost" on.click={sharing.copy_link()}><Icon name={icons.link}/> "Copy link"</button>
+    <button class="ghost wide-only" on.click={Window.print()}><Icon name={icons.printer}/> "Print"</button>
   </div>
 }

@@ -1,0 +1,36 @@
+import test_tabs { BrowserTab, open_tab }
+
+with test_tabs
+
+// The address of a plan whose lot is 18.5 m wide.
+fn shared_address() -> Text {
+  tab = open_tab("/", browser: "sender")
+  tab.type("Lot width", "18.5")
+  tab.click("Copy link")
+  expect tab.is_visible("A link to this plan has been copied.")
+  link = tab.copied() else panic("nothing was copied")
+  "/#{link.cut('#').1 else panic("the link has no fragment")}"
+}
+
+test "a link opens the same plan in another browser, where it's then saved" {
+  tab = open_tab(shared_address())
+  expect tab.value("Lot width") == "18.50" and tab.address() == "/"
+  tab.reload()
+  expect tab.value("Lot width") == "18.50"
+}
+
+test "a link asks before it replaces someone's own plan" {
+  (answer, width) = each(("Keep mine", "30.00"), ("Open it", "18.50"))
+  own = open_tab("/")
+  own.type("Lot width", "30")
+  own.press("enter")
+  tab = open_tab(shared_address())
+  tab.click(answer)
+  expect tab.value("Lot width") == width and tab.address() == "/"
+}
+
+test "a link that has been cut short changes nothing" {
+  tab = open_tab(shared_address()[..100])
+  expect tab.is_visible("That link is damaged, so your plan is as it was.")
+  expect tab.value("Lot width") == "16.00"
+}
