@@ -10,7 +10,7 @@ import ./questions { Questions }
 import ./rules_view { Rules }
 import ./state
 import ./toolbar { Toolbar }
-import ./verdict_view { Passes, Verdict }
+import ./verdict_view { Passes, Verdict, VerdictStrip }
 
 type Shortcut = undo | redo
 
@@ -44,6 +44,7 @@ view Page() {
       <div class="answer"><Verdict/><Alternatives/><Passes/></div>
       <Rules/>
     </main>
+    <VerdictStrip/>
     <dialog.ConfirmDialog/>
     <toasts.ToastList/>
   </div>

@@ -37,3 +37,17 @@ test "no run of clicks and keys breaks the page" {
   tab = open_tab("/")
   tab.run_random_steps(150)
 }
+
+test "each step fits a phone, where a strip leads to the verdict" {
+  tab = open_tab("/")
+  expect not tab.is_visible(css(".verdict-strip"))
+  tab.resize(360, 740)
+  for step in ["Streets", "Buildings", "Shed", "Roof"] {
+    tab.click(step)
+    expect not tab.overflows_horizontally(css("html"))
+  }
+
+  expect tab.texts(css(".verdict-strip strong")) == ["Needs a permit"]
+  tab.click(css(".verdict-strip"))
+  expect tab.is_focused(css("#verdict"))
+}

@@ -41,7 +41,11 @@ pub view Toolbar() {
         <menus.MenuItem on.click={start_from(example)}>{example.label}</menus.MenuItem>
       }
     </menus.Menu>
-    <button class="ghost" on.click={sharing.copy_link()}><Icon name={icons.link}/> "Copy link"</button>
-    <button class="ghost wide-only" on.click={Window.print()}><Icon name={icons.printer}/> "Print"</button>
+    <button class="ghost" on.click={sharing.copy_link()}>
+      <Icon name={icons.link}/> "Copy link"
+    </button>
+    <button class="ghost wide-only" on.click={Window.print()}>
+      <Icon name={icons.printer}/> "Print"
+    </button>
   </div>
 }

@@ -29,6 +29,20 @@ pub view Verdict() {
   </section>
 }
 
+// On a small screen the verdict is out of sight, so this stays at the bottom of the window.
+pub view VerdictStrip() {
+  <button
+    class="plain verdict-strip"
+    class.fails={not state.failures.is_empty()}
+    on.click={Window.focus("verdict")}
+  >
+    <strong>
+      if state.failures.is_empty() { "No permit needed" } else { "Needs a permit" }
+    </strong>
+    <span>"See why"</span>
+  </button>
+}
+
 pub view Passes() {
   live passes = state.findings.filter(it => it.passes())
 
