@@ -23,12 +23,19 @@ pub fn instructions(current: Plan, suggestion: Suggestion) -> Text {
   (before, after) = (current.shed, suggestion.shed)
   place = new_place(Plan { ..current, shed: after })
   match suggestion.way {
-    :move | :turn => "Keep its size and height, and stand it {place}."
+    :move | :turn => "Keep its size and height, and stand it {place}.{tucked_in(current)}"
     :trim =>
       "Take {cuts(before, after)}. That leaves {square_metres(after.walls().area())} of floor."
     :lower | :overhang => "The walls stay where they are, with all of the floor."
     :mix => "{wording.capitalized(listed(other_changes(before, after) + ["stand it {place}"]))}."
   }
+}
+
+// It isn't obvious how a move can help with the ground that's covered.
+fn tucked_in(current: Plan) -> Str {
+  site = current.site
+  if zoning.ground_covered(site, current.shed) <= zoning.coverage_limit(site.lot) { return "" }
+  " Its roof then shares enough ground with another, and that counts once."
 }
 
 fn listed(parts: [Text]) -> Text {

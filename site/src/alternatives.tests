@@ -1,5 +1,5 @@
 import test_tabs { BrowserTab, css, open_tab }
-import ./helpers { drawn, house, open_site, open_with, shed_at }
+import ./helpers { drawn, house, open_site, open_with, shed_at, unbroken }
 import ./plan { Roof, Site }
 
 with test_tabs
@@ -29,7 +29,7 @@ test "using any suggestion leaves nothing to apply for" {
     "Turn it a quarter clockwise",
   ]
 
-  tab.click("Use this: {headlines[index]}")
+  tab.click(unbroken("Use this: {headlines[index]}"))
   expect tab.is_visible("No permit needed") and tab.is_focused(css("#verdict"))
   expect offers(tab) == [] and tab.count(css(".outline")) == 0
 }
@@ -37,9 +37,9 @@ test "using any suggestion leaves nothing to apply for" {
 test "the first suggestion is outlined on the plan, until another is pointed at" {
   tab = open_with(open_site, shed_at(70, 2000))
   expect drawn(tab, ".outline") == (100, 2000, 400, 300)
-  tab.hover(css("h3", text: "Trim it to 3.70 × 3.00 m"))
+  tab.hover(css("h3", text: unbroken("Trim it to 3.70 × 3.00 m")))
   expect drawn(tab, ".outline") == (100, 2000, 370, 300)
-  tab.focus("Use this: Move it 0.30 m to the right")
+  tab.focus(unbroken("Use this: Move it 0.30 m to the right"))
   expect drawn(tab, ".outline") == (100, 2000, 400, 300)
 }
 
@@ -61,6 +61,6 @@ test "when no one change is enough, several are spelled out" {
 
 test "a lot that's full says so" {
   tab = open_with(Site { ..open_site, buildings: [house(0, 0, 2000, 1100)] }, shed_at(700, 2000))
-  expect tab.has_text(css(".no-way"), "Even a low shed of 1.50 × 1.50 m breaks a rule")
+  expect tab.has_text(css(".no-way"), unbroken("Even a low shed of 1.50 × 1.50 m breaks a rule"))
   expect offers(tab) == []
 }

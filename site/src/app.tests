@@ -1,4 +1,5 @@
 import test_tabs { css, open_blank_tab, open_tab }
+import ./helpers { unbroken }
 
 with test_tabs
 
@@ -28,7 +29,7 @@ test "a saved plan that can't be read gives way to the example" {
 test "the guide still works when nothing can be saved" {
   tab = open_tab("/")
   tab.set_storage_full(true)
-  tab.click("Use this: Trim it to 2.85 × 2.40 m")
+  tab.click(unbroken("Use this: Trim it to 2.85 × 2.40 m"))
   expect tab.is_visible("No permit needed")
 }
 

@@ -1,5 +1,5 @@
 import test_tabs { BrowserTab, css, open_tab, role }
-import ./helpers { drawn, open_site, open_with, shed_at }
+import ./helpers { drawn, open_site, open_with, shed_at, unbroken }
 
 with test_tabs
 
@@ -25,7 +25,7 @@ test "a building is added clear of the shed, measured, and removed again" {
   }
 
   expect drawn(tab, ".building .roof") == (1150, 650, 500, 700)
-  expect tab.is_visible("35.00 m² of the lot is covered already.")
+  expect tab.is_visible(unbroken("35.00 m² of the lot is covered already."))
   tab.click("Remove Garage")
   expect tab.is_visible("Nothing is built here yet.") and tab.count(css(".building")) == 0
 }
@@ -33,7 +33,7 @@ test "a building is added clear of the shed, measured, and removed again" {
 test "removing one building leaves the other's measurements alone" {
   tab = open_tab("/")
   tab.click("Buildings")
-  expect tab.is_visible("99.84 m² of the lot is covered already.")
+  expect tab.is_visible(unbroken("99.84 m² of the lot is covered already."))
   tab.click("Measure Garage")
   tab.type("Depth", "5")
   tab.click("Remove House")
@@ -57,5 +57,5 @@ test "a house that's wider than the lot is pointed out, and counts only inside i
   tab.click("Buildings")
   tab.click("Remove Garage")
   expect tab.is_visible("This doesn't fit on the lot. Only the part inside counts.")
-  expect tab.is_visible("65.10 m² of the lot is covered already.")
+  expect tab.is_visible(unbroken("65.10 m² of the lot is covered already."))
 }

@@ -39,3 +39,7 @@ pub fn drawn(tab: BrowserTab, selector: Str, lot_width: Int = 2000) -> (Int, Int
   cm = lengths.map(it => (it / lot[2] * F64(lot_width)).round().to_int_clamped(-99_999, 99_999))
   (cm[0], cm[1], cm[2], cm[3])
 }
+
+// Puts in the no-break space that the page has before each unit. `texts` reads that as a plain
+// space, but a target has to match it.
+pub fn unbroken(text: Str) -> Text { text.replace(" m", "\u{a0}m") }

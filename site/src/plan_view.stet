@@ -8,9 +8,9 @@ import ./guide
 import ./hand
 import ./pieces_view { Handles, Pieces }
 import ./plan { Plan }
-import ./shapes { Dimension, Patch, halfway }
+import ./shapes { Dimension, Patch, Tag, halfway }
 import ./state
-import ./units { metres }
+import ./units { metres, size }
 import ./zoning
 
 pub view PlanDrawing() {
@@ -41,13 +41,15 @@ pub view PlanDrawing() {
         <Patch class="outline-halo" area={@frame.area(suggestion.shed.roof_outline())}/>
         <Patch class="outline" area={@frame.area(suggestion.shed.roof_outline())}/>
       }
+      <ShedName current={state.shown} frame={@frame}/>
       <LotSize current={state.shown} frame={@frame}/>
       <ShedDistances current={state.shown} frame={@frame}/>
       <Handles piece={guide.chosen} frame={@frame}/>
     </svg>
     <figcaption>
       <p id="plan-hint">
-        "Drag anything to move it, or a corner to resize it. Arrow keys work too."
+        "Drag anything to move it, or a corner to resize it."
+        <span class="wide-only">" Arrow keys work too."</span>
       </p>
       <ul class="legend">
         <li><span class="swatch open-ground"></span>"Room for these walls"</li>
@@ -56,6 +58,19 @@ pub view PlanDrawing() {
       </ul>
     </figcaption>
   </figure>
+}
+
+// The name goes on the side that's toward the middle of the lot.
+view ShedName(current: Plan, frame: Frame) {
+  roof = frame.area(current.shed.roof_outline())
+  y = if nearer(current, :front) == :rear { roof.y + roof.height + 22.0 } else { roof.y - 22.0 }
+  words = "Shed {size(current.shed.width, current.shed.depth)}"
+
+  <Tag
+    class="shed-name"
+    at={Point { x: roof.middle().x.clamp(70.0, frame.width - 70.0), y }}
+    words={words}
+  />
 }
 
 // These go along the boundaries that are further from the shed, out of the way of its own labels.

@@ -22,6 +22,7 @@ test "each roof and its walls are drawn where they stand" {
 test "the streets, the lot's size and the nearest distances are written on it" {
   tab = open_with(corner, shed_at(1350, 2500))
   expect tab.texts(css(".street-name")) == ["front street", "right street"]
+  expect tab.texts(css(".shed-name")) == ["Shed 4.00 × 3.00 m"]
   expect tab.texts(css(".lot-size")) == ["20.00 m", "30.00 m"]
   expect tab.texts(css(".distance")) == ["2.50 m", "2.00 m"]
   expect tab.texts(css(".distance.fails")) == ["2.50 m"]

@@ -10,7 +10,7 @@ import ./roof_question { RoofQuestion }
 import ./state
 import ./suggestions { turned }
 import ./units { metres, square_metres }
-import ./wording { boundary_name, capitalized }
+import ./wording { boundary_name }
 import ./zoning
 
 pub view Questions() {
@@ -83,12 +83,12 @@ view StreetsQuestion() {
       <label>
         <input
           type="checkbox"
-          aria-label="{capitalized(side.name)} boundary"
+          aria-label="Street at the {side.name}"
           checked={lot.has_street(side)}
           disabled={side == :front}
           on.change={state.save(with_street(state.shown, side, checked))}
         />
-        "{capitalized(side.name)} boundary"
+        "Street at the {side.name}"
         <small>"keep back {metres(zoning.setback(lot, side))}"</small>
       </label>
     }

@@ -1,5 +1,5 @@
 import test_tabs { BrowserTab, css, open_tab }
-import ./helpers { drawn, open_site, open_with, shed_at }
+import ./helpers { drawn, open_site, open_with, shed_at, unbroken }
 
 with test_tabs
 
@@ -13,7 +13,7 @@ test "answering each question in turn gives the verdict for those answers" {
     == ["That's 275.00 m², of which roofs may cover 96.25 m²."]
   tab.click("Next: Streets")
   expect tab.is_focused(css("#question"))
-  tab.click("Left boundary")
+  tab.click("Street at the left")
   expect tab.texts(css(".streets small"))
     == ["keep back 6.00 m", "keep back 3.00 m", "keep back 1.00 m", "keep back 1.00 m"]
   tab.click("Shed")
@@ -52,7 +52,7 @@ test "an answer that can't be used is marked, explained and left out" {
   expect tab.attribute("Lot width", "aria-invalid") == "true"
   tab.press("tab")
   expect tab.is_visible(
-    "“Lot width” takes 5.00 to 100.00 m, in whole centimetres. It's still 16.00 m."
+    unbroken("“Lot width” takes 5.00 to 100.00 m, in whole centimetres. It's still 16.00 m.")
   )
   expect tab.value("Lot width") == "16.00"
   expect drawn(tab, ".shed .walls", lot_width: 1600) == (990, 2080, 400, 300)

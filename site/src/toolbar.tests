@@ -1,4 +1,5 @@
 import test_tabs { BrowserTab, css, open_tab, role }
+import ./helpers { unbroken }
 
 with test_tabs
 
@@ -17,6 +18,7 @@ test "the crowded lot's shed can tuck under the house's eaves" {
   expect tab.texts(css(".failures strong")) == ["0.41 m² too much"]
   expect headlines(tab)
     == ["Cut the overhang to 0.27 m", "Trim it to 3.50 × 2.60 m", "Move it 2.80 m to the front"]
+  expect tab.has_text(css(".alternatives li"), "Its roof then shares enough ground with another")
 }
 
 test "the narrow garden's lean-to can be turned round, and the empty lot passes" {
@@ -31,7 +33,7 @@ test "a typed answer, a suggestion and an example are each one step to undo" {
   tab = open_tab("/")
   expect tab.is_disabled("Undo") and tab.is_disabled("Redo")
   tab.type("Lot width", "17.25")
-  tab.click("Use this: Trim it to 2.85 × 2.40 m")
+  tab.click(unbroken("Use this: Trim it to 2.85 × 2.40 m"))
   choose_example(tab, "An empty lot")
   tab.click("Undo")
   expect tab.value("Lot width") == "17.25" and tab.is_visible("No permit needed")

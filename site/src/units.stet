@@ -9,10 +9,11 @@ fn decimal(units: Int, places: Int) -> Text {
   "{sign}{(units.abs() / unit).with_commas()}.{fraction}"
 }
 
+// A no-break space keeps each unit on the same line as its number.
 pub fn bare_metres(cm: Int) -> Text { decimal(cm, 2) }
-pub fn metres(cm: Int) -> Text { "{decimal(cm, 2)} m" }
-pub fn metres_from_mm(mm: Int) -> Text { "{decimal(mm, 3)} m" }
-pub fn square_metres(square_cm: Int) -> Text { "{decimal(square_cm, 4)} m²" }
+pub fn metres(cm: Int) -> Text { "{decimal(cm, 2)}\u{a0}m" }
+pub fn metres_from_mm(mm: Int) -> Text { "{decimal(mm, 3)}\u{a0}m" }
+pub fn square_metres(square_cm: Int) -> Text { "{decimal(square_cm, 4)}\u{a0}m²" }
 pub fn size(width: Int, depth: Int) -> Text { "{bare_metres(width)} × {metres(depth)}" }
 
 // Reads "3", "3.5", ".5", "3,50" or "3.5 m" as centimetres. A third decimal place is refused, which

@@ -1,7 +1,10 @@
+import ./helpers { unbroken }
+
 test "an amount has just the places that it needs to be exact" {
-  expect [metres(5), metres(1200), metres(-30)] == ["0.05 m", "12.00 m", "−0.30 m"]
-  expect [metres_from_mm(3400), metres_from_mm(8)] == ["3.40 m", "0.008 m"]
-  expect square_metres(1) == "0.0001 m²" and square_metres(35_001_230) == "3,500.123 m²"
+  expect [metres(5), metres(1200), metres(-30)] == ["0.05 m", "12.00 m", "−0.30 m"].map(unbroken)
+  expect [metres_from_mm(3400), metres_from_mm(8)] == ["3.40 m", "0.008 m"].map(unbroken)
+  expect square_metres(1) == unbroken("0.0001 m²")
+    and square_metres(35_001_230) == unbroken("3,500.123 m²")
 }
 
 test "metres may be typed in the usual ways" {

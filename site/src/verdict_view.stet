@@ -76,4 +76,9 @@ view CoverageBar(finding: Finding) {
     <rect class="already" width="{F64(already) / one_percent}%"/>
     <rect class="limit" x="{F64(finding.limit) / one_percent}%" width="2"/>
   </svg>
+  <div class="bar-key" aria-hidden="true">
+    <span class="already">"there already"</span>
+    <span class="with-shed">"added by the shed"</span>
+    <span class="limit">"limit"</span>
+  </div>
 }

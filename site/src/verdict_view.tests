@@ -4,7 +4,7 @@ import ./plan { Lot, Roof, Site }
 
 with test_tabs
 
-fn failures(tab: BrowserTab) -> List<Text> { tab.texts(css(".failures li > :not(svg)")) }
+fn failures(tab: BrowserTab) -> List<Text> { tab.texts(css(".failures li > :is(h3, strong, p)")) }
 
 test "the first example misses the side street and the height limit" {
   tab = open_tab("/")

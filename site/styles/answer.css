@@ -5,7 +5,7 @@
   gap: 1.1rem;
 
   h2 { margin: 0 0 0.5rem; font-size: 1.2rem }
-  h3 { margin: 0; font: 600 0.95rem/1.35 var(--font-sans); letter-spacing: 0 }
+  h3 { margin: 0; font: 600 0.95rem/1.35 var(--font-sans); letter-spacing: 0; text-wrap: pretty }
   p { margin: 0 }
   ul { margin: 0; padding: 0; list-style: none }
 }
@@ -46,7 +46,7 @@
   border-top: 1px solid var(--rule);
 
   strong { color: var(--tone); font-size: 0.92rem; font-variant-numeric: tabular-nums }
-  p, svg { grid-column: 1 / -1 }
+  p, svg, .bar-key { grid-column: 1 / -1 }
   p { color: var(--muted-foreground); font-size: 0.87rem; line-height: 1.4 }
 }
 
@@ -68,8 +68,20 @@
   rect { y: 4px; height: 10px }
   .track { fill: var(--rule) }
   .with-shed { fill: var(--tone) }
-  .already { fill: light-dark(#9a9fa6, #6b7179) }
+  .already { fill: var(--built) }
   .limit { y: 0; height: 18px; fill: var(--ink) }
+}
+
+.bar-key {
+  display: flex;
+  gap: 0.9rem;
+  color: var(--muted-foreground);
+  font-size: 0.78rem;
+
+  span::before { content: ""; display: inline-block; width: 0.6rem; height: 0.6rem; margin-right: 0.3rem }
+  .already::before { background: var(--built) }
+  .with-shed::before { background: var(--tone) }
+  .limit::before { width: 2px; background: var(--ink) }
 }
 
 .alternatives {
@@ -90,6 +102,8 @@
     > svg { width: 1.25rem; height: 1.25rem; color: var(--idea) }
   }
 
+  li button { background: var(--idea); color: var(--sheet) }
+  li button:hover { filter: brightness(1.15) }
   li.outlined { border: 1.5px dashed var(--idea); background: var(--idea-wash) }
   li p { color: var(--muted-foreground); font-size: 0.87rem; line-height: 1.4 }
   > p { padding: 0.45rem 0.25rem 0; font-size: 0.85rem }

@@ -1,6 +1,8 @@
 /* The frame of the page, at its widest. */
 html, body { background: var(--paper) }
 
+h2 { font-family: var(--font-heading) }
+
 .page {
   max-width: 100rem;
   margin-inline: auto;
@@ -44,6 +46,8 @@ html, body { background: var(--paper) }
 
 .drawings {
   grid-area: drawings;
+  position: sticky;
+  top: 1rem;
   display: grid;
   gap: 1.1rem;
 }

@@ -10,7 +10,7 @@
 }
 
 .plan > svg {
-  height: clamp(31rem, 100dvh - 23.5rem, 46rem);
+  height: clamp(30rem, 100dvh - 25.5rem, 46rem);
   background: var(--neighbours);
 }
 
@@ -50,6 +50,8 @@
 
 .plate { fill: var(--sheet); stroke: var(--rule) }
 figure .plate-words { font-weight: 600; font-variant-numeric: tabular-nums }
+
+.shed-name { pointer-events: none }
 
 .dimension {
   pointer-events: none;

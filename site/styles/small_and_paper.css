@@ -28,9 +28,11 @@
   .masthead h1 { font-size: 1.3rem }
   .masthead p { font-size: 0.8rem }
   .emblem { width: 2.4rem; height: 2.4rem; font-size: 1.25rem }
-  .desk { grid-template: "plan" "questions" "answer" "elevations" "rules" / minmax(0, 1fr) }
+  .desk { grid-template: "plan" "questions" "elevations" "answer" "rules" / minmax(0, 1fr) }
   .plan > svg { height: 25rem }
-  .elevations { grid-template-columns: repeat(auto-fit, minmax(15rem, 1fr)) }
+  .legend { gap: 0.2rem 0.55rem; padding-inline: 0.2rem; font-size: 0.73rem }
+  .legend li { gap: 0.25rem }
+  .elevation text { font-size: 16px }
   .toasts { --toasts-inset: auto 0.75rem 4rem auto }
 
   .verdict-strip {
@@ -55,6 +57,7 @@
   .page { padding: 0; print-color-adjust: exact }
   .toolbar, .questions, .handles, #plan-hint, .alternatives button { display: none }
   .desk { grid-template: "drawings answer" auto "rules answer" 1fr / 1fr 1fr }
+  .drawings { position: static }
   .plan > svg { height: 24rem }
   .elevations { grid-template-columns: 1fr 1fr; gap: 0.5rem }
   li, figure { break-inside: avoid }
