@@ -49,26 +49,9 @@ spec fn is_covered(rects: [Rect], x: Int, y: Int) -> Bool {
 proof fn nothing_covered(window: Rect, rects: [Rect]) {
   require rects.is_empty() or window.is_empty()
   claim covered_squares(window, rects) == 0
-
-  empty_rows(rects, window.left, window.right, window.front, window.rear)
 }
 
-proof fn empty_rows(rects: [Rect], left: Int, right: Int, front: Int, rear: Int) {
-  require rects.is_empty() or right <= left or rear <= front
-  claim covered_in_rows(rects, left, right, front, rear) == 0
-  decreases rear - front
-
-  if front < rear {
-    empty_rows(rects, left, right, front, rear - 1)
-    empty_row(rects, left, right, rear - 1)
-  }
-}
-
-proof fn empty_row(rects: [Rect], left: Int, right: Int, y: Int) {
-  require rects.is_empty() or right <= left
-  claim covered_in_row(rects, left, right, y) == 0
-}
-
+// The step that `covered_area` takes. It's shown for one row of squares, and then for all the rows.
 pub proof fn first_counts_once(window: Rect, rects: [Rect]) {
   require rects.size > 0
 
@@ -111,6 +94,7 @@ proof fn first_in_row(rects: [Rect], left: Int, right: Int, y: Int) {
   if left < right { first_in_row(rects, left, right - 1, y) }
 }
 
+// These two let the searches rule out many places or sizes at once.
 pub proof fn wider_window_covers_more(narrow: Rect, wide: Rect, rects: [Rect]) {
   require wide.encloses(narrow)
   claim covered_squares(narrow, rects) <= covered_squares(wide, rects)

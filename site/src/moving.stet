@@ -153,7 +153,6 @@ proof fn covers_at_least(site: Site, shed: Shed, patch: Patch, x: Position, y: P
 
   roof = shed.at(x, y).roof_outline()
   prove site.lot.bounds().overlap(roof) == roof
-  prove ([roof] + site.roof_outlines())[1..] == site.roof_outlines()
   coverage.first_counts_once(site.lot.bounds(), [roof] + site.roof_outlines())
   coverage.wider_window_covers_more(roof, reach(shed, patch), site.roof_outlines())
 }

@@ -48,7 +48,6 @@ pub proof fn no_point_is_too_high(site: Site, shed: Shed, x: Int, y: Int, side: 
   distance = distance_to(site.lot, side, x, y)
   slope_is_straight(eaves_distance, peak_distance, distance, climbed, run)
   if shed.roof.shape != :flat {
-    blend(shed.roof.eaves, shed.roof.peak, 400, 400, climbed, run)
     blend(
       100 * shed.roof.eaves,
       100 * shed.roof.peak,
@@ -98,8 +97,6 @@ proof fn slope_is_straight(eaves: Int, peak: Int, point: Int, climbed: Int, run:
     or (peak == eaves + run and point >= eaves + climbed)
     or (peak == eaves - run and point >= eaves - climbed)
   claim eaves * (run - climbed) + peak * climbed <= point * run
-
-  if eaves <= point and peak <= point { blend(eaves, peak, point, point, climbed, run) }
 }
 
 proof fn blend(low: Int, high: Int, low_limit: Int, high_limit: Int, climbed: Int, run: Int) {

@@ -90,8 +90,6 @@ fn worthwhile_turn(site: Site, shed: Shed, moved: Shed?) -> Shed? {
 
   var best: Shed? = none, facing = shed
   for _ in 0..3 {
-    invariant if best is some(found) { is_exempt(site, found) }
-
     facing = turned(facing)
     start = Shed { ..resized(shed, facing.width, facing.depth), roof: facing.roof }
     placed = nearest_place(site, start, anywhere) else continue
@@ -120,11 +118,7 @@ fn best_mix(site: Site, shed: Shed) -> Shed? {
   last_resort = with_overhang(resized(lowest, min_shed_side, min_shed_side), 0)
   var best = try nearest_place(site, last_resort, anywhere)
   for start in [capped(shed, height_cap, height_cap), under_the_limit(site.lot, shed), lowest] {
-    invariant is_exempt(site, best)
-
     for smaller in ever_smaller(start) {
-      invariant is_exempt(site, best)
-
       radius = mixed_effort(shed, best) - mixed_effort(shed, smaller)
       if radius < 0 { break }
       placed = nearest_place(site, smaller, around(smaller, radius)) else continue

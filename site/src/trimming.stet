@@ -21,7 +21,6 @@ pub fn smallest_trim(site: Site, shed: Shed) -> Shed? {
 
   var best: Shed? = none
   for cut in 0..=shed.width - min_shed_side {
-    invariant if best is some(trim) { is_passing_trim(site, shed, trim) }
     invariant every other: Shed {
       if is_passing_trim(site, shed, other) and other.width > shed.width - cut {
         best is some(trim) and girth(other) <= girth(trim)
@@ -98,15 +97,7 @@ fn of_size(site: Site, shed: Shed, width: ShedSide, depth: Int) -> Shed? {
     max_y: min(shed.y + shed.depth - depth, max_lot_side),
   }
 
-  smaller = Shed { ..shed, width, depth }
-  found = nearest_place(site, smaller, inside)
-  prove every other: Shed {
-    if is_passing_trim(site, shed, other) and other.width == width and other.depth == depth {
-      other == smaller.at(other.x, other.y) and inside.has(other.x, other.y)
-    }
-  }
-
-  found
+  nearest_place(site, Shed { ..shed, width, depth }, inside)
 }
 
 // A passing shed still passes with twice `cut` off its depth, if its peak stays where it was.
