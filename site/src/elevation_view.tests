@@ -41,3 +41,28 @@ test "any shed has an outline from both sides" (shed: Shed) {
     expect body(shed, from).all(((_, up)) => 0.0 <= up <= F64(shed.roof.height(:peak)) + 0.001)
   }
 }
+
+test "what's marked as too high is whatever is over the limit" {
+  expect corners(open_tab("/"), :left, "clipPath polygon")
+    == "-1000,1000 -1000,240 0,240 400,400 1200,400 1600,240 2600,240 2600,1000"
+}
+
+test "the whole roof is always in view" (current: Plan) {
+  for from in [Side.left, :front] {
+    camera = Camera.facing(current, from)
+    for (at, height) in skyline(current.shed, from) {
+      corner = camera.point(at, height)
+      expect 0.0 <= corner.x <= canvas_width and corner.y >= 0.0
+    }
+  }
+}
+
+test "the nearer fence is drawn to scale, beside the shed" {
+  tab = open_with(open_site, shed_at(1450, 1500))
+  (fence, walls) = (
+    tab.bounding_box(css("[data-from=left] .fence")),
+    tab.bounding_box(css("[data-from=left] svg > g > .boards")),
+  )
+  gap = fence.x + fence.width / 2.0 - walls.x - walls.width
+  expect (gap / walls.width * 400.0).round() == 150.0
+}

@@ -19,7 +19,11 @@ pub view Streets(lot: Lot, frame: Frame) {
     <Patch class="pavement" area={strip(bounds, side, 0.0, pavement_width)}/>
   }
   for side in sides {
-    <Patch class="road" area={strip(bounds, side, pavement_width, road_width)}/>
+    <Patch
+      class="road"
+      data-side={side.name}
+      area={strip(bounds, side, pavement_width, road_width)}
+    />
   }
   for side in sides { <RoadMarkings bounds={bounds} side={side}/> }
 }
@@ -60,7 +64,7 @@ pub view Lawn(current: Plan, frame: Frame) {
   }
   for i, building in current.site.buildings key i {
     gap = frame.area(building.walls().grown(zoning.building_gap).overlap(buildable))
-    <Patch class="setback-band" area={gap}/>
+    <Patch class="gap setback-band" area={gap}/>
     <Patch class="hatched" fill="url(#hatch)" area={gap}/>
   }
   <Patch class="boundary" area={frame.area(lot.bounds())}/>

@@ -88,3 +88,12 @@ test "the arrow keys move the shed by 10 cm, or by 1 with Shift" {
 
   expect shed_walls(tab) == (971, 2089, 400, 300)
 }
+
+test "a key that's pressed in the middle of a drag ends it there" {
+  tab = open_tab("/")
+  start_drag(tab, (12.0, 22.0), (8.0, 19.0))
+  tab.press("left")
+  point(tab, 4.0, 19.0)
+  tab.pointer_up()
+  expect shed_walls(tab) == (580, 1780, 400, 300)
+}

@@ -1,4 +1,4 @@
-import test_tabs { css }
+import test_tabs { BrowserTab, css }
 import ./helpers { drawn, house, number_in, open_site, open_with, shed_at }
 import ./plan { Lot, Roof, Site }
 
@@ -41,5 +41,41 @@ test "a lean-to's high edge is drawn on the side that it faces" {
   top = number_in(tab, ".shed .roof", "y")
   for end in ["y1", "y2"] {
     expect (number_in(tab, ".shed .peak", end) - top).abs() < 0.001
+  }
+}
+
+test "the path round a building is drawn" {
+  expect drawn(open_with(corner, shed_at(700, 2000)), ".gap") == (440, 640, 1020, 920)
+}
+
+test "each distance is drawn from its own wall to its own boundary" {
+  (x, y, sides) = each((1350, 2500, [Side.right, :rear]), (150, 650, [Side.left, :front]))
+  tab = open_with(corner, shed_at(x, y))
+  for side in sides {
+    line = ".distance[data-side={side.name}] > line:first-child"
+    axis = if side.is_flank() { "x" } else { "y" }
+    expect (number_in(tab, line, "{axis}1") - edge(tab, ".shed .walls", side)).abs() < 0.001
+    expect (number_in(tab, line, "{axis}2") - edge(tab, ".boundary", side)).abs() < 0.001
+  }
+}
+
+test "ticking a street draws a road outside that boundary, and no other" {
+  side = each(Side.left, Side.right, Side.rear)
+  tab = open_with(open_site, shed_at(700, 2000))
+  tab.click("Streets")
+  tab.click("Street at the {side.name}")
+  expect tab.texts(css(".street-name")) == ["front street", "{side.name} street"]
+  kerb = edge(tab, ".road[data-side={side.name}]", side.opposite())
+  outward = if side == :right { 30.0 } else { -30.0 }
+  expect (kerb - edge(tab, ".boundary", side) - outward).abs() < 0.001
+}
+
+// Where one edge of a rectangle is, in the drawing's own units.
+fn edge(tab: BrowserTab, selector: Str, side: Side) -> F64 {
+  match side {
+    :left => number_in(tab, selector, "x")
+    :right => number_in(tab, selector, "x") + number_in(tab, selector, "width")
+    :rear => number_in(tab, selector, "y")
+    :front => number_in(tab, selector, "y") + number_in(tab, selector, "height")
   }
 }
