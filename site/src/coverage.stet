@@ -27,7 +27,7 @@ pub spec fn covered_squares(window: Rect, rects: [Rect]) -> Int {
   covered_in_rows(rects, window.left, window.right, window.front, window.rear)
 }
 
-spec fn covered_in_rows(rects: [Rect], left: Int, right: Int, front: Int, rear: Int) -> Int {
+pub spec fn covered_in_rows(rects: [Rect], left: Int, right: Int, front: Int, rear: Int) -> Int {
   decreases rear - front
 
   if rear <= front { return 0 }
@@ -35,7 +35,7 @@ spec fn covered_in_rows(rects: [Rect], left: Int, right: Int, front: Int, rear: 
     + covered_in_row(rects, left, right, rear - 1)
 }
 
-spec fn covered_in_row(rects: [Rect], left: Int, right: Int, y: Int) -> Int {
+pub spec fn covered_in_row(rects: [Rect], left: Int, right: Int, y: Int) -> Int {
   decreases right - left
 
   if right <= left { return 0 }

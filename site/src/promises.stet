@@ -1,6 +1,6 @@
 // What "no permit needed" promises the neighbours and the city. These are worded apart from the
 // rules in zoning.stet, with their own numbers, so that a slip there is refused here.
-import ./coverage { covered_squares }
+import ./coverage { covered_in_row, covered_in_rows }
 import ./geometry { Side }
 import ./plan { Lot, Shed, Site }
 import ./zoning { is_exempt, roof_distance_mm }
@@ -27,9 +27,69 @@ pub proof fn no_building_is_crowded(site: Site, shed: Shed) {
 
 pub proof fn most_of_the_lot_stays_open(site: Site, shed: Shed) {
   require is_exempt(site, shed)
+  claim roofed_squares(site, shed) * 100 <= site.lot.width * site.lot.depth * 35
 
-  spec roofs = [shed.roof_outline()] + site.roof_outlines()
-  claim covered_squares(site.lot.bounds(), roofs) * 100 <= site.lot.width * site.lot.depth * 35
+  every_roof_counts_in_full(site, shed)
+}
+
+// The lot's square centimetres that have a roof over them, going only by what she typed.
+pub spec fn roofed_squares(site: Site, shed: Shed) -> Int {
+  roofed_in_rows(site, shed, site.lot.depth)
+}
+
+spec fn roofed_in_rows(site: Site, shed: Shed, rows: Int) -> Int {
+  decreases rows
+
+  if rows <= 0 { return 0 }
+  roofed_in_rows(site, shed, rows - 1) + roofed_in_row(site, shed, site.lot.width, rows - 1)
+}
+
+spec fn roofed_in_row(site: Site, shed: Shed, columns: Int, y: Int) -> Int {
+  decreases columns
+
+  if columns <= 0 { return 0 }
+  roofed_in_row(site, shed, columns - 1, y)
+    + if is_roofed(site, shed, columns - 1, y) { 1 } else { 0 }
+}
+
+spec fn is_roofed(site: Site, shed: Shed, x: Int, y: Int) -> Bool {
+  overhang = shed.roof.overhang
+  (reaches(shed.x, shed.width, overhang, x) and reaches(shed.y, shed.depth, overhang, y))
+    or any it in site.buildings {
+      reaches(it.x, it.width, it.overhang, x) and reaches(it.y, it.depth, it.overhang, y)
+    }
+}
+
+spec fn reaches(wall: Int, length: Int, overhang: Int, square: Int) -> Bool {
+  wall - overhang <= square < wall + length + overhang
+}
+
+// The outlines that the rule counts leave out no roof and no overhang, and add nothing.
+pub proof fn every_roof_counts_in_full(site: Site, shed: Shed) {
+  claim zoning.squares_covered(site, shed) == roofed_squares(site, shed)
+
+  same_in_rows(site, shed, site.lot.depth)
+}
+
+proof fn same_in_rows(site: Site, shed: Shed, rows: Int) {
+  spec outlines = [shed.roof_outline()] + site.roof_outlines()
+  claim covered_in_rows(outlines, 0, site.lot.width, 0, rows) == roofed_in_rows(site, shed, rows)
+
+  decreases rows
+
+  if rows > 0 {
+    same_in_rows(site, shed, rows - 1)
+    same_in_row(site, shed, site.lot.width, rows - 1)
+  }
+}
+
+proof fn same_in_row(site: Site, shed: Shed, columns: Int, y: Int) {
+  spec outlines = [shed.roof_outline()] + site.roof_outlines()
+  claim covered_in_row(outlines, 0, columns, y) == roofed_in_row(site, shed, columns, y)
+
+  decreases columns
+
+  if columns > 0 { same_in_row(site, shed, columns - 1, y) }
 }
 
 // The rule only looks at the eaves and the peak. This says that it's enough for every point of the

@@ -55,3 +55,18 @@ test "the lot may be covered right up to its limit" {
   expect needs_no_permit(site, shed_at(600, 2000))
   expect not needs_no_permit(site, shed_at(600, 2000, Roof { ..low_roof, overhang: 1 }))
 }
+
+test "a roof that's there already counts with the whole of its overhang" {
+  // The walls are 15 by 8 m, so the roof is 18 by 11 m, and the shed's 12 m² reach the limit.
+  site = Site { ..open_site, buildings: [house(250, 600, 1500, 800, overhang: 150)] }
+  expect ground_covered_already(site) == 1800 * 1100
+  expect needs_no_permit(site, shed_at(600, 2000))
+  expect not needs_no_permit(site, Shed { ..shed_at(600, 2000), width: 401 })
+}
+
+test "the last of eight buildings counts like the first" {
+  site = Site { ..open_site, buildings: List.filled_by(8, i => house(200 * i, 600, 100, 100)) }
+  expect ground_covered_already(site) == 8 * 100 * 100
+  expect needs_no_permit(site, shed_at(1450, 760))
+  expect not needs_no_permit(site, shed_at(1450, 759))
+}
