@@ -1,35 +1,48 @@
-// What "no permit needed" promises the neighbours and the city. These are worded apart from the
-// rules in zoning.stet, with their own numbers, so that a slip there is refused here.
+// What the verdict promises the homeowner, the neighbours and the city. It's worded apart from the
+// rules in zoning.stet, with its own numbers and geometry, so that a slip there is refused here.
 import ./coverage { covered_in_row, covered_in_rows }
 import ./geometry { Side }
-import ./plan { Lot, Shed, Site }
-import ./zoning { is_exempt, roof_distance_mm }
+import ./plan { Level, Lot, Shed, Site }
+import ./zoning { is_exempt, keeps_height, roof_distance_mm }
 
-pub proof fn every_setback_is_kept(site: Site, shed: Shed) {
-  require is_exempt(site, shed)
+// No shed that breaks a rule is let off, and none that keeps them all is sent for a permit.
+pub proof fn the_verdict_is_right(site: Site, shed: Shed) {
+  claim is_exempt(site, shed)
+    == (every_setback_is_kept(site.lot, shed)
+      and no_point_is_too_high(site.lot, shed)
+      and most_of_the_lot_stays_open(site, shed)
+      and no_building_is_crowded(site, shed))
 
-  spec lot = site.lot
-  claim shed.y >= 600
-  claim shed.x >= if lot.has_left_street { 300 } else { 100 }
-  claim lot.width - shed.x - shed.width >= if lot.has_right_street { 300 } else { 100 }
-  claim lot.depth - shed.y - shed.depth >= if lot.has_rear_street { 300 } else { 100 }
+  every_roof_counts_in_full(site, shed)
+  prove every side: Side {
+    keeps_height(site.lot, shed, side) == is_low_beside(site.lot, shed, side)
+  } by {
+    two_levels_decide(site.lot, shed, side)
+  }
 }
 
-pub proof fn no_building_is_crowded(site: Site, shed: Shed) {
-  require is_exempt(site, shed)
-  claim every other in site.buildings {
+spec fn every_setback_is_kept(lot: Lot, shed: Shed) -> Bool {
+  shed.y >= 600
+    and shed.x >= (if lot.has_left_street { 300 } else { 100 })
+    and lot.width - shed.x - shed.width >= (if lot.has_right_street { 300 } else { 100 })
+    and lot.depth - shed.y - shed.depth >= (if lot.has_rear_street { 300 } else { 100 })
+}
+
+spec fn no_point_is_too_high(lot: Lot, shed: Shed) -> Bool {
+  every side: Side { is_low_beside(lot, shed, side) }
+}
+
+spec fn most_of_the_lot_stays_open(site: Site, shed: Shed) -> Bool {
+  roofed_squares(site, shed) * 100 <= site.lot.width * site.lot.depth * 35
+}
+
+spec fn no_building_is_crowded(site: Site, shed: Shed) -> Bool {
+  every other in site.buildings {
     shed.x + shed.width + 60 <= other.x
       or other.x + other.width + 60 <= shed.x
       or shed.y + shed.depth + 60 <= other.y
       or other.y + other.depth + 60 <= shed.y
   }
-}
-
-pub proof fn most_of_the_lot_stays_open(site: Site, shed: Shed) {
-  require is_exempt(site, shed)
-  claim roofed_squares(site, shed) * 100 <= site.lot.width * site.lot.depth * 35
-
-  every_roof_counts_in_full(site, shed)
 }
 
 // The lot's square centimetres that have a roof over them, going only by what she typed.
@@ -92,20 +105,49 @@ proof fn same_in_row(site: Site, shed: Shed, columns: Int, y: Int) {
   if columns > 0 { same_in_row(site, shed, columns - 1, y) }
 }
 
-// The rule only looks at the eaves and the peak. This says that it's enough for every point of the
-// slopes between them. The point is `x` and `y` millimetres from the lot's front left corner.
-pub proof fn no_point_is_too_high(site: Site, shed: Shed, x: Int, y: Int, side: Side) {
-  require is_exempt(site, shed) and is_under_roof(shed, x, y)
+// From here on, a point is `x` and `y` millimetres from the lot's front left corner.
+spec fn is_low_beside(lot: Lot, shed: Shed, side: Side) -> Bool {
+  every x: Int {
+    every y: Int {
+      if is_under_roof(shed, x, y) { is_low_at(lot, shed, side, x, y) }
+    }
+  }
+}
 
-  spec (climbed, run) = (way_up(shed, x, y).0, way_up(shed, x, y).1)
-  spec mm_high_times_run = 10 * (shed.roof.eaves * (run - climbed) + shed.roof.peak * climbed)
-  claim mm_high_times_run <= 4000 * run
-  claim mm_high_times_run * 10 <= (24_000 + 4 * distance_to(site.lot, side, x, y)) * run
+spec fn is_low_at(lot: Lot, shed: Shed, side: Side, x: Int, y: Int) -> Bool {
+  (climbed, run) = way_up(shed, x, y)
+  mm_high_times_run = 10 * (shed.roof.eaves * (run - climbed) + shed.roof.peak * climbed)
+  mm_high_times_run <= 4000 * run
+    and mm_high_times_run * 10 <= (24_000 + 4 * distance_to(lot, side, x, y)) * run
+}
 
-  prove zoning.keeps_height(site.lot, shed, side)
-  eaves_distance = roof_distance_mm(site.lot, shed, :eaves, side)
-  peak_distance = roof_distance_mm(site.lot, shed, :peak, side)
-  distance = distance_to(site.lot, side, x, y)
+// The rule only looks at the eaves and the peak. That's enough for every point of the slopes
+// between them, and asks no more than those points do.
+proof fn two_levels_decide(lot: Lot, shed: Shed, side: Side) {
+  claim keeps_height(lot, shed, side) == is_low_beside(lot, shed, side)
+
+  if keeps_height(lot, shed, side) {
+    prove every x: Int {
+      every y: Int {
+        if is_under_roof(shed, x, y) { is_low_at(lot, shed, side, x, y) }
+      }
+    } by {
+      slope_is_low(lot, shed, side, x, y)
+    }
+  } else if is_low_beside(lot, shed, side) {
+    level_is_low(lot, shed, :eaves, side)
+    level_is_low(lot, shed, :peak, side)
+  }
+}
+
+proof fn slope_is_low(lot: Lot, shed: Shed, side: Side, x: Int, y: Int) {
+  require keeps_height(lot, shed, side) and is_under_roof(shed, x, y)
+  claim is_low_at(lot, shed, side, x, y)
+
+  (climbed, run) = way_up(shed, x, y)
+  eaves_distance = roof_distance_mm(lot, shed, :eaves, side)
+  peak_distance = roof_distance_mm(lot, shed, :peak, side)
+  distance = distance_to(lot, side, x, y)
   slope_is_straight(eaves_distance, peak_distance, distance, climbed, run)
   if shed.roof.shape != :flat {
     blend(
@@ -119,9 +161,67 @@ pub proof fn no_point_is_too_high(site: Site, shed: Shed, x: Int, y: Int, side: 
   }
 }
 
+proof fn level_is_low(lot: Lot, shed: Shed, level: Level, side: Side) {
+  require is_low_beside(lot, shed, side)
+  claim shed.roof.height(level) * 10
+    <= zoning.height_limit_mm(roof_distance_mm(lot, shed, level, side))
+
+  (x, y) = nearest_point(shed, level, side)
+  a_level_is_measured_where_it_is_nearest(lot, shed, level, side)
+  prove is_low_at(lot, shed, side, x, y)
+}
+
+// The distance that a height is judged at, and that the page quotes, is to a point where the roof
+// stands at that level, and no such point is nearer.
+pub proof fn a_level_is_measured_where_it_is_nearest(
+  lot: Lot,
+  shed: Shed,
+  level: Level,
+  side: Side,
+) {
+  spec distance = roof_distance_mm(lot, shed, level, side)
+  spec nearest = nearest_point(shed, level, side)
+  claim is_at_level(shed, level, nearest.0, nearest.1)
+  claim distance_to(lot, side, nearest.0, nearest.1) == distance
+  claim every x: Int {
+    every y: Int {
+      if is_at_level(shed, level, x, y) { distance_to(lot, side, x, y) >= distance }
+    }
+  }
+}
+
+spec fn is_at_level(shed: Shed, level: Level, x: Int, y: Int) -> Bool {
+  (climbed, run) = way_up(shed, x, y)
+  is_under_roof(shed, x, y)
+    and (shed.roof.shape == :flat or climbed == if level == :eaves { 0 } else { run })
+}
+
+// It's a corner of the box that holds all of the roof's points at this level.
+spec fn nearest_point(shed: Shed, level: Level, side: Side) -> (Int, Int) {
+  if side is :left | :front {
+    (shed.x * 10 + shed.inset_mm(level, :left), shed.y * 10 + shed.inset_mm(level, :front))
+  } else {
+    (
+      (shed.x + shed.width) * 10 - shed.inset_mm(level, :right),
+      (shed.y + shed.depth) * 10 - shed.inset_mm(level, :rear),
+    )
+  }
+}
+
+// How far a point is inside the roof's left, right, front and rear edges.
+spec fn from_edges(shed: Shed, x: Int, y: Int) -> (Int, Int, Int, Int) {
+  overhang = shed.roof.overhang
+  (
+    x - (shed.x - overhang) * 10,
+    (shed.x + shed.width + overhang) * 10 - x,
+    y - (shed.y - overhang) * 10,
+    (shed.y + shed.depth + overhang) * 10 - y,
+  )
+}
+
 spec fn is_under_roof(shed: Shed, x: Int, y: Int) -> Bool {
-  outline = shed.roof_outline()
-  outline.left * 10 <= x <= outline.right * 10 and outline.front * 10 <= y <= outline.rear * 10
+  (from_left, from_right, from_front, from_rear) = from_edges(shed, x, y)
+  from_left >= 0 and from_right >= 0 and from_front >= 0 and from_rear >= 0
 }
 
 spec fn distance_to(lot: Lot, side: Side, x: Int, y: Int) -> Int {
@@ -135,9 +235,7 @@ spec fn distance_to(lot: Lot, side: Side, x: Int, y: Int) -> Int {
 
 // How far a point is along the way from the eaves to the peak, as a fraction.
 spec fn way_up(shed: Shed, x: Int, y: Int) -> (Int, Int) {
-  outline = shed.roof_outline()
-  (from_left, from_right) = (x - outline.left * 10, outline.right * 10 - x)
-  (from_front, from_rear) = (y - outline.front * 10, outline.rear * 10 - y)
+  (from_left, from_right, from_front, from_rear) = from_edges(shed, x, y)
   (width, depth) = (from_left + from_right, from_front + from_rear)
   match (shed.roof.shape, shed.roof.facing) {
     (:flat, _) => (0, 1)
