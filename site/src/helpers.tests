@@ -1,6 +1,8 @@
 import json
+import random
 import test_tabs { BrowserTab, css, open_blank_tab }
-import ./plan { Building, Lot, Plan, Roof, Shed, Site }
+import ./geometry { Side }
+import ./plan { Building, Kind, Lot, Plan, Roof, Shape, Shed, Site }
 
 // 20 by 30 m, with only the front street and nothing built. 35% of it is 210 m².
 pub const open_site = Site { lot: Lot { width: 2000, depth: 3000 } }
@@ -14,6 +16,72 @@ pub fn shed_at(x: Int, y: Int, roof: Roof = low_roof) -> Shed {
 
 pub fn house(x: Int, y: Int, width: Int, depth: Int, overhang: Int = 0) -> Building {
   Building { kind: :house, x, y, width, depth, overhang }
+}
+
+// Generated plans are mostly huge and empty. This one is a garden where things meet, with any number
+// of buildings and streets, and a shed that's likely to be near a limit.
+pub fn garden_plan(seed: Int) -> Plan {
+  var rng = random.new(seed)
+  lot = Lot {
+    width: 900 + rng.below(1400),
+    depth: 1500 + rng.below(1500),
+    has_left_street: rng.below(4) == 0,
+    has_right_street: rng.below(4) == 0,
+    has_rear_street: rng.below(4) == 0,
+  }
+
+  var buildings = List<Building>()
+  for _ in 0..rng.below(9) {
+    buildings.push(Building {
+      kind: Kind.all[rng.below(Kind.all.size)],
+      x: rng.below(lot.width),
+      y: rng.below(lot.depth * 2 / 3),
+      width: 50 + rng.below(600),
+      depth: 50 + rng.below(600),
+      overhang: rng.below(151),
+    })
+  }
+
+  eaves = 200 + rng.below(140)
+  roof = Roof {
+    shape: Shape.all[rng.below(3)],
+    facing: Side.all[rng.below(4)],
+    eaves,
+    peak: eaves + rng.below(130),
+    overhang: rng.below(61),
+  }
+
+  (width, depth) = (150 + rng.below(300), 150 + rng.below(300))
+  (x, y) = (rng.below(lot.width - width), 400 + rng.below(lot.depth - depth - 400))
+  Plan { site: Site { lot, buildings }, shed: Shed { x, y, width, depth, roof } }
+}
+
+// Reads a sentence as a person would, without the page's own code. It gives the words, with a # for
+// each decimal figure, and the figures in ten-thousandths, which for an area are square centimetres.
+pub fn read_out(sentence: Str) -> (Text, List<Int>) {
+  var words = List<Text>(), figures = List<Int>()
+  for word in sentence.replace("\u{a0}", " ").split(' ') {
+    (whole, fraction) = word.replace(",", "").replace("−", "-").cut('.')
+    places = fraction else ""
+    if not places.is_empty() and "{whole}{places.pad_end(4, fill: '0')}".to_int() is some(figure) {
+      expect 2 <= places.size <= 4
+      words.push("#")
+      figures.push(figure)
+    } else {
+      words.push(word)
+    }
+  }
+
+  (words.join(" "), figures)
+}
+
+pub fn boundary(lot: Lot, side: Side) -> Text {
+  match side {
+    :front => "front street"
+    :left => if lot.has_left_street { "left street" } else { "left fence" }
+    :right => if lot.has_right_street { "right street" } else { "right fence" }
+    :rear => if lot.has_rear_street { "rear street" } else { "rear fence" }
+  }
 }
 
 // Opens the page with this plan already saved.

@@ -1,10 +1,18 @@
-import ./helpers { unbroken }
+import ./helpers { read_out, unbroken }
 
 test "an amount has just the places that it needs to be exact" {
   expect [metres(5), metres(1200), metres(-30)] == ["0.05 m", "12.00 m", "−0.30 m"].map(unbroken)
   expect [metres_from_mm(3400), metres_from_mm(8)] == ["3.40 m", "0.008 m"].map(unbroken)
   expect square_metres(1) == unbroken("0.0001 m²")
     and square_metres(35_001_230) == unbroken("3,500.123 m²")
+}
+
+test "no amount is rounded, however small or large" {
+  for amount in List.filled_by(12_000, index => index - 1100) + [99_999, 100_001, 100_000_000] {
+    expect read_out(metres(amount)) == ("# m", [amount * 100])
+    expect read_out(metres_from_mm(amount)) == ("# m", [amount * 10])
+    expect read_out(square_metres(amount)) == ("# m²", [amount])
+  }
 }
 
 test "metres may be typed in the usual ways" {

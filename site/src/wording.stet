@@ -2,7 +2,7 @@
 import ./geometry { Side }
 import ./plan { Level, Lot, Plan, Shape, Site }
 import ./units { metres_from_mm, square_metres }
-import ./verdict { Finding }
+import ./verdict { Finding, miss_beside }
 import ./zoning
 
 // Buildings of one kind are told apart by a number.
@@ -77,21 +77,13 @@ fn height_reason(current: Plan, finding: Finding, level: Level, nearest: Side) -
     "The roof reaches {height} at {place(current, level, nearest)}, where the limit is {limit}."
   for side in Side.all {
     if side == nearest { continue }
-    miss = miss_beside(current, level, side) else continue
+    miss = miss_beside(current.site.lot, current.shed, level, side) else continue
     words.add(
       " By the {boundary_name(current.site.lot, side)} it's {metres_from_mm(miss)} too high."
     )
   }
 
   words
-}
-
-// How far a level is over the sloping limit that rises from one boundary, if it is.
-fn miss_beside(current: Plan, level: Level, side: Side) -> Int? {
-  limit =
-    zoning.height_limit_mm(zoning.roof_distance_mm(current.site.lot, current.shed, level, side))
-  miss = current.shed.roof.height(level) * 10 - limit
-  if miss > 0 and limit < zoning.height_cap * 10 { miss } else { none }
 }
 
 fn place(current: Plan, level: Level, side: Side) -> Text {

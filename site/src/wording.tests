@@ -1,0 +1,139 @@
+// The findings are proved exact. These read each one back from its sentences.
+import ./helpers { boundary, garden_plan, house, open_site, read_out, shed_at, unbroken }
+import ./plan { Roof }
+import ./verdict { findings, height_finding }
+
+fn expect_exact_words(current: Plan) {
+  for finding in findings(current.site, current.shed) {
+    expect read_out(margin(finding)) == expected_margin(finding)
+    expect read_out(reason(current, finding)) == expected_reason(current, finding)
+  }
+}
+
+fn expected_margin(finding: Finding) -> (Text, List<Int>) {
+  over = finding.measured - finding.limit
+  if over == 0 { return ("right on the limit", []) }
+  match finding.rule {
+    :coverage => (if over > 0 { "# m² too much" } else { "# m² to spare" }, [over.abs()])
+    :height(_, _) => (if over > 0 { "# m too high" } else { "# m to spare" }, [10 * over.abs()])
+    else => (if over < 0 { "# m too close" } else { "# m to spare" }, [10 * over.abs()])
+  }
+}
+
+fn expected_reason(current: Plan, finding: Finding) -> (Text, List<Int>) {
+  lengths: List<Int> = [10 * finding.measured.abs(), 10 * finding.limit]
+  match (finding.rule, finding.measured < 0) {
+    (:setback(_), true) => ("The wall is # m past it, and has to be # m inside.", lengths)
+    (:setback(_), false) => ("The wall is # m from it, and has to be at least # m.", lengths)
+    (:gap(_), true) => ("The walls overlap by # m, and have to be # m apart.", lengths)
+    (:gap(_), false) => ("The walls are # m apart, and have to be at least # m.", lengths)
+    (:height(level, side), _) => expected_height(current, finding, level, side)
+    (:coverage, _) => expected_coverage(current, finding)
+  }
+}
+
+fn expected_height(
+  current: Plan,
+  finding: Finding,
+  level: Level,
+  nearest: Side,
+) -> (Text, List<Int>) {
+  (lot, height) = (current.site.lot, 10 * finding.measured)
+  distance = zoning.roof_distance_mm(lot, current.shed, level, nearest)
+  if distance >= 4000 {
+    return ("The roof reaches # m, and nothing may be over # m.", [height, 40_000])
+  }
+
+  way = if distance < 0 { "past" } else { "from" }
+  var words =
+    "The roof reaches # m at # m {way} the {boundary(lot, nearest)}, where the limit is # m."
+  var figures: List<Int> = [height, 10 * distance.abs(), 24_000 + 4 * distance]
+  for side in Side.all {
+    limit = 24_000 + 4 * zoning.roof_distance_mm(lot, current.shed, level, side)
+    if side != nearest and limit < min(height, 40_000) {
+      words.add(" By the {boundary(lot, side)} it's # m too high.")
+      figures.push(height - limit)
+    }
+  }
+
+  (words, figures)
+}
+
+fn expected_coverage(current: Plan, finding: Finding) -> (Text, List<Int>) {
+  (lot, shed) = (current.site.lot, current.shed)
+  counted_twice = area_on(lot, shed.x, shed.y, shed.width, shed.depth, shed.roof.overhang)
+    + current.site.buildings.sum(it => area_on(lot, it.x, it.y, it.width, it.depth, it.overhang))
+    - finding.measured
+  totals = "Roofs cover # m², and 35% of the lot is # m²."
+  if counted_twice == 0 { return (totals, [finding.measured, finding.limit]) }
+  (
+    "{totals} Counting overlaps once has saved # m².",
+    [finding.measured, finding.limit, counted_twice],
+  )
+}
+
+fn area_on(lot: Lot, x: Int, y: Int, width: Int, depth: Int, overhang: Int) -> Int {
+  across = min(x + width + overhang, lot.width) - max(x - overhang, 0)
+  along = min(y + depth + overhang, lot.depth) - max(y - overhang, 0)
+  max(across, 0) * max(along, 0)
+}
+
+test "every figure of any plan reads back exactly" (current: Plan, seed: u32) {
+  expect_exact_words(current)
+  expect_exact_words(garden_plan(seed))
+}
+
+test "every figure reads back as a roof rises through each limit, in a corner and a narrow lot" {
+  // The odd width puts the ridge on half a centimetre.
+  for site in [open_site, Site { lot: Lot { width: 620, depth: 1000 } }] {
+    for shape in Shape.all {
+      for height in 240..=410 {
+        roof = Roof { shape, eaves: height, peak: height, overhang: 7 }
+        expect_exact_words(Plan { site, shed: plan.Shed { ..shed_at(105, 601, roof), width: 401 } })
+      }
+    }
+  }
+}
+
+test "the least miss of each kind is stated, and not rounded away" {
+  for rule in [verdict.Rule.setback(:left), :gap(0), :height(:peak, :left), :coverage] {
+    for over in -12..=12 {
+      finding = Finding { rule, measured: 1000 + over, limit: 1000 }
+      expect read_out(margin(finding)) == expected_margin(finding)
+    }
+  }
+}
+
+test "a miss of 2 mm at a further boundary is stated" {
+  // The limit is 2.80 m by the left fence, and 2.4 + 0.4 × 1.02 = 2.808 m by the rear one.
+  shed = shed_at(100, 2598, Roof { shape: :flat, eaves: 281, peak: 281 })
+  expect reason(Plan { site: open_site, shed }, height_finding(open_site.lot, shed, :eaves))
+    == unbroken(
+      "The roof reaches 2.81 m at 1.00 m from the left fence, where the limit is 2.80 m. By the rear fence it's 0.002 m too high."
+    )
+}
+
+test "each check is titled by its own boundary, level or building" {
+  site = Site {
+    lot: Lot { ..open_site.lot, has_rear_street: true },
+    buildings: [
+      house(0, 0, 99, 99),
+      plan.Building { ..house(0, 0, 99, 99), kind: :store },
+      house(0, 0, 99, 99),
+    ],
+  }
+
+  current = Plan { site, shed: shed_at(700, 1500, Roof { shape: :gable, eaves: 240, peak: 300 }) }
+  expect findings(site, current.shed).map(it => title(current, it)) == [
+    "Front street",
+    "Right fence",
+    "Rear street",
+    "Left fence",
+    "Height of the eaves",
+    "Height of the ridge",
+    "Ground covered",
+    "Gap to house 1",
+    "Gap to tool store",
+    "Gap to house 2",
+  ]
+}
