@@ -1,6 +1,6 @@
 import test_tabs { BrowserTab, css, open_tab }
 import ./helpers { drawn, house, open_site, open_with, shed_at, unbroken }
-import ./plan { Roof, Site }
+import ./plan { Lot, Roof, Shed, Site }
 
 with test_tabs
 
@@ -56,6 +56,19 @@ test "when no one change is enough, several are spelled out" {
   expect offers(tab) == [
     "Change a few things together",
     "Make it 3.70 × 3.00 m, lower the ridge to 4.00 m, and stand it 6.15 m from the left fence and 2.50 m from the rear fence.",
+  ]
+}
+
+test "a far move and a trim both reach the page, on a lot with eight buildings" {
+  // The two long ones leave a strip of 3.8 m, and the other six stand along the front.
+  porches = List.filled_by(6, index => house(300 * index, 0, 100, 100))
+  buildings = porches + [house(0, 200, 440, 2340), house(940, 200, 50, 2340)]
+  site = Site { lot: Lot { width: 1500, depth: 4000 }, buildings }
+  expect offers(open_with(site, Shed { ..shed_at(500, 600), depth: 400 })) == [
+    "Trim it to 3.80 × 4.00 m",
+    "Take 0.20 m off the right. That leaves 15.20 m² of floor.",
+    "Move it 20.00 m to the rear",
+    "Keep its size and height, and stand it 5.00 m from the left fence and 10.00 m from the rear fence.",
   ]
 }
 

@@ -18,8 +18,8 @@ pub fn house(x: Int, y: Int, width: Int, depth: Int, overhang: Int = 0) -> Build
   Building { kind: :house, x, y, width, depth, overhang }
 }
 
-// Generated plans are mostly huge and empty. This one is a garden where things meet, with any number
-// of buildings and streets, and a shed that's likely to be near a limit.
+// Generated plans are mostly huge and empty. This one is a garden where things meet, with any
+// number of buildings and streets, and a shed that's likely to be near a limit.
 pub fn garden_plan(seed: Int) -> Plan {
   var rng = random.new(seed)
   lot = Lot {
@@ -57,7 +57,8 @@ pub fn garden_plan(seed: Int) -> Plan {
 }
 
 // Reads a sentence as a person would, without the page's own code. It gives the words, with a # for
-// each decimal figure, and the figures in ten-thousandths, which for an area are square centimetres.
+// each decimal figure, and the figures in ten-thousandths, which for an area are square
+// centimetres.
 pub fn read_out(sentence: Str) -> (Text, List<Int>) {
   var words = List<Text>(), figures = List<Int>()
   for word in sentence.replace("\u{a0}", " ").split(' ') {

@@ -23,8 +23,26 @@ fn allowed(lot: Lot, shed: Shed, level: Level) -> Height {
   max(height_finding(lot, shed, level).limit / 10, height_at_boundary)
 }
 
+pub spec fn is_lowering(before: Shed, after: Shed) -> Bool {
+  roof = after.roof
+  after == Shed { ..before, roof }
+    and roof.shape == before.roof.shape
+    and roof.facing == before.roof.facing
+    and roof.overhang == before.roof.overhang
+    and roof.eaves <= before.roof.eaves
+    and roof.peak <= before.roof.peak
+}
+
 pub fn least_lowering(site: Site, shed: Shed) -> Shed? {
   claim if result is some(lower) { is_exempt(site, lower) and lower.walls() == shed.walls() }
+  claim if result is some(lower) { is_lowering(shed, lower) }
+  claim every other: Shed {
+    if is_lowering(shed, other) and is_exempt(site, other) {
+      result is some(lower)
+        and lower.roof.eaves >= other.roof.eaves
+        and (lower.roof.shape == :flat or lower.roof.peak >= other.roof.peak)
+    }
+  }
 
   lower = under_the_limit(site.lot, shed)
   if needs_no_permit(site, lower) { lower } else { none }
@@ -36,6 +54,10 @@ pub fn with_overhang(shed: Shed, overhang: ShedOverhang) -> Shed {
 
 pub fn longest_overhang(site: Site, shed: Shed) -> Shed? {
   claim if result is some(cut) { is_exempt(site, cut) and cut.walls() == shed.walls() }
+  claim if result is some(cut) {
+    cut == with_overhang(shed, cut.roof.overhang) and cut.roof.overhang <= shed.roof.overhang
+  }
+
   claim every overhang in 0..=shed.roof.overhang {
     if is_exempt(site, with_overhang(shed, overhang)) {
       result is some(cut) and cut.roof.overhang >= overhang

@@ -25,6 +25,32 @@ test "a roof over the cap, inside a setback, takes two changes at once" {
   expect suggestions(open_site, shed_at(700, 500, roof)) == [expected]
 }
 
+test "a move is offered however far it has to go" {
+  // The house leaves only the last 4.6 m of a long, narrow lot.
+  site = Site { lot: Lot { width: 600, depth: 10_000 }, buildings: [house(250, 0, 100, 9540)] }
+  expect suggestions(site, shed_at(100, 0)).has(Suggestion { way: :move, shed: shed_at(100, 9600) })
+}
+
+test "a turn is offered if it saves a third of the move, and not if it saves less" {
+  // Turning takes 50 cm off the way back to the front setback.
+  for (move, is_offered) in [(150, true), (151, false)] {
+    deep = Shed { ..shed_at(700, 600 - move), width: 300, depth: 400 }
+    expect ways(open_site, deep).has(:turn) == is_offered
+  }
+}
+
+test "a mix is offered beside a lone move, if it's less trouble" {
+  // It's too shallow to trim out of the setback. Its roof takes a move of 2.5 m, or a drop of 1 m.
+  shed = Shed { ..shed_at(100, 595, Roof { shape: :flat, eaves: 380, peak: 380 }), depth: 150 }
+  lower = Roof { shape: :flat, eaves: 280, peak: 280 }
+  expect suggestions(open_site, shed) == [
+    Suggestion { way: :mix, shed: Shed { ..shed.at(100, 600), roof: lower } },
+    Suggestion { way: :move, shed: shed.at(350, 600) },
+  ]
+
+  expect ways(open_site, Shed { ..shed, roof: lower }) == [:move]
+}
+
 test "nothing is offered on a lot that's already full" {
   site = Site { ..open_site, buildings: [house(0, 0, 2000, 1100)] }
   expect ways(site, shed_at(700, 2000)) == []

@@ -1,6 +1,6 @@
 // The findings are proved exact. These read each one back from its sentences.
 import ./helpers { boundary, garden_plan, house, open_site, read_out, shed_at, unbroken }
-import ./plan { Roof }
+import ./plan { Building, Roof, Shed }
 import ./verdict { findings, height_finding }
 
 fn expect_exact_words(current: Plan) {
@@ -89,7 +89,7 @@ test "every figure reads back as a roof rises through each limit, in a corner an
     for shape in Shape.all {
       for height in 240..=410 {
         roof = Roof { shape, eaves: height, peak: height, overhang: 7 }
-        expect_exact_words(Plan { site, shed: plan.Shed { ..shed_at(105, 601, roof), width: 401 } })
+        expect_exact_words(Plan { site, shed: Shed { ..shed_at(105, 601, roof), width: 401 } })
       }
     }
   }
@@ -118,7 +118,7 @@ test "each check is titled by its own boundary, level or building" {
     lot: Lot { ..open_site.lot, has_rear_street: true },
     buildings: [
       house(0, 0, 99, 99),
-      plan.Building { ..house(0, 0, 99, 99), kind: :store },
+      Building { ..house(0, 0, 99, 99), kind: :store },
       house(0, 0, 99, 99),
     ],
   }
