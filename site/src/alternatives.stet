@@ -38,7 +38,7 @@ pub view Alternatives() {
 }
 
 view Alternative(suggestion: Suggestion) {
-  headline = advice.headline(state.shown.shed, suggestion)
+  headline = advice.headline(state.shown, suggestion)
 
   <li
     class.outlined={@outlined?.way == some(suggestion.way)}
