@@ -1,9 +1,14 @@
 // How much ground some rectangles cover, when ground that's under several of them counts once.
 import ./geometry { Rect }
 
+// Far more ground than any plan has, but little enough that no area can overflow.
+const far_and_wide = Rect { left: -1_000_000, right: 1_000_000, front: -1_000_000, rear: 1_000_000 }
+
 // The area of the part of `window` that's under at least one of `rects`, in square centimetres.
 pub fn covered_area(window: Rect, rects: [Rect]) -> Int {
+  proved require window.is_empty() or far_and_wide.encloses(window)
   claim result == covered_squares(window, rects)
+  claim 0 <= result <= window.area()
   decreases rects.size
 
   if rects.is_empty() or window.is_empty() {
@@ -17,6 +22,8 @@ pub fn covered_area(window: Rect, rects: [Rect]) -> Int {
   // This shortcut keeps a pile of buildings from doubling the work for each one.
   if first == window { return window.area() }
 
+  prove first.area() <= window.area() <= far_and_wide.area()
+
   // Add the first to what the others cover, and take away what has then been counted twice.
   first.area() + covered_area(window, rects[1..]) - covered_area(first, rects[1..])
 }
@@ -28,6 +35,7 @@ pub spec fn covered_squares(window: Rect, rects: [Rect]) -> Int {
 }
 
 pub spec fn covered_in_rows(rects: [Rect], left: Int, right: Int, front: Int, rear: Int) -> Int {
+  claim 0 <= result <= max(0, right - left) * max(0, rear - front)
   decreases rear - front
 
   if rear <= front { return 0 }
@@ -36,6 +44,7 @@ pub spec fn covered_in_rows(rects: [Rect], left: Int, right: Int, front: Int, re
 }
 
 pub spec fn covered_in_row(rects: [Rect], left: Int, right: Int, y: Int) -> Int {
+  claim 0 <= result <= max(0, right - left)
   decreases right - left
 
   if right <= left { return 0 }

@@ -66,6 +66,23 @@ fn room_to_slide(lot: Lot, walls: Rect, side: Side) -> Int {
 pub fn with_value(current: Plan, measure: Measure, value: Int) -> Plan {
   require limits_of(current, measure).allow(value)
 
+  // The plan that's judged has what she typed. Something that's longer than the lot has only one
+  // place to be, and sticks out at the right or the rear.
+  claim value_of(result, measure) == value
+    or (measure is :distance(piece, side)
+      and side is :right | :rear
+      and not fits(current, piece, side))
+
+  // No other size changes, except that eaves can push the peak up.
+  claim has_the_same_things(current, result)
+  claim every other: Measure {
+    if other != measure and other is not :distance(_, _) and is_on(current, other) {
+      was = value_of(current, other)
+      value_of(result, other)
+        == if (measure, other) == (:eaves, :peak) { max(was, value) } else { was }
+    }
+  }
+
   (lot, roof) = (current.site.lot, current.shed.roof)
   match measure {
     :lot_width => with_lot(current, Lot { ..lot, width: value })
@@ -82,6 +99,27 @@ pub fn with_value(current: Plan, measure: Measure, value: Int) -> Plan {
     :eaves => with_roof(current, Roof { ..roof, eaves: value, peak: max(roof.peak, value) })
     :peak => with_roof(current, Roof { ..roof, peak: value })
   }
+}
+
+spec fn fits(current: Plan, piece: Piece, side: Side) -> Bool {
+  (walls, lot) = (walls_of(current, piece), current.site.lot)
+  if side is :left | :right { walls.width() <= lot.width } else { walls.depth() <= lot.depth }
+}
+
+spec fn is_on(current: Plan, measure: Measure) -> Bool {
+  match measure {
+    :width(:building(at)) | :depth(:building(at)) | :overhang(:building(at)) =>
+      0 <= at < current.site.buildings.size
+    else => true
+  }
+}
+
+spec fn has_the_same_things(before: Plan, after: Plan) -> Bool {
+  (lot, roof) = (after.site.lot, after.shed.roof)
+  lot == Lot { ..before.site.lot, width: lot.width, depth: lot.depth }
+    and roof.shape == before.shed.roof.shape
+    and roof.facing == before.shed.roof.facing
+    and after.site.buildings.size == before.site.buildings.size
 }
 
 pub fn with_roof(current: Plan, roof: Roof) -> Plan {
@@ -113,6 +151,8 @@ pub fn with_walls(current: Plan, piece: Piece, walls: Rect) -> Plan {
 }
 
 pub fn nudged(current: Plan, piece: Piece, toward: Side, length: Int) -> Plan {
+  claim result.site.lot == current.site.lot and has_only_slid(current, result)
+
   walls = walls_of(current, piece)
   with_walls(current, piece, match toward {
     :left => walls.shifted(-length, 0)
@@ -144,6 +184,24 @@ fn with_size(current: Plan, piece: Piece, width: Int, depth: Int) -> Plan {
 }
 
 fn with_lot(current: Plan, lot: Lot) -> Plan {
+  // Things may slide, but are never resized.
+  claim result.site.lot == lot and has_only_slid(current, result)
+
+  // Whatever fits ends up on the lot.
+  claim every piece in pieces(current) {
+    if fits(result, piece, :left) and fits(result, piece, :front) {
+      lot.bounds().encloses(walls_of(result, piece))
+    }
+  }
+
+  // The shed keeps its distances from its nearest boundaries, if there's room.
+  claim every side in [nearer(current, :left), nearer(current, :front)] {
+    distance = value_of(current, :distance(:shed, side))
+    if fits(result, :shed, side) and limits_of(result, :distance(:shed, side)).allow(distance) {
+      value_of(result, :distance(:shed, side)) == distance
+    }
+  }
+
   var changed = current
   changed.site.lot = lot
   for piece in pieces(current) {
@@ -156,11 +214,28 @@ fn with_lot(current: Plan, lot: Lot) -> Plan {
   changed
 }
 
+pub spec fn has_only_slid(before: Plan, after: Plan) -> Bool {
+  after.shed == Shed { ..before.shed, x: after.shed.x, y: after.shed.y }
+    and after.site.buildings.size == before.site.buildings.size
+    and every at, it in after.site.buildings {
+      it == Building { ..before.site.buildings[at], x: it.x, y: it.y }
+    }
+}
+
 pub fn pieces(current: Plan) -> List<Piece> {
   List.filled_by(current.site.buildings.size, index => Piece.building(index)) + [Piece.shed]
 }
 
 pub fn with_street(current: Plan, side: Side, has_street: Bool) -> Plan {
+  claim every other: Side {
+    result.site.lot.has_street(other)
+      == if other == side and side != :front {
+        has_street
+      } else {
+        current.site.lot.has_street(other)
+      }
+  }
+
   var changed = current
   match side {
     :left => changed.site.lot.has_left_street = has_street

@@ -25,11 +25,11 @@ pub fn Side.is_flank(self) -> Bool { self is :left | :right }
 // A rectangle that's square to the lot. One whose edges have crossed is empty.
 pub data Rect { left: Int, right: Int, front: Int, rear: Int }
 
-pub fn Rect.width(self) -> Int { @right - @left }
-pub fn Rect.depth(self) -> Int { @rear - @front }
+pub inline fn Rect.width(self) -> Int { @right - @left }
+pub inline fn Rect.depth(self) -> Int { @rear - @front }
 pub fn Rect.is_empty(self) -> Bool { @right <= @left or @rear <= @front }
 
-pub fn Rect.area(self) -> Int {
+pub inline fn Rect.area(self) -> Int {
   if @is_empty() { 0 } else { @width() * @depth() }
 }
 
@@ -71,7 +71,7 @@ pub fn Rect.distance_inside(self, inner: Rect, side: Side) -> Int {
 
 // The widest straight passage between two rectangles. If they overlap, it's negative, and is how
 // far one would have to slide to come free.
-pub fn Rect.gap_to(self, other: Rect) -> Int {
+pub inline fn Rect.gap_to(self, other: Rect) -> Int {
   across = max(other.left - @right, @left - other.right)
   along = max(other.front - @rear, @front - other.rear)
   max(across, along)

@@ -16,6 +16,8 @@ const shrink_step = 10
 
 // The smallest change comes first.
 pub fn suggestions(site: Site, shed: Shed) -> List<Suggestion> {
+  claim never panics except ["deep recursion"]
+  claim terminates
   claim every suggestion in result { is_exempt(site, suggestion.shed) }
   claim every suggestion in result { is_as_named(shed, suggestion) }
   claim every way: Way { result.count(it => it.way == way) <= 1 }
@@ -233,6 +235,8 @@ fn ever_smaller(shed: Shed) -> List<Shed> {
 
   var steps: List<Shed> = [shed], width = shed.width, depth = shed.depth
   while max(width, depth) > min_shed_side {
+    decreases width + depth
+
     if width >= depth {
       width = max(width - shrink_step, min_shed_side)
     } else {

@@ -27,6 +27,9 @@ pub fn Finding.miss(self) -> Int {
 pub fn all_pass(list: [Finding]) -> Bool { list.all(it => it.passes()) }
 
 pub fn findings(site: Site, shed: Shed) -> List<Finding> {
+  claim never panics except ["deep recursion"]
+  claim terminates
+
   // A permit is never called for without a reason, nor waived despite one.
   claim all_pass(result) == zoning.is_exempt(site, shed)
   claim every finding in result { is_exact(site, shed, finding) }
