@@ -1,15 +1,100 @@
-import test_tabs { css, open_blank_tab, open_tab }
-import ./helpers { unbroken }
+import json
+import test_tabs { BrowserTab, css, open_blank_tab, open_tab }
+import ./advice { headline, instructions }
+import ./helpers { garden_plan, house, open_site, open_with, saved_plan, shed_at, unbroken }
+import ./plan { Lot, Plan, Roof, Shed, Site }
+import ./suggestions { suggestions }
+import ./verdict { findings }
+import ./wording { margin, reason, title }
+import ./zoning
 
 with test_tabs
 
 test "the page opens with its question, and gives the rules that it goes by" {
   tab = open_tab("/")
   expect tab.texts(css("h1")) == ["Does my shed need permission?"]
-  expect tab.texts(css(".rules li"))[..2] == [
+  expect tab.texts(css(".rules li")) == [
     "Stand back. Its walls are at least 6.00 m from the front street, 3.00 m from any other street, and 1.00 m from a fence.",
     "Stay low. No part of its roof is over a limit that starts at 2.40 m on each boundary, and rises 0.40 m a metre to 4.00 m.",
+    "Leave a garden. All the roofs together cover at most 35% of the lot. Overhangs count, and overlaps count once.",
+    "Leave a path. Its walls are at least 0.60 m from any other building's, measured square to them.",
   ]
+}
+
+fn expect_shown(tab: BrowserTab, selector: Str, wanted: [Text]) {
+  expect tab.texts(css(selector)) == wanted.map(it => it.replace("\u{a0}", " "))
+}
+
+// No claim says what a view draws, so this sees that none of the proved answer is lost on the way.
+fn expect_the_whole_answer(tab: BrowserTab, current: Plan) {
+  checks = findings(current.site, current.shed)
+  for (list, passes) in [(".failures", false), (".passes", true)] {
+    rows = checks.filter(it => it.passes() == passes)
+    words = rows.flat_map(it => [title(current, it), margin(it), reason(current, it)])
+    expect_shown(tab, "{list} li > :is(h3, strong, p)", words)
+  }
+
+  is_exempt = zoning.needs_no_permit(current.site, current.shed)
+  expect_shown(tab, ".ruling h2", [
+    if is_exempt { "No permit needed" } else { "This needs a permit" },
+  ])
+  offered = suggestions(current.site, current.shed)
+  offers = offered.flat_map(it => [headline(current, it), instructions(current, it)])
+  expect_shown(tab, ".alternatives li :is(h3, p)", offers)
+  expect tab.count(css(".no-way")) == if is_exempt or not offered.is_empty() { 0 } else { 1 }
+}
+
+test "the page shows the whole answer for each garden, and a button takes just its own shed" {
+  set_time_limit(120s)
+  tab = open_tab("/")
+  for seed in 0..24 {
+    current = garden_plan(seed)
+    tab.store(:local, "plan", json.encode(current))
+    expect_the_whole_answer(tab, current)
+    for suggestion in suggestions(current.site, current.shed) {
+      tab.click("Use this: {headline(current, suggestion)}")
+      expect saved_plan(tab) == Plan { ..current, shed: suggestion.shed }
+      expect tab.is_visible("No permit needed")
+      tab.click("Undo")
+    }
+  }
+}
+
+test "the page shows every failure of a shed that breaks all the checks it can" {
+  site = Site {
+    lot: Lot { width: 500, depth: 500 },
+    buildings: List.filled(8, house(0, 0, 500, 500)),
+  }
+
+  shed = Shed {
+    ..shed_at(50, 50, Roof { shape: :gable, eaves: 500, peak: 600 }),
+    depth: 401,
+    width: 401,
+  }
+
+  tab = open_with(site, shed)
+  expect tab.texts(css(".ruling p")) == ["It misses 15 of 15 checks."]
+  expect_the_whole_answer(tab, Plan { site, shed })
+}
+
+test "the least miss of each rule is enough to need a permit" {
+  near = Site { ..open_site, buildings: [house(1159, 1500, 100, 100)] }
+
+  // 198.0001 m² is built on, and the shed has 12.
+  full = Site { ..open_site, buildings: [house(100, 0, 1800, 1100), house(1999, 2999, 50, 50)] }
+  (site, shed, miss) = each(
+    (open_site, shed_at(99, 1500), "0.01 m too close"),
+    (near, shed_at(700, 1500), "0.01 m too close"),
+    (
+      open_site,
+      shed_at(102, 1500, Roof { shape: :flat, eaves: 281, peak: 281 }),
+      "0.002 m too high",
+    ),
+    (full, shed_at(700, 1500), "0.0001 m² too much"),
+  )
+
+  tab = open_with(site, shed)
+  expect tab.texts(css(".ruling h2, .failures strong")) == ["This needs a permit", miss]
 }
 
 test "an answer that's still being typed survives a reload" {

@@ -43,3 +43,17 @@ test "a measurement that's allowed reads back as it was given" (measure: Measure
   allowed = Int(value).clamp(limits.least, limits.most)
   expect value_of(with_value(start, measure, allowed), measure) == allowed
 }
+
+// A link can hold a plan that the page would never make, with things that are off the lot.
+test "no measurement that's allowed panics, on any plan" (current: Plan, value: u16) {
+  var measures: List<Measure> = [:lot_width, :lot_depth, :eaves, :peak]
+  for piece in pieces(current) {
+    measures.extend([:width(piece), :depth(piece), :overhang(piece)])
+    for side in Side.all { measures.push(:distance(piece, side)) }
+  }
+
+  for measure in measures {
+    limits = limits_of(current, measure)
+    _ = with_value(current, measure, Int(value).clamp(limits.least, limits.most))
+  }
+}

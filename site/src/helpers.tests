@@ -93,6 +93,11 @@ pub fn open_with(site: Site, shed: Shed) -> BrowserTab {
   tab
 }
 
+pub fn saved_plan(tab: BrowserTab) -> Plan {
+  stored = tab.stored(:local, "plan") else panic("nothing is saved")
+  json.try_decode<Plan>(stored) else panic("what's saved isn't a plan")
+}
+
 // A number that's an attribute of the one element that `selector` matches.
 pub fn number_in(tab: BrowserTab, selector: Str, name: Str) -> F64 {
   tab.attribute(css(selector), name)?.to_float() else panic("{selector} has no number for {name}")

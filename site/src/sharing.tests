@@ -1,4 +1,5 @@
 import test_tabs { BrowserTab, open_tab }
+import ./helpers { garden_plan, open_with, saved_plan }
 
 with test_tabs
 
@@ -17,6 +18,14 @@ test "a link opens the same plan in another browser, where it's then saved" {
   expect tab.value("Lot width") == "18.50" and tab.address() == "/"
   tab.reload()
   expect tab.value("Lot width") == "18.50"
+}
+
+test "a link carries every measurement of a plan" {
+  sent = garden_plan(each(0..4))
+  sender = open_with(sent.site, sent.shed)
+  sender.click("Copy link")
+  fragment = sender.copied()?.cut('#').1 else panic("no link was copied")
+  expect saved_plan(open_tab("/#{fragment}", browser: "friend")) == sent
 }
 
 test "a link asks before it replaces someone's own plan" {
