@@ -219,3 +219,8 @@ test "a mix that needs the overhang off says so" {
     "Change a few things together. Make it 1.50 × 1.50 m, cut the overhang to 0.00 m, and stand it 8.25 m from the left fence and 6.00 m from the front street."
   )
 }
+
+test "a move isn't put down to shared ground on a lot that's covered just to its limit" {
+  site = Site { ..open_site, buildings: [house(100, 600, 1800, 1100)] }
+  expect advice_for(site, shed_at(99, 2000), :move).ends_with("from the rear fence.")
+}

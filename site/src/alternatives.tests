@@ -43,6 +43,14 @@ test "the first suggestion is outlined on the plan, until another is pointed at"
   expect drawn(tab, ".outline") == (100, 2000, 400, 300)
 }
 
+test "the suggestions are for the number that's being typed, and not the one before" {
+  tab = open_with(open_site, shed_at(70, 2000))
+  tab.click("Shed")
+  tab.type("From the left fence", "0.6")
+  expect offers(tab)[0] == "Move it 0.40 m to the right"
+  expect drawn(tab, ".outline") == (100, 2000, 400, 300)
+}
+
 test "when no one change is enough, several are spelled out" {
   // 11.1 m² is left, the roof is over the cap, and the walls are inside the rear setback.
   site = Site { ..open_site, buildings: [house(100, 600, 1800, 1105)] }

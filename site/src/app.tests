@@ -136,4 +136,6 @@ test "each step fits a phone, where a strip leads to the verdict" {
   expect tab.texts(css(".verdict-strip strong")) == ["Needs a permit"]
   tab.click(css(".verdict-strip"))
   expect tab.is_focused(css("#verdict"))
+  tab.click(unbroken("Use this: Trim it to 2.85 × 2.40 m"))
+  expect tab.texts(css(".verdict-strip strong")) == ["No permit needed"]
 }

@@ -1,5 +1,6 @@
 import test_tabs { BrowserTab, css, open_tab }
-import ./helpers { drawn, open_site, open_with, shed_at, unbroken }
+import ./helpers { drawn, open_site, open_with, saved_plan, shed_at, unbroken }
+import ./plan { Shape }
 
 with test_tabs
 
@@ -94,4 +95,25 @@ test "a flat roof isn't asked for a ridge, but the ridge is remembered" {
   expect tab.count(css(".questions input")) == 2 and misses(tab).size == 2
   tab.click("Gable")
   expect tab.value("Height of the ridge") == "3.60"
+}
+
+test "each button about the roof gives the shape or the direction that it names" {
+  tab = open_with(open_site, shed_at(700, 1500))
+  tab.click("Roof")
+  for (label, shape, facing) in [
+    ("Gable", Shape.gable, Side.front),
+    ("Side to side", :gable, :left),
+    ("Front to rear", :gable, :front),
+    ("Lean-to", :lean_to, :front),
+    ("Left", :lean_to, :left),
+    ("Right", :lean_to, :right),
+    ("Rear", :lean_to, :rear),
+    ("Front", :lean_to, :front),
+    ("Flat", :flat, :front),
+  ] {
+    tab.click(label)
+    roof = saved_plan(tab).shed.roof
+    expect (roof.shape, roof.facing) == (shape, facing)
+    expect tab.attribute(label, "aria-pressed") == "true"
+  }
 }

@@ -39,6 +39,15 @@ test "a turn is offered if it saves a third of the move, and not if it saves les
   }
 }
 
+test "of the three turns, the one that has least far to go is offered" {
+  // It's 2.6 m too near the left fence, or 0.1 m with its top at the front or the rear. With its
+  // top at the right it may stay.
+  roof = Roof { shape: :lean_to, facing: :left, eaves: 240, peak: 400 }
+  shed = Shed { x: 140, y: 1500, width: 700, depth: 200, roof }
+  turn = suggestions(open_site, shed).first_where(it => it.way == :turn)
+  expect turn?.shed == some(Shed { ..shed, roof: Roof { ..roof, facing: :right } })
+}
+
 test "a mix is offered beside a lone move, if it's less trouble" {
   // It's too shallow to trim out of the setback. Its roof takes a move of 2.5 m, or a drop of 1 m.
   shed = Shed { ..shed_at(100, 595, Roof { shape: :flat, eaves: 380, peak: 380 }), depth: 150 }

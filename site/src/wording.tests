@@ -113,6 +113,13 @@ test "a miss of 2 mm at a further boundary is stated" {
     )
 }
 
+test "an overlap of one square centimetre is mentioned" {
+  site = Site { ..open_site, buildings: [house(0, 0, 100, 100), house(99, 99, 100, 100)] }
+  shed = shed_at(700, 1500)
+  expect reason(Plan { site, shed }, verdict.coverage_finding(site, shed))
+    .ends_with(unbroken("Counting overlaps once has saved 0.0001 m²."))
+}
+
 test "each check is titled by its own boundary, level or building" {
   site = Site {
     lot: Lot { ..open_site.lot, has_rear_street: true },
