@@ -46,9 +46,9 @@ test "the first suggestion is outlined on the plan, until another is pointed at"
 test "the suggestions are for the number that's being typed, and not the one before" {
   tab = open_with(open_site, shed_at(70, 2000))
   tab.click("Shed")
-  tab.type("From the left fence", "0.6")
-  expect offers(tab)[0] == "Move it 0.40 m to the right"
-  expect drawn(tab, ".outline") == (100, 2000, 400, 300)
+  tab.type("From the front street", "15")
+  expect offers(tab)[0] == "Move it 0.30 m to the right"
+  expect drawn(tab, ".outline") == (100, 1500, 400, 300)
 }
 
 test "when no one change is enough, several are spelled out" {
