@@ -11,10 +11,7 @@ pub fn covered_area(window: Rect, rects: [Rect]) -> Int {
   claim 0 <= result <= window.area()
   decreases rects.size
 
-  if rects.is_empty() or window.is_empty() {
-    proof nothing_covered(window, rects)
-    return 0
-  }
+  if rects.is_empty() or window.is_empty() { return 0 }
 
   first = window.overlap(rects[0])
   proof first_counts_once(window, rects)
@@ -22,6 +19,7 @@ pub fn covered_area(window: Rect, rects: [Rect]) -> Int {
   // This shortcut keeps a pile of buildings from doubling the work for each one.
   if first == window { return window.area() }
 
+  // So the sum below can't overflow.
   prove first.area() <= window.area() <= far_and_wide.area()
 
   // Add the first to what the others cover, and take away what has then been counted twice.
@@ -53,11 +51,6 @@ pub spec fn covered_in_row(rects: [Rect], left: Int, right: Int, y: Int) -> Int 
 
 spec fn is_covered(rects: [Rect], x: Int, y: Int) -> Bool {
   any rect in rects { rect.left <= x < rect.right and rect.front <= y < rect.rear }
-}
-
-proof fn nothing_covered(window: Rect, rects: [Rect]) {
-  require rects.is_empty() or window.is_empty()
-  claim covered_squares(window, rects) == 0
 }
 
 // The step that `covered_area` takes. It's shown for one row of squares, and then for all the rows.
@@ -122,6 +115,7 @@ spec fn each_encloses(large: [Rect], small: [Rect]) -> Bool {
   large.size == small.size and every i in 0..small.size { large[i].encloses(small[i]) }
 }
 
+// Both hold for one row of squares, and so for all the rows.
 proof fn more_in_rows(small: [Rect], large: [Rect], narrow: Rect, wide: Rect, rear: Int) {
   require each_encloses(large, small) and wide.encloses(narrow)
   claim covered_in_rows(small, narrow.left, narrow.right, narrow.front, min(rear, narrow.rear))

@@ -154,6 +154,8 @@ proof fn covers_at_least(site: Site, shed: Shed, patch: Patch, x: Position, y: P
   roof = shed.at(x, y).roof_outline()
   prove site.lot.bounds().overlap(roof) == roof
   coverage.first_counts_once(site.lot.bounds(), [roof] + site.roof_outlines())
+
+  // What this roof shares with the old ones is within what the whole patch can reach.
   coverage.wider_window_covers_more(roof, reach(shed, patch), site.roof_outlines())
 }
 

@@ -84,6 +84,7 @@ pub proof fn every_roof_counts_in_full(site: Site, shed: Shed) {
   same_in_rows(site, shed, site.lot.depth)
 }
 
+// The two counts agree square by square along a row, and so row by row.
 proof fn same_in_rows(site: Site, shed: Shed, rows: Int) {
   spec outlines = [shed.roof_outline()] + site.roof_outlines()
   claim covered_in_rows(outlines, 0, site.lot.width, 0, rows) == roofed_in_rows(site, shed, rows)
@@ -135,6 +136,7 @@ proof fn two_levels_decide(lot: Lot, shed: Shed, side: Side) {
       slope_is_low(lot, shed, side, x, y)
     }
   } else if is_low_beside(lot, shed, side) {
+    // Each level is judged at one of the roof's own points.
     level_is_low(lot, shed, :eaves, side)
     level_is_low(lot, shed, :peak, side)
   }

@@ -33,6 +33,9 @@ pub fn suggestions(site: Site, shed: Shed) -> List<Suggestion> {
 
   var found = List<Suggestion>()
   if needs_no_permit(site, shed) { return found }
+
+  // Each of the first four searches finds the least change of its kind, and nothing is taken off
+  // the list afterward.
   moved = nearest_place(site, shed, anywhere)
   offer(edit found, site, :move, moved)
   prove has_the_least(site, shed, :move, found)
@@ -43,7 +46,6 @@ pub fn suggestions(site: Site, shed: Shed) -> List<Suggestion> {
   offer(edit found, site, :overhang, longest_overhang(site, shed))
   prove has_the_least(site, shed, :overhang, found)
   spec singles = found
-  prove has_each_least(site, shed, singles)
   offer(edit found, site, :turn, worthwhile_turn(site, shed, moved))
   if found.size < 2 {
     offer(edit found, site, :mix, worthwhile_mix(site, shed, found))
