@@ -73,6 +73,8 @@ pub fn with_value(current: Plan, measure: Measure, value: Int) -> Plan {
       and side is :right | :rear
       and not fits(current, piece, side))
 
+  claim if measure is :lot_width | :lot_depth { is_refitted(current, result) }
+
   // No other size changes, except that eaves can push the peak up.
   claim has_the_same_things(current, result)
   claim every other: Measure {
@@ -184,23 +186,7 @@ fn with_size(current: Plan, piece: Piece, width: Int, depth: Int) -> Plan {
 }
 
 fn with_lot(current: Plan, lot: Lot) -> Plan {
-  // Things may slide, but are never resized.
-  claim result.site.lot == lot and has_only_slid(current, result)
-
-  // Whatever fits ends up on the lot.
-  claim every piece in pieces(current) {
-    if fits(result, piece, :left) and fits(result, piece, :front) {
-      lot.bounds().encloses(walls_of(result, piece))
-    }
-  }
-
-  // The shed keeps its distances from its nearest boundaries, if there's room.
-  claim every side in [nearer(current, :left), nearer(current, :front)] {
-    distance = value_of(current, :distance(:shed, side))
-    if fits(result, :shed, side) and limits_of(result, :distance(:shed, side)).allow(distance) {
-      value_of(result, :distance(:shed, side)) == distance
-    }
-  }
+  claim result.site.lot == lot and is_refitted(current, result)
 
   var changed = current
   changed.site.lot = lot
@@ -212,6 +198,26 @@ fn with_lot(current: Plan, lot: Lot) -> Plan {
   }
 
   changed
+}
+
+// On a lot of a new size, nothing is resized, and whatever fits ends up on it. The shed keeps its
+// distances from its nearest boundaries, if there's room.
+spec fn is_refitted(before: Plan, after: Plan) -> Bool {
+  has_only_slid(before, after)
+    and (every piece in pieces(before) { is_on_the_lot(after, piece) })
+    and keeps_distance(before, after, nearer(before, :left))
+    and keeps_distance(before, after, nearer(before, :front))
+}
+
+spec fn is_on_the_lot(current: Plan, piece: Piece) -> Bool {
+  current.site.lot.bounds().encloses(walls_of(current, piece))
+    or not (fits(current, piece, :left) and fits(current, piece, :front))
+}
+
+spec fn keeps_distance(before: Plan, after: Plan, side: Side) -> Bool {
+  distance = value_of(before, :distance(:shed, side))
+  value_of(after, :distance(:shed, side)) == distance
+    or not (fits(after, :shed, side) and limits_of(after, :distance(:shed, side)).allow(distance))
 }
 
 pub spec fn has_only_slid(before: Plan, after: Plan) -> Bool {

@@ -3,7 +3,7 @@
 // A lot has millions of places, so the search halves the ground again and again. It drops a whole
 // patch when that's no nearer than the best place so far, or when every place in it must fail.
 import ./coverage { covered_area }
-import ./geometry { Rect }
+import ./geometry { Rect, Side }
 import ./plan { Position, Shed, Site, max_lot_side }
 import ./zoning { is_exempt, least_distance }
 
@@ -77,6 +77,18 @@ pub fn clear_of_boundaries(site: Site, shed: Shed, within: Patch) -> Patch? {
   }
 
   lot = site.lot
+
+  // How near the shed may come to a boundary doesn't depend on where it is now.
+  prove every x: Position {
+    every y: Position {
+      every side: Side {
+        if is_exempt(site, shed.at(x, y)) {
+          zoning.wall_distance(lot, shed.at(x, y), side) >= least_distance(lot, shed, side)
+        }
+      }
+    }
+  }
+
   if shed.roof.height(:peak) > zoning.height_cap { return none }
   min_x = max(within.min_x, least_distance(lot, shed, :left))
   max_x = min(within.max_x, lot.width - shed.width - least_distance(lot, shed, :right))
