@@ -32,20 +32,27 @@ Where the brief is silent, the page decides like this:
 
 ## What's proved
 
-These hold for every plan that the page accepts, whenever the code gives an answer.
+These hold for every plan that the page accepts. They're about values, and stop where a value is put into words or drawn.
 
-- **Every suggestion passes all four rules together** (suggestions.stet).
-- **Overlaps count once.** The covered area equals a count of the lot's square centimetres that have any roof over them (coverage.stet).
-- **A shed that passes keeps the rules,** as they're stated a second time with their own numbers. It keeps every street's setback, so both on a corner lot, and every point of its sloping roof is under the height limit (promises.stet).
-- **Each miss is the exact amount,** and some check fails just when a permit is needed (verdict.stet). For a height, that's the miss at the nearest boundary.
-- **No passing place is nearer than the move that's found,** and if none is found there isn't one (moving.stet). The same goes for **the smallest trim** (trimming.stet) and the least cut to the overhang (lowering.stet).
+- **The verdict is right both ways.** A shed is let off just when it keeps all four rules, as they're stated a second time with their own numbers and geometry. That takes in both streets of a corner lot, and every point of a sloping roof (promises.stet).
+- **Every roof counts in full, and overlaps count once.** The covered area equals a count of the lot's square centimetres that have any roof or overhang over them, made from the plan's own measurements (coverage.stet, promises.stet).
+- **Each check is listed once, with its exact measurement, limit and miss,** and one fails just when a permit is needed. A height's miss is at the nearest boundary, and the miss at each further one is exact too (verdict.stet). That the sentence names every further one is only tested.
+- **Every suggestion passes all four rules together,** and changes only what its name says (suggestions.stet).
+- **The smallest change is on the list.** If a move, a trim, a lowering or a cut to the overhang can avoid the permit, the least one of that kind is offered. A shed that needs a permit gets an empty list only if no shed at all could stand on the lot (suggestions.stet).
+- **Following a suggestion's steps gives a shed that passes.** Do what they say and leave the rest alone, and the suggested shed is the only one that you can build (steps.stet). Putting the steps into sentences is only tested.
+- **The checks and the suggestions always come to an end, without a panic,** if there's enough stack and memory. How long they take isn't proved.
+- **A measurement that's entered is the one that's judged,** and changes no other size, except that eaves push the peak up. The exception is the distance to the right or the rear of something that's longer than the lot. A new lot size resizes nothing, slides back whatever fits, and keeps the shed's nearest distances if there's room (editing.stet). Moving a piece resizes nothing, and adding or removing a building leaves the rest alone. These say nothing of an edit that panics, and which field edits which measurement is only tested.
 
 ## What's only tested
 
-- Working out a roof's outline from its walls and overhang, which the code and the claims share.
-- That what the searches find reaches the list, and its order. That a lowering is the least one, and that something is offered whenever any shed could fit.
-- The turn and the mix. They're proved to pass, but may not be the smallest possible.
-- All that's on the page: the words, the figures in them, the misses at further boundaries, the drawings, typing, dragging, undo, saving and links. Page tests compare these with answers worked out by hand. Printing has only been looked at.
+- **The words.** A builder in advice.tests follows each suggestion from its sentences alone, and has to arrive at the suggested shed. wording.tests reads every figure of a check back from its sentences. Both run on generated plans, and on cases worked out by hand.
+- **That the page shows all of the proved answer,** and that **Use this** saves the shed that it names (app.tests).
+- **The turn and the mix.** They're proved to pass, but may not be the smallest possible, and when they're offered is tested by examples. So is the rough measure of trouble that the list is sorted by.
+- The drawings, reading a typed length, dragging, undo, saving and links. Page tests compare these with answers worked out by hand. Printing has only been looked at.
+
+## What's checked as it runs
+
+A plan from a link or from the browser's storage is refused if any measurement is out of its range, and so is a typed length.
 
 The suggestions are worked out afresh at each key and each move of a drag. That's quick for ordinary lots, but took about a quarter of a second for the worst plans that were tried, which had eight large buildings and almost no cover to spare.
 
@@ -58,7 +65,7 @@ It's all in site/src, with its styles in site/styles.
 | The plan and the rules | geometry, plan, coverage, zoning, promises, verdict |
 | The searches | moving, trimming, lowering, suggestions |
 | Changing a plan | editing, buildings, dragging, examples |
-| Words and drawing sums | units, wording, advice, frame, elevation |
+| Words and drawing sums | units, wording, steps, advice, frame, elevation |
 | State | state, guide, hand, sharing, alternatives |
 | Views | app, toolbar, the questions, length_field, shapes, and each `_view` |
 
