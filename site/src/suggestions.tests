@@ -89,3 +89,22 @@ test "whatever is offered passes, and something is if any shed could" (any_site:
   has_room = nearest_place(site, tiny, anywhere) is not none
   expect offered.is_empty() == (needs_no_permit(site, placed) or not has_room)
 }
+
+test "an answer comes when every place between eight long buildings just misses" {
+  // In each lane the roof shares 13.8 m² wherever it stands, and that's 268 cm² too little.
+  var buildings = List<Building>(), x = 150
+  for index in 0..8 {
+    width = if index < 6 { 129 } else { 128 }
+    buildings.push(house(x, 0, width, if index == 7 { 9831 } else { 10_000 }, overhang: 150))
+    x += width + 1070
+  }
+
+  site = Site { lot: Lot { width: 10_000, depth: 10_000 }, buildings }
+  shed = Shed { x: 9100, y: 5000, width: 800, depth: 800, roof: Roof { ..low_roof, overhang: 60 } }
+
+  // 70.8132 m² is left, which is a roof of 8.415 m square, or of 9.2 by 7.697 m.
+  expect suggestions(site, shed) == [
+    Suggestion { way: :overhang, shed: with_overhang(shed, 20) },
+    Suggestion { way: :trim, shed: Shed { ..shed, width: 649 } },
+  ]
+}
