@@ -1,3 +1,4 @@
+import random
 import ./helpers { house, low_roof, open_site, shed_at }
 import ./plan { Building, Lot }
 import ./verdict { all_pass, findings }
@@ -107,4 +108,56 @@ test "an answer comes when every place between eight long buildings just misses"
     Suggestion { way: :overhang, shed: with_overhang(shed, 20) },
     Suggestion { way: :trim, shed: Shed { ..shed, width: 649 } },
   ]
+}
+
+// Two to six long buildings stand side by side, with lanes between them in which the shed's roof
+// can reach the eaves on both sides.
+fn lanes(seed: Int) -> (List<Building>, Shed) {
+  var rng = random.new(seed)
+  (overhang, roof) = (150 - rng.below(20), Roof { ..low_roof, overhang: 60 - rng.below(20) })
+  (width, depth) = (150 + rng.below(651), 150 + rng.below(651))
+  runs_across = rng.below(2) == 0
+  lane = 2 * zoning.building_gap + 150 - rng.below(50) + if runs_across { depth } else { width }
+  var buildings = List<Building>(), at = 200
+  for _ in 0..2 + rng.below(5) {
+    (thickness, length) = (50 + rng.below(80), 7000 - rng.below(1000))
+    buildings.push(
+      if runs_across {
+        house(200, 600 + at, length, thickness, overhang)
+      } else {
+        house(at, 800, thickness, length, overhang)
+      }
+    )
+
+    at += thickness + lane
+  }
+
+  (buildings, Shed { x: rng.below(6000), y: rng.below(9000), width, depth, roof })
+}
+
+// The least length at which no move is left, once a building of that length is added to the site.
+fn length_that_fills(site: Site, shed: Shed, filler: fn(Int) -> Building) -> Int {
+  List.filled_by(9900, index => 50 + index).partition_point(length => {
+    fuller = Site { ..site, buildings: site.buildings + [filler(length)] }
+    nearest_place(fuller, shed, anywhere) is not none
+  }) + 50
+}
+
+// A search has most to do when a great many places all miss by a hair. One that's slow runs into
+// the test's time limit.
+test "an answer comes quickly when the best place misses by a hair, or only just passes" (
+  seed: u32,
+) {
+  (buildings, shed) = lanes(seed)
+  var site = Site { lot: Lot { width: 10_000, depth: 10_000 }, buildings }
+
+  // A block at the right takes nearly all of the cover that's left, and a strip by the street the
+  // rest.
+  width = length_that_fills(site, shed, it => house(10_000 - it, 50, it, 9950)) - 2
+  site.buildings.push(house(10_000 - width, 50, width, 9950))
+  length = length_that_fills(site, shed, it => house(0, 0, it, 50))
+  for (strip, can_stand) in [(length - 1, true), (length, false)] {
+    full = Site { ..site, buildings: site.buildings + [house(0, 0, strip, 50)] }
+    expect (needs_no_permit(full, shed) or ways(full, shed).has(:move)) == can_stand
+  }
 }
