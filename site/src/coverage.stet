@@ -2,7 +2,12 @@
 import ./geometry { Rect }
 
 // Far more ground than any plan has, but little enough that no area can overflow.
-const far_and_wide = Rect { left: -1_000_000, right: 1_000_000, front: -1_000_000, rear: 1_000_000 }
+pub const far_and_wide = Rect {
+  left: -1_000_000,
+  right: 1_000_000,
+  front: -1_000_000,
+  rear: 1_000_000,
+}
 
 // The area of the part of `window` that's under at least one of `rects`, in square centimetres.
 pub fn covered_area(window: Rect, rects: [Rect]) -> Int {
@@ -49,7 +54,7 @@ pub spec fn covered_in_row(rects: [Rect], left: Int, right: Int, y: Int) -> Int 
   covered_in_row(rects, left, right - 1, y) + if is_covered(rects, right - 1, y) { 1 } else { 0 }
 }
 
-spec fn is_covered(rects: [Rect], x: Int, y: Int) -> Bool {
+pub spec fn is_covered(rects: [Rect], x: Int, y: Int) -> Bool {
   any rect in rects { rect.left <= x < rect.right and rect.front <= y < rect.rear }
 }
 

@@ -1,11 +1,17 @@
 // Finds the nearest place where a shed needs no permit, to the centimetre.
 //
-// A lot has millions of places, so the search halves the ground again and again. It drops a whole
+// A lot has millions of places, so the search splits the ground again and again. It drops a whole
 // patch when that's no nearer than the best place so far, or when every place in it must fail.
-import ./coverage { covered_area }
+//
+// It splits first at the seams, where the shed comes level with an edge of a building. A patch with
+// no seam is judged exactly by its corners, so it's dropped at once however narrowly it fails.
+import ./coverage { covered_area, covered_squares }
 import ./geometry { Rect, Side }
-import ./plan { Position, Shed, Site, max_lot_side }
-import ./zoning { is_exempt, least_distance }
+import ./plan {
+  BuildingOverhang, BuildingSide, Position, Shed, ShedOverhang, ShedSide, Site, max_lot_side,
+}
+import ./sliding
+import ./zoning { building_gap, is_exempt, least_distance }
 
 // Some places for the shed's front left corner. Both ends of each range are included.
 pub data Patch { min_x: Position, max_x: Position, min_y: Position, max_y: Position }
@@ -17,16 +23,79 @@ pub fn Patch.has(self, x: Position, y: Position) -> Bool {
   @min_x <= x <= @max_x and @min_y <= y <= @max_y
 }
 
-fn Patch.halves(self) -> (Patch, Patch) {
-  require @min_x < @max_x or @min_y < @max_y
+// A line across a patch. The places up to it are on one side, and the rest on the other.
+type Cut = after_x(Position) | after_y(Position)
 
-  if @max_x - @min_x > @max_y - @min_y {
-    middle = (@min_x + @max_x) / 2
-    (Patch { ..self, max_x: middle }, Patch { ..self, min_x: middle + 1 })
-  } else {
-    middle = (@min_y + @max_y) / 2
-    (Patch { ..self, max_y: middle }, Patch { ..self, min_y: middle + 1 })
+fn Patch.is_split_by(self, cut: Cut) -> Bool {
+  match cut {
+    :after_x(x) => @min_x <= x < @max_x
+    :after_y(y) => @min_y <= y < @max_y
   }
+}
+
+fn Patch.middle(self) -> Cut {
+  if @max_x - @min_x > @max_y - @min_y {
+    :after_x((@min_x + @max_x) / 2)
+  } else {
+    :after_y((@min_y + @max_y) / 2)
+  }
+}
+
+fn Patch.split(self, cut: Cut) -> (Patch, Patch) {
+  require @is_split_by(cut)
+
+  match cut {
+    :after_x(x) => (Patch { ..self, max_x: x }, Patch { ..self, min_x: x + 1 })
+    :after_y(y) => (Patch { ..self, max_y: y }, Patch { ..self, min_y: y + 1 })
+  }
+}
+
+// Along one axis, the places where the shed's roof comes level with an edge of a building's, and
+// the last ones before its walls enter and leave the gap. `building` and `shed` are each a length
+// and an overhang.
+fn seams(
+  start: Position,
+  building: (BuildingSide, BuildingOverhang),
+  shed: (ShedSide, ShedOverhang),
+) -> [Int; 6] {
+  ((length, overhang), (span, reach)) = (building, shed)
+  (near, far) = (start - overhang, start + length + overhang)
+  [
+    near - span - reach,
+    near + reach,
+    far - span - reach,
+    far + reach,
+    start - building_gap - span,
+    start + length + building_gap - 1,
+  ]
+}
+
+fn first_seam(site: Site, shed: Shed, patch: Patch) -> Cut? {
+  claim if result is some(cut) { patch.is_split_by(cut) }
+  claim if result is none {
+    every it in site.buildings { passes_no_edge(shed, patch, it.roof_outline()) }
+  }
+
+  for it in site.buildings {
+    for x in seams(it.x, (it.width, it.overhang), (shed.width, shed.roof.overhang)) {
+      if patch.min_x <= x < patch.max_x { return :after_x(x) }
+    }
+
+    for y in seams(it.y, (it.depth, it.overhang), (shed.depth, shed.roof.overhang)) {
+      if patch.min_y <= y < patch.max_y { return :after_y(y) }
+    }
+  }
+
+  none
+}
+
+spec fn passes_no_edge(shed: Shed, patch: Patch, other: Rect) -> Bool {
+  sliding.passes_no_edge(
+    shed.at(patch.min_x, patch.min_y).roof_outline(),
+    patch.max_x - patch.min_x,
+    patch.max_y - patch.min_y,
+    other,
+  )
 }
 
 // The shed, moved into the patch by the shortest way.
@@ -113,13 +182,13 @@ fn search(site: Site, already: Int, shed: Shed, patch: Patch, best: Shed?) -> Sh
   if zoning.needs_no_permit(site, nearest) { return nearest }
   if patch.min_x == patch.max_x and patch.min_y == patch.max_y { return best }
 
-  (low, high) = patch.halves()
+  (low, high) = patch.split(first_seam(site, shed, patch) else patch.middle())
   (near, far) = if low.has(nearest.x, nearest.y) { (low, high) } else { (high, low) }
   search(site, already, shed, far, search(site, already, shed, near, best))
 }
 
 spec fn is_covered_already(site: Site, area: Int) -> Bool {
-  area == coverage.covered_squares(site.lot.bounds(), site.roof_outlines())
+  area == covered_squares(site.lot.bounds(), site.roof_outlines())
 }
 
 // If two opposite corners of a patch are too near to one building, so is all that's between them.
@@ -130,13 +199,11 @@ fn is_blocked(site: Site, shed: Shed, patch: Patch) -> Bool {
   site.buildings.any(it => not zoning.keeps_gap(it, first) and not zoning.keeps_gap(it, last))
 }
 
-// At best, the new roof overlaps every old one that it can reach from the patch.
 fn covers_too_much(site: Site, already: Int, shed: Shed, patch: Patch) -> Bool {
   proved require is_covered_already(site, already)
   claim if result { none_is_nearer(site, shed, patch, none) }
 
-  shared = covered_area(reach(shed, patch), site.roof_outlines())
-  least = already + shed.roof_outline().area() - shared
+  least = already + shed.roof_outline().area() - most_shared(site, shed, patch)
   prove every x: Position {
     every y: Position {
       if patch.has(x, y) and is_exempt(site, shed.at(x, y)) {
@@ -144,10 +211,42 @@ fn covers_too_much(site: Site, already: Int, shed: Shed, patch: Patch) -> Bool {
       }
     }
   } by {
-    covers_at_least(site, shed, patch, x, y)
+    adds_what_it_does_not_share(site, shed.at(x, y))
   }
 
   least > zoning.coverage_limit(site.lot)
+}
+
+// The new roof shares no more ground than this with the old ones, wherever it is in the patch.
+fn most_shared(site: Site, shed: Shed, patch: Patch) -> Int {
+  claim every x: Position {
+    every y: Position {
+      if patch.has(x, y) {
+        covered_squares(shed.at(x, y).roof_outline(), site.roof_outlines()) <= result
+      }
+    }
+  }
+
+  roofs = site.roof_outlines()
+  if first_seam(site, shed, patch) is not none {
+    // At best, it overlaps all that it can reach.
+    prove every x: Position {
+      every y: Position {
+        if patch.has(x, y) {
+          covered_squares(shed.at(x, y).roof_outline(), roofs)
+            <= covered_squares(reach(shed, patch), roofs)
+        }
+      }
+    } by {
+      coverage.wider_window_covers_more(shed.at(x, y).roof_outline(), reach(shed, patch), roofs)
+    }
+
+    return covered_area(reach(shed, patch), roofs)
+  }
+
+  first = shed.at(patch.min_x, patch.min_y).roof_outline()
+  (across, along) = (patch.max_x - patch.min_x, patch.max_y - patch.min_y)
+  sliding.most_covered(first, across, along, roofs)
 }
 
 fn reach(shed: Shed, patch: Patch) -> Rect {
@@ -156,19 +255,17 @@ fn reach(shed: Shed, patch: Patch) -> Rect {
   Rect { ..first, right: last.right, rear: last.rear }
 }
 
-proof fn covers_at_least(site: Site, shed: Shed, patch: Patch, x: Position, y: Position) {
-  require patch.has(x, y) and is_exempt(site, shed.at(x, y))
-  claim zoning.squares_covered(site, shed.at(x, y))
-    >= coverage.covered_squares(site.lot.bounds(), site.roof_outlines())
-      + shed.roof_outline().area()
-      - coverage.covered_squares(reach(shed, patch), site.roof_outlines())
+proof fn adds_what_it_does_not_share(site: Site, shed: Shed) {
+  require is_exempt(site, shed)
 
-  roof = shed.at(x, y).roof_outline()
+  spec roof = shed.roof_outline()
+  claim zoning.squares_covered(site, shed)
+    == covered_squares(site.lot.bounds(), site.roof_outlines())
+      + roof.area()
+      - covered_squares(roof, site.roof_outlines())
+
   prove site.lot.bounds().overlap(roof) == roof
   coverage.first_counts_once(site.lot.bounds(), [roof] + site.roof_outlines())
-
-  // What this roof shares with the old ones is within what the whole patch can reach.
-  coverage.wider_window_covers_more(roof, reach(shed, patch), site.roof_outlines())
 }
 
 proof fn pull_is_nearest(shed: Shed, patch: Patch) {
