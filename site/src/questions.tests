@@ -1,6 +1,6 @@
 import test_tabs { BrowserTab, css, open_tab }
 import ./helpers { drawn, open_site, open_with, saved_plan, shed_at, unbroken }
-import ./plan { Shape }
+import ./plan { Roof, Shape }
 
 with test_tabs
 
@@ -116,4 +116,13 @@ test "each button about the roof gives the shape or the direction that it names"
     expect (roof.shape, roof.facing) == (shape, facing)
     expect tab.attribute(label, "aria-pressed") == "true"
   }
+}
+
+test "the ridge is still remembered after a flat roof has been lowered" {
+  tab = open_with(open_site, shed_at(100, 1500, Roof { shape: :gable, eaves: 290, peak: 350 }))
+  tab.click("Roof")
+  tab.click("Flat")
+  tab.click(unbroken("Use this: Lower the roof to 2.80 m"))
+  tab.click("Gable")
+  expect tab.value("Height of the ridge") == "3.50"
 }
