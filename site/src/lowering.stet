@@ -5,11 +5,10 @@ import ./zoning { height_at_boundary, is_exempt, needs_no_permit }
 
 // The same roof, with nothing higher than these. Eaves that would be above the peak come down too.
 pub fn capped(shed: Shed, eaves_cap: Height, peak_cap: Height) -> Shed {
-  peak = min(shed.roof.peak, peak_cap)
-  Shed {
-    ..shed,
-    roof: Roof { ..shed.roof, eaves: min(min(shed.roof.eaves, eaves_cap), peak), peak },
-  }
+  roof = shed.roof
+  eaves = min(roof.eaves, min(eaves_cap, peak_cap))
+  peak = if roof.shape == :flat { roof.peak } else { min(roof.peak, peak_cap) }
+  Shed { ..shed, roof: Roof { ..roof, eaves, peak } }
 }
 
 // Brings the eaves and the peak down to their limits, where the shed stands now.
@@ -30,7 +29,12 @@ pub spec fn is_lowering(before: Shed, after: Shed) -> Bool {
     and roof.facing == before.roof.facing
     and roof.overhang == before.roof.overhang
     and roof.eaves <= before.roof.eaves
-    and roof.peak <= before.roof.peak
+    and is_peak_lowering(before.roof, roof)
+}
+
+// No suggestion speaks of a flat roof's `peak`, so it's still there if she goes back to a slope.
+pub spec fn is_peak_lowering(before: Roof, after: Roof) -> Bool {
+  if before.shape == :flat { after.peak == before.peak } else { after.peak <= before.peak }
 }
 
 pub fn least_lowering(site: Site, shed: Shed) -> Shed? {

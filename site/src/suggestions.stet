@@ -20,7 +20,6 @@ pub fn suggestions(site: Site, shed: Shed) -> List<Suggestion> {
   claim terminates
   claim every suggestion in result { is_exempt(site, suggestion.shed) }
   claim every suggestion in result { is_as_named(shed, suggestion) }
-  claim every suggestion in result { remembers_the_ridge(shed, suggestion.shed) }
   claim every way: Way { result.count(it => it.way == way) <= 1 }
   claim every i in 1..result.size { result[i - 1].effort(shed) <= result[i].effort(shed) }
   claim if result.size > 2 { result.all(it => it.way != :mix) }
@@ -62,11 +61,6 @@ spec fn has_no_room(site: Site) -> Bool {
   every shed: Shed { not is_exempt(site, shed) }
 }
 
-// No suggestion speaks of a flat roof's `peak`, so it's still there if she goes back to a slope.
-spec fn remembers_the_ridge(before: Shed, after: Shed) -> Bool {
-  if before.roof.shape == :flat { after.roof.peak == before.roof.peak }
-}
-
 // A suggestion changes only what its name says. These don't use the searches' own helpers, so that
 // a slip in one of those is refused here.
 pub spec fn is_as_named(before: Shed, suggestion: Suggestion) -> Bool {
@@ -93,7 +87,7 @@ spec fn is_change(before: Shed, way: Way, after: Shed) -> Bool {
         after.width == before.depth and after.depth == before.width
       }
     :mix => roof.eaves <= old_roof.eaves
-      and roof.peak <= old_roof.peak
+      and lowering.is_peak_lowering(old_roof, roof)
       and roof.shape == old_roof.shape
       and roof.facing == old_roof.facing
       and roof.overhang <= old_roof.overhang

@@ -52,7 +52,7 @@ test "of the three turns, the one that has least far to go is offered" {
 test "a mix is offered beside a lone move, if it's less trouble" {
   // It's too shallow to trim out of the setback. Its roof takes a move of 2.5 m, or a drop of 1 m.
   shed = Shed { ..shed_at(100, 595, Roof { shape: :flat, eaves: 380, peak: 380 }), depth: 150 }
-  lower = Roof { shape: :flat, eaves: 280, peak: 280 }
+  lower = Roof { ..shed.roof, eaves: 280 }
   expect suggestions(open_site, shed) == [
     Suggestion { way: :mix, shed: Shed { ..shed.at(100, 600), roof: lower } },
     Suggestion { way: :move, shed: shed.at(350, 600) },
