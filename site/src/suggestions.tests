@@ -61,6 +61,22 @@ test "a mix is offered beside a lone move, if it's less trouble" {
   expect ways(open_site, Shed { ..shed, roof: lower }) == [:move]
 }
 
+// 4.98 m² is left.
+const nearly_full = Site { ..open_site, buildings: [house(100, 600, 1800, 1139)] }
+
+test "a mix that needs the overhang off keeps the ridge, and all the floor that there's room for" {
+  roof = Roof { shape: :gable, eaves: 220, peak: 300, overhang: 40 }
+  offered = suggestions(nearly_full, Shed { x: 700, y: 2200, width: 300, depth: 300, roof })
+  expect offered.map(it => (it.way, it.shed.width, it.shed.depth, it.shed.roof))
+    == [(:mix, 223, 223, Roof { ..roof, overhang: 0 })]
+}
+
+test "taking the whole overhang off isn't put ahead of a cut of 4 cm" {
+  shed = Shed { x: 700, y: 2200, width: 150, depth: 150, roof: Roof { ..low_roof, overhang: 40 } }
+  expect suggestions(nearly_full, shed)
+    == [Suggestion { way: :overhang, shed: with_overhang(shed, 36) }]
+}
+
 test "nothing is offered on a lot that's already full" {
   site = Site { ..open_site, buildings: [house(0, 0, 2000, 1100)] }
   expect ways(site, shed_at(700, 2000)) == []
