@@ -28,6 +28,11 @@ pub fn suggestions(site: Site, shed: Shed) -> List<Suggestion> {
   // If one kind of change can avoid the permit, the least such change is on the list.
   claim if not is_exempt(site, shed) { has_each_least(site, shed, result) }
 
+  // A mix takes off nothing that could have stayed.
+  claim every it in result {
+    if it.way == :mix { needs_every_cut(site, shed, it.shed) }
+  }
+
   // The page only says that nothing will do if no shed at all can stand on this lot.
   claim if result.is_empty() and not is_exempt(site, shed) { has_no_room(site) }
 
@@ -94,6 +99,25 @@ spec fn is_change(before: Shed, way: Way, after: Shed) -> Bool {
       and after.width <= before.width
       and after.depth <= before.depth
   }
+}
+
+// Giving back one centimetre of any wall, height or overhang would call for a permit.
+spec fn needs_every_cut(site: Site, before: Shed, mix: Shed) -> Bool {
+  every other: Shed {
+    if is_change(before, :mix, other) and is_a_centimetre_more(mix, other) {
+      not is_exempt(site, other)
+    }
+  }
+}
+
+spec fn is_a_centimetre_more(less: Shed, more: Shed) -> Bool {
+  (left, front) = (less.x - more.x, less.y - more.y)
+  (right, rear) = (more.width - less.width - left, more.depth - less.depth - front)
+  (eaves, peak) = (more.roof.eaves - less.roof.eaves, more.roof.peak - less.roof.peak)
+  overhang = more.roof.overhang - less.roof.overhang
+  min(min(left, right), min(front, rear)) >= 0
+    and min(min(eaves, peak), overhang) >= 0
+    and left + right + front + rear + eaves + peak + overhang == 1
 }
 
 spec fn has_each_least(site: Site, before: Shed, list: [Suggestion]) -> Bool {

@@ -1,6 +1,6 @@
 import random
 import ./helpers { house, low_roof, open_site, shed_at }
-import ./plan { Building, Lot }
+import ./plan { Building, Lot, Shape }
 import ./verdict { all_pass, findings }
 
 fn ways(site: Site, shed: Shed) -> List<Way> { suggestions(site, shed).map(it => it.way) }
@@ -75,6 +75,30 @@ test "taking the whole overhang off isn't put ahead of a cut of 4 cm" {
   shed = Shed { x: 700, y: 2200, width: 150, depth: 150, roof: Roof { ..low_roof, overhang: 40 } }
   expect suggestions(nearly_full, shed)
     == [Suggestion { way: :overhang, shed: with_overhang(shed, 36) }]
+}
+
+// One kind of change alone has its own suggestion, which is proved to be the least.
+test "a mix always makes more than one kind of change" (seed: u32) {
+  var rng = random.new(seed)
+  eaves = 220 + rng.below(40)
+  roof = Roof {
+    shape: Shape.all[rng.below(3)],
+    eaves,
+    peak: eaves + rng.below(2) * rng.below(200),
+    overhang: rng.below(61),
+  }
+
+  (width, depth) = (150 + rng.below(2) * rng.below(100), 150 + rng.below(2) * rng.below(100))
+  shed = Shed { x: 50 + rng.below(400), y: 2200, width, depth, roof }
+  mix = suggestions(nearly_full, shed).first_where(it => it.way == :mix)?.shed else return
+  kinds = [
+    not shed.walls().encloses(mix.walls()),
+    girth(mix) < girth(shed),
+    (mix.roof.eaves, mix.roof.peak) != (roof.eaves, roof.peak),
+    mix.roof.overhang != roof.overhang,
+  ]
+
+  expect kinds.count(it => it) > 1
 }
 
 test "nothing is offered on a lot that's already full" {
