@@ -52,7 +52,8 @@ test "the suggestions are for the number that's being typed, and not the one bef
 }
 
 test "when no one change is enough, several are spelled out" {
-  // 11.1 m² is left, the roof is over the cap, and the walls are inside the rear setback.
+  // 11.1 m² is left, the roof is over the cap, and the walls are inside the rear setback. On that
+  // setback the ridge is 2.5 m from the fence, where the limit is 3.4 m.
   site = Site { ..open_site, buildings: [house(100, 600, 1800, 1105)] }
   tab = open_with(site, shed_at(600, 2650, Roof {
     shape: :gable,
@@ -63,7 +64,7 @@ test "when no one change is enough, several are spelled out" {
 
   expect offers(tab) == [
     "Change a few things together",
-    "Make it 3.70 × 3.00 m, lower the ridge to 4.00 m, and stand it 6.15 m from the left fence and 2.50 m from the rear fence.",
+    "Make it 3.70 × 3.00 m, lower the ridge to 3.40 m, and stand it 6.15 m from the left fence and 1.00 m from the rear fence.",
   ]
 }
 

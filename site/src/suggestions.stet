@@ -2,6 +2,7 @@
 import ./lowering { capped, least_lowering, longest_overhang, under_the_limit, with_overhang }
 import ./moving { Patch, anywhere, distance_squared, nearest_place }
 import ./plan { Position, Roof, Shed, ShedSide, Site, max_lot_side, min_shed_side }
+import ./restoring { is_cut_down, needs_every_cut, restored }
 import ./trimming { girth, smallest_trim }
 import ./zoning { height_at_boundary, height_cap, is_exempt, needs_no_permit }
 
@@ -91,33 +92,8 @@ spec fn is_change(before: Shed, way: Way, after: Shed) -> Bool {
       } else {
         after.width == before.depth and after.depth == before.width
       }
-    :mix => roof.eaves <= old_roof.eaves
-      and lowering.is_peak_lowering(old_roof, roof)
-      and roof.shape == old_roof.shape
-      and roof.facing == old_roof.facing
-      and roof.overhang <= old_roof.overhang
-      and after.width <= before.width
-      and after.depth <= before.depth
+    :mix => is_cut_down(before, after)
   }
-}
-
-// Giving back one centimetre of any wall, height or overhang would call for a permit.
-spec fn needs_every_cut(site: Site, before: Shed, mix: Shed) -> Bool {
-  every other: Shed {
-    if is_change(before, :mix, other) and is_a_centimetre_more(mix, other) {
-      not is_exempt(site, other)
-    }
-  }
-}
-
-spec fn is_a_centimetre_more(less: Shed, more: Shed) -> Bool {
-  (left, front) = (less.x - more.x, less.y - more.y)
-  (right, rear) = (more.width - less.width - left, more.depth - less.depth - front)
-  (eaves, peak) = (more.roof.eaves - less.roof.eaves, more.roof.peak - less.roof.peak)
-  overhang = more.roof.overhang - less.roof.overhang
-  min(min(left, right), min(front, rear)) >= 0
-    and min(min(eaves, peak), overhang) >= 0
-    and left + right + front + rear + eaves + peak + overhang == 1
 }
 
 spec fn has_each_least(site: Site, before: Shed, list: [Suggestion]) -> Bool {
@@ -178,7 +154,8 @@ fn Suggestion.effort(self, before: Shed) -> Int {
 
 // Lost room is missed for good, so it counts for twice as much as a move.
 fn mixed_effort(before: Shed, after: Shed) -> Int {
-  travel(before, after) + 2 * (girth(before) - girth(after) + drop(before, after))
+  overhang = before.roof.overhang - after.roof.overhang
+  travel(before, after) + 2 * (girth(before) - girth(after) + drop(before, after) + overhang)
 }
 
 fn drop(before: Shed, after: Shed) -> Int {
@@ -226,23 +203,26 @@ fn worthwhile_turn(site: Site, shed: Shed, moved: Shed?) -> Shed? {
 // A mix has to be less trouble than the single changes that were found.
 fn worthwhile_mix(site: Site, shed: Shed, singles: [Suggestion]) -> Shed? {
   claim if result is some(found) { is_exempt(site, found) and is_change(shed, :mix, found) }
+  claim if result is some(found) { needs_every_cut(site, shed, found) }
   claim if result is none and singles.is_empty() { has_no_room(site) }
 
   mix = try best_mix(site, shed)
   if singles.any(it => it.effort(shed) <= mixed_effort(shed, mix)) { none } else { mix }
 }
 
-// Tries ever smaller walls under a few roofs, each at its nearest place. Unlike a move or a trim,
-// this is a good answer and may not be the best one.
+// Tries ever smaller walls under a few roofs, each at its nearest place, and gives the best of them
+// back all that it can have. Unlike a move or a trim, this is a good answer and may not be the
+// best.
 fn best_mix(site: Site, shed: Shed) -> Shed? {
   claim if result is some(found) { is_exempt(site, found) and is_change(shed, :mix, found) }
+  claim if result is some(found) { needs_every_cut(site, shed, found) }
   claim if result is none {
     every other: Shed { not is_exempt(site, other) }
   }
 
   lowest = capped(shed, height_at_boundary, height_at_boundary)
   last_resort = with_overhang(resized(lowest, min_shed_side, min_shed_side), 0)
-  var best = try nearest_place(site, last_resort, anywhere)
+  var best = restored(site, shed, try nearest_place(site, last_resort, anywhere))
   for start in [capped(shed, height_cap, height_cap), under_the_limit(site.lot, shed), lowest] {
     for smaller in ever_smaller(start) {
       radius = mixed_effort(shed, best) - mixed_effort(shed, smaller)
@@ -252,7 +232,7 @@ fn best_mix(site: Site, shed: Shed) -> Shed? {
     }
   }
 
-  best
+  restored(site, shed, best)
 }
 
 // The shed, and then each step on the way to the smallest. A step comes off the longer side.
