@@ -144,3 +144,11 @@ test "each check is titled by its own boundary, level or building" {
     "Gap to house 2",
   ]
 }
+
+test "a roof that's over the cap and near a fence is told how far it's over each" {
+  shed = shed_at(100, 1500, Roof { shape: :flat, eaves: 450, peak: 450 })
+  expect reason(Plan { site: open_site, shed }, height_finding(open_site.lot, shed, :eaves))
+    == unbroken(
+      "The roof reaches 4.50 m at 1.00 m from the left fence, where the limit is 2.80 m. Wherever it stands, it's 0.50 m over the 4.00 m that's allowed."
+    )
+}
