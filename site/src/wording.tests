@@ -152,3 +152,18 @@ test "a roof that's over the cap and near a fence is told how far it's over each
       "The roof reaches 4.50 m at 1.00 m from the left fence, where the limit is 2.80 m. Wherever it stands, it's 0.50 m over the 4.00 m that's allowed."
     )
 }
+
+test "every height limit that's broken has its miss stated" (current: Plan, seed: u32) {
+  for it in [current, garden_plan(seed)] {
+    (lot, shed) = (it.site.lot, it.shed)
+    for finding in verdict.height_findings(lot, shed) {
+      :height(level, _) = finding.rule else panic("it's a height")
+      slopes = Side.all.map(side => 24_000 + 4 * zoning.roof_distance_mm(lot, shed, level, side))
+      stated = read_out("{margin(finding)} {reason(it, finding)}").1
+      for limit in slopes.filter(slope => slope < 40_000) + [40_000] {
+        miss = 100 * shed.roof.height(level) - limit
+        expect miss <= 0 or stated.has(miss)
+      }
+    }
+  }
+}
