@@ -153,6 +153,15 @@ pub fn miss_beside(lot: Lot, shed: Shed, level: Level, side: Side) -> Int? {
   if miss > 0 and limit < zoning.height_cap * 10 { miss } else { none }
 }
 
+// How far a level is over the cap, if it is. No move helps with that.
+pub fn miss_at_cap(shed: Shed, level: Level) -> Int? {
+  claim (result is not none) == (mm_high(shed, level) > 4000)
+  claim if result is some(miss) { mm_high(shed, level) - miss == 4000 }
+
+  over = shed.roof.height(level) - zoning.height_cap
+  if over > 0 { over * 10 } else { none }
+}
+
 // The height limit in tenths of a millimetre, which takes no division.
 spec fn tenths_allowed(lot: Lot, shed: Shed, level: Level, side: Side) -> Int {
   min(40_000, 24_000 + 4 * roof_distance_mm(lot, shed, level, side))

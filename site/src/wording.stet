@@ -1,8 +1,8 @@
 // What things are called, and each finding in a sentence.
 import ./geometry { Side }
 import ./plan { Level, Lot, Plan, Shape, Site }
-import ./units { metres_from_mm, square_metres }
-import ./verdict { Finding, miss_beside }
+import ./units { metres, metres_from_mm, square_metres }
+import ./verdict { Finding, miss_at_cap, miss_beside }
 import ./zoning
 
 // Buildings of one kind are told apart by a number.
@@ -80,6 +80,12 @@ fn height_reason(current: Plan, finding: Finding, level: Level, nearest: Side) -
     miss = miss_beside(current.site.lot, current.shed, level, side) else continue
     words.add(
       " By the {boundary_name(current.site.lot, side)} it's {metres_from_mm(miss)} too high."
+    )
+  }
+
+  if miss_at_cap(current.shed, level) is some(miss) {
+    words.add(
+      " Wherever it stands, it's {metres_from_mm(miss)} over the {metres(zoning.height_cap)} that's allowed."
     )
   }
 

@@ -56,6 +56,11 @@ fn expected_height(
     }
   }
 
+  if height > 40_000 {
+    words.add(" Wherever it stands, it's # m over the # m that's allowed.")
+    figures.extend([height - 40_000, 40_000])
+  }
+
   (words, figures)
 }
 
