@@ -172,3 +172,20 @@ test "every height limit that's broken has its miss stated" (current: Plan, seed
     }
   }
 }
+
+fn gap_reason(shed: Shed) -> Text {
+  site = Site { ..open_site, buildings: [house(500, 1000, 1000, 1000)] }
+  reason(Plan { site, shed }, verdict.gap_findings(site, shed)[0])
+}
+
+test "a shed that's inside the house is told how far it has to slide to come free" {
+  expect gap_reason(shed_at(800, 1350))
+    == unbroken("The walls overlap until the shed slides 6.50 m, and have to be 0.60 m apart.")
+}
+
+test "a gap past a corner is said to be measured square to the walls" {
+  // From corner to corner it's 0.71 m.
+  expect gap_reason(shed_at(1550, 2050)) == unbroken(
+    "Measured square to them, the walls are 0.50 m apart, and have to be at least 0.60 m."
+  )
+}
