@@ -189,3 +189,21 @@ test "a gap past a corner is said to be measured square to the walls" {
     "Measured square to them, the walls are 0.50 m apart, and have to be at least 0.60 m."
   )
 }
+
+test "what's said plainly of two buildings' walls is what a tape would show" (seed: u32) {
+  current = garden_plan(seed)
+  shed = current.shed
+  for index, finding in verdict.gap_findings(current.site, shed) {
+    it = current.site.buildings[index]
+
+    // In ten-thousandths of a metre. These are negative where the two share a stretch.
+    across = 100 * (max(shed.x, it.x) - min(shed.x + shed.width, it.x + it.width))
+    along = 100 * (max(shed.y, it.y) - min(shed.y + shed.depth, it.y + it.depth))
+    (words, figures) = read_out(reason(current, finding))
+    expect words.contains("overlap") == (across < 0 and along < 0)
+    if words.starts_with("The walls overlap by #") { expect figures[0] == -max(across, along) }
+    if words.starts_with("The walls are # m apart") {
+      expect figures[0].pow(2) == max(across, 0).pow(2) + max(along, 0).pow(2)
+    }
+  }
+}
