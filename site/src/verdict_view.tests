@@ -75,6 +75,6 @@ test "a roof over the fence, a roof over the cap and walls that overlap are each
     "The roof reaches 4.50 m, and nothing may be over 4.00 m.",
     "Gap to house 2",
     "0.90 m too close",
-    "The walls overlap by 0.30 m, and have to be 0.60 m apart.",
+    "The walls overlap until the shed slides 0.30 m, and have to be 0.60 m apart.",
   ]
 }

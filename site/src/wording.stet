@@ -60,8 +60,9 @@ pub fn reason(current: Plan, finding: Finding) -> Text {
       "The wall is {length} past it, and has to be {limit} inside."
     :setback(_) => "The wall is {length} from it, and has to be at least {limit}."
     :gap(_) if finding.measured < 0 =>
-      "The walls overlap by {length}, and have to be {limit} apart."
-    :gap(_) => "The walls are {length} apart, and have to be at least {limit}."
+      "The walls overlap until the shed slides {length}, and have to be {limit} apart."
+    :gap(_) =>
+      "Measured square to them, the walls are {length} apart, and have to be at least {limit}."
     :height(level, side) => height_reason(current, finding, level, side)
     :coverage => coverage_reason(current, finding)
   }

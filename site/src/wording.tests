@@ -25,8 +25,10 @@ fn expected_reason(current: Plan, finding: Finding) -> (Text, List<Int>) {
   match (finding.rule, finding.measured < 0) {
     (:setback(_), true) => ("The wall is # m past it, and has to be # m inside.", lengths)
     (:setback(_), false) => ("The wall is # m from it, and has to be at least # m.", lengths)
-    (:gap(_), true) => ("The walls overlap by # m, and have to be # m apart.", lengths)
-    (:gap(_), false) => ("The walls are # m apart, and have to be at least # m.", lengths)
+    (:gap(_), true) =>
+      ("The walls overlap until the shed slides # m, and have to be # m apart.", lengths)
+    (:gap(_), false) =>
+      ("Measured square to them, the walls are # m apart, and have to be at least # m.", lengths)
     (:height(level, side), _) => expected_height(current, finding, level, side)
     (:coverage, _) => expected_coverage(current, finding)
   }
@@ -190,7 +192,7 @@ test "a gap past a corner is said to be measured square to the walls" {
   )
 }
 
-test "what's said plainly of two buildings' walls is what a tape would show" (seed: u32) {
+test "what's said of two buildings' walls is what a tape would show" (seed: u32) {
   current = garden_plan(seed)
   shed = current.shed
   for index, finding in verdict.gap_findings(current.site, shed) {
@@ -201,9 +203,16 @@ test "what's said plainly of two buildings' walls is what a tape would show" (se
     along = 100 * (max(shed.y, it.y) - min(shed.y + shed.depth, it.y + it.depth))
     (words, figures) = read_out(reason(current, finding))
     expect words.contains("overlap") == (across < 0 and along < 0)
-    if words.starts_with("The walls overlap by #") { expect figures[0] == -max(across, along) }
-    if words.starts_with("The walls are # m apart") {
-      expect figures[0].pow(2) == max(across, 0).pow(2) + max(along, 0).pow(2)
+    if words.contains("until the shed slides #") {
+      slides = [
+        shed.x + shed.width - it.x,
+        it.x + it.width - shed.x,
+        shed.y + shed.depth - it.y,
+        it.y + it.depth - shed.y,
+      ]
+      expect some(figures[0]) == slides.map(slide => 100 * slide).min()
+    } else {
+      expect words.starts_with("Measured square to them") and figures[0] == max(across, along)
     }
   }
 }
