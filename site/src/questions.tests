@@ -1,6 +1,6 @@
 import test_tabs { BrowserTab, css, open_tab }
 import ./helpers { drawn, open_site, open_with, saved_plan, shed_at, unbroken }
-import ./plan { Roof, Shape }
+import ./plan { Lot, Roof, Shape, Shed, Site }
 
 with test_tabs
 
@@ -125,4 +125,18 @@ test "the ridge is still remembered after a flat roof has been lowered" {
   tab.click(unbroken("Use this: Lower the roof to 2.80 m"))
   tab.click("Gable")
   expect tab.value("Height of the ridge") == "3.50"
+}
+
+test "a distance that a shed wider than the lot can't have is refused, and not passed over" {
+  tab = open_with(
+    Site { lot: Lot { width: 600, depth: 3000 } },
+    Shed { ..shed_at(0, 1500), width: 800 },
+  )
+  tab.click("Shed")
+  tab.type("From the right fence", "0")
+  expect tab.attribute("From the right fence", "aria-invalid") == "true"
+  tab.press("enter")
+  expect tab.is_visible(
+    unbroken("“From the right fence” stays at −2.00 m, since there's no room to change it.")
+  )
 }
