@@ -66,13 +66,8 @@ fn room_to_slide(lot: Lot, walls: Rect, side: Side) -> Int {
 pub fn with_value(current: Plan, measure: Measure, value: Int) -> Plan {
   require limits_of(current, measure).allow(value)
 
-  // The plan that's judged has what she typed. Something that's longer than the lot has only one
-  // place to be, and sticks out at the right or the rear.
+  // The plan that's judged has what she typed.
   claim value_of(result, measure) == value
-    or (measure is :distance(piece, side)
-      and side is :right | :rear
-      and not fits(current, piece, side))
-
   claim if measure is :lot_width | :lot_depth { is_refitted(current, result) }
 
   // No other size changes, except that eaves can push the peak up.
