@@ -49,7 +49,7 @@ pub fn limits_of(current: Plan, measure: Measure) -> Limits {
     :depth(:shed) => (plan.min_shed_side, min(plan.max_shed_side, lot.depth))
     :width(:building(_)) => (plan.min_building_side, lot.width)
     :depth(:building(_)) => (plan.min_building_side, lot.depth)
-    :distance(piece, side) => (0, room_to_slide(lot, walls_of(current, piece), side))
+    :distance(piece, side) => distance_range(lot, walls_of(current, piece), side)
     :overhang(:shed) => (0, plan.max_shed_overhang)
     :overhang(:building(_)) => (0, plan.max_building_overhang)
     :eaves => (plan.min_height, plan.max_height)
@@ -59,8 +59,15 @@ pub fn limits_of(current: Plan, measure: Measure) -> Limits {
   Limits { least, most }
 }
 
-fn room_to_slide(lot: Lot, walls: Rect, side: Side) -> Int {
-  max(0, if side.is_flank() { lot.width - walls.width() } else { lot.depth - walls.depth() })
+// Something that's longer than the lot has only one place to be, and sticks out at the right or the
+// rear.
+fn distance_range(lot: Lot, walls: Rect, side: Side) -> (Int, Int) {
+  spare = spare_length(lot, walls, side)
+  if spare < 0 and side is :right | :rear { (spare, spare) } else { (0, max(0, spare)) }
+}
+
+fn spare_length(lot: Lot, walls: Rect, side: Side) -> Int {
+  if side.is_flank() { lot.width - walls.width() } else { lot.depth - walls.depth() }
 }
 
 pub fn with_value(current: Plan, measure: Measure, value: Int) -> Plan {
@@ -129,8 +136,8 @@ pub fn with_shed(current: Plan, shed: Shed) -> Plan {
 
 // Gives a piece these walls, and slides it back onto the lot if it would stick out.
 pub fn with_walls(current: Plan, piece: Piece, walls: Rect) -> Plan {
-  x = walls.left.clamp(0, room_to_slide(current.site.lot, walls, :left))
-  y = walls.front.clamp(0, room_to_slide(current.site.lot, walls, :front))
+  x = walls.left.clamp(0, max(0, spare_length(current.site.lot, walls, :left)))
+  y = walls.front.clamp(0, max(0, spare_length(current.site.lot, walls, :front)))
   (width, depth) = (walls.width(), walls.depth())
   var changed = current
   match piece {

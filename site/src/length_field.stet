@@ -62,7 +62,11 @@ pub view LengthField(label: Str, measure: Measure) {
 }
 
 fn refusal(label: Str, measure: Measure) -> Text {
-  limits = limits_of(state.saved, measure)
+  (limits, kept) = (limits_of(state.saved, measure), value_of(state.saved, measure))
+  if limits.least == kept == limits.most {
+    return "“{label}” stays at {metres(kept)}, since there's no room to change it."
+  }
+
   range = "{bare_metres(limits.least)} to {metres(limits.most)}"
-  "“{label}” takes {range}, in whole centimetres. It's still {metres(value_of(state.saved, measure))}."
+  "“{label}” takes {range}, in whole centimetres. It's still {metres(kept)}."
 }
