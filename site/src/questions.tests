@@ -140,3 +140,27 @@ test "a distance that a shed wider than the lot can't have is refused, and not p
     unbroken("“From the right fence” stays at −2.00 m, since there's no room to change it.")
   )
 }
+
+test "an answer that can't be used is explained even if she next picks up a building" {
+  tab = open_tab("/")
+  tab.click("Shed")
+  tab.type("Shed width", "9")
+  tab.click("House on the plan")
+  expect tab.has_text(css(".toasts"), "It's still 4.00")
+}
+
+test "an answer that's still being typed is saved when she goes to another app" {
+  tab = open_with(open_site, shed_at(700, 1500))
+  tab.type("Lot width", "18")
+  tab.hide()
+  expect saved_plan(tab).site.lot.width == 1800
+}
+
+test "a field doesn't go on showing a number that another tab's change has dropped" {
+  (first, second) = (open_tab("/"), open_tab("/"))
+  first.type("Lot depth", "40")
+  second.type("Lot width", "30")
+  second.press("enter")
+  expect first.texts(css(".lot-size")) == ["30.00 m", "25.00 m"]
+  expect first.value("Lot depth") == "25.00"
+}
