@@ -1,5 +1,5 @@
 import test_tabs { BrowserTab, css, open_tab }
-import ./helpers { drawn, open_site, open_with, saved_plan, shed_at, unbroken }
+import ./helpers { drawn, house, open_site, open_with, saved_plan, shed_at, unbroken }
 import ./plan { Lot, Roof, Shape, Shed, Site }
 
 with test_tabs
@@ -163,4 +163,39 @@ test "a field doesn't go on showing a number that another tab's change has dropp
   second.press("enter")
   expect first.texts(css(".lot-size")) == ["30.00 m", "25.00 m"]
   expect first.value("Lot depth") == "25.00"
+}
+
+type Exit = key(Text) | click(Text) | hide
+
+const exits: List<Exit> = [
+  :key("enter"),
+  :key("tab"),
+  :click("Roof"),
+  :click("Back"),
+  :click("Shed depth"),
+  :click("Shed on the plan"),
+  :click("House on the plan"),
+  :click("Copy link"),
+  :hide,
+]
+
+test "however she leaves a field, her answer is saved or else she's told why not" {
+  set_time_limit(120s)
+  tab = open_with(Site { ..open_site, buildings: [house(500, 600, 800, 600)] }, shed_at(700, 2000))
+  for index, exit in exits {
+    for (entry, is_refused) in [("3.{index}", false), ("9.{index}", true)] {
+      tab.click("Shed")
+      tab.type("Shed width", entry)
+      match exit {
+        :key(key) => tab.press(key)
+        :click(target) => tab.click(target)
+        :hide => tab.hide()
+      }
+
+      expect saved_plan(tab).shed.width == 300 + 10 * index
+      tab.show()
+      expect tab.has_text(css(".toasts"), "“Shed width” takes") == is_refused
+      tab.reload()
+    }
+  }
 }
