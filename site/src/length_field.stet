@@ -1,36 +1,29 @@
 // A field for one measurement, in metres. The plan follows it as it's typed in.
-import widgets/toasts
 import ./editing { Measure, limits_of, value_of, with_value }
-import ./state
+import ./state { Entry }
 import ./units { bare_metres, metres, read_metres }
 
 const arrow_step = 10
 
 pub view LengthField(label: Str, measure: Measure) {
-  // What she has typed, for as long as she's typing.
-  var typed: Text? = none
+  live entry = if state.entry?.measure == some(measure) { state.entry } else { none }
 
-  fn allowed_value(entry: Str) -> Int? {
-    length = try read_metres(entry)
-    if limits_of(state.saved, measure).allow(length) { length } else { none }
-  }
-
-  fn try_out(entry: Str) {
+  fn try_out(text: Str) {
     // A draft that's there before she types belongs to some other change.
-    if @typed is none { state.keep_draft() }
-    @typed = entry
-    length = allowed_value(entry) else return state.drop_draft()
-    state.preview(with_value(state.saved, measure, length))
+    if @entry is none { state.keep_draft() }
+    if read_metres(text) is some(length) and limits_of(state.saved, measure).allow(length) {
+      state.preview_entry(Entry { measure, text }, with_value(state.saved, measure, length))
+    } else {
+      state.preview_entry(Entry { measure, text, refusal: refusal(label, measure) }, none)
+    }
   }
 
   fn finish() {
-    entry = @typed.take() else return
-    if allowed_value(entry) is not none { return state.keep_draft() }
-    toasts.show(refusal(label, measure), kind: :warning)
+    if @entry is not none { state.keep_draft() }
   }
 
   fn cancel() {
-    if @typed.take() is not none { state.drop_draft() }
+    if @entry is not none { state.drop_draft() }
   }
 
   fn step(by_length: Int) {
@@ -47,8 +40,8 @@ pub view LengthField(label: Str, measure: Measure) {
         inputmode="decimal"
         autocomplete="off"
         aria-label={label}
-        aria-invalid={@typed is some(entry) and allowed_value(entry) is none}
-        value={@typed else bare_metres(value_of(state.shown, measure))}
+        aria-invalid={@entry?.refusal is not none}
+        value={@entry?.text else bare_metres(value_of(state.shown, measure))}
         on.input={try_out(value)}
         on.blur={finish()}
         on.keydown.enter={finish()}

@@ -4,13 +4,20 @@
 // from the saved plan, so the values on the way leave no trace, and a draft can simply be dropped.
 import storage
 import extra/undo { History }
+import widgets/toasts
+import ./editing { Measure }
 import ./examples
 import ./plan { Plan }
 import ./verdict
 
+// What's in the field that she's typing in. It comes and goes with the draft, so that a field never
+// shows a number that isn't either being judged or marked as refused.
+pub data Entry { measure: Measure, text: Text, refusal: Text? = none }
+
 live store = storage.slot("plan", examples.corner_lot, on.outside_change: forget())
 var history = History<Plan>.new()
 var draft: Plan? = none
+pub var entry: Entry? = none
 
 pub live saved = @store.value
 pub live shown = @draft else @saved
@@ -19,23 +26,33 @@ pub live can_redo = @history.can_redo() and @shown == @saved
 pub live findings = verdict.findings(@shown.site, @shown.shed)
 pub live failures = @findings.filter(it => not it.passes())
 
-// A number that's still being typed when the tab is closed or reloaded isn't lost.
+// A number that's still being typed when the tab is closed or reloaded isn't lost. A phone may
+// close a hidden page with no warning.
 task keep_on_leaving {
   loop {
-    await Window.wait_for(["pagehide"])
+    await Window.wait_for(["pagehide", "visibilitychange"])
     keep_draft()
   }
 }
 
 pub fn preview(next: Plan) { @draft = next }
-pub fn drop_draft() { @draft = none }
 
-pub fn keep_draft() {
-  if @draft is some(next) { save(copy next) }
+// A refused entry has no draft.
+pub fn preview_entry(typed: Entry, next: Plan?) {
+  @entry = typed
+  @draft = next
 }
 
-pub fn save(next: Plan) {
+pub fn drop_draft() {
+  @entry = none
   @draft = none
+}
+
+pub fn keep_draft() { save(copy @shown) }
+
+pub fn save(next: Plan) {
+  if @entry?.refusal is some(refusal) { toasts.show(refusal, kind: :warning) }
+  drop_draft()
   if next == @saved { return }
   @history.record(copy @saved)
   @store.set(next)
@@ -55,6 +72,6 @@ pub fn redo() {
 
 // Another tab has changed the plan, and an Undo here would erase its work.
 fn forget() {
-  @draft = none
+  drop_draft()
   @history.clear()
 }
