@@ -68,3 +68,11 @@ test "two tabs share the plan, and neither can undo the other's work" {
   )
   expect first.is_disabled("Undo")
 }
+
+test "a slip onto an example doesn't cost her own plan, even after a reload" {
+  tab = open_tab("/")
+  tab.type("Lot width", "30")
+  choose_example(tab, "An empty lot")
+  tab.reload()
+  expect tab.value("Lot width") == "30.00"
+}
