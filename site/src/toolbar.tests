@@ -1,5 +1,7 @@
+import codec
+import json
 import test_tabs { BrowserTab, css, open_tab, role }
-import ./helpers { unbroken }
+import ./helpers { garden_plan, open_with, saved_plan, unbroken }
 
 with test_tabs
 
@@ -75,4 +77,22 @@ test "a slip onto an example doesn't cost her own plan, even after a reload" {
   choose_example(tab, "An empty lot")
   tab.reload()
   expect tab.value("Lot width") == "30.00"
+}
+
+test "nothing takes the place of her own plan unless she agrees" {
+  (own, shared) = (garden_plan(1), garden_plan(2))
+  tab = open_with(own.site, own.shed)
+  for example in Example.all {
+    choose_example(tab, example.label)
+    expect saved_plan(tab) == own
+    tab.click("Keep mine")
+    expect saved_plan(tab) == own
+  }
+
+  for other in [shared] + Example.all.map(it => it.plan()) {
+    tab.visit("/#plan={codec.base64(json.encode(other))}")
+    expect saved_plan(tab) == own
+    tab.click("Keep mine")
+    expect saved_plan(tab) == own
+  }
 }
