@@ -3,10 +3,9 @@ import browser
 import codec
 import json
 import router
-import widgets/dialog
 import widgets/toasts
-import ./examples { Example }
 import ./plan { Plan }
+import ./replacing { replace_plan }
 import ./state
 
 const prefix = "plan="
@@ -33,22 +32,10 @@ task open_link {
   fragment = router.fragment()
   encoded = fragment.strip_prefix(prefix) else return
   if read_plan(encoded) is some(shared) {
-    if await may_replace_with(shared) { state.save(shared) }
+    _ = await replace_plan(shared, "Open the shared plan?")
   } else {
     toasts.show("That link is damaged, so your plan is as it was.", kind: :error)
   }
 
   router.replace("/")
-}
-
-// She's only asked if there's work of her own to lose.
-fn may_replace_with(shared: Plan) -> Bool {
-  if shared == state.shown or Example.all.any(it => it.plan() == state.shown) { return true }
-  detail = "It takes the place of the plan that's saved in this browser."
-  await dialog.confirm(
-    "Open the shared plan?",
-    detail: detail,
-    accept: "Open it",
-    decline: "Keep mine",
-  )
 }

@@ -4,12 +4,14 @@ import widgets/menus
 import widgets/toasts
 import ./examples { Example }
 import ./guide
+import ./replacing { replace_plan }
 import ./sharing
 import ./state
 
-fn start_from(example: Example) {
-  state.keep_draft()
-  state.save(example.plan())
+action start_from(example: Example) {
+  skip if running
+
+  if not await replace_plan(example.plan(), "Open the example?") { return }
   guide.choose_building(none)
   guide.go_to(:lot)
   toasts.show("{example.label} is on the plan. Undo brings back what you had.")

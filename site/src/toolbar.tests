@@ -37,6 +37,8 @@ test "a typed answer, a suggestion and an example are each one step to undo" {
   tab.type("Lot width", "17.25")
   tab.click(unbroken("Use this: Trim it to 2.85 × 2.40 m"))
   choose_example(tab, "An empty lot")
+  tab.click("Open it")
+  expect tab.value("Lot width") == "15.00"
   tab.click("Undo")
   expect tab.value("Lot width") == "17.25" and tab.is_visible("No permit needed")
   tab.press("ctrl+z")
