@@ -30,3 +30,7 @@ test "anything else is refused" {
 test "what a field shows reads back the same" (cm: u16) {
   expect read_metres(bare_metres(cm)) == some(Int(cm))
 }
+
+test "a length that's copied from the page, with its unit, reads back the same" (cm: u16) {
+  expect read_metres(metres(cm)) == some(Int(cm))
+}
