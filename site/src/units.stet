@@ -1,4 +1,5 @@
 // Lengths and areas as people read and type them. Nothing is rounded on the way in or out.
+import unicode
 
 // A whole number of small units as a decimal, with two places or as many more as it takes.
 fn decimal(units: Int, places: Int) -> Text {
@@ -19,7 +20,7 @@ pub fn size(width: Int, depth: Int) -> Text { "{bare_metres(width)} × {metres(d
 // Reads "3", "3.5", ".5", "3,50" or "3.5 m" as centimetres. A third decimal place is refused, which
 // also keeps "1,000" from being taken for one metre.
 pub fn read_metres(typed: Str) -> Int? {
-  number = (typed.trim().strip_suffix("m") else typed).trim().replace(",", ".")
+  number = unicode.trim(unicode.trim(typed).strip_suffix("m") else typed).replace(",", ".")
   (whole, after_point) = number.cut('.')
   fraction = after_point else ""
   if fraction.size > 2 or whole.size + fraction.size == 0 { return none }
