@@ -97,3 +97,9 @@ test "a key that's pressed in the middle of a drag ends it there" {
   tab.pointer_up()
   expect shed_walls(tab) == (580, 1780, 400, 300)
 }
+
+test "the browser's key for Back doesn't move the house" {
+  tab = open_tab("/")
+  tab.press_in("House on the plan", "alt+left")
+  expect tab.is_disabled("Undo")
+}
