@@ -103,3 +103,13 @@ test "the browser's key for Back doesn't move the house" {
   tab.press_in("House on the plan", "alt+left")
   expect tab.is_disabled("Undo")
 }
+
+test "keys that are held with Alt, Ctrl or Meta are left to the browser" {
+  tab = open_tab("/")
+  for held in ["alt", "ctrl", "meta", "ctrl+shift"] {
+    for key in ["left", "right", "up", "down"] {
+      tab.press_in("Shed on the plan", "{held}+{key}")
+      expect shed_walls(tab) == first_place
+    }
+  }
+}
