@@ -56,6 +56,7 @@ pub fn cancel() {
 }
 
 pub fn press_key(event: KeyEvent, piece: Piece) {
+  if event.alt or event.ctrl or event.meta { return }
   toward: Side = match event.key {
     "ArrowLeft" => :left
     "ArrowRight" => :right
