@@ -10,6 +10,7 @@ pub type Grip = whole | corner(flank: Side, end: Side)
 
 // `across` and `along` are how far the pointer has gone, to the right and to the rear.
 pub fn dragged(current: Plan, piece: Piece, grip: Grip, across: Int, along: Int) -> Plan {
+  claim editing.leaves_the_others(current, result, piece)
   claim if grip == :whole { editing.has_only_slid(current, result) }
 
   (lot, walls) = (current.site.lot, walls_of(current, piece))

@@ -71,7 +71,8 @@ fn spare_length(lot: Lot, walls: Rect, side: Side) -> Int {
 }
 
 pub fn with_value(current: Plan, measure: Measure, value: Int) -> Plan {
-  require limits_of(current, measure).allow(value)
+  require is_on(current, measure) and limits_of(current, measure).allow(value)
+  claim never panics
 
   // The plan that's judged has what she typed.
   claim value_of(result, measure) == value
@@ -86,6 +87,20 @@ pub fn with_value(current: Plan, measure: Measure, value: Int) -> Plan {
         == if (measure, other) == (:eaves, :peak) { max(was, value) } else { was }
     }
   }
+
+  // Only the piece that's measured may move, and only in the direction that's measured.
+  claim match measure {
+    :lot_width | :lot_depth => true
+    :width(piece) | :distance(piece, :left | :right) => moves_only(current, result, piece, :left)
+    :depth(piece) | :distance(piece, :front | :rear) => moves_only(current, result, piece, :front)
+    :overhang(_) | :eaves | :peak => every it in pieces(current) {
+      walls_of(result, it) == walls_of(current, it)
+    }
+  }
+
+  // A shed that changes size keeps its distance from the nearer boundary, if there's room.
+  claim if measure == :width(:shed) { keeps_distance(current, result, nearer(current, :left)) }
+  claim if measure == :depth(:shed) { keeps_distance(current, result, nearer(current, :front)) }
 
   (lot, roof) = (current.site.lot, current.shed.roof)
   match measure {
@@ -110,12 +125,37 @@ spec fn fits(current: Plan, piece: Piece, side: Side) -> Bool {
   if side is :left | :right { walls.width() <= lot.width } else { walls.depth() <= lot.depth }
 }
 
-spec fn is_on(current: Plan, measure: Measure) -> Bool {
+fn is_on(current: Plan, measure: Measure) -> Bool {
   match measure {
-    :width(:building(at)) | :depth(:building(at)) | :overhang(:building(at)) =>
-      0 <= at < current.site.buildings.size
+    :width(piece) | :depth(piece) | :overhang(piece) | :distance(piece, _) =>
+      has_piece(current, piece)
     else => true
   }
+}
+
+fn has_piece(current: Plan, piece: Piece) -> Bool {
+  match piece {
+    :shed => true
+    :building(at) => 0 <= at < current.site.buildings.size
+  }
+}
+
+// The piece may have moved toward this side or away from it. One that a link had put off the lot is
+// also pulled onto it.
+spec fn moves_only(before: Plan, after: Plan, piece: Piece, side: Side) -> Bool {
+  crosswise = Measure.distance(piece, side.turned())
+  leaves_the_others(before, after, piece)
+    and (value_of(after, crosswise) == value_of(before, crosswise)
+      or not limits_of(before, crosswise).allow(value_of(before, crosswise)))
+}
+
+pub spec fn leaves_the_others(before: Plan, after: Plan, piece: Piece) -> Bool {
+  after.site.lot == before.site.lot
+    and (piece == :shed or after.shed == before.shed)
+    and after.site.buildings.size == before.site.buildings.size
+    and every at, it in after.site.buildings {
+      piece == :building(at) or it == before.site.buildings[at]
+    }
 }
 
 spec fn has_the_same_things(before: Plan, after: Plan) -> Bool {
@@ -124,6 +164,7 @@ spec fn has_the_same_things(before: Plan, after: Plan) -> Bool {
     and roof.shape == before.shed.roof.shape
     and roof.facing == before.shed.roof.facing
     and after.site.buildings.size == before.site.buildings.size
+    and every at, it in after.site.buildings { it.kind == before.site.buildings[at].kind }
 }
 
 pub fn with_roof(current: Plan, roof: Roof) -> Plan {
@@ -155,7 +196,13 @@ pub fn with_walls(current: Plan, piece: Piece, walls: Rect) -> Plan {
 }
 
 pub fn nudged(current: Plan, piece: Piece, toward: Side, length: Int) -> Plan {
-  claim result.site.lot == current.site.lot and has_only_slid(current, result)
+  claim has_only_slid(current, result) and moves_only(current, result, piece, toward)
+
+  // It goes the whole way, or as far as the lot lets it.
+  spec ahead = Measure.distance(piece, toward)
+  spec limits = limits_of(current, ahead)
+  claim value_of(result, ahead)
+    == max(limits.least, min(value_of(current, ahead) - length, limits.most))
 
   walls = walls_of(current, piece)
   with_walls(current, piece, match toward {
@@ -243,6 +290,9 @@ pub fn with_street(current: Plan, side: Side, has_street: Bool) -> Plan {
         current.site.lot.has_street(other)
       }
   }
+
+  claim result.shed == current.shed and result.site.buildings == current.site.buildings
+  claim result.site.lot.bounds() == current.site.lot.bounds()
 
   var changed = current
   match side {
