@@ -229,7 +229,7 @@ fn most_shared(site: Site, shed: Shed, patch: Patch) -> Int {
 
   roofs = site.roof_outlines()
   if first_seam(site, shed, patch) is not none {
-    // At best, it overlaps all that it can reach.
+    // At best it overlaps all that it can reach, since the roof at each place is inside that.
     prove every x: Position {
       every y: Position {
         if patch.has(x, y) {

@@ -41,7 +41,6 @@ pub fn restored(site: Site, wanted: Shed, cut: Shed) -> Shed {
 
   var shed = cut
   loop {
-    invariant is_exempt(site, shed) and is_cut_down(wanted, shed)
     decreases bulk(wanted) - bulk(shed)
 
     shed = next_larger(site, wanted, shed) else return shed

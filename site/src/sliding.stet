@@ -115,6 +115,8 @@ proof fn same_step_in_rows(
 
   if front < rear {
     same_step_in_rows(window, across, x, front, rear - 1, rects)
+
+    // In the last row, the first step and this one each lose their first square.
     without_first_square(rects, left, right + 1, rear - 1)
     without_first_square(rects, left + x, right + x + 1, rear - 1)
   }
