@@ -11,6 +11,13 @@ It's written in Stet, whose pages are experimental and have been tried mostly in
     stet prove          # proves the claims
     stet release        # writes site/dist, to be served at the top of a site
 
+## Questions for the owner
+
+- **Should the gap be a rule?** The brief names three checks. The fourth, below, calls for a permit for a shed that keeps those three and stands within 0.6 m of a building. It's measured square to the walls, so past a corner it can refuse a shed that's up to 0.83 m away. It could be only "the walls don't overlap", or be measured in a straight line.
+- **Is the smallest trim the fewest centimetres, or the least floor?** It's the fewest centimetres. So 20 cm off the depth of an 8 by 2 m shed, which loses 1.6 m², beats 30 cm off its width, which loses 0.6 m².
+- **Should a smaller lot move what's already built?** It does, and making the lot larger again doesn't move it back, though Undo does. The buildings could stay where they were measured, and be marked as sticking out.
+- **Is a good mix enough?** Nothing in it is cut needlessly where it stands, but a different mix may be less trouble, and a mix never turns the shed.
+
 ## The city's rules
 
 A shed needs no permit if it keeps all four. Being exactly on a limit passes.
@@ -28,7 +35,10 @@ Where the brief is silent, the page decides like this:
 - If a roof hangs over a boundary, the height limit goes on falling at the same slope.
 - The smallest move is the shortest in a straight line. The smallest trim takes the fewest centimetres off the width and depth together, inside the old walls and with the same heights.
 - Lowering the roof and cutting the overhang are offered too, and so is a turn if it saves a third of the move. If fewer than two of all these work, a mix of changes is tried.
-- When the lot shrinks, things slide back onto it but are never resized. The shed keeps its distances from its nearest boundaries.
+- When the lot shrinks, things slide back onto it but are never resized. The shed keeps its distances from its nearest boundaries. Something that's longer than the lot sticks out at the right or the rear, and its distances that way can't be changed.
+- A flat roof remembers the ridge that it had, and no suggestion changes that.
+- An example or a link asks before it replaces a plan of your own. Undo lasts until the page is reloaded, or another tab changes the plan.
+- A typed number is saved when you leave its field or the page, or else its refusal is explained. One that's half typed is dropped if another tab changes the plan.
 
 ## What's proved
 
@@ -36,25 +46,27 @@ These hold for every plan that the page accepts. They're about values, and stop 
 
 - **The verdict is right both ways.** A shed is let off just when it keeps all four rules, as they're stated a second time with their own numbers and geometry. That takes in both streets of a corner lot, and every point of a sloping roof (promises.stet).
 - **Every roof counts in full, and overlaps count once.** The covered area equals a count of the lot's square centimetres that have any roof or overhang over them, made from the plan's own measurements (coverage.stet, promises.stet).
-- **Each check is listed once, with its exact measurement, limit and miss,** and one fails just when a permit is needed. A height's miss is at the nearest boundary, and the miss at each further one is exact too (verdict.stet). That the sentence names every further one is only tested.
+- **Each check is listed once, with its exact measurement, limit and miss,** and one fails just when a permit is needed. A height's miss is at the nearest boundary, and the misses at each further one and at the 4 m cap are exact too (verdict.stet). That the sentence names all of those is only tested.
 - **Every suggestion passes all four rules together,** and changes only what its name says (suggestions.stet).
 - **The smallest change is on the list.** If a move, a trim, a lowering or a cut to the overhang can avoid the permit, the least one of that kind is offered. A shed that needs a permit gets an empty list only if no shed at all could stand on the lot (suggestions.stet).
+- **A mix cuts nothing needlessly.** Where it stands, giving any one wall, height or overhang a centimetre back would call for a permit (restoring.stet).
 - **Following a suggestion's steps gives a shed that passes.** Do what they say and leave the rest alone, and the suggested shed is the only one that you can build (steps.stet). Putting the steps into sentences is only tested.
 - **The checks and the suggestions always come to an end, without a panic,** if there's enough stack and memory. How long they take isn't proved.
-- **A measurement that's entered is the one that's judged,** and changes no other size, except that eaves push the peak up. The exception is the distance to the right or the rear of something that's longer than the lot. A new lot size resizes nothing, slides back whatever fits, and keeps the shed's nearest distances if there's room (editing.stet). Moving a piece resizes nothing, and adding or removing a building leaves the rest alone. These say nothing of an edit that panics, and which field edits which measurement is only tested.
+- **A measurement that's allowed is the one that's judged,** without a panic. It changes no other size, except that eaves push the peak up, and moves no other piece unless it's the lot's. A new lot size resizes nothing, slides back whatever fits, and keeps the shed's nearest distances if there's room (editing.stet). Moving a piece resizes nothing, and an arrow key's move goes the whole way or stops at the boundary. Dragging, adding or removing one piece leaves the rest alone. Which numbers are allowed, which field edits which measurement, where a drag ends up, and that the other edits don't panic are only tested.
 
 ## What's only tested
 
 - **The words.** A builder in advice.tests follows each suggestion from its sentences alone, and has to arrive at the suggested shed. wording.tests reads every figure of a check back from its sentences. Both run on generated plans, and on cases worked out by hand.
 - **That the page shows all of the proved answer,** and that **Use this** saves the shed that it names (app.tests).
-- **The turn and the mix.** They're proved to pass, but may not be the smallest possible, and when they're offered is tested by examples. So is the rough measure of trouble that the list is sorted by.
+- **The turn and the mix.** They're proved to pass, but may not be the smallest possible. When they're offered is only tested, and so is the rough measure of trouble that the list is sorted by.
+- **That an answer comes in good time,** on generated lots where thousands of places miss the coverage limit by a hair (suggestions.tests).
 - The drawings, reading a typed length, dragging, undo, saving and links. Page tests compare these with answers worked out by hand. Printing has only been looked at.
 
 ## What's checked as it runs
 
 A plan from a link or from the browser's storage is refused if any measurement is out of its range, and so is a typed length.
 
-The suggestions are worked out afresh at each key and each move of a drag. That's quick for ordinary lots, but took about a quarter of a second for the worst plans that were tried, which had eight large buildings and almost no cover to spare.
+The suggestions are worked out afresh at each key and each move of a drag. That's quick for ordinary lots, but took up to half a second for the worst of some 1,800 plans that were made to be hard, with up to eight large buildings and almost no cover to spare.
 
 ## The code
 
@@ -63,10 +75,10 @@ It's all in site/src, with its styles in site/styles.
 | Part | Files |
 |-|-|
 | The plan and the rules | geometry, plan, coverage, zoning, promises, verdict |
-| The searches | moving, trimming, lowering, suggestions |
+| The searches | moving, sliding, trimming, lowering, restoring, suggestions |
 | Changing a plan | editing, buildings, dragging, examples |
 | Words and drawing sums | units, wording, steps, advice, frame, elevation |
-| State | state, guide, hand, sharing, alternatives |
+| State | state, guide, hand, sharing, replacing, alternatives |
 | Views | app, toolbar, the questions, length_field, shapes, and each `_view` |
 
 It uses Stet's look, icons, tabs, menus, dialog, toasts, shortcuts and extra/undo. It leaves two parts that might have fitted. extra/zoomable pans on a drag, which here moves a building. extra/data_table is for rows to sort and filter, and the checks are a few sentences in a fixed order.
