@@ -18,6 +18,19 @@ pub fn house(x: Int, y: Int, width: Int, depth: Int, overhang: Int = 0) -> Build
   Building { kind: :house, x, y, width, depth, overhang }
 }
 
+// On a lot of 16 by 25 m, the house is 1 m from the right fence and 8 m from the rear one. Roofs
+// cover 146 m², which is 6 m² too much.
+pub const plan_a = Plan {
+  site: Site {
+    lot: Lot { width: 1600, depth: 2500 },
+    buildings: [
+      house(600, 600, 900, 1100),
+      Building { kind: :garage, x: 50, y: 600, width: 500, depth: 700 },
+    ],
+  },
+  shed: shed_at(100, 2050),
+}
+
 // Generated plans are mostly huge and empty. This one is a garden where things meet, with any
 // number of buildings and streets, and a shed that's likely to be near a limit.
 pub fn garden_plan(seed: Int) -> Plan {
@@ -91,6 +104,12 @@ pub fn open_with(site: Site, shed: Shed) -> BrowserTab {
   tab.store(:local, "plan", json.encode(Plan { site, shed }))
   tab.visit("/")
   tab
+}
+
+// Types a number, and leaves its field.
+pub fn answer(tab: BrowserTab, label: Str, text: Str) {
+  tab.type(label, text)
+  tab.press("tab")
 }
 
 pub fn saved_plan(tab: BrowserTab) -> Plan {

@@ -1,5 +1,7 @@
 import test_tabs { BrowserTab, css, open_tab }
-import ./helpers { drawn, house, open_site, open_with, saved_plan, shed_at, unbroken }
+import ./helpers {
+  answer, drawn, house, open_site, open_with, plan_a, saved_plan, shed_at, unbroken,
+}
 import ./plan { Lot, Roof, Shape, Shed, Site }
 
 with test_tabs
@@ -66,6 +68,14 @@ test "a value on the way to an answer moves nothing for good" {
   tab.type("Lot width", "50")
   tab.press("enter")
   expect drawn(tab, ".shed .walls", lot_width: 5000).0 == 700
+}
+
+test "a slip in the lot's width that's corrected leaves the buildings and the verdict alone" {
+  tab = open_with(plan_a.site, plan_a.shed)
+  answer(tab, "Lot width", "6")
+  answer(tab, "Lot width", "16")
+  expect saved_plan(tab) == plan_a
+  expect misses(tab) == ["Ground covered", "6.00 m² too much"]
 }
 
 test "the arrow keys step a measurement as far as its limit, and Escape puts it back" {
