@@ -78,6 +78,9 @@ pub fn with_value(current: Plan, measure: Measure, value: Int) -> Plan {
   claim value_of(result, measure) == value
   claim if measure is :lot_width | :lot_depth { is_refitted(current, result) }
 
+  // Nothing that's typed about the lot or the shed moves or resizes what's already built.
+  claim result.site.buildings == current.site.buildings or piece_of(measure) is some(:building(_))
+
   // No other size changes, except that eaves can push the peak up.
   claim has_the_same_things(current, result)
   claim every other: Measure {
@@ -125,12 +128,16 @@ spec fn fits(current: Plan, piece: Piece, side: Side) -> Bool {
   if side is :left | :right { walls.width() <= lot.width } else { walls.depth() <= lot.depth }
 }
 
-fn is_on(current: Plan, measure: Measure) -> Bool {
+fn piece_of(measure: Measure) -> Piece? {
   match measure {
-    :width(piece) | :depth(piece) | :overhang(piece) | :distance(piece, _) =>
-      has_piece(current, piece)
-    else => true
+    :width(piece) | :depth(piece) | :overhang(piece) | :distance(piece, _) => piece
+    else => none
   }
+}
+
+fn is_on(current: Plan, measure: Measure) -> Bool {
+  piece = piece_of(measure) else return true
+  has_piece(current, piece)
 }
 
 fn has_piece(current: Plan, piece: Piece) -> Bool {
