@@ -35,7 +35,9 @@ Where the brief is silent, the page decides like this:
 - If a roof hangs over a boundary, the height limit goes on falling at the same slope.
 - The smallest move is the shortest in a straight line. The smallest trim takes the fewest centimetres off the width and depth together, inside the old walls and with the same heights.
 - Lowering the roof and cutting the overhang are offered too, and so is a turn if it saves a third of the move. If fewer than two of all these work, a mix of changes is tried.
-- When the lot shrinks, things slide back onto it but are never resized. The shed keeps its distances from its nearest boundaries. Something that's longer than the lot sticks out at the right or the rear, and its distances that way can't be changed.
+- Changing the lot's size never moves or resizes a building. It keeps its distances from the left and the front, even if it then sticks out.
+- When the lot's size changes, the shed keeps its distances from its nearest boundaries, or slides back onto the lot if there's no room for them. It's never resized.
+- Something that's longer than the lot can only be put against the left or the front, and sticks out opposite.
 - A flat roof remembers the ridge that it had, and no suggestion changes that.
 - An example or a link asks before it replaces a plan of your own. Undo lasts until the page is reloaded, or another tab changes the plan.
 - A typed number is saved when you leave its field or the page, or else its refusal is explained. One that's half typed is dropped if another tab changes the plan.

@@ -57,5 +57,7 @@ test "a house that's wider than the lot is pointed out, and counts only inside i
   tab.click("Buildings")
   tab.click("Remove Garage")
   expect tab.is_visible("This doesn't fit on the lot. Only the part inside counts.")
-  expect tab.is_visible(unbroken("65.10 m² of the lot is covered already."))
+
+  // The roof is 9.30 m deep, and starts 4.10 m from the left fence.
+  expect tab.is_visible(unbroken("26.97 m² of the lot is covered already."))
 }

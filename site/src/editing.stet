@@ -244,23 +244,21 @@ fn with_size(current: Plan, piece: Piece, width: Int, depth: Int) -> Plan {
 fn with_lot(current: Plan, lot: Lot) -> Plan {
   claim result.site.lot == lot and is_refitted(current, result)
 
+  (flank, end) = anchors(current, :shed)
+  across = if flank == :right { lot.width - current.site.lot.width } else { 0 }
+  along = if end == :rear { lot.depth - current.site.lot.depth } else { 0 }
   var changed = current
   changed.site.lot = lot
-  for piece in pieces(current) {
-    (flank, end) = anchors(current, piece)
-    across = if flank == :right { lot.width - current.site.lot.width } else { 0 }
-    along = if end == :rear { lot.depth - current.site.lot.depth } else { 0 }
-    changed = with_walls(changed, piece, walls_of(current, piece).shifted(across, along))
-  }
-
-  changed
+  with_walls(changed, :shed, current.shed.walls().shifted(across, along))
 }
 
-// On a lot of a new size, nothing is resized, and whatever fits ends up on it. The shed keeps its
-// distances from its nearest boundaries, if there's room.
+// On a lot of a new size, the buildings stay where they were measured, even if they stick out. The
+// shed ends up on the lot if it fits, and keeps its distances from its nearest boundaries if
+// there's room.
 spec fn is_refitted(before: Plan, after: Plan) -> Bool {
-  has_only_slid(before, after)
-    and (every piece in pieces(before) { is_on_the_lot(after, piece) })
+  after.site.buildings == before.site.buildings
+    and has_only_slid(before, after)
+    and is_on_the_lot(after, :shed)
     and keeps_distance(before, after, nearer(before, :left))
     and keeps_distance(before, after, nearer(before, :front))
 }

@@ -17,10 +17,10 @@ test "the shed stays by its fences when it or the lot changes size" {
   expect distances(with_value(start, :lot_width, 1600), :shed) == [1100, 100, 2500, 200]
 }
 
-test "a building stays put until the lot is too small for it, and is never shrunk" {
+test "a building stays put even when the lot is too small for it, and is never shrunk" {
   expect distances(with_value(start, :lot_width, 1600), :building(0)) == [500, 100, 600, 1400]
-  expect distances(with_value(start, :lot_width, 1200), :building(0)) == [200, 0, 600, 1400]
-  expect distances(with_value(start, :lot_width, 800), :building(0)) == [0, -200, 600, 1400]
+  expect distances(with_value(start, :lot_width, 1200), :building(0)) == [500, -300, 600, 1400]
+  expect distances(with_value(start, :lot_width, 800), :building(0)) == [500, -700, 600, 1400]
 }
 
 test "eaves that pass the peak take it with them" {
@@ -32,13 +32,7 @@ test "a nudge stops at the boundary" {
 }
 
 test "a measurement that's allowed reads back as it was given" (measure: Measure, value: u16) {
-  is_of_a_missing_building = match measure {
-    :width(piece) | :depth(piece) | :overhang(piece) | :distance(piece, _) =>
-      not pieces(start).has(piece)
-    else => false
-  }
-
-  if is_of_a_missing_building { return }
+  if not is_on(start, measure) { return }
   limits = limits_of(start, measure)
   allowed = Int(value).clamp(limits.least, limits.most)
   expect value_of(with_value(start, measure, allowed), measure) == allowed
