@@ -1,6 +1,8 @@
+import random
 import test_tabs { css }
-import ./helpers { answer, open_with, plan_a, saved_plan }
-import ./plan { Lot }
+import ./helpers { answer, garden_plan, open_with, plan_a, saved_plan }
+import ./plan { Lot, Site }
+import ./units { bare_metres }
 
 with test_tabs
 
@@ -17,4 +19,59 @@ test "slips in the lot's size that are corrected leave the shed by its own fence
   expect tab.texts(css(".distance")) == ["1.50 m", "1.50 m"]
   tab.click("Undo")
   expect saved_plan(tab).site.lot == Lot { width: 1600, depth: 1500 }
+}
+
+// Where a wall ends up, one way, if the lot goes straight from one length to another.
+fn wall_after(wall: Int, length: Int, from: Int, to: Int) -> Int {
+  beyond = from - wall - length
+  max(0, min(if beyond < wall { to - beyond - length } else { wall }, to - length))
+}
+
+fn resized_once(start: Plan, lot: Lot) -> Plan {
+  (was, shed) = (start.site.lot, start.shed)
+  x = wall_after(shed.x, shed.width, was.width, lot.width)
+  y = wall_after(shed.y, shed.depth, was.depth, lot.depth)
+  Plan { site: Site { ..start.site, lot }, shed: shed.at(x, y) }
+}
+
+test "any row of changes to the lot's size leaves the plan as its last size alone would" {
+  set_time_limit(120s)
+  seed = each(0..6)
+  start = garden_plan(seed)
+  tab = open_with(start.site, start.shed)
+  var rng = random.new(seed), lot = copy start.site.lot
+  for _ in 0..8 {
+    length = 500 + rng.below(2000)
+    is_width = rng.below(2) == 0
+    label = if is_width { "Lot width" } else { "Lot depth" }
+    answer(tab, label, bare_metres(length))
+    if is_width { lot.width = length } else { lot.depth = length }
+    expect saved_plan(tab) == resized_once(start, lot)
+
+    // None of these changes the plan, so the row goes on.
+    match rng.below(5) {
+      0 => answer(tab, label, "150")
+      1 => for target in ["Shed on the plan", "Lot"] { tab.click(target) }
+      2 => for target in ["Undo", "Redo"] { tab.click(target) }
+      3 => {
+        tab.type(label, "5")
+        tab.press("escape")
+      }
+      else => {}
+    }
+  }
+
+  answer(tab, "Lot width", bare_metres(start.site.lot.width))
+  answer(tab, "Lot depth", bare_metres(start.site.lot.depth))
+  expect saved_plan(tab) == start
+}
+
+test "a size that's changed straight back leaves even a shed that a link put off the lot" {
+  start = Plan { ..plan_a, shed: plan_a.shed.at(1500, 2400) }
+  tab = open_with(start.site, start.shed)
+  for (label, slip, size) in [("Lot width", "6", "16"), ("Lot depth", "52", "25")] {
+    answer(tab, label, slip)
+    answer(tab, label, size)
+    expect saved_plan(tab) == start
+  }
 }
