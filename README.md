@@ -37,6 +37,7 @@ Where the brief is silent, the page decides like this:
 - Lowering the roof and cutting the overhang are offered too, and so is a turn if it saves a third of the move. If fewer than two of all these work, a mix of changes is tried.
 - Changing the lot's size never moves or resizes a building. It keeps its distances from the left and the front, even if it then sticks out.
 - When the lot's size changes, the shed keeps its distances from its nearest boundaries, or slides back onto the lot if there's no room for them. It's never resized.
+- Several changes to the lot's size in a row leave the shed where the last size alone would have, so changing a size and changing it straight back changes nothing. Any other change to the plan, or a reload, ends the row. Undo takes one change at a time, and goes back into the row.
 - Something that's longer than the lot can only be put against the left or the front, and sticks out opposite.
 - A flat roof remembers the ridge that it had, and no suggestion changes that.
 - An example or a link asks before it replaces a plan of your own. Undo lasts until the page is reloaded, or another tab changes the plan.
@@ -78,7 +79,7 @@ It's all in site/src, with its styles in site/styles.
 |-|-|
 | The plan and the rules | geometry, plan, coverage, zoning, promises, verdict |
 | The searches | moving, sliding, trimming, lowering, restoring, suggestions |
-| Changing a plan | editing, buildings, dragging, examples |
+| Changing a plan | editing, revision, buildings, dragging, examples |
 | Words and drawing sums | units, wording, steps, advice, frame, elevation |
 | State | state, guide, hand, sharing, replacing, alternatives |
 | Views | app, toolbar, the questions, length_field, shapes, and each `_view` |

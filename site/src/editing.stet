@@ -135,7 +135,7 @@ fn piece_of(measure: Measure) -> Piece? {
   }
 }
 
-fn is_on(current: Plan, measure: Measure) -> Bool {
+pub fn is_on(current: Plan, measure: Measure) -> Bool {
   piece = piece_of(measure) else return true
   has_piece(current, piece)
 }
@@ -241,9 +241,10 @@ fn with_size(current: Plan, piece: Piece, width: Int, depth: Int) -> Plan {
   with_walls(current, piece, Rect { left, right: left + width, front, rear: front + depth })
 }
 
-fn with_lot(current: Plan, lot: Lot) -> Plan {
+pub fn with_lot(current: Plan, lot: Lot) -> Plan {
   claim result.site.lot == lot and is_refitted(current, result)
 
+  if lot == current.site.lot { return current }
   (flank, end) = anchors(current, :shed)
   across = if flank == :right { lot.width - current.site.lot.width } else { 0 }
   along = if end == :rear { lot.depth - current.site.lot.depth } else { 0 }
@@ -256,6 +257,7 @@ fn with_lot(current: Plan, lot: Lot) -> Plan {
 // shed ends up on the lot if it fits, and keeps its distances from its nearest boundaries if
 // there's room.
 spec fn is_refitted(before: Plan, after: Plan) -> Bool {
+  if after.site.lot == before.site.lot { return after == before }
   after.site.buildings == before.site.buildings
     and has_only_slid(before, after)
     and is_on_the_lot(after, :shed)

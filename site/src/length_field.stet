@@ -1,5 +1,5 @@
 // A field for one measurement, in metres. The plan follows it as it's typed in.
-import ./editing { Measure, limits_of, value_of, with_value }
+import ./editing { Measure, limits_of, value_of }
 import ./state { Entry }
 import ./units { bare_metres, metres, read_metres }
 
@@ -12,7 +12,7 @@ pub view LengthField(label: Str, measure: Measure) {
     // A draft that's there before she types belongs to some other change.
     if @entry is none { state.keep_draft() }
     if read_metres(text) is some(length) and limits_of(state.saved, measure).allow(length) {
-      state.preview_entry(Entry { measure, text }, with_value(state.saved, measure, length))
+      state.preview_entry(Entry { measure, text }, length)
     } else {
       state.preview_entry(Entry { measure, text, refusal: refusal(label, measure) }, none)
     }

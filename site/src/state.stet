@@ -8,6 +8,7 @@ import widgets/toasts
 import ./editing { Measure }
 import ./examples
 import ./plan { Plan }
+import ./revision { Revision }
 import ./verdict
 
 // What's in the field that she's typing in. It comes and goes with the draft, so that a field never
@@ -15,12 +16,16 @@ import ./verdict
 pub data Entry { measure: Measure, text: Text, refusal: Text? = none }
 
 live store = storage.slot("plan", examples.corner_lot, on.outside_change: forget())
-var history = History<Plan>.new()
-var draft: Plan? = none
+var history = History<Revision>.new()
+var draft: Revision? = none
 pub var entry: Entry? = none
 
+// What this tab last saved, unless another has saved since. Only its plan outlasts a reload.
+var last_saved: Revision? = none
+
 pub live saved = @store.value
-pub live shown = @draft else @saved
+live latest = @last_saved else Revision(@saved)
+pub live shown = @draft?.plan else @saved
 pub live can_undo = @history.can_undo() or @shown != @saved
 pub live can_redo = @history.can_redo() and @shown == @saved
 pub live findings = verdict.findings(@shown.site, @shown.shed)
@@ -35,12 +40,12 @@ task keep_on_leaving {
   }
 }
 
-pub fn preview(next: Plan) { @draft = next }
+pub fn preview(next: Plan) { @draft = Revision(next) }
 
-// A refused entry has no draft.
-pub fn preview_entry(typed: Entry, next: Plan?) {
+// A refused entry has no length, and so no draft.
+pub fn preview_entry(typed: Entry, length: Int?) {
   @entry = typed
-  @draft = next
+  @draft = if length is some(allowed) { @latest.with_value(typed.measure, allowed) } else { none }
 }
 
 pub fn drop_draft() {
@@ -48,30 +53,38 @@ pub fn drop_draft() {
   @draft = none
 }
 
-pub fn keep_draft() { save(copy @shown) }
+pub fn keep_draft() { keep(copy (@draft else @latest)) }
 
-pub fn save(next: Plan) {
+pub fn save(next: Plan) { keep(Revision(next)) }
+
+fn keep(next: Revision) {
   if @entry?.refusal is some(refusal) { toasts.show(refusal, kind: :warning) }
   drop_draft()
-  if next == @saved { return }
-  @history.record(copy @saved)
-  @store.set(next)
+  if next.plan == @saved { return }
+  @history.record(copy @latest)
+  write(next)
+}
+
+fn write(next: Revision) {
+  @last_saved = next
+  @store.set(next.plan)
 }
 
 pub fn undo() {
   keep_draft()
-  var current = copy @saved
-  if @history.undo(edit current) { @store.set(current) }
+  var current = copy @latest
+  if @history.undo(edit current) { write(current) }
 }
 
 pub fn redo() {
   keep_draft()
-  var current = copy @saved
-  if @history.redo(edit current) { @store.set(current) }
+  var current = copy @latest
+  if @history.redo(edit current) { write(current) }
 }
 
 // Another tab has changed the plan, and an Undo here would erase its work.
 fn forget() {
   drop_draft()
   @history.clear()
+  @last_saved = none
 }

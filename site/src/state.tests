@@ -1,5 +1,5 @@
 import random
-import test_tabs { css }
+import test_tabs { css, open_tab }
 import ./helpers { answer, garden_plan, open_with, plan_a, saved_plan }
 import ./plan { Lot, Site }
 import ./units { bare_metres }
@@ -74,4 +74,13 @@ test "a size that's changed straight back leaves even a shed that a link put off
     answer(tab, label, size)
     expect saved_plan(tab) == start
   }
+}
+
+test "a row of sizes doesn't bring back a shed that has been moved since, here or in another tab" {
+  first = open_with(near_the_left.site, near_the_left.shed)
+  mover = if each(true, false) { first } else { open_tab("/") }
+  answer(first, "Lot width", "18")
+  mover.press_in("Shed on the plan", "right")
+  answer(first, "Lot width", "16")
+  expect saved_plan(first) == Plan { ..plan_a, shed: plan_a.shed.at(160, 2050) }
 }

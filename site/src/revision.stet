@@ -1,0 +1,42 @@
+// One version of a plan, as it's saved and undone.
+//
+// Which boundaries are nearest to the shed depends on the lot's size, so a slip in that size could
+// send it to the wrong one. Each of a row of new sizes is therefore applied to the plan that the
+// row began with. Any other change begins a new row.
+import ./editing { Measure, is_on, limits_of, value_of, with_lot }
+import ./plan { Plan }
+
+pub type Revision { pub readonly plan: Plan, row_start: Plan }
+  // The sizes on the way have left no trace.
+  claim @plan == with_lot(@row_start, @plan.site.lot)
+
+pub fn Revision.new(plan: Plan) -> Revision {
+  claim result.plan == plan and result.row_start == plan
+
+  Revision { plan, row_start: plan }
+}
+
+pub fn Revision.with_value(self, measure: Measure, value: Int) -> Revision {
+  require is_on(@plan, measure) and limits_of(@plan, measure).allow(value)
+  claim never panics
+
+  spec alone = editing.with_value(@plan, measure, value)
+  claim if measure is :lot_width | :lot_depth {
+    result.row_start == @row_start
+      and result.plan.site == alone.site
+      and result.plan.site.buildings == @plan.site.buildings
+  } else {
+    result.plan == alone and result.row_start == alone
+  }
+
+  changed = editing.with_value(@plan, measure, value)
+  if measure is not :lot_width | :lot_depth { return Revision(changed) }
+  Revision { plan: with_lot(@row_start, changed.site.lot), row_start: @row_start }
+}
+
+// Wherever she is in a row, a slip that she corrects at once costs her nothing.
+pub proof fn a_corrected_size_changes_nothing(before: Revision, measure: Measure, slip: Int) {
+  require measure is :lot_width | :lot_depth and limits_of(before.plan, measure).allow(slip)
+  claim before.with_value(measure, slip).with_value(measure, value_of(before.plan, measure)).plan
+    == before.plan
+}
