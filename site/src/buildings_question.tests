@@ -1,5 +1,5 @@
 import test_tabs { BrowserTab, css, open_tab, role }
-import ./helpers { drawn, open_site, open_with, shed_at, unbroken }
+import ./helpers { answer, drawn, open_site, open_with, plan_a, saved_plan, shed_at, unbroken }
 
 with test_tabs
 
@@ -60,4 +60,38 @@ test "a house that's wider than the lot is pointed out, and counts only inside i
 
   // The roof is 9.30 m deep, and starts 4.10 m from the left fence.
   expect tab.is_visible(unbroken("26.97 m² of the lot is covered already."))
+}
+
+// Plan A on a lot that's 14 m wide, where the house is 1 m past the right fence.
+fn open_a_house_that_sticks_out() -> BrowserTab {
+  tab = open_with(plan_a.site, plan_a.shed)
+  answer(tab, "Lot width", "14")
+  tab.click("Buildings")
+  tab.click("Measure House")
+  tab
+}
+
+test "typing the depth of a house that sticks out doesn't move it sideways" {
+  tab = open_a_house_that_sticks_out()
+  answer(tab, "Depth", "10")
+  expect tab.value("From the left fence") == "6.00"
+  expect drawn(tab, "#building-0 .walls", lot_width: 1400) == (600, 600, 900, 1000)
+}
+
+test "a house that sticks out shows its true measurements, and going over them changes nothing" {
+  tab = open_a_house_that_sticks_out()
+  before = saved_plan(tab)
+  for (label, shown) in [
+    ("Width", "9.00"),
+    ("Depth", "11.00"),
+    ("From the left fence", "6.00"),
+    ("From the front street", "6.00"),
+    ("Roof overhang", "0.00"),
+  ] {
+    expect tab.value(label) == shown
+    tab.press_in(label, "tab")
+    expect saved_plan(tab) == before
+    answer(tab, label, shown)
+    expect saved_plan(tab) == before and not tab.has_text(css(".toasts"), label)
+  }
 }
