@@ -76,6 +76,7 @@ pub fn with_value(current: Plan, measure: Measure, value: Int) -> Plan {
 
   // The plan that's judged has what she typed.
   claim value_of(result, measure) == value
+  claim if value == value_of(current, measure) { result == current }
   claim if measure is :lot_width | :lot_depth { is_refitted(current, result) }
 
   // Nothing that's typed about the lot or the shed moves or resizes what's already built.
@@ -99,6 +100,15 @@ pub fn with_value(current: Plan, measure: Measure, value: Int) -> Plan {
     :overhang(_) | :eaves | :peak => every it in pieces(current) {
       walls_of(result, it) == walls_of(current, it)
     }
+  }
+
+  // Even a building that sticks out is never moved the other way.
+  claim match measure {
+    :width(:building(at)) | :distance(:building(at), :left | :right) =>
+      result.site.buildings[at].y == current.site.buildings[at].y
+    :depth(:building(at)) | :distance(:building(at), :front | :rear) =>
+      result.site.buildings[at].x == current.site.buildings[at].x
+    else => true
   }
 
   // A shed that changes size keeps its distance from the nearer boundary, if there's room.
