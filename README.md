@@ -38,6 +38,7 @@ Where the brief is silent, the page decides like this:
 - Changing the lot's size never moves or resizes a building. It keeps its distances from the left and the front, even if it then sticks out.
 - When the lot's size changes, the shed keeps its distances from its nearest boundaries, or slides back onto the lot if there's no room for them. It's never resized.
 - Several changes to the lot's size in a row leave the shed where the last size alone would have, so changing a size and changing it straight back changes nothing. Any other change to the plan, or a reload, ends the row. Undo takes one change at a time, and goes back into the row.
+- A building that sticks out shows its true measurements, and typing one over again changes nothing. A new width or distance from the left slides it onto the lot sideways only, and a new depth or distance from the front only forward or back. A drag or an arrow key brings it back both ways.
 - Something that's longer than the lot can only be put against the left or the front, and sticks out opposite.
 - A flat roof remembers the ridge that it had, and no suggestion changes that.
 - An example or a link asks before it replaces a plan of your own. Undo lasts until the page is reloaded, or another tab changes the plan.

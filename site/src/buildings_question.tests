@@ -95,3 +95,25 @@ test "a house that sticks out shows its true measurements, and going over them c
     expect saved_plan(tab) == before and not tab.has_text(css(".toasts"), label)
   }
 }
+
+test "an arrow key or a drag brings a house that sticks out back onto the lot" {
+  tab = open_a_house_that_sticks_out()
+  if each(true, false) {
+    tab.press_in("House on the plan", "up")
+  } else {
+    tab.drag("House on the plan", "Garage on the plan")
+  }
+
+  expect saved_plan(tab).site.buildings[0].walls().right <= 1400
+}
+
+test "a house that's wider than the lot is told the one distance that it can be given" {
+  tab = open_with(plan_a.site, plan_a.shed)
+  answer(tab, "Lot width", "6")
+  tab.click("Buildings")
+  tab.click("Measure House")
+  answer(tab, "From the left fence", "2")
+  expect tab.is_visible(
+    unbroken("“From the left fence” only has room to be 0.00 m. It's still 6.00 m.")
+  )
+}

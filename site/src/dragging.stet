@@ -10,7 +10,7 @@ pub type Grip = whole | corner(flank: Side, end: Side)
 
 // `across` and `along` are how far the pointer has gone, to the right and to the rear.
 pub fn dragged(current: Plan, piece: Piece, grip: Grip, across: Int, along: Int) -> Plan {
-  claim editing.leaves_the_others(current, result, piece)
+  claim editing.leaves_the_others(current, result, piece) and editing.is_on_the_lot(result, piece)
   claim if grip == :whole { editing.has_only_slid(current, result) }
 
   (lot, walls) = (current.site.lot, walls_of(current, piece))

@@ -70,8 +70,13 @@ fn spare_length(lot: Lot, walls: Rect, side: Side) -> Int {
   if side.is_flank() { lot.width - walls.width() } else { lot.depth - walls.depth() }
 }
 
+// A building that sticks out has measurements outside their limits, and they're still true.
+pub fn allows(current: Plan, measure: Measure, value: Int) -> Bool {
+  value == value_of(current, measure) or limits_of(current, measure).allow(value)
+}
+
 pub fn with_value(current: Plan, measure: Measure, value: Int) -> Plan {
-  require is_on(current, measure) and limits_of(current, measure).allow(value)
+  require is_on(current, measure) and allows(current, measure, value)
   claim never panics
 
   // The plan that's judged has what she typed.
@@ -115,13 +120,17 @@ pub fn with_value(current: Plan, measure: Measure, value: Int) -> Plan {
   claim if measure == :width(:shed) { keeps_distance(current, result, nearer(current, :left)) }
   claim if measure == :depth(:shed) { keeps_distance(current, result, nearer(current, :front)) }
 
+  if value == value_of(current, measure) { return current }
   (lot, roof) = (current.site.lot, current.shed.roof)
   match measure {
     :lot_width => with_lot(current, Lot { ..lot, width: value })
     :lot_depth => with_lot(current, Lot { ..lot, depth: value })
-    :width(piece) => with_size(current, piece, value, walls_of(current, piece).depth())
-    :depth(piece) => with_size(current, piece, walls_of(current, piece).width(), value)
-    :distance(piece, side) => nudged(current, piece, side, value_of(current, measure) - value)
+    :width(piece) => with_length(current, piece, :left, value)
+    :depth(piece) => with_length(current, piece, :front, value)
+    :distance(piece, side) => {
+      walls = walls_of(current, piece).moved(side, value_of(current, measure) - value)
+      remeasured(current, piece, side, walls)
+    }
     :overhang(:shed) => with_roof(current, Roof { ..roof, overhang: value })
     :overhang(:building(index)) => {
       var changed = current
@@ -157,8 +166,8 @@ fn has_piece(current: Plan, piece: Piece) -> Bool {
   }
 }
 
-// The piece may have moved toward this side or away from it. One that a link had put off the lot is
-// also pulled onto it.
+// The piece may have moved toward this side or away from it. One that was sticking out the other
+// way may also have been pulled onto the lot.
 spec fn moves_only(before: Plan, after: Plan, piece: Piece, side: Side) -> Bool {
   crosswise = Measure.distance(piece, side.turned())
   leaves_the_others(before, after, piece)
@@ -194,9 +203,28 @@ pub fn with_shed(current: Plan, shed: Shed) -> Plan {
 
 // Gives a piece these walls, and slides it back onto the lot if it would stick out.
 pub fn with_walls(current: Plan, piece: Piece, walls: Rect) -> Plan {
-  x = walls.left.clamp(0, max(0, spare_length(current.site.lot, walls, :left)))
-  y = walls.front.clamp(0, max(0, spare_length(current.site.lot, walls, :front)))
-  (width, depth) = (walls.width(), walls.depth())
+  lot = current.site.lot
+  placed(current, piece, slid_onto(lot, slid_onto(lot, walls, :left), :front))
+}
+
+// As with_walls, but a building only slides toward the side that she has measured or away from it.
+fn remeasured(current: Plan, piece: Piece, side: Side, walls: Rect) -> Plan {
+  if piece == :shed { return with_walls(current, piece, walls) }
+  placed(current, piece, slid_onto(current.site.lot, walls, side))
+}
+
+// Slides walls in between this boundary and the opposite one.
+fn slid_onto(lot: Lot, walls: Rect, side: Side) -> Rect {
+  most = max(0, spare_length(lot, walls, side))
+  if side.is_flank() {
+    walls.shifted(walls.left.clamp(0, most) - walls.left, 0)
+  } else {
+    walls.shifted(0, walls.front.clamp(0, most) - walls.front)
+  }
+}
+
+fn placed(current: Plan, piece: Piece, walls: Rect) -> Plan {
+  (x, y, width, depth) = (walls.left, walls.front, walls.width(), walls.depth())
   var changed = current
   match piece {
     :shed => changed.shed = Shed { ..current.shed, x, y, width, depth }
@@ -214,6 +242,7 @@ pub fn with_walls(current: Plan, piece: Piece, walls: Rect) -> Plan {
 
 pub fn nudged(current: Plan, piece: Piece, toward: Side, length: Int) -> Plan {
   claim has_only_slid(current, result) and moves_only(current, result, piece, toward)
+  claim is_on_the_lot(result, piece)
 
   // It goes the whole way, or as far as the lot lets it.
   spec ahead = Measure.distance(piece, toward)
@@ -221,13 +250,7 @@ pub fn nudged(current: Plan, piece: Piece, toward: Side, length: Int) -> Plan {
   claim value_of(result, ahead)
     == max(limits.least, min(value_of(current, ahead) - length, limits.most))
 
-  walls = walls_of(current, piece)
-  with_walls(current, piece, match toward {
-    :left => walls.shifted(-length, 0)
-    :right => walls.shifted(length, 0)
-    :front => walls.shifted(0, -length)
-    :rear => walls.shifted(0, length)
-  })
+  with_walls(current, piece, walls_of(current, piece).moved(toward, length))
 }
 
 // A building is measured from the left and the front. The shed is thought of as standing so far
@@ -244,11 +267,13 @@ pub fn nearer(current: Plan, side: Side) -> Side {
   if to_opposite < value_of(current, :distance(:shed, side)) { side.opposite() } else { side }
 }
 
-fn with_size(current: Plan, piece: Piece, width: Int, depth: Int) -> Plan {
+// Sets the length from a piece's wall on this side to the one opposite.
+fn with_length(current: Plan, piece: Piece, side: Side, length: Int) -> Plan {
   (walls, (flank, end)) = (walls_of(current, piece), anchors(current, piece))
+  (width, depth) = if side.is_flank() { (length, walls.depth()) } else { (walls.width(), length) }
   left = if flank == :left { walls.left } else { walls.right - width }
   front = if end == :front { walls.front } else { walls.rear - depth }
-  with_walls(current, piece, Rect { left, right: left + width, front, rear: front + depth })
+  remeasured(current, piece, side, Rect { left, right: left + width, front, rear: front + depth })
 }
 
 pub fn with_lot(current: Plan, lot: Lot) -> Plan {
@@ -275,7 +300,7 @@ spec fn is_refitted(before: Plan, after: Plan) -> Bool {
     and keeps_distance(before, after, nearer(before, :front))
 }
 
-spec fn is_on_the_lot(current: Plan, piece: Piece) -> Bool {
+pub spec fn is_on_the_lot(current: Plan, piece: Piece) -> Bool {
   current.site.lot.bounds().encloses(walls_of(current, piece))
     or not (fits(current, piece, :left) and fits(current, piece, :front))
 }

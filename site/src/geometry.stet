@@ -46,6 +46,15 @@ pub fn Rect.shifted(self, across: Int, along: Int) -> Rect {
   Rect { left: @left + across, right: @right + across, front: @front + along, rear: @rear + along }
 }
 
+pub fn Rect.moved(self, toward: Side, length: Int) -> Rect {
+  match toward {
+    :left => @shifted(-length, 0)
+    :right => @shifted(length, 0)
+    :front => @shifted(0, -length)
+    :rear => @shifted(0, length)
+  }
+}
+
 pub fn Rect.overlap(self, other: Rect) -> Rect {
   Rect {
     left: max(@left, other.left),

@@ -1,5 +1,5 @@
 // A field for one measurement, in metres. The plan follows it as it's typed in.
-import ./editing { Measure, limits_of, value_of }
+import ./editing { Measure, allows, limits_of, value_of }
 import ./state { Entry }
 import ./units { bare_metres, metres, read_metres }
 
@@ -11,7 +11,7 @@ pub view LengthField(label: Str, measure: Measure) {
   fn try_out(text: Str) {
     // A draft that's there before she types belongs to some other change.
     if @entry is none { state.keep_draft() }
-    if read_metres(text) is some(length) and limits_of(state.saved, measure).allow(length) {
+    if read_metres(text) is some(length) and allows(state.saved, measure, length) {
       state.preview_entry(Entry { measure, text }, length)
     } else {
       state.preview_entry(Entry { measure, text, refusal: refusal(label, measure) }, none)
@@ -58,6 +58,10 @@ fn refusal(label: Str, measure: Measure) -> Text {
   (limits, kept) = (limits_of(state.saved, measure), value_of(state.saved, measure))
   if limits.least == kept == limits.most {
     return "“{label}” stays at {metres(kept)}, since there's no room to change it."
+  }
+
+  if limits.least == limits.most {
+    return "“{label}” only has room to be {metres(limits.most)}. It's still {metres(kept)}."
   }
 
   range = "{bare_metres(limits.least)} to {metres(limits.most)}"

@@ -3,7 +3,7 @@
 // Which boundaries are nearest to the shed depends on the lot's size, so a slip in that size could
 // send it to the wrong one. Each of a row of new sizes is therefore applied to the plan that the
 // row began with. Any other change begins a new row.
-import ./editing { Measure, is_on, limits_of, value_of, with_lot }
+import ./editing { Measure, allows, is_on, value_of, with_lot }
 import ./plan { Plan }
 
 pub type Revision { pub readonly plan: Plan, row_start: Plan }
@@ -17,7 +17,7 @@ pub fn Revision.new(plan: Plan) -> Revision {
 }
 
 pub fn Revision.with_value(self, measure: Measure, value: Int) -> Revision {
-  require is_on(@plan, measure) and limits_of(@plan, measure).allow(value)
+  require is_on(@plan, measure) and allows(@plan, measure, value)
   claim never panics
 
   spec alone = editing.with_value(@plan, measure, value)
@@ -36,7 +36,7 @@ pub fn Revision.with_value(self, measure: Measure, value: Int) -> Revision {
 
 // Wherever she is in a row, a slip that she corrects at once costs her nothing.
 pub proof fn a_corrected_size_changes_nothing(before: Revision, measure: Measure, slip: Int) {
-  require measure is :lot_width | :lot_depth and limits_of(before.plan, measure).allow(slip)
+  require measure is :lot_width | :lot_depth and allows(before.plan, measure, slip)
   claim before.with_value(measure, slip).with_value(measure, value_of(before.plan, measure)).plan
     == before.plan
 }
