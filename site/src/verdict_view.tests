@@ -1,5 +1,7 @@
+import codec
+import json
 import test_tabs { BrowserTab, css, open_tab }
-import ./helpers { house, open_site, open_with, shed_at }
+import ./helpers { house, open_site, open_with, plan_a, shed_at }
 import ./plan { Lot, Roof, Site }
 
 with test_tabs
@@ -77,4 +79,25 @@ test "a roof over the fence, a roof over the cap and walls that overlap are each
     "0.90 m too close",
     "The walls overlap until the shed slides 0.30 m, and have to be 0.60 m apart.",
   ]
+}
+
+const qualified = "No permit needed, if these measurements are right"
+const counted = "Only the part inside the lot is counted."
+
+fn warning(tab: BrowserTab) -> List<Text> { tab.texts(css(".ruling h2 + .warning li")) }
+
+test "a link with a house over the fence gets a qualified pass, on a desktop, a phone and paper" {
+  var linked = copy plan_a
+  linked.site.buildings[0].x = 1200
+  tab = open_tab("/#plan={codec.base64(json.encode(linked))}")
+  for is_printing in [false, true, false] {
+    tab.set_printing(is_printing)
+    expect tab.texts(css(".ruling h2")) == [qualified]
+    expect warning(tab) == ["The house sticks out 5.00 m past the right fence.", counted]
+    expect tab.has_text(css(".passes"), "Roofs cover 91.00")
+  }
+
+  tab.resize(360, 740)
+  expect tab.texts(css(".verdict-strip strong")) == [qualified]
+  expect not tab.overflows_horizontally(css("html"))
 }
