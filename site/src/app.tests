@@ -1,11 +1,14 @@
 import json
 import test_tabs { BrowserTab, css, open_blank_tab, open_tab }
 import ./advice { headline, instructions }
-import ./helpers { garden_plan, house, open_site, open_with, saved_plan, shed_at, unbroken }
-import ./plan { Lot, Plan, Roof, Shed, Site }
+import ./geometry { Side }
+import ./helpers {
+  boundary, garden_plan, house, open_site, open_with, read_out, saved_plan, shed_at, unbroken,
+}
+import ./plan { Building, Lot, Plan, Roof, Shed, Site }
 import ./suggestions { suggestions }
 import ./verdict { findings }
-import ./wording { margin, reason, title }
+import ./wording { building_name, margin, reason, title }
 import ./zoning
 
 with test_tabs
@@ -25,6 +28,38 @@ fn expect_shown(tab: BrowserTab, selector: Str, wanted: [Text]) {
   expect tab.texts(css(selector)) == wanted.map(it => it.replace("\u{a0}", " "))
 }
 
+// The boundaries that a building's walls cross, each with how far in centimetres.
+fn crossed_by(building: Building, lot: Lot) -> List<(Side, Int)> {
+  [
+    (Side.right, building.x + building.width - lot.width),
+    (Side.rear, building.y + building.depth - lot.depth),
+  ].filter(((_, length)) => length > 0)
+}
+
+fn pass_on(site: Site) -> Text {
+  if site.buildings.all(it => crossed_by(it, site.lot).is_empty()) { return "No permit needed" }
+  "No permit needed, if these measurements are right"
+}
+
+fn expect_each_crossing(tab: BrowserTab, site: Site) {
+  var wanted = List<(Text, List<Int>)>()
+  for index, building in site.buildings {
+    crossed = crossed_by(building, site.lot)
+    expect tab.count(css("#building-{index}.sticks-out")) == min(crossed.size, 1)
+    if crossed.is_empty() { continue }
+    name = building_name(site, index)
+    subject = if name == building.kind.label { "The {name.lower_ascii()}" } else { name }
+    places = crossed.map(((side, _)) => "# m past the {boundary(site.lot, side)}").join(" and ")
+    wanted.push(("{subject} sticks out {places}.", crossed.map(((_, length)) => length * 100)))
+  }
+
+  if not wanted.is_empty() {
+    wanted.push(("Only the part inside the lot is counted.", []))
+  }
+
+  expect tab.texts(css(".ruling h2 + .warning li")).map(it => read_out(it)) == wanted
+}
+
 // No claim says what a view draws, so this sees that none of the proved answer is lost on the way.
 fn expect_the_whole_answer(tab: BrowserTab, current: Plan) {
   checks = findings(current.site, current.shed)
@@ -36,8 +71,9 @@ fn expect_the_whole_answer(tab: BrowserTab, current: Plan) {
 
   is_exempt = zoning.needs_no_permit(current.site, current.shed)
   expect_shown(tab, ".ruling h2", [
-    if is_exempt { "No permit needed" } else { "This needs a permit" },
+    if is_exempt { pass_on(current.site) } else { "This needs a permit" },
   ])
+  expect_each_crossing(tab, current.site)
   offered = suggestions(current.site, current.shed)
   offers = offered.flat_map(it => [headline(current, it), instructions(current, it)])
   expect_shown(tab, ".alternatives li :is(h3, p)", offers)
@@ -54,9 +90,21 @@ test "the page shows the whole answer for each garden, and a button takes just i
     for suggestion in suggestions(current.site, current.shed) {
       tab.click("Use this: {headline(current, suggestion)}")
       expect saved_plan(tab) == Plan { ..current, shed: suggestion.shed }
-      expect tab.is_visible("No permit needed")
+      expect_shown(tab, ".ruling h2", [pass_on(current.site)])
       tab.click("Undo")
     }
+  }
+}
+
+test "on a lot that has shrunk, the page names and marks each building that sticks out" {
+  set_time_limit(120s)
+  tab = open_tab("/")
+  for seed in 0..24 {
+    var current = garden_plan(seed)
+    current.site.lot.width = 500 + 40 * seed
+    current.site.lot.depth = 1500 - 30 * seed
+    tab.store(:local, "plan", json.encode(current))
+    expect_the_whole_answer(tab, current)
   }
 }
 
