@@ -32,6 +32,7 @@ Where the brief is silent, the page decides like this:
 - Lots and buildings are level rectangles, square to each other. A lot is 5 to 100 m each way and has up to eight buildings, and a shed is 1.5 to 8 m.
 - Lengths are typed in whole centimetres. Misses are shown in full, to the millimetre or the square centimetre. The coverage limit is rounded down to a square centimetre.
 - Existing buildings count only toward coverage and the gap, and only their part inside the lot is counted as cover.
+- A building whose walls cross a boundary is marked on the plan, and named under the verdict's heading with each boundary and the exact amount. A pass then reads "No permit needed, if these measurements are right", and is amber. Walls that are exactly on a boundary, or an overhang alone, get no warning.
 - If a roof hangs over a boundary, the height limit goes on falling at the same slope.
 - The smallest move is the shortest in a straight line. The smallest trim takes the fewest centimetres off the width and depth together, inside the old walls and with the same heights.
 - Lowering the roof and cutting the overhang are offered too, and so is a turn if it saves a third of the move. If fewer than two of all these work, a mix of changes is tried.
@@ -78,7 +79,7 @@ It's all in site/src, with its styles in site/styles.
 
 | Part | Files |
 |-|-|
-| The plan and the rules | geometry, plan, coverage, zoning, promises, verdict |
+| The plan and the rules | geometry, plan, coverage, zoning, promises, verdict, ruling |
 | The searches | moving, sliding, trimming, lowering, restoring, suggestions |
 | Changing a plan | editing, revision, buildings, dragging, examples |
 | Words and drawing sums | units, wording, steps, advice, frame, elevation |

@@ -21,6 +21,8 @@
   --good-wash: light-dark(#e2f0dd, #203526);
   --bad: light-dark(#b03a1e, #f59c82);
   --bad-wash: light-dark(#fbe7dd, #3d2620);
+  --doubt: light-dark(#855400, #f2c063);
+  --doubt-wash: light-dark(#fdeec6, #3d3218);
   --built: light-dark(#9a9fa6, #6b7179);
   --idea: light-dark(#1f5fae, #8fbdf5);
   --idea-wash: light-dark(#e8f0fa, #212d3b);

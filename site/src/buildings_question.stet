@@ -6,6 +6,7 @@ import ./geometry { Side }
 import ./guide
 import ./length_field { LengthField }
 import ./plan { Building, Kind, max_buildings }
+import ./ruling { sticks_out }
 import ./state
 import ./units { size, square_metres }
 import ./wording { boundary_name, building_name }
@@ -72,7 +73,7 @@ view BuildingRow(building: Building, index: Int) {
         <Icon name={icons.trash_2}/>
       </button>
     </div>
-    if not lot.bounds().encloses(building.walls()) {
+    if sticks_out(lot, building) {
       <p class="overflow">"This doesn't fit on the lot. Only the part inside counts."</p>
     }
     if is_open {

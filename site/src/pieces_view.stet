@@ -5,6 +5,7 @@ import ./frame { Frame }
 import ./geometry { Side }
 import ./hand
 import ./roofs_view { BuildingRoof, ShedRoof }
+import ./ruling { sticks_out }
 import ./state
 import ./wording { building_name }
 
@@ -20,16 +21,18 @@ pub view Pieces(frame: Frame) {
       piece={:building(index)}
       id="building-{index}"
       class="building"
+      class.sticks-out={sticks_out(site.lot, building)}
       aria-label="{name} on the plan"
     >
-      <BuildingRoof building={building} name={name} frame={frame}/>
+      <BuildingRoof building={building} lot={site.lot} name={name} frame={frame}/>
     </Movable>
   }
   <Movable
     piece={:shed}
     id="shed"
     class="shed"
-    class.fails={not state.failures.is_empty()}
+    class.fails={state.ruling == :needs_permit}
+    class.qualified={state.ruling == :qualified}
     aria-label="Shed on the plan"
   >
     middle = frame.area(shed.walls()).middle()

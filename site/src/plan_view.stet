@@ -8,6 +8,7 @@ import ./guide
 import ./hand
 import ./pieces_view { Handles, Pieces }
 import ./plan { Plan }
+import ./ruling { sticks_out }
 import ./shapes { Dimension, Patch, Tag, halfway }
 import ./state
 import ./units { metres, size }
@@ -55,6 +56,9 @@ pub view PlanDrawing() {
         <li><span class="swatch open-ground"></span>"Room for these walls"</li>
         <li><span class="swatch height-band"></span>"Needs a lower roof"</li>
         <li><span class="swatch setback-band"></span>"Keep clear"</li>
+        if state.shown.site.buildings.any(it => sticks_out(state.shown.site.lot, it)) {
+          <li><span class="swatch off-lot"></span>"Off the lot, and not counted"</li>
+        }
       </ul>
     </figcaption>
   </figure>

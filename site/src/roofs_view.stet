@@ -1,10 +1,11 @@
 // The buildings and the shed, seen from above.
 import ./frame { Area, Frame, Point }
 import ./geometry { Side }
-import ./plan { Building, Shed }
+import ./plan { Building, Lot, Shed }
+import ./ruling { sticks_out }
 import ./shapes { Patch, Stroke }
 
-pub view BuildingRoof(building: Building, name: Str, frame: Frame) {
+pub view BuildingRoof(building: Building, lot: Lot, name: Str, frame: Frame) {
   roof = frame.area(building.roof_outline())
   middle = roof.middle()
 
@@ -14,6 +15,9 @@ pub view BuildingRoof(building: Building, name: Str, frame: Frame) {
 
   <Patch class="roof" area={roof}/>
   <Patch class="walls" area={frame.area(building.walls())}/>
+  if sticks_out(lot, building) {
+    <Patch class="counted" area={frame.area(building.walls().overlap(lot.bounds()))}/>
+  }
   if length < max(roof.width, roof.height) + 14.0 {
     <text transform="translate({middle.x} {middle.y}) rotate({angle})">{name}</text>
   }

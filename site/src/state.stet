@@ -9,6 +9,7 @@ import ./editing { Measure }
 import ./examples
 import ./plan { Plan }
 import ./revision { Revision }
+import ./ruling { ruling_on }
 import ./verdict
 
 // What's in the field that she's typing in. It comes and goes with the draft, so that a field never
@@ -30,6 +31,7 @@ pub live can_undo = @history.can_undo() or @shown != @saved
 pub live can_redo = @history.can_redo() and @shown == @saved
 pub live findings = verdict.findings(@shown.site, @shown.shed)
 pub live failures = @findings.filter(it => not it.passes())
+pub live ruling = ruling_on(@shown.site, @shown.shed)
 
 // A number that's still being typed when the tab is closed or reloaded isn't lost. A phone may
 // close a hidden page with no warning.

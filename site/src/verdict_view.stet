@@ -6,22 +6,32 @@ import ./wording
 import ./zoning
 
 pub view Verdict() {
-  live is_exempt = state.failures.is_empty()
+  live needs_permit = state.ruling == :needs_permit
 
-  <section id="verdict" tabindex="-1" class="verdict" class.fails={not @is_exempt}>
+  <section
+    id="verdict"
+    tabindex="-1"
+    class="verdict"
+    class.fails={@needs_permit}
+    class.qualified={state.ruling == :qualified}
+  >
     <div class="ruling" role="status">
-      <Icon name={if @is_exempt { icons.circle_check } else { icons.stamp }}/>
+      match state.ruling {
+        :exempt => <Icon name={icons.circle_check}/>
+        :qualified => <Icon name={icons.triangle_alert}/>
+        :needs_permit => <Icon name={icons.stamp}/>
+      }
       <div>
-        if @is_exempt {
-          <h2>"No permit needed"</h2>
-          <p>"It passes all {state.findings.size} checks."</p>
-        } else {
-          <h2>"This needs a permit"</h2>
+        <h2>{state.ruling.heading}</h2>
+        <CrossingWarning/>
+        if @needs_permit {
           <p>"It misses {state.failures.size} of {state.findings.size} checks."</p>
+        } else {
+          <p>"It passes all {state.findings.size} checks."</p>
         }
       </div>
     </div>
-    if not @is_exempt {
+    if @needs_permit {
       <ul class="findings failures">
         for finding in state.failures key finding.rule { <Reason finding={finding}/> }
       </ul>
@@ -29,16 +39,26 @@ pub view Verdict() {
   </section>
 }
 
+view CrossingWarning() {
+  sentences = wording.crossing_warnings(state.shown.site)
+
+  if sentences.is_empty() { return }
+
+  <ul class="warning">
+    for sentence in sentences { <li>{sentence}</li> }
+    <li>"Only the part inside the lot is counted."</li>
+  </ul>
+}
+
 // On a small screen the verdict is out of sight, so this stays at the bottom of the window.
 pub view VerdictStrip() {
   <button
     class="plain verdict-strip"
-    class.fails={not state.failures.is_empty()}
+    class.fails={state.ruling == :needs_permit}
+    class.qualified={state.ruling == :qualified}
     on.click={Window.focus("verdict")}
   >
-    <strong>
-      if state.failures.is_empty() { "No permit needed" } else { "Needs a permit" }
-    </strong>
+    <strong>{state.ruling.brief}</strong>
     <span>"See why"</span>
   </button>
 }

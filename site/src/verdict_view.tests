@@ -1,7 +1,7 @@
 import codec
 import json
 import test_tabs { BrowserTab, css, open_tab }
-import ./helpers { house, open_site, open_with, plan_a, shed_at }
+import ./helpers { answer, drawn, house, open_site, open_with, plan_a, saved_plan, shed_at }
 import ./plan { Lot, Roof, Site }
 
 with test_tabs
@@ -99,5 +99,52 @@ test "a link with a house over the fence gets a qualified pass, on a desktop, a 
 
   tab.resize(360, 740)
   expect tab.texts(css(".verdict-strip strong")) == [qualified]
+  expect tab.count(css(".qualified:is(.verdict, .verdict-strip, .shed)")) == 3
   expect not tab.overflows_horizontally(css("html"))
+}
+
+test "a slip in the lot's width is warned of until it's corrected" {
+  tab = open_with(plan_a.site, plan_a.shed)
+  answer(tab, "Lot width", "6")
+  expect tab.texts(css(".ruling h2")) == [qualified]
+  expect warning(tab) == ["The house sticks out 9.00 m past the right fence.", counted]
+  expect tab.texts(css(".passes p")).has("Roofs cover 47.00 m², and 35% of the lot is 52.50 m².")
+  answer(tab, "Lot width", "16")
+  expect saved_plan(tab) == plan_a and warning(tab) == []
+  expect tab.texts(css(".ruling h2, .failures strong"))
+    == ["This needs a permit", "6.00 m² too much"]
+}
+
+test "walls on a boundary get no warning, and nor does an overhang past it" {
+  var site = copy plan_a.site
+  site.buildings[0].overhang = each(0, 40)
+  tab = open_with(site, plan_a.shed)
+  answer(tab, "Lot width", "15")
+  expect warning(tab) == [] and tab.count(css(".sticks-out, .off-lot")) == 0
+}
+
+test "the warning gives each boundary that's crossed and the exact amount, whatever the verdict" {
+  tab = open_with(plan_a.site, plan_a.shed)
+  answer(tab, "Lot width", "14.99")
+  expect warning(tab) == ["The house sticks out 0.01 m past the right fence.", counted]
+  answer(tab, "Lot width", "14")
+  expect warning(tab) == ["The house sticks out 1.00 m past the right fence.", counted]
+  expect tab.texts(css(".ruling h2, .failures strong"))
+    == ["This needs a permit", "12.50 m² too much"]
+  answer(tab, "Lot depth", "16.50")
+  expect warning(tab)
+    == ["The house sticks out 1.00 m past the right fence and 0.50 m past the rear fence.", counted]
+  expect drawn(tab, ".sticks-out .counted", lot_width: 1400) == (600, 600, 800, 1050)
+  expect tab.count(css(".legend .off-lot")) == 1
+}
+
+test "the warning stays while the house sticks out, and goes when it's measured onto the lot" {
+  tab = open_with(plan_a.site, plan_a.shed)
+  answer(tab, "Lot width", "14")
+  tab.click("Buildings")
+  tab.click("Measure House")
+  answer(tab, "Depth", "10")
+  expect warning(tab) == ["The house sticks out 1.00 m past the right fence.", counted]
+  answer(tab, "From the left fence", "5")
+  expect warning(tab) == []
 }

@@ -1,6 +1,7 @@
 // What things are called, and each finding in a sentence.
 import ./geometry { Side }
 import ./plan { Level, Lot, Plan, Shape, Site }
+import ./ruling { crossings }
 import ./units { metres, metres_from_mm, square_metres }
 import ./verdict { Finding, miss_at_cap, miss_beside }
 import ./zoning
@@ -25,6 +26,21 @@ pub table level_name(shape: Shape, level: Level) -> Str {
 }
 
 pub fn capitalized(words: Str) -> Text { "{words[..1].upper_ascii()}{words[1..]}" }
+
+// A sentence for each building whose walls cross a boundary.
+pub fn crossing_warnings(site: Site) -> List<Text> {
+  var sentences = List<Text>()
+  for index, building in site.buildings {
+    places = crossings(site.lot, building)
+      .map(it => "{metres(it.length)} past the {boundary_name(site.lot, it.side)}")
+    if places.is_empty() { continue }
+    name = building_name(site, index)
+    subject = if name == building.kind.label { "The {name.lower_ascii()}" } else { name }
+    sentences.push("{subject} sticks out {places.join(" and ")}.")
+  }
+
+  sentences
+}
 
 pub fn title(current: Plan, finding: Finding) -> Text {
   match finding.rule {

@@ -20,6 +20,7 @@
   background: var(--sheet);
 
   &.fails { --tone: var(--bad); --wash: var(--bad-wash) }
+  &.qualified { --tone: var(--doubt); --wash: var(--doubt-wash) }
 }
 
 .ruling {
@@ -34,6 +35,18 @@
   svg { flex: none; width: 2.3rem; height: 2.3rem }
   h2 { margin: 0; font-size: 1.55rem; line-height: 1.15; color: inherit }
   p { color: var(--ink); font-size: 0.9rem }
+
+  .warning {
+    margin-block: 0.45rem;
+    padding-left: 0.6rem;
+    border-left: 3px solid var(--doubt);
+    color: var(--ink);
+    font-size: 0.9rem;
+    line-height: 1.4;
+
+    li { margin: 0 }
+    li:not(:last-child) { font-weight: 600 }
+  }
 }
 
 .findings li {

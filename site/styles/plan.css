@@ -7,6 +7,8 @@
   --hatch: light-dark(#b5c299, #46523e);
   --timber: light-dark(#3d8a5a, #4fa06e);
   --timber-failing: light-dark(#d2603c, #d0694a);
+  --timber-qualified: light-dark(#b9831f, #c08f33);
+  --off-lot: light-dark(#f7c873, #7a5717);
 }
 
 .plan > svg {
@@ -33,14 +35,16 @@
 
 .building {
   .roof { fill: light-dark(#a9adb2, #6b7179); fill-opacity: 0.8; stroke: light-dark(#5d636b, #a7adb5) }
-  .walls { fill: light-dark(#d9dbdc, #4b5057); stroke: light-dark(#7c828a, #8d939b) }
+  .walls, .counted { fill: light-dark(#d9dbdc, #4b5057); stroke: light-dark(#7c828a, #8d939b) }
   text { font-weight: 600 }
+  &.sticks-out .walls { fill: var(--off-lot); stroke: var(--doubt); stroke-width: 4; stroke-dasharray: 7 4 }
 }
 
 .shed {
   --tone: var(--timber);
 
   &.fails { --tone: var(--timber-failing) }
+  &.qualified { --tone: var(--timber-qualified) }
   .roof { fill: var(--tone); fill-opacity: 0.92; stroke: color-mix(in srgb, var(--tone), black 45%); stroke-width: 1.5 }
   .shade { fill: black; opacity: 0.17 }
   .shade.faint { opacity: 0.07 }
@@ -86,6 +90,8 @@ figure .plate-words { font-weight: 600; font-variant-numeric: tabular-nums }
   background: repeating-linear-gradient(135deg, var(--kept-clear) 0 3px, var(--hatch) 3px 4px);
 }
 
+.swatch.off-lot { border: 2px dashed var(--doubt); background: var(--off-lot) }
+
 .outline, .outline-halo { fill: none; pointer-events: none; stroke-linejoin: round }
 .outline-halo { stroke: var(--sheet); stroke-width: 4; opacity: 0.8 }
 .outline { fill: var(--idea); fill-opacity: 0.14; stroke: var(--idea); stroke-width: 2.2; stroke-dasharray: 6 4 }
@@ -95,7 +101,7 @@ figure .plate-words { font-weight: 600; font-variant-numeric: tabular-nums }
   outline: none;
 
   &:active { cursor: grabbing }
-  &:focus-visible .roof { stroke: var(--ink); stroke-width: 3 }
+  &:focus-visible .roof, &.sticks-out:focus-visible .walls { stroke: var(--ink); stroke-width: 3 }
 }
 
 .reach { fill: transparent }

@@ -40,6 +40,7 @@
     bottom: 0;
     display: flex;
     justify-content: space-between;
+    gap: 1rem;
     width: calc(100% + 1.5rem);
     margin: 1rem -0.75rem 0;
     padding: 0.75rem 1rem;
@@ -48,7 +49,9 @@
     color: var(--sheet);
 
     &.fails { background: var(--bad) }
-    span { text-decoration: underline }
+    &.qualified { background: var(--doubt) }
+    strong { white-space: normal; text-align: start }
+    span { flex: none; text-decoration: underline }
   }
 }
 
