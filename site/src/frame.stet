@@ -14,7 +14,8 @@ pub data Area { x: F64, y: F64, width: F64, height: F64 }
 pub fn Area.middle(self) -> Point { Point { x: @x + @width / 2.0, y: @y + @height / 2.0 } }
 
 // `scale` is the drawing's units to a centimetre, and `origin` is the lot's front left corner.
-pub data Frame { width: F64, height: F64, scale: F64, origin: Point }
+// `far_corner` is its rear right one, or beyond that if something sticks out.
+pub data Frame { width: F64, height: F64, scale: F64, origin: Point, far_corner: Point }
 
 pub fn Frame.around(current: Plan) -> Frame {
   lot = current.site.lot
@@ -33,6 +34,7 @@ pub fn Frame.around(current: Plan) -> Frame {
     height: bottom + margin,
     scale,
     origin: Point { x: margin, y: bottom },
+    far_corner: Point { x: margin + F64(width) * scale, y: bottom - F64(depth) * scale },
   }
 }
 

@@ -77,12 +77,13 @@ view ShedName(current: Plan, frame: Frame) {
   />
 }
 
-// These go along the boundaries that are further from the shed, out of the way of its own labels.
+// These go along the boundaries that are further from the shed, out of the way of its own labels,
+// and clear of any building that sticks out.
 view LotSize(current: Plan, frame: Frame) {
   lot = current.site.lot
   (near, far) = (frame.point(0, 0), frame.point(lot.width, lot.depth))
-  y = if nearer(current, :front) == :front { far.y - 15.0 } else { near.y + 15.0 }
-  x = if nearer(current, :left) == :left { far.x + 15.0 } else { near.x - 15.0 }
+  y = if nearer(current, :front) == :front { frame.far_corner.y - 15.0 } else { near.y + 15.0 }
+  x = if nearer(current, :left) == :left { frame.far_corner.x + 15.0 } else { near.x - 15.0 }
   (left, right) = (Point { x: near.x, y }, Point { x: far.x, y })
 
   <Dimension

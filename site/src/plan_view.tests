@@ -1,5 +1,5 @@
 import test_tabs { BrowserTab, css }
-import ./helpers { drawn, house, number_in, open_site, open_with, shed_at }
+import ./helpers { drawn, house, number_in, open_site, open_with, shed_at, unbroken }
 import ./plan { Lot, Roof, Site }
 
 with test_tabs
@@ -68,6 +68,14 @@ test "ticking a street draws a road outside that boundary, and no other" {
   kerb = edge(tab, ".road[data-side={side.name}]", side.opposite())
   outward = if side == :right { 30.0 } else { -30.0 }
   expect (kerb - edge(tab, ".boundary", side) - outward).abs() < 0.001
+}
+
+test "the lot's size isn't written over a building that sticks out" {
+  tab = open_with(Site { ..open_site, buildings: [house(1500, 2500, 900, 900)] }, shed_at(100, 600))
+  width = tab.bounding_box(css(".lot-size", text: unbroken("20.00 m")))
+  depth = tab.bounding_box(css(".lot-size", text: unbroken("30.00 m")))
+  walls = tab.bounding_box(css(".building .roof"))
+  expect width.y + width.height < walls.y and walls.x + walls.width < depth.x
 }
 
 // Where one edge of a rectangle is, in the drawing's own units.
