@@ -1,5 +1,6 @@
+import json
 import test_tabs { BrowserTab, css, open_blank_tab, open_tab }
-import ./helpers { drawn }
+import ./helpers { drawn, plan_a, saved_plan }
 
 with test_tabs
 
@@ -78,6 +79,20 @@ test "a finger drags the shed, and an interrupted touch puts it back" {
   expect shed_walls(tab) == (590, 1780, 400, 300)
   tab.cancel_touch()
   expect shed_walls(tab) == first_place
+}
+
+test "a finger drags a house that sticks out back onto the lot, by the part that's inside" {
+  var start = copy plan_a
+  start.site.buildings[0].x = 800
+  tab = open_blank_tab()
+  tab.add_touch_screen()
+  tab.store(:local, "plan", json.encode(start))
+  tab.visit("/")
+  (from, to) = (pixel(tab, 12.0, 8.0), pixel(tab, 10.0, 8.0))
+  tab.finger_down(css(".plan"), from.0, from.1)
+  tab.finger_move(css(".plan"), to.0, to.1)
+  tab.finger_up()
+  expect saved_plan(tab) == plan_a
 }
 
 test "the arrow keys move the shed by 10 cm, or by 1 with Shift" {
