@@ -1,5 +1,6 @@
+import json
 import random
-import test_tabs { css, open_tab }
+import test_tabs { BrowserTab, css, open_blank_tab, open_tab }
 import ./helpers { answer, garden_plan, open_with, plan_a, saved_plan }
 import ./plan { Lot, Site }
 import ./units { bare_metres }
@@ -84,3 +85,27 @@ test "a row of sizes doesn't bring back a shed that has been moved since, here o
   answer(first, "Lot width", "16")
   expect saved_plan(first) == Plan { ..plan_a, shed: plan_a.shed.at(160, 2050) }
 }
+
+const notice = "Your saved plan couldn't be read, so this is an example."
+
+fn open_with_text(stored: Str) -> BrowserTab {
+  tab = open_blank_tab()
+  tab.store(:local, "plan", stored)
+  tab.visit("/")
+  tab
+}
+
+fn cut_off_plan() -> Text {
+  whole = json.encode(plan_a)
+  whole[..whole.size / 2]
+}
+
+test "a saved plan that's cut off gives way to the corner lot and a notice, until she changes it" {
+  tab = open_with_text(cut_off_plan())
+  expect tab.texts(css(".street-name")) == ["front street", "right street"]
+  expect tab.is_visible(notice)
+  answer(tab, "Lot width", "18")
+  expect not tab.is_visible(notice)
+}
+
+test "a first visit has no notice" { expect not open_tab("/").is_visible(notice) }
