@@ -1,7 +1,7 @@
 import json
 import random
-import test_tabs { BrowserTab, css, open_blank_tab, open_tab }
-import ./helpers { answer, garden_plan, open_with, plan_a, saved_plan }
+import test_tabs { BrowserTab, css, open_blank_tab, open_tab, role }
+import ./helpers { answer, garden_plan, open_with, plan_a, saved_plan, unbroken }
 import ./plan { Lot, Site }
 import ./units { bare_metres }
 
@@ -109,3 +109,43 @@ test "a saved plan that's cut off gives way to the corner lot and a notice, unti
 }
 
 test "a first visit has no notice" { expect not open_tab("/").is_visible(notice) }
+
+test "the notice is there just when what's saved can't be read, whatever is wrong with it" {
+  whole = json.encode(plan_a)
+  damaged = List.filled_by(8, eighths => Text(whole[..whole.size * eighths / 8]))
+    + ["null", "[]", "\{}", whole.replace("1600", "499"), whole.replace("garage", "barn")]
+  tab = open_tab("/")
+  for text in damaged {
+    for (stored, is_told) in [(text, true), (whole, false)] {
+      tab.store(:local, "plan", stored)
+      expect tab.is_visible(notice) == is_told
+      tab.reload()
+      expect tab.is_visible(notice) == is_told
+    }
+  }
+}
+
+test "the notice outlasts whatever leaves the plan as it was" {
+  tab = open_with_text(cut_off_plan())
+  answer(tab, "Lot width", "16")
+  answer(tab, "Lot width", "150")
+  tab.type("Lot width", "18")
+  tab.press("escape")
+  tab.click("House on the plan")
+  expect tab.is_visible(notice)
+  tab.reload()
+  expect tab.is_visible(notice) and tab.stored(:local, "plan") == cut_off_plan()
+}
+
+test "the notice goes with any change to the plan, even one that can't be saved" {
+  tab = open_with_text(cut_off_plan())
+  tab.set_storage_full(each(false, true))
+  expect tab.is_visible(notice)
+  match each(0..3) {
+    0 => tab.press_in("Shed on the plan", "left")
+    1 => tab.click(unbroken("Use this: Trim it to 2.85 × 2.40 m"))
+    else => for target in ["Start from", role(:menuitem, "An empty lot")] { tab.click(target) }
+  }
+
+  expect not tab.is_visible(notice)
+}
