@@ -43,6 +43,7 @@ Where the brief is silent, the page decides like this:
 - Something that's longer than the lot can only be put against the left or the front, and sticks out opposite.
 - A flat roof remembers the ridge that it had, and no suggestion changes that.
 - An example or a link asks before it replaces a plan of your own. Undo lasts until the page is reloaded, or another tab changes the plan.
+- A saved plan that can't be read gives way to the corner lot, with a notice that stays until the plan is changed.
 - A typed number is saved when you leave its field or the page, or else its refusal is explained. One that's half typed is dropped if another tab changes the plan.
 
 ## What's proved

@@ -38,6 +38,11 @@ view Page() {
       </hgroup>
       <Toolbar/>
     </header>
+    if state.is_stand_in {
+      <p class="stand-in" role="alert">
+        "Your saved plan couldn't be read, so this is an example."
+      </p>
+    }
     <main class="desk">
       <Questions/>
       <div class="drawings"><PlanDrawing/><Elevations/></div>

@@ -33,6 +33,11 @@ pub live findings = verdict.findings(@shown.site, @shown.shed)
 pub live failures = @findings.filter(it => not it.passes())
 pub live ruling = ruling_on(@shown.site, @shown.shed)
 
+// The example is standing in for a plan that couldn't be read. A typed change counts at once, since
+// the page would otherwise shift under the click that leaves its field.
+pub live is_stand_in =
+  @store.is_unreadable and @last_saved is none and (@entry is none or @shown == @saved)
+
 // A number that's still being typed when the tab is closed or reloaded isn't lost. A phone may
 // close a hidden page with no warning.
 task keep_on_leaving {

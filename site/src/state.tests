@@ -149,3 +149,10 @@ test "the notice goes with any change to the plan, even one that can't be saved"
 
   expect not tab.is_visible(notice)
 }
+
+test "the notice doesn't go in the middle of a click, and make it miss" {
+  tab = open_with_text(cut_off_plan())
+  tab.type("Lot width", "18")
+  tab.click("Next: Streets")
+  expect tab.is_visible("Where are the streets?") and not tab.is_visible(notice)
+}

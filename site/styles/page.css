@@ -33,6 +33,15 @@ h2 { font-family: var(--font-heading) }
 
 .toolbar { display: flex; gap: 0.15rem; margin-left: auto }
 
+.stand-in {
+  margin: 0 0 1rem;
+  padding: 0.6rem 1rem;
+  border: 1px solid var(--doubt);
+  border-radius: 10px;
+  background: var(--doubt-wash);
+  color: var(--ink);
+}
+
 .desk {
   display: grid;
   grid-template:
