@@ -128,3 +128,10 @@ test "keys that are held with Alt, Ctrl or Meta are left to the browser" {
     }
   }
 }
+
+test "Space on the house opens its measurements" {
+  tab = open_tab("/")
+  tab.press_in("House on the plan", "space")
+  expect tab.is_visible("What's there already?")
+  expect tab.value("Width") == "8.00" and tab.value("Depth") == "8.50"
+}
