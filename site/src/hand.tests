@@ -1,5 +1,5 @@
 import json
-import test_tabs { BrowserTab, css, open_blank_tab, open_tab }
+import test_tabs { BrowserTab, css, open_blank_tab, open_tab, wait }
 import ./helpers { drawn, plan_a, saved_plan }
 
 with test_tabs
@@ -134,4 +134,25 @@ test "Space on the house opens its measurements" {
   tab.press_in("House on the plan", "space")
   expect tab.is_visible("What's there already?")
   expect tab.value("Width") == "8.00" and tab.value("Depth") == "8.50"
+}
+
+test "Enter and Space each open any piece's questions, and neither moves it or scrolls the page" {
+  key = each("enter", "space")
+  tab = open_tab("/")
+  tab.resize(1440, 700)
+  pieces = [
+    ("House on the plan", "Width", "8.00"),
+    ("Shed on the plan", "Shed width", "4.00"),
+    ("Garage on the plan", "Width", "3.20"),
+  ]
+
+  expect tab.count(css(".plan [role=button]")) == pieces.size
+  for (piece, field, width) in pieces {
+    tab.focus(piece)
+    top = tab.bounding_box(css("h1")).y
+    tab.press(key)
+    wait(1s)
+    expect tab.value(field) == width
+    expect tab.bounding_box(css("h1")).y == top and tab.is_disabled("Undo")
+  }
 }
