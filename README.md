@@ -2,7 +2,7 @@
 
 A planning guide for Marrowgate, an invented city. It asks about a lot, its streets, what's built there and a new shed, and draws the plan as you answer. It then says whether the shed needs a permit, why, and the smallest move or trim that would avoid one.
 
-Go through the five questions, or drag things about on the plan. Point at a suggestion to see it outlined, and press **Use this** to take it. The plan is saved in your browser, and can be undone, printed or sent as a link. There's no server.
+Go through the five questions, or drag things about on the plan, where Enter or Space opens a piece's measurements. Point at a suggestion to see it outlined, and press **Use this** to take it. The plan is saved in your browser, and can be undone, printed or sent as a link. There's no server.
 
 It's written in Stet, whose pages are experimental and have been tried mostly in Chromium.
 

@@ -62,7 +62,10 @@ pub fn press_key(event: KeyEvent, piece: Piece) {
     "ArrowRight" => :right
     "ArrowUp" => :rear
     "ArrowDown" => :front
-    "Enter" => return guide.choose(piece)
+    "Enter" | " " => {
+      event.prevent_default()
+      return guide.choose(piece)
+    }
     "Escape" => return cancel()
     else => return
   }
