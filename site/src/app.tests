@@ -1,6 +1,7 @@
 import json
 import test_tabs { BrowserTab, css, open_blank_tab, open_tab }
 import ./advice { headline, instructions }
+import ./examples
 import ./geometry { Side }
 import ./helpers {
   boundary, garden_plan, house, open_site, open_with, read_out, saved_plan, shed_at, unbroken,
@@ -123,6 +124,33 @@ test "the page shows every failure of a shed that breaks all the checks it can" 
   tab = open_with(site, shed)
   expect tab.texts(css(".ruling p")) == ["It misses 15 of 15 checks."]
   expect_the_whole_answer(tab, Plan { site, shed })
+}
+
+test "the paper has the corner lot's drawings and its whole answer, and none of the controls" {
+  tab = open_tab("/")
+  controls = [".toolbar", ".questions", ".alternatives button"]
+  expect controls.all(it => tab.is_visible(css(it)))
+  tab.set_printing(true)
+  expect not controls.any(it => tab.is_visible(css(it)))
+  for part in [".plan .boundary", "#building-0", "#building-1", "#shed"] {
+    expect tab.is_visible(css(part))
+  }
+
+  expect tab.texts(css(".elevation .peak-height")) == ["3.60 m", "3.60 m"]
+  expect tab.texts(css(".ruling h2, .failures strong"))
+    == ["This needs a permit", "0.90 m too close", "0.46 m too high"]
+  expect tab.texts(css(".alternatives h3")).size == 2 and tab.texts(css(".passes h3")).size == 7
+  expect_the_whole_answer(tab, examples.corner_lot)
+}
+
+test "the paper has the whole answer for each garden" {
+  set_time_limit(120s)
+  tab = open_tab("/")
+  tab.set_printing(true)
+  for seed in 0..12 {
+    tab.store(:local, "plan", json.encode(garden_plan(seed)))
+    expect_the_whole_answer(tab, garden_plan(seed))
+  }
 }
 
 test "the least miss of each rule is enough to need a permit" {
