@@ -42,6 +42,16 @@ pub fn value_of(current: Plan, measure: Measure) -> Int {
 }
 
 pub fn limits_of(current: Plan, measure: Measure) -> Limits {
+  // No true measurement is refused: whatever a piece that stands on the lot can have is in range.
+  claim not is_on(current, measure)
+    or result.allow(value_of(current, measure))
+    or (piece_of(measure) is some(piece)
+      and not current.site.lot.bounds().encloses(walls_of(current, piece)))
+
+  // Nothing can be made longer than the lot.
+  claim if measure is :width(_) { result.most <= current.site.lot.width }
+  claim if measure is :depth(_) { result.most <= current.site.lot.depth }
+
   lot = current.site.lot
   (least, most) = match measure {
     :lot_width | :lot_depth => (plan.min_lot_side, plan.max_lot_side)

@@ -1,4 +1,5 @@
 import test_tabs { BrowserTab, css, open_tab }
+import ./examples { Example }
 import ./helpers {
   answer, drawn, house, open_site, open_with, plan_a, saved_plan, shed_at, unbroken,
 }
@@ -59,6 +60,23 @@ test "an answer that can't be used is marked, explained and left out" {
   )
   expect tab.value("Lot width") == "16.00"
   expect drawn(tab, ".shed .walls", lot_width: 1600) == (990, 2080, 400, 300)
+}
+
+test "in the narrow garden, each field takes a true measurement and refuses one past its range" {
+  narrow = Example.narrow.plan()
+  tab = open_with(narrow.site, narrow.shed)
+  for (opener, label, taken, refused) in [
+    ("Shed", "Shed depth", "8.00", "8.01"),
+    ("Shed", "Shed width", "7.00", "7.01"),
+    ("House on the plan", "Depth", "12.00", "26.01"),
+    ("House on the plan", "Roof overhang", "1.50", "1.51"),
+  ] {
+    tab.click(opener)
+    answer(tab, label, taken)
+    expect tab.value(label) == taken and not tab.has_text(css(".toasts"), "“{label}” takes")
+    answer(tab, label, refused)
+    expect tab.value(label) == taken and tab.has_text(css(".toasts"), "“{label}” takes")
+  }
 }
 
 test "a value on the way to an answer moves nothing for good" {
