@@ -11,13 +11,6 @@ It's written in Stet, whose pages are experimental and have been tried mostly in
     stet prove          # proves the claims
     stet release        # writes site/dist, to be served at the top of a site
 
-## Questions for the owner
-
-- **Should the gap be a rule?** The brief names three checks. The fourth, below, calls for a permit for a shed that keeps those three and stands within 0.6 m of a building. It's measured square to the walls, so past a corner it can refuse a shed that's up to 0.83 m away. It could be only "the walls don't overlap", or be measured in a straight line.
-- **Is the smallest trim the fewest centimetres, or the least floor?** It's the fewest centimetres. So 20 cm off the depth of an 8 by 2 m shed, which loses 1.6 m², beats 30 cm off its width, which loses 0.6 m².
-- **Should a smaller lot move what's already built?** It does, and making the lot larger again doesn't move it back, though Undo does. The buildings could stay where they were measured, and be marked as sticking out.
-- **Is a good mix enough?** Nothing in it is cut needlessly where it stands, but a different mix may be less trouble, and a mix never turns the shed.
-
 ## The city's rules
 
 A shed needs no permit if it keeps all four. Being exactly on a limit passes.
@@ -26,6 +19,18 @@ A shed needs no permit if it keeps all four. Being exactly on a limit passes.
 2. **Height.** No part of its roof, overhang included, is over a limit that's 2.4 m on each boundary and rises 0.4 m a metre, up to 4 m.
 3. **Coverage.** All the roofs together cover at most 35% of the lot. Ground under several roofs counts once.
 4. **Gap.** Its walls are at least 0.6 m from any other building's, measured square to them. Roofs may overlap. The brief doesn't name this rule, but without it the best way to cover less ground would be to put the shed inside the house.
+
+The owner has decided that:
+
+- **The 0.6 m gap stays, measured square to the walls,** though past a corner it can refuse a shed that's up to 0.83 m away.
+- **The smallest trim is the fewest centimetres,** and not the least floor. So 20 cm off the depth of an 8 by 2 m shed beats 30 cm off its width.
+- **A good mix is enough.** Nothing in it is cut needlessly where it stands, but a different mix may be less trouble, and a mix never turns the shed.
+
+These must always hold:
+
+- Changing the lot's size never moves or resizes an existing building.
+- Changing the lot's size and changing it straight back leaves the plan exactly as it was.
+- The page never gives a plain "No permit needed" while a building's walls cross a boundary.
 
 Where the brief is silent, the page decides like this:
 
@@ -36,9 +41,8 @@ Where the brief is silent, the page decides like this:
 - If a roof hangs over a boundary, the height limit goes on falling at the same slope.
 - The smallest move is the shortest in a straight line. The smallest trim takes the fewest centimetres off the width and depth together, inside the old walls and with the same heights.
 - Lowering the roof and cutting the overhang are offered too, and so is a turn if it saves a third of the move. If fewer than two of all these work, a mix of changes is tried.
-- Changing the lot's size never moves or resizes a building. It keeps its distances from the left and the front, even if it then sticks out.
-- When the lot's size changes, the shed keeps its distances from its nearest boundaries, or slides back onto the lot if there's no room for them. It's never resized.
-- Several changes to the lot's size in a row leave the shed where the last size alone would have, so changing a size and changing it straight back changes nothing. Any other change to the plan, or a reload, ends the row. Undo takes one change at a time, and goes back into the row.
+- When the lot's size changes, a building keeps its distances from the left and the front, even if it then sticks out. The shed keeps its distances from its nearest boundaries, or slides back onto the lot if there's no room for them. It's never resized.
+- Several changes to the lot's size in a row leave the shed where the last size alone would have. Any other change to the plan, a change in another tab or a reload ends the row. Undo takes one change at a time, and goes back into the row.
 - A building that sticks out shows its true measurements, and typing one over again changes nothing. A new width or distance from the left slides it onto the lot sideways only, and a new depth or distance from the front only forward or back. A drag or an arrow key brings it back both ways.
 - Something that's longer than the lot can only be put against the left or the front, and sticks out opposite.
 - A flat roof remembers the ridge that it had, and no suggestion changes that.
@@ -53,20 +57,24 @@ These hold for every plan that the page accepts. They're about values, and stop 
 - **The verdict is right both ways.** A shed is let off just when it keeps all four rules, as they're stated a second time with their own numbers and geometry. That takes in both streets of a corner lot, and every point of a sloping roof (promises.stet).
 - **Every roof counts in full, and overlaps count once.** The covered area equals a count of the lot's square centimetres that have any roof or overhang over them, made from the plan's own measurements (coverage.stet, promises.stet).
 - **Each check is listed once, with its exact measurement, limit and miss,** and one fails just when a permit is needed. A height's miss is at the nearest boundary, and the misses at each further one and at the 4 m cap are exact too (verdict.stet). That the sentence names all of those is only tested.
+- **A pass is plain just when no building's walls cross a boundary,** and each boundary that's crossed is found, with its exact amount (ruling.stet). That the heading, the strip, the warning and the marks show this is only tested.
 - **Every suggestion passes all four rules together,** and changes only what its name says (suggestions.stet).
 - **The smallest change is on the list.** If a move, a trim, a lowering or a cut to the overhang can avoid the permit, the least one of that kind is offered. A shed that needs a permit gets an empty list only if no shed at all could stand on the lot (suggestions.stet).
 - **A mix cuts nothing needlessly.** Where it stands, giving any one wall, height or overhang a centimetre back would call for a permit (restoring.stet).
 - **Following a suggestion's steps gives a shed that passes.** Do what they say and leave the rest alone, and the suggested shed is the only one that you can build (steps.stet). Putting the steps into sentences is only tested.
 - **The checks and the suggestions always come to an end, without a panic,** if there's enough stack and memory. How long they take isn't proved.
-- **A measurement that's allowed is the one that's judged,** without a panic. It changes no other size, except that eaves push the peak up, and moves no other piece unless it's the lot's. A new lot size resizes nothing, slides back whatever fits, and keeps the shed's nearest distances if there's room (editing.stet). Moving a piece resizes nothing, and an arrow key's move goes the whole way or stops at the boundary. Dragging, adding or removing one piece leaves the rest alone. Which numbers are allowed, which field edits which measurement, where a drag ends up, and that the other edits don't panic are only tested.
+- **A measurement that's allowed is the one that's judged,** without a panic. It changes no other size, except that eaves push the peak up, and moves no other piece, except that the lot's size can move the shed. A building's measurement never moves it the other way, and typing a number over again changes nothing (editing.stet). Which field edits which measurement is only tested.
+- **No true measurement is refused.** Whatever a piece that stands on the lot measures is within that measurement's range, and nothing can be made longer than the lot (editing.stet). The figures at the ends of each range are only tested.
+- **A new lot size moves no building and resizes nothing.** The shed ends up on the lot if it fits, and keeps its nearest distances if there's room (editing.stet). A row of sizes gives the plan that its last size alone would, and a size that's changed straight back restores the plan exactly (revision.stet). That the page keeps a row going, and ends it when it should, is only tested.
+- **Moving a piece resizes nothing,** and an arrow key's move goes the whole way or stops at the boundary. A drag or an arrow key leaves a piece on the lot if it fits. Dragging, adding or removing one piece leaves the rest alone. Just where a drag ends up, and that these edits don't panic, are only tested.
 
 ## What's only tested
 
 - **The words.** A builder in advice.tests follows each suggestion from its sentences alone, and has to arrive at the suggested shed. wording.tests reads every figure of a check back from its sentences. Both run on generated plans, and on cases worked out by hand.
-- **That the page shows all of the proved answer,** and that **Use this** saves the shed that it names (app.tests).
+- **That the page shows all of the proved answer,** on screen and with its print styles, and that **Use this** saves the shed that it names (app.tests).
 - **The turn and the mix.** They're proved to pass, but may not be the smallest possible. When they're offered is only tested, and so is the rough measure of trouble that the list is sorted by.
 - **That an answer comes in good time,** on generated lots where thousands of places miss the coverage limit by a hair (suggestions.tests).
-- The drawings, reading a typed length, dragging, undo, saving and links. Page tests compare these with answers worked out by hand. Printing has only been looked at.
+- The drawings, reading a typed length, dragging, undo, saving, the notice of an unreadable plan and links. Page tests compare these with answers worked out by hand. The colours have only been looked at, and no test splits the print into sheets.
 
 ## What's checked as it runs
 
