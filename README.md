@@ -2,7 +2,7 @@
 
 A planning guide for Marrowgate, an invented city. It asks about a lot, its streets, what's built there and a new shed, and draws the plan as you answer. It then says whether the shed needs a permit, why, and the smallest move or trim that would avoid one.
 
-Go through the five questions, or drag things about on the plan, where Enter or Space opens a piece's measurements. Point at a suggestion to see it outlined, and press **Use this** to take it. The plan is saved in your browser, and can be undone, printed or sent as a link. There's no server.
+Go through the six questions, or drag things about on the plan, where Enter or Space opens a piece's measurements. Point at a suggestion to see it outlined, and press **Use this** to take it. The plan is saved in your browser, and can be undone, printed or sent as a link. There's no server.
 
 It's written in Stet, whose pages are experimental and have been tried mostly in Chromium.
 
@@ -24,13 +24,16 @@ The owner has decided that:
 
 - **The 0.6 m gap stays, measured square to the walls,** though past a corner it can refuse a shed that's up to 0.83 m away.
 - **The smallest trim is the fewest centimetres,** and not the least floor. So 20 cm off the depth of an 8 by 2 m shed beats 30 cm off its width.
-- **A good mix is enough.** Nothing in it is cut needlessly where it stands, but a different mix may be less trouble, and a mix never turns the shed.
+- **A good mix is enough.** Nothing in it is cut needlessly where it stands, but a different mix may be less trouble. It turns the shed only if nothing unturned will do.
 
 These must always hold:
 
 - Changing the lot's size never moves or resizes an existing building.
 - Changing the lot's size and changing it straight back leaves the plan exactly as it was.
 - The page never gives a plain "No permit needed" while a building's walls cross a boundary.
+- Every suggestion passes all of the city's rules and keeps all of her needs.
+- Her needs never change whether the page says that a permit is needed.
+- The page says that nothing will do only when that's true.
 
 Where the brief is silent, the page decides like this:
 
@@ -49,6 +52,28 @@ Where the brief is silent, the page decides like this:
 - An example or a link asks before it replaces a plan of your own. Undo lasts until the page is reloaded, or another tab changes the plan.
 - A saved plan that can't be read gives way to the corner lot, with a notice that stays until the plan is changed.
 - A typed number is saved when you leave its field or the page, or else its refusal is explained. One that's half typed is dropped if another tab changes the plan.
+
+## Her needs
+
+The sixth step asks what she needs of the shed. Each need is optional, and being exactly on one keeps it. They're part of the plan, and neither **Use this** nor the lot's size changes one. They aren't law, so they never change the verdict's heading, colour or checks.
+
+- **A least size** is two lengths of 1.5 to 8 m, which the walls have to hold either way round. A blank length counts as 1.5 m.
+- **Least heights,** of 1.8 to 6 m, are for the eaves, low edge or flat roof, and for the ridge or high edge. A flat roof ignores the second.
+- **Up to six patches** are rectangles to stay off. The walls may touch one, and the overhang may pass over it. A patch covers no ground, needs no gap, and may overlap anything or stick out of the lot.
+
+The move, the trim, the lowering and the overhang cut are each the least that keeps both the rules and her needs. No suggestion enlarges or raises the shed.
+
+- If the shed stands on a patch, a note below the verdict gives the least slide that would leave it, and there are suggestions even if it needs no permit.
+- If it's smaller or lower than she needs, the note says by how much, and there are no suggestions.
+- Nothing will do only if no moving, turning and cutting down keeps both. If the city's rules alone leave no room, she's told to apply, and by how much the existing roofs are over the limit, if they are. Otherwise each need is named that would leave a way if it alone were given up, or she's told that more than one has to give.
+
+Where the ticket is silent, the page decides like this:
+
+- Emptying a field clears its need. The least ridge keeps its field under a flat roof, so that it can still be cleared.
+- A shed that's too small is measured longer side against longer length, which asks for the fewest centimetres.
+- If the city's rules alone leave no room, the page says so even while the shed is smaller or lower than she needs, since settling that wouldn't help.
+- A patch is measured as a building is: from the left and the front, and at least 0.5 m each way. The slide that leaves one takes no account of boundaries or of other patches.
+- A mix that turns the shed gives its width and depth as they are after the turn.
 
 ## What's proved
 
