@@ -2,7 +2,7 @@
 import ./frame { Area, Frame, Point }
 import ./geometry { Rect, Side }
 import ./plan { Lot, Plan }
-import ./shapes { Patch, Stroke }
+import ./shapes { Rectangle, Stroke }
 import ./zoning
 
 const pavement_width = 30.0
@@ -16,10 +16,10 @@ pub view Streets(lot: Lot, frame: Frame) {
   bounds = frame.area(lot.bounds())
 
   for side in sides {
-    <Patch class="pavement" area={strip(bounds, side, 0.0, pavement_width)}/>
+    <Rectangle class="pavement" area={strip(bounds, side, 0.0, pavement_width)}/>
   }
   for side in sides {
-    <Patch
+    <Rectangle
       class="road"
       data-side={side.name}
       area={strip(bounds, side, pavement_width, road_width)}
@@ -56,18 +56,18 @@ pub view Lawn(current: Plan, frame: Frame) {
   buildable = inside(lot, side => zoning.setback(lot, side))
   low_enough = inside(lot, side => zoning.least_distance(lot, shed, side))
 
-  <Patch class="lot setback-band" area={frame.area(lot.bounds())}/>
-  <Patch class="hatched" fill="url(#hatch)" area={frame.area(lot.bounds())}/>
-  <Patch class="height-band" area={frame.area(buildable)}/>
+  <Rectangle class="lot setback-band" area={frame.area(lot.bounds())}/>
+  <Rectangle class="hatched" fill="url(#hatch)" area={frame.area(lot.bounds())}/>
+  <Rectangle class="height-band" area={frame.area(buildable)}/>
   if shed.roof.height(:peak) <= zoning.height_cap {
-    <Patch class="open-ground" area={frame.area(low_enough)}/>
+    <Rectangle class="open-ground" area={frame.area(low_enough)}/>
   }
   for i, building in current.site.buildings key i {
     gap = frame.area(building.walls().grown(zoning.building_gap).overlap(buildable))
-    <Patch class="gap setback-band" area={gap}/>
-    <Patch class="hatched" fill="url(#hatch)" area={gap}/>
+    <Rectangle class="gap setback-band" area={gap}/>
+    <Rectangle class="hatched" fill="url(#hatch)" area={gap}/>
   }
-  <Patch class="boundary" area={frame.area(lot.bounds())}/>
+  <Rectangle class="boundary" area={frame.area(lot.bounds())}/>
 }
 
 // What's left of the lot when a margin is taken off each side.

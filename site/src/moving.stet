@@ -1,10 +1,10 @@
 // Finds the nearest place where a shed needs no permit, to the centimetre.
 //
 // A lot has millions of places, so the search splits the ground again and again. It drops a whole
-// patch when that's no nearer than the best place so far, or when every place in it must fail.
+// region when that's no nearer than the best place so far, or when every place in it must fail.
 //
-// It splits first at the seams, where the shed comes level with an edge of a building. A patch with
-// no seam is judged exactly by its corners, so it's dropped at once however narrowly it fails.
+// It splits first at the seams, where the shed comes level with an edge of a building. A region
+// with no seam is judged exactly by its corners, so it's dropped at once however narrowly it fails.
 import ./coverage { covered_area, covered_squares }
 import ./geometry { Rect, Side }
 import ./plan {
@@ -14,26 +14,26 @@ import ./sliding
 import ./zoning { building_gap, is_exempt, least_distance }
 
 // Some places for the shed's front left corner. Both ends of each range are included.
-pub data Patch { min_x: Position, max_x: Position, min_y: Position, max_y: Position }
+pub data Region { min_x: Position, max_x: Position, min_y: Position, max_y: Position }
   where min_x <= max_x and min_y <= max_y
 
-pub const anywhere = Patch { min_x: 0, max_x: max_lot_side, min_y: 0, max_y: max_lot_side }
+pub const anywhere = Region { min_x: 0, max_x: max_lot_side, min_y: 0, max_y: max_lot_side }
 
-pub fn Patch.has(self, x: Position, y: Position) -> Bool {
+pub fn Region.has(self, x: Position, y: Position) -> Bool {
   @min_x <= x <= @max_x and @min_y <= y <= @max_y
 }
 
-// A line across a patch. The places up to it are on one side, and the rest on the other.
+// A line across a region. The places up to it are on one side, and the rest on the other.
 type Cut = after_x(Position) | after_y(Position)
 
-fn Patch.is_split_by(self, cut: Cut) -> Bool {
+fn Region.is_split_by(self, cut: Cut) -> Bool {
   match cut {
     :after_x(x) => @min_x <= x < @max_x
     :after_y(y) => @min_y <= y < @max_y
   }
 }
 
-fn Patch.middle(self) -> Cut {
+fn Region.middle(self) -> Cut {
   if @max_x - @min_x > @max_y - @min_y {
     :after_x((@min_x + @max_x) / 2)
   } else {
@@ -41,12 +41,12 @@ fn Patch.middle(self) -> Cut {
   }
 }
 
-fn Patch.split(self, cut: Cut) -> (Patch, Patch) {
+fn Region.split(self, cut: Cut) -> (Region, Region) {
   require @is_split_by(cut)
 
   match cut {
-    :after_x(x) => (Patch { ..self, max_x: x }, Patch { ..self, min_x: x + 1 })
-    :after_y(y) => (Patch { ..self, max_y: y }, Patch { ..self, min_y: y + 1 })
+    :after_x(x) => (Region { ..self, max_x: x }, Region { ..self, min_x: x + 1 })
+    :after_y(y) => (Region { ..self, max_y: y }, Region { ..self, min_y: y + 1 })
   }
 }
 
@@ -70,36 +70,36 @@ fn seams(
   ]
 }
 
-fn first_seam(site: Site, shed: Shed, patch: Patch) -> Cut? {
-  claim if result is some(cut) { patch.is_split_by(cut) }
+fn first_seam(site: Site, shed: Shed, region: Region) -> Cut? {
+  claim if result is some(cut) { region.is_split_by(cut) }
   claim if result is none {
-    every it in site.buildings { passes_no_edge(shed, patch, it.roof_outline()) }
+    every it in site.buildings { passes_no_edge(shed, region, it.roof_outline()) }
   }
 
   for it in site.buildings {
     for x in seams(it.x, (it.width, it.overhang), (shed.width, shed.roof.overhang)) {
-      if patch.min_x <= x < patch.max_x { return :after_x(x) }
+      if region.min_x <= x < region.max_x { return :after_x(x) }
     }
 
     for y in seams(it.y, (it.depth, it.overhang), (shed.depth, shed.roof.overhang)) {
-      if patch.min_y <= y < patch.max_y { return :after_y(y) }
+      if region.min_y <= y < region.max_y { return :after_y(y) }
     }
   }
 
   none
 }
 
-spec fn passes_no_edge(shed: Shed, patch: Patch, other: Rect) -> Bool {
+spec fn passes_no_edge(shed: Shed, region: Region, other: Rect) -> Bool {
   sliding.passes_no_edge(
-    shed.at(patch.min_x, patch.min_y).roof_outline(),
-    patch.max_x - patch.min_x,
-    patch.max_y - patch.min_y,
+    shed.at(region.min_x, region.min_y).roof_outline(),
+    region.max_x - region.min_x,
+    region.max_y - region.min_y,
     other,
   )
 }
 
-// The shed, moved into the patch by the shortest way.
-fn Patch.pull(self, shed: Shed) -> Shed {
+// The shed, moved into the region by the shortest way.
+fn Region.pull(self, shed: Shed) -> Shed {
   shed.at(shed.x.clamp(@min_x, @max_x), shed.y.clamp(@min_y, @max_y))
 }
 
@@ -107,16 +107,16 @@ pub fn distance_squared(shed: Shed, x: Position, y: Position) -> Int {
   (x - shed.x) * (x - shed.x) + (y - shed.y) * (y - shed.y)
 }
 
-pub spec fn is_passing_move(site: Site, shed: Shed, within: Patch, moved: Shed) -> Bool {
+pub spec fn is_passing_move(site: Site, shed: Shed, within: Region, moved: Shed) -> Bool {
   moved == shed.at(moved.x, moved.y) and within.has(moved.x, moved.y) and is_exempt(site, moved)
 }
 
-// Every place in the patch that passes is at least as far away as `best`. So if there's no `best`,
+// Every place in the region that passes is at least as far away as `best`. So if there's no `best`,
 // no place passes.
-pub spec fn none_is_nearer(site: Site, shed: Shed, patch: Patch, best: Shed?) -> Bool {
+pub spec fn none_is_nearer(site: Site, shed: Shed, region: Region, best: Shed?) -> Bool {
   every x: Position {
     every y: Position {
-      if patch.has(x, y) and is_exempt(site, shed.at(x, y)) { is_as_near(shed, best, x, y) }
+      if region.has(x, y) and is_exempt(site, shed.at(x, y)) { is_as_near(shed, best, x, y) }
     }
   }
 }
@@ -125,16 +125,16 @@ fn is_as_near(shed: Shed, best: Shed?, x: Position, y: Position) -> Bool {
   best is some(found) and distance_squared(shed, found.x, found.y) <= distance_squared(shed, x, y)
 }
 
-pub fn nearest_place(site: Site, shed: Shed, within: Patch) -> Shed? {
+pub fn nearest_place(site: Site, shed: Shed, within: Region) -> Shed? {
   claim if result is some(moved) { is_passing_move(site, shed, within, moved) }
   claim none_is_nearer(site, shed, within, result)
 
-  patch = try clear_of_boundaries(site, shed, within)
-  search(site, zoning.ground_covered_already(site), shed, patch, none)
+  region = try clear_of_boundaries(site, shed, within)
+  search(site, zoning.ground_covered_already(site), shed, region, none)
 }
 
-// The part of the patch where the shed keeps its setbacks and its height limit.
-pub fn clear_of_boundaries(site: Site, shed: Shed, within: Patch) -> Patch? {
+// The part of the region where the shed keeps its setbacks and its height limit.
+pub fn clear_of_boundaries(site: Site, shed: Shed, within: Region) -> Region? {
   claim every x: Position {
     every y: Position {
       if within.has(x, y) and is_exempt(site, shed.at(x, y)) { result is some(it) and it.has(x, y) }
@@ -164,25 +164,25 @@ pub fn clear_of_boundaries(site: Site, shed: Shed, within: Patch) -> Patch? {
   min_y = max(within.min_y, least_distance(lot, shed, :front))
   max_y = min(within.max_y, lot.depth - shed.depth - least_distance(lot, shed, :rear))
   if min_x > max_x or min_y > max_y { return none }
-  Patch { min_x, max_x, min_y, max_y }
+  Region { min_x, max_x, min_y, max_y }
 }
 
-// Returns the nearest passing place in the patch if that beats `best`, and otherwise `best`.
-fn search(site: Site, already: Int, shed: Shed, patch: Patch, best: Shed?) -> Shed? {
+// Returns the nearest passing place in the region if that beats `best`, and otherwise `best`.
+fn search(site: Site, already: Int, shed: Shed, region: Region, best: Shed?) -> Shed? {
   proved require is_covered_already(site, already)
-  claim result == best or (result is some(moved) and is_passing_move(site, shed, patch, moved))
+  claim result == best or (result is some(moved) and is_passing_move(site, shed, region, moved))
   claim if best is some(earlier) { is_as_near(shed, result, earlier.x, earlier.y) }
-  claim none_is_nearer(site, shed, patch, result)
-  decreases patch.max_x - patch.min_x + patch.max_y - patch.min_y
+  claim none_is_nearer(site, shed, region, result)
+  decreases region.max_x - region.min_x + region.max_y - region.min_y
 
-  nearest = patch.pull(shed)
-  proof pull_is_nearest(shed, patch)
+  nearest = region.pull(shed)
+  proof pull_is_nearest(shed, region)
   if is_as_near(shed, best, nearest.x, nearest.y) { return best }
-  if is_blocked(site, shed, patch) or covers_too_much(site, already, shed, patch) { return best }
+  if is_blocked(site, shed, region) or covers_too_much(site, already, shed, region) { return best }
   if zoning.needs_no_permit(site, nearest) { return nearest }
-  if patch.min_x == patch.max_x and patch.min_y == patch.max_y { return best }
+  if region.min_x == region.max_x and region.min_y == region.max_y { return best }
 
-  (low, high) = patch.split(first_seam(site, shed, patch) else patch.middle())
+  (low, high) = region.split(first_seam(site, shed, region) else region.middle())
   (near, far) = if low.has(nearest.x, nearest.y) { (low, high) } else { (high, low) }
   search(site, already, shed, far, search(site, already, shed, near, best))
 }
@@ -191,22 +191,22 @@ spec fn is_covered_already(site: Site, area: Int) -> Bool {
   area == covered_squares(site.lot.bounds(), site.roof_outlines())
 }
 
-// If two opposite corners of a patch are too near to one building, so is all that's between them.
-fn is_blocked(site: Site, shed: Shed, patch: Patch) -> Bool {
-  claim if result { none_is_nearer(site, shed, patch, none) }
+// If two opposite corners of a region are too near to one building, so is all that's between them.
+fn is_blocked(site: Site, shed: Shed, region: Region) -> Bool {
+  claim if result { none_is_nearer(site, shed, region, none) }
 
-  (first, last) = (shed.at(patch.min_x, patch.min_y), shed.at(patch.max_x, patch.max_y))
+  (first, last) = (shed.at(region.min_x, region.min_y), shed.at(region.max_x, region.max_y))
   site.buildings.any(it => not zoning.keeps_gap(it, first) and not zoning.keeps_gap(it, last))
 }
 
-fn covers_too_much(site: Site, already: Int, shed: Shed, patch: Patch) -> Bool {
+fn covers_too_much(site: Site, already: Int, shed: Shed, region: Region) -> Bool {
   proved require is_covered_already(site, already)
-  claim if result { none_is_nearer(site, shed, patch, none) }
+  claim if result { none_is_nearer(site, shed, region, none) }
 
-  least = already + shed.roof_outline().area() - most_shared(site, shed, patch)
+  least = already + shed.roof_outline().area() - most_shared(site, shed, region)
   prove every x: Position {
     every y: Position {
-      if patch.has(x, y) and is_exempt(site, shed.at(x, y)) {
+      if region.has(x, y) and is_exempt(site, shed.at(x, y)) {
         least <= zoning.squares_covered(site, shed.at(x, y))
       }
     }
@@ -217,41 +217,41 @@ fn covers_too_much(site: Site, already: Int, shed: Shed, patch: Patch) -> Bool {
   least > zoning.coverage_limit(site.lot)
 }
 
-// The new roof shares no more ground than this with the old ones, wherever it is in the patch.
-fn most_shared(site: Site, shed: Shed, patch: Patch) -> Int {
+// The new roof shares no more ground than this with the old ones, wherever it is in the region.
+fn most_shared(site: Site, shed: Shed, region: Region) -> Int {
   claim every x: Position {
     every y: Position {
-      if patch.has(x, y) {
+      if region.has(x, y) {
         covered_squares(shed.at(x, y).roof_outline(), site.roof_outlines()) <= result
       }
     }
   }
 
   roofs = site.roof_outlines()
-  if first_seam(site, shed, patch) is not none {
+  if first_seam(site, shed, region) is not none {
     // At best it overlaps all that it can reach, since the roof at each place is inside that.
     prove every x: Position {
       every y: Position {
-        if patch.has(x, y) {
+        if region.has(x, y) {
           covered_squares(shed.at(x, y).roof_outline(), roofs)
-            <= covered_squares(reach(shed, patch), roofs)
+            <= covered_squares(reach(shed, region), roofs)
         }
       }
     } by {
-      coverage.wider_window_covers_more(shed.at(x, y).roof_outline(), reach(shed, patch), roofs)
+      coverage.wider_window_covers_more(shed.at(x, y).roof_outline(), reach(shed, region), roofs)
     }
 
-    return covered_area(reach(shed, patch), roofs)
+    return covered_area(reach(shed, region), roofs)
   }
 
-  first = shed.at(patch.min_x, patch.min_y).roof_outline()
-  (across, along) = (patch.max_x - patch.min_x, patch.max_y - patch.min_y)
+  first = shed.at(region.min_x, region.min_y).roof_outline()
+  (across, along) = (region.max_x - region.min_x, region.max_y - region.min_y)
   sliding.most_covered(first, across, along, roofs)
 }
 
-fn reach(shed: Shed, patch: Patch) -> Rect {
-  first = shed.at(patch.min_x, patch.min_y).roof_outline()
-  last = shed.at(patch.max_x, patch.max_y).roof_outline()
+fn reach(shed: Shed, region: Region) -> Rect {
+  first = shed.at(region.min_x, region.min_y).roof_outline()
+  last = shed.at(region.max_x, region.max_y).roof_outline()
   Rect { ..first, right: last.right, rear: last.rear }
 }
 
@@ -268,10 +268,10 @@ proof fn adds_what_it_does_not_share(site: Site, shed: Shed) {
   coverage.first_counts_once(site.lot.bounds(), [roof] + site.roof_outlines())
 }
 
-proof fn pull_is_nearest(shed: Shed, patch: Patch) {
+proof fn pull_is_nearest(shed: Shed, region: Region) {
   claim every x: Position {
     every y: Position {
-      if patch.has(x, y) { is_as_near(shed, patch.pull(shed), x, y) }
+      if region.has(x, y) { is_as_near(shed, region.pull(shed), x, y) }
     }
   }
 }

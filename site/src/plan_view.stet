@@ -9,7 +9,7 @@ import ./hand
 import ./pieces_view { Handles, Pieces }
 import ./plan { Plan }
 import ./ruling { sticks_out }
-import ./shapes { Dimension, Patch, Tag, halfway }
+import ./shapes { Dimension, Rectangle, Tag, halfway }
 import ./state
 import ./units { metres, size }
 import ./zoning
@@ -39,8 +39,8 @@ pub view PlanDrawing() {
       <Lawn current={state.shown} frame={@frame}/>
       <Pieces frame={@frame}/>
       if alternatives.outlined is some(suggestion) {
-        <Patch class="outline-halo" area={@frame.area(suggestion.shed.roof_outline())}/>
-        <Patch class="outline" area={@frame.area(suggestion.shed.roof_outline())}/>
+        <Rectangle class="outline-halo" area={@frame.area(suggestion.shed.roof_outline())}/>
+        <Rectangle class="outline" area={@frame.area(suggestion.shed.roof_outline())}/>
       }
       <ShedName current={state.shown} frame={@frame}/>
       <LotSize current={state.shown} frame={@frame}/>

@@ -3,7 +3,7 @@ import ./frame { Area, Frame, Point }
 import ./geometry { Side }
 import ./plan { Building, Lot, Shed }
 import ./ruling { sticks_out }
-import ./shapes { Patch, Stroke }
+import ./shapes { Rectangle, Stroke }
 
 pub view BuildingRoof(building: Building, lot: Lot, name: Str, frame: Frame) {
   roof = frame.area(building.roof_outline())
@@ -13,10 +13,10 @@ pub view BuildingRoof(building: Building, lot: Lot, name: Str, frame: Frame) {
   length = F64(name.char_count()) * 7.0
   angle = if length > roof.width and roof.height > roof.width { -90 } else { 0 }
 
-  <Patch class="roof" area={roof}/>
-  <Patch class="walls" area={frame.area(building.walls())}/>
+  <Rectangle class="roof" area={roof}/>
+  <Rectangle class="walls" area={frame.area(building.walls())}/>
   if sticks_out(lot, building) {
-    <Patch class="counted" area={frame.area(building.walls().overlap(lot.bounds()))}/>
+    <Rectangle class="counted" area={frame.area(building.walls().overlap(lot.bounds()))}/>
   }
   if length < max(roof.width, roof.height) + 14.0 {
     <text transform="translate({middle.x} {middle.y}) rotate({angle})">{name}</text>
@@ -26,21 +26,21 @@ pub view BuildingRoof(building: Building, lot: Lot, name: Str, frame: Frame) {
 pub view ShedRoof(shed: Shed, frame: Frame) {
   roof = frame.area(shed.roof_outline())
 
-  <Patch class="roof" area={roof}/>
+  <Rectangle class="roof" area={roof}/>
   match shed.roof.shape {
     :flat => {}
     :gable => {
       slope = part(roof, if shed.roof.facing.is_flank() { :front } else { :right }, 0.5)
-      <Patch class="shade" area={slope}/>
+      <Rectangle class="shade" area={slope}/>
     }
     :lean_to => {
       for fifths in 1..5 {
         low_part = part(roof, shed.roof.facing.opposite(), F64(fifths) / 5.0)
-        <Patch class="shade faint" area={low_part}/>
+        <Rectangle class="shade faint" area={low_part}/>
       }
     }
   }
-  <Patch class="walls" area={frame.area(shed.walls())}/>
+  <Rectangle class="walls" area={frame.area(shed.walls())}/>
   if shed.roof.shape != :flat {
     (from, to) = peak_line(shed, frame)
     <Stroke class="peak" from={from} to={to}/>

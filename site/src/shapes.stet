@@ -1,7 +1,7 @@
 // The small parts that the drawings share.
 import ./frame { Area, Point }
 
-pub view Patch(area: Area, ...rect) {
+pub view Rectangle(area: Area, ...rect) {
   <rect x={area.x} y={area.y} width={area.width} height={area.height} .../>
 }
 

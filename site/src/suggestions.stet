@@ -1,6 +1,6 @@
 // The alternatives that are offered for a shed that needs a permit.
 import ./lowering { capped, least_lowering, longest_overhang, under_the_limit, with_overhang }
-import ./moving { Patch, anywhere, distance_squared, nearest_place }
+import ./moving { Region, anywhere, distance_squared, nearest_place }
 import ./plan { Position, Roof, Shed, ShedSide, Site, max_lot_side, min_shed_side }
 import ./restoring { is_cut_down, needs_every_cut, restored }
 import ./trimming { girth, smallest_trim }
@@ -255,8 +255,8 @@ fn ever_smaller(shed: Shed) -> List<Shed> {
   steps
 }
 
-fn around(shed: Shed, radius: Int) -> Patch {
-  Patch {
+fn around(shed: Shed, radius: Int) -> Region {
+  Region {
     min_x: on_the_map(shed.x - radius),
     max_x: on_the_map(shed.x + radius),
     min_y: on_the_map(shed.y - radius),

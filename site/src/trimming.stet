@@ -1,7 +1,7 @@
 // Finds the least that has to come off a shed's walls for it to need no permit where it stands.
 import ./coverage
 import ./geometry { Side }
-import ./moving { Patch, nearest_place }
+import ./moving { Region, nearest_place }
 import ./plan { Lot, Shed, ShedSide, Site, max_lot_side, min_shed_side }
 import ./zoning { is_exempt }
 
@@ -90,7 +90,7 @@ fn of_size(site: Site, shed: Shed, width: ShedSide, depth: Int) -> Shed? {
   }
 
   if depth > shed.depth { return none }
-  inside = Patch {
+  inside = Region {
     min_x: shed.x,
     max_x: min(shed.x + shed.width - width, max_lot_side),
     min_y: shed.y,
