@@ -2,7 +2,7 @@ import json
 import random
 import test_tabs { BrowserTab, css, open_blank_tab }
 import ./geometry { Side }
-import ./plan { Building, Kind, Lot, Plan, Roof, Shape, Shed, Site }
+import ./plan { Building, Feature, Kind, Lot, Needs, Patch, Plan, Roof, Shape, Shed, Site }
 
 // 20 by 30 m, with only the front street and nothing built. 35% of it is 210 m².
 pub const open_site = Site { lot: Lot { width: 2000, depth: 3000 } }
@@ -16,6 +16,12 @@ pub fn shed_at(x: Int, y: Int, roof: Roof = low_roof) -> Shed {
 
 pub fn house(x: Int, y: Int, width: Int, depth: Int, overhang: Int = 0) -> Building {
   Building { kind: :house, x, y, width, depth, overhang }
+}
+
+pub const no_needs = Needs {}
+
+pub fn patch(kind: Feature, x: Int, y: Int, width: Int, depth: Int) -> Patch {
+  Patch { kind, x, y, width, depth }
 }
 
 // On a lot of 16 by 25 m, the house is 1 m from the right fence and 8 m from the rear one. Roofs

@@ -1,5 +1,5 @@
-// What the homeowner tells us: her lot, what stands on it, and the shed that she wants. Every
-// length is in centimetres.
+// What the homeowner tells us: her lot, what stands on it, the shed that she wants, and what she
+// needs of it. Every length is in centimetres.
 import json { Json }
 import ./geometry { Rect, Side }
 
@@ -13,6 +13,7 @@ pub const max_shed_side = 800
 pub const max_shed_overhang = 60
 pub const min_height = 180
 pub const max_height = 600
+pub const max_patches = 6
 
 pub type Position = Int where 0 <= it <= max_lot_side
 pub type LotSide = Int where min_lot_side <= it <= max_lot_side
@@ -131,5 +132,37 @@ pub fn Shed.inset_mm(self, level: Level, side: Side) -> Int {
   }
 }
 
-pub data Plan { site: Site, shed: Shed }
+pub table Feature | label: Str {
+  tree            | "Tree"
+  patio           | "Patio"
+  path            | "Path"
+  drain           | "Drain"
+  flower_bed      | "Flower bed"
+}
+
+pub Feature is Json
+
+// Ground that the shed's walls have to stay off. It's measured as a building is.
+pub data Patch { kind: Feature, x: Position, y: Position, width: BuildingSide, depth: BuildingSide }
+pub Patch is Json
+
+pub fn Patch.bounds(self) -> Rect {
+  Rect { left: @x, right: @x + @width, front: @y, rear: @y + @depth }
+}
+
+pub type Patches = List<Patch> where it.size <= max_patches
+
+// `length` and `breadth` are the least size, in either order, and `eaves` and `peak` the least
+// heights. Needs are kept apart from the site, which is all that the city's rules are given.
+pub data Needs {
+  length: ShedSide? = none,
+  breadth: ShedSide? = none,
+  eaves: Height? = none,
+  peak: Height? = none,
+  patches: Patches = [],
+}
+
+pub Needs is Json
+
+pub data Plan { site: Site, shed: Shed, needs: Needs = Needs {} }
 pub Plan is Json
