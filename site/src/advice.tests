@@ -1,6 +1,6 @@
 // The steps are proved to lead to the suggested shed. Here a builder who has only the sentences
 // follows them, and has to arrive there too.
-import ./helpers { boundary, garden_plan, house, open_site, read_out, shed_at, unbroken }
+import ./helpers { boundary, garden_plan, house, no_needs, open_site, read_out, shed_at, unbroken }
 import ./plan { Lot, Roof, Shape, Shed, Site }
 import ./suggestions { Way, suggestions }
 
@@ -134,7 +134,9 @@ fn expect_words_lead_there(current: Plan, suggestion: Suggestion) -> Text {
 
 test "following the words for any plan gives the suggested shed" (current: Plan, seed: u32) {
   for it in [current, garden_plan(seed)] {
-    for suggestion in suggestions(it.site, it.shed) { _ = expect_words_lead_there(it, suggestion) }
+    for suggestion in suggestions(it.site, it.needs, it.shed) {
+      _ = expect_words_lead_there(it, suggestion)
+    }
   }
 }
 
@@ -142,7 +144,7 @@ test "following the words works in gardens that between them call for every kind
   var said = ""
   for seed in 0..1500 {
     current = garden_plan(seed)
-    for suggestion in suggestions(current.site, current.shed) {
+    for suggestion in suggestions(current.site, current.needs, current.shed) {
       said.add(expect_words_lead_there(current, suggestion))
     }
   }
@@ -181,7 +183,8 @@ test "a mix names each of its changes, even those of a centimetre" {
 }
 
 fn advice_for(site: Site, shed: Shed, way: Way) -> Text {
-  suggestion = suggestions(site, shed).first_where(it => it.way == way) else panic("not offered")
+  suggestion =
+    suggestions(site, no_needs, shed).first_where(it => it.way == way) else panic("not offered")
   expect_words_lead_there(Plan { site, shed }, suggestion)
 }
 

@@ -6,7 +6,7 @@ import ./state
 import ./suggestions { Suggestion, Way, suggestions }
 import ./units { size }
 
-live offered = suggestions(state.shown.site, state.shown.shed)
+live offered = suggestions(state.shown.site, state.shown.needs, state.shown.shed)
 var pointed_at: Way? = none
 
 pub live outlined = @offered.first_where(it => some(it.way) == @pointed_at) else @offered.first()

@@ -75,7 +75,7 @@ fn expect_the_whole_answer(tab: BrowserTab, current: Plan) {
     if is_exempt { pass_on(current.site) } else { "This needs a permit" },
   ])
   expect_each_crossing(tab, current.site)
-  offered = suggestions(current.site, current.shed)
+  offered = suggestions(current.site, current.needs, current.shed)
   offers = offered.flat_map(it => [headline(current, it), instructions(current, it)])
   expect_shown(tab, ".alternatives li :is(h3, p)", offers)
   expect tab.count(css(".no-way")) == if is_exempt or not offered.is_empty() { 0 } else { 1 }
@@ -88,7 +88,7 @@ test "the page shows the whole answer for each garden, and a button takes just i
     current = garden_plan(seed)
     tab.store(:local, "plan", json.encode(current))
     expect_the_whole_answer(tab, current)
-    for suggestion in suggestions(current.site, current.shed) {
+    for suggestion in suggestions(current.site, current.needs, current.shed) {
       tab.click("Use this: {headline(current, suggestion)}")
       expect saved_plan(tab) == Plan { ..current, shed: suggestion.shed }
       expect_shown(tab, ".ruling h2", [pass_on(current.site)])

@@ -75,6 +75,24 @@ pub fn garden_plan(seed: Int) -> Plan {
   Plan { site: Site { lot, buildings }, shed: Shed { x, y, width, depth, roof } }
 }
 
+// The same garden, with needs that her shed is just big enough for, and patches in its way.
+pub fn needy_plan(seed: Int) -> Plan {
+  current = garden_plan(seed)
+  (lot, shed) = (current.site.lot, current.shed)
+  var rng = random.new(seed + 1), needs = no_needs
+  if rng.below(2) == 0 { needs.length = max(150, shed.depth - rng.below(100)) }
+  if rng.below(2) == 0 { needs.breadth = max(150, shed.width - rng.below(100)) }
+  if rng.below(3) == 0 { needs.eaves = max(180, shed.roof.eaves - rng.below(40)) }
+  if rng.below(3) == 0 { needs.peak = max(180, shed.roof.peak - rng.below(80)) }
+  for _ in 0..rng.below(7) {
+    (x, y) = (rng.below(lot.width), rng.below(lot.depth))
+    kind = Feature.all[rng.below(Feature.all.size)]
+    needs.patches.push(patch(kind, x, y, 50 + rng.below(900), 50 + rng.below(900)))
+  }
+
+  Plan { ..current, needs }
+}
+
 // Reads a sentence as a person would, without the page's own code. It gives the words, with a # for
 // each decimal figure, and the figures in ten-thousandths, which for an area are square
 // centimetres.

@@ -1,7 +1,9 @@
-// Finds the least that has to come off a shed's roof for it to need no permit where it stands.
-import ./plan { Height, Level, Lot, Roof, Shed, ShedOverhang, Site }
+// Finds the least that has to come off a shed's roof for it to need no permit where it stands, and
+// keep her needs.
+import ./needs { is_usable, will_do }
+import ./plan { Height, Level, Lot, Needs, Roof, Shed, ShedOverhang, Site }
 import ./verdict { height_finding }
-import ./zoning { height_at_boundary, is_exempt, needs_no_permit }
+import ./zoning { height_at_boundary }
 
 // The same roof, with nothing higher than these. Eaves that would be above the peak come down too.
 pub fn capped(shed: Shed, eaves_cap: Height, peak_cap: Height) -> Shed {
@@ -37,11 +39,14 @@ pub spec fn is_peak_lowering(before: Roof, after: Roof) -> Bool {
   if before.shape == :flat { after.peak == before.peak } else { after.peak <= before.peak }
 }
 
-pub fn least_lowering(site: Site, shed: Shed) -> Shed? {
-  claim if result is some(lower) { is_exempt(site, lower) and lower.walls() == shed.walls() }
+pub fn least_lowering(site: Site, needs: Needs, shed: Shed) -> Shed? {
+  claim if result is some(lower) {
+    is_usable(site, needs, lower) and lower.walls() == shed.walls()
+  }
+
   claim if result is some(lower) { is_lowering(shed, lower) }
   claim every other: Shed {
-    if is_lowering(shed, other) and is_exempt(site, other) {
+    if is_lowering(shed, other) and is_usable(site, needs, other) {
       result is some(lower)
         and lower.roof.eaves >= other.roof.eaves
         and (lower.roof.shape == :flat or lower.roof.peak >= other.roof.peak)
@@ -49,28 +54,28 @@ pub fn least_lowering(site: Site, shed: Shed) -> Shed? {
   }
 
   lower = under_the_limit(site.lot, shed)
-  if needs_no_permit(site, lower) { lower } else { none }
+  if will_do(site, needs, lower) { lower } else { none }
 }
 
 pub fn with_overhang(shed: Shed, overhang: ShedOverhang) -> Shed {
   Shed { ..shed, roof: Roof { ..shed.roof, overhang } }
 }
 
-pub fn longest_overhang(site: Site, shed: Shed) -> Shed? {
-  claim if result is some(cut) { is_exempt(site, cut) and cut.walls() == shed.walls() }
+pub fn longest_overhang(site: Site, needs: Needs, shed: Shed) -> Shed? {
+  claim if result is some(cut) { is_usable(site, needs, cut) and cut.walls() == shed.walls() }
   claim if result is some(cut) {
     cut == with_overhang(shed, cut.roof.overhang) and cut.roof.overhang <= shed.roof.overhang
   }
 
   claim every overhang in 0..=shed.roof.overhang {
-    if is_exempt(site, with_overhang(shed, overhang)) {
+    if is_usable(site, needs, with_overhang(shed, overhang)) {
       result is some(cut) and cut.roof.overhang >= overhang
     }
   }
 
   for overhang in reverse 0..=shed.roof.overhang {
     cut = with_overhang(shed, overhang)
-    if needs_no_permit(site, cut) { return cut }
+    if will_do(site, needs, cut) { return cut }
   }
 
   none

@@ -1,14 +1,16 @@
-// Finds the nearest place where a shed needs no permit, to the centimetre.
+// Finds the nearest place where a shed needs no permit and keeps her needs, to the centimetre.
 //
 // A lot has millions of places, so the search splits the ground again and again. It drops a whole
 // region when that's no nearer than the best place so far, or when every place in it must fail.
 //
-// It splits first at the seams, where the shed comes level with an edge of a building. A region
-// with no seam is judged exactly by its corners, so it's dropped at once however narrowly it fails.
+// It splits first at the seams, where the shed comes level with an edge of a patch or a building. A
+// region with no seam is judged exactly by its corners, so it's dropped at once however narrowly it
+// fails.
 import ./coverage { covered_area, covered_squares }
 import ./geometry { Rect, Side }
+import ./needs { is_big_enough, is_usable, stands_on, will_do }
 import ./plan {
-  BuildingOverhang, BuildingSide, Position, Shed, ShedOverhang, ShedSide, Site, max_lot_side,
+  BuildingOverhang, BuildingSide, Needs, Position, Shed, ShedOverhang, ShedSide, Site, max_lot_side,
 }
 import ./sliding
 import ./zoning { building_gap, is_exempt, least_distance }
@@ -89,6 +91,23 @@ fn first_seam(site: Site, shed: Shed, region: Region) -> Cut? {
   none
 }
 
+// The last places before the walls go onto a patch, and before they come off it.
+fn patch_seam(needs: Needs, shed: Shed, region: Region) -> Cut? {
+  claim if result is some(cut) { region.is_split_by(cut) }
+
+  for it in needs.patches {
+    for x in [it.x - shed.width, it.x + it.width - 1] {
+      if region.min_x <= x < region.max_x { return :after_x(x) }
+    }
+
+    for y in [it.y - shed.depth, it.y + it.depth - 1] {
+      if region.min_y <= y < region.max_y { return :after_y(y) }
+    }
+  }
+
+  none
+}
+
 spec fn passes_no_edge(shed: Shed, region: Region, other: Rect) -> Bool {
   sliding.passes_no_edge(
     shed.at(region.min_x, region.min_y).roof_outline(),
@@ -107,16 +126,30 @@ pub fn distance_squared(shed: Shed, x: Position, y: Position) -> Int {
   (x - shed.x) * (x - shed.x) + (y - shed.y) * (y - shed.y)
 }
 
-pub spec fn is_passing_move(site: Site, shed: Shed, within: Region, moved: Shed) -> Bool {
-  moved == shed.at(moved.x, moved.y) and within.has(moved.x, moved.y) and is_exempt(site, moved)
+pub spec fn is_passing_move(
+  site: Site,
+  needs: Needs,
+  shed: Shed,
+  within: Region,
+  moved: Shed,
+) -> Bool {
+  moved == shed.at(moved.x, moved.y)
+    and within.has(moved.x, moved.y)
+    and is_usable(site, needs, moved)
 }
 
 // Every place in the region that passes is at least as far away as `best`. So if there's no `best`,
 // no place passes.
-pub spec fn none_is_nearer(site: Site, shed: Shed, region: Region, best: Shed?) -> Bool {
+pub spec fn none_is_nearer(
+  site: Site,
+  needs: Needs,
+  shed: Shed,
+  region: Region,
+  best: Shed?,
+) -> Bool {
   every x: Position {
     every y: Position {
-      if region.has(x, y) and is_exempt(site, shed.at(x, y)) { is_as_near(shed, best, x, y) }
+      if region.has(x, y) and is_usable(site, needs, shed.at(x, y)) { is_as_near(shed, best, x, y) }
     }
   }
 }
@@ -125,12 +158,13 @@ fn is_as_near(shed: Shed, best: Shed?, x: Position, y: Position) -> Bool {
   best is some(found) and distance_squared(shed, found.x, found.y) <= distance_squared(shed, x, y)
 }
 
-pub fn nearest_place(site: Site, shed: Shed, within: Region) -> Shed? {
-  claim if result is some(moved) { is_passing_move(site, shed, within, moved) }
-  claim none_is_nearer(site, shed, within, result)
+pub fn nearest_place(site: Site, needs: Needs, shed: Shed, within: Region) -> Shed? {
+  claim if result is some(moved) { is_passing_move(site, needs, shed, within, moved) }
+  claim none_is_nearer(site, needs, shed, within, result)
 
+  if not is_big_enough(needs, shed) { return none }
   region = try clear_of_boundaries(site, shed, within)
-  search(site, zoning.ground_covered_already(site), shed, region, none)
+  search(site, needs, zoning.ground_covered_already(site), shed, region, none)
 }
 
 // The part of the region where the shed keeps its setbacks and its height limit.
@@ -168,40 +202,58 @@ pub fn clear_of_boundaries(site: Site, shed: Shed, within: Region) -> Region? {
 }
 
 // Returns the nearest passing place in the region if that beats `best`, and otherwise `best`.
-fn search(site: Site, already: Int, shed: Shed, region: Region, best: Shed?) -> Shed? {
+fn search(
+  site: Site,
+  needs: Needs,
+  already: Int,
+  shed: Shed,
+  region: Region,
+  best: Shed?,
+) -> Shed? {
   proved require is_covered_already(site, already)
-  claim result == best or (result is some(moved) and is_passing_move(site, shed, region, moved))
+  claim result == best
+    or (result is some(moved) and is_passing_move(site, needs, shed, region, moved))
   claim if best is some(earlier) { is_as_near(shed, result, earlier.x, earlier.y) }
-  claim none_is_nearer(site, shed, region, result)
+  claim none_is_nearer(site, needs, shed, region, result)
   decreases region.max_x - region.min_x + region.max_y - region.min_y
 
   nearest = region.pull(shed)
   proof pull_is_nearest(shed, region)
   if is_as_near(shed, best, nearest.x, nearest.y) { return best }
-  if is_blocked(site, shed, region) or covers_too_much(site, already, shed, region) { return best }
-  if zoning.needs_no_permit(site, nearest) { return nearest }
+  if is_blocked(site, needs, shed, region) or covers_too_much(site, already, shed, region) {
+    return best
+  }
+
+  if will_do(site, needs, nearest) { return nearest }
   if region.min_x == region.max_x and region.min_y == region.max_y { return best }
 
-  (low, high) = region.split(first_seam(site, shed, region) else region.middle())
+  seam = patch_seam(needs, shed, region) else first_seam(site, shed, region)
+  (low, high) = region.split(seam else region.middle())
   (near, far) = if low.has(nearest.x, nearest.y) { (low, high) } else { (high, low) }
-  search(site, already, shed, far, search(site, already, shed, near, best))
+  search(site, needs, already, shed, far, search(site, needs, already, shed, near, best))
 }
 
 spec fn is_covered_already(site: Site, area: Int) -> Bool {
   area == covered_squares(site.lot.bounds(), site.roof_outlines())
 }
 
-// If two opposite corners of a region are too near to one building, so is all that's between them.
-fn is_blocked(site: Site, shed: Shed, region: Region) -> Bool {
-  claim if result { none_is_nearer(site, shed, region, none) }
+// If two opposite corners of a region are too near to one building, or on one patch, so is all
+// that's between them.
+fn is_blocked(site: Site, needs: Needs, shed: Shed, region: Region) -> Bool {
+  claim if result { none_is_nearer(site, needs, shed, region, none) }
 
   (first, last) = (shed.at(region.min_x, region.min_y), shed.at(region.max_x, region.max_y))
   site.buildings.any(it => not zoning.keeps_gap(it, first) and not zoning.keeps_gap(it, last))
+    or needs.patches.any(it => stands_on(it, first) and stands_on(it, last))
 }
 
 fn covers_too_much(site: Site, already: Int, shed: Shed, region: Region) -> Bool {
   proved require is_covered_already(site, already)
-  claim if result { none_is_nearer(site, shed, region, none) }
+  claim every x: Position {
+    every y: Position {
+      if result and region.has(x, y) { not is_exempt(site, shed.at(x, y)) }
+    }
+  }
 
   least = already + shed.roof_outline().area() - most_shared(site, shed, region)
   prove every x: Position {

@@ -1,8 +1,8 @@
-import ./helpers { house, low_roof, open_site, shed_at }
+import ./helpers { house, low_roof, no_needs, open_site, patch, shed_at }
 import ./plan { Lot, Roof }
 
 fn place(site: Site, shed: Shed) -> (Int, Int)? {
-  nearest_place(site, shed, anywhere).map(it => (it.x, it.y))
+  nearest_place(site, no_needs, shed, anywhere).map(it => (it.x, it.y))
 }
 
 test "a shed that passes stays where it is" {
@@ -33,4 +33,16 @@ test "when the lot is nearly full, the shed tucks under the house's eaves" {
   site = Site { ..open_site, buildings: [house(50, 650, 1900, 870, overhang: 50)] }
   roof = Roof { ..low_roof, overhang: 30 }
   expect place(site, shed_at(600, 2400, roof)) == some((600, 1587))
+}
+
+test "a move goes past the patches that are in its way, and may end against one" {
+  needs = Needs { patches: [patch(:tree, 0, 1400, 500, 500), patch(:path, 0, 1000, 2000, 400)] }
+  moved = nearest_place(open_site, needs, shed_at(50, 1500), anywhere)
+  expect moved == some(shed_at(100, 1900))
+}
+
+test "patches that only leave no room between them are seen to at once" {
+  site = Site { lot: Lot { width: 10_000, depth: 10_000 } }
+  needs = Needs { patches: List.filled_by(6, i => patch(:path, 1699 * i, 0, 1300, 10_000)) }
+  expect nearest_place(site, needs, shed_at(5000, 5000), anywhere) is none
 }

@@ -61,6 +61,16 @@ pub fn least_size(needs: Needs) -> (ShedSide, ShedSide) {
   (min(length, breadth), max(length, breadth))
 }
 
+// The least depth that goes with this width, or none if no depth makes up for it.
+pub fn least_depth_with(needs: Needs, width: ShedSide) -> ShedSide? {
+  claim every depth: ShedSide {
+    holds_least_size(needs, width, depth) == (result is some(least) and depth >= least)
+  }
+
+  (short, long) = least_size(needs)
+  if width >= long { short } else if width >= short { long } else { none }
+}
+
 // How much wider and how much deeper the shed would have to be.
 pub fn size_shortfall(needs: Needs, shed: Shed) -> (Int, Int) {
   // That's enough, and no fewer centimetres are, whichever way round the least size is taken.

@@ -6,9 +6,9 @@ import ./editing { with_shed, with_street }
 import ./geometry { Side }
 import ./guide { Step }
 import ./length_field { LengthField }
+import ./reshaping { turned }
 import ./roof_question { RoofQuestion }
 import ./state
-import ./suggestions { turned }
 import ./units { metres, square_metres }
 import ./wording { boundary_name }
 import ./zoning

@@ -1,8 +1,9 @@
-// Gives a shed that has been cut down as much back as the rules allow, a centimetre at a time.
+// Gives a shed that has been cut down as much back as the rules and her patches allow, a centimetre
+// at a time.
 import ./geometry { Side }
 import ./lowering { is_peak_lowering }
-import ./plan { Roof, Shed, Site }
-import ./zoning { is_exempt, needs_no_permit }
+import ./needs { is_usable, will_do }
+import ./plan { Needs, Roof, Shed, Site }
 
 // It may stand anywhere, but nothing about it is larger than she asked for.
 pub spec fn is_cut_down(before: Shed, after: Shed) -> Bool {
@@ -15,11 +16,12 @@ pub spec fn is_cut_down(before: Shed, after: Shed) -> Bool {
     and after.roof.overhang <= before.roof.overhang
 }
 
-// Giving back one centimetre of any wall, height or overhang would call for a permit.
-pub spec fn needs_every_cut(site: Site, before: Shed, mix: Shed) -> Bool {
+// Giving back one centimetre of any wall, height or overhang would call for a permit, or put it on
+// a patch.
+pub spec fn needs_every_cut(site: Site, needs: Needs, before: Shed, mix: Shed) -> Bool {
   every other: Shed {
     if is_cut_down(before, other) and is_a_centimetre_more(mix, other) {
-      not is_exempt(site, other)
+      not is_usable(site, needs, other)
     }
   }
 }
@@ -34,16 +36,16 @@ spec fn is_a_centimetre_more(less: Shed, more: Shed) -> Bool {
     and left + right + front + rear + eaves + peak + overhang == 1
 }
 
-pub fn restored(site: Site, wanted: Shed, cut: Shed) -> Shed {
-  proved require is_exempt(site, cut) and is_cut_down(wanted, cut)
-  claim is_exempt(site, result) and is_cut_down(wanted, result)
-  claim needs_every_cut(site, wanted, result)
+pub fn restored(site: Site, needs: Needs, wanted: Shed, cut: Shed) -> Shed {
+  proved require is_usable(site, needs, cut) and is_cut_down(wanted, cut)
+  claim is_usable(site, needs, result) and is_cut_down(wanted, result)
+  claim needs_every_cut(site, needs, wanted, result)
 
   var shed = cut
   loop {
     decreases bulk(wanted) - bulk(shed)
 
-    shed = next_larger(site, wanted, shed) else return shed
+    shed = next_larger(site, needs, wanted, shed) else return shed
   }
 }
 
@@ -52,18 +54,27 @@ spec fn bulk(shed: Shed) -> Int {
 }
 
 // The floor comes back first, starting with the shorter side, and the overhang comes last.
-fn next_larger(site: Site, wanted: Shed, shed: Shed) -> Shed? {
-  proved require is_exempt(site, shed) and is_cut_down(wanted, shed)
+fn next_larger(site: Site, needs: Needs, wanted: Shed, shed: Shed) -> Shed? {
+  proved require is_usable(site, needs, shed) and is_cut_down(wanted, shed)
   claim if result is some(larger) {
-    is_exempt(site, larger) and is_cut_down(wanted, larger) and bulk(larger) == bulk(shed) + 1
+    is_usable(site, needs, larger)
+      and is_cut_down(wanted, larger)
+      and bulk(larger) > bulk(shed)
   }
 
-  claim if result is none { needs_every_cut(site, wanted, shed) }
+  claim if result is none { needs_every_cut(site, needs, wanted, shed) }
 
   for side in walls_in_order(wanted, shed) {
     if shed.span(side) == wanted.span(side) { continue }
     larger = pushed_out(shed, side)
-    if needs_no_permit(site, larger) { return larger }
+    if will_do(site, needs, larger) { return larger }
+  }
+
+  // A ridge that she needs high may only fit just where it is, so the walls beside it go together.
+  beside = shed.roof.facing.turned()
+  if shed.roof.shape == :gable and needs.peak is not none and shed.span(beside) + 2 <= wanted.span(beside) {
+    larger = pushed_out(pushed_out(shed, beside), beside.opposite())
+    if will_do(site, needs, larger) { return larger }
   }
 
   (roof, most) = (shed.roof, wanted.roof)
@@ -73,7 +84,7 @@ fn next_larger(site: Site, wanted: Shed, shed: Shed) -> Shed? {
     Roof { ..roof, overhang: min(roof.overhang + 1, most.overhang) },
   ] {
     larger = Shed { ..shed, roof: candidate }
-    if larger != shed and needs_no_permit(site, larger) { return larger }
+    if larger != shed and will_do(site, needs, larger) { return larger }
   }
 
   none

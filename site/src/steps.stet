@@ -2,9 +2,10 @@
 // those and not from the shed behind the button, so they have to lead to the same one.
 import ./editing { nearer }
 import ./geometry { Side }
+import ./needs { is_usable }
 import ./plan { Level, Lot, Plan, Shed }
 import ./suggestions { Suggestion, is_as_named }
-import ./zoning { is_exempt, wall_distance }
+import ./zoning { wall_distance }
 
 // As seen from above.
 pub type Turn = clockwise | anticlockwise | about
@@ -86,11 +87,12 @@ fn other_changes(before: Shed, after: Shed) -> List<Step> {
   changes
 }
 
-// Whatever she builds by the steps of a suggestion on the page needs no permit.
+// Whatever she builds by the steps of a suggestion on the page needs no permit, and keeps her
+// needs.
 pub proof fn following_the_steps_passes(current: Plan, suggestion: Suggestion, built: Shed) {
-  require suggestions.suggestions(current.site, current.shed).has(suggestion)
+  require suggestions.suggestions(current.site, current.needs, current.shed).has(suggestion)
   require is_built_by(current, steps(current, suggestion), built)
-  claim is_exempt(current.site, built)
+  claim is_usable(current.site, current.needs, built)
 }
 
 // A flat roof's `peak` is only remembered, and isn't built.

@@ -1,10 +1,13 @@
-// The alternatives that are offered for a shed that needs a permit.
-import ./lowering { capped, least_lowering, longest_overhang, under_the_limit, with_overhang }
+// The alternatives that are offered for a shed that needs a permit, or stands on a patch.
+import ./lowering { capped, least_lowering, longest_overhang, under_the_limit }
 import ./moving { Region, anywhere, distance_squared, nearest_place }
-import ./plan { Position, Roof, Shed, ShedSide, Site, max_lot_side, min_shed_side }
+import ./needs { is_big_enough, is_usable, will_do }
+import ./paring { least_sizes, lowest, no_cut_will_do, pared }
+import ./plan { Needs, Roof, Shed, ShedSide, Site, max_lot_side }
+import ./reshaping { on_the_map, resized, turned }
 import ./restoring { is_cut_down, needs_every_cut, restored }
 import ./trimming { girth, smallest_trim }
-import ./zoning { height_at_boundary, height_cap, is_exempt, needs_no_permit }
+import ./zoning { height_cap }
 
 pub type Way = move | trim | lower | overhang | turn | mix
 pub data Suggestion { key way: Way, shed: Shed }
@@ -16,55 +19,54 @@ const turn_effort = 50
 const shrink_step = 10
 
 // The smallest change comes first.
-pub fn suggestions(site: Site, shed: Shed) -> List<Suggestion> {
+pub fn suggestions(site: Site, needs: Needs, shed: Shed) -> List<Suggestion> {
   claim never panics except ["deep recursion"]
   claim terminates
-  claim every suggestion in result { is_exempt(site, suggestion.shed) }
+  claim every suggestion in result { is_usable(site, needs, suggestion.shed) }
   claim every suggestion in result { is_as_named(shed, suggestion) }
   claim every way: Way { result.count(it => it.way == way) <= 1 }
   claim every i in 1..result.size { result[i - 1].effort(shed) <= result[i].effort(shed) }
   claim if result.size > 2 { result.all(it => it.way != :mix) }
-  claim if is_exempt(site, shed) { result.is_empty() }
+  claim if is_usable(site, needs, shed) { result.is_empty() }
 
-  // If one kind of change can avoid the permit, the least such change is on the list.
-  claim if not is_exempt(site, shed) { has_each_least(site, shed, result) }
+  // If one kind of change can keep both the rules and her needs, the least such change is on the
+  // list.
+  claim if not is_usable(site, needs, shed) { has_each_least(site, needs, shed, result) }
 
   // A mix takes off nothing that could have stayed.
   claim every it in result {
-    if it.way == :mix { needs_every_cut(site, shed, it.shed) }
+    if it.way == :mix { needs_every_cut(site, needs, shed, it.shed) }
   }
 
-  // The page only says that nothing will do if no shed at all can stand on this lot.
-  claim if result.is_empty() and not is_exempt(site, shed) { has_no_room(site) }
+  // The list is only empty if no cutting down will do, anywhere on the lot.
+  claim if result.is_empty() and not is_usable(site, needs, shed) {
+    no_cut_will_do(site, needs, shed)
+  }
 
   var found = List<Suggestion>()
-  if needs_no_permit(site, shed) { return found }
+  if will_do(site, needs, shed) or not is_big_enough(needs, shed) { return found }
 
   // Each of the first four searches finds the least change of its kind, and nothing is taken off
   // the list afterward.
-  moved = nearest_place(site, shed, anywhere)
-  offer(edit found, site, :move, moved)
-  prove has_the_least(site, shed, :move, found)
-  offer(edit found, site, :trim, smallest_trim(site, shed))
-  prove has_the_least(site, shed, :trim, found)
-  offer(edit found, site, :lower, least_lowering(site, shed))
-  prove has_the_least(site, shed, :lower, found)
-  offer(edit found, site, :overhang, longest_overhang(site, shed))
-  prove has_the_least(site, shed, :overhang, found)
+  moved = nearest_place(site, needs, shed, anywhere)
+  offer(edit found, site, needs, :move, moved)
+  prove has_the_least(site, needs, shed, :move, found)
+  offer(edit found, site, needs, :trim, smallest_trim(site, needs, shed))
+  prove has_the_least(site, needs, shed, :trim, found)
+  offer(edit found, site, needs, :lower, least_lowering(site, needs, shed))
+  prove has_the_least(site, needs, shed, :lower, found)
+  offer(edit found, site, needs, :overhang, longest_overhang(site, needs, shed))
+  prove has_the_least(site, needs, shed, :overhang, found)
   spec singles = found
-  offer(edit found, site, :turn, worthwhile_turn(site, shed, moved))
+  offer(edit found, site, needs, :turn, worthwhile_turn(site, needs, shed, moved))
   if found.size < 2 {
-    offer(edit found, site, :mix, worthwhile_mix(site, shed, found))
+    offer(edit found, site, needs, :mix, worthwhile_mix(site, needs, shed, found))
   }
 
   prove every way: Way { found.count(it => it.way == way) <= 1 }
   found.sort_by(it => it.effort(shed))
-  proof least_stay_listed(site, shed, singles, found)
+  proof least_stay_listed(site, needs, shed, singles, found)
   found
-}
-
-spec fn has_no_room(site: Site) -> Bool {
-  every shed: Shed { not is_exempt(site, shed) }
 }
 
 // A suggestion changes only what its name says. These don't use the searches' own helpers, so that
@@ -96,21 +98,33 @@ spec fn is_change(before: Shed, way: Way, after: Shed) -> Bool {
   }
 }
 
-spec fn has_each_least(site: Site, before: Shed, list: [Suggestion]) -> Bool {
-  has_the_least(site, before, :move, list)
-    and has_the_least(site, before, :trim, list)
-    and has_the_least(site, before, :lower, list)
-    and has_the_least(site, before, :overhang, list)
+spec fn has_each_least(site: Site, needs: Needs, before: Shed, list: [Suggestion]) -> Bool {
+  has_the_least(site, needs, before, :move, list)
+    and has_the_least(site, needs, before, :trim, list)
+    and has_the_least(site, needs, before, :lower, list)
+    and has_the_least(site, needs, before, :overhang, list)
 }
 
-proof fn least_stay_listed(site: Site, before: Shed, earlier: [Suggestion], later: [Suggestion]) {
-  require has_each_least(site, before, earlier) and every it in earlier { later.has(it) }
-  claim has_each_least(site, before, later)
+proof fn least_stay_listed(
+  site: Site,
+  needs: Needs,
+  before: Shed,
+  earlier: [Suggestion],
+  later: [Suggestion],
+) {
+  require has_each_least(site, needs, before, earlier) and every it in earlier { later.has(it) }
+  claim has_each_least(site, needs, before, later)
 }
 
-spec fn has_the_least(site: Site, before: Shed, way: Way, list: [Suggestion]) -> Bool {
+spec fn has_the_least(
+  site: Site,
+  needs: Needs,
+  before: Shed,
+  way: Way,
+  list: [Suggestion],
+) -> Bool {
   every other: Shed {
-    if is_change(before, way, other) and is_exempt(site, other) {
+    if is_change(before, way, other) and is_usable(site, needs, other) {
       any it in list { it.way == way and is_as_small(before, it, other) }
     }
   }
@@ -132,10 +146,10 @@ spec fn line_squared(from: Shed, to: Shed) -> Int {
   (to.x - from.x) * (to.x - from.x) + (to.y - from.y) * (to.y - from.y)
 }
 
-fn offer(edit found: List<Suggestion>, site: Site, way: Way, candidate: Shed?) {
-  proved require every suggestion in found { is_exempt(site, suggestion.shed) }
-  proved require if candidate is some(shed) { is_exempt(site, shed) }
-  claim every suggestion in found { is_exempt(site, suggestion.shed) }
+fn offer(edit found: List<Suggestion>, site: Site, needs: Needs, way: Way, candidate: Shed?) {
+  proved require every suggestion in found { is_usable(site, needs, suggestion.shed) }
+  proved require if candidate is some(shed) { is_usable(site, needs, shed) }
+  claim every suggestion in found { is_usable(site, needs, suggestion.shed) }
 
   if candidate is some(shed) { found.push(Suggestion { way, shed }) }
 }
@@ -168,30 +182,17 @@ fn travel(before: Shed, after: Shed) -> Int {
   F64(distance_squared(start, after.x, after.y)).sqrt().round().to_int_clamped(0, 2 * max_lot_side)
 }
 
-// Changes the size and leaves the middle where it was, as nearly as it can.
-pub fn resized(shed: Shed, width: ShedSide, depth: ShedSide) -> Shed {
-  x = on_the_map(shed.x + (shed.width - width) / 2)
-  y = on_the_map(shed.y + (shed.depth - depth) / 2)
-  Shed { ..shed, x, y, width, depth }
-}
-
-fn on_the_map(position: Int) -> Position { position.clamp(0, max_lot_side) }
-
-// A quarter turn clockwise.
-pub fn turned(shed: Shed) -> Shed {
-  roof = Roof { ..shed.roof, facing: shed.roof.facing.turned() }
-  Shed { ..resized(shed, shed.depth, shed.width), roof }
-}
-
 // A turn is only offered if it saves a third of the plain move.
-fn worthwhile_turn(site: Site, shed: Shed, moved: Shed?) -> Shed? {
-  claim if result is some(found) { is_exempt(site, found) and is_change(shed, :turn, found) }
+fn worthwhile_turn(site: Site, needs: Needs, shed: Shed, moved: Shed?) -> Shed? {
+  claim if result is some(found) {
+    is_usable(site, needs, found) and is_change(shed, :turn, found)
+  }
 
   var best: Shed? = none, facing = shed
   for _ in 0..3 {
     facing = turned(facing)
     start = Shed { ..resized(shed, facing.width, facing.depth), roof: facing.roof }
-    placed = nearest_place(site, start, anywhere) else continue
+    placed = nearest_place(site, needs, start, anywhere) else continue
     if best is some(rival) and travel(shed, rival) <= travel(shed, placed) { continue }
     if moved is some(plain) and travel(shed, placed) * 3 > travel(shed, plain) * 2 { continue }
     best = placed
@@ -201,52 +202,66 @@ fn worthwhile_turn(site: Site, shed: Shed, moved: Shed?) -> Shed? {
 }
 
 // A mix has to be less trouble than the single changes that were found.
-fn worthwhile_mix(site: Site, shed: Shed, singles: [Suggestion]) -> Shed? {
-  claim if result is some(found) { is_exempt(site, found) and is_change(shed, :mix, found) }
-  claim if result is some(found) { needs_every_cut(site, shed, found) }
-  claim if result is none and singles.is_empty() { has_no_room(site) }
+fn worthwhile_mix(site: Site, needs: Needs, shed: Shed, singles: [Suggestion]) -> Shed? {
+  claim if result is some(found) { is_passing_mix(site, needs, shed, found) }
+  claim if result is none and singles.is_empty() { no_cut_will_do(site, needs, shed) }
 
-  mix = try best_mix(site, shed)
+  mix = try best_mix(site, needs, shed)
   if singles.any(it => it.effort(shed) <= mixed_effort(shed, mix)) { none } else { mix }
 }
 
-// Tries ever smaller walls under a few roofs, each at its nearest place, and gives the best of them
-// back all that it can have. Unlike a move or a trim, this is a good answer and may not be the
-// best.
-fn best_mix(site: Site, shed: Shed) -> Shed? {
-  claim if result is some(found) { is_exempt(site, found) and is_change(shed, :mix, found) }
-  claim if result is some(found) { needs_every_cut(site, shed, found) }
-  claim if result is none {
-    every other: Shed { not is_exempt(site, other) }
-  }
+spec fn is_passing_mix(site: Site, needs: Needs, shed: Shed, mix: Shed) -> Bool {
+  is_usable(site, needs, mix) and is_cut_down(shed, mix) and needs_every_cut(site, needs, shed, mix)
+}
 
-  lowest = capped(shed, height_at_boundary, height_at_boundary)
-  last_resort = with_overhang(resized(lowest, min_shed_side, min_shed_side), 0)
-  var best = restored(site, shed, try nearest_place(site, last_resort, anywhere))
-  for start in [capped(shed, height_cap, height_cap), under_the_limit(site.lot, shed), lowest] {
-    for smaller in ever_smaller(start) {
+// Unlike a move or a trim, this is a good answer and may not be the best.
+fn best_mix(site: Site, needs: Needs, shed: Shed) -> Shed? {
+  claim if result is some(found) { is_passing_mix(site, needs, shed, found) }
+  claim if result is none { no_cut_will_do(site, needs, shed) }
+
+  least_sizes(needs)
+    .filter_map(((width, depth)) => pared(site, needs, shed, width, depth))
+    .map(last_resort => improved(site, needs, shed, last_resort))
+    .min_by(mix => mixed_effort(shed, mix))
+}
+
+// Tries ever smaller walls under a few roofs, each at its nearest place, and gives the best of them
+// back all that it can have.
+fn improved(site: Site, needs: Needs, shed: Shed, last_resort: Shed) -> Shed {
+  proved require is_usable(site, needs, last_resort) and is_cut_down(shed, last_resort)
+  claim is_passing_mix(site, needs, shed, result)
+
+  var best = restored(site, needs, shed, last_resort)
+  starts = [
+    capped(shed, height_cap, height_cap),
+    under_the_limit(site.lot, shed),
+    lowest(needs, shed),
+  ]
+  for start in starts {
+    for smaller in ever_smaller(start, last_resort.width, last_resort.depth) {
       radius = mixed_effort(shed, best) - mixed_effort(shed, smaller)
       if radius < 0 { break }
-      placed = nearest_place(site, smaller, around(smaller, radius)) else continue
+      placed = nearest_place(site, needs, smaller, around(smaller, radius)) else continue
       if mixed_effort(shed, placed) < mixed_effort(shed, best) { best = placed }
     }
   }
 
-  restored(site, shed, best)
+  restored(site, needs, shed, best)
 }
 
-// The shed, and then each step on the way to the smallest. A step comes off the longer side.
-fn ever_smaller(shed: Shed) -> List<Shed> {
-  claim every step in result { is_change(shed, :mix, step) }
+// The shed, and then each step on the way to the least size. A step comes off the longer side,
+// while that has any to give.
+fn ever_smaller(shed: Shed, least_width: ShedSide, least_depth: ShedSide) -> List<Shed> {
+  claim every step in result { is_cut_down(shed, step) }
 
   var steps: List<Shed> = [shed], width = shed.width, depth = shed.depth
-  while max(width, depth) > min_shed_side {
+  while width > least_width or depth > least_depth {
     decreases width + depth
 
-    if width >= depth {
-      width = max(width - shrink_step, min_shed_side)
+    if depth <= least_depth or (width > least_width and width >= depth) {
+      width = max(width - shrink_step, least_width)
     } else {
-      depth = max(depth - shrink_step, min_shed_side)
+      depth = max(depth - shrink_step, least_depth)
     }
 
     steps.push(resized(shed, width, depth))

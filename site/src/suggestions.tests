@@ -1,9 +1,11 @@
 import random
-import ./helpers { house, low_roof, open_site, shed_at }
+import ./helpers { house, low_roof, no_needs, open_site, patch, shed_at }
+import ./lowering { with_overhang }
 import ./plan { Building, Lot, Shape }
 import ./verdict { all_pass, findings }
+import ./zoning { needs_no_permit }
 
-fn ways(site: Site, shed: Shed) -> List<Way> { suggestions(site, shed).map(it => it.way) }
+fn ways(site: Site, shed: Shed) -> List<Way> { suggestions(site, no_needs, shed).map(it => it.way) }
 
 test "a shed that passes gets no suggestions" { expect ways(open_site, shed_at(700, 1500)) == [] }
 
@@ -15,7 +17,8 @@ test "the smallest change comes first" {
 
 test "a lean-to with its top to the fence is turned round where it stands" {
   roof = Roof { shape: :lean_to, facing: :left, eaves: 240, peak: 400 }
-  turn = suggestions(open_site, shed_at(100, 1500, roof)).first_where(it => it.way == :turn)
+  turn =
+    suggestions(open_site, no_needs, shed_at(100, 1500, roof)).first_where(it => it.way == :turn)
   expect turn?.shed == some(shed_at(100, 1500, Roof { ..roof, facing: :right }))
 }
 
@@ -23,13 +26,14 @@ test "a roof over the cap, inside a setback, takes two changes at once" {
   roof = Roof { shape: :gable, eaves: 240, peak: 450 }
   lower = Roof { ..roof, peak: 400 }
   expected = Suggestion { way: :mix, shed: shed_at(700, 600, lower) }
-  expect suggestions(open_site, shed_at(700, 500, roof)) == [expected]
+  expect suggestions(open_site, no_needs, shed_at(700, 500, roof)) == [expected]
 }
 
 test "a move is offered however far it has to go" {
   // The house leaves only the last 4.6 m of a long, narrow lot.
   site = Site { lot: Lot { width: 600, depth: 10_000 }, buildings: [house(250, 0, 100, 9540)] }
-  expect suggestions(site, shed_at(100, 0)).has(Suggestion { way: :move, shed: shed_at(100, 9600) })
+  expect suggestions(site, no_needs, shed_at(100, 0))
+    .has(Suggestion { way: :move, shed: shed_at(100, 9600) })
 }
 
 test "a turn is offered if it saves a third of the move, and not if it saves less" {
@@ -45,7 +49,7 @@ test "of the three turns, the one that has least far to go is offered" {
   // top at the right it may stay.
   roof = Roof { shape: :lean_to, facing: :left, eaves: 240, peak: 400 }
   shed = Shed { x: 140, y: 1500, width: 700, depth: 200, roof }
-  turn = suggestions(open_site, shed).first_where(it => it.way == :turn)
+  turn = suggestions(open_site, no_needs, shed).first_where(it => it.way == :turn)
   expect turn?.shed == some(Shed { ..shed, roof: Roof { ..roof, facing: :right } })
 }
 
@@ -53,7 +57,7 @@ test "a mix is offered beside a lone move, if it's less trouble" {
   // It's too shallow to trim out of the setback. Its roof takes a move of 2.5 m, or a drop of 1 m.
   shed = Shed { ..shed_at(100, 595, Roof { shape: :flat, eaves: 380, peak: 380 }), depth: 150 }
   lower = Roof { ..shed.roof, eaves: 280 }
-  expect suggestions(open_site, shed) == [
+  expect suggestions(open_site, no_needs, shed) == [
     Suggestion { way: :mix, shed: Shed { ..shed.at(100, 600), roof: lower } },
     Suggestion { way: :move, shed: shed.at(350, 600) },
   ]
@@ -66,14 +70,15 @@ const nearly_full = Site { ..open_site, buildings: [house(100, 600, 1800, 1139)]
 
 test "a mix that needs the overhang off keeps the ridge, and all the floor that there's room for" {
   roof = Roof { shape: :gable, eaves: 220, peak: 300, overhang: 40 }
-  offered = suggestions(nearly_full, Shed { x: 700, y: 2200, width: 300, depth: 300, roof })
+  offered =
+    suggestions(nearly_full, no_needs, Shed { x: 700, y: 2200, width: 300, depth: 300, roof })
   expect offered.map(it => (it.way, it.shed.width, it.shed.depth, it.shed.roof))
     == [(:mix, 223, 223, Roof { ..roof, overhang: 0 })]
 }
 
 test "taking the whole overhang off isn't put ahead of a cut of 4 cm" {
   shed = Shed { x: 700, y: 2200, width: 150, depth: 150, roof: Roof { ..low_roof, overhang: 40 } }
-  expect suggestions(nearly_full, shed)
+  expect suggestions(nearly_full, no_needs, shed)
     == [Suggestion { way: :overhang, shed: with_overhang(shed, 36) }]
 }
 
@@ -90,7 +95,7 @@ test "a mix always makes more than one kind of change" (seed: u32) {
 
   (width, depth) = (150 + rng.below(2) * rng.below(100), 150 + rng.below(2) * rng.below(100))
   shed = Shed { x: 50 + rng.below(400), y: 2200, width, depth, roof }
-  mix = suggestions(nearly_full, shed).first_where(it => it.way == :mix)?.shed else return
+  mix = suggestions(nearly_full, no_needs, shed).first_where(it => it.way == :mix)?.shed else return
   kinds = [
     not shed.walls().encloses(mix.walls()),
     girth(mix) < girth(shed),
@@ -99,6 +104,35 @@ test "a mix always makes more than one kind of change" (seed: u32) {
   ]
 
   expect kinds.count(it => it) > 1
+}
+
+// A peak of 4 m has to be in the very middle of this lot.
+const narrow_site = Site { lot: Lot { width: 800, depth: 3000 } }
+
+test "a mix keeps a ridge in the very middle, with all of the width that lets it" {
+  shed = Shed { ..shed_at(200, 1500, Roof { shape: :gable, eaves: 240, peak: 450 }), width: 403 }
+  mix = Shed { ..shed, x: 199, width: 402, roof: Roof { ..shed.roof, peak: 400 } }
+  for least in [150, 301] {
+    needs = Needs { length: least, breadth: 300, peak: 400 }
+    expect suggestions(narrow_site, needs, shed) == [Suggestion { way: :mix, shed: mix }]
+  }
+}
+
+test "a mix keeps as much overhang as holds a high edge out over a patch" {
+  roof = Roof { shape: :lean_to, facing: :right, eaves: 240, peak: 450, overhang: 60 }
+  needs = Needs { peak: 400, patches: [patch(:path, 250, 0, 550, 3000)] }
+  expect suggestions(narrow_site, needs, shed_at(100, 1500, roof)) == []
+
+  wider = Needs { ..needs, patches: [patch(:path, 360, 0, 440, 3000)] }
+  mix = suggestions(narrow_site, wider, shed_at(100, 1500, roof))[0].shed
+  expect (mix.x, mix.width, mix.roof.peak) == (100, 400 - 100 - mix.roof.overhang, 400)
+  expect mix.roof.overhang >= 40
+}
+
+test "a shed that's smaller or lower than she needs gets no suggestions" {
+  needs = each(Needs { length: 401 }, Needs { eaves: 241 })
+  expect ways(open_site, shed_at(50, 1500)) != []
+  expect suggestions(open_site, needs, shed_at(50, 1500)) == []
 }
 
 test "nothing is offered on a lot that's already full" {
@@ -123,11 +157,11 @@ fn crowded(site: Site) -> Site {
 test "whatever is offered passes, and something is if any shed could" (any_site: Site, shed: Shed) {
   site = crowded(any_site)
   placed = shed.at(shed.x % site.lot.width, shed.y % site.lot.depth)
-  offered = suggestions(site, placed)
+  offered = suggestions(site, no_needs, placed)
   expect offered.all(it => all_pass(findings(site, it.shed)))
 
   tiny = Shed { ..placed, width: 150, depth: 150, roof: low_roof }
-  has_room = nearest_place(site, tiny, anywhere) is not none
+  has_room = nearest_place(site, no_needs, tiny, anywhere) is not none
   expect offered.is_empty() == (needs_no_permit(site, placed) or not has_room)
 }
 
@@ -144,7 +178,7 @@ test "an answer comes when every place between eight long buildings just misses"
   shed = Shed { x: 9100, y: 5000, width: 800, depth: 800, roof: Roof { ..low_roof, overhang: 60 } }
 
   // 70.8132 m² is left, which is a roof of 8.415 m square, or of 9.2 by 7.697 m.
-  expect suggestions(site, shed) == [
+  expect suggestions(site, no_needs, shed) == [
     Suggestion { way: :overhang, shed: with_overhang(shed, 20) },
     Suggestion { way: :trim, shed: Shed { ..shed, width: 649 } },
   ]
@@ -179,7 +213,7 @@ fn lanes(seed: Int) -> (List<Building>, Shed) {
 fn length_that_fills(site: Site, shed: Shed, filler: fn(Int) -> Building) -> Int {
   List.filled_by(9900, index => 50 + index).partition_point(length => {
     fuller = Site { ..site, buildings: site.buildings + [filler(length)] }
-    nearest_place(fuller, shed, anywhere) is not none
+    nearest_place(fuller, no_needs, shed, anywhere) is not none
   }) + 50
 }
 

@@ -1,52 +1,60 @@
-// Finds the least that has to come off a shed's walls for it to need no permit where it stands.
+// Finds the least that has to come off a shed's walls for it to need no permit where it stands, and
+// keep her needs.
 import ./coverage
 import ./geometry { Side }
 import ./moving { Region, nearest_place }
-import ./plan { Lot, Shed, ShedSide, Site, max_lot_side, min_shed_side }
+import ./needs { holds_least_size, is_usable, least_depth_with }
+import ./plan { Lot, Needs, Shed, ShedSide, Site, max_lot_side, min_shed_side }
 import ./zoning { is_exempt }
 
 // A trim keeps the roof's shape and heights, and stays inside the old walls.
-pub spec fn is_passing_trim(site: Site, shed: Shed, trim: Shed) -> Bool {
-  trim.roof == shed.roof and shed.walls().encloses(trim.walls()) and is_exempt(site, trim)
+pub spec fn is_passing_trim(site: Site, needs: Needs, shed: Shed, trim: Shed) -> Bool {
+  trim.roof == shed.roof and shed.walls().encloses(trim.walls()) and is_usable(site, needs, trim)
 }
 
 // Width and depth together. The smallest trim is the one that leaves the most of this.
 pub fn girth(shed: Shed) -> Int { shed.width + shed.depth }
 
-pub fn smallest_trim(site: Site, shed: Shed) -> Shed? {
-  claim if result is some(trim) { is_passing_trim(site, shed, trim) }
+pub fn smallest_trim(site: Site, needs: Needs, shed: Shed) -> Shed? {
+  claim if result is some(trim) { is_passing_trim(site, needs, shed, trim) }
   claim every other: Shed {
-    if is_passing_trim(site, shed, other) { result is some(trim) and girth(other) <= girth(trim) }
+    if is_passing_trim(site, needs, shed, other) {
+      result is some(trim) and girth(other) <= girth(trim)
+    }
   }
 
   var best: Shed? = none
   for cut in 0..=shed.width - min_shed_side {
     invariant every other: Shed {
-      if is_passing_trim(site, shed, other) and other.width > shed.width - cut {
+      if is_passing_trim(site, needs, shed, other) and other.width > shed.width - cut {
         best is some(trim) and girth(other) <= girth(trim)
       }
     }
 
     width = shed.width - cut
+    needed = least_depth_with(needs, width) else continue
 
     // It's simpler to move one wall than two, so a trim that keeps the whole depth wins a tie.
     to_tie = (best.map(girth) else 0) - width
-    least_depth = max(min_shed_side, if to_tie == shed.depth { to_tie } else { to_tie + 1 })
-    if deepest(site, shed, width, least_depth) is some(better) { best = better }
+    least_depth = max(needed, if to_tie == shed.depth { to_tie } else { to_tie + 1 })
+    if deepest(site, needs, shed, width, least_depth) is some(better) { best = better }
   }
 
   best
 }
 
 // The deepest passing trim of this width, if there's one that's at least `least_depth` deep.
-fn deepest(site: Site, shed: Shed, width: ShedSide, least_depth: Int) -> Shed? {
+fn deepest(site: Site, needs: Needs, shed: Shed, width: ShedSide, least_depth: Int) -> Shed? {
   require width <= shed.width and least_depth >= min_shed_side
+  proved require holds_least_size(needs, width, least_depth)
   claim if result is some(trim) {
-    is_passing_trim(site, shed, trim) and trim.width == width and trim.depth >= least_depth
+    is_passing_trim(site, needs, shed, trim) and trim.width == width and trim.depth >= least_depth
   }
 
   claim every other: Shed {
-    if is_passing_trim(site, shed, other) and other.width == width and other.depth >= least_depth {
+    if is_passing_trim(site, needs, shed, other)
+        and other.width == width
+        and other.depth >= least_depth {
       result is some(trim) and other.depth <= trim.depth
     }
   }
@@ -54,7 +62,7 @@ fn deepest(site: Site, shed: Shed, width: ShedSide, least_depth: Int) -> Shed? {
   var best: Shed? = none, depth = least_depth
   loop {
     invariant match best {
-      some(trim) => is_passing_trim(site, shed, trim)
+      some(trim) => is_passing_trim(site, needs, shed, trim)
         and trim.width == width
         and depth == trim.depth + 1
         and trim.depth >= least_depth
@@ -62,12 +70,14 @@ fn deepest(site: Site, shed: Shed, width: ShedSide, least_depth: Int) -> Shed? {
     }
 
     // A ridge may only fit with an even depth, or an odd one, so it takes two misses to give up.
-    if (of_size(site, shed, width, depth) else of_size(site, shed, width, depth + 1))
+    if (of_size(site, needs, shed, width, depth) else of_size(site, needs, shed, width, depth + 1))
         is some(trim) {
       (best, depth) = (trim, trim.depth + 1)
     } else {
       prove every other: Shed {
-        if is_passing_trim(site, shed, other) and other.width == width { other.depth < depth }
+        if is_passing_trim(site, needs, shed, other) and other.width == width {
+          other.depth < depth
+        }
       } by {
         if other.depth >= depth { shallower_passes(site, other, (other.depth - depth) / 2) }
       }
@@ -77,14 +87,14 @@ fn deepest(site: Site, shed: Shed, width: ShedSide, least_depth: Int) -> Shed? {
   }
 }
 
-fn of_size(site: Site, shed: Shed, width: ShedSide, depth: Int) -> Shed? {
+fn of_size(site: Site, needs: Needs, shed: Shed, width: ShedSide, depth: Int) -> Shed? {
   require width <= shed.width and depth >= min_shed_side
   claim if result is some(trim) {
-    is_passing_trim(site, shed, trim) and trim.width == width and trim.depth == depth
+    is_passing_trim(site, needs, shed, trim) and trim.width == width and trim.depth == depth
   }
 
   claim every other: Shed {
-    if is_passing_trim(site, shed, other) and other.width == width and other.depth == depth {
+    if is_passing_trim(site, needs, shed, other) and other.width == width and other.depth == depth {
       result is not none
     }
   }
@@ -97,7 +107,7 @@ fn of_size(site: Site, shed: Shed, width: ShedSide, depth: Int) -> Shed? {
     max_y: min(shed.y + shed.depth - depth, max_lot_side),
   }
 
-  nearest_place(site, Shed { ..shed, width, depth }, inside)
+  nearest_place(site, needs, Shed { ..shed, width, depth }, inside)
 }
 
 // A passing shed still passes with twice `cut` off its depth, if its peak stays where it was.

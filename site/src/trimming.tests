@@ -1,8 +1,8 @@
-import ./helpers { house, low_roof, open_site, shed_at }
+import ./helpers { house, low_roof, no_needs, open_site, patch, plan_a, shed_at }
 import ./plan { Lot, Roof }
 
 fn trimmed(site: Site, shed: Shed) -> (Int, Int, Int, Int)? {
-  smallest_trim(site, shed).map(it => (it.x, it.y, it.width, it.depth))
+  smallest_trim(site, no_needs, shed).map(it => (it.x, it.y, it.width, it.depth))
 }
 
 test "the walls that are too near come in, and the others stay" {
@@ -40,4 +40,21 @@ test "a lean-to's top has to stay far enough from the fences on both sides" {
   site = Site { lot: Lot { width: 800, depth: 3000 } }
   roof = Roof { shape: :lean_to, facing: :right, eaves: 240, peak: 400 }
   expect trimmed(site, shed_at(50, 1500, roof)) == some((100, 1500, 300, 300))
+}
+
+test "a trim that's too small for her gives way to the next least" {
+  sizes = [none, some(200), some(244), some(245)].map(least => {
+    needs = Needs { length: least, breadth: least }
+    smallest_trim(plan_a.site, needs, plan_a.shed).map(it => (it.width, it.depth))
+  })
+
+  expect sizes == [some((400, 150)), some((200, 300)), some((245, 244)), none]
+}
+
+test "a trim comes off a patch by whichever wall leaves her least size" {
+  tree = patch(:tree, 1080, 1750, 200, 200)
+  for (length, size) in [(380, (380, 300)), (381, (400, 250))] {
+    trim = smallest_trim(open_site, Needs { length, patches: [tree] }, shed_at(700, 1500))
+    expect trim.map(it => (it.width, it.depth)) == some(size)
+  }
 }

@@ -75,7 +75,8 @@ pub fn least_distance(lot: Lot, shed: Shed, side: Side) -> Int {
   max(setback(lot, side), for_roof)
 }
 
-fn distance_for(shed: Shed, level: Level, side: Side) -> Int {
+// How near to a boundary the wall may stand, going by one level of the roof alone.
+pub fn distance_for(shed: Shed, level: Level, side: Side) -> Int {
   needed_mm = (shed.roof.height(level) - height_at_boundary) * 1000 / rise_per_metre
   (needed_mm - shed.inset_mm(level, side)).ceil_div(10)
 }
