@@ -19,7 +19,9 @@ pub fn instructions(current: Plan, suggestion: Suggestion) -> Text {
     :move | :turn => "Keep its size and height, and {said[1]}.{tucked_in(current)}"
     :trim => "{capitalized(said[1])}. That leaves {square_metres(suggestion.shed.walls().area())} of floor."
     :lower | :overhang => "The walls stay where they are, with all of the floor."
-    :mix => "{capitalized(listed(said))}."
+    :mix if suggestion.shed.roof.facing == current.shed.roof.facing =>
+      "{capitalized(listed(said))}."
+    :mix => "{capitalized(said[0])}. Then {listed(said[1..])}."
   }
 }
 

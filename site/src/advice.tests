@@ -1,6 +1,9 @@
 // The steps are proved to lead to the suggested shed. Here a builder who has only the sentences
 // follows them, and has to arrive there too.
-import ./helpers { boundary, garden_plan, house, no_needs, open_site, read_out, shed_at, unbroken }
+import ./helpers {
+  boundary, garden_plan, house, needy_plan, no_needs, open_site, read_out, shed_at, slim_plan,
+  unbroken,
+}
 import ./plan { Lot, Roof, Shape, Shed, Site }
 import ./suggestions { Way, suggestions }
 
@@ -133,7 +136,7 @@ fn expect_words_lead_there(current: Plan, suggestion: Suggestion) -> Text {
 }
 
 test "following the words for any plan gives the suggested shed" (current: Plan, seed: u32) {
-  for it in [current, garden_plan(seed)] {
+  for it in [current, garden_plan(seed), needy_plan(seed)] {
     for suggestion in suggestions(it.site, it.needs, it.shed) {
       _ = expect_words_lead_there(it, suggestion)
     }
@@ -180,6 +183,22 @@ test "a mix names each of its changes, even those of a centimetre" {
       Suggestion { way: :mix, shed },
     )
   }
+}
+
+test "a mix that turns the shed gives the turn first, and then the size that it's turned to" {
+  mix = suggestions(slim_plan.site, slim_plan.needs, slim_plan.shed)[0]
+  expect expect_words_lead_there(slim_plan, mix).replace("\u{a0}", " ")
+    == "Change a few things together. Turn it a quarter clockwise. Then make it 3.00 × 4.00 m and stand it 1.00 m from the left fence and 2.40 m from the rear fence."
+}
+
+test "a turned mix can be followed whichever way it turns, and whether or not its walls are cut" {
+  before = shed_at(700, 1500, Roof { shape: :lean_to, eaves: 250, peak: 350 })
+  (facing, cut) = (each(Side.left, Side.rear, Side.right), each(0, 1, 100))
+  (width, depth) = if facing == :rear { (400 - cut, 300) } else { (300, 400 - cut) }
+  shed = Shed { x: 1500, y: 601, width, depth, roof: Roof { ..before.roof, facing, peak: 300 } }
+  said =
+    expect_words_lead_there(Plan { site: open_site, shed: before }, Suggestion { way: :mix, shed })
+  expect said.contains("make it") == (cut > 0)
 }
 
 fn advice_for(site: Site, shed: Shed, way: Way) -> Text {

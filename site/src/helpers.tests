@@ -37,6 +37,13 @@ pub const plan_a = Plan {
   shed: shed_at(100, 2050),
 }
 
+// The lot has 3 m between its setbacks, and the shed is 4 by 3.2 m.
+pub const slim_plan = Plan {
+  site: Site { lot: Lot { width: 500, depth: 2600 } },
+  shed: Shed { ..shed_at(50, 2000), depth: 320 },
+  needs: Needs { length: 350, breadth: 250 },
+}
+
 // Generated plans are mostly huge and empty. This one is a garden where things meet, with any
 // number of buildings and streets, and a shed that's likely to be near a limit.
 pub fn garden_plan(seed: Int) -> Plan {

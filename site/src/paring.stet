@@ -4,11 +4,12 @@
 // the boundaries on both sides of it. A ridge may then need a centimetre more between its walls, to
 // fall in the very middle, and a lean-to may need its overhang, to hold its high edge out over a
 // patch or a neighbouring roof.
+import ./geometry { Side }
 import ./lowering { capped, with_overhang }
 import ./moving { anywhere, nearest_place }
 import ./needs { holds_least_size, is_usable, least_height, least_size }
 import ./plan { Needs, Shed, ShedSide, Site }
-import ./reshaping { resized }
+import ./reshaping { faced, resized }
 import ./restoring { is_cut_down }
 import ./zoning { distance_for, fence_setback, height_at_boundary }
 
@@ -17,6 +18,11 @@ pub spec fn no_cut_will_do(site: Site, needs: Needs, shed: Shed) -> Bool {
   every other: Shed {
     not (is_cut_down(shed, other) and is_usable(site, needs, other))
   }
+}
+
+// Nor would it help to turn it.
+pub spec fn nothing_will_do(site: Site, needs: Needs, shed: Shed) -> Bool {
+  every facing: Side { no_cut_will_do(site, needs, faced(shed, facing)) }
 }
 
 // Her least size as a width and a depth, each way round.

@@ -10,6 +10,7 @@ import ./zoning { wall_distance }
 // As seen from above.
 pub type Turn = clockwise | anticlockwise | about
 
+// A size that comes after a turn is of the turned shed.
 pub type Step =
   | move(List<(Side, Int)>)
   | trim_to(width: Int, depth: Int)
@@ -74,9 +75,8 @@ fn new_place(next: Plan) -> List<(Side, Int)> {
 
 fn other_changes(before: Shed, after: Shed) -> List<Step> {
   var changes = List<Step>()
-  if (after.width, after.depth) != (before.width, before.depth) {
-    changes.push(:resize(after.width, after.depth))
-  }
+  if after.roof.facing != before.roof.facing { changes.push(:turn(turn(before, after))) }
+  if own_size(after) != own_size(before) { changes.push(:resize(after.width, after.depth)) }
 
   heights = new_heights(before, after)
   if not heights.is_empty() { changes.push(:lower(heights)) }
@@ -85,6 +85,11 @@ fn other_changes(before: Shed, after: Shed) -> List<Step> {
   }
 
   changes
+}
+
+// Measured the way that the roof faces and then across it, which a turn doesn't change.
+fn own_size(shed: Shed) -> (Int, Int) {
+  (shed.span(shed.roof.facing), shed.span(shed.roof.facing.turned()))
 }
 
 // Whatever she builds by the steps of a suggestion on the page needs no permit, and keeps her
@@ -110,7 +115,7 @@ spec fn is_built_by(current: Plan, list: [Step], built: Shed) -> Bool {
   (before, was, roof) = (current.shed, current.shed.roof, built.roof)
   (every step in list { is_done(current.site.lot, before, step, built) })
     and ((built.x == before.x and built.y == before.y) or list.any(gives_a_place))
-    and ((built.width == before.width and built.depth == before.depth) or list.any(gives_a_size))
+    and ((built.width, built.depth) == size_as_it_stands(before, list) or list.any(gives_a_size))
     and roof.shape == was.shape
     and (roof.facing == was.facing or list.any(step => step is :turn(_)))
     and (roof.overhang == was.overhang or list.any(step => step is :cut_overhang(_)))
@@ -119,7 +124,13 @@ spec fn is_built_by(current: Plan, list: [Step], built: Shed) -> Bool {
 }
 
 spec fn gives_a_place(step: Step) -> Bool { step is :move(_) | :take_off(_) | :stand(_) }
-spec fn gives_a_size(step: Step) -> Bool { step is :trim_to(_, _) | :resize(_, _) | :turn(_) }
+spec fn gives_a_size(step: Step) -> Bool { step is :trim_to(_, _) | :resize(_, _) }
+
+// A quarter turn swaps the width and the depth.
+spec fn size_as_it_stands(shed: Shed, list: [Step]) -> (Int, Int) {
+  is_swapped = list.any(step => step is :turn(way) and way != :about)
+  if is_swapped { (shed.depth, shed.width) } else { (shed.width, shed.depth) }
+}
 
 spec fn lowers(step: Step, level: Level) -> Bool {
   step is :lower(heights) and heights.any(it => it.0 == level)
@@ -139,8 +150,6 @@ spec fn is_done(lot: Lot, before: Shed, step: Step, built: Shed) -> Bool {
     }
     :cut_overhang(length) => built.roof.overhang == length
     :turn(way) => o_clock(built.roof.facing) == (o_clock(before.roof.facing) + hours(way)) % 12
-      and built.width == (if way == :about { before.width } else { before.depth })
-      and built.depth == (if way == :about { before.depth } else { before.width })
     :stand(distances) => every it in distances { it.1 == taped(lot, built, it.0) }
   }
 }

@@ -2,9 +2,9 @@
 import ./lowering { capped, least_lowering, longest_overhang, under_the_limit }
 import ./moving { Region, anywhere, distance_squared, nearest_place }
 import ./needs { is_big_enough, is_usable, will_do }
-import ./paring { least_sizes, lowest, no_cut_will_do, pared }
+import ./paring { least_sizes, lowest, no_cut_will_do, nothing_will_do, pared }
 import ./plan { Needs, Roof, Shed, ShedSide, Site, max_lot_side }
-import ./reshaping { on_the_map, resized, turned }
+import ./reshaping { faced, on_the_map, resized, turns }
 import ./restoring { is_cut_down, needs_every_cut, restored }
 import ./trimming { girth, smallest_trim }
 import ./zoning { height_cap }
@@ -33,14 +33,14 @@ pub fn suggestions(site: Site, needs: Needs, shed: Shed) -> List<Suggestion> {
   // list.
   claim if not is_usable(site, needs, shed) { has_each_least(site, needs, shed, result) }
 
-  // A mix takes off nothing that could have stayed.
+  // A mix takes off nothing that could have stayed, and only turns the shed if it has to.
   claim every it in result {
-    if it.way == :mix { needs_every_cut(site, needs, shed, it.shed) }
+    if it.way == :mix { is_passing_mix(site, needs, shed, it.shed) }
   }
 
-  // The list is only empty if no cutting down will do, anywhere on the lot.
+  // The list is only empty if no moving, turning and cutting down will do.
   claim if result.is_empty() and not is_usable(site, needs, shed) {
-    no_cut_will_do(site, needs, shed)
+    nothing_will_do(site, needs, shed)
   }
 
   var found = List<Suggestion>()
@@ -94,7 +94,7 @@ spec fn is_change(before: Shed, way: Way, after: Shed) -> Bool {
       } else {
         after.width == before.depth and after.depth == before.width
       }
-    :mix => is_cut_down(before, after)
+    :mix => is_cut_down(faced(before, roof.facing), after)
   }
 }
 
@@ -169,7 +169,8 @@ fn Suggestion.effort(self, before: Shed) -> Int {
 // Lost room is missed for good, so it counts for twice as much as a move.
 fn mixed_effort(before: Shed, after: Shed) -> Int {
   overhang = before.roof.overhang - after.roof.overhang
-  travel(before, after) + 2 * (girth(before) - girth(after) + drop(before, after) + overhang)
+  turn = if after.roof.facing == before.roof.facing { 0 } else { turn_effort }
+  travel(before, after) + turn + 2 * (girth(before) - girth(after) + drop(before, after) + overhang)
 }
 
 fn drop(before: Shed, after: Shed) -> Int {
@@ -188,10 +189,8 @@ fn worthwhile_turn(site: Site, needs: Needs, shed: Shed, moved: Shed?) -> Shed? 
     is_usable(site, needs, found) and is_change(shed, :turn, found)
   }
 
-  var best: Shed? = none, facing = shed
-  for _ in 0..3 {
-    facing = turned(facing)
-    start = Shed { ..resized(shed, facing.width, facing.depth), roof: facing.roof }
+  var best: Shed? = none
+  for start in turns(shed) {
     placed = nearest_place(site, needs, start, anywhere) else continue
     if best is some(rival) and travel(shed, rival) <= travel(shed, placed) { continue }
     if moved is some(plain) and travel(shed, placed) * 3 > travel(shed, plain) * 2 { continue }
@@ -204,19 +203,32 @@ fn worthwhile_turn(site: Site, needs: Needs, shed: Shed, moved: Shed?) -> Shed? 
 // A mix has to be less trouble than the single changes that were found.
 fn worthwhile_mix(site: Site, needs: Needs, shed: Shed, singles: [Suggestion]) -> Shed? {
   claim if result is some(found) { is_passing_mix(site, needs, shed, found) }
-  claim if result is none and singles.is_empty() { no_cut_will_do(site, needs, shed) }
+  claim if result is none and singles.is_empty() { nothing_will_do(site, needs, shed) }
 
-  mix = try best_mix(site, needs, shed)
+  mix = try (best_mix(site, needs, shed) else turned_mix(site, needs, shed))
   if singles.any(it => it.effort(shed) <= mixed_effort(shed, mix)) { none } else { mix }
 }
 
 spec fn is_passing_mix(site: Site, needs: Needs, shed: Shed, mix: Shed) -> Bool {
-  is_usable(site, needs, mix) and is_cut_down(shed, mix) and needs_every_cut(site, needs, shed, mix)
+  is_passing_cut(site, needs, faced(shed, mix.roof.facing), mix)
+    and (mix.roof.facing == shed.roof.facing or no_cut_will_do(site, needs, shed))
+}
+
+spec fn is_passing_cut(site: Site, needs: Needs, shed: Shed, cut: Shed) -> Bool {
+  is_usable(site, needs, cut) and is_cut_down(shed, cut) and needs_every_cut(site, needs, shed, cut)
+}
+
+fn turned_mix(site: Site, needs: Needs, shed: Shed) -> Shed? {
+  proved require no_cut_will_do(site, needs, shed)
+  claim if result is some(found) { is_passing_mix(site, needs, shed, found) }
+  claim if result is none { nothing_will_do(site, needs, shed) }
+
+  turns(shed).filter_map(it => best_mix(site, needs, it)).min_by(mix => mixed_effort(shed, mix))
 }
 
 // Unlike a move or a trim, this is a good answer and may not be the best.
 fn best_mix(site: Site, needs: Needs, shed: Shed) -> Shed? {
-  claim if result is some(found) { is_passing_mix(site, needs, shed, found) }
+  claim if result is some(found) { is_passing_cut(site, needs, shed, found) }
   claim if result is none { no_cut_will_do(site, needs, shed) }
 
   least_sizes(needs)
@@ -229,7 +241,7 @@ fn best_mix(site: Site, needs: Needs, shed: Shed) -> Shed? {
 // back all that it can have.
 fn improved(site: Site, needs: Needs, shed: Shed, last_resort: Shed) -> Shed {
   proved require is_usable(site, needs, last_resort) and is_cut_down(shed, last_resort)
-  claim is_passing_mix(site, needs, shed, result)
+  claim is_passing_cut(site, needs, shed, result)
 
   var best = restored(site, needs, shed, last_resort)
   starts = [

@@ -1,5 +1,5 @@
 import random
-import ./helpers { house, low_roof, no_needs, open_site, patch, shed_at }
+import ./helpers { house, low_roof, no_needs, open_site, patch, shed_at, slim_plan }
 import ./lowering { with_overhang }
 import ./plan { Building, Lot, Shape }
 import ./verdict { all_pass, findings }
@@ -127,6 +127,35 @@ test "a mix keeps as much overhang as holds a high edge out over a patch" {
   mix = suggestions(narrow_site, wider, shed_at(100, 1500, roof))[0].shed
   expect (mix.x, mix.width, mix.roof.peak) == (100, 400 - 100 - mix.roof.overhang, 400)
   expect mix.roof.overhang >= 40
+}
+
+test "a mix turns the shed if nothing unturned will do, and not otherwise" {
+  (site, shed) = (slim_plan.site, slim_plan.shed)
+  turned = Shed {
+    x: 100,
+    y: 1960,
+    width: 300,
+    depth: 400,
+    roof: Roof { ..low_roof, facing: :left },
+  }
+
+  expect suggestions(site, slim_plan.needs, shed) == [Suggestion { way: :mix, shed: turned }]
+  for it in suggestions(site, Needs { length: 320, breadth: 250 }, shed) {
+    expect it.shed.roof == low_roof
+  }
+}
+
+test "a mix turns a lean-to right round if its high edge fits no other way" {
+  // Only the first 3 m inside the left setback is free, and only 2.5 m of its depth.
+  patches = [
+    patch(:patio, 400, 0, 400, 3000), patch(:path, 0, 0, 800, 1500),
+    patch(:tree, 0, 1750, 800, 1250),
+  ]
+  roof = Roof { shape: :lean_to, facing: :left, eaves: 240, peak: 400 }
+  offered =
+    suggestions(narrow_site, Needs { length: 300, peak: 400, patches }, shed_at(100, 1500, roof))
+  mix = Shed { x: 100, y: 1500, width: 300, depth: 250, roof: Roof { ..roof, facing: :right } }
+  expect offered == [Suggestion { way: :mix, shed: mix }]
 }
 
 test "a shed that's smaller or lower than she needs gets no suggestions" {
