@@ -203,10 +203,11 @@ test "no run of clicks and keys breaks the page" {
 test "each step fits a phone, where a strip leads to the verdict" {
   tab = open_tab("/")
   expect not tab.is_visible(css(".verdict-strip"))
-  tab.resize(360, 740)
-  for step in ["Streets", "Buildings", "Shed", "Roof"] {
+  tab.resize(each(320, 360), 740)
+  for step in ["Streets", "Buildings", "Shed", "Roof", "Needs"] {
     tab.click(step)
     expect not tab.overflows_horizontally(css("html"))
+    expect not tab.overflows_horizontally(css("[role=tablist]"))
   }
 
   expect tab.texts(css(".verdict-strip strong")) == ["Needs a permit"]

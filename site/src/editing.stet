@@ -1,9 +1,12 @@
 // The changes that can be made to a plan, by typing a measurement or by dragging.
 import ./geometry { Rect, Side }
-import ./plan { Building, Lot, Plan, Roof, Shed }
+import ./plan { Building, Level, Lot, Needs, Plan, Roof, Shed }
 
 // A building is known by its place in the list.
 pub type Piece = shed | building(Int)
+
+// The needs that are one number each, and may be left blank.
+pub type Least = length | breadth | height(Level)
 
 pub type Measure =
   | lot_width
@@ -14,6 +17,7 @@ pub type Measure =
   | overhang(Piece)
   | eaves
   | peak
+  | least(Least)
 
 pub data Limits { least: Int, most: Int }
 
@@ -38,7 +42,27 @@ pub fn value_of(current: Plan, measure: Measure) -> Int {
     :overhang(:building(index)) => current.site.buildings[index].overhang
     :eaves => current.shed.roof.eaves
     :peak => current.shed.roof.peak
+    :least(least) => typed_for(current.needs, least) else least_range(least).0
   }
+}
+
+fn typed_for(needs: Needs, least: Least) -> Int? {
+  match least {
+    :length => needs.length
+    :breadth => needs.breadth
+    :height(:eaves) => needs.eaves
+    :height(:peak) => needs.peak
+  }
+}
+
+// A need that's blank counts as the least that it could be.
+pub fn is_blank(current: Plan, measure: Measure) -> Bool {
+  measure is :least(least) and typed_for(current.needs, least) is none
+}
+
+fn least_range(least: Least) -> (Int, Int) {
+  if least is :height(_) { return (plan.min_height, plan.max_height) }
+  (plan.min_shed_side, plan.max_shed_side)
 }
 
 pub fn limits_of(current: Plan, measure: Measure) -> Limits {
@@ -64,6 +88,7 @@ pub fn limits_of(current: Plan, measure: Measure) -> Limits {
     :overhang(:building(_)) => (0, plan.max_building_overhang)
     :eaves => (plan.min_height, plan.max_height)
     :peak => (current.shed.roof.eaves, plan.max_height)
+    :least(need) => least_range(need)
   }
 
   Limits { least, most }
@@ -90,12 +115,22 @@ pub fn with_value(current: Plan, measure: Measure, value: Int) -> Plan {
   claim never panics
 
   // The plan that's judged has what she typed.
-  claim value_of(result, measure) == value
-  claim if value == value_of(current, measure) { result == current }
+  claim value_of(result, measure) == value and not is_blank(result, measure)
+  claim if value == value_of(current, measure) and not is_blank(current, measure) {
+    result == current
+  }
+
   claim if measure is :lot_width | :lot_depth { is_refitted(current, result) }
 
   // Nothing that's typed about the lot or the shed moves or resizes what's already built.
   claim result.site.buildings == current.site.buildings or piece_of(measure) is some(:building(_))
+
+  // Nor does it change a need, and a need changes nothing that the city's rules look at.
+  claim if measure is :least(_) {
+    result.site == current.site and result.shed == current.shed
+  } else {
+    result.needs == current.needs
+  }
 
   // No other size changes, except that eaves can push the peak up.
   claim has_the_same_things(current, result)
@@ -112,7 +147,7 @@ pub fn with_value(current: Plan, measure: Measure, value: Int) -> Plan {
     :lot_width | :lot_depth => true
     :width(piece) | :distance(piece, :left | :right) => moves_only(current, result, piece, :left)
     :depth(piece) | :distance(piece, :front | :rear) => moves_only(current, result, piece, :front)
-    :overhang(_) | :eaves | :peak => every it in pieces(current) {
+    :overhang(_) | :eaves | :peak | :least(_) => every it in pieces(current) {
       walls_of(result, it) == walls_of(current, it)
     }
   }
@@ -130,7 +165,7 @@ pub fn with_value(current: Plan, measure: Measure, value: Int) -> Plan {
   claim if measure == :width(:shed) { keeps_distance(current, result, nearer(current, :left)) }
   claim if measure == :depth(:shed) { keeps_distance(current, result, nearer(current, :front)) }
 
-  if value == value_of(current, measure) { return current }
+  if value == value_of(current, measure) and not is_blank(current, measure) { return current }
   (lot, roof) = (current.site.lot, current.shed.roof)
   match measure {
     :lot_width => with_lot(current, Lot { ..lot, width: value })
@@ -149,7 +184,29 @@ pub fn with_value(current: Plan, measure: Measure, value: Int) -> Plan {
     }
     :eaves => with_roof(current, Roof { ..roof, eaves: value, peak: max(roof.peak, value) })
     :peak => with_roof(current, Roof { ..roof, peak: value })
+    :least(least) => with_least(current, least, value)
   }
+}
+
+// None clears the need.
+pub fn with_least(current: Plan, least: Least, value: Int?) -> Plan {
+  require value is not some(length) or least_range(least).0 <= length <= least_range(least).1
+  claim result.site == current.site and result.shed == current.shed
+  claim result.needs.patches == current.needs.patches
+  claim every other: Least {
+    typed_for(result.needs, other)
+      == if other == least { value } else { typed_for(current.needs, other) }
+  }
+
+  var changed = current
+  match least {
+    :length => changed.needs.length = value
+    :breadth => changed.needs.breadth = value
+    :height(:eaves) => changed.needs.eaves = value
+    :height(:peak) => changed.needs.peak = value
+  }
+
+  changed
 }
 
 spec fn fits(current: Plan, piece: Piece, side: Side) -> Bool {
@@ -298,12 +355,13 @@ pub fn with_lot(current: Plan, lot: Lot) -> Plan {
   with_walls(changed, :shed, current.shed.walls().shifted(across, along))
 }
 
-// On a lot of a new size, the buildings stay where they were measured, even if they stick out. The
-// shed ends up on the lot if it fits, and keeps its distances from its nearest boundaries if
-// there's room.
+// On a lot of a new size, the buildings and patches stay where they were measured, even if they
+// stick out. The shed ends up on the lot if it fits, and keeps its distances from its nearest
+// boundaries if there's room.
 spec fn is_refitted(before: Plan, after: Plan) -> Bool {
   if after.site.lot == before.site.lot { return after == before }
   after.site.buildings == before.site.buildings
+    and after.needs == before.needs
     and has_only_slid(before, after)
     and is_on_the_lot(after, :shed)
     and keeps_distance(before, after, nearer(before, :left))
@@ -344,7 +402,7 @@ pub fn with_street(current: Plan, side: Side, has_street: Bool) -> Plan {
   }
 
   claim result.shed == current.shed and result.site.buildings == current.site.buildings
-  claim result.site.lot.bounds() == current.site.lot.bounds()
+  claim result.site.lot.bounds() == current.site.lot.bounds() and result.needs == current.needs
 
   var changed = current
   match side {

@@ -42,6 +42,10 @@ test range_in_the_narrow_garden {
   :overhang(:shed)                => (0, 60)
   :eaves                          => (180, 600)
   :peak                           => (220, 600)
+  :least(:length)                 => (150, 800)
+  :least(:breadth)                => (150, 800)
+  :least(:height(:eaves))         => (180, 600)
+  :least(:height(:peak))          => (180, 600)
   :width(:building(0))            => (50, 700)
   :depth(:building(0))            => (50, 2600)
   :distance(:building(0), :left)  => (0, 0)
@@ -67,6 +71,9 @@ test "a measurement that's allowed reads back as it was given" (measure: Measure
 // A link can hold a plan that the page would never make, with things that are off the lot.
 test "no measurement that's allowed panics, on any plan" (current: Plan, value: u16) {
   var measures: List<Measure> = [:lot_width, :lot_depth, :eaves, :peak]
+  measures.extend([
+    :least(:length), :least(:breadth), :least(:height(:eaves)), :least(:height(:peak)),
+  ])
   for piece in pieces(current) {
     measures.extend([:width(piece), :depth(piece), :overhang(piece)])
     for side in Side.all { measures.push(:distance(piece, side)) }

@@ -8,6 +8,7 @@ pub table Step | label: Str  | question: Str {
   buildings    | "Buildings" | "What's there already?"
   shed         | "Shed"      | "How big is the shed, and where?"
   roof         | "Roof"      | "What roof will it have?"
+  needs | "Needs" | "What do you need of it?"
 }
 
 pub var step = Step.lot

@@ -1,5 +1,6 @@
-// A field for one measurement, in metres. The plan follows it as it's typed in.
-import ./editing { Measure, allows, limits_of, value_of }
+// A field for one measurement, in metres. The plan follows it as it's typed in. Emptying a need's field clears the need.
+import unicode
+import ./editing { Measure, allows, is_blank, limits_of, value_of }
 import ./state { Entry }
 import ./units { bare_metres, metres, read_metres }
 
@@ -11,7 +12,9 @@ pub view LengthField(label: Str, measure: Measure) {
   fn try_out(text: Str) {
     // A draft that's there before she types belongs to some other change.
     if @entry is none { state.keep_draft() }
-    if read_metres(text) is some(length) and allows(state.saved, measure, length) {
+    if measure is :least(least) and unicode.trim(text).is_empty() {
+      state.preview_blank(Entry { measure, text }, least)
+    } else if read_metres(text) is some(length) and allows(state.saved, measure, length) {
       state.preview_entry(Entry { measure, text }, length)
     } else {
       state.preview_entry(Entry { measure, text, refusal: refusal(label, measure) }, none)
@@ -41,7 +44,8 @@ pub view LengthField(label: Str, measure: Measure) {
         autocomplete="off"
         aria-label={label}
         aria-invalid={@entry?.refusal is not none}
-        value={@entry?.text else bare_metres(value_of(state.shown, measure))}
+        placeholder={if measure is :least(_) { "any" } else { none }}
+        value={@entry?.text else written(measure)}
         on.input={try_out(value)}
         on.blur={finish()}
         on.keydown.enter={finish()}
@@ -52,6 +56,10 @@ pub view LengthField(label: Str, measure: Measure) {
       <span class="muted">"m"</span>
     </span>
   </label>
+}
+
+fn written(measure: Measure) -> Text {
+  if is_blank(state.shown, measure) { "" } else { bare_metres(value_of(state.shown, measure)) }
 }
 
 fn refusal(label: Str, measure: Measure) -> Text {
@@ -65,5 +73,6 @@ fn refusal(label: Str, measure: Measure) -> Text {
   }
 
   range = "{bare_metres(limits.least)} to {metres(limits.most)}"
-  "“{label}” takes {range}, in whole centimetres. It's still {metres(kept)}."
+  still = if is_blank(state.saved, measure) { "blank" } else { metres(kept) }
+  "“{label}” takes {range}, in whole centimetres. It's still {still}."
 }

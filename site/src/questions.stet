@@ -6,6 +6,7 @@ import ./editing { with_shed, with_street }
 import ./geometry { Side }
 import ./guide { Step }
 import ./length_field { LengthField }
+import ./needs_question { NeedsQuestion }
 import ./reshaping { turned }
 import ./roof_question { RoofQuestion }
 import ./state
@@ -32,6 +33,7 @@ pub view Questions() {
         :buildings => <BuildingsQuestion/>
         :shed => <ShedQuestion/>
         :roof => <RoofQuestion/>
+        :needs => <NeedsQuestion/>
       }
       <StepButtons/>
     </tabs.Panel>

@@ -35,6 +35,7 @@ test "answering each question in turn gives the verdict for those answers" {
   tab.type("Overhang", ".2")
   expect tab.texts(css(".questions .note"))
     == ["With its overhang all round, the roof covers 10.44 m²."]
+  tab.click("Next: Needs")
   tab.click("See the verdict")
   expected: List<Text> = [
     "Left street",

@@ -25,6 +25,7 @@ pub fn Revision.with_value(self, measure: Measure, value: Int) -> Revision {
     result.row_start == @row_start
       and result.plan.site == alone.site
       and result.plan.site.buildings == @plan.site.buildings
+      and result.plan.needs == @plan.needs
   } else {
     result.plan == alone and result.row_start == alone
   }

@@ -5,7 +5,7 @@
 import storage
 import extra/undo { History }
 import widgets/toasts
-import ./editing { Measure }
+import ./editing { Least, Measure, with_least }
 import ./examples
 import ./plan { Plan }
 import ./revision { Revision }
@@ -53,6 +53,11 @@ pub fn preview(next: Plan) { @draft = Revision(next) }
 pub fn preview_entry(typed: Entry, length: Int?) {
   @entry = typed
   @draft = if length is some(allowed) { @latest.with_value(typed.measure, allowed) } else { none }
+}
+
+pub fn preview_blank(typed: Entry, least: Least) {
+  @entry = typed
+  preview(with_least(@saved, least, none))
 }
 
 pub fn drop_draft() {

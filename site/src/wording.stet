@@ -25,6 +25,12 @@ pub table level_name(shape: Shape, level: Level) -> Str {
   :lean_to | :peak  => "high edge"
 }
 
+// A flat roof has no use for the second least height, but she can still see it and clear it.
+pub fn least_height_name(shape: Shape, level: Level) -> Text {
+  if (shape, level) == (:flat, :peak) { return "least height of a ridge or high edge" }
+  "least height of the {level_name(shape, level)}"
+}
+
 pub fn capitalized(words: Str) -> Text { "{words[..1].upper_ascii()}{words[1..]}" }
 
 // A sentence for each building whose walls cross a boundary.

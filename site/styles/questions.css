@@ -5,8 +5,8 @@
   border-radius: 14px;
   background: var(--sheet);
 
-  [role="tablist"] { gap: 0; padding: 0.35rem 0.6rem 0 }
-  [role="tab"] { flex: auto; justify-content: center; padding-inline: 0.3rem }
+  [role="tablist"] { gap: 0; padding: 0.35rem 0.4rem 0 }
+  [role="tab"] { flex: auto; justify-content: center; padding-inline: 0.15rem; font-size: 0.88rem }
   [role="tabpanel"] { display: grid; gap: 0.9rem; margin: 0; padding: 1.1rem }
 
   h2 { margin: 0; font-size: 1.3rem; outline: none }
@@ -31,6 +31,7 @@
   gap: 0.75rem;
 
   label { font-size: 0.87rem }
+  p { grid-column: 1 / -1; margin-top: -0.4rem; font-size: 0.82rem }
   input { min-width: 0; font-size: 1.07rem; font-variant-numeric: tabular-nums }
   .input:has([aria-invalid="true"]) { border-color: var(--bad); outline-color: var(--bad) }
 }

@@ -1,0 +1,75 @@
+import test_tabs { BrowserTab, css, open_tab }
+import ./examples
+import ./helpers { answer, no_needs, saved_plan, unbroken }
+import ./plan { Needs, Plan }
+
+with test_tabs
+
+const labels: List<Text> = [
+  "Least length",
+  "Least breadth",
+  "Least height of the eaves",
+  "Least height of the ridge",
+]
+
+fn open_needs() -> BrowserTab {
+  tab = open_tab("/")
+  tab.click("Needs")
+  tab
+}
+
+test "each need starts blank, is saved as it's typed, and is cleared by emptying its field" {
+  tab = open_needs()
+  expect tab.is_visible("Step 6 of 6") and labels.all(it => tab.value(it) == "")
+  for i, text in ["1.5", "2,85", "1.8", "3 m"] { answer(tab, labels[i], text) }
+  needs = Needs { length: 150, breadth: 285, eaves: 180, peak: 300 }
+  expect saved_plan(tab) == Plan { ..examples.corner_lot, needs }
+  tab.reload()
+  tab.click("Needs")
+  expect labels.map(it => tab.value(it)) == ["1.50", "2.85", "1.80", "3.00"]
+  answer(tab, "Least breadth", "")
+  expect saved_plan(tab).needs == Needs { ..needs, breadth: none }
+  tab.click("Undo")
+  expect tab.value("Least breadth") == "2.85"
+  for label in labels { answer(tab, label, " ") }
+  expect saved_plan(tab).needs == no_needs and labels.all(it => tab.value(it) == "")
+}
+
+test "a need that's out of range is refused, and no other field may be emptied" {
+  tab = open_needs()
+  answer(tab, "Least length", "8.01")
+  expect tab.is_visible(
+    unbroken("“Least length” takes 1.50 to 8.00 m, in whole centimetres. It's still blank.")
+  )
+  expect tab.value("Least length") == ""
+  tab.click("Lot")
+  answer(tab, "Lot width", "")
+  expect tab.value("Lot width") == "16.00"
+}
+
+test "the least ridge can still be cleared under a flat roof" {
+  tab = open_needs()
+  answer(tab, "Least height of the ridge", "5")
+  for target in ["Roof", "Flat", "Needs"] { tab.click(target) }
+  expect tab.is_visible("A flat roof ignores the second height.")
+  expect tab.value("Least height of a ridge or high edge") == "5.00"
+  answer(tab, "Least height of a ridge or high edge", "")
+  expect saved_plan(tab).needs == no_needs
+}
+
+test "the corner lot keeps its trim just while that holds her least size, and its verdict always" {
+  move = "Move it 1.15 m to the left and 0.30 m to the front"
+  tab = open_needs()
+  for (length, breadth, has_trim) in [
+    ("2.4", "2.85", true), ("2.85", "2.4", true), ("3", "2.5", false),
+  ] {
+    answer(tab, "Least length", length)
+    answer(tab, "Least breadth", breadth)
+    headlines = tab.texts(css(".alternatives h3"))
+    expect headlines.has(move)
+    expect headlines.filter(it => it.starts_with("Trim")).join("")
+      == if has_trim { "Trim it to 2.85 × 2.40 m" } else { "" }
+    expect tab.texts(css(".ruling p, .failures strong"))
+      == ["It misses 2 of 9 checks.", "0.90 m too close", "0.46 m too high"]
+  }
+}
