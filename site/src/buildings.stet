@@ -18,6 +18,7 @@ table usual_size(kind: Kind) -> (Int, Int, Int) {
 pub fn with_building(current: Plan, kind: Kind) -> Plan {
   require current.site.buildings.size < max_buildings
   claim result.shed == current.shed and result.site.lot == current.site.lot
+  claim result.needs == current.needs
   claim result.site.buildings.size == current.site.buildings.size + 1
   claim current.site.buildings.is_prefix_of(result.site.buildings)
 
@@ -51,6 +52,7 @@ fn in_a_free_place(current: Plan, building: Building) -> Building? {
 
 pub fn without_building(current: Plan, index: Int) -> Plan {
   claim result.shed == current.shed and result.site.lot == current.site.lot
+  claim result.needs == current.needs
   claim result.site.buildings == current.site.buildings.without(index)
 
   var changed = current

@@ -2,14 +2,12 @@
 import icons { Icon }
 import widgets/menus
 import ./buildings { with_building, without_building }
-import ./geometry { Side }
 import ./guide
-import ./length_field { LengthField }
-import ./plan { Building, Kind, max_buildings }
-import ./ruling { sticks_out }
+import ./piece_row { PieceRow }
+import ./plan { Kind, max_buildings }
 import ./state
-import ./units { size, square_metres }
-import ./wording { boundary_name, building_name }
+import ./units { square_metres }
+import ./wording { building_name }
 import ./zoning
 
 fn add(kind: Kind) {
@@ -28,9 +26,16 @@ pub view BuildingsQuestion() {
 
   <p>"List everything that has a roof. They may overlap, and shared ground counts once."</p>
   if not site.buildings.is_empty() {
-    <ul class="building-list">
-      for index, building in site.buildings key index {
-        <BuildingRow building={building} index={index}/>
+    <ul class="piece-list">
+      for index in 0..site.buildings.size {
+        is_open = guide.building == some(index)
+        <PieceRow
+          piece={:building(index)}
+          name={building_name(site, index)}
+          is_open={is_open}
+          on.toggle={guide.choose_building(if is_open { none } else { index })}
+          on.remove={remove(index)}
+        />
       }
     </ul>
   }
@@ -51,43 +56,4 @@ pub view BuildingsQuestion() {
       "{square_metres(zoning.ground_covered_already(site))} of the lot is covered already."
     }
   </p>
-}
-
-view BuildingRow(building: Building, index: Int) {
-  (lot, name) = (state.shown.site.lot, building_name(state.shown.site, index))
-  is_open = guide.building == some(index)
-
-  <li class.open={is_open}>
-    <div class="heading">
-      <button
-        class="plain"
-        aria-label="Measure {name}"
-        aria-expanded={is_open}
-        on.click={guide.choose_building(if is_open { none } else { index })}
-      >
-        <Icon name={if is_open { icons.chevron_down } else { icons.chevron_right }}/>
-        <strong>{name}</strong>
-        <small>{size(building.width, building.depth)}</small>
-      </button>
-      <button class="ghost icon" aria-label="Remove {name}" on.click={remove(index)}>
-        <Icon name={icons.trash_2}/>
-      </button>
-    </div>
-    if sticks_out(lot, building) {
-      <p class="overflow">"This doesn't fit on the lot. Only the part inside counts."</p>
-    }
-    if is_open {
-      <div class="pair">
-        <LengthField label="Width" measure={:width(:building(index))}/>
-        <LengthField label="Depth" measure={:depth(:building(index))}/>
-        for side in [Side.left, :front] {
-          <LengthField
-            label="From the {boundary_name(lot, side)}"
-            measure={:distance(:building(index), side)}
-          />
-        }
-        <LengthField label="Roof overhang" measure={:overhang(:building(index))}/>
-      </div>
-    }
-  </li>
 }

@@ -37,15 +37,14 @@ test "removing one building leaves the other's measurements alone" {
   tab.click("Measure Garage")
   tab.type("Depth", "5")
   tab.click("Remove House")
-  expect tab.texts(css(".building-list strong, .building-list small"))
-    == ["Garage", "3.20 × 5.00 m"]
+  expect tab.texts(css(".piece-list strong, .piece-list small")) == ["Garage", "3.20 × 5.00 m"]
 }
 
 test "buildings of one kind are numbered, and the list stops at eight" {
   tab = open_with(open_site, shed_at(100, 600))
   tab.click("Buildings")
   for kind in ["Porch", "House", "Porch"] { add_building(tab, kind) }
-  expect tab.texts(css(".building-list strong")) == ["Porch 1", "House", "Porch 2"]
+  expect tab.texts(css(".piece-list strong")) == ["Porch 1", "House", "Porch 2"]
   for _ in 0..5 { add_building(tab, "House") }
   expect tab.is_visible("The guide has room for 8 buildings.")
     and not tab.is_visible("Add a building")

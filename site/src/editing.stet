@@ -1,9 +1,9 @@
 // The changes that can be made to a plan, by typing a measurement or by dragging.
 import ./geometry { Rect, Side }
-import ./plan { Building, Level, Lot, Needs, Plan, Roof, Shed }
+import ./plan { Building, Level, Lot, Needs, Patch, Plan, Roof, Shed }
 
-// A building is known by its place in the list.
-pub type Piece = shed | building(Int)
+// A building or a patch is known by its place in its list.
+pub type Piece = shed | building(Int) | patch(Int)
 
 // The needs that are one number each, and may be left blank.
 pub type Least = length | breadth | height(Level)
@@ -23,10 +23,12 @@ pub data Limits { least: Int, most: Int }
 
 pub fn Limits.allow(self, value: Int) -> Bool { @least <= value <= @most }
 
+// A patch's edges stand in for walls.
 pub fn walls_of(current: Plan, piece: Piece) -> Rect {
   match piece {
     :shed => current.shed.walls()
     :building(index) => current.site.buildings[index].walls()
+    :patch(index) => current.needs.patches[index].bounds()
   }
 }
 
@@ -40,6 +42,7 @@ pub fn value_of(current: Plan, measure: Measure) -> Int {
     :distance(piece, side) => lot.bounds().distance_inside(walls_of(current, piece), side)
     :overhang(:shed) => current.shed.roof.overhang
     :overhang(:building(index)) => current.site.buildings[index].overhang
+    :overhang(:patch(_)) => 0
     :eaves => current.shed.roof.eaves
     :peak => current.shed.roof.peak
     :least(least) => typed_for(current.needs, least) else least_range(least).0
@@ -81,11 +84,12 @@ pub fn limits_of(current: Plan, measure: Measure) -> Limits {
     :lot_width | :lot_depth => (plan.min_lot_side, plan.max_lot_side)
     :width(:shed) => (plan.min_shed_side, min(plan.max_shed_side, lot.width))
     :depth(:shed) => (plan.min_shed_side, min(plan.max_shed_side, lot.depth))
-    :width(:building(_)) => (plan.min_building_side, lot.width)
-    :depth(:building(_)) => (plan.min_building_side, lot.depth)
+    :width(:building(_) | :patch(_)) => (plan.min_building_side, lot.width)
+    :depth(:building(_) | :patch(_)) => (plan.min_building_side, lot.depth)
     :distance(piece, side) => distance_range(lot, walls_of(current, piece), side)
     :overhang(:shed) => (0, plan.max_shed_overhang)
     :overhang(:building(_)) => (0, plan.max_building_overhang)
+    :overhang(:patch(_)) => (0, 0)
     :eaves => (plan.min_height, plan.max_height)
     :peak => (current.shed.roof.eaves, plan.max_height)
     :least(need) => least_range(need)
@@ -126,7 +130,7 @@ pub fn with_value(current: Plan, measure: Measure, value: Int) -> Plan {
   claim result.site.buildings == current.site.buildings or piece_of(measure) is some(:building(_))
 
   // Nor does it change a need, and a need changes nothing that the city's rules look at.
-  claim if measure is :least(_) {
+  claim if measure is :least(_) or piece_of(measure) is some(:patch(_)) {
     result.site == current.site and result.shed == current.shed
   } else {
     result.needs == current.needs
@@ -152,12 +156,16 @@ pub fn with_value(current: Plan, measure: Measure, value: Int) -> Plan {
     }
   }
 
-  // Even a building that sticks out is never moved the other way.
+  // Even a building or a patch that sticks out is never moved the other way.
   claim match measure {
     :width(:building(at)) | :distance(:building(at), :left | :right) =>
       result.site.buildings[at].y == current.site.buildings[at].y
     :depth(:building(at)) | :distance(:building(at), :front | :rear) =>
       result.site.buildings[at].x == current.site.buildings[at].x
+    :width(:patch(at)) | :distance(:patch(at), :left | :right) =>
+      result.needs.patches[at].y == current.needs.patches[at].y
+    :depth(:patch(at)) | :distance(:patch(at), :front | :rear) =>
+      result.needs.patches[at].x == current.needs.patches[at].x
     else => true
   }
 
@@ -182,6 +190,7 @@ pub fn with_value(current: Plan, measure: Measure, value: Int) -> Plan {
       changed.site.buildings[index].overhang = value
       changed
     }
+    :overhang(:patch(_)) => current
     :eaves => with_roof(current, Roof { ..roof, eaves: value, peak: max(roof.peak, value) })
     :peak => with_roof(current, Roof { ..roof, peak: value })
     :least(least) => with_least(current, least, value)
@@ -230,6 +239,7 @@ fn has_piece(current: Plan, piece: Piece) -> Bool {
   match piece {
     :shed => true
     :building(at) => 0 <= at < current.site.buildings.size
+    :patch(at) => 0 <= at < current.needs.patches.size
   }
 }
 
@@ -246,9 +256,20 @@ pub spec fn leaves_the_others(before: Plan, after: Plan, piece: Piece) -> Bool {
   after.site.lot == before.site.lot
     and (piece == :shed or after.shed == before.shed)
     and after.site.buildings.size == before.site.buildings.size
-    and every at, it in after.site.buildings {
+    and (every at, it in after.site.buildings {
       piece == :building(at) or it == before.site.buildings[at]
+    })
+    and has_the_same_leasts(before, after)
+    and after.needs.patches.size == before.needs.patches.size
+    and every at, it in after.needs.patches {
+      piece == :patch(at) or it == before.needs.patches[at]
     }
+}
+
+spec fn has_the_same_leasts(before: Plan, after: Plan) -> Bool {
+  every least: Least {
+    typed_for(after.needs, least) == typed_for(before.needs, least)
+  }
 }
 
 spec fn has_the_same_things(before: Plan, after: Plan) -> Bool {
@@ -257,7 +278,9 @@ spec fn has_the_same_things(before: Plan, after: Plan) -> Bool {
     and roof.shape == before.shed.roof.shape
     and roof.facing == before.shed.roof.facing
     and after.site.buildings.size == before.site.buildings.size
-    and every at, it in after.site.buildings { it.kind == before.site.buildings[at].kind }
+    and (every at, it in after.site.buildings { it.kind == before.site.buildings[at].kind })
+    and after.needs.patches.size == before.needs.patches.size
+    and every at, it in after.needs.patches { it.kind == before.needs.patches[at].kind }
 }
 
 pub fn with_roof(current: Plan, roof: Roof) -> Plan {
@@ -274,7 +297,8 @@ pub fn with_walls(current: Plan, piece: Piece, walls: Rect) -> Plan {
   placed(current, piece, slid_onto(lot, slid_onto(lot, walls, :left), :front))
 }
 
-// As with_walls, but a building only slides toward the side that she has measured or away from it.
+// As with_walls, but a building or a patch only slides toward the side that she has measured or
+// away from it.
 fn remeasured(current: Plan, piece: Piece, side: Side, walls: Rect) -> Plan {
   if piece == :shed { return with_walls(current, piece, walls) }
   placed(current, piece, slid_onto(current.site.lot, walls, side))
@@ -302,6 +326,13 @@ fn placed(current: Plan, piece: Piece, walls: Rect) -> Plan {
       width,
       depth,
     }
+    :patch(at) => changed.needs.patches[at] = Patch {
+      ..current.needs.patches[at],
+      x,
+      y,
+      width,
+      depth,
+    }
   }
 
   changed
@@ -320,8 +351,8 @@ pub fn nudged(current: Plan, piece: Piece, toward: Side, length: Int) -> Plan {
   with_walls(current, piece, walls_of(current, piece).moved(toward, length))
 }
 
-// A building is measured from the left and the front. The shed is thought of as standing so far
-// from the boundaries that are nearest, so those are the distances that it keeps when a size
+// A building or a patch is measured from the left and the front. The shed is thought of as standing
+// so far from the boundaries that are nearest, so those are the distances that it keeps when a size
 // changes.
 fn anchors(current: Plan, piece: Piece) -> (Side, Side) {
   if piece != :shed { return (:left, :front) }
@@ -382,13 +413,19 @@ spec fn keeps_distance(before: Plan, after: Plan, side: Side) -> Bool {
 pub spec fn has_only_slid(before: Plan, after: Plan) -> Bool {
   after.shed == Shed { ..before.shed, x: after.shed.x, y: after.shed.y }
     and after.site.buildings.size == before.site.buildings.size
-    and every at, it in after.site.buildings {
+    and (every at, it in after.site.buildings {
       it == Building { ..before.site.buildings[at], x: it.x, y: it.y }
+    })
+    and after.needs.patches.size == before.needs.patches.size
+    and every at, it in after.needs.patches {
+      it == Patch { ..before.needs.patches[at], x: it.x, y: it.y }
     }
 }
 
 pub fn pieces(current: Plan) -> List<Piece> {
-  List.filled_by(current.site.buildings.size, index => Piece.building(index)) + [Piece.shed]
+  List.filled_by(current.site.buildings.size, index => Piece.building(index))
+    + List.filled_by(current.needs.patches.size, index => Piece.patch(index))
+    + [Piece.shed]
 }
 
 pub fn with_street(current: Plan, side: Side, has_street: Bool) -> Plan {

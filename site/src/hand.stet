@@ -23,6 +23,7 @@ pub fn grab(event: PointerEvent, piece: Piece, grip: Grip) {
   match piece {
     :shed => Window.focus("shed")
     :building(index) => Window.focus("building-{index}")
+    :patch(index) => Window.focus("patch-{index}")
   }
 }
 

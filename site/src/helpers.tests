@@ -1,6 +1,6 @@
 import json
 import random
-import test_tabs { BrowserTab, css, open_blank_tab }
+import test_tabs { BrowserTab, css, open_blank_tab, role }
 import ./geometry { Side }
 import ./plan { Building, Feature, Kind, Lot, Needs, Patch, Plan, Roof, Shape, Shed, Site }
 
@@ -130,9 +130,9 @@ pub fn boundary(lot: Lot, side: Side) -> Text {
 }
 
 // Opens the page with this plan already saved.
-pub fn open_with(site: Site, shed: Shed) -> BrowserTab {
+pub fn open_with(site: Site, shed: Shed, needs: Needs = no_needs) -> BrowserTab {
   tab = open_blank_tab()
-  tab.store(:local, "plan", json.encode(Plan { site, shed }))
+  tab.store(:local, "plan", json.encode(Plan { site, shed, needs }))
   tab.visit("/")
   tab
 }
@@ -141,6 +141,15 @@ pub fn open_with(site: Site, shed: Shed) -> BrowserTab {
 pub fn answer(tab: BrowserTab, label: Str, text: Str) {
   tab.type(label, text)
   tab.press("tab")
+}
+
+// Adds a patch in the Needs step, and types its width, depth, and distances from the left and
+// front.
+pub fn add_patch(tab: BrowserTab, kind: Str, lengths: [Str]) {
+  for target in ["Needs", "Add a patch"] { tab.click(target) }
+  tab.click(role(:menuitem, kind))
+  labels = ["Width", "Depth", "From the left fence", "From the front street"]
+  for i, length in lengths { answer(tab, labels[i], length) }
 }
 
 pub fn saved_plan(tab: BrowserTab) -> Plan {

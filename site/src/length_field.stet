@@ -1,4 +1,5 @@
-// A field for one measurement, in metres. The plan follows it as it's typed in. Emptying a need's field clears the need.
+// A field for one measurement, in metres. The plan follows it as it's typed in. Emptying a need's
+// field clears the need.
 import unicode
 import ./editing { Measure, allows, is_blank, limits_of, value_of }
 import ./state { Entry }

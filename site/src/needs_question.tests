@@ -1,6 +1,7 @@
 import test_tabs { BrowserTab, css, open_tab }
-import ./examples
-import ./helpers { answer, no_needs, saved_plan, unbroken }
+import ./examples { Example }
+import ./helpers { add_patch, answer, no_needs, open_with, patch, saved_plan, unbroken }
+import ./needs { stands_on }
 import ./plan { Needs, Plan }
 
 with test_tabs
@@ -72,4 +73,48 @@ test "the corner lot keeps its trim just while that holds her least size, and it
     expect tab.texts(css(".ruling p, .failures strong"))
       == ["It misses 2 of 9 checks.", "0.90 m too close", "0.46 m too high"]
   }
+}
+
+test "a tree sends the corner lot's move round it, and outlasts that move, a reload and a link" {
+  tab = open_tab("/")
+  add_patch(tab, "Tree", ["2", "2", "7", "20"])
+  move = "Move it 1.15 m to the left and 3.80 m to the front"
+  expect tab.texts(css(".alternatives h3")).has(move)
+  expect tab.texts(css(".alternatives h3")).has("Trim it to 2.85 × 2.40 m")
+  tab.click(unbroken("Use this: {move}"))
+  expect tab.texts(css(".ruling h2")) == ["No permit needed"]
+  tab.reload()
+  tab.click("Copy link")
+  fragment = tab.copied()?.cut('#').1 else panic("no link was copied")
+  for it in [tab, open_tab("/#{fragment}", browser: "friend")] {
+    expect saved_plan(it).needs == Needs { patches: [patch(:tree, 700, 2000, 200, 200)] }
+  }
+}
+
+test "patches are added clear of the shed and numbered, the list stops at six, and one can go" {
+  tab = open_tab("/")
+  for kind in ["Tree", "Patio", "Path", "Drain", "Flower bed", "Tree"] { add_patch(tab, kind, []) }
+  expect tab.texts(css(".piece-list strong"))
+    == ["Tree 1", "Patio", "Path", "Drain", "Flower bed", "Tree 2"]
+  expect tab.is_visible("The guide has room for 6 patches.") and not tab.is_visible("Add a patch")
+  six = saved_plan(tab)
+  expect not six.needs.patches.any(it => stands_on(it, six.shed))
+  tab.click("Remove Tree 1")
+  expect saved_plan(tab).needs.patches == six.needs.patches[1..]
+  tab.click("Undo")
+  expect saved_plan(tab) == six
+}
+
+test "a patch stays put on a lot that shrinks, and doesn't qualify the pass by sticking out" {
+  start = Plan {
+    ..Example.empty.plan(),
+    needs: Needs { patches: [patch(:patio, 500, 1900, 300, 400)] },
+  }
+
+  tab = open_with(start.site, start.shed, needs: start.needs)
+  answer(tab, "Lot width", "7")
+  expect saved_plan(tab).needs == start.needs
+  expect tab.texts(css(".ruling h2")) == ["No permit needed"] and tab.count(css(".qualified")) == 0
+  answer(tab, "Lot width", "15")
+  expect saved_plan(tab) == start
 }

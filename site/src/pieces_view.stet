@@ -73,6 +73,7 @@ pub view Handles(piece: Piece, frame: Frame) {
   roof = frame.area(match piece {
     :shed => state.shown.shed.roof_outline()
     :building(index) => state.shown.site.buildings[index].roof_outline()
+    :patch(index) => state.shown.needs.patches[index].bounds()
   })
 
   // They're hidden and not removed, since one of them may be in her hand.

@@ -20,8 +20,13 @@ pub fn turned(shed: Shed) -> Shed {
 // The shed after one, two and three quarters, each with its middle where it was.
 pub fn turns(shed: Shed) -> List<Shed> {
   claim result.size == 3
-  claim every it in result { it.roof.facing != shed.roof.facing and it == faced(shed, it.roof.facing).at(it.x, it.y) }
-  claim every side: Side { side == shed.roof.facing or any it in result { it.roof.facing == side } }
+  claim every it in result {
+    it.roof.facing != shed.roof.facing and it == faced(shed, it.roof.facing).at(it.x, it.y)
+  }
+
+  claim every side: Side {
+    side == shed.roof.facing or any it in result { it.roof.facing == side }
+  }
 
   (quarter, facing) = (turned(shed), shed.roof.facing.opposite())
   [

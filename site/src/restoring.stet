@@ -57,9 +57,7 @@ spec fn bulk(shed: Shed) -> Int {
 fn next_larger(site: Site, needs: Needs, wanted: Shed, shed: Shed) -> Shed? {
   proved require is_usable(site, needs, shed) and is_cut_down(wanted, shed)
   claim if result is some(larger) {
-    is_usable(site, needs, larger)
-      and is_cut_down(wanted, larger)
-      and bulk(larger) > bulk(shed)
+    is_usable(site, needs, larger) and is_cut_down(wanted, larger) and bulk(larger) > bulk(shed)
   }
 
   claim if result is none { needs_every_cut(site, needs, wanted, shed) }
@@ -72,7 +70,9 @@ fn next_larger(site: Site, needs: Needs, wanted: Shed, shed: Shed) -> Shed? {
 
   // A ridge that she needs high may only fit just where it is, so the walls beside it go together.
   beside = shed.roof.facing.turned()
-  if shed.roof.shape == :gable and needs.peak is not none and shed.span(beside) + 2 <= wanted.span(beside) {
+  if shed.roof.shape == :gable
+      and needs.peak is not none
+      and shed.span(beside) + 2 <= wanted.span(beside) {
     larger = pushed_out(pushed_out(shed, beside), beside.opposite())
     if will_do(site, needs, larger) { return larger }
   }

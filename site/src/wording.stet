@@ -1,16 +1,24 @@
 // What things are called, and each finding in a sentence.
 import ./geometry { Side }
-import ./plan { Level, Lot, Plan, Shape, Site }
+import ./plan { Level, Lot, Needs, Plan, Shape, Site }
 import ./ruling { crossings }
 import ./units { metres, metres_from_mm, square_metres }
 import ./verdict { Finding, miss_at_cap, miss_beside }
 import ./zoning
 
-// Buildings of one kind are told apart by a number.
 pub fn building_name(site: Site, index: Int) -> Text {
-  kind = site.buildings[index].kind
-  if site.buildings.count(it => it.kind == kind) == 1 { return kind.label }
-  "{kind.label} {site.buildings[..index].count(it => it.kind == kind) + 1}"
+  numbered(site.buildings.map(it => Text(it.kind.label)), index)
+}
+
+pub fn patch_name(needs: Needs, index: Int) -> Text {
+  numbered(needs.patches.map(it => Text(it.kind.label)), index)
+}
+
+// Things of one kind are told apart by a number.
+fn numbered(labels: [Text], index: Int) -> Text {
+  label = labels[index]
+  if labels.count(it => it == label) == 1 { return label }
+  "{label} {labels[..index].count(it => it == label) + 1}"
 }
 
 pub fn boundary_name(lot: Lot, side: Side) -> Text {

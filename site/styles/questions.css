@@ -82,7 +82,7 @@
   button { flex: 1 }
 }
 
-.building-list {
+.piece-list {
   display: grid;
   gap: 0.4rem;
   margin: 0;
