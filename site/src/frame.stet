@@ -13,6 +13,14 @@ pub data Area { x: F64, y: F64, width: F64, height: F64 }
 
 pub fn Area.middle(self) -> Point { Point { x: @x + @width / 2.0, y: @y + @height / 2.0 } }
 
+pub fn Area.around(middle: Point, width: F64, height: F64) -> Area {
+  Area { x: middle.x - width / 2.0, y: middle.y - height / 2.0, width, height }
+}
+
+pub fn Area.meets_any(self, others: [Area]) -> Bool {
+  others.any(it => it.x - @width < @x < it.x + it.width and it.y - @height < @y < it.y + it.height)
+}
+
 // `scale` is the drawing's units to a centimetre, and `origin` is the lot's front left corner.
 // `far_corner` is its rear right one, or beyond that if something sticks out.
 pub data Frame { width: F64, height: F64, scale: F64, origin: Point, far_corner: Point }

@@ -62,6 +62,9 @@ pub view Lawn(current: Plan, frame: Frame) {
   if shed.roof.height(:peak) <= zoning.height_cap {
     <Rectangle class="open-ground" area={frame.area(low_enough)}/>
   }
+  for i, patch in current.needs.patches key i {
+    <Rectangle class="no-room" area={frame.area(patch.bounds().overlap(buildable))}/>
+  }
   for i, building in current.site.buildings key i {
     gap = frame.area(building.walls().grown(zoning.building_gap).overlap(buildable))
     <Rectangle class="gap setback-band" area={gap}/>

@@ -1,6 +1,8 @@
 import json
 import test_tabs { BrowserTab, css, open_blank_tab, open_tab, wait }
-import ./helpers { drawn, plan_a, saved_plan }
+import ./examples
+import ./helpers { drawn, open_with, patch, plan_a, saved_plan }
+import ./plan { Needs }
 
 with test_tabs
 
@@ -58,6 +60,22 @@ test "a corner resizes the shed, or the building that was last picked" {
   start_drag(tab, (12.9, 15.4), (11.9, 16.4))
   tab.pointer_up()
   expect tab.value("Width") == "7.00" and tab.value("Depth") == "9.50"
+}
+
+test "a patch is dragged, stretched and nudged, even one that lies in a larger one" {
+  (drain, bed) = (patch(:drain, 300, 1800, 200, 200), patch(:flower_bed, 0, 0, 1600, 2500))
+  start = examples.corner_lot
+  tab = open_with(start.site, start.shed, needs: Needs { patches: [drain, bed] })
+  start_drag(tab, (4.0, 19.0), (5.0, 21.0))
+  tab.pointer_up()
+  expect tab.value("From the left fence") == "4.00" and tab.is_focused("Drain on the plan")
+  start_drag(tab, (6.0, 22.0), (7.0, 22.5))
+  tab.pointer_up()
+  tab.press("left")
+  expect saved_plan(tab).needs.patches == [patch(:drain, 390, 2000, 300, 250), bed]
+  start_drag(tab, (12.0, 22.0), (8.0, 19.0))
+  tab.pointer_up()
+  expect shed_walls(tab) == (590, 1780, 400, 300)
 }
 
 test "an answer that's still being typed survives a drag" {

@@ -1,20 +1,34 @@
-// The buildings and the shed on the plan, as things that can be picked up.
+// The patches, the buildings and the shed on the plan, as things that can be picked up.
 import ./dragging { Grip }
 import ./editing { Piece }
 import ./frame { Frame }
 import ./geometry { Side }
 import ./hand
+import ./patches_view { PatchGround }
+import ./plan { Patch }
 import ./roofs_view { BuildingRoof, ShedRoof }
 import ./ruling { sticks_out }
 import ./state
-import ./wording { building_name }
+import ./wording { building_name, patch_name }
 
 // Anything that's drawn smaller than this is hard to grab, and handles would hide it.
 const finger = 32.0
 
 pub view Pieces(frame: Frame) {
-  (site, shed) = (state.shown.site, state.shown.shed)
+  (site, shed, needs) = (state.shown.site, state.shown.shed, state.shown.needs)
 
+  for index in largest_first(needs.patches) {
+    area = frame.area(needs.patches[index].bounds())
+    <Movable
+      piece={:patch(index)}
+      id="patch-{index}"
+      class="patch"
+      aria-label="{patch_name(needs, index)} on the plan"
+    >
+      <circle class="reach" cx={area.middle().x} cy={area.middle().y} r={finger / 2.0}/>
+      <PatchGround area={area}/>
+    </Movable>
+  }
   for index, building in site.buildings key index {
     name = building_name(site, index)
     <Movable
@@ -39,6 +53,11 @@ pub view Pieces(frame: Frame) {
     <circle class="reach" cx={middle.x} cy={middle.y} r={finger / 2.0}/>
     <ShedRoof shed={shed} frame={frame}/>
   </Movable>
+}
+
+// A drain in a patio has to be on top, or it couldn't be picked up.
+fn largest_first(patches: [Patch]) -> List<Int> {
+  List.filled_by(patches.size, index => index).sorted_by(index => -patches[index].bounds().area())
 }
 
 view Movable(piece: Piece, children: view(), ...g) {

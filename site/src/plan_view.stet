@@ -1,11 +1,12 @@
 // The plan of the lot, from above.
 import ./alternatives
 import ./editing { nearer }
-import ./frame { Frame, Point }
+import ./frame { Area, Frame, Point }
 import ./geometry { Side }
 import ./ground_view { Lawn, Streets }
 import ./guide
 import ./hand
+import ./patches_view { PatchEdges }
 import ./pieces_view { Handles, Pieces }
 import ./plan { Plan }
 import ./ruling { sticks_out }
@@ -35,9 +36,13 @@ pub view PlanDrawing() {
       >
         <line x1="1" y1="0" x2="1" y2="7"/>
       </pattern>
+      <pattern id="dots" width="7" height="7" patternUnits="userSpaceOnUse">
+        <circle cx="3.5" cy="3.5" r="1.1"/>
+      </pattern>
       <Streets lot={state.shown.site.lot} frame={@frame}/>
       <Lawn current={state.shown} frame={@frame}/>
       <Pieces frame={@frame}/>
+      <PatchEdges needs={state.shown.needs} frame={@frame} taken={taken(state.shown, @frame)}/>
       if alternatives.outlined is some(suggestion) {
         <Rectangle class="outline-halo" area={@frame.area(suggestion.shed.roof_outline())}/>
         <Rectangle class="outline" area={@frame.area(suggestion.shed.roof_outline())}/>
@@ -56,6 +61,9 @@ pub view PlanDrawing() {
         <li><span class="swatch open-ground"></span>"Room for these walls"</li>
         <li><span class="swatch height-band"></span>"Needs a lower roof"</li>
         <li><span class="swatch setback-band"></span>"Keep clear"</li>
+        if not state.shown.needs.patches.is_empty() {
+          <li><span class="swatch own-patch"></span>"Your patches"</li>
+        }
         if state.shown.site.buildings.any(it => sticks_out(state.shown.site.lot, it)) {
           <li><span class="swatch off-lot"></span>"Off the lot, and not counted"</li>
         }
@@ -64,17 +72,23 @@ pub view PlanDrawing() {
   </figure>
 }
 
-// The name goes on the side that's toward the middle of the lot.
 view ShedName(current: Plan, frame: Frame) {
-  roof = frame.area(current.shed.roof_outline())
-  y = if nearer(current, :front) == :rear { roof.y + roof.height + 22.0 } else { roof.y - 22.0 }
   words = "Shed {size(current.shed.width, current.shed.depth)}"
 
-  <Tag
-    class="shed-name"
-    at={Point { x: roof.middle().x.clamp(70.0, frame.width - 70.0), y }}
-    words={words}
-  />
+  <Tag class="shed-name" at={shed_name_place(current, frame).middle()} words={words}/>
+}
+
+// The name goes on the side that's toward the middle of the lot.
+fn shed_name_place(current: Plan, frame: Frame) -> Area {
+  roof = frame.area(current.shed.roof_outline())
+  y = if nearer(current, :front) == :rear { roof.y + roof.height + 22.0 } else { roof.y - 22.0 }
+  Area.around(Point { x: roof.middle().x.clamp(70.0, frame.width - 70.0), y }, 140.0, 20.0)
+}
+
+// Where a patch's name would be hidden, or mistaken for a roof's.
+fn taken(current: Plan, frame: Frame) -> List<Area> {
+  roofs = current.site.roof_outlines() + [current.shed.roof_outline()]
+  roofs.map(it => frame.area(it)) + [shed_name_place(current, frame)]
 }
 
 // These go along the boundaries that are further from the shed, out of the way of its own labels,

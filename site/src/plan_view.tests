@@ -1,6 +1,6 @@
 import test_tabs { BrowserTab, css }
-import ./helpers { drawn, house, number_in, open_site, open_with, shed_at, unbroken }
-import ./plan { Lot, Roof, Site }
+import ./helpers { drawn, house, number_in, open_site, open_with, patch, shed_at, unbroken }
+import ./plan { Lot, Needs, Roof, Site }
 
 with test_tabs
 
@@ -76,6 +76,33 @@ test "the lot's size isn't written over a building that sticks out" {
   depth = tab.bounding_box(css(".lot-size", text: unbroken("30.00 m")))
   walls = tab.bounding_box(css(".building .roof"))
   expect width.y + width.height < walls.y and walls.x + walls.width < depth.x
+}
+
+test "each patch is drawn and named, and is left out of the room for the walls" {
+  patches = [patch(:drain, 300, 2000, 50, 50), patch(:patio, 0, 1800, 500, 400)]
+  tab = open_with(corner, shed_at(700, 2000), needs: Needs { patches })
+  expect drawn(tab, "#patch-0 .ground") == (300, 2000, 50, 50)
+  expect drawn(tab, "#patch-1 .ground") == (0, 1800, 500, 400)
+  expect tab.texts(css(".patch-edge")) == ["Drain", "Patio"]
+  expect drawn(tab, ".open-ground + .no-room") == (300, 2000, 50, 50)
+  expect drawn(tab, ".no-room + .no-room") == (100, 1800, 400, 400)
+  expect tab.texts(css(".legend li")).last() == some("Your patches")
+  expect tab.count(css(".building")) == 1
+}
+
+test "a patch's name keeps off the shed's, a roof and another patch's" {
+  patches = [
+    patch(:tree, 800, 1750, 200, 200), patch(:patio, 0, 0, 1900, 2200),
+    patch(:path, 0, 0, 1900, 2200),
+  ]
+  tab = open_with(corner, shed_at(700, 2000), needs: Needs { patches })
+  names = ["Tree", "Patio", "Path"].map(it => css(".patch-edge text", text: it))
+  boxes = (names + [css(".shed-name"), css(".building")]).map(it => tab.bounding_box(it))
+  for i in 0..3 {
+    for other in boxes[i + 1..] {
+      expect boxes[i].y + boxes[i].height <= other.y or other.y + other.height <= boxes[i].y
+    }
+  }
 }
 
 // Where one edge of a rectangle is, in the drawing's own units.

@@ -9,6 +9,8 @@
   --timber-failing: light-dark(#d2603c, #d0694a);
   --timber-qualified: light-dark(#b9831f, #c08f33);
   --off-lot: light-dark(#f7c873, #7a5717);
+  --patch: light-dark(#8a3f8f, #e0a6e4);
+  --patch-wash: light-dark(#f6e6f4, #412c45);
 }
 
 .plan > svg {
@@ -31,6 +33,7 @@
 .setback-band { fill: var(--kept-clear) }
 .height-band { fill: var(--low-ground); background: var(--low-ground) }
 .open-ground { fill: var(--lawn); background: var(--lawn) }
+.no-room { fill: var(--patch-wash) }
 .boundary { fill: none; stroke: light-dark(#6d5b3e, #b5a37f); stroke-width: 2.5 }
 
 .building {
@@ -38,6 +41,29 @@
   .walls, .counted { fill: light-dark(#d9dbdc, #4b5057); stroke: light-dark(#7c828a, #8d939b) }
   text { font-weight: 600 }
   &.sticks-out .walls { fill: var(--off-lot); stroke: var(--doubt); stroke-width: 4; stroke-dasharray: 7 4 }
+}
+
+/* A patch is hers and not the city's, so it has a colour of its own, and dots for hatching. */
+#dots circle { fill: var(--patch); opacity: 0.55 }
+.patch .ground { fill: var(--patch-wash); fill-opacity: 0.6 }
+.patch:focus-visible .ground { stroke: var(--ink); stroke-width: 5 }
+
+.patch-edge {
+  pointer-events: none;
+
+  rect { fill: none; stroke: var(--patch); stroke-width: 1.8 }
+  .halo { stroke: var(--sheet); stroke-width: 3.5; opacity: 0.8 }
+
+  text {
+    fill: var(--patch);
+    stroke: var(--sheet);
+    stroke-width: 3.5;
+    stroke-linejoin: round;
+    paint-order: stroke;
+    font-size: 12px;
+    font-style: italic;
+    font-weight: 600;
+  }
 }
 
 .shed {
@@ -90,13 +116,18 @@ figure .plate-words { font-weight: 600; font-variant-numeric: tabular-nums }
   background: repeating-linear-gradient(135deg, var(--kept-clear) 0 3px, var(--hatch) 3px 4px);
 }
 
+.swatch.own-patch {
+  border-color: var(--patch);
+  background: radial-gradient(var(--patch) 25%, var(--patch-wash) 30%) 0 0 / 4px 4px;
+}
+
 .swatch.off-lot { border: 2px dashed var(--doubt); background: var(--off-lot) }
 
 .outline, .outline-halo { fill: none; pointer-events: none; stroke-linejoin: round }
 .outline-halo { stroke: var(--sheet); stroke-width: 4; opacity: 0.8 }
 .outline { fill: var(--idea); fill-opacity: 0.14; stroke: var(--idea); stroke-width: 2.2; stroke-dasharray: 6 4 }
 
-.building, .shed {
+.building, .shed, .patch {
   cursor: grab;
   outline: none;
 
