@@ -1,10 +1,12 @@
 // The suggestions for the plan that's shown, and which of them is outlined on the drawings.
 import icons { Icon }
 import ./advice
-import ./plan { Plan, min_shed_side }
+import ./impasse { impasse }
+import ./needs { will_do }
+import ./needs_wording { impasse_words }
+import ./plan { Needs, Plan }
 import ./state
 import ./suggestions { Suggestion, Way, suggestions }
-import ./units { size }
 
 live offered = suggestions(state.shown.site, state.shown.needs, state.shown.shed)
 var pointed_at: Way? = none
@@ -18,20 +20,27 @@ fn adopt(suggestion: Suggestion) {
 }
 
 pub view Alternatives() {
-  if state.failures.is_empty() { return }
+  (site, needs, shed) = (state.shown.site, state.shown.needs, state.shown.shed)
+
+  if will_do(site, needs, shed) { return }
 
   <section class="alternatives">
-    <h2>"To avoid the permit"</h2>
-    if @offered.is_empty() {
-      <p class="no-way">
-        "Nothing will do it. Even a low shed of {size(min_shed_side, min_shed_side)} breaks a rule wherever it stands on this lot, so you'll have to apply."
-      </p>
-    } else {
+    <h2>
+      if state.failures.is_empty() { "To suit your needs" } else { "To avoid the permit" }
+    </h2>
+    if not @offered.is_empty() {
       <ul>
         for suggestion in @offered { <Alternative suggestion={suggestion}/> }
       </ul>
+      and_needs = if needs == Needs {} { "" } else { " and keeps all of your needs" }
       <p class="muted">
-        "Each passes every check. The one that's marked is outlined in blue on the drawings."
+        "Each passes every check{and_needs}. The one that's marked is outlined in blue on the drawings."
+      </p>
+    } else if impasse(site, needs, shed) is some(reason) {
+      <p class="no-way">{impasse_words(state.shown, reason)}</p>
+    } else {
+      <p class="on-hold">
+        "No suggestion enlarges or raises the shed. Make it as large and as high as you need, or ask for less, to see what can be done."
       </p>
     }
   </section>

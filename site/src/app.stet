@@ -5,6 +5,7 @@ import widgets/shortcuts { Command }
 import widgets/toasts
 import ./alternatives { Alternatives }
 import ./elevation_view { Elevations }
+import ./needs_view { UnmetNeeds }
 import ./plan_view { PlanDrawing }
 import ./questions { Questions }
 import ./rules_view { Rules }
@@ -46,7 +47,7 @@ view Page() {
     <main class="desk">
       <Questions/>
       <div class="drawings"><PlanDrawing/><Elevations/></div>
-      <div class="answer"><Verdict/><Alternatives/><Passes/></div>
+      <div class="answer"><Verdict/><UnmetNeeds/><Alternatives/><Passes/></div>
       <Rules/>
     </main>
     <VerdictStrip/>

@@ -4,8 +4,11 @@ import ./advice { headline, instructions }
 import ./examples
 import ./geometry { Side }
 import ./helpers {
-  boundary, garden_plan, house, open_site, open_with, read_out, saved_plan, shed_at, unbroken,
+  boundary, garden_plan, house, needy_plan, open_site, open_with, read_out, saved_plan, shed_at,
+  unbroken,
 }
+import ./needs { will_do }
+import ./needs_wording { shortfalls, trespasses }
 import ./plan { Building, Lot, Plan, Roof, Shed, Site }
 import ./suggestions { suggestions }
 import ./verdict { findings }
@@ -78,7 +81,9 @@ fn expect_the_whole_answer(tab: BrowserTab, current: Plan) {
   offered = suggestions(current.site, current.needs, current.shed)
   offers = offered.flat_map(it => [headline(current, it), instructions(current, it)])
   expect_shown(tab, ".alternatives li :is(h3, p)", offers)
-  expect tab.count(css(".no-way")) == if is_exempt or not offered.is_empty() { 0 } else { 1 }
+  expect_shown(tab, ".unmet li", shortfalls(current) + trespasses(current))
+  has_way = will_do(current.site, current.needs, current.shed) or not offered.is_empty()
+  expect tab.count(css(".no-way")) == if has_way { 0 } else { 1 }
 }
 
 test "the page shows the whole answer for each garden, and a button takes just its own shed" {
@@ -94,6 +99,20 @@ test "the page shows the whole answer for each garden, and a button takes just i
       expect_shown(tab, ".ruling h2", [pass_on(current.site)])
       tab.click("Undo")
     }
+  }
+}
+
+test "her needs change nothing in the verdict, and a button leaves them as they were" {
+  set_time_limit(120s)
+  tab = open_tab("/")
+  for seed in 0..16 {
+    current = needy_plan(seed)
+    tab.store(:local, "plan", json.encode(current))
+    expect_the_whole_answer(tab, current)
+    suggestion = suggestions(current.site, current.needs, current.shed).first() else continue
+    tab.click("Use this: {headline(current, suggestion)}")
+    expect saved_plan(tab) == Plan { ..current, shed: suggestion.shed }
+    expect_shown(tab, ".ruling h2, .unmet, .alternatives", [pass_on(current.site)])
   }
 }
 

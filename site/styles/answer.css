@@ -97,6 +97,18 @@
   .limit::before { width: 2px; background: var(--ink) }
 }
 
+.unmet {
+  padding: 0.7rem 1rem;
+  border: 1px solid color-mix(in srgb, var(--patch) 40%, var(--sheet));
+  border-radius: 14px;
+  background: var(--patch-wash);
+  color: var(--ink);
+
+  h2 { margin-bottom: 0.3rem; color: var(--patch) }
+  li { margin: 0; font-size: 0.95rem; font-weight: 600 }
+  p { margin-top: 0.3rem; font-size: 0.85rem; line-height: 1.4 }
+}
+
 .alternatives {
   h2 { padding-inline: 0.25rem }
   ul { display: grid; gap: 0.45rem }
@@ -120,5 +132,5 @@
   li.outlined { border: 1.5px dashed var(--idea); background: var(--idea-wash) }
   li p { color: var(--muted-foreground); font-size: 0.87rem; line-height: 1.4 }
   > p { padding: 0.45rem 0.25rem 0; font-size: 0.85rem }
-  .no-way { padding-top: 0; font-size: 1rem }
+  .no-way, .on-hold { padding-top: 0; font-size: 1rem }
 }
