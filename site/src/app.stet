@@ -6,6 +6,7 @@ import widgets/toasts
 import ./alternatives { Alternatives }
 import ./elevation_view { Elevations }
 import ./needs_view { UnmetNeeds }
+import ./paper_view { Measurements }
 import ./plan_view { PlanDrawing }
 import ./questions { Questions }
 import ./rules_view { Rules }
@@ -48,6 +49,7 @@ view Page() {
       <Questions/>
       <div class="drawings"><PlanDrawing/><Elevations/></div>
       <div class="answer"><Verdict/><UnmetNeeds/><Alternatives/><Passes/></div>
+      <Measurements/>
       <Rules/>
     </main>
     <VerdictStrip/>

@@ -1,5 +1,5 @@
 /* How the page folds for a tablet, a phone and a printer. */
-.verdict-strip { display: none }
+.verdict-strip, .measurements { display: none }
 
 @media screen and (max-width: 84rem) {
   .desk { grid-template-columns: 20.5rem minmax(0, 1fr) 22.5rem }
@@ -59,9 +59,22 @@
   html, body { background: none }
   .page { padding: 0; print-color-adjust: exact }
   .toolbar, .questions, .handles, #plan-hint, .alternatives button { display: none }
-  .desk { grid-template: "drawings answer" auto "rules answer" 1fr / 1fr 1fr }
+  .desk { grid-template: "drawings answer" auto "measurements answer" auto "rules answer" 1fr / 1fr 1fr }
   .drawings { position: static }
   .plan > svg { height: 24rem }
   .elevations { grid-template-columns: 1fr 1fr; gap: 0.5rem }
   li, figure { break-inside: avoid }
+
+  .measurements {
+    grid-area: measurements;
+    display: grid;
+    gap: 0.6rem;
+    padding-inline: 0.4rem;
+    font-size: 0.87rem;
+    line-height: 1.45;
+
+    h2 { margin: 0; font-size: 1.05rem }
+    ul { margin: 0; padding-left: 1.2rem }
+    li { margin: 0.35rem 0 0 }
+  }
 }

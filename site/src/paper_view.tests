@@ -1,0 +1,37 @@
+import test_tabs { css }
+import ./examples { Example }
+import ./helpers { open_with, patch, plan_a }
+import ./plan { Needs }
+
+with test_tabs
+
+test "the paper has the patio, how far the shed is onto it, and the ways off it" {
+  (start, patio) = (Example.empty.plan(), patch(:patio, 450, 1900, 300, 400))
+  tab = open_with(start.site, start.shed, needs: Needs { patches: [patio] })
+  expect not tab.is_visible(css(".measurements"))
+  tab.set_printing(true)
+  expect tab.texts(css(".measurements :is(h2, li)")) == [
+    "Your needs",
+    "Patio to stay off: 3.00 × 4.00 m, 4.50 m from the left fence and 19.00 m from the front street.",
+  ]
+  expect tab.texts(css(".patch-edge, .ruling h2, .unmet li"))
+    == ["Patio", "No permit needed", "The shed is 0.50 m onto the patio."]
+  expect tab.texts(css(".passes p")).any(it => it.starts_with("Roofs cover 9.86 m²,"))
+  headlines = tab.texts(css(".alternatives h3"))
+  expect headlines.has("Move it 0.50 m to the left") and headlines.has("Trim it to 2.50 × 2.50 m")
+}
+
+test "the paper lists each need and each building, and says if nothing will do" {
+  var site = copy plan_a.site
+  site.buildings[1].overhang = 15
+  tab = open_with(site, plan_a.shed, needs: Needs { breadth: 400, eaves: 230, peak: 500 })
+  tab.set_printing(true)
+  expect tab.texts(css(".measurements li")) == [
+    "Least size: 1.50 × 4.00 m, either way round.",
+    "Least height of the roof: 2.30 m.",
+    "Least height of a ridge or high edge: 5.00 m, which a flat roof ignores.",
+    "House: 9.00 × 11.00 m, 6.00 m from the left fence and 6.00 m from the front street, with no overhang.",
+    "Garage: 5.00 × 7.00 m, 0.50 m from the left fence and 6.00 m from the front street, with an overhang of 0.15 m.",
+  ]
+  expect tab.has_text(css(".no-way"), "There's a way if you give up the least size.")
+}
