@@ -42,11 +42,11 @@ pub view PlanDrawing() {
       <Streets lot={state.shown.site.lot} frame={@frame}/>
       <Lawn current={state.shown} frame={@frame}/>
       <Pieces frame={@frame}/>
-      <PatchEdges needs={state.shown.needs} frame={@frame} taken={taken(state.shown, @frame)}/>
       if alternatives.outlined is some(suggestion) {
         <Rectangle class="outline-halo" area={@frame.area(suggestion.shed.roof_outline())}/>
         <Rectangle class="outline" area={@frame.area(suggestion.shed.roof_outline())}/>
       }
+      <PatchEdges needs={state.shown.needs} frame={@frame} taken={taken(state.shown, @frame)}/>
       <ShedName current={state.shown} frame={@frame}/>
       <LotSize current={state.shown} frame={@frame}/>
       <ShedDistances current={state.shown} frame={@frame}/>
