@@ -1,8 +1,10 @@
 // Why nothing will do, when nothing will.
-import ./needs { is_big_enough, keeps_heights, keeps_size }
-import ./paring { least_sizes, nothing_will_do, pared }
+import ./lowering { with_overhang }
+import ./needs { is_big_enough, is_usable, keeps_heights, keeps_size }
+import ./paring { least_sizes, less_is_exempt, lowest, no_cut_will_do, nothing_will_do, pared }
 import ./plan { Level, Needs, Shed, Site }
 import ./reshaping { turns }
+import ./restoring { is_cut_down }
 import ./zoning { is_exempt }
 
 // A patch is known by its place in the list.
@@ -32,7 +34,14 @@ pub fn impasse(site: Site, needs: Needs, shed: Shed) -> Impasse? {
     }
   }
 
-  if not has_a_way(site, Needs {}, shed) { return :no_room }
+  if not has_a_way(site, Needs {}, shed) {
+    prove every other: Shed { not is_exempt(site, other) } by {
+      if is_exempt(site, other) { hers_could_stand_there(site, shed, other) }
+    }
+
+    return :no_room
+  }
+
   if not is_big_enough(needs, shed) or has_a_way(site, needs, shed) { return none }
   :needs_clash(each_need(needs).filter(need => has_a_way(site, without(needs, need), shed)))
 }
@@ -40,6 +49,17 @@ pub fn impasse(site: Site, needs: Needs, shed: Shed) -> Impasse? {
 // No shed at all can stand on this lot.
 spec fn has_no_room(site: Site) -> Bool {
   every shed: Shed { not is_exempt(site, shed) }
+}
+
+// Wherever any shed can stand, so can the least of hers.
+proof fn hers_could_stand_there(site: Site, shed: Shed, other: Shed) {
+  require is_exempt(site, other)
+  claim not no_cut_will_do(site, Needs {}, shed)
+
+  roof = with_overhang(lowest(Needs {}, shed), 0).roof
+  least = Shed { ..other, width: plan.min_shed_side, depth: plan.min_shed_side, roof }
+  less_is_exempt(site, other, least)
+  prove is_cut_down(shed, least) and is_usable(site, Needs {}, least)
 }
 
 fn has_a_way(site: Site, needs: Needs, shed: Shed) -> Bool {

@@ -4,6 +4,7 @@
 // the boundaries on both sides of it. A ridge may then need a centimetre more between its walls, to
 // fall in the very middle, and a lean-to may need its overhang, to hold its high edge out over a
 // patch or a neighbouring roof.
+import ./coverage
 import ./geometry { Side }
 import ./lowering { capped, with_overhang }
 import ./moving { anywhere, nearest_place }
@@ -11,7 +12,7 @@ import ./needs { holds_least_size, is_usable, least_height, least_size }
 import ./plan { Needs, Shed, ShedSide, Site }
 import ./reshaping { faced, resized }
 import ./restoring { is_cut_down }
-import ./zoning { distance_for, fence_setback, height_at_boundary }
+import ./zoning { distance_for, fence_setback, height_at_boundary, is_exempt, keeps_height }
 
 // Wherever it stood and however it was cut down, it would break a rule or a need.
 pub spec fn no_cut_will_do(site: Site, needs: Needs, shed: Shed) -> Bool {
@@ -52,14 +53,32 @@ pub fn pared(site: Site, needs: Needs, shed: Shed, width: ShedSide, depth: ShedS
   if nearest_place(site, needs, bare, anywhere) is some(placed) { return placed }
   match shed.roof.shape {
     :flat => {}
-    :gable => return nearest_place(site, needs, with_ridge_shifted(shed, bare), anywhere)
+    :gable => {
+      shifted = with_ridge_shifted(shed, bare)
+      if nearest_place(site, needs, shifted, anywhere) is some(placed) { return placed }
+    }
     :lean_to => for overhang in 1..=min(shed.roof.overhang, helpful_overhang(bare)) {
+      invariant every less in 0..overhang { stands_nowhere(site, needs, with_overhang(bare, less)) }
+
       reaching = with_overhang(bare, overhang)
       if nearest_place(site, needs, reaching, anywhere) is some(placed) { return placed }
     }
   }
 
+  prove every other: Shed {
+    if other.width >= width and other.depth >= depth and is_cut_down(shed, other) {
+      not is_usable(site, needs, other)
+    }
+  } by {
+    prove stands_nowhere(site, needs, tried_for(shed, bare, other))
+    if is_usable(site, needs, other) { a_pared_one_will_do(site, needs, shed, bare, other) }
+  }
+
   none
+}
+
+spec fn stands_nowhere(site: Site, needs: Needs, shed: Shed) -> Bool {
+  moving.none_is_nearer(site, needs, shed, anywhere, none)
 }
 
 // A centimetre more across the ridge, if the shed has it to give, moves the ridge by a half.
@@ -75,4 +94,59 @@ fn with_ridge_shifted(shed: Shed, bare: Shed) -> Shed {
 // the walls may stand.
 fn helpful_overhang(bare: Shed) -> Int {
   distance_for(bare, :peak, bare.roof.facing.opposite()) - fence_setback
+}
+
+// If some cut-down shed will do, so does one of those that `pared` tries, inside its walls.
+proof fn a_pared_one_will_do(site: Site, needs: Needs, shed: Shed, bare: Shed, other: Shed) {
+  require is_cut_down(shed, other) and is_usable(site, needs, other)
+  require bare.roof == with_overhang(lowest(needs, shed), 0).roof
+  require holds_least_size(needs, bare.width, bare.depth)
+  require bare.width <= other.width and bare.depth <= other.depth
+  claim not stands_nowhere(site, needs, tried_for(shed, bare, other))
+
+  tried = tried_for(shed, bare, other)
+  (x, y) = place_within(other, tried)
+  less = tried.at(x, y)
+  prove other.walls().encloses(less.walls())
+  prove every side: Side { keeps_height(site.lot, less, side) } by { cases side }
+
+  less_is_exempt(site, other, less)
+  prove is_usable(site, needs, tried.at(x, y))
+}
+
+spec fn tried_for(shed: Shed, bare: Shed, other: Shed) -> Shed {
+  across_ridge = shed.roof.facing.turned()
+  is_odd = (other.span(across_ridge) - bare.span(across_ridge)) % 2 == 1
+  match shed.roof.shape {
+    :flat => bare
+    :gable => if is_odd { with_ridge_shifted(shed, bare) } else { bare }
+    :lean_to => with_overhang(bare, max(0, min(other.roof.overhang, helpful_overhang(bare))))
+  }
+}
+
+// The ridge, or the wall under the high edge, stays where it was.
+spec fn place_within(other: Shed, less: Shed) -> (Int, Int) {
+  (across, along) = (other.width - less.width, other.depth - less.depth)
+  match (other.roof.shape, other.roof.facing) {
+    (:gable, :front | :rear) => (other.x + across / 2, other.y)
+    (:gable, :left | :right) => (other.x, other.y + along / 2)
+    (:lean_to, :right) => (other.x + across, other.y)
+    (:lean_to, :rear) => (other.x, other.y + along)
+    else => (other.x, other.y)
+  }
+}
+
+// Only the height limit can refuse a shed that's inside one that passes.
+pub proof fn less_is_exempt(site: Site, more: Shed, less: Shed) {
+  require is_exempt(site, more) and more.walls().encloses(less.walls())
+  require less.roof.overhang <= more.roof.overhang
+  require every side: Side { keeps_height(site.lot, less, side) }
+  claim is_exempt(site, less)
+
+  coverage.larger_rect_covers_more(
+    site.lot.bounds(),
+    less.roof_outline(),
+    more.roof_outline(),
+    site.roof_outlines(),
+  )
 }
