@@ -3,8 +3,9 @@ import ./lowering { with_overhang }
 import ./needs { is_big_enough, is_usable, keeps_heights, keeps_size }
 import ./paring { least_sizes, less_is_exempt, lowest, no_cut_will_do, nothing_will_do, pared }
 import ./plan { Level, Needs, Shed, Site }
-import ./reshaping { turns }
+import ./reshaping { faced, turns }
 import ./restoring { is_cut_down }
+import ./suggestions { suggestions }
 import ./zoning { is_exempt }
 
 // A patch is known by its place in the list.
@@ -44,6 +45,17 @@ pub fn impasse(site: Site, needs: Needs, shed: Shed) -> Impasse? {
 
   if not is_big_enough(needs, shed) or has_a_way(site, needs, shed) { return none }
   :needs_clash(each_need(needs).filter(need => has_a_way(site, without(needs, need), shed)))
+}
+
+// Unless her shed will do as it is, or is too small for her, she gets a suggestion or an impasse,
+// and never both.
+pub proof fn she_gets_one_answer(site: Site, needs: Needs, shed: Shed) {
+  require is_big_enough(needs, shed) and not is_usable(site, needs, shed)
+  claim suggestions(site, needs, shed).is_empty() == (impasse(site, needs, shed) is not none)
+
+  if suggestions(site, needs, shed).first() is some(it) {
+    prove is_cut_down(faced(shed, it.shed.roof.facing), it.shed)
+  }
 }
 
 // No shed at all can stand on this lot.

@@ -1,7 +1,6 @@
 import ./helpers { house, needy_plan, no_needs, open_site, patch, shed_at, slim_plan }
 import ./needs { will_do }
 import ./plan { Roof }
-import ./suggestions { suggestions }
 
 const whole_lot = patch(:flower_bed, 0, 0, 2000, 3000)
 

@@ -29,6 +29,10 @@ pub fn suggestions(site: Site, needs: Needs, shed: Shed) -> List<Suggestion> {
   claim if result.size > 2 { result.all(it => it.way != :mix) }
   claim if is_usable(site, needs, shed) { result.is_empty() }
 
+  // She's never told to build anything larger or higher than she asked for.
+  claim every it in result { is_no_more_than(shed, it.shed) }
+  claim if not is_big_enough(needs, shed) { result.is_empty() }
+
   // If one kind of change can keep both the rules and her needs, the least such change is on the
   // list.
   claim if not is_usable(site, needs, shed) { has_each_least(site, needs, shed, result) }
@@ -71,6 +75,14 @@ pub fn suggestions(site: Site, needs: Needs, shed: Shed) -> List<Suggestion> {
   found.sort_by(it => it.effort(shed))
   proof least_stay_listed(site, needs, shed, singles, found)
   found
+}
+
+spec fn is_no_more_than(before: Shed, after: Shed) -> Bool {
+  max(after.width, after.depth) <= max(before.width, before.depth)
+    and min(after.width, after.depth) <= min(before.width, before.depth)
+    and after.roof.eaves <= before.roof.eaves
+    and after.roof.peak <= before.roof.peak
+    and after.roof.overhang <= before.roof.overhang
 }
 
 // A suggestion changes only what its name says. These don't use the searches' own helpers, so that
