@@ -71,6 +71,8 @@ proof fn hers_could_stand_there(site: Site, shed: Shed, other: Shed) {
   roof = with_overhang(lowest(Needs {}, shed), 0).roof
   least = Shed { ..other, width: plan.min_shed_side, depth: plan.min_shed_side, roof }
   less_is_exempt(site, other, least)
+
+  // Whatever her roof's shape, that's one of the sheds that hers can be cut down to.
   prove is_cut_down(shed, least) and is_usable(site, Needs {}, least)
 }
 

@@ -98,6 +98,12 @@ pub proof fn following_the_steps_passes(current: Plan, suggestion: Suggestion, b
   require suggestions.suggestions(current.site, current.needs, current.shed).has(suggestion)
   require is_built_by(current, steps(current, suggestion), built)
   claim is_usable(current.site, current.needs, built)
+
+  // It's the suggested shed in all that the rules and her needs look at.
+  prove is_usable(current.site, current.needs, suggestion.shed)
+  prove is_as_named(current.shed, suggestion)
+  prove looks_the_same(built, suggestion.shed)
+  prove built.roof_outline() == suggestion.shed.roof_outline()
 }
 
 // A flat roof's `peak` is only remembered, and isn't built.

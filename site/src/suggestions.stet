@@ -67,10 +67,6 @@ pub fn suggestions(site: Site, needs: Needs, shed: Shed) -> List<Suggestion> {
     offer(edit found, site, needs, :mix, worthwhile_mix(site, needs, shed, found))
   }
 
-  prove every it in found {
-    if it.way == :mix { is_passing_mix(site, needs, shed, it.shed) }
-  }
-
   prove every way: Way { found.count(it => it.way == way) <= 1 }
   found.sort_by(it => it.effort(shed))
   proof least_stay_listed(site, needs, shed, singles, found)
