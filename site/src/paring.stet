@@ -3,16 +3,16 @@
 // Less is nearly always easier to place. The exceptions are where a high peak has to stay far from
 // the boundaries on both sides of it. A ridge may then need a centimetre more between its walls, to
 // fall in the very middle, and a lean-to may need its overhang, to hold its high edge out over a
-// patch or a neighbouring roof.
+// patch, or toward a building.
 import ./coverage
 import ./geometry { Side }
 import ./lowering { capped, with_overhang }
 import ./moving { anywhere, nearest_place }
 import ./needs { holds_least_size, is_usable, least_height, least_size }
-import ./plan { Needs, Shed, ShedSide, Site }
+import ./plan { Lot, Needs, Shed, ShedSide, Site }
 import ./reshaping { faced, resized }
 import ./restoring { is_cut_down }
-import ./zoning { distance_for, fence_setback, height_at_boundary, is_exempt, keeps_height }
+import ./zoning { distance_for, height_at_boundary, is_exempt, keeps_height, setback }
 
 // Wherever it stood and however it was cut down, it would break a rule or a need.
 pub spec fn no_cut_will_do(site: Site, needs: Needs, shed: Shed) -> Bool {
@@ -52,12 +52,12 @@ pub fn pared(site: Site, needs: Needs, shed: Shed, width: ShedSide, depth: ShedS
   bare = with_overhang(resized(lowest(needs, shed), width, depth), 0)
   if nearest_place(site, needs, bare, anywhere) is some(placed) { return placed }
   match shed.roof.shape {
-    :flat => {}
-    :gable => {
-      shifted = with_ridge_shifted(shed, bare)
-      if nearest_place(site, needs, shifted, anywhere) is some(placed) { return placed }
+    :gable if not shed.roof.facing.is_flank() => {
+      wider = with_ridge_shifted(shed, bare)
+      if nearest_place(site, needs, wider, anywhere) is some(placed) { return placed }
     }
-    :lean_to => for overhang in 1..=min(shed.roof.overhang, helpful_overhang(bare)) {
+    :flat | :gable => {}
+    :lean_to => for overhang in 1..=min(shed.roof.overhang, helpful_overhang(site.lot, bare)) {
       invariant every less in 0..overhang { stands_nowhere(site, needs, with_overhang(bare, less)) }
 
       reaching = with_overhang(bare, overhang)
@@ -70,7 +70,7 @@ pub fn pared(site: Site, needs: Needs, shed: Shed, width: ShedSide, depth: ShedS
       not is_usable(site, needs, other)
     }
   } by {
-    prove stands_nowhere(site, needs, tried_for(shed, bare, other))
+    prove stands_nowhere(site, needs, tried_for(site.lot, shed, bare, other))
     if is_usable(site, needs, other) { a_pared_one_will_do(site, needs, shed, bare, other) }
   }
 
@@ -81,19 +81,17 @@ spec fn stands_nowhere(site: Site, needs: Needs, shed: Shed) -> Bool {
   moving.none_is_nearer(site, needs, shed, anywhere, none)
 }
 
-// A centimetre more across the ridge, if the shed has it to give, moves the ridge by a half.
+// A centimetre more of width, if the shed has it to give, moves a ridge sideways by a half. A ridge
+// that runs from side to side has no use for that, as the front street is always far enough away.
 fn with_ridge_shifted(shed: Shed, bare: Shed) -> Shed {
-  if shed.roof.facing.is_flank() {
-    Shed { ..bare, depth: min(bare.depth + 1, shed.depth) }
-  } else {
-    Shed { ..bare, width: min(bare.width + 1, shed.width) }
-  }
+  Shed { ..bare, width: min(bare.width + 1, shed.width) }
 }
 
 // With this much, a lean-to's high edge is far enough from the boundary on its low side wherever
 // the walls may stand.
-fn helpful_overhang(bare: Shed) -> Int {
-  distance_for(bare, :peak, bare.roof.facing.opposite()) - fence_setback
+fn helpful_overhang(lot: Lot, bare: Shed) -> Int {
+  low_side = bare.roof.facing.opposite()
+  distance_for(bare, :peak, low_side) - setback(lot, low_side)
 }
 
 // If some cut-down shed will do, so does one of those that `pared` tries, inside its walls.
@@ -102,9 +100,9 @@ proof fn a_pared_one_will_do(site: Site, needs: Needs, shed: Shed, bare: Shed, o
   require bare.roof == with_overhang(lowest(needs, shed), 0).roof
   require holds_least_size(needs, bare.width, bare.depth)
   require bare.width <= other.width and bare.depth <= other.depth
-  claim not stands_nowhere(site, needs, tried_for(shed, bare, other))
+  claim not stands_nowhere(site, needs, tried_for(site.lot, shed, bare, other))
 
-  tried = tried_for(shed, bare, other)
+  tried = tried_for(site.lot, shed, bare, other)
   (x, y) = place_within(other, tried)
   less = tried.at(x, y)
   prove other.walls().encloses(less.walls())
@@ -114,13 +112,12 @@ proof fn a_pared_one_will_do(site: Site, needs: Needs, shed: Shed, bare: Shed, o
   prove is_usable(site, needs, tried.at(x, y))
 }
 
-spec fn tried_for(shed: Shed, bare: Shed, other: Shed) -> Shed {
-  across_ridge = shed.roof.facing.turned()
-  is_odd = (other.span(across_ridge) - bare.span(across_ridge)) % 2 == 1
+spec fn tried_for(lot: Lot, shed: Shed, bare: Shed, other: Shed) -> Shed {
+  is_odd = (other.width - bare.width) % 2 == 1
   match shed.roof.shape {
-    :flat => bare
-    :gable => if is_odd { with_ridge_shifted(shed, bare) } else { bare }
-    :lean_to => with_overhang(bare, max(0, min(other.roof.overhang, helpful_overhang(bare))))
+    :gable if is_odd and not shed.roof.facing.is_flank() => with_ridge_shifted(shed, bare)
+    :flat | :gable => bare
+    :lean_to => with_overhang(bare, max(0, min(other.roof.overhang, helpful_overhang(lot, bare))))
   }
 }
 
