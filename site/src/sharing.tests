@@ -1,5 +1,6 @@
 import test_tabs { BrowserTab, open_tab }
-import ./helpers { garden_plan, open_with, saved_plan }
+import ./helpers { garden_plan, open_with, patch, plan_a, saved_plan }
+import ./plan { Needs }
 
 with test_tabs
 
@@ -26,6 +27,29 @@ test "a link carries every measurement of a plan" {
   sender.click("Copy link")
   fragment = sender.copied()?.cut('#').1 else panic("no link was copied")
   expect saved_plan(open_tab("/#{fragment}", browser: "friend")) == sent
+}
+
+test "a link carries each of her needs" {
+  needs = Needs {
+    length: 240,
+    breadth: 285,
+    eaves: 210,
+    peak: 300,
+    patches: [patch(:flower_bed, 1, 2, 53, 54)],
+  }
+
+  sender = open_with(plan_a.site, plan_a.shed, needs: needs)
+  sender.click("Copy link")
+  fragment = sender.copied()?.cut('#').1 else panic("no link was copied")
+  expect saved_plan(open_tab("/#{fragment}", browser: "friend")) == Plan { ..plan_a, needs }
+}
+
+test "a link from before there were needs opens with none, even over a plan that has some" {
+  older = `{"site":{"lot":{"width":1850,"depth":3000}},"shed":{"x":700,"y":1500,"width":400,"depth":300,"roof":{"shape":"flat","eaves":240,"peak":240}}}`
+  _ = open_with(plan_a.site, plan_a.shed, needs: Needs { length: 240 })
+  tab = open_tab("/#plan={codec.base64(older)}")
+  tab.click("Open it")
+  expect tab.value("Lot width") == "18.50" and saved_plan(tab).needs == Needs {}
 }
 
 test "a link asks before it replaces someone's own plan" {
