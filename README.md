@@ -1,6 +1,6 @@
 # Does my shed need permission?
 
-A planning guide for Marrowgate, an invented city. It asks about a lot, its streets, what's built there and a new shed, and draws the plan as you answer. It then says whether the shed needs a permit, why, and the smallest move or trim that would avoid one.
+A planning guide for Marrowgate, an invented city. It asks about a lot, its streets, what's built there and a new shed, and draws the plan as you answer. It then says whether the shed needs a permit, why, and the smallest move or trim that would avoid one and still suit your needs.
 
 Go through the six questions, or drag things about on the plan, where Enter or Space opens a piece's measurements. Point at a suggestion to see it outlined, and press **Use this** to take it. The plan is saved in your browser, and can be undone, printed or sent as a link. There's no server.
 
@@ -83,21 +83,24 @@ These hold for every plan that the page accepts. They're about values, and stop 
 - **Every roof counts in full, and overlaps count once.** The covered area equals a count of the lot's square centimetres that have any roof or overhang over them, made from the plan's own measurements (coverage.stet, promises.stet).
 - **Each check is listed once, with its exact measurement, limit and miss,** and one fails just when a permit is needed. A height's miss is at the nearest boundary, and the misses at each further one and at the 4 m cap are exact too (verdict.stet). That the sentence names all of those is only tested.
 - **A pass is plain just when no building's walls cross a boundary,** and each boundary that's crossed is found, with its exact amount (ruling.stet). That the heading, the strip, the warning and the marks show this is only tested.
-- **Every suggestion passes all four rules together,** and changes only what its name says (suggestions.stet).
-- **The smallest change is on the list.** If a move, a trim, a lowering or a cut to the overhang can avoid the permit, the least one of that kind is offered. A shed that needs a permit gets an empty list only if no shed at all could stand on the lot (suggestions.stet).
-- **A mix cuts nothing needlessly.** Where it stands, giving any one wall, height or overhang a centimetre back would call for a permit (restoring.stet).
-- **Following a suggestion's steps gives a shed that passes.** Do what they say and leave the rest alone, and the suggested shed is the only one that you can build (steps.stet). Putting the steps into sentences is only tested.
-- **The checks and the suggestions always come to an end, without a panic,** if there's enough stack and memory. How long they take isn't proved.
-- **A measurement that's allowed is the one that's judged,** without a panic. It changes no other size, except that eaves push the peak up, and moves no other piece, except that the lot's size can move the shed. A building's measurement never moves it the other way, and typing a number over again changes nothing (editing.stet). Which field edits which measurement is only tested.
+- **Every suggestion passes all four rules and keeps all of her needs,** and changes only what its name says. None is larger or higher than her shed, and a shed that's too small or too low for her gets none (suggestions.stet, needs.stet).
+- **The smallest change is on the list.** If a move, a trim, a lowering or a cut to the overhang can keep both the rules and her needs, the least one of that kind is offered. A shed that misses either gets an empty list only if no moving, turning and cutting down would keep both (suggestions.stet, paring.stet).
+- **A mix cuts nothing needlessly.** Where it stands, giving any one wall, height or overhang a centimetre back would call for a permit or put it on a patch (restoring.stet). It turns the shed only if nothing unturned will do (suggestions.stet).
+- **That nothing will do is only found when it's true.** The city is blamed just when no shed at all could stand on the lot. Otherwise a need is named just when giving it up alone would leave a way. A shed that's big enough for her, and won't do as it is, gets either suggestions or that finding (impasse.stet). The sentences, and the amount by which the existing roofs are over, are only tested.
+- **Each miss of a need is exact:** the fewest centimetres that the shed is too small by, how much too low it is, and the least slide that leaves a patch (needs.stet). That the note lists each of them is only tested.
+- **Her needs can't change the verdict.** The verdict is worked out from the site and the shed alone. Setting or clearing a need, or adding, measuring, dragging or removing a patch, changes neither of those (editing.stet, dragging.stet, patches.stet).
+- **Following a suggestion's steps gives a shed that passes and keeps her needs.** Do what they say and leave the rest alone, and the suggested shed is the only one that you can build (steps.stet). Putting the steps into sentences is only tested.
+- **The checks, the suggestions and the search for a need to give up always come to an end, without a panic,** if there's enough stack and memory. How long they take isn't proved.
+- **A measurement that's allowed is the one that's judged,** without a panic. It changes no other size, except that eaves push the peak up, and moves no other piece, except that the lot's size can move the shed. A building's or a patch's measurement never moves it the other way, and typing a number over again changes nothing (editing.stet). Which field edits which measurement is only tested.
 - **No true measurement is refused.** Whatever a piece that stands on the lot measures is within that measurement's range, and nothing can be made longer than the lot (editing.stet). The figures at the ends of each range are only tested.
-- **A new lot size moves no building and resizes nothing.** The shed ends up on the lot if it fits, and keeps its nearest distances if there's room (editing.stet). A row of sizes gives the plan that its last size alone would, and a size that's changed straight back restores the plan exactly (revision.stet). That the page keeps a row going, and ends it when it should, is only tested.
+- **A new lot size moves no building, changes no need and resizes nothing.** The shed ends up on the lot if it fits, and keeps its nearest distances if there's room (editing.stet). A row of sizes gives the plan that its last size alone would, and a size that's changed straight back restores the plan exactly (revision.stet). That the page keeps a row going, and ends it when it should, is only tested.
 - **Moving a piece resizes nothing,** and an arrow key's move goes the whole way or stops at the boundary. A drag or an arrow key leaves a piece on the lot if it fits. Dragging, adding or removing one piece leaves the rest alone. Just where a drag ends up, and that these edits don't panic, are only tested.
 
 ## What's only tested
 
 - **The words.** A builder in advice.tests follows each suggestion from its sentences alone, and has to arrive at the suggested shed. wording.tests reads every figure of a check back from its sentences. Both run on generated plans, and on cases worked out by hand.
-- **That the page shows all of the proved answer,** on screen and with its print styles, and that **Use this** saves the shed that it names (app.tests).
-- **The turn and the mix.** They're proved to pass, but may not be the smallest possible. When they're offered is only tested, and so is the rough measure of trouble that the list is sorted by.
+- **That the page shows all of the proved answer,** on screen and with its print styles, and that **Use this** saves the shed that it names and leaves her needs alone (app.tests). The notes on her needs and the paper's lists are compared with cases worked out by hand.
+- **The turn and the mix.** They're proved to pass, but may not be the smallest possible. When they're offered is only tested, and so is the rough measure of trouble that the list is sorted by, and that a mix widens on both sides at once where a ridge that she needs only fits in the very middle.
 - **That an answer comes in good time,** on generated lots where thousands of places miss the coverage limit by a hair (suggestions.tests).
 - The drawings, reading a typed length, dragging, undo, saving, the notice of an unreadable plan and links. Page tests compare these with answers worked out by hand. The colours have only been looked at, and no test splits the print into sheets.
 
@@ -105,7 +108,7 @@ These hold for every plan that the page accepts. They're about values, and stop 
 
 A plan from a link or from the browser's storage is refused if any measurement is out of its range, and so is a typed length.
 
-The suggestions are worked out afresh at each key and each move of a drag. That's quick for ordinary lots, but took up to half a second for the worst of some 1,800 plans that were made to be hard, with up to eight large buildings and almost no cover to spare.
+The suggestions are worked out afresh at each key and each move of a drag. That's quick for ordinary lots, but took up to half a second for the worst of some 1,800 plans that were made to be hard, with up to eight large buildings and almost no cover to spare. Needs cost most when a lean-to's high edge has to stay near 4 m and nothing will do, which took about a tenth of a second in the worst of 1,500 gardens.
 
 ## The code
 
@@ -113,11 +116,11 @@ It's all in site/src, with its styles in site/styles.
 
 | Part | Files |
 |-|-|
-| The plan and the rules | geometry, plan, coverage, zoning, promises, verdict, ruling |
-| The searches | moving, sliding, trimming, lowering, restoring, suggestions |
-| Changing a plan | editing, revision, buildings, dragging, examples |
-| Words and drawing sums | units, wording, steps, advice, frame, elevation |
+| The plan and the rules | geometry, plan, coverage, zoning, promises, verdict, ruling, needs |
+| The searches | moving, sliding, trimming, lowering, reshaping, paring, restoring, suggestions, impasse |
+| Changing a plan | editing, revision, buildings, patches, dragging, examples |
+| Words and drawing sums | units, wording, needs_wording, steps, advice, frame, elevation |
 | State | state, guide, hand, sharing, replacing, alternatives |
-| Views | app, toolbar, the questions, length_field, shapes, and each `_view` |
+| Views | app, toolbar, the questions, length_field, piece_row, shapes, and each `_view` |
 
-It uses Stet's look, icons, tabs, menus, dialog, toasts, shortcuts and extra/undo. It leaves two parts that might have fitted. extra/zoomable pans on a drag, which here moves a building. extra/data_table is for rows to sort and filter, and the checks are a few sentences in a fixed order.
+It uses Stet's look, icons, tabs, menus, dialog, toasts, shortcuts and extra/undo. It leaves two parts that might have fitted. extra/zoomable pans on a drag, which here moves a building. extra/data_table is for rows to sort and filter, and the checks and the paper's measurements are a few sentences in a fixed order.
