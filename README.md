@@ -67,7 +67,7 @@ The move, the trim, the lowering and the overhang cut are each the least that ke
 - If it's smaller or lower than she needs, the note says by how much, and there are no suggestions.
 - Nothing will do only if no moving, turning and cutting down keeps both. If the city's rules alone leave no room, she's told to apply, and by how much the existing roofs are over the limit, if they are. Otherwise each need is named that would leave a way if it alone were given up, or she's told that more than one has to give.
 
-Where the ticket is silent, the page decides like this:
+The page also decides like this:
 
 - Emptying a field clears its need. The least ridge keeps its field under a flat roof, so that it can still be cleared.
 - A shed that's too small is measured longer side against longer length, which asks for the fewest centimetres.
