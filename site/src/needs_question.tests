@@ -118,3 +118,12 @@ test "a patch stays put on a lot that shrinks, and doesn't qualify the pass by s
   answer(tab, "Lot width", "15")
   expect saved_plan(tab) == start
 }
+
+test "undoing the patch that's open leaves the page whole" {
+  tab = open_tab("/")
+  add_patch(tab, "Tree", [])
+  tab.click("Undo")
+  expect tab.count(css(".piece-list, .patch")) == 0 and tab.count(css(".handle")) == 4
+  tab.click("Redo")
+  expect tab.value("Width") == "2.00"
+}

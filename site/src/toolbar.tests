@@ -55,7 +55,7 @@ test "undoing the building that's open leaves the page whole" {
   tab.click("Add a building")
   tab.click(role(:menuitem, "Porch"))
   tab.click("Undo")
-  expect tab.texts(css(".building-list strong")) == ["House", "Garage"]
+  expect tab.texts(css(".piece-list strong")) == ["House", "Garage"]
   expect tab.count(css(".handle")) == 4
 }
 
