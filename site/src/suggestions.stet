@@ -70,6 +70,14 @@ pub fn suggestions(site: Site, needs: Needs, shed: Shed) -> List<Suggestion> {
   prove every way: Way { found.count(it => it.way == way) <= 1 }
   found.sort_by(it => it.effort(shed))
   proof least_stay_listed(site, needs, shed, singles, found)
+
+  // No kind of change adds anything.
+  prove every it in found {
+    if is_as_named(shed, it) { is_no_more_than(shed, it.shed) }
+  } by {
+    cases it.way
+  }
+
   found
 }
 
