@@ -75,6 +75,23 @@ The page also decides like this:
 - A patch is measured as a building is: from the left and the front, and at least 0.5 m each way. The slide that leaves one takes no account of boundaries or of other patches.
 - A mix that turns the shed gives its width and depth as they are after the turn.
 
+## Round figures
+
+Tick **Round figures**, beside the suggestions, and each gives the figures that it changes in multiples of 5 cm, as near to its exact ones as it can. Those are the shed's new width, depth, heights and overhang, and the distances from the boundaries at which she's told to stand it. The outline, **Use this** and the paper all have the rounded shed, and the paper says that it's rounded.
+
+- A figure that the suggestion leaves alone stays as she typed it. How far it moves, what comes off a wall and the floor that's left follow exactly from the new figures.
+- The box starts unticked, and is remembered in this browser. It isn't part of the plan, so Undo, the examples and links leave it alone.
+- It changes neither the plan nor the verdict, nor whether anything will do. The checks and the notes on her needs stay exact, and the fields still take any centimetre.
+
+The page also decides like this:
+
+- **A suggestion that can't be rounded keeps its exact figures, and says so,** on the paper too. A roof that has to be at least 2.76 m high, and may be no higher, is still lowered to 2.76 m. Rounding it would break a rule or a need, and dropping it could hide her only way.
+- Any round figure that passes comes before an exact one. So where a gap only fits the shed at an odd centimetre, the rounded move goes elsewhere, which may be far.
+- Rounding changes a figure that the exact suggestion left alone only if it finds no other way, and that figure is then round too. A high edge that comes down to 2.75 m takes a low edge of 2.77 m with it.
+- A trim loses its extra centimetres from the walls that were coming in anyway, if that passes.
+- Which suggestions are offered, and which way a turn goes, is settled in exact figures. The list is then sorted by the rounded ones. A rounded mix stays near the exact one, even if rounding one figure leaves room to give some of another back.
+- The box is shown whenever the suggestions' heading is, even if nothing will do.
+
 ## What's proved
 
 These hold for every plan that the page accepts. They're about values, and stop where a value is put into words or drawn.
