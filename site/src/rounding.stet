@@ -1,0 +1,36 @@
+// The suggestions in round figures, each as near to its exact one as it can be.
+import ./figures { is_round, rounded_down }
+import ./lowering { capped, least_lowering, with_overhang }
+import ./needs { will_do }
+import ./plan { Plan, Shed }
+import ./suggestions { Suggestion }
+
+// It's none if no round figures were found that keep both the rules and her needs.
+fn rounded(current: Plan, exact: Suggestion) -> Shed? {
+  match exact.way {
+    :lower => round_lowering(current)
+    :overhang => round_overhang(current)
+    :move | :turn | :trim | :mix => none
+  }
+}
+
+fn round_lowering(current: Plan) -> Shed? {
+  (site, needs, typed) = (current.site, current.needs, current.shed)
+  most = (try least_lowering(site, needs, typed)).roof
+  (eaves, peak) =
+    (rounded_down(most.eaves, typed.roof.eaves), rounded_down(most.peak, typed.roof.peak))
+  lower = capped(typed, eaves, peak)
+  if will_do(site, needs, lower) { lower } else { none }
+}
+
+fn round_overhang(current: Plan) -> Shed? {
+  typed = current.shed
+  for overhang in reverse 0..=typed.roof.overhang {
+    cut = with_overhang(typed, overhang)
+    if is_round(overhang, typed.roof.overhang) and will_do(current.site, current.needs, cut) {
+      return cut
+    }
+  }
+
+  none
+}
