@@ -12,6 +12,7 @@ import ./needs { is_big_enough, is_usable, stands_on, will_do }
 import ./plan {
   BuildingOverhang, BuildingSide, Needs, Position, Shed, ShedOverhang, ShedSide, Site, max_lot_side,
 }
+import ./reshaping { on_the_map }
 import ./sliding
 import ./zoning { building_gap, is_exempt, least_distance }
 
@@ -23,6 +24,15 @@ pub const anywhere = Region { min_x: 0, max_x: max_lot_side, min_y: 0, max_y: ma
 
 pub fn Region.has(self, x: Position, y: Position) -> Bool {
   @min_x <= x <= @max_x and @min_y <= y <= @max_y
+}
+
+pub fn around(shed: Shed, radius: Int) -> Region {
+  Region {
+    min_x: on_the_map(shed.x - radius),
+    max_x: on_the_map(shed.x + radius),
+    min_y: on_the_map(shed.y - radius),
+    max_y: on_the_map(shed.y + radius),
+  }
 }
 
 // A line across a region. The places up to it are on one side, and the rest on the other.
@@ -162,9 +172,14 @@ pub fn nearest_place(site: Site, needs: Needs, shed: Shed, within: Region) -> Sh
   claim if result is some(moved) { is_passing_move(site, needs, shed, within, moved) }
   claim none_is_nearer(site, needs, shed, within, result)
 
-  if not is_big_enough(needs, shed) { return none }
-  region = try clear_of_boundaries(site, shed, within)
-  search(site, needs, zoning.ground_covered_already(site), shed, region, none)
+  nearer_place(site, needs, shed, within, none)
+}
+
+// The same, except that it gives `best` back unless a place beats that.
+pub fn nearer_place(site: Site, needs: Needs, shed: Shed, within: Region, best: Shed?) -> Shed? {
+  if not is_big_enough(needs, shed) { return best }
+  region = clear_of_boundaries(site, shed, within) else return best
+  search(site, needs, zoning.ground_covered_already(site), shed, region, best)
 }
 
 // The part of the region where the shed keeps its setbacks and its height limit.

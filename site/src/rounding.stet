@@ -1,8 +1,10 @@
 // The suggestions in round figures, each as near to its exact one as it can be.
 import ./figures { is_round, rounded_down }
 import ./lowering { capped, least_lowering, with_overhang }
+import ./moving { anywhere }
 import ./needs { will_do }
 import ./plan { Plan, Shed }
+import ./round_moving { round_place }
 import ./suggestions { Suggestion }
 
 // It's none if no round figures were found that keep both the rules and her needs.
@@ -10,7 +12,8 @@ fn rounded(current: Plan, exact: Suggestion) -> Shed? {
   match exact.way {
     :lower => round_lowering(current)
     :overhang => round_overhang(current)
-    :move | :turn | :trim | :mix => none
+    :move | :turn => round_place(current, exact.shed, exact.shed, anywhere)
+    :trim | :mix => none
   }
 }
 

@@ -1,5 +1,5 @@
-import ./helpers { no_needs, open_site, shed_at }
-import ./plan { Needs, Roof, Site }
+import ./helpers { no_needs, open_site, patch, shed_at }
+import ./plan { Lot, Needs, Roof, Site }
 import ./suggestions { Way, suggestions }
 
 // The exact suggestion of one kind, and then the rounded one.
@@ -49,4 +49,55 @@ test "an overhang is rounded down, if need be to nothing" {
 
   shed = shed_at(103, 1500, Roof { shape: :flat, eaves: 280, peak: 280, overhang: 4 })
   expect both(open_site, no_needs, shed, :overhang).1 == some(with_overhang(shed, 0))
+}
+
+// Where the exact move and the rounded one stand the shed.
+fn places(site: Site, needs: Needs, shed: Shed) -> ((Int, Int), (Int, Int)?) {
+  (exact, round) = both(site, needs, shed, :move)
+  ((exact.x, exact.y), round.map(it => (it.x, it.y)))
+}
+
+// It has to be 1.73 m from each boundary.
+const tall_roof = Roof { shape: :flat, eaves: 301, peak: 301, overhang: 20 }
+
+test "a move rounds the distance that it changes, and leaves the other as it was typed" {
+  expect places(open_site, no_needs, shed_at(12, 1501, tall_roof))
+    == ((173, 1501), some((175, 1501)))
+}
+
+test "it's the distances that she's told that are round, on a lot whose size isn't" {
+  // Those are from the right and the rear.
+  site = Site { lot: Lot { width: 2001, depth: 3004 } }
+  expect places(site, no_needs, shed_at(1600, 2700, tall_roof))
+    == ((1428, 2531), some((1426, 2529)))
+}
+
+test "a move that would round onto a patch goes to the nearest round place that's clear" {
+  // The gap before the path is 4.01 m wide.
+  needs = Needs { patches: [patch(:path, 574, 1400, 100, 500)] }
+  expect places(open_site, needs, shed_at(150, 1501, tall_roof)) == ((173, 1501), some((675, 1501)))
+}
+
+test "a distance that was left alone only changes if it has to, and is then round" {
+  needs = Needs { patches: [patch(:patio, 574, 1400, 1426, 500)] }
+  expect places(open_site, needs, shed_at(150, 1501, tall_roof)) == ((173, 1501), some((175, 1900)))
+}
+
+test "a shed that only fits at an odd centimetre has no round move" {
+  site = Site { lot: Lot { width: 747, depth: 3000 } }
+  expect places(site, no_needs, shed_at(150, 1501, tall_roof)) == ((173, 1501), none)
+}
+
+test "a quarter turn about the middle changes both distances, so both are rounded" {
+  roof = Roof { shape: :lean_to, facing: :left, eaves: 240, peak: 400 }
+  shed = Shed { x: 341, y: 701, width: 404, depth: 300, roof }
+  turned = Shed { x: 400, y: 649, width: 300, depth: 404, roof: Roof { ..roof, facing: :rear } }
+  exact = Suggestion { way: :turn, shed: turned.at(401, 649) }
+  expect rounded(Plan { site: open_site, shed }, exact) == some(turned.at(400, 650))
+}
+
+test "a turn where it stands keeps both distances" {
+  roof = Roof { shape: :lean_to, facing: :left, eaves: 240, peak: 400 }
+  turned = shed_at(101, 1502, Roof { ..roof, facing: :right })
+  expect both(open_site, no_needs, shed_at(101, 1502, roof), :turn) == (turned, some(turned))
 }

@@ -1,10 +1,10 @@
 // The alternatives that are offered for a shed that needs a permit, or stands on a patch.
 import ./lowering { capped, least_lowering, longest_overhang, under_the_limit }
-import ./moving { Region, anywhere, distance_squared, nearest_place }
+import ./moving { anywhere, around, distance_squared, nearest_place }
 import ./needs { is_big_enough, is_usable, will_do }
 import ./paring { least_sizes, lowest, no_cut_will_do, nothing_will_do, pared }
 import ./plan { Needs, Roof, Shed, ShedSide, Site, max_lot_side }
-import ./reshaping { faced, on_the_map, resized, turns }
+import ./reshaping { faced, resized, turns }
 import ./restoring { is_cut_down, needs_every_cut, restored }
 import ./trimming { girth, smallest_trim }
 import ./zoning { height_cap }
@@ -300,13 +300,4 @@ fn ever_smaller(shed: Shed, least_width: ShedSide, least_depth: ShedSide) -> Lis
   }
 
   steps
-}
-
-fn around(shed: Shed, radius: Int) -> Region {
-  Region {
-    min_x: on_the_map(shed.x - radius),
-    max_x: on_the_map(shed.x + radius),
-    min_y: on_the_map(shed.y - radius),
-    max_y: on_the_map(shed.y + radius),
-  }
 }
