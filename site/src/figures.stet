@@ -14,6 +14,25 @@ pub fn rounded_down(figure: Int, typed: Int) -> Int {
   if figure == typed { figure } else { figure - figure % round_step }
 }
 
+// The round figures from `least` up to the typed one, with the nearest to `exact` first. Of two that
+// are as near, the larger is first.
+pub fn round_figures(least: Int, exact: Int, typed: Int) -> List<Int> {
+  var figures = List<Int>()
+  for figure in reverse least..=typed {
+    if is_round(figure, typed) { figures.push(figure) }
+  }
+
+  figures.sorted_by(figure => departure(figure, exact, typed))
+}
+
+// More than all the centimetres by which two sheds can differ.
+pub const for_changing = 100_000
+
+// How far a figure is from the exact one. Changing one that was left alone is the last resort.
+pub fn departure(figure: Int, exact: Int, typed: Int) -> Int {
+  (figure - exact).abs() + if exact == typed and figure != typed { for_changing } else { 0 }
+}
+
 // A trim says what to take off the walls, and not where to stand them.
 pub fn is_in_round_figures(current: Plan, suggestion: Suggestion) -> Bool {
   (typed, shed) = (current.shed, suggestion.shed)

@@ -5,6 +5,7 @@ import ./moving { anywhere }
 import ./needs { will_do }
 import ./plan { Plan, Shed }
 import ./round_moving { round_place }
+import ./round_trimming { round_trim }
 import ./suggestions { Suggestion }
 
 // It's none if no round figures were found that keep both the rules and her needs.
@@ -13,7 +14,8 @@ fn rounded(current: Plan, exact: Suggestion) -> Shed? {
     :lower => round_lowering(current)
     :overhang => round_overhang(current)
     :move | :turn => round_place(current, exact.shed, exact.shed, anywhere)
-    :trim | :mix => none
+    :trim => round_trim(current, exact.shed)
+    :mix => none
   }
 }
 

@@ -1,4 +1,4 @@
-import ./helpers { no_needs, open_site, patch, shed_at }
+import ./helpers { house, no_needs, open_site, patch, shed_at }
 import ./plan { Lot, Needs, Roof, Site }
 import ./suggestions { Way, suggestions }
 
@@ -100,4 +100,43 @@ test "a turn where it stands keeps both distances" {
   roof = Roof { shape: :lean_to, facing: :left, eaves: 240, peak: 400 }
   turned = shed_at(101, 1502, Roof { ..roof, facing: :right })
   expect both(open_site, no_needs, shed_at(101, 1502, roof), :turn) == (turned, some(turned))
+}
+
+fn trimmed(site: Site, needs: Needs, shed: Shed) -> (Int, Int, Int, Int)? {
+  both(site, needs, shed, :trim).1.map(it => (it.x, it.y, it.width, it.depth))
+}
+
+test "a trim's extra centimetres come off the walls that were coming in" {
+  expect trimmed(open_site, no_needs, shed_at(77, 582)) == some((102, 602, 375, 280))
+  expect trimmed(open_site, no_needs, shed_at(1523, 2611)) == some((1523, 2611, 375, 285))
+}
+
+test "a side that isn't trimmed stays as it was typed, though rounding it would be nearer" {
+  // 8.40 m² is left, which is 3.01 by 2.79 m, or 3 by 2.8 m.
+  site = Site { ..open_site, buildings: [house(100, 600, 1800, 1120)] }
+  shed = Shed { ..shed_at(600, 2000), width: 301, depth: 290 }
+  (exact, round) = both(site, Needs { length: 295 }, shed, :trim)
+  expect (exact.width, exact.depth) == (301, 279)
+  expect round == some(Shed { ..shed, depth: 275 })
+}
+
+test "a trim may round one side up, if the other then leaves room" {
+  // 4.98 m² is left, and 2.23 m square is the most that keeps 2.20 m each way.
+  site = Site { ..open_site, buildings: [house(100, 600, 1800, 1139)] }
+  shed = shed_at(600, 2000)
+  expect trimmed(site, Needs { length: 221, breadth: 220 }, shed) == some((600, 2000, 225, 220))
+  expect trimmed(site, Needs { length: 221, breadth: 221 }, shed) is none
+}
+
+test "a trim that would round to less than she needs comes off another wall" {
+  needs = Needs { length: 381, patches: [patch(:tree, 1083, 1750, 200, 200)] }
+  expect both(open_site, needs, shed_at(700, 1500), :trim).0.width == 383
+  expect trimmed(open_site, needs, shed_at(700, 1500)) == some((700, 1500, 400, 250))
+}
+
+test "a ridge that only fits in the very middle stays there, with both walls coming in" {
+  // The exact trim is 3.98 m wide, and 3.95 m would put the ridge on half a centimetre.
+  site = Site { lot: Lot { width: 800, depth: 3000 } }
+  roof = Roof { shape: :gable, eaves: 240, peak: 400 }
+  expect trimmed(site, no_needs, shed_at(201, 1500, roof)) == some((205, 1500, 390, 300))
 }

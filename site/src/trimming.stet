@@ -100,14 +100,19 @@ fn of_size(site: Site, needs: Needs, shed: Shed, width: ShedSide, depth: Int) ->
   }
 
   if depth > shed.depth { return none }
-  inside = Region {
+  nearest_place(site, needs, Shed { ..shed, width, depth }, inside(shed, width, depth))
+}
+
+// The places where walls of this size are inside the old ones.
+pub fn inside(shed: Shed, width: ShedSide, depth: ShedSide) -> Region {
+  require width <= shed.width and depth <= shed.depth
+
+  Region {
     min_x: shed.x,
     max_x: min(shed.x + shed.width - width, max_lot_side),
     min_y: shed.y,
     max_y: min(shed.y + shed.depth - depth, max_lot_side),
   }
-
-  nearest_place(site, needs, Shed { ..shed, width, depth }, inside)
 }
 
 // A passing shed still passes with twice `cut` off its depth, if its peak stays where it was.
