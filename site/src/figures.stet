@@ -14,6 +14,11 @@ pub fn rounded_down(figure: Int, typed: Int) -> Int {
   if figure == typed { figure } else { figure - figure % round_step }
 }
 
+// It's never more than she typed.
+pub fn rounded_up(figure: Int, typed: Int) -> Int {
+  min(figure.ceil_div(round_step) * round_step, typed)
+}
+
 // The round figures from `least` up to the typed one, with the nearest to `exact` first. Of two that
 // are as near, the larger is first.
 pub fn round_figures(least: Int, exact: Int, typed: Int) -> List<Int> {
@@ -26,7 +31,7 @@ pub fn round_figures(least: Int, exact: Int, typed: Int) -> List<Int> {
 }
 
 // More than all the centimetres by which two sheds can differ.
-pub const for_changing = 100_000
+const for_changing = 100_000
 
 // How far a figure is from the exact one. Changing one that was left alone is the last resort.
 pub fn departure(figure: Int, exact: Int, typed: Int) -> Int {

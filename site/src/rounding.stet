@@ -1,21 +1,31 @@
 // The suggestions in round figures, each as near to its exact one as it can be.
-import ./figures { is_round, rounded_down }
+import ./figures { is_in_round_figures, is_round, rounded_down }
 import ./lowering { capped, least_lowering, with_overhang }
 import ./moving { anywhere }
 import ./needs { will_do }
 import ./plan { Plan, Shed }
+import ./round_mixing { round_mix }
 import ./round_moving { round_place }
 import ./round_trimming { round_trim }
 import ./suggestions { Suggestion }
 
+// One that can't be rounded stays as it is, since it may be her only way. The smallest change still
+// comes first.
+pub fn in_round_figures(current: Plan, exact: [Suggestion]) -> List<Suggestion> {
+  exact
+    .map(it => Suggestion { ..it, shed: rounded(current, it) else it.shed })
+    .sorted_by(it => it.effort(current.shed))
+}
+
 // It's none if no round figures were found that keep both the rules and her needs.
 fn rounded(current: Plan, exact: Suggestion) -> Shed? {
+  if is_in_round_figures(current, exact) { return exact.shed }
   match exact.way {
     :lower => round_lowering(current)
     :overhang => round_overhang(current)
     :move | :turn => round_place(current, exact.shed, exact.shed, anywhere)
     :trim => round_trim(current, exact.shed)
-    :mix => none
+    :mix => round_mix(current, exact.shed)
   }
 }
 

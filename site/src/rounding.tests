@@ -1,4 +1,4 @@
-import ./helpers { house, no_needs, open_site, patch, shed_at }
+import ./helpers { house, low_roof, no_needs, open_site, patch, shed_at, slim_plan }
 import ./plan { Lot, Needs, Roof, Site }
 import ./suggestions { Way, suggestions }
 
@@ -139,4 +139,59 @@ test "a ridge that only fits in the very middle stays there, with both walls com
   site = Site { lot: Lot { width: 800, depth: 3000 } }
   roof = Roof { shape: :gable, eaves: 240, peak: 400 }
   expect trimmed(site, no_needs, shed_at(201, 1500, roof)) == some((205, 1500, 390, 300))
+}
+
+test "a mix that's held by the cover rounds one wall up and the other down" {
+  site = Site { ..open_site, buildings: [house(100, 600, 1800, 1139)] }
+  roof = Roof { shape: :gable, eaves: 221, peak: 302, overhang: 40 }
+  shed = Shed { x: 700, y: 2200, width: 300, depth: 300, roof }
+  (exact, round) = both(site, no_needs, shed, :mix)
+  expect (exact.width, exact.depth) == (223, 223)
+  mix = round else panic("it can be rounded")
+  expect (mix.width, mix.depth, mix.roof) == (225, 220, Roof { ..roof, overhang: 0 })
+  expect mix.x % 5 == 0 and (mix.y + mix.depth) % 5 == 0
+  expect (mix.x - exact.x).abs() <= 2 and (mix.y + 220 - exact.y - 223).abs() <= 2
+}
+
+test "a turned mix keeps a length that she typed, though it's now the depth" {
+  shed = Shed { ..slim_plan.shed, width: 403 }
+  site = Site { lot: Lot { width: 503, depth: 2600 } }
+  (exact, round) = both(site, slim_plan.needs, shed, :mix)
+  expect (exact.x, exact.y, exact.width, exact.depth) == (100, 1959, 303, 403)
+  expect round == some(Shed { ..exact, y: 1957, width: 300 })
+}
+
+// The front setback rules out a lowering, and the cap a move.
+const over_the_cap = shed_at(101, 450, Roof { shape: :gable, eaves: 240, peak: 450 })
+
+test "a mix rounds a ridge up, and stands further off, if she needs it that high" {
+  (exact, round) = both(open_site, Needs { peak: 361 }, over_the_cap.at(103, 595), :mix)
+  expect (exact.x, exact.y, exact.roof.peak) == (103, 600, 361)
+  expect round == some(Shed { ..exact, x: 115, roof: Roof { ..exact.roof, peak: 365 } })
+}
+
+test "a mix between two paths is cut until a round place fits" {
+  // The gap runs from 5.61 to 8.97 m, so 3.35 m would have to stand at 5.61 or 5.62 m.
+  patches = [patch(:path, 0, 0, 561, 3000), patch(:path, 897, 0, 1103, 3000)]
+  (exact, round) = both(open_site, Needs { patches }, over_the_cap.at(530, 1501), :mix)
+  expect (exact.x, exact.y, exact.width, exact.roof.peak) == (561, 1501, 336, 400)
+  expect round == some(Shed { ..exact, x: 565, width: 330 })
+}
+
+test "a mix that only just keeps her least size isn't rounded" {
+  site = Site { lot: Lot { width: 503, depth: 2600 } }
+  needs = Needs { length: 301, breadth: 301 }
+  expect both(site, needs, Shed { ..shed_at(50, 450), depth: 320 }, :mix).1 is none
+}
+
+test "the list keeps a suggestion that can't be rounded, and is sorted by the rounded figures" {
+  // The move has to go past the path, and the roof has to be between 2.91 and 2.92 m.
+  needs = Needs { eaves: 291, patches: [patch(:path, 574, 1400, 100, 500)] }
+  current = Plan { site: open_site, shed: shed_at(150, 1501, tall_roof), needs }
+  exact = suggestions(current.site, needs, current.shed)
+  expect exact.map(it => it.way) == [:lower, :move, :trim, :turn]
+  round = in_round_figures(current, exact)
+  expect round.map(it => it.way) == [:lower, :trim, :turn, :move]
+  expect round[0] == exact[0] and exact[0].shed.roof.eaves == 292
+  expect round.map(it => is_in_round_figures(current, it)) == [false, true, true, true]
 }

@@ -175,7 +175,7 @@ fn offer(edit found: List<Suggestion>, site: Site, needs: Needs, way: Way, candi
 }
 
 // Roughly how much has changed, in centimetres.
-fn Suggestion.effort(self, before: Shed) -> Int {
+pub fn Suggestion.effort(self, before: Shed) -> Int {
   match @way {
     :move => travel(before, @shed)
     :trim => girth(before) - girth(@shed)

@@ -1,0 +1,117 @@
+// Finds a mix in round figures that's near to the exact one. Like that, it's a good answer and may
+// not be the best.
+import ./figures { departure, round_figures, rounded_down, rounded_up }
+import ./lowering { with_overhang }
+import ./moving { around }
+import ./needs { least_size }
+import ./paring { lowest }
+import ./plan { Needs, Plan, Roof, Shed, max_lot_side, min_height, min_shed_side }
+import ./reshaping { on_the_map, turns }
+import ./round_moving { measured_from, round_place }
+import ./zoning { wall_distance }
+
+// Cutting more off within this many centimetres of the exact place is tried before going elsewhere.
+const close_by = 50
+
+// The peak comes first, since the eaves can't be above it.
+table Part | least: Int {
+  peak     | min_height
+  eaves    | min_height
+  width    | min_shed_side
+  depth    | min_shed_side
+  overhang | 0
+}
+
+fn Part.of_shed(self, shed: Shed) -> Int {
+  match self {
+    :peak => shed.roof.peak
+    :eaves => shed.roof.eaves
+    :width => shed.width
+    :depth => shed.depth
+    :overhang => shed.roof.overhang
+  }
+}
+
+fn with_part(shed: Shed, part: Part, figure: Int) -> Shed {
+  roof = shed.roof
+  match part {
+    :peak if roof.shape == :flat => shed
+    :peak => Shed { ..shed, roof: Roof { ..roof, peak: figure, eaves: min(roof.eaves, figure) } }
+    :eaves => Shed { ..shed, roof: Roof { ..roof, eaves: min(figure, roof.peak) } }
+    :width => Shed { ..shed, width: figure }
+    :depth => Shed { ..shed, depth: figure }
+    :overhang => with_overhang(shed, figure)
+  }
+}
+
+pub fn round_mix(current: Plan, exact: Shed) -> Shed? {
+  typed = turns(current.shed).first_where(it => it.roof.facing == exact.roof.facing) else current.shed
+  cuts = likely_cuts(current.needs, typed, exact).sorted_by(cut => resizing(typed, exact, cut))
+  var best: Shed? = none
+  for radius in [close_by, max_lot_side] {
+    if best is not none { break }
+    for cut in cuts { best = nearer_mix(current, typed, exact, cut, radius, best) }
+  }
+
+  // Whatever was cut to the least comes back as far as it can.
+  for part in Part.all {
+    for figure in round_figures(part.least, part.of_shed(exact), part.of_shed(typed)) {
+      cut = with_part(try best, part, figure)
+      best = nearer_mix(current, typed, exact, cut, max_lot_side, best)
+    }
+  }
+
+  best
+}
+
+// Every way of rounding each part up, or down, or cutting it to the least that she needs.
+fn likely_cuts(needs: Needs, typed: Shed, exact: Shed) -> List<Shed> {
+  ((short, long), low) = (least_size(needs), with_overhang(lowest(needs, typed), 0))
+  leasts = [Shed { ..low, width: short, depth: long }, Shed { ..low, width: long, depth: short }]
+  var cuts: List<Shed> = [typed]
+  for part in Part.all {
+    (figure, most) = (part.of_shed(exact), part.of_shed(typed))
+    ups = [exact, leasts[0], leasts[1]].map(it => rounded_up(part.of_shed(it), most))
+    var next = List<Shed>()
+    for cut in cuts {
+      for choice in ups + [rounded_down(figure, most)] {
+        other = with_part(cut, part, choice)
+        if not next.has(other) { next.push(other) }
+      }
+    }
+
+    cuts = next
+  }
+
+  cuts
+}
+
+// Returns the cut at its round place if that passes and beats `best`, and otherwise `best`.
+fn nearer_mix(current: Plan, typed: Shed, exact: Shed, cut: Shed, radius: Int, best: Shed?) -> Shed? {
+  // With nothing cut, it would be the move or the turn over again.
+  if cut.at(typed.x, typed.y) == typed { return best }
+
+  to_beat = best.map(it => difference(current, typed, exact, it)) else Int.max_value()
+  to_spare = to_beat - resizing(typed, exact, cut)
+  if to_spare <= 0 { return best }
+
+  (flank, end) = measured_from(current, exact)
+  x = if flank == :left { exact.x } else { on_the_map(exact.x + exact.width - cut.width) }
+  y = if end == :front { exact.y } else { on_the_map(exact.y + exact.depth - cut.depth) }
+  start = cut.at(x, y)
+  mix = round_place(current, exact, start, around(start, min(radius, to_spare))) else return best
+  if difference(current, typed, exact, mix) < to_beat { mix } else { best }
+}
+
+fn difference(current: Plan, typed: Shed, exact: Shed, mix: Shed) -> Int {
+  (lot, (flank, end)) = (current.site.lot, measured_from(current, exact))
+  resizing(typed, exact, mix) + [flank, end].sum(side => departure(
+    wall_distance(lot, mix, side),
+    wall_distance(lot, exact, side),
+    wall_distance(lot, current.shed, side),
+  ))
+}
+
+fn resizing(typed: Shed, exact: Shed, cut: Shed) -> Int {
+  Part.all.sum(part => departure(part.of_shed(cut), part.of_shed(exact), part.of_shed(typed)))
+}
