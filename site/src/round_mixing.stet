@@ -1,6 +1,6 @@
 // Finds a mix in round figures that's near to the exact one. Like that, it's a good answer and may
 // not be the best.
-import ./figures { departure, round_figures, rounded_down, rounded_up }
+import ./figures { departure, round_figures, round_step, rounded_up }
 import ./lowering { with_overhang }
 import ./moving { around }
 import ./needs { least_size }
@@ -10,7 +10,8 @@ import ./reshaping { on_the_map, turns }
 import ./round_moving { measured_from, round_place }
 import ./zoning { wall_distance }
 
-// Cutting more off within this many centimetres of the exact place is tried before going elsewhere.
+// The exact mix's cuts suit its place, and may be needless anywhere else. So cutting a little more
+// within this many centimetres of it comes before going further.
 const close_by = 50
 
 // The peak comes first, since the eaves can't be above it.
@@ -35,7 +36,6 @@ fn Part.of_shed(self, shed: Shed) -> Int {
 fn with_part(shed: Shed, part: Part, figure: Int) -> Shed {
   roof = shed.roof
   match part {
-    :peak if roof.shape == :flat => shed
     :peak => Shed { ..shed, roof: Roof { ..roof, peak: figure, eaves: min(roof.eaves, figure) } }
     :eaves => Shed { ..shed, roof: Roof { ..roof, eaves: min(figure, roof.peak) } }
     :width => Shed { ..shed, width: figure }
@@ -47,43 +47,50 @@ fn with_part(shed: Shed, part: Part, figure: Int) -> Shed {
 pub fn round_mix(current: Plan, exact: Shed) -> Shed? {
   typed = turns(current.shed).first_where(it => it.roof.facing == exact.roof.facing) else current.shed
   cuts = likely_cuts(current.needs, typed, exact).sorted_by(cut => resizing(typed, exact, cut))
-  var best: Shed? = none
-  for radius in [close_by, max_lot_side] {
-    if best is not none { break }
-    for cut in cuts { best = nearer_mix(current, typed, exact, cut, radius, best) }
-  }
-
-  // Whatever was cut to the least comes back as far as it can.
-  for part in Part.all {
-    for figure in round_figures(part.least, part.of_shed(exact), part.of_shed(typed)) {
-      cut = with_part(try best, part, figure)
-      best = nearer_mix(current, typed, exact, cut, max_lot_side, best)
-    }
-  }
-
-  best
+  nearest_mix(current, typed, exact, cuts, close_by)
+    else nearest_mix(current, typed, exact, cuts, max_lot_side)
 }
 
-// Every way of rounding each part up, or down, or cutting it to the least that she needs.
+fn nearest_mix(current: Plan, typed: Shed, exact: Shed, cuts: [Shed], radius: Int) -> Shed? {
+  var best: Shed? = none
+  for cut in cuts { best = nearer_mix(current, typed, exact, cut, radius, best) }
+
+  // Whatever was cut to the least comes back as far as it can. One part may make room for another.
+  loop {
+    before = try best
+    for part in Part.all {
+      for figure in choices(part, typed, exact) {
+        best = nearer_mix(current, typed, exact, with_part(try best, part, figure), radius, best)
+      }
+    }
+
+    if best == some(before) { return best }
+  }
+}
+
+// Every way of rounding each part up, or down by a step or two, or cutting it to the least that she
+// needs.
 fn likely_cuts(needs: Needs, typed: Shed, exact: Shed) -> List<Shed> {
   ((short, long), low) = (least_size(needs), with_overhang(lowest(needs, typed), 0))
   leasts = [Shed { ..low, width: short, depth: long }, Shed { ..low, width: long, depth: short }]
   var cuts: List<Shed> = [typed]
   for part in Part.all {
     (figure, most) = (part.of_shed(exact), part.of_shed(typed))
-    ups = [exact, leasts[0], leasts[1]].map(it => rounded_up(part.of_shed(it), most))
-    var next = List<Shed>()
-    for cut in cuts {
-      for choice in ups + [rounded_down(figure, most)] {
-        other = with_part(cut, part, choice)
-        if not next.has(other) { next.push(other) }
-      }
-    }
+    likely = choices(part, typed, exact).filter(choice => {
+      figure - 2 * round_step < choice < figure + round_step
+        or leasts.any(it => choice == rounded_up(part.of_shed(it), most))
+    })
 
-    cuts = next
+    cuts = cuts.flat_map(cut => likely.map(choice => with_part(cut, part, choice)))
   }
 
   cuts
+}
+
+// A flat roof's peak is only remembered, and no suggestion changes it.
+fn choices(part: Part, typed: Shed, exact: Shed) -> List<Int> {
+  least = if (part, typed.roof.shape) == (:peak, :flat) { typed.roof.peak } else { part.least }
+  round_figures(least, part.of_shed(exact), part.of_shed(typed))
 }
 
 // Returns the cut at its round place if that passes and beats `best`, and otherwise `best`.

@@ -195,3 +195,21 @@ test "the list keeps a suggestion that can't be rounded, and is sorted by the ro
   expect round[0] == exact[0] and exact[0].shed.roof.eaves == 292
   expect round.map(it => is_in_round_figures(current, it)) == [false, true, true, true]
 }
+
+test "a mix comes down two steps before it cuts a wall that the exact one left alone" {
+  // The walls have to be within 1.79 m of the fence, where the ridge may be 3.66 m high.
+  needs = Needs { patches: [patch(:patio, 451, 0, 1549, 3000)] }
+  shed = Shed { ..over_the_cap.at(150, 595), width: 272, depth: 150 }
+  exact = Suggestion { way: :mix, shed: capped(shed, 240, 366).at(179, 600) }
+  expect rounded(Plan { site: open_site, shed, needs }, exact)
+    == some(capped(shed, 240, 360).at(175, 600))
+}
+
+test "a mix that has to be cut further keeps all of its ridge that it can" {
+  // Her eaves only round up, which takes more room from the fence than the patio leaves.
+  needs = Needs { eaves: 286, patches: [patch(:patio, 468, 0, 1532, 3000)] }
+  shed = Shed { ..shed_at(126, 595, Roof { shape: :gable, eaves: 300, peak: 397 }), width: 346 }
+  exact = Suggestion { way: :mix, shed: capped(shed, 288, 358).at(122, 600) }
+  expect rounded(Plan { site: open_site, shed, needs }, exact)
+    == some(Shed { ..capped(shed, 290, 355).at(125, 600), width: 340 })
+}
