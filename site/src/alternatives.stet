@@ -1,14 +1,26 @@
 // The suggestions for the plan that's shown, and which of them is outlined on the drawings.
 import icons { Icon }
+import storage
 import ./advice
+import ./figures { is_in_round_figures }
 import ./impasse { impasse }
 import ./needs { will_do }
 import ./needs_wording { impasse_words }
 import ./plan { Needs, Plan }
+import ./rounding { in_round_figures }
 import ./state
 import ./suggestions { Suggestion, Way, suggestions }
 
-live offered = suggestions(state.shown.site, state.shown.needs, state.shown.shed)
+// It's saved apart from the plan, so that Undo, the examples and links leave it alone.
+live wants_round = storage.slot("round_figures", false)
+live to_the_centimetre = suggestions(state.shown.site, state.shown.needs, state.shown.shed)
+
+live offered = if @wants_round.value {
+  in_round_figures(state.shown, @to_the_centimetre)
+} else {
+  @to_the_centimetre
+}
+
 var pointed_at: Way? = none
 
 pub live outlined = @offered.first_where(it => some(it.way) == @pointed_at) else @offered.first()
@@ -25,9 +37,15 @@ pub view Alternatives() {
   if will_do(site, needs, shed) { return }
 
   <section class="alternatives">
-    <h2>
-      if state.failures.is_empty() { "To suit your needs" } else { "To avoid the permit" }
-    </h2>
+    <header>
+      <h2>
+        if state.failures.is_empty() { "To suit your needs" } else { "To avoid the permit" }
+      </h2>
+      <label>
+        <input type="checkbox" checked={@wants_round.value} on.change={@wants_round.set(checked)}/>
+        "Round figures"
+      </label>
+    </header>
     if not @offered.is_empty() {
       <ul>
         for suggestion in @offered { <Alternative suggestion={suggestion}/> }
@@ -36,6 +54,13 @@ pub view Alternatives() {
       <p class="muted">
         "Each passes every check{and_needs}. The one that's marked is outlined in blue on the drawings."
       </p>
+      round = @offered.count(it => is_in_round_figures(state.shown, it))
+      if @wants_round.value and round > 0 {
+        unless = if round < @offered.size { ", unless its suggestion says otherwise" } else { "" }
+        <p class="muted rounded">
+          "These are in round figures. Each new size and distance from a boundary is a multiple of 5\u{a0}cm{unless}."
+        </p>
+      }
     } else if impasse(site, needs, shed) is some(reason) {
       <p class="no-way">{impasse_words(state.shown, reason)}</p>
     } else {
@@ -64,6 +89,9 @@ view Alternative(suggestion: Suggestion) {
     <div>
       <h3>{headline}</h3>
       <p>{advice.instructions(state.shown, suggestion)}</p>
+      if @wants_round.value and not is_in_round_figures(state.shown, suggestion) {
+        <p class="unrounded">"No round figures were found that will do, so these are exact."</p>
+      }
     </div>
     <button class="small" aria-label="Use this: {headline}" on.click={adopt(suggestion)}>
       "Use this"

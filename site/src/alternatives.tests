@@ -1,6 +1,10 @@
 import test_tabs { BrowserTab, css, open_tab }
-import ./helpers { drawn, house, open_site, open_with, shed_at, unbroken }
-import ./plan { Lot, Roof, Shed, Site }
+import ./examples { Example }
+import ./helpers {
+  add_patch, answer, choose_example, drawn, house, open_site, open_with, saved_plan, shed_at,
+  slim_plan, unbroken,
+}
+import ./plan { Lot, Needs, Roof, Shed, Site }
 
 with test_tabs
 
@@ -85,4 +89,210 @@ test "a lot that's full says so" {
   tab = open_with(Site { ..open_site, buildings: [house(0, 0, 2000, 1100)] }, shed_at(700, 2000))
   expect tab.has_text(css(".no-way"), unbroken("Even a low shed of 1.50 × 1.50 m breaks a rule"))
   expect offers(tab) == []
+}
+
+const box = "Round figures"
+
+const round_note =
+  "These are in round figures. Each new size and distance from a boundary is a multiple of 5 cm."
+
+const exact_note = "No round figures were found that will do, so these are exact."
+
+fn open_example(label: Str) -> BrowserTab {
+  tab = open_tab("/")
+  choose_example(tab, label)
+  tab
+}
+
+fn narrow_garden(high_edge: Str) -> BrowserTab {
+  tab = open_example("A narrow garden")
+  tab.click("Roof")
+  answer(tab, "Height of the high edge", high_edge)
+  tab
+}
+
+// The headline that starts with this word, and the sentences under it.
+fn offer(tab: BrowserTab, word: Str) -> Text {
+  said = offers(tab)
+  at = said.find_where(it => it.starts_with(word)) else panic("no suggestion starts with {word}")
+  "{said[at]}. {said[at + 1]}"
+}
+
+fn misses(tab: BrowserTab) -> List<Text> { tab.texts(css(".failures strong")) }
+
+test "round figures lower the narrow garden's high edge to 2.75 m, and Undo leaves the box ticked" {
+  tab = open_example("A narrow garden")
+  exact = offers(tab)
+  expect not tab.is_checked(box) and exact.has("Lower the high edge to 2.76 m")
+  tab.click(box)
+  expect offers(tab) == exact.map(it => it.replace("2.76", "2.75"))
+  expect misses(tab) == ["0.24 m too high"] and saved_plan(tab) == Example.narrow.plan()
+  tab.click(unbroken("Use this: Lower the high edge to 2.75 m"))
+  tab.click("Roof")
+  expect tab.value("Height of the high edge") == "2.75"
+  expect tab.texts(css(".passes strong")).has("0.01 m to spare")
+  tab.click("Undo")
+  expect tab.value("Height of the high edge") == "3.00" and tab.is_checked(box)
+  tab.click(box)
+  expect offers(tab) == exact
+}
+
+test "a move, a trim and an overhang are rounded, on the plan and on the paper too" {
+  tab = narrow_garden("2.81")
+  expect offer(tab, "Move").ends_with("1.23 m from the rear fence.")
+  expect offers(tab).has("Trim it to 3.00 × 2.87 m")
+    and offers(tab).has("Cut the overhang to 0.07 m")
+  tab.set_printing(true)
+  expect tab.texts(css(".rounded")) == []
+  tab.set_printing(false)
+  tab.click(box)
+
+  // The outline takes in the overhang of 0.20 m.
+  for (headline, outline) in [
+    ("Move it 0.15 m to the front", (180, 2155, 340, 340)),
+    ("Trim it to 3.00 × 2.85 m", (180, 2170, 340, 325)),
+  ] {
+    tab.hover(css("h3", text: unbroken(headline)))
+    expect drawn(tab, ".outline", lot_width: 700) == outline
+  }
+
+  for is_paper in [false, true] {
+    tab.set_printing(is_paper)
+    expect offer(tab, "Move")
+      == "Move it 0.15 m to the front. Keep its size and height, and stand it 2.00 m from the left fence and 1.25 m from the rear fence."
+    expect offer(tab, "Trim")
+      == "Trim it to 3.00 × 2.85 m. Take 0.15 m off the rear. That leaves 8.55 m² of floor."
+    expect offers(tab).has("Cut the overhang to 0.05 m")
+    expect tab.texts(css(".rounded")) == [round_note]
+    expect tab.is_visible(css(".alternatives input")) == not is_paper
+    expect tab.is_visible(css(".alternatives label")) == not is_paper
+  }
+}
+
+test "the distances that a suggestion leaves alone stay as she typed them" {
+  tab = narrow_garden("3.01")
+  tab.click("Shed")
+  answer(tab, "From the left fence", "1.97")
+  answer(tab, "From the rear fence", "1.09")
+  tab.click(box)
+  expect offer(tab, "Move")
+    == "Move it 0.66 m to the front. Keep its size and height, and stand it 1.97 m from the left fence and 1.75 m from the rear fence."
+  expect offers(tab).has("Trim it to 3.00 × 2.35 m")
+  expect offer(tab, "Turn").ends_with("1.97 m from the left fence and 1.09 m from the rear fence.")
+  expect misses(tab) == ["0.254 m too high"]
+}
+
+test "the corner lot's figures are round already, until its mix has a ridge to round" {
+  tab = open_tab("/")
+  exact = offers(tab)
+  tab.click(box)
+  expect offers(tab) == exact
+  for (step, label, length) in [
+    ("Roof", "Overhang", "0.20"),
+    ("Shed", "From the rear fence", "1.30"),
+    ("Needs", "Least length", "3.00"),
+    ("Needs", "Least breadth", "2.50"),
+  ] {
+    tab.click(step)
+    answer(tab, label, length)
+  }
+
+  for ridge in ["3.50", "3.52"] {
+    expect offer(tab, "Change")
+      == "Change a few things together. Lower the ridge to {ridge} m and stand it 3.00 m from the right street and 1.30 m from the rear fence."
+    tab.click(box)
+  }
+}
+
+test "the ways off a sixth patch are rounded, and how far the shed is onto it isn't" {
+  tab = open_example("An empty lot")
+  for i in 0..5 { add_patch(tab, "Drain", ["0.5", "0.5", "{2 * i + 1}", "2"]) }
+  add_patch(tab, "Patio", ["3", "4", "4.52", "19"])
+  tab.click(box)
+  expect tab.texts(css(".unmet li")) == ["The shed is 0.48 m onto the patio."]
+  expect offer(tab, "Move")
+    == "Move it 0.50 m to the left. Keep its size and height, and stand it 1.50 m from the left fence and 2.50 m from the rear fence."
+  expect offers(tab).has("Trim it to 2.50 × 2.50 m")
+}
+
+fn copied_link(tab: BrowserTab) -> Text {
+  tab.click("Copy link")
+  "/#{tab.copied()?.cut('#').1 else panic("no link was copied")}"
+}
+
+test "the box is remembered in this browser, and isn't part of the plan or a link" {
+  tab = open_tab("/")
+  link = copied_link(tab)
+  tab.click(box)
+  expect tab.is_disabled("Undo") and copied_link(tab) == link
+  tab.reload()
+  expect tab.is_checked(box)
+  choose_example(tab, "A narrow garden")
+  expect tab.is_checked(box)
+  expect not open_tab(copied_link(tab), browser: "friend").is_checked(box)
+  tab.visit(link)
+  expect saved_plan(tab) == Example.corner.plan() and tab.is_checked(box)
+}
+
+test "ticking the box in another tab shows here, and costs this one no Undo" {
+  tab = narrow_garden("2.81")
+  open_tab("/").click(box)
+  expect tab.is_checked(box) and offers(tab).has("Trim it to 3.00 × 2.85 m")
+  tab.click("Undo")
+  expect tab.value("Height of the high edge") == "3.00"
+}
+
+test "the box works when nothing can be saved" {
+  tab = open_example("A narrow garden")
+  tab.set_storage_full(true)
+  tab.click(box)
+  expect tab.is_checked(box) and offers(tab).has("Lower the high edge to 2.75 m")
+}
+
+test "the box changes nothing when nothing will do" {
+  tab = open_with(slim_plan.site, slim_plan.shed)
+  add_patch(tab, "Tree", ["1", "1", "0", "0"])
+  add_patch(tab, "Flower bed", ["5", "26", "0", "0"])
+  for is_ticked in [false, true] {
+    expect tab.is_checked(box) == is_ticked and offers(tab) == []
+    expect tab.texts(css(".no-way, .rounded")) == [
+      "Nothing will do it. However this shed is moved, turned or cut down, it misses one of the city's rules or one of your needs. There's a way if you give up the flower bed.",
+    ]
+    tab.click(box)
+  }
+}
+
+test "a suggestion that can't be rounded stays exact and says so, on the paper too" {
+  tab = open_example("A narrow garden")
+  tab.click("Needs")
+  answer(tab, "Least height of the high edge", "2.76")
+  expect not offers(tab).has(exact_note)
+  tab.click(box)
+  tab.set_printing(each(false, true))
+  expect tab.texts(css(".alternatives li:has(.unrounded) :is(h3, .unrounded)"))
+    == ["Lower the high edge to 2.76 m", exact_note]
+  expect tab.texts(css(".rounded"))
+    == [round_note.replace("cm.", "cm, unless its suggestion says otherwise.")]
+}
+
+test "her only way is still offered when it can't be rounded, and isn't called round" {
+  // There's 3.03 m between the setbacks.
+  site = Site { lot: Lot { width: 503, depth: 2600 } }
+  tab = open_with(site, slim_plan.shed, needs: Needs { length: 301, breadth: 301 })
+  exact = offers(tab)
+  expect exact.size == 2
+  tab.click(box)
+  expect offers(tab) == exact + [exact_note]
+  expect tab.count(css(".no-way, .on-hold, .rounded")) == 0
+}
+
+test "the box works by keyboard, and fits a phone" {
+  tab = open_example("A narrow garden")
+  tab.resize(320, 740)
+  tab.focus(unbroken("Use this: Lower the high edge to 2.76 m"))
+  tab.press("shift+tab")
+  expect tab.is_focused(box)
+  tab.press("space")
+  expect tab.is_focused(box) and offers(tab).has("Lower the high edge to 2.75 m")
+  expect not tab.overflows_horizontally(css("html"))
 }

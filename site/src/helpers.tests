@@ -137,6 +137,11 @@ pub fn open_with(site: Site, shed: Shed, needs: Needs = no_needs) -> BrowserTab 
   tab
 }
 
+pub fn choose_example(tab: BrowserTab, label: Str) {
+  tab.click("Start from")
+  tab.click(role(:menuitem, label))
+}
+
 // Types a number, and leaves its field.
 pub fn answer(tab: BrowserTab, label: Str, text: Str) {
   tab.type(label, text)

@@ -1,14 +1,9 @@
 import codec
 import json
 import test_tabs { BrowserTab, css, open_tab, role }
-import ./helpers { garden_plan, open_with, saved_plan, unbroken }
+import ./helpers { choose_example, garden_plan, open_with, saved_plan, unbroken }
 
 with test_tabs
-
-fn choose_example(tab: BrowserTab, label: Str) {
-  tab.click("Start from")
-  tab.click(role(:menuitem, label))
-}
 
 fn headlines(tab: BrowserTab) -> List<Text> { tab.texts(css(".alternatives h3")) }
 

@@ -110,7 +110,19 @@
 }
 
 .alternatives {
-  h2 { padding-inline: 0.25rem }
+  header {
+    display: flex;
+    flex-wrap: wrap;
+    align-items: center;
+    justify-content: space-between;
+    gap: 0 0.75rem;
+    margin-bottom: 0.3rem;
+    padding-inline: 0.25rem;
+
+    h2 { margin: 0 }
+    label { padding-block: 0.4rem; font-size: 0.9rem }
+  }
+
   ul { display: grid; gap: 0.45rem }
 
   li {
@@ -131,6 +143,7 @@
   li button:hover { filter: brightness(1.15) }
   li.outlined { border: 1.5px dashed var(--idea); background: var(--idea-wash) }
   li p { color: var(--muted-foreground); font-size: 0.87rem; line-height: 1.4 }
+  li .unrounded { color: var(--doubt) }
   > p { padding: 0.45rem 0.25rem 0; font-size: 0.85rem }
   .no-way, .on-hold { padding-top: 0; font-size: 1rem }
 }
