@@ -1,10 +1,12 @@
 // The steps are proved to lead to the suggested shed. Here a builder who has only the sentences
 // follows them, and has to arrive there too.
+import ./figures { is_in_round_figures }
 import ./helpers {
   boundary, garden_plan, house, needy_plan, no_needs, open_site, read_out, shed_at, slim_plan,
   unbroken,
 }
 import ./plan { Lot, Roof, Shape, Shed, Site }
+import ./rounding { round_suggestions }
 import ./suggestions { Way, suggestions }
 
 // Its `peak` is 0 if the roof is flat.
@@ -169,6 +171,59 @@ test "following the words works in gardens that between them call for every kind
   ] {
     expect said.contains(words)
   }
+}
+
+// Whether each size and each distance from a boundary is a multiple of 5 cm, or is as it was.
+fn reads_as_round(current: Plan, sentences: Str) -> Bool {
+  (lot, shed) = (current.site.lot, current.shed)
+  (words, figures) = read_out(sentences)
+  between = words.split_text("#")
+  is_swapped = words.contains("a quarter")
+  for i, figure in figures {
+    (lead, tail) = (between[i], between[i + 1])
+    if [" m to the", " m off the", " m² of"].any(it => tail.starts_with(it)) { continue }
+    side = Side.all.first_where(it => tail.starts_with(" m from the {boundary(lot, it)}"))
+    typed: Int = if side is some(it) {
+      lot.bounds().distance_inside(shed.walls(), it)
+    } else if tail == " × " or lead == " × " {
+      if (tail == " × ") == is_swapped { shed.depth } else { shed.width }
+    } else {
+      0
+    }
+
+    if figure % 500 != 0 and figure != typed * 100 { return false }
+  }
+
+  true
+}
+
+// Returns how many of the suggestions couldn't be rounded.
+fn expect_round_words(current: Plan) -> Int {
+  exact = suggestions(current.site, current.needs, current.shed)
+  var unrounded = 0
+  for suggestion in round_suggestions(current) {
+    is_round = reads_as_round(current, expect_words_lead_there(current, suggestion))
+    expect is_round == is_in_round_figures(current, suggestion)
+    if not is_round {
+      expect exact.has(suggestion)
+      unrounded += 1
+    }
+  }
+
+  unrounded
+}
+
+test "the rounded words for any plan give the suggested shed, and are round just when they're said to be" (
+  current: Plan,
+  seed: u32,
+) {
+  for it in [current, garden_plan(seed), needy_plan(seed)] { _ = expect_round_words(it) }
+}
+
+test "hardly any garden has a suggestion that can't be rounded" {
+  var unrounded = 0
+  for seed in 0..1000 { unrounded += expect_round_words(needy_plan(seed)) }
+  expect unrounded == 2
 }
 
 test "a mix names each of its changes, even those of a centimetre" {

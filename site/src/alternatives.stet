@@ -7,18 +7,17 @@ import ./impasse { impasse }
 import ./needs { will_do }
 import ./needs_wording { impasse_words }
 import ./plan { Needs, Plan }
-import ./rounding { in_round_figures }
+import ./rounding { round_suggestions }
 import ./state
 import ./suggestions { Suggestion, Way, suggestions }
 
 // It's saved apart from the plan, so that Undo, the examples and links leave it alone.
 live wants_round = storage.slot("round_figures", false)
-live to_the_centimetre = suggestions(state.shown.site, state.shown.needs, state.shown.shed)
 
 live offered = if @wants_round.value {
-  in_round_figures(state.shown, @to_the_centimetre)
+  round_suggestions(state.shown)
 } else {
-  @to_the_centimetre
+  suggestions(state.shown.site, state.shown.needs, state.shown.shed)
 }
 
 var pointed_at: Way? = none

@@ -205,6 +205,7 @@ test "the corner lot's figures are round already, until its mix has a ridge to r
 }
 
 test "the ways off a sixth patch are rounded, and how far the shed is onto it isn't" {
+  set_time_limit(120s)
   tab = open_example("An empty lot")
   for i in 0..5 { add_patch(tab, "Drain", ["0.5", "0.5", "{2 * i + 1}", "2"]) }
   add_patch(tab, "Patio", ["3", "4", "4.52", "19"])

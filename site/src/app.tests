@@ -10,6 +10,7 @@ import ./helpers {
 import ./needs { will_do }
 import ./needs_wording { shortfalls, trespasses }
 import ./plan { Building, Lot, Plan, Roof, Shed, Site }
+import ./rounding { round_suggestions }
 import ./suggestions { suggestions }
 import ./verdict { findings }
 import ./wording { building_name, margin, reason, title }
@@ -113,6 +114,32 @@ test "her needs change nothing in the verdict, and a button leaves them as they 
     tab.click("Use this: {headline(current, suggestion)}")
     expect saved_plan(tab) == Plan { ..current, shed: suggestion.shed }
     expect_shown(tab, ".ruling h2, .unmet, .alternatives", [pass_on(current.site)])
+  }
+}
+
+test "round figures change only the suggestions, and a button takes just the rounded shed" {
+  set_time_limit(120s)
+  tab = open_tab("/")
+  verdict = css(".ruling, .findings li, .unmet, .no-way")
+  for seed in 0..12 {
+    current = needy_plan(seed)
+    tab.store(:local, "plan", json.encode(current))
+    if will_do(current.site, current.needs, current.shed) { continue }
+    said = tab.texts(verdict)
+    tab.click("Round figures")
+    expect tab.texts(verdict) == said and saved_plan(tab) == current
+    offered = round_suggestions(current)
+    offers = offered.flat_map(it => [headline(current, it), instructions(current, it)])
+    expect_shown(tab, ".alternatives li :is(h3, p)", offers)
+    for suggestion in offered {
+      tab.click("Use this: {headline(current, suggestion)}")
+      expect saved_plan(tab) == Plan { ..current, shed: suggestion.shed }
+      expect_shown(tab, ".ruling h2, .unmet, .alternatives", [pass_on(current.site)])
+      tab.click("Undo")
+    }
+
+    tab.click("Round figures")
+    expect_the_whole_answer(tab, current)
   }
 }
 

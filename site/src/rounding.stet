@@ -7,12 +7,12 @@ import ./plan { Plan, Shed }
 import ./round_mixing { round_mix }
 import ./round_moving { round_place }
 import ./round_trimming { round_trim }
-import ./suggestions { Suggestion }
+import ./suggestions { Suggestion, suggestions }
 
 // One that can't be rounded stays as it is, since it may be her only way. The smallest change still
 // comes first.
-pub fn in_round_figures(current: Plan, exact: [Suggestion]) -> List<Suggestion> {
-  exact
+pub fn round_suggestions(current: Plan) -> List<Suggestion> {
+  suggestions(current.site, current.needs, current.shed)
     .map(it => Suggestion { ..it, shed: rounded(current, it) else it.shed })
     .sorted_by(it => it.effort(current.shed))
 }

@@ -1,6 +1,7 @@
-import ./helpers { house, low_roof, no_needs, open_site, patch, shed_at, slim_plan }
+import ./geometry { Side }
+import ./helpers { garden_plan, house, needy_plan, no_needs, open_site, patch, shed_at, slim_plan }
 import ./plan { Lot, Needs, Roof, Site }
-import ./suggestions { Way, suggestions }
+import ./suggestions { Way }
 
 // The exact suggestion of one kind, and then the rounded one.
 fn both(site: Site, needs: Needs, shed: Shed, way: Way) -> (Shed, Shed?) {
@@ -190,7 +191,7 @@ test "the list keeps a suggestion that can't be rounded, and is sorted by the ro
   current = Plan { site: open_site, shed: shed_at(150, 1501, tall_roof), needs }
   exact = suggestions(current.site, needs, current.shed)
   expect exact.map(it => it.way) == [:lower, :move, :trim, :turn]
-  round = in_round_figures(current, exact)
+  round = round_suggestions(current)
   expect round.map(it => it.way) == [:lower, :trim, :turn, :move]
   expect round[0] == exact[0] and exact[0].shed.roof.eaves == 292
   expect round.map(it => is_in_round_figures(current, it)) == [false, true, true, true]
@@ -212,4 +213,83 @@ test "a mix that has to be cut further keeps all of its ridge that it can" {
   exact = Suggestion { way: :mix, shed: capped(shed, 288, 358).at(122, 600) }
   expect rounded(Plan { site: open_site, shed, needs }, exact)
     == some(Shed { ..capped(shed, 290, 355).at(125, 600), width: 340 })
+}
+
+// A mix's width, depth, eaves, peak and overhang, and then its distances from these two boundaries.
+fn figures_of(lot: Lot, shed: Shed, flank: Side, end: Side) -> List<Int> {
+  across: Int = if flank == :left { shed.x } else { lot.width - shed.x - shed.width }
+  along: Int = if end == :front { shed.y } else { lot.depth - shed.y - shed.depth }
+  [shed.width, shed.depth, shed.roof.eaves, shed.roof.peak, shed.roof.overhang, across, along]
+}
+
+// Tries every way of giving each changed figure a multiple of 5 cm that's within 7 cm of it, and
+// returns the fewest centimetres by which one that will do differs from the exact mix.
+fn least_difference(current: Plan, exact: Shed, flank: Side, end: Side) -> Int? {
+  lot = current.site.lot
+  (typed, wanted) = (figures_of(lot, current.shed, flank, end), figures_of(lot, exact, flank, end))
+  var tries: List<List<Int>> = [[]]
+  for i, figure in wanted {
+    var near = List<Int>()
+    for it in figure - 7..=figure + 7 {
+      is_allowed = if figure == typed[i] { it == figure } else { it % 5 == 0 }
+      if is_allowed and (i >= 5 or it <= typed[i]) { near.push(it) }
+    }
+
+    tries = tries.flat_map(start => near.map(it => start + [it]))
+  }
+
+  tries
+    .filter_map(it => {
+      if min(it[0], it[1]) < 150 or it[2] < 180 or it[3] < it[2] or it[4] < 0 { return none }
+      x = if flank == :left { it[5] } else { lot.width - it[0] - it[5] }
+      y = if end == :front { it[6] } else { lot.depth - it[1] - it[6] }
+      roof = Roof { ..exact.roof, eaves: it[2], peak: it[3], overhang: it[4] }
+      shed = Shed { x, y, width: it[0], depth: it[1], roof }
+      is_mix = it[..5] != typed[..5] and sides_of(lot, shed) == (flank, end)
+      if is_mix and will_do(current.site, current.needs, shed) { apart(it, wanted) } else { none }
+    })
+    .min()
+}
+
+fn sides_of(lot: Lot, shed: Shed) -> (Side, Side) {
+  flank: Side = if 2 * shed.x + shed.width > lot.width { :right } else { :left }
+  (flank, if 2 * shed.y + shed.depth > lot.depth { :rear } else { :front })
+}
+
+fn apart(a: [Int], b: [Int]) -> Int { List.filled_by(a.size, i => (a[i] - b[i]).abs()).sum() }
+
+test "no round mix close by is nearer to the exact one, or leaves more of her figures alone" {
+  set_time_limit(120s)
+  var compared = 0
+  for seed in 0..1500 {
+    for current in [garden_plan(seed), needy_plan(seed)] {
+      lot = current.site.lot
+      offered = suggestions(current.site, current.needs, current.shed)
+      exact = offered.first_where(it => it.way == :mix) else continue
+      if exact.shed.roof.facing != current.shed.roof.facing { continue }
+      (flank, end) = sides_of(lot, exact.shed)
+      least = least_difference(current, exact.shed, flank, end) else continue
+      mix = rounded(current, exact) else panic("seed {seed} has a round mix")
+      [typed, wanted, found] = [current.shed, exact.shed, mix].map(
+        it => figures_of(lot, it, flank, end)
+      ) else panic("there are three")
+      expect apart(found, wanted) <= least
+      for i, figure in wanted { expect figure != typed[i] or found[i] == figure }
+      compared += 1
+    }
+  }
+
+  expect compared > 300
+}
+
+test "an answer comes when thousands of round trims are large enough for her, and none fits" {
+  // The walls can be no wider than 1.53 m.
+  site = Site {
+    lot: Lot { width: 10_000, depth: 10_000 },
+    buildings: List.filled(8, house(313, 0, 800, 3000, overhang: 150)),
+  }
+
+  shed = Shed { ..shed_at(50, 1000), width: 800, depth: 800 }
+  expect trimmed(site, Needs { length: 151, breadth: 151 }, shed) is none
+  expect trimmed(site, Needs { length: 151, breadth: 150 }, shed) == some((103, 1000, 150, 800))
 }
