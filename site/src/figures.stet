@@ -1,7 +1,7 @@
 // What it is for a suggestion to be in round figures. Wherever there's a `typed`, it's what she
 // asked for, which needn't be round.
 import ./geometry { Side }
-import ./plan { Lot, Plan, Shed }
+import ./plan { Lot, Plan, Position, Shed, max_lot_side }
 import ./suggestions { Suggestion }
 import ./zoning { wall_distance }
 
@@ -19,10 +19,16 @@ pub fn rounded_up(figure: Int, typed: Int) -> Int {
   min(figure.ceil_div(round_step) * round_step, typed)
 }
 
-// The round figures from `least` up to the typed one, with the nearest to `exact` first. Of two that
-// are as near, the larger is first.
-pub fn round_figures(least: Int, exact: Int, typed: Int) -> List<Int> {
-  var figures = List<Int>()
+// The round figures from `least` up to the typed one, with the nearest to `exact` first. Of two
+// that are as near, the larger is first.
+pub fn round_figures(least: Position, exact: Position, typed: Position) -> List<Position> {
+  claim every figure: Position {
+    result.has(figure) == (least <= figure <= typed and is_round(figure, typed))
+  }
+
+  claim every figure in result { least <= figure <= typed }
+
+  var figures = List<Position>()
   for figure in reverse least..=typed {
     if is_round(figure, typed) { figures.push(figure) }
   }
@@ -63,6 +69,7 @@ pub fn stands_round(lot: Lot, typed: Shed, shed: Shed) -> Bool {
 // A tape from the left or the front boundary to the one opposite. `room` is all of it that the shed
 // doesn't take up.
 pub data Tape { room: Int, typed_before: Int, typed_after: Int }
+  where -max_lot_side <= room <= max_lot_side
 
 pub fn Tape.new(lot: Lot, typed: Shed, shed: Shed, from: Side) -> Tape {
   Tape {
@@ -73,7 +80,7 @@ pub fn Tape.new(lot: Lot, typed: Shed, shed: Shed, from: Side) -> Tape {
 }
 
 // She's told the distance from the nearer end, and the lot's own size needn't be round.
-pub fn Tape.is_round_at(self, position: Int) -> Bool {
+pub fn Tape.is_round_at(self, position: Position) -> Bool {
   rest = @room - position
   if rest < position { is_round(rest, @typed_after) } else { is_round(position, @typed_before) }
 }

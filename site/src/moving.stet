@@ -164,7 +164,7 @@ pub spec fn none_is_nearer(
   }
 }
 
-fn is_as_near(shed: Shed, best: Shed?, x: Position, y: Position) -> Bool {
+pub fn is_as_near(shed: Shed, best: Shed?, x: Position, y: Position) -> Bool {
   best is some(found) and distance_squared(shed, found.x, found.y) <= distance_squared(shed, x, y)
 }
 
@@ -177,6 +177,11 @@ pub fn nearest_place(site: Site, needs: Needs, shed: Shed, within: Region) -> Sh
 
 // The same, except that it gives `best` back unless a place beats that.
 pub fn nearer_place(site: Site, needs: Needs, shed: Shed, within: Region, best: Shed?) -> Shed? {
+  claim result == best
+    or (result is some(moved) and is_passing_move(site, needs, shed, within, moved))
+  claim if best is some(earlier) { is_as_near(shed, result, earlier.x, earlier.y) }
+  claim none_is_nearer(site, needs, shed, within, result)
+
   if not is_big_enough(needs, shed) { return best }
   region = clear_of_boundaries(site, shed, within) else return best
   search(site, needs, zoning.ground_covered_already(site), shed, region, best)

@@ -1,12 +1,13 @@
 // Finds a mix in round figures that's near to the exact one. Like that, it's a good answer and may
 // not be the best.
-import ./figures { departure, round_figures, round_step, rounded_up }
+import ./figures { departure, has_round_sizes, round_figures, round_step, rounded_up, stands_round }
 import ./lowering { with_overhang }
 import ./moving { around }
-import ./needs { least_size }
+import ./needs { is_usable, least_size }
 import ./paring { lowest }
-import ./plan { Needs, Plan, Roof, Shed, max_lot_side, min_height, min_shed_side }
-import ./reshaping { on_the_map, turns }
+import ./plan { Needs, Plan, Position, Roof, Shed, max_lot_side, min_height, min_shed_side }
+import ./reshaping { faced, on_the_map, turns }
+import ./restoring { is_cut_down }
 import ./round_moving { measured_from, round_place }
 import ./zoning { wall_distance }
 
@@ -44,33 +45,76 @@ fn with_part(shed: Shed, part: Part, figure: Int) -> Shed {
   }
 }
 
+// `typed` is her shed, facing the way that the mix does.
+spec fn is_round_cut(typed: Shed, cut: Shed) -> Bool {
+  is_cut_down(typed, cut) and has_round_sizes(typed, cut)
+}
+
+spec fn is_round_mix(current: Plan, typed: Shed, mix: Shed?) -> Bool {
+  if mix is some(it) {
+    is_round_cut(typed, it)
+      and stands_round(current.site.lot, current.shed, it)
+      and is_usable(current.site, current.needs, it)
+  }
+}
+
 pub fn round_mix(current: Plan, exact: Shed) -> Shed? {
-  typed = turns(current.shed).first_where(it => it.roof.facing == exact.roof.facing) else current.shed
+  claim is_round_mix(current, faced(current.shed, exact.roof.facing), result)
+
+  typed =
+    turns(current.shed).first_where(it => it.roof.facing == exact.roof.facing) else current.shed
   cuts = likely_cuts(current.needs, typed, exact).sorted_by(cut => resizing(typed, exact, cut))
   nearest_mix(current, typed, exact, cuts, close_by)
     else nearest_mix(current, typed, exact, cuts, max_lot_side)
 }
 
-fn nearest_mix(current: Plan, typed: Shed, exact: Shed, cuts: [Shed], radius: Int) -> Shed? {
+fn nearest_mix(current: Plan, typed: Shed, exact: Shed, cuts: [Shed], radius: Position) -> Shed? {
+  proved require every cut in cuts { is_round_cut(typed, cut) }
+  claim is_round_mix(current, typed, result)
+
   var best: Shed? = none
   for cut in cuts { best = nearer_mix(current, typed, exact, cut, radius, best) }
 
   // Whatever was cut to the least comes back as far as it can. One part may make room for another.
+  var mix = try best
   loop {
-    before = try best
-    for part in Part.all {
-      for figure in choices(part, typed, exact) {
-        best = nearer_mix(current, typed, exact, with_part(try best, part, figure), radius, best)
-      }
+    decreases difference(current, typed, exact, mix)
+
+    next = with_each_part_nearer(current, typed, exact, mix, radius)
+    if difference(current, typed, exact, next) >= difference(current, typed, exact, mix) {
+      return mix
     }
 
-    if best == some(before) { return best }
+    mix = next
   }
+}
+
+fn with_each_part_nearer(
+  current: Plan,
+  typed: Shed,
+  exact: Shed,
+  mix: Shed,
+  radius: Position,
+) -> Shed {
+  proved require is_round_mix(current, typed, mix)
+  claim is_round_mix(current, typed, result)
+
+  var best = mix
+  for part in Part.all {
+    for figure in choices(part, typed, exact) {
+      best =
+        nearer_mix(current, typed, exact, with_part(best, part, figure), radius, best) else best
+    }
+  }
+
+  best
 }
 
 // Every way of rounding each part up, or down by a step or two, or cutting it to the least that she
 // needs.
 fn likely_cuts(needs: Needs, typed: Shed, exact: Shed) -> List<Shed> {
+  claim every cut in result { is_round_cut(typed, cut) }
+
   ((short, long), low) = (least_size(needs), with_overhang(lowest(needs, typed), 0))
   leasts = [Shed { ..low, width: short, depth: long }, Shed { ..low, width: long, depth: short }]
   var cuts: List<Shed> = [typed]
@@ -88,13 +132,23 @@ fn likely_cuts(needs: Needs, typed: Shed, exact: Shed) -> List<Shed> {
 }
 
 // A flat roof's peak is only remembered, and no suggestion changes it.
-fn choices(part: Part, typed: Shed, exact: Shed) -> List<Int> {
+fn choices(part: Part, typed: Shed, exact: Shed) -> List<Position> {
   least = if (part, typed.roof.shape) == (:peak, :flat) { typed.roof.peak } else { part.least }
   round_figures(least, part.of_shed(exact), part.of_shed(typed))
 }
 
 // Returns the cut at its round place if that passes and beats `best`, and otherwise `best`.
-fn nearer_mix(current: Plan, typed: Shed, exact: Shed, cut: Shed, radius: Int, best: Shed?) -> Shed? {
+fn nearer_mix(
+  current: Plan,
+  typed: Shed,
+  exact: Shed,
+  cut: Shed,
+  radius: Position,
+  best: Shed?,
+) -> Shed? {
+  proved require is_round_cut(typed, cut) and is_round_mix(current, typed, best)
+  claim is_round_mix(current, typed, result)
+
   // With nothing cut, it would be the move or the turn over again.
   if cut.at(typed.x, typed.y) == typed { return best }
 
@@ -112,11 +166,13 @@ fn nearer_mix(current: Plan, typed: Shed, exact: Shed, cut: Shed, radius: Int, b
 
 fn difference(current: Plan, typed: Shed, exact: Shed, mix: Shed) -> Int {
   (lot, (flank, end)) = (current.site.lot, measured_from(current, exact))
-  resizing(typed, exact, mix) + [flank, end].sum(side => departure(
-    wall_distance(lot, mix, side),
-    wall_distance(lot, exact, side),
-    wall_distance(lot, current.shed, side),
-  ))
+  resizing(typed, exact, mix) + [flank, end].sum(
+    side => departure(
+      wall_distance(lot, mix, side),
+      wall_distance(lot, exact, side),
+      wall_distance(lot, current.shed, side),
+    )
+  )
 }
 
 fn resizing(typed: Shed, exact: Shed, cut: Shed) -> Int {

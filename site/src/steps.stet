@@ -1,9 +1,11 @@
 // What a suggestion tells her to do, as the steps that advice.stet puts into words. She builds from
 // those and not from the shed behind the button, so they have to lead to the same one.
 import ./editing { nearer }
+import ./figures { is_in_round_figures }
 import ./geometry { Side }
 import ./needs { is_usable }
 import ./plan { Level, Lot, Plan, Shed }
+import ./rounding { round_suggestions }
 import ./suggestions { Suggestion, is_as_named }
 import ./zoning { wall_distance }
 
@@ -96,6 +98,7 @@ fn own_size(shed: Shed) -> (Int, Int) {
 // needs.
 pub proof fn following_the_steps_passes(current: Plan, suggestion: Suggestion, built: Shed) {
   require suggestions.suggestions(current.site, current.needs, current.shed).has(suggestion)
+    or round_suggestions(current).has(suggestion)
   require is_built_by(current, steps(current, suggestion), built)
   claim is_usable(current.site, current.needs, built)
 
@@ -104,6 +107,30 @@ pub proof fn following_the_steps_passes(current: Plan, suggestion: Suggestion, b
   prove is_as_named(current.shed, suggestion)
   prove looks_the_same(built, suggestion.shed)
   prove built.roof_outline() == suggestion.shed.roof_outline()
+}
+
+// The page calls a suggestion round just when each figure that it tells her to build to is a
+// multiple of 5 cm, or is what she typed.
+pub proof fn round_is_what_she_reads(current: Plan, suggestion: Suggestion) {
+  require is_as_named(current.shed, suggestion)
+
+  spec list = steps(current, suggestion)
+  claim is_in_round_figures(current, suggestion) == every step in list {
+    reads_round(current, size_as_it_stands(current.shed, list), step)
+  }
+}
+
+spec fn reads_round(current: Plan, typed_size: (Int, Int), step: Step) -> Bool {
+  match step {
+    :move(_) | :take_off(_) | :turn(_) => true
+    :trim_to(width, depth) | :resize(width, depth) =>
+      (width % 5 == 0 or width == typed_size.0) and (depth % 5 == 0 or depth == typed_size.1)
+    :lower(heights) => every it in heights { it.1 % 5 == 0 }
+    :cut_overhang(length) => length % 5 == 0 or length == current.shed.roof.overhang
+    :stand(distances) => every it in distances {
+      it.1 % 5 == 0 or it.1 == taped(current.site.lot, current.shed, it.0)
+    }
+  }
 }
 
 // A flat roof's `peak` is only remembered, and isn't built.

@@ -81,7 +81,7 @@ pub fn suggestions(site: Site, needs: Needs, shed: Shed) -> List<Suggestion> {
   found
 }
 
-spec fn is_no_more_than(before: Shed, after: Shed) -> Bool {
+pub spec fn is_no_more_than(before: Shed, after: Shed) -> Bool {
   max(after.width, after.depth) <= max(before.width, before.depth)
     and min(after.width, after.depth) <= min(before.width, before.depth)
     and after.roof.eaves <= before.roof.eaves
