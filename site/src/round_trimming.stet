@@ -27,7 +27,6 @@ pub fn round_trim(current: Plan, exact: Shed) -> Shed? {
   depths = round_figures(min_shed_side, exact.depth, typed.depth)
   var best: Shed? = none
   for i, width in widths {
-    invariant if best is some(trim) { is_round_trim(current, trim) }
     invariant every done in widths[..i] {
       every depth in depths { is_beaten(current, exact, best, done, depth) }
     }

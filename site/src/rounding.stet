@@ -1,5 +1,5 @@
 // The suggestions in round figures, each as near to its exact one as it can be.
-import ./figures { is_in_round_figures, is_round, rounded_down }
+import ./figures { has_round_sizes, is_in_round_figures, is_round, rounded_down }
 import ./geometry { Side }
 import ./lowering { capped, least_lowering, with_overhang }
 import ./moving { anywhere }
@@ -8,7 +8,9 @@ import ./plan { Plan, Shed }
 import ./round_mixing { round_mix }
 import ./round_moving { is_as_good_a_place, round_place }
 import ./round_trimming { round_trim }
-import ./suggestions { Suggestion, Way, is_as_named, is_no_more_than, suggestions }
+import ./suggestions {
+  Suggestion, Way, is_as_named, is_least_of_its_kind, is_no_more_than, suggestions,
+}
 
 // One that can't be rounded stays as it is, since it may be her only way. The smallest change still
 // comes first.
@@ -107,6 +109,9 @@ fn rounded(current: Plan, exact: Suggestion) -> Shed? {
   claim if is_in_round_figures(current, exact) { result == some(exact.shed) }
   claim is_nearest(current, exact, result)
 
+  // The exact suggestion is the least of its kind, so no round one can be less.
+  proof is_least_of_its_kind(current.site, current.needs, current.shed, exact)
+
   if is_in_round_figures(current, exact) { return exact.shed }
   match exact.way {
     :lower => round_lowering(current)
@@ -117,7 +122,22 @@ fn rounded(current: Plan, exact: Suggestion) -> Shed? {
   }
 }
 
+spec fn is_round_change(current: Plan, way: Way, shed: Shed) -> Bool {
+  is_as_named(current.shed, Suggestion { way, shed })
+    and has_round_sizes(current.shed, shed)
+    and is_usable(current.site, current.needs, shed)
+}
+
 fn round_lowering(current: Plan) -> Shed? {
+  claim if result is some(lower) { is_round_change(current, :lower, lower) }
+  claim every other: Shed {
+    if is_round_change(current, :lower, other) {
+      result is some(lower)
+        and lower.roof.eaves >= other.roof.eaves
+        and lower.roof.peak >= other.roof.peak
+    }
+  }
+
   (site, needs, typed) = (current.site, current.needs, current.shed)
   most = (try least_lowering(site, needs, typed)).roof
   (eaves, peak) =
@@ -127,6 +147,13 @@ fn round_lowering(current: Plan) -> Shed? {
 }
 
 fn round_overhang(current: Plan) -> Shed? {
+  claim if result is some(cut) { is_round_change(current, :overhang, cut) }
+  claim every other: Shed {
+    if is_round_change(current, :overhang, other) {
+      result is some(cut) and cut.roof.overhang >= other.roof.overhang
+    }
+  }
+
   typed = current.shed
   for overhang in reverse 0..=typed.roof.overhang {
     cut = with_overhang(typed, overhang)

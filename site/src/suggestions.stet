@@ -125,6 +125,18 @@ spec fn has_each_least(site: Site, needs: Needs, before: Shed, list: [Suggestion
     and has_the_least(site, needs, before, :overhang, list)
 }
 
+// There's only one of each kind on the list, so it's the least.
+pub proof fn is_least_of_its_kind(site: Site, needs: Needs, before: Shed, it: Suggestion) {
+  require suggestions(site, needs, before).has(it)
+  claim every other: Shed {
+    if it.way is not :turn | :mix
+        and is_change(before, it.way, other)
+        and is_usable(site, needs, other) {
+      is_as_small(before, it, other)
+    }
+  }
+}
+
 proof fn least_stay_listed(
   site: Site,
   needs: Needs,
