@@ -86,9 +86,9 @@ Tick **Round figures**, beside the suggestions, and each gives the figures that 
 The page also decides like this:
 
 - **A suggestion that can't be rounded keeps its exact figures, and says so,** on the paper too. A roof that has to be at least 2.76 m high, and may be no higher, is still lowered to 2.76 m. Rounding it would break a rule or a need, and dropping it could hide her only way.
-- Any round figure that passes comes before an exact one. So where a gap only fits the shed at an odd centimetre, the rounded move goes elsewhere, which may be far.
-- Rounding changes a figure that the exact suggestion left alone only if it finds no other way, and that figure is then round too. A high edge that comes down to 2.75 m takes a low edge of 2.77 m with it.
-- A trim loses its extra centimetres from the walls that were coming in anyway, if that passes.
+- Any round figure that passes comes before an exact one. So where a gap only fits the shed at an odd centimetre, the rounded move goes elsewhere, which may be far. A mix is first cut a little more, within 0.5 m of its exact place.
+- Rounding changes a figure that the exact suggestion left alone only if it finds no other way, or for a mix none within that 0.5 m, and that figure is then round too. A high edge that comes down to 2.75 m takes a low edge of 2.77 m with it.
+- The nearest trim is the one that falls the fewest centimetres short of the exact one, and then the largest. It loses its extra centimetres from the walls that were coming in anyway, if that passes.
 - Which suggestions are offered, and which way a turn goes, is settled in exact figures. The list is then sorted by the rounded ones. A rounded mix stays near the exact one, even if rounding one figure leaves room to give some of another back.
 - The box is shown whenever the suggestions' heading is, even if nothing will do.
 
@@ -101,13 +101,16 @@ These hold for every plan that the page accepts. They're about values, and stop 
 - **Each check is listed once, with its exact measurement, limit and miss,** and one fails just when a permit is needed. A height's miss is at the nearest boundary, and the misses at each further one and at the 4 m cap are exact too (verdict.stet). That the sentence names all of those is only tested.
 - **A pass is plain just when no building's walls cross a boundary,** and each boundary that's crossed is found, with its exact amount (ruling.stet). That the heading, the strip, the warning and the marks show this is only tested.
 - **Every suggestion passes all four rules and keeps all of her needs,** and changes only what its name says. None is larger or higher than her shed, and a shed that's too small or too low for her gets none (suggestions.stet, needs.stet).
-- **The smallest change is on the list.** If a move, a trim, a lowering or a cut to the overhang can keep both the rules and her needs, the least one of that kind is offered. A shed that misses either gets an empty list only if no moving, turning and cutting down would keep both (suggestions.stet, paring.stet).
-- **A mix cuts nothing needlessly.** Where it stands, giving any one wall, height or overhang a centimetre back would call for a permit or put it on a patch (restoring.stet). It turns the shed only if nothing unturned will do (suggestions.stet).
+- **The smallest change is on the list,** with **Round figures** unticked. If a move, a trim, a lowering or a cut to the overhang can keep both the rules and her needs, the least one of that kind is offered. A shed that misses either gets an empty list only if no moving, turning and cutting down would keep both (suggestions.stet, paring.stet).
+- **An exact mix cuts nothing needlessly.** Where it stands, giving any one wall, height or overhang a centimetre back would call for a permit or put it on a patch (restoring.stet). It turns the shed only if nothing unturned will do (suggestions.stet).
+- **Round figures lose no suggestion and add none,** so they can't change whether anything will do. Each still passes all four rules, keeps her needs, changes only what its name says and enlarges nothing. It's either round or just as it was, and one that was round already stays as it is (rounding.stet).
+- **A move, a turn, a trim, a lowering or an overhang cut stays exact only if no round one will do.** Otherwise it's the nearest, and it leaves alone each of her figures that the exact one did, if any round one does. A turn is only compared with those that face the same way (rounding.stet). Which walls a rounded trim comes off is only tested.
+- **A suggestion counts as round just when** each size, height, overhang and distance from a boundary in its steps is a multiple of 5 cm, or is what she typed (steps.stet). That the page and the paper say so is only tested.
 - **That nothing will do is only found when it's true.** The city is blamed just when no shed at all could stand on the lot. Otherwise a need is named just when giving it up alone would leave a way. A shed that's big enough for her, and won't do as it is, gets either suggestions or that finding (impasse.stet). The sentences, and the amount by which the existing roofs are over, are only tested.
 - **Each miss of a need is exact:** the fewest centimetres that the shed is too small by, how much too low it is, and the least slide that leaves a patch (needs.stet). That the note lists each of them is only tested.
 - **Her needs can't change the verdict.** The verdict is worked out from the site and the shed alone. Setting or clearing a need, or adding, measuring, dragging or removing a patch, changes neither of those (editing.stet, dragging.stet, patches.stet).
-- **Following a suggestion's steps gives a shed that passes and keeps her needs.** Do what they say and leave the rest alone, and the suggested shed is the only one that you can build (steps.stet). Putting the steps into sentences is only tested.
-- **The checks, the suggestions and the search for a need to give up always come to an end, without a panic,** if there's enough stack and memory. How long they take isn't proved.
+- **Following a suggestion's steps gives a shed that passes and keeps her needs,** in round figures too. Do what they say and leave the rest alone, and the suggested shed is the only one that you can build (steps.stet). Putting the steps into sentences is only tested.
+- **The checks, the suggestions, their rounding and the search for a need to give up always come to an end, without a panic,** if there's enough stack and memory. How long they take isn't proved.
 - **A measurement that's allowed is the one that's judged,** without a panic. It changes no other size, except that eaves push the peak up, and moves no other piece, except that the lot's size can move the shed. A building's or a patch's measurement never moves it the other way, and typing a number over again changes nothing (editing.stet). Which field edits which measurement is only tested.
 - **No true measurement is refused.** Whatever a piece that stands on the lot measures is within that measurement's range, and nothing can be made longer than the lot (editing.stet). The figures at the ends of each range are only tested.
 - **A new lot size moves no building, changes no need and resizes nothing.** The shed ends up on the lot if it fits, and keeps its nearest distances if there's room (editing.stet). A row of sizes gives the plan that its last size alone would, and a size that's changed straight back restores the plan exactly (revision.stet). That the page keeps a row going, and ends it when it should, is only tested.
@@ -118,6 +121,8 @@ These hold for every plan that the page accepts. They're about values, and stop 
 - **The words.** A builder in advice.tests follows each suggestion from its sentences alone, and has to arrive at the suggested shed. wording.tests reads every figure of a check back from its sentences. Both run on generated plans, and on cases worked out by hand.
 - **That the page shows all of the proved answer,** on screen and with its print styles, and that **Use this** saves the shed that it names and leaves her needs alone (app.tests). The notes on her needs and the paper's lists are compared with cases worked out by hand.
 - **The turn and the mix.** They're proved to pass, but may not be the smallest possible. When they're offered is only tested, and so is the rough measure of trouble that the list is sorted by, and that a mix widens on both sides at once where a ridge that she needs only fits in the very middle.
+- **How near a rounded mix is.** It's proved to pass, but a nearer one may be missed, and so may the only round one. On generated gardens it's compared with every round mix within 7 cm of the exact one (rounding.tests).
+- **The Round figures box:** that it's remembered apart from the plan, changes neither the plan nor the verdict, works by keyboard and fits a phone (alternatives.tests, app.tests).
 - **That an answer comes in good time,** on generated lots where thousands of places miss the coverage limit by a hair (suggestions.tests).
 - The drawings, reading a typed length, dragging, undo, saving, the notice of an unreadable plan and links. Page tests compare these with answers worked out by hand. The colours have only been looked at, and no test splits the print into sheets.
 
@@ -125,7 +130,7 @@ These hold for every plan that the page accepts. They're about values, and stop 
 
 A plan from a link or from the browser's storage is refused if any measurement is out of its range, and so is a typed length.
 
-The suggestions are worked out afresh at each key and each move of a drag. That's quick for ordinary lots, but took up to half a second for the worst of some 1,800 plans that were made to be hard, with up to eight large buildings and almost no cover to spare. Needs cost most when a lean-to's high edge has to stay near 4 m and nothing will do, which took about a tenth of a second in the worst of 1,500 gardens.
+The suggestions are worked out afresh at each key and each move of a drag. That's quick for ordinary lots, but took up to half a second for the worst of some 1,800 plans that were made to be hard, with up to eight large buildings and almost no cover to spare. Needs cost most when a lean-to's high edge has to stay near 4 m and nothing will do, which took about a tenth of a second in the worst of 1,500 gardens. Round figures add little to an ordinary lot, and took under a tenth of a second more on lots that were made to be hard for them.
 
 ## The code
 
@@ -135,6 +140,7 @@ It's all in site/src, with its styles in site/styles.
 |-|-|
 | The plan and the rules | geometry, plan, coverage, zoning, promises, verdict, ruling, needs |
 | The searches | moving, sliding, trimming, lowering, reshaping, paring, restoring, suggestions, impasse |
+| Round figures | figures, rounding, round_moving, round_trimming, round_mixing |
 | Changing a plan | editing, revision, buildings, patches, dragging, examples |
 | Words and drawing sums | units, wording, needs_wording, steps, advice, frame, elevation |
 | State | state, guide, hand, sharing, replacing, alternatives |
