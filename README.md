@@ -94,27 +94,41 @@ The page also decides like this:
 
 ## What's proved
 
-These hold for every plan that the page accepts. They're about values, and stop where a value is put into words or drawn.
+These hold for every plan that the page accepts. They're about the answers that the page works out. That it then words, draws and prints each answer correctly, and that each field and button makes the right change, is only tested.
 
-- **The verdict is right both ways.** A shed is let off just when it keeps all four rules, as they're stated a second time with their own numbers and geometry. That takes in both streets of a corner lot, and every point of a sloping roof (promises.stet).
-- **Every roof counts in full, and overlaps count once.** The covered area equals a count of the lot's square centimetres that have any roof or overhang over them, made from the plan's own measurements (coverage.stet, promises.stet).
-- **Each check is listed once, with its exact measurement, limit and miss,** and one fails just when a permit is needed. A height's miss is at the nearest boundary, and the misses at each further one and at the 4 m cap are exact too (verdict.stet). That the sentence names all of those is only tested.
-- **A pass is plain just when no building's walls cross a boundary,** and each boundary that's crossed is found, with its exact amount (ruling.stet). That the heading, the strip, the warning and the marks show this is only tested.
-- **Every suggestion passes all four rules and keeps all of her needs,** and changes only what its name says. None is larger or higher than her shed, and a shed that's too small or too low for her gets none (suggestions.stet, needs.stet).
-- **The smallest change is on the list,** with **Round figures** unticked. If a move, a trim, a lowering or a cut to the overhang can keep both the rules and her needs, the least one of that kind is offered. A shed that misses either gets an empty list only if no moving, turning and cutting down would keep both (suggestions.stet, paring.stet).
-- **An exact mix cuts nothing needlessly.** Where it stands, giving any one wall, height or overhang a centimetre back would call for a permit or put it on a patch (restoring.stet). It turns the shed only if nothing unturned will do (suggestions.stet).
-- **Round figures lose no suggestion and add none,** so they can't change whether anything will do. Each still passes all four rules, keeps her needs, changes only what its name says and enlarges nothing. It's either round or just as it was, and one that was round already stays as it is (rounding.stet).
-- **A move, a turn, a trim, a lowering or an overhang cut stays exact only if no round one will do.** Otherwise it's the nearest, and it leaves alone each of her figures that the exact one did, if any round one does. A turn is only compared with those that face the same way (rounding.stet). Which walls a rounded trim comes off is only tested.
-- **A suggestion counts as round just when** each size, height, overhang and distance from a boundary in its steps is a multiple of 5 cm, or is what she typed (steps.stet). That the page and the paper say so is only tested.
-- **That nothing will do is only found when it's true.** The city is blamed just when no shed at all could stand on the lot. Otherwise a need is named just when giving it up alone would leave a way. A shed that's big enough for her, and won't do as it is, gets either suggestions or that finding (impasse.stet). The sentences, and the amount by which the existing roofs are over, are only tested.
-- **Each miss of a need is exact:** the fewest centimetres that the shed is too small by, how much too low it is, and the least slide that leaves a patch (needs.stet). That the note lists each of them is only tested.
-- **Her needs can't change the verdict.** The verdict is worked out from the site and the shed alone. Setting or clearing a need, or adding, measuring, dragging or removing a patch, changes neither of those (editing.stet, dragging.stet, patches.stet).
-- **Following a suggestion's steps gives a shed that passes and keeps her needs,** in round figures too. Do what they say and leave the rest alone, and the suggested shed is the only one that you can build (steps.stet). Putting the steps into sentences is only tested.
-- **The checks, the suggestions, their rounding and the search for a need to give up always come to an end, without a panic,** if there's enough stack and memory. How long they take isn't proved.
-- **A measurement that's allowed is the one that's judged,** without a panic. It changes no other size, except that eaves push the peak up, and moves no other piece, except that the lot's size can move the shed. A building's or a patch's measurement never moves it the other way, and typing a number over again changes nothing (editing.stet). Which field edits which measurement is only tested.
-- **No true measurement is refused.** Whatever a piece that stands on the lot measures is within that measurement's range, and nothing can be made longer than the lot (editing.stet). The figures at the ends of each range are only tested.
-- **A new lot size moves no building, changes no need and resizes nothing.** The shed ends up on the lot if it fits, and keeps its nearest distances if there's room (editing.stet). A row of sizes gives the plan that its last size alone would, and a size that's changed straight back restores the plan exactly (revision.stet). That the page keeps a row going, and ends it when it should, is only tested.
-- **Moving a piece resizes nothing,** and an arrow key's move goes the whole way or stops at the boundary. A drag or an arrow key leaves a piece on the lot if it fits. Dragging, adding or removing one piece leaves the rest alone. Just where a drag ends up, and that these edits don't panic, are only tested.
+The verdict:
+
+- **A shed needs no permit exactly when it keeps all four rules.** That takes in both streets of a corner lot, and every point of a sloping roof. The proof states the rules a second time, with their own numbers and geometry (promises.stet).
+- **Every roof and overhang on the lot counts, and overlaps count once,** to the square centimetre (coverage.stet, promises.stet).
+- **Each check is listed once, with its exact measurement, limit and miss.** A permit is needed exactly when a check fails. A height's miss is exact at each boundary and at the 4 m cap (verdict.stet).
+- **A pass says "if these measurements are right" exactly when a building's walls cross a boundary.** Each crossing is found, with its exact amount (ruling.stet).
+- **Her needs can't change the verdict.** Nor can adding, measuring, dragging or removing a patch (editing.stet, dragging.stet, patches.stet).
+- **Each miss of a need is exact:** how much too small or too low the shed is, and the least slide that leaves a patch (needs.stet).
+
+The suggestions:
+
+- **Every suggestion passes all four rules and keeps all of her needs,** in round figures too. It changes only what its name says, and never enlarges or raises the shed. A shed that's too small or too low for her gets none (suggestions.stet, rounding.stet).
+- **Following a suggestion's steps gives just the suggested shed,** if she leaves alone whatever they don't mention (steps.stet).
+- **If a move, a trim, a lowering or an overhang cut will do, the least one of that kind is offered,** with **Round figures** unticked (suggestions.stet). A turn or a mix isn't proved to be the least.
+- **No one wall, height or overhang of an unrounded mix could have a centimetre back** without needing a permit or standing on a patch (restoring.stet). That's less than cutting nothing needlessly, since two opposite walls can sometimes come back together (REVIEWS.md). A mix turns the shed only if nothing unturned will do (suggestions.stet).
+- **She's told that nothing will do only if no moving, turning and cutting down will.** Other roof shapes aren't tried. A shed that won't do as it is, but is large and high enough for her, always gets either that answer or a suggestion (impasse.stet).
+- **When nothing will do, the right thing is blamed.** It's the city's rules exactly when no shed at all could stand on the lot. Otherwise each need is named that would leave a way if it alone were given up, and no other (impasse.stet). The amount by which the existing roofs are over the limit is only tested.
+- **The checks and the searches always end, without a panic,** given enough stack and memory. How long they take isn't proved.
+
+Round figures:
+
+- **Rounding loses no suggestion and adds none.** Each is either round or just as it was, and one that was round already doesn't change (rounding.stet).
+- **A suggestion counts as round exactly when each figure that it tells her to build to is a multiple of 5 cm, or is what she typed** (steps.stet). A trim gives only sizes, so it can leave a wall 1.02 m from a fence.
+- **Only a mix can stay exact when a round one would do.** Any other suggestion keeps the figures that the exact one left alone, if it can, and is then as near to the exact one as it can be. A turn is compared only with those that face the same way (rounding.stet). For a trim, the measure of nearness and which walls come in are only tested.
+
+Changing the plan:
+
+- **A number that a field accepts is the one that's judged,** without a panic, and typing it over again changes nothing. It changes no other size, except that eaves push the peak up. It moves no other piece, except that the lot's size can move the shed (editing.stet).
+- **A building's or a patch's width can only slide it sideways, and its depth only forward or back** (editing.stet). It slides to stay on the lot, and correcting the number doesn't slide it back.
+- **A field accepts the measurement that a piece on the lot already has, and no new size that's longer than the lot** (editing.stet). That it accepts the rest of its range, so that no true measurement within the page's limits is refused, is only tested.
+- **A new lot size moves no building, changes no need and resizes nothing.** The shed ends up on the lot if it fits, and keeps its distances from its nearest boundaries if there's room (editing.stet).
+- **Several lot sizes in a row give the plan that the last alone would,** so a size that's changed straight back restores the plan exactly (revision.stet). When the page ends a row is only tested.
+- **Moving a piece resizes nothing, and dragging, adding or removing one leaves the rest alone.** A drag or an arrow key leaves a piece on the lot if it fits, and an arrow key moves it the whole way or to the boundary (editing.stet, dragging.stet, buildings.stet, patches.stet). Just where a drag ends up, and that these edits don't panic, are only tested.
 
 ## What's only tested
 
@@ -130,7 +144,7 @@ These hold for every plan that the page accepts. They're about values, and stop 
 
 A plan from a link or from the browser's storage is refused if any measurement is out of its range, and so is a typed length.
 
-The suggestions are worked out afresh at each key and each move of a drag. That's quick for ordinary lots, but took up to half a second for the worst of some 1,800 plans that were made to be hard, with up to eight large buildings and almost no cover to spare. Needs cost most when a lean-to's high edge has to stay near 4 m and nothing will do, which took about a tenth of a second in the worst of 1,500 gardens. Round figures add little to an ordinary lot, and took under a tenth of a second more on lots that were made to be hard for them.
+The suggestions are worked out afresh at each key and each move of a drag. That's quick for ordinary lots, but took up to half a second for the worst of some 1,800 plans that were made to be hard, with up to eight large buildings and almost no cover to spare. Needs cost most when a lean-to's high edge has to stay near 4 m and nothing will do, which took about a tenth of a second in the worst of 1,500 gardens. Round figures add little to an ordinary lot. A review of some 1,000 more hard lots, with needs, found one that took a second either way, and one that took over two seconds when rounded (REVIEWS.md).
 
 ## The code
 
