@@ -1,7 +1,7 @@
 import json
-import test_tabs { BrowserTab, css, open_blank_tab, open_tab, wait }
+import test_tabs { BrowserTab, becomes_true, css, open_blank_tab, open_tab, wait }
 import ./examples
-import ./helpers { drawn, open_with, patch, plan_a, saved_plan }
+import ./helpers { drawn, open_with, patch, plan_a, saved_plan, unbroken }
 import ./plan { Needs }
 
 with test_tabs
@@ -173,4 +173,71 @@ test "Enter and Space each open any piece's questions, and neither moves it or s
     expect tab.value(field) == width
     expect tab.bounding_box(css("h1")).y == top and tab.is_disabled("Undo")
   }
+}
+
+// Opens a plan on a touch screen that's 390 px wide.
+fn open_phone(start: Plan) -> BrowserTab {
+  tab = open_blank_tab()
+  tab.add_touch_screen()
+  tab.resize(390, 800)
+  tab.store(:local, "plan", json.encode(start))
+  tab.visit("/")
+  tab
+}
+
+// A finger comes down on a pixel of the drawing, goes this many pixels right and down, and lifts.
+fn swipe(tab: BrowserTab, from: (F64, F64), right: F64, down: F64) {
+  tab.finger_down(css(".plan"), from.0, from.1)
+  tab.finger_move(css(".plan"), from.0 + right, from.1 + down)
+  tab.finger_up()
+}
+
+fn has_scrolled(tab: BrowserTab) -> Bool { tab.bounding_box(css(".page")).y < 0.0 }
+
+test "a swipe from the garage, the shed or its corner scrolls the page, and changes nothing" {
+  (x, y) = each((3.0, 9.5), (3.0, 22.0), (5.0, 20.5))
+  tab = open_phone(plan_a)
+  swipe(tab, pixel(tab, x, y), 20.0, -60.0)
+  expect saved_plan(tab) == plan_a and tab.is_disabled("Undo")
+  expect has_scrolled(tab) and tab.is_visible("How big is your lot?")
+}
+
+test "taps that slip, a pinch, and a swipe after a tap on the street all leave the shed alone" {
+  tab = open_phone(examples.corner_lot)
+  tab.tap(unbroken("Use this: Move it 1.15 m to the left and 0.30 m to the front"))
+  moved = Plan { ..examples.corner_lot, shed: examples.corner_lot.shed.at(875, 2050) }
+  scroll_to_the_top(tab)
+  shed = pixel(tab, 10.75, 22.0)
+  for _ in 0..2 {
+    swipe(tab, shed, 4.0, 0.0)
+    wait(1s)
+    expect saved_plan(tab) == moved and tab.is_visible("No permit needed")
+  }
+
+  pinch(tab, shed, pixel(tab, 3.0, 3.0))
+  expect saved_plan(tab) == moved
+  scroll_to_the_top(tab)
+  tab.tap(css(".street-name", text: "front street"))
+  swipe(tab, shed, -40.0, -30.0)
+  expect saved_plan(tab) == moved
+  scroll_to_the_top(tab)
+  start_drag(tab, (10.75, 22.0), (6.75, 19.0))
+  tab.pointer_up()
+  expect saved_plan(tab).shed == moved.shed.at(475, 1750)
+}
+
+// The first finger has already gone a long way when the second comes down.
+fn pinch(tab: BrowserTab, first: (F64, F64), second: (F64, F64)) {
+  tab.finger_down(css(".plan"), first.0, first.1)
+  tab.finger_move(css(".plan"), first.0 + 25.0, first.1)
+  tab.finger_down(css(".plan"), second.0, second.1, finger: 2)
+  tab.finger_move(css(".plan"), second.0 - 25.0, second.1, finger: 2)
+  tab.finger_move(css(".plan"), first.0 + 40.0, first.1)
+  tab.finger_up(finger: 2)
+  tab.finger_up()
+}
+
+fn scroll_to_the_top(tab: BrowserTab) {
+  tab.scroll_by(css(".plan"), 0.0, -5000.0)
+  expect becomes_true(2s, () => not has_scrolled(tab))
 }
