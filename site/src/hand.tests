@@ -1,8 +1,10 @@
 import json
+import random
 import test_tabs { BrowserTab, becomes_true, css, open_blank_tab, open_tab, wait }
+import ./editing { pieces, walls_of }
 import ./examples
-import ./helpers { drawn, open_with, patch, plan_a, saved_plan, unbroken }
-import ./plan { Needs }
+import ./helpers { house, shed_at, drawn, open_with, patch, plan_a, saved_plan, unbroken }
+import ./plan { Building, Needs, Site }
 
 with test_tabs
 
@@ -240,4 +242,83 @@ fn pinch(tab: BrowserTab, first: (F64, F64), second: (F64, F64)) {
 fn scroll_to_the_top(tab: BrowserTab) {
   tab.scroll_by(css(".plan"), 0.0, -5000.0)
   expect becomes_true(2s, () => not has_scrolled(tab))
+}
+
+// Each piece has a quarter of the lot to itself, with room to go a little toward the rear.
+const roomy_plan = Plan {
+  site: Site {
+    ..plan_a.site,
+    buildings: [
+      house(100, 200, 500, 400),
+      Building { ..house(1000, 200, 500, 400), kind: :garage },
+    ],
+  },
+  shed: shed_at(100, 1500),
+  needs: Needs { patches: [patch(:patio, 1000, 1500, 400, 400)] },
+}
+
+// The pixel at a piece's middle, or just inside its rear right corner. None is the open ground.
+fn spot(tab: BrowserTab, piece: Piece?, is_corner: Bool) -> (F64, F64) {
+  walls = walls_of(saved_plan(tab), piece else return pixel(tab, 8.0, 12.5))
+  if is_corner {
+    return pixel(tab, F64(walls.right - 20) / 100.0, F64(walls.rear - 20) / 100.0)
+  }
+
+  pixel(tab, F64(walls.left + walls.right) / 200.0, F64(walls.front + walls.rear) / 200.0)
+}
+
+// A swipe is 24 px up, or down if the piece has gone up already, so that no two pieces meet.
+fn way_to_swipe(current: Plan, piece: Piece?, is_corner: Bool) -> F64 {
+  it = piece else return -24.0
+  (now, home) = (walls_of(current, it), walls_of(roomy_plan, it))
+  has_gone_up = if is_corner { now.depth() > home.depth() } else { now.front > home.front }
+  if has_gone_up { 24.0 } else { -24.0 }
+}
+
+test "whatever her fingers do, only a swipe from the piece that she last tapped changes anything" {
+  set_time_limit(120s)
+  var rng = random.new(each(0..3)), picked: Piece? = none
+  tab = open_phone(roomy_plan)
+  places = pieces(roomy_plan).map(it => some(it)) + [none]
+  for _ in 0..24 {
+    before = saved_plan(tab)
+    piece = if rng.below(2) == 0 and picked is not none { picked } else { places[rng.below(5)] }
+    is_corner = rng.below(3) == 0
+    from = spot(tab, piece, is_corner)
+    var changed: Piece? = none
+    match rng.below(8) {
+      0..=2 => {
+        swipe(tab, from, F64(rng.below(15) - 7), F64(rng.below(15) - 7))
+        picked = piece
+      }
+      3 => {
+        tab.tap(css("h1"))
+        picked = none
+      }
+      4 => {
+        // The other finger is on any piece, the ground or the hint, and may be first.
+        other = if rng.below(3) == 0 {
+          (40.0, 415.0)
+        } else {
+          spot(tab, places[rng.below(5)], false)
+        }
+
+        if rng.below(2) == 0 { pinch(tab, from, other) } else { pinch(tab, other, from) }
+      }
+      else => {
+        down = way_to_swipe(before, piece, is_corner)
+        swipe(tab, from, 0.0, down)
+        if piece == picked { changed = piece }
+        expect has_scrolled(tab) == (changed is none and down < 0.0)
+      }
+    }
+
+    wait(1s)
+    scroll_to_the_top(tab)
+    after = saved_plan(tab)
+    if changed is none { expect after == before }
+    for it in pieces(before) {
+      expect (walls_of(after, it) != walls_of(before, it)) == (changed == some(it))
+    }
+  }
 }
