@@ -2,7 +2,7 @@
 
 A planning guide for Marrowgate, an invented city. It asks about a lot, its streets, what's built there and a new shed, and draws the plan as you answer. It then says whether the shed needs a permit, why, and the smallest move or trim that would avoid one and still suit your needs.
 
-Go through the six questions, or drag things about on the plan, where Enter or Space opens a piece's measurements. Point at a suggestion to see it outlined, and press **Use this** to take it. The plan is saved in your browser, and can be undone, printed or sent as a link. There's no server.
+Go through the six questions, or drag things about on the plan, where Enter or Space opens a piece's measurements. On a touch screen, tap a piece first. Point at a suggestion to see it outlined, and press **Use this** to take it. The plan is saved in your browser, and can be undone, printed or sent as a link. There's no server.
 
 It's written in Stet, whose pages are experimental and have been tried mostly in Chromium.
 
@@ -34,6 +34,7 @@ These must always hold:
 - Every suggestion passes all of the city's rules and keeps all of her needs.
 - Her needs never change whether the page says that a permit is needed.
 - The page says that nothing will do only when that's true.
+- A finger never changes a piece that she hasn't picked.
 
 Where the brief is silent, the page decides like this:
 
@@ -52,6 +53,22 @@ Where the brief is silent, the page decides like this:
 - An example or a link asks before it replaces a plan of your own. Undo lasts until the page is reloaded, or another tab changes the plan.
 - A saved plan that can't be read gives way to the corner lot, with a notice that stays until the plan is changed.
 - A typed number is saved when you leave its field or the page, or else its refusal is explained. One that's half typed is dropped if another tab changes the plan.
+
+## Fingers
+
+A finger moves or resizes only a piece that she has picked. The mouse and the keys need no pick.
+
+- A tap picks a piece, opens its measurements and marks it. A tap anywhere else drops it, and nothing is picked at first.
+- A finger that goes less than 10 px has only tapped.
+- Any other swipe on the plan scrolls the page. A pinch changes nothing, wherever it starts.
+- When a finger has moved or resized a building, a message names it.
+
+The page also decides like this:
+
+- "Anywhere else" is the whole page, so a tap on a field or on Undo drops the piece too.
+- A piece stays picked while she drags it about and scrolls. It isn't picked on a plan that anything else has changed, such as a key or another tab, since another piece could have taken its place.
+- The 10 px are in a straight line. A second finger anywhere on the page puts back what the first was dragging.
+- The shed and the patches get no message. A pen works as a mouse does.
 
 ## Her needs
 
@@ -137,6 +154,7 @@ Changing the plan:
 - **The turn and the mix.** They're proved to pass, but may not be the smallest possible. When they're offered is only tested, and so is the rough measure of trouble that the list is sorted by, and that a mix widens on both sides at once where a ridge that she needs only fits in the very middle.
 - **How near a rounded mix is.** It's proved to pass, but a nearer one may be missed, and so may the only round one. On generated gardens it's compared with every round mix within 7 cm of the exact one (rounding.tests).
 - **The Round figures box:** that it's remembered apart from the plan, changes neither the plan nor the verdict, works by keyboard and fits a phone (alternatives.tests, app.tests).
+- **That a finger changes only the piece that she has picked,** on generated runs of taps, swipes and pinches (hand.tests). Touch is emulated in Chromium, and no real phone has been tried.
 - **That an answer comes in good time,** on generated lots where thousands of places miss the coverage limit by a hair (suggestions.tests).
 - The drawings, reading a typed length, dragging, undo, saving, the notice of an unreadable plan and links. Page tests compare these with answers worked out by hand. The colours have only been looked at, and no test splits the print into sheets.
 
@@ -157,7 +175,7 @@ It's all in site/src, with its styles in site/styles.
 | Round figures | figures, rounding, round_moving, round_trimming, round_mixing |
 | Changing a plan | editing, revision, buildings, patches, dragging, examples |
 | Words and drawing sums | units, wording, needs_wording, steps, advice, frame, elevation |
-| State | state, guide, hand, sharing, replacing, alternatives |
+| State | state, guide, hand, fingers, sharing, replacing, alternatives |
 | Views | app, toolbar, the questions, length_field, piece_row, shapes, and each `_view` |
 
 It uses Stet's look, icons, tabs, menus, dialog, toasts, shortcuts and extra/undo. It leaves two parts that might have fitted. extra/zoomable pans on a drag, which here moves a building. extra/data_table is for rows to sort and filter, and the checks and the paper's measurements are a few sentences in a fixed order.

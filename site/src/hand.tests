@@ -89,10 +89,11 @@ test "an answer that's still being typed survives a drag" {
   expect shed_walls(tab) == (590, 2030, 400, 350)
 }
 
-test "a finger drags the shed, and an interrupted touch puts it back" {
+test "a finger drags the shed that it has picked, and an interrupted touch puts it back" {
   tab = open_blank_tab()
   tab.add_touch_screen()
   tab.visit("/")
+  tab.tap("Shed on the plan")
   (from, to) = (pixel(tab, 12.0, 22.0), pixel(tab, 8.0, 19.0))
   tab.finger_down(css(".plan"), from.0, from.1)
   tab.finger_move(css(".plan"), to.0, to.1)
@@ -108,6 +109,7 @@ test "a finger drags a house that sticks out back onto the lot, by the part that
   tab.add_touch_screen()
   tab.store(:local, "plan", json.encode(start))
   tab.visit("/")
+  tab.tap("House on the plan")
   (from, to) = (pixel(tab, 12.0, 8.0), pixel(tab, 10.0, 8.0))
   tab.finger_down(css(".plan"), from.0, from.1)
   tab.finger_move(css(".plan"), to.0, to.1)
@@ -228,6 +230,75 @@ test "taps that slip, a pinch, and a swipe after a tap on the street all leave t
   expect saved_plan(tab).shed == moved.shed.at(475, 1750)
 }
 
+fn messages(tab: BrowserTab) -> List<Text> {
+  tab.texts(css(".toasts [data-kind]")).map(it => it.replace(" ×", ""))
+}
+
+test "a tap opens and marks the garage, a swipe then moves it and says so, and Undo puts it back" {
+  tab = open_phone(plan_a)
+  expect tab.count(css(".picked")) == 0
+  tab.tap("Garage on the plan")
+  expect tab.value("Width") == "5.00" and messages(tab).is_empty()
+  expect drawn(tab, ".picked .halo", lot_width: 1600) == (50, 600, 500, 700)
+  swipe(tab, pixel(tab, 3.0, 9.5), 20.0, -60.0)
+  expect drawn(tab, ".picked .halo", lot_width: 1600) == (205, 1070, 500, 700)
+  expect saved_plan(tab).site.buildings[1].y == 1070 and not has_scrolled(tab)
+  expect messages(tab) == ["The garage has been moved. Undo puts it back."]
+  tab.tap("Undo")
+  expect saved_plan(tab) == plan_a and tab.is_disabled("Undo") and tab.count(css(".picked")) == 0
+}
+
+test "a finger that resizes a building is told so, but not one that changes nothing, nor a mouse" {
+  var start = copy plan_a
+  start.site.buildings[1] = house(0, 600, 500, 700)
+  tab = open_phone(start)
+  start_drag(tab, (10.0, 10.0), (10.0, 9.0))
+  tab.pointer_up()
+  tab.tap("House 2 on the plan")
+  swipe(tab, pixel(tab, 2.5, 9.5), -30.0, 0.0)
+  expect saved_plan(tab).site.buildings.map(it => (it.x, it.y)) == [(600, 500), (0, 600)]
+  expect messages(tab).is_empty()
+  swipe(tab, pixel(tab, 0.0, 13.0), 0.0, -30.0)
+  expect messages(tab) == ["House 2 has been resized. Undo puts it back."]
+}
+
+test "a finger has only tapped until it has gone 10 px, in any direction" {
+  (right, down, is_tap) =
+    each((9.0, 0.0, true), (-7.0, 7.0, true), (10.0, 0.0, false), (8.0, -8.0, false))
+  tab = open_phone(plan_a)
+  from = pixel(tab, 3.0, 9.5)
+  from_whole = (from.0.round(), from.1.round())
+  swipe(tab, from_whole, right, down)
+  expect tab.is_visible(css(".picked")) == is_tap and saved_plan(tab) == plan_a
+  tab.tap("Garage on the plan")
+  swipe(tab, from_whole, right, down)
+  expect (saved_plan(tab) == plan_a) == is_tap
+}
+
+test "a piece that takes the picked one's place, by a removal or from another tab, isn't picked" {
+  tab = open_phone(plan_a)
+  tab.tap("House on the plan")
+  if each(true, false) {
+    tab.press_in("Remove House", "enter")
+  } else {
+    var swapped = copy plan_a
+    swapped.site.buildings.reverse()
+    tab.store(:local, "plan", json.encode(swapped))
+  }
+
+  scroll_to_the_top(tab)
+  before = saved_plan(tab)
+  swipe(tab, pixel(tab, 3.0, 9.5), 20.0, -60.0)
+  expect saved_plan(tab) == before and has_scrolled(tab) and tab.count(css(".picked")) == 0
+}
+
+test "the hint says to tap first on a touch screen, and only there" {
+  expect open_phone(plan_a).texts(css("#plan-hint"))
+    == ["Tap a piece first. Then drag it, or a corner to resize it."]
+  expect open_tab("/", browser: "desk").texts(css("#plan-hint"))
+    == ["Drag anything to move it, or a corner to resize it. Arrow keys work too."]
+}
+
 // The first finger has already gone a long way when the second comes down.
 fn pinch(tab: BrowserTab, first: (F64, F64), second: (F64, F64)) {
   tab.finger_down(css(".plan"), first.0, first.1)
@@ -286,16 +357,18 @@ test "whatever her fingers do, only a swipe from the piece that she last tapped 
     is_corner = rng.below(3) == 0
     from = spot(tab, piece, is_corner)
     var changed: Piece? = none
-    match rng.below(8) {
-      0..=2 => {
+
+    // With nothing picked she's likelier to tap, or few swipes would take hold.
+    match rng.below(if picked is none { 5 } else { 10 }) {
+      0..=1 => {
         swipe(tab, from, F64(rng.below(15) - 7), F64(rng.below(15) - 7))
         picked = piece
       }
-      3 => {
+      2 => {
         tab.tap(css("h1"))
         picked = none
       }
-      4 => {
+      3 | 5 => {
         // The other finger is on any piece, the ground or the hint, and may be first.
         other = if rng.below(3) == 0 {
           (40.0, 415.0)
@@ -321,4 +394,6 @@ test "whatever her fingers do, only a swipe from the piece that she last tapped 
       expect (walls_of(after, it) != walls_of(before, it)) == (changed == some(it))
     }
   }
+
+  expect tab.is_enabled("Undo")
 }

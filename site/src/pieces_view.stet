@@ -2,12 +2,13 @@
 import ./dragging { Grip }
 import ./editing { Piece }
 import ./frame { Frame }
-import ./geometry { Side }
+import ./geometry { Rect, Side }
 import ./hand
 import ./patches_view { PatchGround }
 import ./plan { Patch }
 import ./roofs_view { BuildingRoof, ShedRoof }
 import ./ruling { sticks_out }
+import ./shapes { Rectangle }
 import ./state
 import ./wording { building_name, patch_name }
 
@@ -75,25 +76,38 @@ view Movable(piece: Piece, children: view(), ...g) {
 }
 
 // The empty pointermove keeps the pointer's events coming once it has left the element, and a touch
-// that starts here mustn't scroll the page.
+// that has taken hold mustn't scroll the page.
 view Grabbable(piece: Piece, grip: Grip, children: view(), ...g) {
   <g
     on.pointerdown={hand.grab(event, piece, grip)}
     on.pointermove={}
     on.mousedown.prevent={}
-    on.touchstart.prevent={}
+    on.touchstart={if hand.is_holding { event.prevent_default() }}
     ...
   >
     children()
   </g>
 }
 
-pub view Handles(piece: Piece, frame: Frame) {
-  roof = frame.area(match piece {
+fn outline_of(piece: Piece) -> Rect {
+  match piece {
     :shed => state.shown.shed.roof_outline()
     :building(index) => state.shown.site.buildings[index].roof_outline()
     :patch(index) => state.shown.needs.patches[index].bounds()
-  })
+  }
+}
+
+pub view PickMark(piece: Piece, frame: Frame) {
+  area = frame.area(outline_of(piece))
+
+  <g class="picked">
+    <Rectangle class="halo" area={area}/>
+    <Rectangle area={area}/>
+  </g>
+}
+
+pub view Handles(piece: Piece, frame: Frame) {
+  roof = frame.area(outline_of(piece))
 
   // They're hidden and not removed, since one of them may be in her hand.
   <g class="handles" class.tiny={min(roof.width, roof.height) < finger * 0.75}>

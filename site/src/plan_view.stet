@@ -1,13 +1,14 @@
 // The plan of the lot, from above.
 import ./alternatives
 import ./editing { nearer }
+import ./fingers
 import ./frame { Area, Frame, Point }
 import ./geometry { Side }
 import ./ground_view { Lawn, Streets }
 import ./guide
 import ./hand
 import ./patches_view { PatchEdges }
-import ./pieces_view { Handles, Pieces }
+import ./pieces_view { Handles, PickMark, Pieces }
 import ./plan { Plan }
 import ./ruling { sticks_out }
 import ./shapes { Dimension, Rectangle, Tag, halfway }
@@ -18,7 +19,7 @@ import ./zoning
 pub view PlanDrawing() {
   live frame = Frame.around(state.shown)
 
-  <figure class="plan">
+  <figure class="plan" on.mount={fingers.watch()}>
     <svg
       viewBox="0 0 {@frame.width} {@frame.height}"
       role="group"
@@ -47,6 +48,7 @@ pub view PlanDrawing() {
         <Rectangle class="outline" area={@frame.area(suggestion.shed.roof_outline())}/>
       }
       <PatchEdges needs={state.shown.needs} frame={@frame} taken={taken(state.shown, @frame)}/>
+      if fingers.picked is some(piece) { <PickMark piece={piece} frame={@frame}/> }
       <ShedName current={state.shown} frame={@frame}/>
       <LotSize current={state.shown} frame={@frame}/>
       <ShedDistances current={state.shown} frame={@frame}/>
@@ -54,7 +56,8 @@ pub view PlanDrawing() {
     </svg>
     <figcaption>
       <p id="plan-hint">
-        "Drag anything to move it, or a corner to resize it."
+        <span class="no-touch">"Drag anything to move it, or a corner to resize it."</span>
+        <span class="touch-only">"Tap a piece first. Then drag it, or a corner to resize it."</span>
         <span class="wide-only">" Arrow keys work too."</span>
       </p>
       <ul class="legend">

@@ -48,12 +48,23 @@ pub fn crossing_warnings(site: Site) -> List<Text> {
     places = crossings(site.lot, building)
       .map(it => "{metres(it.length)} past the {boundary_name(site.lot, it.side)}")
     if places.is_empty() { continue }
-    name = building_name(site, index)
-    subject = if name == building.kind.label { "The {name.lower_ascii()}" } else { name }
-    sentences.push("{subject} sticks out {places.join(" and ")}.")
+    sentences.push("{subject(site, index)} sticks out {places.join(" and ")}.")
   }
 
   sentences
+}
+
+// What a drag has done to a building.
+pub fn drag_report(before: Site, after: Site, index: Int) -> Text {
+  (was, now) = (before.buildings[index], after.buildings[index])
+  change = if (was.width, was.depth) == (now.width, now.depth) { "moved" } else { "resized" }
+  "{subject(after, index)} has been {change}. Undo puts it back."
+}
+
+// A building's name at the start of a sentence.
+fn subject(site: Site, index: Int) -> Text {
+  name = building_name(site, index)
+  if name == site.buildings[index].kind.label { "The {name.lower_ascii()}" } else { name }
 }
 
 pub fn title(current: Plan, finding: Finding) -> Text {

@@ -135,6 +135,13 @@ figure .plate-words { font-weight: 600; font-variant-numeric: tabular-nums }
   &:focus-visible .roof, &.sticks-out:focus-visible .walls { stroke: var(--ink); stroke-width: 3 }
 }
 
+.picked {
+  pointer-events: none;
+
+  rect { fill: none; stroke: var(--ink); stroke-width: 4; stroke-linejoin: round }
+  .halo { stroke: var(--sheet); stroke-width: 9 }
+}
+
 .reach { fill: transparent }
 .knob { fill: var(--sheet); stroke: var(--ink); stroke-width: 1.5 }
 .handle { cursor: nesw-resize }
@@ -146,4 +153,11 @@ figure .plate-words { font-weight: 600; font-variant-numeric: tabular-nums }
   color: var(--muted-foreground);
   font-size: 0.82rem;
   text-align: center;
+}
+
+.touch-only { display: none }
+
+@media (any-pointer: coarse) {
+  .touch-only { display: inline }
+  .no-touch { display: none }
 }

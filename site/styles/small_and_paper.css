@@ -58,7 +58,7 @@
 @media print {
   html, body { background: none }
   .page { padding: 0; print-color-adjust: exact }
-  .toolbar, .questions, .handles, #plan-hint, .alternatives :is(button, label) { display: none }
+  .toolbar, .questions, .handles, .picked, #plan-hint, .alternatives :is(button, label) { display: none }
   .desk { grid-template: "drawings answer" auto "measurements answer" auto "rules answer" 1fr / 1fr 1fr }
   .drawings { position: static }
   .plan > svg { height: 24rem }
