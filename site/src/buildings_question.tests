@@ -116,3 +116,31 @@ test "a house that's wider than the lot is told the one distance that it can be 
     unbroken("“From the left fence” only has room to be 0.00 m. It's still 6.00 m.")
   )
 }
+
+test "a house that's typed too wide stays where it is, and correcting that gives plan A again" {
+  tab = open_with(plan_a.site, plan_a.shed)
+  tab.click("House on the plan")
+  answer(tab, "Width", "12")
+  expect tab.value("From the left fence") == "6.00"
+  expect tab.texts(css(".warning li"))[0] == "The house sticks out 2.00 m past the right fence."
+  expect tab.texts(css(".failures strong")) == ["17.00 m² too much"]
+  tab.click("Measure Garage")
+  for depth in ["6", "7"] { answer(tab, "Depth", depth) }
+  tab.click("Measure House")
+  answer(tab, "Width", "9")
+  expect saved_plan(tab) == plan_a and tab.texts(css(".failures strong")) == ["6.00 m² too much"]
+  for depth in ["21", "11"] { answer(tab, "Depth", depth) }
+  expect saved_plan(tab) == plan_a
+}
+
+test "a house that sticks out takes its true measurement back after a slip" {
+  (label, slip, was) = each(("Width", "5", "9"), ("From the left fence", "0", "6"))
+  tab = open_with(plan_a.site, plan_a.shed)
+  answer(tab, "Lot width", "8")
+  before = saved_plan(tab)
+  tab.click("House on the plan")
+  answer(tab, label, slip)
+  expect saved_plan(tab) != before
+  answer(tab, label, was)
+  expect saved_plan(tab) == before
+}

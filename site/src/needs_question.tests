@@ -1,6 +1,6 @@
 import test_tabs { BrowserTab, css, open_tab }
 import ./examples { Example }
-import ./helpers { add_patch, answer, no_needs, open_with, patch, saved_plan, unbroken }
+import ./helpers { add_patch, answer, no_needs, open_with, patch, plan_a, saved_plan, unbroken }
 import ./needs { stands_on }
 import ./plan { Needs, Plan }
 
@@ -126,4 +126,11 @@ test "undoing the patch that's open leaves the page whole" {
   expect tab.count(css(".piece-list, .patch")) == 0 and tab.count(css(".handle")) == 4
   tab.click("Redo")
   expect tab.value("Width") == "2.00"
+}
+
+test "a patio that's made wider stays where it was measured, though it then sticks out" {
+  tab = open_with(plan_a.site, plan_a.shed)
+  add_patch(tab, "Patio", ["3", "4", "12", "19"])
+  answer(tab, "Width", "6")
+  expect saved_plan(tab).needs.patches == [patch(:patio, 1200, 1900, 600, 400)]
 }

@@ -228,3 +228,43 @@ test "however she leaves a field, her answer is saved or else she's told why not
     }
   }
 }
+
+fn open_example(example: Example, step: Str) -> BrowserTab {
+  tab = open_with(example.plan().site, example.plan().shed)
+  tab.click(step)
+  tab
+}
+
+test "a corrected width leaves the shed where it was, and Undo goes back into the row" {
+  tab = open_example(:narrow, "Shed")
+  answer(tab, "From the left fence", "0.9")
+  for width in ["5.5", "3"] { answer(tab, "Shed width", width) }
+  expect tab.value("From the left fence") == "0.90"
+  tab.click("Undo")
+  expect tab.value("Shed width") == "5.50"
+  answer(tab, "Shed width", "3.5")
+  expect tab.value("From the left fence") == "0.90" and tab.value("Shed width") == "3.50"
+}
+
+test "corrected eaves leave the ridge as it was, unless something else was changed between" {
+  tab = open_example(:empty, "Roof")
+  for height in ["4.1", "2.1"] { answer(tab, "Height of the eaves", height) }
+  expect tab.value("Height of the ridge") == "2.90" and tab.is_visible("No permit needed")
+  answer(tab, "Height of the eaves", "4.1")
+  answer(tab, "Overhang", "0.3")
+  answer(tab, "Height of the eaves", "2.1")
+  expect tab.value("Height of the ridge") == "4.10"
+}
+
+test "each quarter turn is about where the shed first stood, so four leave the plan as it was" {
+  tab = open_example(:empty, "Shed")
+  answer(tab, "Shed width", "6")
+  answer(tab, "From the rear fence", "0.5")
+  before = saved_plan(tab)
+  for (left, rear) in [("3.75", "0.00"), ("2.00", "0.50"), ("3.75", "0.00"), ("2.00", "0.50")] {
+    tab.click("Turn it a quarter")
+    expect tab.value("From the left fence") == left and tab.value("From the rear fence") == rear
+  }
+
+  expect saved_plan(tab) == before and tab.is_visible("This needs a permit")
+}
