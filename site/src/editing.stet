@@ -156,6 +156,14 @@ pub fn with_value(current: Plan, measure: Measure, value: Int) -> Plan {
     }
   }
 
+  // A building or a patch stays where she measured it, whatever size she gives it.
+  claim if measure is :width(_) | :depth(_) {
+    every it in pieces(current) {
+      (was, now) = (walls_of(current, it), walls_of(result, it))
+      it == :shed or (now.left == was.left and now.front == was.front)
+    }
+  }
+
   // Even a building or a patch that sticks out is never moved the other way.
   claim match measure {
     :width(:building(at)) | :distance(:building(at), :left | :right) =>

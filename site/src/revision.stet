@@ -36,8 +36,20 @@ pub fn Revision.with_value(self, measure: Measure, value: Int) -> Revision {
 }
 
 // Wherever she is in a row, a slip that she corrects at once costs her nothing.
-pub proof fn a_corrected_size_changes_nothing(before: Revision, measure: Measure, slip: Int) {
-  require measure is :lot_width | :lot_depth and allows(before.plan, measure, slip)
-  claim before.with_value(measure, slip).with_value(measure, value_of(before.plan, measure)).plan
-    == before.plan
+pub proof fn a_corrected_number_changes_nothing(before: Revision, measure: Measure, slip: Int) {
+  require is_on(before.plan, measure) and allows(before.plan, measure, slip)
+  require not editing.is_blank(before.plan, measure)
+  spec slipped = before.with_value(measure, slip)
+  spec was = value_of(before.plan, measure)
+  claim allows(slipped.plan, measure, was) and slipped.with_value(measure, was).plan == before.plan
+}
+
+// A number that's typed over leaves no trace, on what the field accepts or on the plan.
+pub proof fn only_the_last_number_counts(before: Revision, measure: Measure, first: Int, last: Int) {
+  require is_on(before.plan, measure) and allows(before.plan, measure, first)
+  spec between = before.with_value(measure, first)
+  claim allows(between.plan, measure, last) == allows(before.plan, measure, last)
+  claim if allows(before.plan, measure, last) {
+    between.with_value(measure, last).plan == before.with_value(measure, last).plan
+  }
 }

@@ -1,8 +1,12 @@
 import json
 import random
 import test_tabs { BrowserTab, css, open_blank_tab, open_tab, role }
-import ./helpers { answer, garden_plan, open_with, plan_a, saved_plan, unbroken }
-import ./plan { Lot, Site }
+import ./editing { Measure, Piece, limits_of, value_of }
+import ./geometry { Side }
+import ./helpers {
+  answer, boundary, garden_plan, house, patch, open_with, plan_a, saved_plan, unbroken,
+}
+import ./plan { Lot, Needs, Site }
 import ./units { bare_metres }
 
 with test_tabs
@@ -84,6 +88,104 @@ test "a row of sizes doesn't bring back a shed that has been moved since, here o
   mover.press_in("Shed on the plan", "right")
   answer(first, "Lot width", "16")
   expect saved_plan(first) == Plan { ..plan_a, shed: plan_a.shed.at(160, 2050) }
+}
+
+// A garden with a gable, every need and at least one building and patch. With an odd seed, those
+// two stick out.
+fn full_plan(seed: Int) -> Plan {
+  var start = garden_plan(seed)
+  lot = start.site.lot
+  (x, y) = if seed % 2 == 1 { (lot.width - 100, lot.depth - 100) } else { (300, 700) }
+  start.site.buildings = [house(x, y, 400, 500)]
+  start.needs = Needs {
+    length: 200,
+    breadth: 160,
+    eaves: 190,
+    peak: 200,
+    patches: [patch(:patio, x, y, 300, 200)],
+  }
+
+  start.shed.roof.shape = :gable
+  start
+}
+
+// Every field, as what to press to reach it, its label and what it measures.
+fn fields(lot: Lot) -> List<(Text, Text, Measure)> {
+  var all: List<(Text, Text, Measure)> = [
+    ("Lot", "Lot width", :lot_width),
+    ("Lot", "Lot depth", :lot_depth),
+    ("Shed", "Shed width", :width(:shed)),
+    ("Shed", "Shed depth", :depth(:shed)),
+    ("Roof", "Height of the eaves", :eaves),
+    ("Roof", "Height of the ridge", :peak),
+    ("Roof", "Overhang", :overhang(:shed)),
+    ("Needs", "Least length", :least(:length)),
+    ("Needs", "Least breadth", :least(:breadth)),
+    ("Needs", "Least height of the eaves", :least(:height(:eaves))),
+    ("Needs", "Least height of the ridge", :least(:height(:peak))),
+    ("House on the plan", "Roof overhang", :overhang(:building(0))),
+  ]
+
+  for side in Side.all {
+    all.push(("Shed", "From the {boundary(lot, side)}", :distance(:shed, side)))
+  }
+
+  for (opener, piece) in [
+    ("House on the plan", Piece.building(0)), ("Patio on the plan", :patch(0)),
+  ] {
+    all.push((opener, "Width", :width(piece)))
+    all.push((opener, "Depth", :depth(piece)))
+    for side in [Side.left, :front] {
+      all.push((opener, "From the {boundary(lot, side)}", :distance(piece, side)))
+    }
+  }
+
+  all
+}
+
+test "in every field, a row of numbers ends as the last alone would, and the first brings all back" {
+  set_time_limit(120s)
+  seed = each(0..2)
+  start = full_plan(seed)
+  tab = open_with(start.site, start.shed, needs: start.needs)
+  var rng = random.new(seed)
+  for (opener, label, measure) in fields(start.site.lot) {
+    tab.press_in(opener, "enter")
+    limits = limits_of(start, measure)
+    for length in [limits.most, limits.least + rng.below(limits.most - limits.least + 1)] {
+      answer(tab, label, bare_metres(length))
+      expect saved_plan(tab) == editing.with_value(start, measure, length)
+    }
+
+    answer(tab, label, bare_metres(value_of(start, measure)))
+    expect saved_plan(tab) == start
+  }
+}
+
+test "however the shed stands, every second quarter turn puts its walls back, and the fourth all" {
+  set_time_limit(120s)
+  tab = open_tab("/")
+  tab.click("Shed")
+  for seed in 0..12 {
+    var start = garden_plan(seed)
+    (lot, shed) = (start.site.lot, start.shed)
+
+    // It's against each boundary in turn, where a turn has to slide it.
+    start.shed = [
+      shed.at(0, shed.y),
+      shed.at(shed.x, 0),
+      shed.at(lot.width - shed.width, shed.y),
+      shed.at(shed.x, lot.depth - shed.depth),
+    ][seed % 4]
+    tab.store(:local, "plan", json.encode(start))
+    for quarters in 1..=8 {
+      tab.click("Turn it a quarter")
+      now = saved_plan(tab)
+      expect lot.bounds().encloses(now.shed.walls()) and now.site == start.site
+      expect (now == start) == (quarters % 4 == 0)
+      if quarters % 2 == 0 { expect now.shed.walls() == start.shed.walls() }
+    }
+  }
 }
 
 const notice = "Your saved plan couldn't be read, so this is an example."
