@@ -35,6 +35,8 @@ These must always hold:
 - Her needs never change whether the page says that a permit is needed.
 - The page says that nothing will do only when that's true.
 - A finger never changes a piece that she hasn't picked.
+- Typing a size never moves a building or a patch.
+- A number that she types and corrects straight back leaves the plan exactly as it was.
 
 Where the brief is silent, the page decides like this:
 
@@ -46,8 +48,10 @@ Where the brief is silent, the page decides like this:
 - The smallest move is the shortest in a straight line. The smallest trim takes the fewest centimetres off the width and depth together, inside the old walls and with the same heights.
 - Lowering the roof and cutting the overhang are offered too, and so is a turn if it saves a third of the move. If fewer than two of all these work, a mix of changes is tried.
 - When the lot's size changes, a building keeps its distances from the left and the front, even if it then sticks out. The shed keeps its distances from its nearest boundaries, or slides back onto the lot if there's no room for them. It's never resized.
-- Several changes to the lot's size in a row leave the shed where the last size alone would have. Any other change to the plan, a change in another tab or a reload ends the row. Undo takes one change at a time, and goes back into the row.
-- A building that sticks out shows its true measurements, and typing one over again changes nothing. A new width or distance from the left slides it onto the lot sideways only, and a new depth or distance from the front only forward or back. A drag or an arrow key brings it back both ways.
+- Several numbers in a row in any one field leave the plan as the last alone would have, and the lot's two sizes share a row. Presses of **Turn it a quarter** make a row too, and each turns the shed about where it stood when the row began. Any other change to the plan, a change in another tab or a reload ends the row. Undo takes one change at a time, and goes back into the row.
+- A building or a patch that's given a new width or depth stays where she measured it, even if it then sticks out.
+- A building that sticks out shows its true measurements, and typing one over again changes nothing. Until its row ends, a field takes back the measurement that it had, though that's outside its range.
+- A new distance from the left brings such a building onto the lot sideways only, and one from the front only forward or back. Dragging it whole, or an arrow key, brings it back both ways.
 - Something that's longer than the lot can only be put against the left or the front, and sticks out opposite.
 - A flat roof remembers the ridge that it had, and no suggestion changes that.
 - An example or a link asks before it replaces a plan of your own. Undo lasts until the page is reloaded, or another tab changes the plan.
@@ -141,10 +145,11 @@ Round figures:
 Changing the plan:
 
 - **A number that a field accepts is the one that's judged,** without a panic, and typing it over again changes nothing. It changes no other size, except that eaves push the peak up. It moves no other piece, except that the lot's size can move the shed (editing.stet).
-- **A building's or a patch's width can only slide it sideways, and its depth only forward or back** (editing.stet). It slides to stay on the lot, and correcting the number doesn't slide it back.
-- **A field accepts the measurement that a piece on the lot already has, and no new size that's longer than the lot** (editing.stet). That it accepts the rest of its range, so that no true measurement within the page's limits is refused, is only tested.
+- **No typed size moves a building or a patch,** whether it's the lot's, the shed's or its own (revision.stet). A distance moves one only the way that it's measured (editing.stet).
+- **A field accepts the measurement that a piece on the lot already has, and its range has no size that's longer than the lot** (editing.stet). That it accepts the rest of its range, so that no true measurement within the page's limits is refused, is only tested.
 - **A new lot size moves no building, changes no need and resizes nothing.** The shed ends up on the lot if it fits, and keeps its distances from its nearest boundaries if there's room (editing.stet).
-- **Several lot sizes in a row give the plan that the last alone would,** so a size that's changed straight back restores the plan exactly (revision.stet). When the page ends a row is only tested.
+- **Several numbers in a row in one field, or several lot sizes, give the plan that the last alone would.** A number that's changed straight back is accepted, and restores the plan exactly (revision.stet). When the page ends a row is only tested, and so is filling in a blank need and emptying it again.
+- **Four quarter turns in a row restore the plan exactly.** Each swaps the shed's width and depth, turns its roof, and changes no building or need (revision.stet). Where it stands between is only tested.
 - **Moving a piece resizes nothing, and dragging, adding or removing one leaves the rest alone.** A drag or an arrow key leaves a piece on the lot if it fits, and an arrow key moves it the whole way or to the boundary (editing.stet, dragging.stet, buildings.stet, patches.stet). Just where a drag ends up, and that these edits don't panic, are only tested.
 
 ## What's only tested

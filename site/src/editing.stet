@@ -157,12 +157,7 @@ pub fn with_value(current: Plan, measure: Measure, value: Int) -> Plan {
   }
 
   // A building or a patch stays where she measured it, whatever size she gives it.
-  claim if measure is :width(_) | :depth(_) {
-    every it in pieces(current) {
-      (was, now) = (walls_of(current, it), walls_of(result, it))
-      it == :shed or (now.left == was.left and now.front == was.front)
-    }
-  }
+  claim if measure is :width(_) | :depth(_) { stays_where_measured(current, result) }
 
   // Even a building or a patch that sticks out is never moved the other way.
   claim match measure {
@@ -190,7 +185,7 @@ pub fn with_value(current: Plan, measure: Measure, value: Int) -> Plan {
     :depth(piece) => with_length(current, piece, :front, value)
     :distance(piece, side) => {
       walls = walls_of(current, piece).moved(side, value_of(current, measure) - value)
-      remeasured(current, piece, side, walls)
+      remeasured(current, piece, walls)
     }
     :overhang(:shed) => with_roof(current, Roof { ..roof, overhang: value })
     :overhang(:building(index)) => {
@@ -260,6 +255,17 @@ spec fn moves_only(before: Plan, after: Plan, piece: Piece, side: Side) -> Bool 
       or not limits_of(before, crosswise).allow(value_of(before, crosswise)))
 }
 
+pub spec fn stays_where_measured(before: Plan, after: Plan) -> Bool {
+  after.site.buildings.size == before.site.buildings.size
+    and (every at, it in after.site.buildings {
+      it.x == before.site.buildings[at].x and it.y == before.site.buildings[at].y
+    })
+    and after.needs.patches.size == before.needs.patches.size
+    and every at, it in after.needs.patches {
+      it.x == before.needs.patches[at].x and it.y == before.needs.patches[at].y
+    }
+}
+
 pub spec fn leaves_the_others(before: Plan, after: Plan, piece: Piece) -> Bool {
   after.site.lot == before.site.lot
     and (piece == :shed or after.shed == before.shed)
@@ -305,11 +311,9 @@ pub fn with_walls(current: Plan, piece: Piece, walls: Rect) -> Plan {
   placed(current, piece, slid_onto(lot, slid_onto(lot, walls, :left), :front))
 }
 
-// As with_walls, but a building or a patch only slides toward the side that she has measured or
-// away from it.
-fn remeasured(current: Plan, piece: Piece, side: Side, walls: Rect) -> Plan {
-  if piece == :shed { return with_walls(current, piece, walls) }
-  placed(current, piece, slid_onto(current.site.lot, walls, side))
+// As with_walls, but a building or a patch stays where she measured it, even if it sticks out.
+fn remeasured(current: Plan, piece: Piece, walls: Rect) -> Plan {
+  if piece == :shed { with_walls(current, piece, walls) } else { placed(current, piece, walls) }
 }
 
 // Slides walls in between this boundary and the opposite one.
@@ -379,7 +383,7 @@ fn with_length(current: Plan, piece: Piece, side: Side, length: Int) -> Plan {
   (width, depth) = if side.is_flank() { (length, walls.depth()) } else { (walls.width(), length) }
   left = if flank == :left { walls.left } else { walls.right - width }
   front = if end == :front { walls.front } else { walls.rear - depth }
-  remeasured(current, piece, side, Rect { left, right: left + width, front, rear: front + depth })
+  remeasured(current, piece, Rect { left, right: left + width, front, rear: front + depth })
 }
 
 pub fn with_lot(current: Plan, lot: Lot) -> Plan {

@@ -1,7 +1,7 @@
 // A field for one measurement, in metres. The plan follows it as it's typed in. Emptying a need's
 // field clears the need.
 import unicode
-import ./editing { Measure, allows, is_blank, limits_of, value_of }
+import ./editing { Measure, is_blank, limits_of, value_of }
 import ./state { Entry }
 import ./units { bare_metres, metres, read_metres }
 
@@ -15,7 +15,7 @@ pub view LengthField(label: Str, measure: Measure) {
     if @entry is none { state.keep_draft() }
     if measure is :least(least) and unicode.trim(text).is_empty() {
       state.preview_blank(Entry { measure, text }, least)
-    } else if read_metres(text) is some(length) and allows(state.saved, measure, length) {
+    } else if read_metres(text) is some(length) and state.allows(measure, length) {
       state.preview_entry(Entry { measure, text }, length)
     } else {
       state.preview_entry(Entry { measure, text, refusal: refusal(label, measure) }, none)

@@ -2,12 +2,11 @@
 import icons { Icon }
 import widgets/tabs
 import ./buildings_question { BuildingsQuestion }
-import ./editing { with_shed, with_street }
+import ./editing { with_street }
 import ./geometry { Side }
 import ./guide { Step }
 import ./length_field { LengthField }
 import ./needs_question { NeedsQuestion }
-import ./reshaping { turned }
 import ./roof_question { RoofQuestion }
 import ./state
 import ./units { metres, square_metres }
@@ -110,7 +109,7 @@ view ShedQuestion() {
       <LengthField label="From the {boundary_name(lot, side)}" measure={:distance(:shed, side)}/>
     }
   </div>
-  <button on.click={state.save(with_shed(state.shown, turned(state.shown.shed)))}>
+  <button on.click={state.turn_shed()}>
     <Icon name={icons.rotate_cw}/> "Turn it a quarter"
   </button>
   <p class="note">"That's {square_metres(shed.walls().area())} of floor."</p>

@@ -12,7 +12,7 @@ pub fn resized(shed: Shed, width: ShedSide, depth: ShedSide) -> Shed {
 pub fn on_the_map(position: Int) -> Position { position.clamp(0, max_lot_side) }
 
 // A quarter turn clockwise.
-pub fn turned(shed: Shed) -> Shed {
+fn turned(shed: Shed) -> Shed {
   roof = Roof { ..shed.roof, facing: shed.roof.facing.turned() }
   Shed { ..resized(shed, shed.depth, shed.width), roof }
 }

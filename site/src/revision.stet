@@ -1,55 +1,111 @@
 // One version of a plan, as it's saved and undone.
 //
-// Which boundaries are nearest to the shed depends on the lot's size, so a slip in that size could
-// send it to the wrong one. Each of a row of new sizes is therefore applied to the plan that the
-// row began with. Any other change begins a new row.
-import ./editing { Measure, allows, is_on, value_of, with_lot }
+// A change can do more than it names: a new size can slide the shed, eaves can push the ridge up,
+// and a turn can meet a fence. So that a slip leaves none of that behind, each of a row of changes
+// of one kind is applied to the plan that the row began with. Any other change begins a new row.
+import ./editing { Measure, is_on, value_of, with_lot, with_shed }
 import ./plan { Plan }
+import ./reshaping { turns }
 
-pub type Revision { pub readonly plan: Plan, row_start: Plan }
-  // The sizes on the way have left no trace.
-  claim @plan == with_lot(@row_start, @plan.site.lot)
+type Quarters = Int where 0 <= it < 4
+type Row = lot_sizes | numbers(Measure) | turns(Quarters)
+
+pub type Revision { pub readonly plan: Plan, row: Row?, row_start: Plan }
+  // The changes on the way have left no trace.
+  claim match @row {
+    none => @plan == @row_start
+    some(:lot_sizes) => @plan == with_lot(@row_start, @plan.site.lot)
+    some(:numbers(measure)) => is_on(@row_start, measure)
+      and is_on(@plan, measure)
+      and editing.allows(@row_start, measure, value_of(@plan, measure))
+      and @plan == editing.with_value(@row_start, measure, value_of(@plan, measure))
+    some(:turns(quarters)) => @plan == turned_by(@row_start, quarters)
+  }
 
 pub fn Revision.new(plan: Plan) -> Revision {
-  claim result.plan == plan and result.row_start == plan
+  claim result.plan == plan and result.row is none
 
-  Revision { plan, row_start: plan }
+  Revision { plan, row: none, row_start: plan }
+}
+
+fn row_of(measure: Measure) -> Row {
+  if measure is :lot_width | :lot_depth { :lot_sizes } else { :numbers(measure) }
+}
+
+// The plan that a number in this field is applied to.
+fn Revision.start_for(self, measure: Measure) -> read Plan {
+  if @row == some(row_of(measure)) { @row_start } else { @plan }
+}
+
+// What a field had when its row began can be typed back, even if it's outside the field's range.
+pub fn Revision.allows(self, measure: Measure, value: Int) -> Bool {
+  editing.allows(@start_for(measure), measure, value)
 }
 
 pub fn Revision.with_value(self, measure: Measure, value: Int) -> Revision {
-  require is_on(@plan, measure) and allows(@plan, measure, value)
+  require is_on(@plan, measure) and @allows(measure, value)
   claim never panics
 
-  spec alone = editing.with_value(@plan, measure, value)
+  claim value_of(result.plan, measure) == value
+  claim result.row == some(row_of(measure)) and result.row_start == @start_for(measure)
   claim if measure is :lot_width | :lot_depth {
-    result.row_start == @row_start
-      and result.plan.site == alone.site
+    result.plan.site == editing.with_value(@plan, measure, value).site
       and result.plan.site.buildings == @plan.site.buildings
       and result.plan.needs == @plan.needs
   } else {
-    result.plan == alone and result.row_start == alone
+    result.plan == editing.with_value(@start_for(measure), measure, value)
   }
 
-  changed = editing.with_value(@plan, measure, value)
-  if measure is not :lot_width | :lot_depth { return Revision(changed) }
-  Revision { plan: with_lot(@row_start, changed.site.lot), row_start: @row_start }
+  (row, row_start) = (row_of(measure), @start_for(measure))
+  plan = if row == :lot_sizes {
+    with_lot(row_start, editing.with_value(@plan, measure, value).site.lot)
+  } else {
+    editing.with_value(row_start, measure, value)
+  }
+
+  Revision { plan, row, row_start }
+}
+
+// A quarter turn clockwise.
+pub fn Revision.turned(self) -> Revision {
+  claim result.plan.site == @plan.site and result.plan.needs == @plan.needs
+  claim result.plan.shed.roof.facing == @plan.shed.roof.facing.turned()
+  claim result.plan.shed.width == @plan.shed.depth and result.plan.shed.depth == @plan.shed.width
+
+  (quarters, row_start) = if @row is some(:turns(so_far)) { ((so_far + 1) % 4, @row_start) } else { (1, @plan) }
+  Revision { plan: turned_by(row_start, quarters), row: some(:turns(quarters)), row_start }
+}
+
+fn turned_by(start: Plan, quarters: Quarters) -> Plan {
+  if quarters == 0 { start } else { with_shed(start, turns(start.shed)[quarters - 1]) }
 }
 
 // Wherever she is in a row, a slip that she corrects at once costs her nothing.
 pub proof fn a_corrected_number_changes_nothing(before: Revision, measure: Measure, slip: Int) {
-  require is_on(before.plan, measure) and allows(before.plan, measure, slip)
+  require is_on(before.plan, measure) and before.allows(measure, slip)
   require not editing.is_blank(before.plan, measure)
   spec slipped = before.with_value(measure, slip)
   spec was = value_of(before.plan, measure)
-  claim allows(slipped.plan, measure, was) and slipped.with_value(measure, was).plan == before.plan
+  claim slipped.allows(measure, was) and slipped.with_value(measure, was).plan == before.plan
 }
 
 // A number that's typed over leaves no trace, on what the field accepts or on the plan.
 pub proof fn only_the_last_number_counts(before: Revision, measure: Measure, first: Int, last: Int) {
-  require is_on(before.plan, measure) and allows(before.plan, measure, first)
+  require is_on(before.plan, measure) and before.allows(measure, first)
   spec between = before.with_value(measure, first)
-  claim allows(between.plan, measure, last) == allows(before.plan, measure, last)
-  claim if allows(before.plan, measure, last) {
+  claim between.allows(measure, last) == before.allows(measure, last)
+  claim if before.allows(measure, last) {
     between.with_value(measure, last).plan == before.with_value(measure, last).plan
   }
+}
+
+// Even within a row, where it's applied to an earlier plan, a size moves nothing but the shed.
+pub proof fn a_size_moves_no_building_or_patch(before: Revision, measure: Measure, size: Int) {
+  require measure is :lot_width | :lot_depth | :width(_) | :depth(_)
+  require is_on(before.plan, measure) and before.allows(measure, size)
+  claim editing.stays_where_measured(before.plan, before.with_value(measure, size).plan)
+}
+
+pub proof fn four_turns_change_nothing(before: Revision) {
+  claim before.turned().turned().turned().turned().plan == before.plan
 }

@@ -49,6 +49,8 @@ task keep_on_leaving {
 
 pub fn preview(next: Plan) { @draft = Revision(next) }
 
+pub fn allows(measure: Measure, length: Int) -> Bool { @latest.allows(measure, length) }
+
 // A refused entry has no length, and so no draft.
 pub fn preview_entry(typed: Entry, length: Int?) {
   @entry = typed
@@ -68,6 +70,11 @@ pub fn drop_draft() {
 pub fn keep_draft() { keep(copy (@draft else @latest)) }
 
 pub fn save(next: Plan) { keep(Revision(next)) }
+
+pub fn turn_shed() {
+  keep_draft()
+  keep(@latest.turned())
+}
 
 fn keep(next: Revision) {
   if @entry?.refusal is some(refusal) { toasts.show(refusal, kind: :warning) }
