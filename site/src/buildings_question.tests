@@ -1,4 +1,4 @@
-import test_tabs { BrowserTab, css, open_tab, role }
+import test_tabs { BrowserTab, css, open_tab, role, wait }
 import ./helpers { answer, drawn, open_site, open_with, plan_a, saved_plan, shed_at, unbroken }
 
 with test_tabs
@@ -143,4 +143,19 @@ test "a house that sticks out takes its true measurement back after a slip" {
   expect saved_plan(tab) != before
   answer(tab, label, was)
   expect saved_plan(tab) == before
+}
+
+test "a double click on Remove takes one building, and two clicks a second apart take two" {
+  tab = open_tab("/")
+  tab.click("Buildings")
+  tab.double_click("Remove House")
+  expect tab.texts(css(".piece-list strong")) == ["Garage"]
+  tab.click("Undo")
+  expect tab.texts(css(".piece-list strong")) == ["House", "Garage"] and tab.is_disabled("Undo")
+  for name in ["House", "Garage"] {
+    wait(1s)
+    tab.click("Remove {name}")
+  }
+
+  expect tab.is_visible("Nothing is built here yet.")
 }
