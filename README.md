@@ -53,6 +53,7 @@ Where the brief is silent, the page decides like this:
 - A building that sticks out shows its true measurements, and typing one over again changes nothing. Until its row ends, a field takes back the measurement that it had, though that's outside its range.
 - A new distance from the left brings such a building onto the lot sideways only, and one from the front only forward or back. Dragging it whole, or an arrow key, brings it back both ways.
 - Something that's longer than the lot can only be put against the left or the front, and sticks out opposite.
+- A double click on **Remove** does what one click does. So does a double tap, though it may move the focus.
 - A flat roof remembers the ridge that it had, and no suggestion changes that.
 - An example or a link asks before it replaces a plan of your own. Undo lasts until the page is reloaded, or another tab changes the plan.
 - A saved plan that can't be read gives way to the corner lot, with a notice that stays until the plan is changed.

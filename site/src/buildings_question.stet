@@ -3,7 +3,7 @@ import icons { Icon }
 import widgets/menus
 import ./buildings { with_building, without_building }
 import ./guide
-import ./piece_row { PieceRow }
+import ./piece_row { PieceRow, row_key }
 import ./plan { Kind, max_buildings }
 import ./state
 import ./units { square_metres }
@@ -27,7 +27,7 @@ pub view BuildingsQuestion() {
   <p>"List everything that has a roof. They may overlap, and shared ground counts once."</p>
   if not site.buildings.is_empty() {
     <ul class="piece-list">
-      for index in 0..site.buildings.size {
+      for index in 0..site.buildings.size key row_key(index, site.buildings.size) {
         is_open = guide.building == some(index)
         <PieceRow
           piece={:building(index)}

@@ -4,7 +4,7 @@ import widgets/menus
 import ./guide
 import ./length_field { LengthField }
 import ./patches { with_patch, without_patch }
-import ./piece_row { PieceRow }
+import ./piece_row { PieceRow, row_key }
 import ./plan { Feature, Level, max_patches }
 import ./state
 import ./wording { capitalized, least_height_name, patch_name }
@@ -49,7 +49,7 @@ view Patches() {
   </p>
   if not needs.patches.is_empty() {
     <ul class="piece-list">
-      for index in 0..needs.patches.size {
+      for index in 0..needs.patches.size key row_key(index, needs.patches.size) {
         is_open = guide.patch == some(index)
         <PieceRow
           piece={:patch(index)}

@@ -7,6 +7,18 @@ import ./state
 import ./units { size }
 import ./wording { boundary_name }
 
+// A row that moves up after a removal has to be a new one. The page then drops the rest of a double
+// click, which it wouldn't if the same Remove button were still under the pointer.
+pub fn row_key(index: Int, rows: Int) -> (Int, Int) { (index, rows) }
+
+var has_just_removed = false
+
+// The click that's dropped would still take the focus, perhaps to the next row's Remove.
+pub fn keep_focus_after_removal(press: PointerEvent) {
+  if press.click_count <= 1 { @has_just_removed = false }
+  if @has_just_removed { press.prevent_default() }
+}
+
 pub view PieceRow(piece: Piece, name: Str, is_open: Bool, on.toggle, on.remove) {
   (lot, walls) = (state.shown.site.lot, walls_of(state.shown, piece))
 
@@ -22,7 +34,14 @@ pub view PieceRow(piece: Piece, name: Str, is_open: Bool, on.toggle, on.remove) 
         <strong>{name}</strong>
         <small>{size(walls.width(), walls.depth())}</small>
       </button>
-      <button class="ghost icon" aria-label="Remove {name}" on.click={on.remove()}>
+      <button
+        class="ghost icon"
+        aria-label="Remove {name}"
+        on.click={
+          @has_just_removed = true
+          on.remove()
+        }
+      >
         <Icon name={icons.trash_2}/>
       </button>
     </div>

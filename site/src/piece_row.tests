@@ -71,7 +71,9 @@ test "whatever moves under the pointer, a double click or tap on Remove does wha
         twice = after_press(tab, step, open, target, press)
         expect twice.0 == once.0
         expect twice.1 == once.1
-        expect twice.2 == once.2
+
+        // These taps aren't counted as one run, so the second may move the focus.
+        if press == :double_click { expect twice.2 == once.2 }
       }
     }
   }
