@@ -35,3 +35,28 @@ test "the paper lists each need and each building, and says if nothing will do" 
   ]
   expect tab.has_text(css(".no-way"), "There's a way if you give up the least size.")
 }
+
+test "the paper lists each example's shed as she entered it" {
+  (example, walls, roof) = each(
+    (
+      Example.narrow,
+      "Walls: 3.00 × 3.00 m, 2.00 m from the left fence and 21.90 m from the front street.",
+      "Roof: a lean-to that's high at the rear, with edges at 2.20 m and 3.00 m and an overhang of 0.20 m.",
+    ),
+    (
+      Example.corner,
+      "Walls: 4.00 × 3.00 m, 9.90 m from the left fence and 20.80 m from the front street.",
+      "Roof: a gable whose ridge runs side to side, with eaves at 2.30 m, a ridge at 3.60 m and an overhang of 0.25 m.",
+    ),
+    (
+      Example.crowded,
+      "Walls: 3.50 × 2.70 m, 7.40 m from the left fence and 17.00 m from the front street.",
+      "Roof: flat at 2.50 m, with an overhang of 0.30 m.",
+    ),
+  )
+
+  tab = open_with(example.plan().site, example.plan().shed)
+  tab.set_printing(true)
+  expect tab.texts(css(".measurements section:first-child :is(h2, li)"))
+    == ["Your shed, as you entered it", walls, roof]
+}
