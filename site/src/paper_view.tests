@@ -1,7 +1,10 @@
-import test_tabs { css }
+import json
+import test_tabs { BrowserTab, css, open_tab }
+import ./editing { Measure, Piece, value_of, with_roof, with_value }
 import ./examples { Example }
+import ./geometry { Side }
 import ./helpers { open_with, patch, plan_a }
-import ./plan { Needs }
+import ./plan { Needs, Roof, Shape }
 
 with test_tabs
 
@@ -59,4 +62,52 @@ test "the paper lists each example's shed as she entered it" {
   tab.set_printing(true)
   expect tab.texts(css(".measurements section:first-child :is(h2, li)"))
     == ["Your shed, as you entered it", walls, roof]
+}
+
+fn printed(tab: BrowserTab, current: Plan) -> Text {
+  tab.store(:local, "plan", json.encode(current))
+  tab.texts(css(".lot-size, .measurements li")).join(" ")
+}
+
+test "every measurement that she enters is on the paper, whatever the roof, and so is its direction" {
+  set_time_limit(120s)
+  var start = copy examples.corner_lot
+  start.needs = Needs {
+    length: 200,
+    breadth: 170,
+    eaves: 190,
+    peak: 210,
+    patches: [patch(:tree, 110, 120, 130, 140)],
+  }
+
+  var measures: List<Measure> = [
+    :lot_width, :lot_depth, :eaves, :peak, :overhang(:shed), :overhang(:building(1)),
+  ]
+  measures.extend([
+    :least(:length), :least(:breadth), :least(:height(:eaves)), :least(:height(:peak)),
+  ])
+  for it in [Piece.shed, :building(1), :patch(0)] {
+    measures.extend([:width(it), :depth(it), :distance(it, :left), :distance(it, :front)])
+  }
+
+  tab = open_tab("/")
+  tab.set_printing(true)
+  var papers = Set<Text>()
+  for shape in Shape.all {
+    for facing in Side.all {
+      start = with_roof(start, Roof { ..start.shed.roof, shape, facing })
+      papers.add(printed(tab, start))
+    }
+
+    // Each measurement in turn is the only one that ends in 7 cm.
+    for measure in measures {
+      length = value_of(start, measure) / 10 * 10 + 7
+      is_listed = printed(tab, with_value(start, measure, length))
+        .contains("{length / 100}.{(length % 100).zero_pad(2)}")
+      expect is_listed == ((shape, measure) != (:flat, :peak))
+    }
+  }
+
+  // A flat roof faces no way, a gable two and a lean-to four.
+  expect papers.size == 1 + 2 + 4
 }
