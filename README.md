@@ -54,6 +54,7 @@ Where the brief is silent, the page decides like this:
 - A new distance from the left brings such a building onto the lot sideways only, and one from the front only forward or back. Dragging it whole, or an arrow key, brings it back both ways.
 - Something that's longer than the lot can only be put against the left or the front, and sticks out opposite.
 - A double click on **Remove** does what one click does. So does a double tap, though it may move the focus.
+- The paper lists the shed as she entered it: its size, its distances from the left and the front, and its roof's shape, direction, heights and overhang. Her needs and the buildings follow.
 - A flat roof remembers the ridge that it had, and no suggestion changes that.
 - An example or a link asks before it replaces a plan of your own. Undo lasts until the page is reloaded, or another tab changes the plan.
 - A saved plan that can't be read gives way to the corner lot, with a notice that stays until the plan is changed.
@@ -156,7 +157,7 @@ Changing the plan:
 ## What's only tested
 
 - **The words.** A builder in advice.tests follows each suggestion from its sentences alone, and has to arrive at the suggested shed. wording.tests reads every figure of a check back from its sentences. Both run on generated plans, and on cases worked out by hand.
-- **That the page shows all of the proved answer,** on screen and with its print styles, and that **Use this** saves the shed that it names and leaves her needs alone (app.tests). The notes on her needs and the paper's lists are compared with cases worked out by hand.
+- **That the page shows all of the proved answer,** on screen and with its print styles, and that **Use this** saves the shed that it names and leaves her needs alone (app.tests). The notes on her needs and the paper's lists are compared with cases worked out by hand, and each kind of measurement is looked for on the paper (paper_view.tests).
 - **The turn and the mix.** They're proved to pass, but may not be the smallest possible. When they're offered is only tested, and so is the rough measure of trouble that the list is sorted by, and that a mix widens on both sides at once where a ridge that she needs only fits in the very middle.
 - **How near a rounded mix is.** It's proved to pass, but a nearer one may be missed, and so may the only round one. On generated gardens it's compared with every round mix within 7 cm of the exact one (rounding.tests).
 - **The Round figures box:** that it's remembered apart from the plan, changes neither the plan nor the verdict, works by keyboard and fits a phone (alternatives.tests, app.tests).

@@ -1,12 +1,13 @@
 // What only the paper lists, since it has no questions to read the measurements from.
 import ./geometry { Rect }
-import ./plan { Level, Lot, Plan, min_shed_side }
+import ./plan { Level, Lot, Plan, Roof, min_shed_side }
 import ./state
 import ./units { metres, size }
 import ./wording { boundary_name, building_name, capitalized, least_height_name, patch_name }
 
 pub view Measurements() {
   <div class="measurements">
+    <Listing heading="Your shed, as you entered it" lines={shed_lines(state.shown)}/>
     <Listing heading="Your needs" lines={need_lines(state.shown)}/>
     <Listing heading="What's there already" lines={building_lines(state.shown)}/>
   </div>
@@ -21,6 +22,23 @@ view Listing(heading: Str, lines: List<Text>) {
       for line in lines { <li>{line}</li> }
     </ul>
   </section>
+}
+
+fn shed_lines(current: Plan) -> List<Text> {
+  shed = current.shed
+  ["Walls: {size_and_place(current.site.lot, shed.walls())}.", "Roof: {roof_words(shed.roof)}."]
+}
+
+fn roof_words(roof: Roof) -> Text {
+  (eaves, peak, overhang) = (metres(roof.eaves), metres(roof.peak), overhang_words(roof.overhang))
+  match roof.shape {
+    :flat => "flat at {eaves}, with {overhang}"
+    :gable => {
+      way = if roof.facing.is_flank() { "side to side" } else { "front to rear" }
+      "a gable whose ridge runs {way}, with eaves at {eaves}, a ridge at {peak} and {overhang}"
+    }
+    :lean_to => "a lean-to that's high at the {roof.facing.name}, with edges at {eaves} and {peak} and {overhang}"
+  }
 }
 
 fn need_lines(current: Plan) -> List<Text> {
@@ -50,14 +68,13 @@ fn building_lines(current: Plan) -> List<Text> {
   site = current.site
   List.filled_by(site.buildings.size, index => {
     building = site.buildings[index]
-    overhang = if building.overhang == 0 {
-      "no overhang"
-    } else {
-      "an overhang of {metres(building.overhang)}"
-    }
-
+    overhang = overhang_words(building.overhang)
     "{building_name(site, index)}: {size_and_place(site.lot, building.walls())}, with {overhang}."
   })
+}
+
+fn overhang_words(overhang: Int) -> Text {
+  if overhang == 0 { "no overhang" } else { "an overhang of {metres(overhang)}" }
 }
 
 fn size_and_place(lot: Lot, it: Rect) -> Text {

@@ -14,6 +14,9 @@ test "the paper has the patio, how far the shed is onto it, and the ways off it"
   expect not tab.is_visible(css(".measurements"))
   tab.set_printing(true)
   expect tab.texts(css(".measurements :is(h2, li)")) == [
+    "Your shed, as you entered it",
+    "Walls: 3.00 × 2.50 m, 2.00 m from the left fence and 20.00 m from the front street.",
+    "Roof: a gable whose ridge runs front to rear, with eaves at 2.10 m, a ridge at 2.90 m and an overhang of 0.20 m.",
     "Your needs",
     "Patio to stay off: 3.00 × 4.00 m, 4.50 m from the left fence and 19.00 m from the front street.",
   ]
@@ -30,6 +33,8 @@ test "the paper lists each need and each building, and says if nothing will do" 
   tab = open_with(site, plan_a.shed, needs: Needs { breadth: 400, eaves: 230, peak: 500 })
   tab.set_printing(true)
   expect tab.texts(css(".measurements li")) == [
+    "Walls: 4.00 × 3.00 m, 1.00 m from the left fence and 20.50 m from the front street.",
+    "Roof: flat at 2.40 m, with no overhang.",
     "Least size: 1.50 × 4.00 m, either way round.",
     "Least height of the roof: 2.30 m.",
     "Least height of a ridge or high edge: 5.00 m, which a flat roof ignores.",
