@@ -1,7 +1,7 @@
 import codec
 import json
 import test_tabs { BrowserTab, css, open_tab, role }
-import ./helpers { choose_example, garden_plan, open_with, saved_plan, unbroken }
+import ./helpers { answer, choose_example, garden_plan, open_with, saved_plan, unbroken }
 
 with test_tabs
 
@@ -91,5 +91,22 @@ test "nothing takes the place of her own plan unless she agrees" {
     expect saved_plan(tab) == own
     tab.click("Keep mine")
     expect saved_plan(tab) == own
+  }
+}
+
+test "Undo goes back through 1,100 arrow keys to the plan that an example replaced, and beyond" {
+  set_time_limit(120s)
+  tab = open_tab("/")
+  answer(tab, "Lot width", "17")
+  for target in ["Start from", "An empty lot", "Open it"] { tab.press_in(target, "enter") }
+  for _ in 0..550 {
+    for key in ["right", "left"] { tab.press_in("Shed on the plan", key) }
+  }
+
+  for _ in 0..1100 { tab.press_in("Undo", "enter") }
+  expect saved_plan(tab) == Example.empty.plan()
+  for width in [1700, 1600] {
+    tab.press_in("Undo", "enter")
+    expect saved_plan(tab).site.lot.width == width
   }
 }
