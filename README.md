@@ -56,7 +56,7 @@ Where the brief is silent, the page decides like this:
 - A double click on **Remove** does what one click does. So does a double tap, though it may move the focus.
 - The paper lists the shed as she entered it: its size, its distances from the left and the front, and its roof's shape, direction, heights and overhang. Her needs and the buildings follow.
 - A flat roof remembers the ridge that it had, and no suggestion changes that.
-- An example or a link asks before it replaces a plan of your own. Undo lasts until the page is reloaded, or another tab changes the plan.
+- An example or a link asks before it replaces a plan of your own. Undo reaches every change since the page was loaded, or another tab changed the plan.
 - A saved plan that can't be read gives way to the corner lot, with a notice that stays until the plan is changed.
 - A typed number is saved when you leave its field or the page, or else its refusal is explained. One that's half typed is dropped if another tab changes the plan.
 

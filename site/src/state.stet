@@ -17,7 +17,9 @@ import ./verdict
 pub data Entry { measure: Measure, text: Text, refusal: Text? = none }
 
 live store = storage.slot("plan", examples.corner_lot, on.outside_change: forget())
-var history = History<Revision>.new()
+
+// Undo never forgets a step, since the oldest may be the plan that an example replaced.
+var history = History<Revision>.new(max_steps: Size.largest())
 var draft: Revision? = none
 pub var entry: Entry? = none
 
