@@ -24,7 +24,9 @@ The owner has decided that:
 
 - **The 0.6 m gap stays, measured square to the walls,** though past a corner it can refuse a shed that's up to 0.83 m away.
 - **The smallest trim is the fewest centimetres,** and not the least floor. So 20 cm off the depth of an 8 by 2 m shed beats 30 cm off its width.
-- **A good mix is enough.** Nothing in it is cut needlessly where it stands, but a different mix may be less trouble. It turns the shed only if nothing unturned will do.
+- **A good mix is enough.** No one wall, height or overhang in it is cut needlessly, but a different mix may be less trouble or leave more floor. It turns the shed only if nothing unturned will do.
+- **A suggestion that can't be rounded stays exact, and says so.**
+- **The [known limits](#known-limits) that the reviews found stay as they are.**
 
 These must always hold:
 
@@ -46,11 +48,11 @@ Where the brief is silent, the page decides like this:
 - A building whose walls cross a boundary is marked on the plan, and named under the verdict's heading with each boundary and the exact amount. A pass then reads "No permit needed, if these measurements are right", and is amber. Walls that are exactly on a boundary, or an overhang alone, get no warning.
 - If a roof hangs over a boundary, the height limit goes on falling at the same slope.
 - The smallest move is the shortest in a straight line. The smallest trim takes the fewest centimetres off the width and depth together, inside the old walls and with the same heights.
-- Lowering the roof and cutting the overhang are offered too, and so is a turn if it saves a third of the move. If fewer than two of all these work, a mix of changes is tried.
+- Lowering the roof and cutting the overhang are offered too, and so is a turn if it saves a third of the move. If fewer than two of all these work, a mix of changes is tried, and offered if it's less trouble by a rough measure.
 - When the lot's size changes, a building keeps its distances from the left and the front, even if it then sticks out. The shed keeps its distances from its nearest boundaries, or slides back onto the lot if there's no room for them. It's never resized.
 - Several numbers in a row in any one field leave the plan as the last alone would have, and the lot's two sizes share a row. Presses of **Turn it a quarter** make a row too, and each turns the shed about where it stood when the row began. Any other change to the plan, a change in another tab or a reload ends the row. Undo takes one change at a time, and goes back into the row.
 - A building or a patch that's given a new width or depth stays where she measured it, even if it then sticks out.
-- A building that sticks out shows its true measurements, and typing one over again changes nothing. Until its row ends, a field takes back the measurement that it had, though that's outside its range.
+- A building that sticks out shows its true measurements, and typing one over again changes nothing. Until its row ends, a field takes back the measurement that it had, though that's outside its range. No field reads a minus sign, so a shed that a hand-made link has put off the lot gets such a distance back only by Undo.
 - A new distance from the left brings such a building onto the lot sideways only, and one from the front only forward or back. Dragging it whole, or an arrow key, brings it back both ways.
 - Something that's longer than the lot can only be put against the left or the front, and sticks out opposite.
 - A double click on **Remove** does what one click does. So does a double tap, though it may move the focus.
@@ -100,7 +102,7 @@ The page also decides like this:
 
 ## Round figures
 
-Tick **Round figures**, beside the suggestions, and each gives the figures that it changes in multiples of 5 cm, as near to its exact ones as it can. Those are the shed's new width, depth, heights and overhang, and the distances from the boundaries at which she's told to stand it. The outline, **Use this** and the paper all have the rounded shed, and the paper says that it's rounded.
+Tick **Round figures**, beside the suggestions, and each gives the figures that it changes in multiples of 5 cm, as near to its exact ones as the page can find. Those are the shed's new width, depth, heights and overhang, and the distances from the boundaries at which she's told to stand it. The outline, **Use this** and the paper all have the rounded shed, and the paper says that it's rounded.
 
 - A figure that the suggestion leaves alone stays as she typed it. How far it moves, what comes off a wall and the floor that's left follow exactly from the new figures.
 - The box starts unticked, and is remembered in this browser. It isn't part of the plan, so Undo, the examples and links leave it alone.
@@ -108,12 +110,27 @@ Tick **Round figures**, beside the suggestions, and each gives the figures that 
 
 The page also decides like this:
 
-- **A suggestion that can't be rounded keeps its exact figures, and says so,** on the paper too. A roof that has to be at least 2.76 m high, and may be no higher, is still lowered to 2.76 m. Rounding it would break a rule or a need, and dropping it could hide her only way.
-- Any round figure that passes comes before an exact one. So where a gap only fits the shed at an odd centimetre, the rounded move goes elsewhere, which may be far. A mix is first cut a little more, within 0.5 m of its exact place.
+- A suggestion for which no round figures are found says so on the paper too. A roof that has to be at least 2.76 m high, and may be no higher, is still lowered to 2.76 m. Rounding it would break a rule or a need, and dropping it could hide her only way.
+- Any round figure that's found to pass comes before an exact one. So where a gap only fits the shed at an odd centimetre, the rounded move goes elsewhere, which may be far. A mix is first cut a little more, within 0.5 m of its exact place.
 - Rounding changes a figure that the exact suggestion left alone only if it finds no other way, or for a mix none within that 0.5 m, and that figure is then round too. A high edge that comes down to 2.75 m takes a low edge of 2.77 m with it.
 - The nearest trim is the one that falls the fewest centimetres short of the exact one, and then the largest. It loses its extra centimetres from the walls that were coming in anyway, if that passes.
-- Which suggestions are offered, and which way a turn goes, is settled in exact figures. The list is then sorted by the rounded ones. A rounded mix stays near the exact one, even if rounding one figure leaves room to give some of another back.
+- Which suggestions are offered, and which way a turn goes, is settled in exact figures. The list is then sorted by the rounded ones. A mix is rounded from the exact one's figures, even if rounding one leaves room to give some of another back.
 - The box is shown whenever the suggestions' heading is, even if nothing will do.
+
+## Known limits
+
+REVIEWS.md has an input for most of these.
+
+- The side views don't mark a roof that's too high only past a boundary, though the check fails it.
+- Now and then one label on a drawing overlaps another.
+- Dragging an outer corner of a building that sticks out cuts it back to the boundary, even if the drag is along that boundary.
+- Ctrl+Z in a field is the browser's own undo, which can change another field to a number that she never chose.
+- The only suggestion can cost far more floor than a mix would, such as a trim that leaves 7.6 m² where a mix would leave 11.8 m².
+- A mix can, rarely, cut a few centimetres of width that two opposite walls could have had back together.
+- A mix can, rarely, stay exact though a round one passes.
+- The note under rounded suggestions says that each new distance is a multiple of 5 cm, but a trim can leave a wall 1.02 m from a fence.
+- On a very hard lot, round figures can hold up the page for over two seconds at each key or move of a drag.
+- A rounded mix can stand far from the exact one, over 30 m on that lot.
 
 ## What's proved
 
@@ -162,8 +179,8 @@ Changing the plan:
 - **How near a rounded mix is.** It's proved to pass, but a nearer one may be missed, and so may the only round one. On generated gardens it's compared with every round mix within 7 cm of the exact one (rounding.tests).
 - **The Round figures box:** that it's remembered apart from the plan, changes neither the plan nor the verdict, works by keyboard and fits a phone (alternatives.tests, app.tests).
 - **That a finger changes only the piece that she has picked,** on generated runs of taps, swipes and pinches (hand.tests). Touch is emulated in Chromium, and no real phone has been tried.
-- **That an answer comes in good time,** on generated lots where thousands of places miss the coverage limit by a hair (suggestions.tests).
-- The drawings, reading a typed length, dragging, undo, saving, the notice of an unreadable plan and links. Page tests compare these with answers worked out by hand. The colours have only been looked at, and no test splits the print into sheets.
+- **That an answer comes in good time** with **Round figures** unticked, on generated lots where thousands of places miss the coverage limit by a hair (suggestions.tests).
+- The drawings, reading a typed length, dragging, double clicks, undo, saving, the notice of an unreadable plan and links. Page tests compare these with answers worked out by hand. The colours have only been looked at, and no test splits the print into sheets.
 
 ## What's checked as it runs
 
