@@ -163,11 +163,11 @@ Round figures:
 
 Changing the plan:
 
-- **A number that a field accepts is the one that's judged,** without a panic, and typing it over again changes nothing. It changes no other size, except that eaves push the peak up. It moves no other piece, except that the lot's size can move the shed (editing.stet).
+- **A number that a field accepts is the one that's judged,** without a panic, and typing it over again changes nothing. It changes no other size, except that eaves push the peak up, or let it back down within a row. It moves no other piece, except that the lot's size can move the shed (editing.stet).
 - **No typed size moves a building or a patch,** whether it's the lot's, the shed's or its own (revision.stet). A distance moves one only the way that it's measured (editing.stet).
 - **A field accepts the measurement that a piece on the lot already has, and its range has no size that's longer than the lot** (editing.stet). That it accepts the rest of its range, so that no true measurement within the page's limits is refused, is only tested.
 - **A new lot size moves no building, changes no need and resizes nothing.** The shed ends up on the lot if it fits, and keeps its distances from its nearest boundaries if there's room (editing.stet).
-- **Several numbers in a row in one field, or several lot sizes, give the plan that the last alone would.** A number that's changed straight back is accepted, and restores the plan exactly (revision.stet). When the page ends a row is only tested, and so is filling in a blank need and emptying it again.
+- **Several numbers in a row in one field, or several lot sizes, give the plan that the last alone would.** A number that's changed straight back is accepted, and restores the plan exactly (revision.stet). A number in another field ends the row. That the page's other changes do is only tested, and so is filling in a blank need and emptying it again.
 - **Four quarter turns in a row restore the plan exactly.** Each swaps the shed's width and depth, turns its roof, and changes no building or need (revision.stet). Where it stands between is only tested.
 - **Moving a piece resizes nothing, and dragging, adding or removing one leaves the rest alone.** A drag or an arrow key leaves a piece on the lot if it fits, and an arrow key moves it the whole way or to the boundary (editing.stet, dragging.stet, buildings.stet, patches.stet). Just where a drag ends up, and that these edits don't panic, are only tested.
 

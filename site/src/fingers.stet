@@ -20,7 +20,12 @@ data Pick { piece: Piece, plan: Plan }
 var finger: Finger? = none
 var last_pick: Pick? = none
 
-pub live picked: Piece? = if @last_pick?.plan == some(state.saved) { @last_pick?.piece } else { none }
+pub live picked: Piece? = if @last_pick?.plan == some(state.saved) {
+  @last_pick?.piece
+} else {
+  none
+}
+
 pub live is_swiping = @finger?.has_swiped else false
 
 // A tap or a second finger counts wherever on the page it is.
@@ -28,7 +33,9 @@ pub fn watch() {
   document.on_pointerdown(event => come_down(event), capture: true)
   document.on_pointermove(event => follow(event), capture: true)
   document.on_pointerup(event => lift(event))
-  document.on_pointercancel(event => if @finger?.pointer == some(event.pointer_id) { @finger = none })
+  document.on_pointercancel(event => if @finger?.pointer == some(event.pointer_id) {
+    @finger = none
+  })
 }
 
 fn come_down(event: browser.PointerEvent) {

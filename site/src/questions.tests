@@ -268,3 +268,18 @@ test "each quarter turn is about where the shed first stood, so four leave the p
 
   expect saved_plan(tab) == before and tab.is_visible("This needs a permit")
 }
+
+test "Undo goes back into a row of turns, and any other change ends it" {
+  tab = open_example(:empty, "Shed")
+  answer(tab, "Shed width", "6")
+  answer(tab, "From the rear fence", "0.5")
+  for target in ["Turn it a quarter", "Turn it a quarter", "Undo", "Turn it a quarter"] {
+    tab.click(target)
+  }
+
+  expect tab.value("From the rear fence") == "0.50"
+  tab.click("Undo")
+  tab.press_in("Shed on the plan", "right")
+  tab.click("Turn it a quarter")
+  expect tab.value("From the left fence") == "2.10" and tab.value("From the rear fence") == "1.75"
+}

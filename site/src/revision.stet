@@ -4,7 +4,7 @@
 // and a turn can meet a fence. So that a slip leaves none of that behind, each of a row of changes
 // of one kind is applied to the plan that the row began with. Any other change begins a new row.
 import ./editing { Measure, is_on, value_of, with_lot, with_shed }
-import ./plan { Plan }
+import ./plan { LotSide, Plan }
 import ./reshaping { turns }
 
 type Quarters = Int where 0 <= it < 4
@@ -39,6 +39,8 @@ fn Revision.start_for(self, measure: Measure) -> read Plan {
 
 // What a field had when its row began can be typed back, even if it's outside the field's range.
 pub fn Revision.allows(self, measure: Measure, value: Int) -> Bool {
+  claim if is_on(@plan, measure) and editing.allows(@plan, measure, value) { result }
+
   editing.allows(@start_for(measure), measure, value)
 }
 
@@ -72,7 +74,12 @@ pub fn Revision.turned(self) -> Revision {
   claim result.plan.shed.roof.facing == @plan.shed.roof.facing.turned()
   claim result.plan.shed.width == @plan.shed.depth and result.plan.shed.depth == @plan.shed.width
 
-  (quarters, row_start) = if @row is some(:turns(so_far)) { ((so_far + 1) % 4, @row_start) } else { (1, @plan) }
+  (quarters, row_start) = if @row is some(:turns(so_far)) {
+    ((so_far + 1) % 4, @row_start)
+  } else {
+    (1, @plan)
+  }
+
   Revision { plan: turned_by(row_start, quarters), row: some(:turns(quarters)), row_start }
 }
 
@@ -84,18 +91,50 @@ fn turned_by(start: Plan, quarters: Quarters) -> Plan {
 pub proof fn a_corrected_number_changes_nothing(before: Revision, measure: Measure, slip: Int) {
   require is_on(before.plan, measure) and before.allows(measure, slip)
   require not editing.is_blank(before.plan, measure)
+
   spec slipped = before.with_value(measure, slip)
   spec was = value_of(before.plan, measure)
   claim slipped.allows(measure, was) and slipped.with_value(measure, was).plan == before.plan
 }
 
 // A number that's typed over leaves no trace, on what the field accepts or on the plan.
-pub proof fn only_the_last_number_counts(before: Revision, measure: Measure, first: Int, last: Int) {
+pub proof fn only_the_last_number_counts(
+  before: Revision,
+  measure: Measure,
+  first: Int,
+  last: Int,
+) {
   require is_on(before.plan, measure) and before.allows(measure, first)
+
   spec between = before.with_value(measure, first)
   claim between.allows(measure, last) == before.allows(measure, last)
   claim if before.allows(measure, last) {
     between.with_value(measure, last).plan == before.with_value(measure, last).plan
+  }
+}
+
+pub proof fn the_lots_sizes_share_a_row(before: Revision, width: LotSide, depth: LotSide) {
+  spec lot = before.plan.site.lot
+  spec slipped = before.with_value(:lot_width, width).with_value(:lot_depth, depth)
+  claim slipped.with_value(:lot_width, lot.width).with_value(:lot_depth, lot.depth).plan
+    == before.plan
+}
+
+// Going back to the start of a row never takes back what she typed in another field.
+pub proof fn another_field_ends_the_row(
+  before: Revision,
+  measure: Measure,
+  value: Int,
+  other: Measure,
+  next: Int,
+) {
+  require is_on(before.plan, measure) and before.allows(measure, value)
+  require other != measure
+    and not (measure is :lot_width | :lot_depth and other is :lot_width | :lot_depth)
+
+  spec between = before.with_value(measure, value)
+  claim if is_on(between.plan, other) and editing.allows(between.plan, other, next) {
+    between.with_value(other, next).plan == editing.with_value(between.plan, other, next)
   }
 }
 
