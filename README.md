@@ -52,10 +52,10 @@ Where the brief is silent, the page decides like this:
 - When the lot's size changes, a building keeps its distances from the left and the front, even if it then sticks out. The shed keeps its distances from its nearest boundaries, or slides back onto the lot if there's no room for them. It's never resized.
 - Several numbers in a row in any one field leave the plan as the last alone would have, and the lot's two sizes share a row. Presses of **Turn it a quarter** make a row too, and each turns the shed about where it stood when the row began. Any other change to the plan, a change in another tab or a reload ends the row. Undo takes one change at a time, and goes back into the row.
 - A building or a patch that's given a new width or depth stays where she measured it, even if it then sticks out.
-- A building that sticks out shows its true measurements, and typing one over again changes nothing. Until its row ends, a field takes back the measurement that it had, though that's outside its range. No field reads a minus sign, so a shed that a hand-made link has put off the lot gets such a distance back only by Undo.
+- A building that sticks out shows its true measurements, and typing one over again changes nothing. Until its row ends, a field takes back the measurement that it had, though that's outside its range.
 - A new distance from the left brings such a building onto the lot sideways only, and one from the front only forward or back. Dragging it whole, or an arrow key, brings it back both ways.
 - Something that's longer than the lot can only be put against the left or the front, and sticks out opposite.
-- A double click on **Remove** does what one click does. So does a double tap, though it may move the focus.
+- A double click or a double tap on **Remove** removes one.
 - The paper lists the shed as she entered it: its size, its distances from the left and the front, and its roof's shape, direction, heights and overhang. Her needs and the buildings follow.
 - A flat roof remembers the ridge that it had, and no suggestion changes that.
 - An example or a link asks before it replaces a plan of your own. Undo reaches every change since the page was loaded, or another tab changed the plan.
@@ -131,6 +131,9 @@ REVIEWS.md has an input for most of these.
 - The note under rounded suggestions says that each new distance is a multiple of 5 cm, but a trim can leave a wall 1.02 m from a fence.
 - On a very hard lot, round figures can hold up the page for over two seconds at each key or move of a drag.
 - A rounded mix can stand far from the exact one, over 30 m on that lot.
+- No field reads a minus sign, so a shed that a hand-made link has put off the lot gets such a distance back only by Undo.
+- A double tap on **Remove** may move the focus.
+- Touch has only been emulated in Chromium, and no real phone has been tried.
 
 ## What's proved
 
