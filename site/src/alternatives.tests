@@ -287,6 +287,39 @@ test "her only way is still offered when it can't be rounded, and isn't called r
   expect tab.count(css(".no-way, .on-hold, .rounded")) == 0
 }
 
+test "a mix that can't be rounded says so too" {
+  site = Site { lot: Lot { width: 579, depth: 1501 }, buildings: [house(0, 500, 579, 380)] }
+  roof = Roof { shape: :gable, facing: :left, eaves: 299, peak: 372, overhang: 5 }
+  shed = Shed { x: 141, y: 881, width: 400, depth: 440, roof }
+  tab = open_with(site, shed, needs: Needs { length: 340, peak: 355 })
+  tab.click(box)
+  expect offers(tab) == [
+    "Change a few things together",
+    "Turn it a quarter clockwise. Then make it 3.40 × 2.47 m, lower the ridge to 3.55 m and the eaves to 2.87 m, cut the overhang to 0.00 m, and stand it 1.18 m from the right fence and 2.88 m from the rear fence.",
+    exact_note,
+  ]
+  expect tab.count(css(".rounded")) == 0
+}
+
+test "a rounded mix stays between a path and a patio, and doesn't go past one to keep its width" {
+  tab = open_example("An empty lot")
+  tab.click("Shed")
+  answer(tab, "From the left fence", "1.16")
+  tab.click("Roof")
+  answer(tab, "Height of the ridge", "4.20")
+  add_patch(tab, "Path", ["1.06", "25", "0", "0"])
+  add_patch(tab, "Patio", ["1", "25", "4.06", "0"])
+  expect offers(tab) == [
+    "Change a few things together",
+    "Lower the ridge to 3.32 m and stand it 1.06 m from the left fence and 2.50 m from the rear fence.",
+  ]
+  tab.click(box)
+  expect offers(tab) == [
+    "Change a few things together",
+    "Make it 2.95 × 2.50 m, lower the ridge to 3.30 m, and stand it 1.10 m from the left fence and 2.50 m from the rear fence.",
+  ]
+}
+
 test "the box works by keyboard, and fits a phone" {
   tab = open_example("A narrow garden")
   tab.resize(320, 740)

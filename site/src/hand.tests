@@ -262,6 +262,26 @@ test "a finger that resizes a building is told so, but not one that changes noth
   expect messages(tab) == ["House 2 has been resized. Undo puts it back."]
 }
 
+fn expect_a_swipe_to_move(tab: BrowserTab, piece: Piece, right: F64) {
+  before = walls_of(saved_plan(tab), piece)
+  swipe(tab, spot(tab, piece, false), right, 0.0)
+  after = walls_of(saved_plan(tab), piece)
+  across = after.left - before.left
+  expect after == before.shifted(across, 0) and F64(across) * right > 0.0
+}
+
+test "a patio stays picked from swipe to swipe, and neither it nor the shed gets a message" {
+  start = Plan { ..plan_a, needs: Needs { patches: [patch(:patio, 1000, 1900, 300, 400)] } }
+  tab = open_phone(start)
+  tab.tap("Patio on the plan")
+  for right in [20.0, -40.0] { expect_a_swipe_to_move(tab, :patch(0), right) }
+  tab.tap("Shed on the plan")
+  expect_a_swipe_to_move(tab, :shed, 20.0)
+  expect messages(tab).is_empty()
+  for _ in 0..3 { tab.tap("Undo") }
+  expect saved_plan(tab) == start and tab.is_disabled("Undo")
+}
+
 test "a finger has only tapped until it has gone 10 px, in any direction" {
   (right, down, is_tap) =
     each((9.0, 0.0, true), (-7.0, 7.0, true), (10.0, 0.0, false), (8.0, -8.0, false))

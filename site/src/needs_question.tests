@@ -48,6 +48,19 @@ test "a need that's out of range is refused, and no other field may be emptied" 
   expect tab.value("Lot width") == "16.00"
 }
 
+test "an arrow key steps a blank need from the least that it could be" {
+  tab = open_needs()
+  tab.press_in("Least length", "up")
+  expect tab.value("Least length") == "1.60"
+  tab.press("escape")
+  expect tab.value("Least length") == ""
+  tab.press_in("Least height of the eaves", "down")
+  tab.press("tab")
+  expect tab.value("Least height of the eaves") == "1.80"
+  tab.click("Undo")
+  expect tab.value("Least height of the eaves") == "" and tab.is_disabled("Undo")
+}
+
 test "the least ridge can still be cleared under a flat roof" {
   tab = open_needs()
   answer(tab, "Least height of the ridge", "5")

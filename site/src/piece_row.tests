@@ -1,8 +1,9 @@
 import json
-import test_tabs { BrowserTab, css, open_tab, wait }
+import test_tabs { BrowserTab, css, open_tab, role, wait }
 import ./editing { pieces }
-import ./helpers { house, open_site, patch, saved_plan, shed_at }
-import ./plan { Needs, Plan, Site }
+import ./examples
+import ./helpers { add_patch, house, open_site, open_with, patch, saved_plan, shed_at }
+import ./plan { Lot, Needs, Plan, Shed, Site }
 
 with test_tabs
 
@@ -20,6 +21,8 @@ const start = Plan {
     ],
   },
 }
+
+fn open_rows(tab: BrowserTab) -> List<Text> { tab.texts(css(".piece-list .open strong")) }
 
 type Press = click | double_click | double_tap
 
@@ -77,4 +80,29 @@ test "whatever moves under the pointer, a double click or tap on Remove does wha
       }
     }
   }
+}
+
+test "each list keeps its own row open, whatever is opened or removed in the other" {
+  corner = examples.corner_lot
+  tree = patch(:tree, 100, 100, 200, 200)
+  tab = open_with(corner.site, corner.shed, needs: Needs { patches: [tree] })
+  for target in ["Buildings", "Measure Garage", "Needs", "Measure Tree", "Buildings"] {
+    tab.click(target)
+  }
+
+  expect open_rows(tab) == ["Garage"] and tab.value("Width") == "3.20"
+  tab.click("Needs")
+  expect open_rows(tab) == ["Tree"] and tab.value("Width") == "2.00"
+  for target in ["Remove Tree", "Buildings"] { tab.click(target) }
+  expect saved_plan(tab) == corner
+  expect open_rows(tab) == ["Garage"] and tab.value("Width") == "3.20"
+}
+
+test "with no free place, a new house or patio goes in the front left corner, and fits the lot" {
+  tab = open_with(Site { lot: Lot { width: 500, depth: 500 } }, Shed { ..shed_at(100, 100), width: 300 })
+  for target in ["Buildings", "Add a building", role(:menuitem, "House")] { tab.click(target) }
+  expect saved_plan(tab).site.buildings == [house(0, 0, 500, 500, overhang: 40)]
+  expect tab.count(css(".warning, .overflow, .sticks-out")) == 0
+  add_patch(tab, "Patio", [])
+  expect saved_plan(tab).needs.patches == [patch(:patio, 0, 0, 300, 400)]
 }

@@ -256,6 +256,16 @@ test "corrected eaves leave the ridge as it was, unless something else was chang
   expect tab.value("Height of the ridge") == "4.10"
 }
 
+test "a reload ends a row, so eaves that are corrected after one leave the ridge up" {
+  tab = open_example(:empty, "Roof")
+  answer(tab, "Height of the eaves", "4.1")
+  tab.reload()
+  expect tab.is_disabled("Undo")
+  tab.click("Roof")
+  answer(tab, "Height of the eaves", "2.1")
+  expect tab.value("Height of the ridge") == "4.10" and tab.is_visible("This needs a permit")
+}
+
 test "each quarter turn is about where the shed first stood, so four leave the plan as it was" {
   tab = open_example(:empty, "Shed")
   answer(tab, "Shed width", "6")
