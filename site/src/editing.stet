@@ -173,8 +173,13 @@ pub fn with_value(current: Plan, measure: Measure, value: Int) -> Plan {
   }
 
   // A shed that changes size keeps its distance from the nearer boundary, if there's room.
-  claim if measure == :width(:shed) { keeps_distance(current, result, nearer(current, :left)) }
-  claim if measure == :depth(:shed) { keeps_distance(current, result, nearer(current, :front)) }
+  claim if measure == :width(:shed) {
+    keeps_distance(current, result, current.shed.nearer_boundary(current.site.lot, :left))
+  }
+
+  claim if measure == :depth(:shed) {
+    keeps_distance(current, result, current.shed.nearer_boundary(current.site.lot, :front))
+  }
 
   if value == value_of(current, measure) and not is_blank(current, measure) { return current }
   (lot, roof) = (current.site.lot, current.shed.roof)
@@ -368,13 +373,7 @@ pub fn nudged(current: Plan, piece: Piece, toward: Side, length: Int) -> Plan {
 // changes.
 fn anchors(current: Plan, piece: Piece) -> (Side, Side) {
   if piece != :shed { return (:left, :front) }
-  (nearer(current, :left), nearer(current, :front))
-}
-
-// Whichever of this boundary and the opposite one is nearer to the shed.
-pub fn nearer(current: Plan, side: Side) -> Side {
-  to_opposite = value_of(current, :distance(:shed, side.opposite()))
-  if to_opposite < value_of(current, :distance(:shed, side)) { side.opposite() } else { side }
+  current.shed.nearest_boundaries(current.site.lot)
 }
 
 // Sets the length from a piece's wall on this side to the one opposite.
@@ -407,8 +406,8 @@ spec fn is_refitted(before: Plan, after: Plan) -> Bool {
     and after.needs == before.needs
     and has_only_slid(before, after)
     and is_on_the_lot(after, :shed)
-    and keeps_distance(before, after, nearer(before, :left))
-    and keeps_distance(before, after, nearer(before, :front))
+    and keeps_distance(before, after, before.shed.nearer_boundary(before.site.lot, :left))
+    and keeps_distance(before, after, before.shed.nearer_boundary(before.site.lot, :front))
 }
 
 pub spec fn is_on_the_lot(current: Plan, piece: Piece) -> Bool {

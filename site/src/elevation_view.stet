@@ -1,6 +1,5 @@
 // Two views from the ground, which show the roof against the height limit.
 import ./alternatives
-import ./editing { nearer }
 import ./elevation { Outline, body, limit_line, lot_span, outline, shows_slope, skyline, wall_ends }
 import ./frame { Point }
 import ./geometry { Side }
@@ -32,7 +31,8 @@ fn Camera.facing(current: Plan, from: Side) -> Camera {
 
   (near, far) = wall_ends(shed, from)
   lot_end = F64(lot_span(current.site.lot, from))
-  wanted = if nearer(current, from) == from { -beyond } else { lot_end + beyond - in_view }
+  nearer = shed.nearer_boundary(current.site.lot, from)
+  wanted = if nearer == from { -beyond } else { lot_end + beyond - in_view }
   fits = wanted <= near - beyond and far + beyond <= wanted + in_view
   Camera { start: if fits { wanted } else { (near + far - in_view) / 2.0 }, scale }
 }

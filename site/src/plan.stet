@@ -120,6 +120,18 @@ pub fn Shed.span(self, side: Side) -> ShedSide {
   if side.is_flank() { @width } else { @depth }
 }
 
+// Whichever of this boundary and the opposite one is nearer to the shed. A tie goes to this one.
+pub fn Shed.nearer_boundary(self, lot: Lot, side: Side) -> Side {
+  (bounds, walls) = (lot.bounds(), @walls())
+  to_opposite = bounds.distance_inside(walls, side.opposite())
+  if to_opposite < bounds.distance_inside(walls, side) { side.opposite() } else { side }
+}
+
+// The flank and the end that it's measured from.
+pub fn Shed.nearest_boundaries(self, lot: Lot) -> (Side, Side) {
+  (@nearer_boundary(lot, :left), @nearer_boundary(lot, :front))
+}
+
 // How far in from the wall on one side the roof first stands at this level. It's negative over an
 // overhang, and is in millimetres because a ridge can fall on half a centimetre.
 pub fn Shed.inset_mm(self, level: Level, side: Side) -> Int {

@@ -1,6 +1,5 @@
 // The plan of the lot, from above.
 import ./alternatives
-import ./editing { nearer }
 import ./fingers
 import ./frame { Area, Frame, Point }
 import ./geometry { Side }
@@ -84,7 +83,8 @@ view ShedName(current: Plan, frame: Frame) {
 // The name goes on the side that's toward the middle of the lot.
 fn shed_name_place(current: Plan, frame: Frame) -> Area {
   roof = frame.area(current.shed.roof_outline())
-  y = if nearer(current, :front) == :rear { roof.y + roof.height + 22.0 } else { roof.y - 22.0 }
+  end = current.shed.nearer_boundary(current.site.lot, :front)
+  y = if end == :rear { roof.y + roof.height + 22.0 } else { roof.y - 22.0 }
   Area.around(Point { x: roof.middle().x.clamp(70.0, frame.width - 70.0), y }, 140.0, 20.0)
 }
 
@@ -99,8 +99,9 @@ fn taken(current: Plan, frame: Frame) -> List<Area> {
 view LotSize(current: Plan, frame: Frame) {
   lot = current.site.lot
   (near, far) = (frame.point(0, 0), frame.point(lot.width, lot.depth))
-  y = if nearer(current, :front) == :front { frame.far_corner.y - 15.0 } else { near.y + 15.0 }
-  x = if nearer(current, :left) == :left { frame.far_corner.x + 15.0 } else { near.x - 15.0 }
+  (flank, end) = current.shed.nearest_boundaries(lot)
+  y = if end == :front { frame.far_corner.y - 15.0 } else { near.y + 15.0 }
+  x = if flank == :left { frame.far_corner.x + 15.0 } else { near.x - 15.0 }
   (left, right) = (Point { x: near.x, y }, Point { x: far.x, y })
 
   <Dimension
@@ -125,11 +126,11 @@ view LotSize(current: Plan, frame: Frame) {
 // The distances to the two nearest boundaries are drawn, and any other that's too short.
 view ShedDistances(current: Plan, frame: Frame) {
   (lot, shed) = (current.site.lot, current.shed)
-  nearest = [nearer(current, :left), nearer(current, :front)]
+  (flank, end) = shed.nearest_boundaries(lot)
 
   for side in Side.all {
     is_kept = zoning.keeps_setback(lot, shed, side)
-    if is_kept and not nearest.has(side) { continue }
+    if is_kept and side != flank and side != end { continue }
     (wall, boundary) = distance_line(current, frame, side)
     <Dimension
       class="dimension distance"

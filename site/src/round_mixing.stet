@@ -8,7 +8,7 @@ import ./paring { lowest }
 import ./plan { Needs, Plan, Position, Roof, Shed, max_lot_side, min_height, min_shed_side }
 import ./reshaping { faced, on_the_map, turns }
 import ./restoring { is_cut_down }
-import ./round_moving { measured_from, round_place }
+import ./round_moving { round_place }
 import ./zoning { wall_distance }
 
 // The exact mix's cuts suit its place, and may be needless anywhere else. So cutting a little more
@@ -156,7 +156,7 @@ fn nearer_mix(
   to_spare = to_beat - resizing(typed, exact, cut)
   if to_spare <= 0 { return best }
 
-  (flank, end) = measured_from(current, exact)
+  (flank, end) = exact.nearest_boundaries(current.site.lot)
   x = if flank == :left { exact.x } else { on_the_map(exact.x + exact.width - cut.width) }
   y = if end == :front { exact.y } else { on_the_map(exact.y + exact.depth - cut.depth) }
   start = cut.at(x, y)
@@ -165,7 +165,8 @@ fn nearer_mix(
 }
 
 fn difference(current: Plan, typed: Shed, exact: Shed, mix: Shed) -> Int {
-  (lot, (flank, end)) = (current.site.lot, measured_from(current, exact))
+  lot = current.site.lot
+  (flank, end) = exact.nearest_boundaries(lot)
   resizing(typed, exact, mix) + [flank, end].sum(
     side => departure(
       wall_distance(lot, mix, side),

@@ -2,18 +2,11 @@
 //
 // It asks for the nearest place of all. If that isn't round, it cuts a strip round it out of the
 // ground, as wide as has no round place in it, and asks again on each side.
-import ./editing { nearer }
 import ./figures { Tape, round_step, stands_round }
 import ./geometry { Side }
 import ./moving { Region, around, is_as_near, is_passing_move, nearer_place }
 import ./plan { Plan, Position, Shed }
 import ./zoning { wall_distance }
-
-// The boundaries that she's told to measure from.
-pub fn measured_from(current: Plan, shed: Shed) -> (Side, Side) {
-  next = Plan { ..current, shed }
-  (nearer(next, :left), nearer(next, :front))
-}
 
 pub fn keeps_distance(current: Plan, shed: Shed, side: Side) -> Bool {
   wall_distance(current.site.lot, shed, side) == wall_distance(current.site.lot, current.shed, side)
@@ -26,7 +19,7 @@ pub spec fn is_round_place(current: Plan, start: Shed, within: Region, placed: S
 
 // It has each of `start`'s distances that the exact suggestion left alone.
 pub spec fn is_in_line(current: Plan, exact: Shed, start: Shed, placed: Shed) -> Bool {
-  (flank, end) = measured_from(current, exact)
+  (flank, end) = exact.nearest_boundaries(current.site.lot)
   (placed.x == start.x or not keeps_distance(current, exact, flank))
     and (placed.y == start.y or not keeps_distance(current, exact, end))
 }
@@ -56,7 +49,7 @@ pub fn round_place(current: Plan, exact: Shed, start: Shed, within: Region) -> S
     }
   }
 
-  (flank, end) = measured_from(current, exact)
+  (flank, end) = exact.nearest_boundaries(current.site.lot)
   var line = within
   if keeps_distance(current, exact, flank) {
     line = Region { ..line, min_x: start.x, max_x: start.x }

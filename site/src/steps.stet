@@ -1,6 +1,5 @@
 // What a suggestion tells her to do, as the steps that advice.stet puts into words. She builds from
 // those and not from the shed behind the button, so they have to lead to the same one.
-import ./editing { nearer }
 import ./figures { is_in_round_figures }
 import ./geometry { Side }
 import ./needs { is_usable }
@@ -33,7 +32,7 @@ pub fn steps(current: Plan, suggestion: Suggestion) -> List<Step> {
   }
 
   (before, after) = (current.shed, suggestion.shed)
-  stand = Step.stand(new_place(Plan { ..current, shed: after }))
+  stand = Step.stand(new_place(current.site.lot, after))
   match suggestion.way {
     :move => [:move(moves(before, after)), stand]
     :trim => [:trim_to(after.width, after.depth), :take_off(cuts(before, after))]
@@ -70,9 +69,9 @@ fn turn(before: Shed, after: Shed) -> Turn {
   if after.roof.facing == before.roof.facing.turned() { :clockwise } else { :anticlockwise }
 }
 
-fn new_place(next: Plan) -> List<(Side, Int)> {
-  sides = [nearer(next, :left), nearer(next, :front)]
-  sides.map(side => (side, wall_distance(next.site.lot, next.shed, side)))
+fn new_place(lot: Lot, shed: Shed) -> List<(Side, Int)> {
+  (flank, end) = shed.nearest_boundaries(lot)
+  [flank, end].map(side => (side, wall_distance(lot, shed, side)))
 }
 
 fn other_changes(before: Shed, after: Shed) -> List<Step> {
