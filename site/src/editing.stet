@@ -14,7 +14,8 @@ pub type Measure =
   | width(Piece)
   | depth(Piece)
   | distance(Piece, Side)
-  | overhang(Piece)
+  | building_overhang(Int)
+  | shed_overhang
   | eaves
   | peak
   | least(Least)
@@ -40,9 +41,8 @@ pub fn value_of(current: Plan, measure: Measure) -> Int {
     :width(piece) => walls_of(current, piece).width()
     :depth(piece) => walls_of(current, piece).depth()
     :distance(piece, side) => lot.bounds().distance_inside(walls_of(current, piece), side)
-    :overhang(:shed) => current.shed.roof.overhang
-    :overhang(:building(index)) => current.site.buildings[index].overhang
-    :overhang(:patch(_)) => 0
+    :shed_overhang => current.shed.roof.overhang
+    :building_overhang(index) => current.site.buildings[index].overhang
     :eaves => current.shed.roof.eaves
     :peak => current.shed.roof.peak
     :least(least) => typed_for(current.needs, least) else least_range(least).0
@@ -87,9 +87,8 @@ pub fn limits_of(current: Plan, measure: Measure) -> Limits {
     :width(:building(_) | :patch(_)) => (plan.min_building_side, lot.width)
     :depth(:building(_) | :patch(_)) => (plan.min_building_side, lot.depth)
     :distance(piece, side) => distance_range(lot, walls_of(current, piece), side)
-    :overhang(:shed) => (0, plan.max_shed_overhang)
-    :overhang(:building(_)) => (0, plan.max_building_overhang)
-    :overhang(:patch(_)) => (0, 0)
+    :shed_overhang => (0, plan.max_shed_overhang)
+    :building_overhang(_) => (0, plan.max_building_overhang)
     :eaves => (plan.min_height, plan.max_height)
     :peak => (current.shed.roof.eaves, plan.max_height)
     :least(need) => least_range(need)
@@ -151,7 +150,9 @@ pub fn with_value(current: Plan, measure: Measure, value: Int) -> Plan {
     :lot_width | :lot_depth => true
     :width(piece) | :distance(piece, :left | :right) => moves_only(current, result, piece, :left)
     :depth(piece) | :distance(piece, :front | :rear) => moves_only(current, result, piece, :front)
-    :overhang(_) | :eaves | :peak | :least(_) => every it in pieces(current) {
+    :building_overhang(_) | :shed_overhang | :eaves | :peak | :least(_) => every it in pieces(
+      current
+    ) {
       walls_of(result, it) == walls_of(current, it)
     }
   }
@@ -192,13 +193,12 @@ pub fn with_value(current: Plan, measure: Measure, value: Int) -> Plan {
       walls = walls_of(current, piece).moved(side, value_of(current, measure) - value)
       remeasured(current, piece, walls)
     }
-    :overhang(:shed) => with_roof(current, Roof { ..roof, overhang: value })
-    :overhang(:building(index)) => {
+    :shed_overhang => with_roof(current, Roof { ..roof, overhang: value })
+    :building_overhang(index) => {
       var changed = current
       changed.site.buildings[index].overhang = value
       changed
     }
-    :overhang(:patch(_)) => current
     :eaves => with_roof(current, Roof { ..roof, eaves: value, peak: max(roof.peak, value) })
     :peak => with_roof(current, Roof { ..roof, peak: value })
     :least(least) => with_least(current, least, value)
@@ -233,7 +233,8 @@ spec fn fits(current: Plan, piece: Piece, side: Side) -> Bool {
 
 fn piece_of(measure: Measure) -> Piece? {
   match measure {
-    :width(piece) | :depth(piece) | :overhang(piece) | :distance(piece, _) => piece
+    :width(piece) | :depth(piece) | :distance(piece, _) => piece
+    :building_overhang(index) => Piece.building(index)
     else => none
   }
 }

@@ -39,7 +39,7 @@ test range_in_the_narrow_garden {
   :distance(:shed, :right)        => (0, 400)
   :distance(:shed, :front)        => (0, 2300)
   :distance(:shed, :rear)         => (0, 2300)
-  :overhang(:shed)                => (0, 60)
+  :shed_overhang                  => (0, 60)
   :eaves                          => (180, 600)
   :peak                           => (220, 600)
   :least(:length)                 => (150, 800)
@@ -50,7 +50,7 @@ test range_in_the_narrow_garden {
   :depth(:building(0))            => (50, 2600)
   :distance(:building(0), :left)  => (0, 0)
   :distance(:building(0), :front) => (0, 1900)
-  :overhang(:building(0))         => (0, 150)
+  :building_overhang(0)           => (0, 150)
 }
 
 test "eaves that pass the peak take it with them" {
@@ -70,12 +70,13 @@ test "a measurement that's allowed reads back as it was given" (measure: Measure
 
 // A link can hold a plan that the page would never make, with things that are off the lot.
 test "no measurement that's allowed panics, on any plan" (current: Plan, value: u16) {
-  var measures: List<Measure> = [:lot_width, :lot_depth, :eaves, :peak]
+  var measures: List<Measure> = [:lot_width, :lot_depth, :shed_overhang, :eaves, :peak]
   measures.extend([
     :least(:length), :least(:breadth), :least(:height(:eaves)), :least(:height(:peak)),
   ])
   for piece in pieces(current) {
-    measures.extend([:width(piece), :depth(piece), :overhang(piece)])
+    measures.extend([:width(piece), :depth(piece)])
+    if piece is :building(index) { measures.push(:building_overhang(index)) }
     for side in Side.all { measures.push(:distance(piece, side)) }
   }
 

@@ -86,7 +86,7 @@ test "every measurement that she enters is on the paper, whatever the roof, and 
   }
 
   var measures: List<Measure> = [
-    :lot_width, :lot_depth, :eaves, :peak, :overhang(:shed), :overhang(:building(1)),
+    :lot_width, :lot_depth, :eaves, :peak, :shed_overhang, :building_overhang(1),
   ]
   measures.extend([
     :least(:length), :least(:breadth), :least(:height(:eaves)), :least(:height(:peak)),

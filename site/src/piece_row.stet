@@ -58,8 +58,8 @@ pub view PieceRow(piece: Piece, name: Str, is_open: Bool, on.toggle, on.remove) 
             measure={:distance(piece, side)}
           />
         }
-        if piece is :building(_) {
-          <LengthField label="Roof overhang" measure={:overhang(piece)}/>
+        if piece is :building(index) {
+          <LengthField label="Roof overhang" measure={:building_overhang(index)}/>
         }
       </div>
     }

@@ -99,7 +99,10 @@ test "each list keeps its own row open, whatever is opened or removed in the oth
 }
 
 test "with no free place, a new house or patio goes in the front left corner, and fits the lot" {
-  tab = open_with(Site { lot: Lot { width: 500, depth: 500 } }, Shed { ..shed_at(100, 100), width: 300 })
+  tab = open_with(
+    Site { lot: Lot { width: 500, depth: 500 } },
+    Shed { ..shed_at(100, 100), width: 300 },
+  )
   for target in ["Buildings", "Add a building", role(:menuitem, "House")] { tab.click(target) }
   expect saved_plan(tab).site.buildings == [house(0, 0, 500, 500, overhang: 40)]
   expect tab.count(css(".warning, .overflow, .sticks-out")) == 0

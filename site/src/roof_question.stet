@@ -44,7 +44,7 @@ pub view RoofQuestion() {
     if roof.shape != :flat {
       <LengthField label="Height of the {level_name(roof.shape, :peak)}" measure={:peak}/>
     }
-    <LengthField label="Overhang" measure={:overhang(:shed)}/>
+    <LengthField label="Overhang" measure={:shed_overhang}/>
   </div>
   <p class="note">
     "With its overhang all round, the roof covers {square_metres(state.shown.shed.roof_outline().area())}."

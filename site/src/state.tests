@@ -118,12 +118,12 @@ fn fields(lot: Lot) -> List<(Text, Text, Measure)> {
     ("Shed", "Shed depth", :depth(:shed)),
     ("Roof", "Height of the eaves", :eaves),
     ("Roof", "Height of the ridge", :peak),
-    ("Roof", "Overhang", :overhang(:shed)),
+    ("Roof", "Overhang", :shed_overhang),
     ("Needs", "Least length", :least(:length)),
     ("Needs", "Least breadth", :least(:breadth)),
     ("Needs", "Least height of the eaves", :least(:height(:eaves))),
     ("Needs", "Least height of the ridge", :least(:height(:peak))),
-    ("House on the plan", "Roof overhang", :overhang(:building(0))),
+    ("House on the plan", "Roof overhang", :building_overhang(0)),
   ]
 
   for side in Side.all {
