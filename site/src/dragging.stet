@@ -1,6 +1,8 @@
 // What a drag does to a plan.
-import ./editing { Limits, Piece, limits_of, walls_of, with_walls }
+import ./editing { with_walls }
 import ./geometry { Rect, Side }
+import ./measures { Limits, limits_of }
+import ./pieces { Piece, walls_of }
 import ./plan { Plan }
 
 // A dragged edge lands on a multiple of this many centimetres.

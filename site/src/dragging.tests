@@ -1,5 +1,5 @@
-import ./editing { pieces }
 import ./helpers { open_site, shed_at }
+import ./pieces { pieces }
 
 const start = Plan { site: open_site, shed: shed_at(703, 1501) }
 

@@ -2,8 +2,8 @@
 //
 // A finger also scrolls and zooms the page, so it only takes hold of a piece that she has picked.
 import browser
-import ./editing { Piece }
 import ./hand
+import ./pieces { Piece }
 import ./plan { Plan }
 import ./state
 

@@ -1,6 +1,6 @@
 // Fits a plan to its drawing. The front street is at the bottom, so y is turned over.
-import ./editing { pieces, walls_of }
 import ./geometry { Rect }
+import ./pieces { pieces, walls_of }
 import ./plan { Plan }
 
 // The longer side of the lot is drawn this long, with a margin round it for streets and labels.

@@ -1,5 +1,5 @@
 // Which question is open, and which building or patch it's about.
-import ./editing { Piece, pieces }
+import ./pieces { Piece, pieces }
 import ./state
 
 pub table Step | label: Str  | question: Str {

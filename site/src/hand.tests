@@ -1,9 +1,9 @@
 import json
 import random
 import test_tabs { BrowserTab, becomes_true, css, open_blank_tab, open_tab, wait }
-import ./editing { pieces, walls_of }
 import ./examples
-import ./helpers { house, shed_at, drawn, open_with, patch, plan_a, saved_plan, unbroken }
+import ./helpers { drawn, house, open_with, patch, plan_a, saved_plan, shed_at, unbroken }
+import ./pieces { pieces, walls_of }
 import ./plan { Building, Needs, Site }
 
 with test_tabs

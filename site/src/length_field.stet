@@ -1,7 +1,7 @@
 // A field for one measurement, in metres. The plan follows it as it's typed in. Emptying a need's
 // field clears the need.
 import unicode
-import ./editing { Measure, is_blank, limits_of, value_of }
+import ./measures { Measure, is_blank, limits_of, value_of }
 import ./state { Entry }
 import ./units { bare_metres, metres, read_metres }
 

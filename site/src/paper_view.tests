@@ -1,9 +1,11 @@
 import json
 import test_tabs { BrowserTab, css, open_tab }
-import ./editing { Measure, Piece, value_of, with_roof, with_value }
+import ./editing { with_roof, with_value }
 import ./examples { Example }
 import ./geometry { Side }
 import ./helpers { open_with, patch, plan_a }
+import ./measures { Measure, value_of }
+import ./pieces { Piece }
 import ./plan { Needs, Roof, Shape }
 
 with test_tabs

@@ -1,5 +1,5 @@
 // Adding and removing the patches that the shed has to stay off.
-import ./editing { pieces, walls_of }
+import ./pieces { pieces, walls_of }
 import ./plan { Feature, Needs, Patch, Plan, max_patches }
 
 // A new patch is tried at places this far apart.

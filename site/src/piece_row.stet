@@ -1,8 +1,8 @@
 // A building or a patch in its list, which opens to show its measurements.
 import icons { Icon }
-import ./editing { Piece, walls_of }
 import ./geometry { Side }
 import ./length_field { LengthField }
+import ./pieces { Piece, walls_of }
 import ./state
 import ./units { size }
 import ./wording { boundary_name }

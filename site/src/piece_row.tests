@@ -1,8 +1,8 @@
 import json
 import test_tabs { BrowserTab, css, open_tab, role, wait }
-import ./editing { pieces }
 import ./examples
 import ./helpers { add_patch, house, open_site, open_with, patch, saved_plan, shed_at }
+import ./pieces { pieces }
 import ./plan { Lot, Needs, Plan, Shed, Site }
 
 with test_tabs

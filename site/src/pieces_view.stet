@@ -1,10 +1,10 @@
 // The patches, the buildings and the shed on the plan, as things that can be picked up.
 import ./dragging { Grip }
-import ./editing { Piece }
 import ./frame { Frame }
 import ./geometry { Rect, Side }
 import ./hand
 import ./patches_view { PatchGround }
+import ./pieces { Piece }
 import ./plan { Patch }
 import ./roofs_view { BuildingRoof, ShedRoof }
 import ./ruling { sticks_out }

@@ -3,7 +3,8 @@
 // A change can do more than it names: a new size can slide the shed, eaves can push the ridge up,
 // and a turn can meet a fence. So that a slip leaves none of that behind, each of a row of changes
 // of one kind is applied to the plan that the row began with. Any other change begins a new row.
-import ./editing { Measure, is_on, value_of, with_lot, with_shed }
+import ./editing { with_lot, with_shed }
+import ./measures { Measure, is_on, value_of }
 import ./plan { LotSide, Plan }
 import ./reshaping { turns }
 
@@ -17,7 +18,7 @@ pub type Revision { pub readonly plan: Plan, row: Row?, row_start: Plan }
     some(:lot_sizes) => @plan == with_lot(@row_start, @plan.site.lot)
     some(:numbers(measure)) => is_on(@row_start, measure)
       and is_on(@plan, measure)
-      and editing.allows(@row_start, measure, value_of(@plan, measure))
+      and measures.allows(@row_start, measure, value_of(@plan, measure))
       and @plan == editing.with_value(@row_start, measure, value_of(@plan, measure))
     some(:turns(quarters)) => @plan == turned_by(@row_start, quarters)
   }
@@ -39,9 +40,9 @@ fn Revision.start_for(self, measure: Measure) -> read Plan {
 
 // What a field had when its row began can be typed back, even if it's outside the field's range.
 pub fn Revision.allows(self, measure: Measure, value: Int) -> Bool {
-  claim if is_on(@plan, measure) and editing.allows(@plan, measure, value) { result }
+  claim if is_on(@plan, measure) and measures.allows(@plan, measure, value) { result }
 
-  editing.allows(@start_for(measure), measure, value)
+  measures.allows(@start_for(measure), measure, value)
 }
 
 pub fn Revision.with_value(self, measure: Measure, value: Int) -> Revision {
@@ -90,7 +91,7 @@ fn turned_by(start: Plan, quarters: Quarters) -> Plan {
 // Wherever she is in a row, a slip that she corrects at once costs her nothing.
 pub proof fn a_corrected_number_changes_nothing(before: Revision, measure: Measure, slip: Int) {
   require is_on(before.plan, measure) and before.allows(measure, slip)
-  require not editing.is_blank(before.plan, measure)
+  require not measures.is_blank(before.plan, measure)
 
   spec slipped = before.with_value(measure, slip)
   spec was = value_of(before.plan, measure)
@@ -133,7 +134,7 @@ pub proof fn another_field_ends_the_row(
     and not (measure is :lot_width | :lot_depth and other is :lot_width | :lot_depth)
 
   spec between = before.with_value(measure, value)
-  claim if is_on(between.plan, other) and editing.allows(between.plan, other, next) {
+  claim if is_on(between.plan, other) and measures.allows(between.plan, other, next) {
     between.with_value(other, next).plan == editing.with_value(between.plan, other, next)
   }
 }

@@ -5,8 +5,9 @@
 import storage
 import extra/undo { History }
 import widgets/toasts
-import ./editing { Least, Measure, with_least }
+import ./editing { with_least }
 import ./examples
+import ./measures { Least, Measure }
 import ./plan { Plan }
 import ./revision { Revision }
 import ./ruling { ruling_on }

@@ -1,11 +1,13 @@
 import json
 import random
 import test_tabs { BrowserTab, css, open_blank_tab, open_tab, role }
-import ./editing { Measure, Piece, limits_of, value_of }
+import ./editing
 import ./geometry { Side }
 import ./helpers {
-  answer, boundary, garden_plan, house, patch, open_with, plan_a, saved_plan, unbroken,
+  answer, boundary, garden_plan, house, open_with, patch, plan_a, saved_plan, unbroken,
 }
+import ./measures { Measure, limits_of, value_of }
+import ./pieces { Piece }
 import ./plan { Lot, Needs, Site }
 import ./units { bare_metres }
 
