@@ -1,8 +1,9 @@
 // What a drag does to a plan.
-import ./editing { with_walls }
+import ./edit_promises { has_only_slid, is_on_the_lot, leaves_the_others }
 import ./geometry { Rect, Side }
 import ./measures { Limits, limits_of }
 import ./pieces { Piece, walls_of }
+import ./placing { slid_onto_lot }
 import ./plan { Plan }
 
 // A dragged edge lands on a multiple of this many centimetres.
@@ -12,11 +13,11 @@ pub type Grip = whole | corner(flank: Side, end: Side)
 
 // `across` and `along` are how far the pointer has gone, to the right and to the rear.
 pub fn dragged(current: Plan, piece: Piece, grip: Grip, across: Int, along: Int) -> Plan {
-  claim editing.leaves_the_others(current, result, piece) and editing.is_on_the_lot(result, piece)
-  claim if grip == :whole { editing.has_only_slid(current, result) }
+  claim leaves_the_others(current, result, piece) and is_on_the_lot(result, piece)
+  claim if grip == :whole { has_only_slid(current, result) }
 
   (lot, walls) = (current.site.lot, walls_of(current, piece))
-  with_walls(current, piece, match grip {
+  slid_onto_lot(current, piece, match grip {
     :whole => {
       (left, front) = (snapped(walls.left, across), snapped(walls.front, along))
       walls.shifted(left - walls.left, front - walls.front)

@@ -1,11 +1,14 @@
-// The changes that can be made to a plan, by typing a measurement or by dragging.
+// What a typed measurement does to a plan.
+import ./edit_promises {
+  has_the_same_things, is_refitted, keeps_distance, moves_only, stays_where_measured,
+}
 import ./geometry { Rect, Side }
 import ./measures {
-  Least, Measure, allows, is_blank, is_on, least_range, limits_of, piece_of, spare_length,
-  typed_for, value_of,
+  Least, Measure, allows, is_blank, is_on, least_range, piece_of, typed_for, value_of,
 }
 import ./pieces { Piece, pieces, walls_of }
-import ./plan { Building, Lot, Patch, Plan, Roof, Shed }
+import ./placing { slid_only_if_shed, with_lot }
+import ./plan { Lot, Plan, Roof, Shed }
 
 pub fn with_value(current: Plan, measure: Measure, value: Int) -> Plan {
   require is_on(current, measure) and allows(current, measure, value)
@@ -85,7 +88,7 @@ pub fn with_value(current: Plan, measure: Measure, value: Int) -> Plan {
     :depth(piece) => with_length(current, piece, :front, value)
     :distance(piece, side) => {
       walls = walls_of(current, piece).moved(side, value_of(current, measure) - value)
-      remeasured(current, piece, walls)
+      slid_only_if_shed(current, piece, walls)
     }
     :shed_overhang => with_roof(current, Roof { ..roof, overhang: value })
     :building_overhang(index) => {
@@ -120,126 +123,8 @@ pub fn with_least(current: Plan, least: Least, value: Int?) -> Plan {
   changed
 }
 
-spec fn fits(current: Plan, piece: Piece, side: Side) -> Bool {
-  (walls, lot) = (walls_of(current, piece), current.site.lot)
-  if side is :left | :right { walls.width() <= lot.width } else { walls.depth() <= lot.depth }
-}
-
-// The piece may have moved toward this side or away from it. One that was sticking out the other
-// way may also have been pulled onto the lot.
-spec fn moves_only(before: Plan, after: Plan, piece: Piece, side: Side) -> Bool {
-  crosswise = Measure.distance(piece, side.turned())
-  leaves_the_others(before, after, piece)
-    and (value_of(after, crosswise) == value_of(before, crosswise)
-      or not limits_of(before, crosswise).allow(value_of(before, crosswise)))
-}
-
-pub spec fn stays_where_measured(before: Plan, after: Plan) -> Bool {
-  after.site.buildings.size == before.site.buildings.size
-    and (every at, it in after.site.buildings {
-      it.x == before.site.buildings[at].x and it.y == before.site.buildings[at].y
-    })
-    and after.needs.patches.size == before.needs.patches.size
-    and every at, it in after.needs.patches {
-      it.x == before.needs.patches[at].x and it.y == before.needs.patches[at].y
-    }
-}
-
-pub spec fn leaves_the_others(before: Plan, after: Plan, piece: Piece) -> Bool {
-  after.site.lot == before.site.lot
-    and (piece == :shed or after.shed == before.shed)
-    and after.site.buildings.size == before.site.buildings.size
-    and (every at, it in after.site.buildings {
-      piece == :building(at) or it == before.site.buildings[at]
-    })
-    and has_the_same_leasts(before, after)
-    and after.needs.patches.size == before.needs.patches.size
-    and every at, it in after.needs.patches {
-      piece == :patch(at) or it == before.needs.patches[at]
-    }
-}
-
-spec fn has_the_same_leasts(before: Plan, after: Plan) -> Bool {
-  every least: Least {
-    typed_for(after.needs, least) == typed_for(before.needs, least)
-  }
-}
-
-spec fn has_the_same_things(before: Plan, after: Plan) -> Bool {
-  (lot, roof) = (after.site.lot, after.shed.roof)
-  lot == Lot { ..before.site.lot, width: lot.width, depth: lot.depth }
-    and roof.shape == before.shed.roof.shape
-    and roof.facing == before.shed.roof.facing
-    and after.site.buildings.size == before.site.buildings.size
-    and (every at, it in after.site.buildings { it.kind == before.site.buildings[at].kind })
-    and after.needs.patches.size == before.needs.patches.size
-    and every at, it in after.needs.patches { it.kind == before.needs.patches[at].kind }
-}
-
 pub fn with_roof(current: Plan, roof: Roof) -> Plan {
   Plan { ..current, shed: Shed { ..current.shed, roof } }
-}
-
-pub fn with_shed(current: Plan, shed: Shed) -> Plan {
-  with_walls(Plan { ..current, shed }, :shed, shed.walls())
-}
-
-// Gives a piece these walls, and slides it back onto the lot if it would stick out.
-pub fn with_walls(current: Plan, piece: Piece, walls: Rect) -> Plan {
-  lot = current.site.lot
-  placed(current, piece, slid_onto(lot, slid_onto(lot, walls, :left), :front))
-}
-
-// As with_walls, but a building or a patch stays where she measured it, even if it sticks out.
-fn remeasured(current: Plan, piece: Piece, walls: Rect) -> Plan {
-  if piece == :shed { with_walls(current, piece, walls) } else { placed(current, piece, walls) }
-}
-
-// Slides walls in between this boundary and the opposite one.
-fn slid_onto(lot: Lot, walls: Rect, side: Side) -> Rect {
-  most = max(0, spare_length(lot, walls, side))
-  if side.is_flank() {
-    walls.shifted(walls.left.clamp(0, most) - walls.left, 0)
-  } else {
-    walls.shifted(0, walls.front.clamp(0, most) - walls.front)
-  }
-}
-
-fn placed(current: Plan, piece: Piece, walls: Rect) -> Plan {
-  (x, y, width, depth) = (walls.left, walls.front, walls.width(), walls.depth())
-  var changed = current
-  match piece {
-    :shed => changed.shed = Shed { ..current.shed, x, y, width, depth }
-    :building(at) => changed.site.buildings[at] = Building {
-      ..current.site.buildings[at],
-      x,
-      y,
-      width,
-      depth,
-    }
-    :patch(at) => changed.needs.patches[at] = Patch {
-      ..current.needs.patches[at],
-      x,
-      y,
-      width,
-      depth,
-    }
-  }
-
-  changed
-}
-
-pub fn nudged(current: Plan, piece: Piece, toward: Side, length: Int) -> Plan {
-  claim has_only_slid(current, result) and moves_only(current, result, piece, toward)
-  claim is_on_the_lot(result, piece)
-
-  // It goes the whole way, or as far as the lot lets it.
-  spec ahead = Measure.distance(piece, toward)
-  spec limits = limits_of(current, ahead)
-  claim value_of(result, ahead)
-    == max(limits.least, min(value_of(current, ahead) - length, limits.most))
-
-  with_walls(current, piece, walls_of(current, piece).moved(toward, length))
 }
 
 // A building or a patch is measured from the left and the front. The shed is thought of as standing
@@ -256,77 +141,5 @@ fn with_length(current: Plan, piece: Piece, side: Side, length: Int) -> Plan {
   (width, depth) = if side.is_flank() { (length, walls.depth()) } else { (walls.width(), length) }
   left = if flank == :left { walls.left } else { walls.right - width }
   front = if end == :front { walls.front } else { walls.rear - depth }
-  remeasured(current, piece, Rect { left, right: left + width, front, rear: front + depth })
-}
-
-pub fn with_lot(current: Plan, lot: Lot) -> Plan {
-  claim result.site.lot == lot and is_refitted(current, result)
-
-  if lot == current.site.lot { return current }
-  (flank, end) = anchors(current, :shed)
-  across = if flank == :right { lot.width - current.site.lot.width } else { 0 }
-  along = if end == :rear { lot.depth - current.site.lot.depth } else { 0 }
-  var changed = current
-  changed.site.lot = lot
-  with_walls(changed, :shed, current.shed.walls().shifted(across, along))
-}
-
-// On a lot of a new size, the buildings and patches stay where they were measured, even if they
-// stick out. The shed ends up on the lot if it fits, and keeps its distances from its nearest
-// boundaries if there's room.
-spec fn is_refitted(before: Plan, after: Plan) -> Bool {
-  if after.site.lot == before.site.lot { return after == before }
-  after.site.buildings == before.site.buildings
-    and after.needs == before.needs
-    and has_only_slid(before, after)
-    and is_on_the_lot(after, :shed)
-    and keeps_distance(before, after, before.shed.nearer_boundary(before.site.lot, :left))
-    and keeps_distance(before, after, before.shed.nearer_boundary(before.site.lot, :front))
-}
-
-pub spec fn is_on_the_lot(current: Plan, piece: Piece) -> Bool {
-  current.site.lot.bounds().encloses(walls_of(current, piece))
-    or not (fits(current, piece, :left) and fits(current, piece, :front))
-}
-
-spec fn keeps_distance(before: Plan, after: Plan, side: Side) -> Bool {
-  distance = value_of(before, :distance(:shed, side))
-  value_of(after, :distance(:shed, side)) == distance
-    or not (fits(after, :shed, side) and limits_of(after, :distance(:shed, side)).allow(distance))
-}
-
-pub spec fn has_only_slid(before: Plan, after: Plan) -> Bool {
-  after.shed == Shed { ..before.shed, x: after.shed.x, y: after.shed.y }
-    and after.site.buildings.size == before.site.buildings.size
-    and (every at, it in after.site.buildings {
-      it == Building { ..before.site.buildings[at], x: it.x, y: it.y }
-    })
-    and after.needs.patches.size == before.needs.patches.size
-    and every at, it in after.needs.patches {
-      it == Patch { ..before.needs.patches[at], x: it.x, y: it.y }
-    }
-}
-
-pub fn with_street(current: Plan, side: Side, has_street: Bool) -> Plan {
-  claim every other: Side {
-    result.site.lot.has_street(other)
-      == if other == side and side != :front {
-        has_street
-      } else {
-        current.site.lot.has_street(other)
-      }
-  }
-
-  claim result.shed == current.shed and result.site.buildings == current.site.buildings
-  claim result.site.lot.bounds() == current.site.lot.bounds() and result.needs == current.needs
-
-  var changed = current
-  match side {
-    :left => changed.site.lot.has_left_street = has_street
-    :right => changed.site.lot.has_right_street = has_street
-    :rear => changed.site.lot.has_rear_street = has_street
-    :front => {}
-  }
-
-  changed
+  slid_only_if_shed(current, piece, Rect { left, right: left + width, front, rear: front + depth })
 }

@@ -1,4 +1,5 @@
 import ./helpers { house, open_site, shed_at }
+import ./measures { limits_of }
 import ./plan { Site }
 
 // The shed is 1 m from the right fence and 2 m from the rear one.
@@ -25,10 +26,6 @@ test "a building stays put even when the lot is too small for it, and is never s
 
 test "eaves that pass the peak take it with them" {
   expect with_value(start, :eaves, 300).shed.roof.peak == 300
-}
-
-test "a nudge stops at the boundary" {
-  expect distances(nudged(start, :shed, :rear, 250), :shed) == [1500, 100, 2700, 0]
 }
 
 test "a measurement that's allowed reads back as it was given" (measure: Measure, value: u16) {

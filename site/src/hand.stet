@@ -1,12 +1,12 @@
 // Moving and resizing things on the plan, with a pointer or the arrow keys.
 import widgets/toasts
 import ./dragging { Grip, dragged }
-import ./editing { nudged }
 import ./fingers
 import ./frame { Frame }
 import ./geometry { Side }
 import ./guide
 import ./pieces { Piece }
+import ./placing { nudged }
 import ./plan { Plan }
 import ./state
 import ./wording { drag_report }

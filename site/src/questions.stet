@@ -2,13 +2,13 @@
 import icons { Icon }
 import widgets/tabs
 import ./buildings_question { BuildingsQuestion }
-import ./editing { with_street }
 import ./geometry { Side }
 import ./guide { Step }
 import ./length_field { LengthField }
 import ./needs_question { NeedsQuestion }
 import ./roof_question { RoofQuestion }
 import ./state
+import ./streets { with_street }
 import ./units { metres, square_metres }
 import ./wording { boundary_name }
 import ./zoning

@@ -3,8 +3,10 @@
 // A change can do more than it names: a new size can slide the shed, eaves can push the ridge up,
 // and a turn can meet a fence. So that a slip leaves none of that behind, each of a row of changes
 // of one kind is applied to the plan that the row began with. Any other change begins a new row.
-import ./editing { with_lot, with_shed }
+import ./edit_promises { stays_where_measured }
+import ./editing
 import ./measures { Measure, is_on, value_of }
+import ./placing { slid_onto_lot, with_lot }
 import ./plan { LotSide, Plan }
 import ./reshaping { turns }
 
@@ -85,7 +87,9 @@ pub fn Revision.turned(self) -> Revision {
 }
 
 fn turned_by(start: Plan, quarters: Quarters) -> Plan {
-  if quarters == 0 { start } else { with_shed(start, turns(start.shed)[quarters - 1]) }
+  if quarters == 0 { return start }
+  shed = turns(start.shed)[quarters - 1]
+  slid_onto_lot(Plan { ..start, shed }, :shed, shed.walls())
 }
 
 // Wherever she is in a row, a slip that she corrects at once costs her nothing.
@@ -143,7 +147,7 @@ pub proof fn another_field_ends_the_row(
 pub proof fn a_size_moves_no_building_or_patch(before: Revision, measure: Measure, size: Int) {
   require measure is :lot_width | :lot_depth | :width(_) | :depth(_)
   require is_on(before.plan, measure) and before.allows(measure, size)
-  claim editing.stays_where_measured(before.plan, before.with_value(measure, size).plan)
+  claim stays_where_measured(before.plan, before.with_value(measure, size).plan)
 }
 
 pub proof fn four_turns_change_nothing(before: Revision) {
