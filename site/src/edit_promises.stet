@@ -1,9 +1,62 @@
 // What a change to the plan has to leave alone, in the words that the claims on each change use.
 // None of this is run, and it calls none of the code that makes the changes.
 import ./geometry { Side }
-import ./measures { Least, Measure, limits_of, typed_for, value_of }
-import ./pieces { Piece, walls_of }
+import ./measures { Least, Measure, is_on, limits_of, piece_of, typed_for, value_of }
+import ./pieces { Piece, pieces, walls_of }
 import ./plan { Building, Lot, Patch, Plan, Shed }
+
+// Only a building's own measurement changes what's already built. A need changes nothing that the
+// city's rules look at, and nothing else changes a need.
+pub spec fn keeps_to_its_own_part(before: Plan, after: Plan, measure: Measure) -> Bool {
+  if measure is :least(_) or piece_of(measure) is some(:patch(_)) {
+    return after.site == before.site and after.shed == before.shed
+  }
+
+  after.needs == before.needs
+    and (after.site.buildings == before.site.buildings or piece_of(measure) is some(:building(_)))
+}
+
+// The one exception is that eaves can push the peak up.
+pub spec fn changes_no_other_size(before: Plan, after: Plan, measure: Measure, value: Int) -> Bool {
+  every other: Measure {
+    if other != measure and other is not :distance(_, _) and is_on(before, other) {
+      was = value_of(before, other)
+      value_of(after, other)
+        == if (measure, other) == (:eaves, :peak) { max(was, value) } else { was }
+    }
+  }
+}
+
+pub spec fn moves_only_what_it_may(before: Plan, after: Plan, measure: Measure) -> Bool {
+  match measure {
+    :lot_width | :lot_depth => is_refitted(before, after)
+    :width(piece) => is_resized_in_place(before, after, piece, :left)
+    :depth(piece) => is_resized_in_place(before, after, piece, :front)
+    :distance(piece, :left | :right) => is_moved_one_way(before, after, piece, :left)
+    :distance(piece, :front | :rear) => is_moved_one_way(before, after, piece, :front)
+    :building_overhang(_) | :shed_overhang | :eaves | :peak | :least(_) => every it in pieces(
+      before
+    ) {
+      walls_of(after, it) == walls_of(before, it)
+    }
+  }
+}
+
+// A building or a patch stays where she measured it, whatever size she gives it. The shed keeps its
+// distance from the nearer boundary, if there's room.
+spec fn is_resized_in_place(before: Plan, after: Plan, piece: Piece, side: Side) -> Bool {
+  moves_only(before, after, piece, side)
+    and stays_where_measured(before, after)
+    and (piece != :shed or stays_by_its_boundary(before, after, side))
+}
+
+// Even a building or a patch that sticks out is never moved the other way.
+spec fn is_moved_one_way(before: Plan, after: Plan, piece: Piece, side: Side) -> Bool {
+  (was, now) = (walls_of(before, piece), walls_of(after, piece))
+  moves_only(before, after, piece, side)
+    and (piece == :shed
+      or if side == :left { now.front == was.front } else { now.left == was.left })
+}
 
 pub spec fn leaves_the_others(before: Plan, after: Plan, piece: Piece) -> Bool {
   after.site.lot == before.site.lot
@@ -77,8 +130,8 @@ pub spec fn is_refitted(before: Plan, after: Plan) -> Bool {
     and after.needs == before.needs
     and has_only_slid(before, after)
     and is_on_the_lot(after, :shed)
-    and keeps_distance(before, after, before.shed.nearer_boundary(before.site.lot, :left))
-    and keeps_distance(before, after, before.shed.nearer_boundary(before.site.lot, :front))
+    and stays_by_its_boundary(before, after, :left)
+    and stays_by_its_boundary(before, after, :front)
 }
 
 pub spec fn is_on_the_lot(current: Plan, piece: Piece) -> Bool {
@@ -86,10 +139,13 @@ pub spec fn is_on_the_lot(current: Plan, piece: Piece) -> Bool {
     or not (fits(current, piece, :left) and fits(current, piece, :front))
 }
 
-pub spec fn keeps_distance(before: Plan, after: Plan, side: Side) -> Bool {
-  distance = value_of(before, :distance(:shed, side))
-  value_of(after, :distance(:shed, side)) == distance
-    or not (fits(after, :shed, side) and limits_of(after, :distance(:shed, side)).allow(distance))
+// The shed is as far as it was from the nearer of this boundary and the opposite one, if there's
+// room for that.
+spec fn stays_by_its_boundary(before: Plan, after: Plan, side: Side) -> Bool {
+  to_nearer = Measure.distance(:shed, before.shed.nearer_boundary(before.site.lot, side))
+  distance = value_of(before, to_nearer)
+  value_of(after, to_nearer) == distance
+    or not (fits(after, :shed, side) and limits_of(after, to_nearer).allow(distance))
 }
 
 spec fn fits(current: Plan, piece: Piece, side: Side) -> Bool {

@@ -1,12 +1,10 @@
 // What a typed measurement does to a plan.
 import ./edit_promises {
-  has_the_same_things, is_refitted, keeps_distance, moves_only, stays_where_measured,
+  changes_no_other_size, has_the_same_things, keeps_to_its_own_part, moves_only_what_it_may,
 }
 import ./geometry { Rect, Side }
-import ./measures {
-  Least, Measure, allows, is_blank, is_on, least_range, piece_of, typed_for, value_of,
-}
-import ./pieces { Piece, pieces, walls_of }
+import ./measures { Least, Measure, allows, is_blank, is_on, least_range, typed_for, value_of }
+import ./pieces { Piece, walls_of }
 import ./placing { slid_only_if_shed, with_lot }
 import ./plan { Lot, Plan, Roof, Shed }
 
@@ -20,64 +18,9 @@ pub fn with_value(current: Plan, measure: Measure, value: Int) -> Plan {
     result == current
   }
 
-  claim if measure is :lot_width | :lot_depth { is_refitted(current, result) }
-
-  // Nothing that's typed about the lot or the shed moves or resizes what's already built.
-  claim result.site.buildings == current.site.buildings or piece_of(measure) is some(:building(_))
-
-  // Nor does it change a need, and a need changes nothing that the city's rules look at.
-  claim if measure is :least(_) or piece_of(measure) is some(:patch(_)) {
-    result.site == current.site and result.shed == current.shed
-  } else {
-    result.needs == current.needs
-  }
-
-  // No other size changes, except that eaves can push the peak up.
-  claim has_the_same_things(current, result)
-  claim every other: Measure {
-    if other != measure and other is not :distance(_, _) and is_on(current, other) {
-      was = value_of(current, other)
-      value_of(result, other)
-        == if (measure, other) == (:eaves, :peak) { max(was, value) } else { was }
-    }
-  }
-
-  // Only the piece that's measured may move, and only in the direction that's measured.
-  claim match measure {
-    :lot_width | :lot_depth => true
-    :width(piece) | :distance(piece, :left | :right) => moves_only(current, result, piece, :left)
-    :depth(piece) | :distance(piece, :front | :rear) => moves_only(current, result, piece, :front)
-    :building_overhang(_) | :shed_overhang | :eaves | :peak | :least(_) => every it in pieces(
-      current
-    ) {
-      walls_of(result, it) == walls_of(current, it)
-    }
-  }
-
-  // A building or a patch stays where she measured it, whatever size she gives it.
-  claim if measure is :width(_) | :depth(_) { stays_where_measured(current, result) }
-
-  // Even a building or a patch that sticks out is never moved the other way.
-  claim match measure {
-    :width(:building(at)) | :distance(:building(at), :left | :right) =>
-      result.site.buildings[at].y == current.site.buildings[at].y
-    :depth(:building(at)) | :distance(:building(at), :front | :rear) =>
-      result.site.buildings[at].x == current.site.buildings[at].x
-    :width(:patch(at)) | :distance(:patch(at), :left | :right) =>
-      result.needs.patches[at].y == current.needs.patches[at].y
-    :depth(:patch(at)) | :distance(:patch(at), :front | :rear) =>
-      result.needs.patches[at].x == current.needs.patches[at].x
-    else => true
-  }
-
-  // A shed that changes size keeps its distance from the nearer boundary, if there's room.
-  claim if measure == :width(:shed) {
-    keeps_distance(current, result, current.shed.nearer_boundary(current.site.lot, :left))
-  }
-
-  claim if measure == :depth(:shed) {
-    keeps_distance(current, result, current.shed.nearer_boundary(current.site.lot, :front))
-  }
+  claim keeps_to_its_own_part(current, result, measure) and has_the_same_things(current, result)
+  claim changes_no_other_size(current, result, measure, value)
+  claim moves_only_what_it_may(current, result, measure)
 
   if value == value_of(current, measure) and not is_blank(current, measure) { return current }
   (lot, roof) = (current.site.lot, current.shed.roof)

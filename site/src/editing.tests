@@ -1,5 +1,6 @@
 import ./helpers { house, open_site, shed_at }
 import ./measures { limits_of }
+import ./pieces { pieces }
 import ./plan { Site }
 
 // The shed is 1 m from the right fence and 2 m from the rear one.
