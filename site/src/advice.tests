@@ -3,8 +3,8 @@
 import ./figures { is_in_round_figures }
 import ./helpers {
   boundary, garden_plan, house, needy_plan, no_needs, open_site, read_out, shed_at, slim_plan,
-  unbroken,
 }
+import ./page_helpers { unbroken }
 import ./plan { Lot, Roof, Shape, Shed, Site }
 import ./rounding { round_suggestions }
 import ./suggestions { Way, suggestions }

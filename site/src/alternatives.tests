@@ -1,8 +1,9 @@
 import test_tabs { BrowserTab, css, open_tab }
 import ./examples { Example }
-import ./helpers {
-  add_patch, answer, choose_example, drawn, house, open_site, open_with, saved_plan, shed_at,
-  slim_plan, unbroken,
+import ./helpers { house, open_site, shed_at, slim_plan }
+import ./page_helpers {
+  add_patch, answer, choose_example, copied_link, drawn, headlines, misses, open_example, open_with,
+  saved_plan, unbroken,
 }
 import ./plan { Lot, Needs, Roof, Shed, Site }
 
@@ -24,8 +25,8 @@ test "using any suggestion leaves nothing to apply for" {
   index = each(0..5)
   roof = Roof { shape: :flat, eaves: 278, peak: 278, overhang: 30 }
   tab = open_with(open_site, shed_at(100, 2000, roof))
-  headlines = tab.texts(css(".alternatives h3"))
-  expect headlines == [
+  five = headlines(tab)
+  expect five == [
     "Lower the roof to 2.68 m",
     "Move it 0.25 m to the right",
     "Trim it to 3.75 × 3.00 m",
@@ -33,7 +34,7 @@ test "using any suggestion leaves nothing to apply for" {
     "Turn it a quarter clockwise",
   ]
 
-  tab.click(unbroken("Use this: {headlines[index]}"))
+  tab.click(unbroken("Use this: {five[index]}"))
   expect tab.is_visible("No permit needed") and tab.is_focused(css("#verdict"))
   expect offers(tab) == [] and tab.count(css(".outline")) == 0
 }
@@ -98,12 +99,6 @@ const round_note =
 
 const exact_note = "No round figures were found that will do, so these are exact."
 
-fn open_example(label: Str) -> BrowserTab {
-  tab = open_tab("/")
-  choose_example(tab, label)
-  tab
-}
-
 fn narrow_garden(high_edge: Str) -> BrowserTab {
   tab = open_example("A narrow garden")
   tab.click("Roof")
@@ -117,8 +112,6 @@ fn offer(tab: BrowserTab, word: Str) -> Text {
   at = said.find_where(it => it.starts_with(word)) else panic("no suggestion starts with {word}")
   "{said[at]}. {said[at + 1]}"
 }
-
-fn misses(tab: BrowserTab) -> List<Text> { tab.texts(css(".failures strong")) }
 
 test "round figures lower the narrow garden's high edge to 2.75 m, and Undo leaves the box ticked" {
   tab = open_example("A narrow garden")
@@ -214,11 +207,6 @@ test "the ways off a sixth patch are rounded, and how far the shed is onto it is
   expect offer(tab, "Move")
     == "Move it 0.50 m to the left. Keep its size and height, and stand it 1.50 m from the left fence and 2.50 m from the rear fence."
   expect offers(tab).has("Trim it to 2.50 × 2.50 m")
-}
-
-fn copied_link(tab: BrowserTab) -> Text {
-  tab.click("Copy link")
-  "/#{tab.copied()?.cut('#').1 else panic("no link was copied")}"
 }
 
 test "the box is remembered in this browser, and isn't part of the plan or a link" {

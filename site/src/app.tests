@@ -1,14 +1,11 @@
-import json
 import test_tabs { BrowserTab, css, open_blank_tab, open_tab }
 import ./advice { headline, instructions }
 import ./examples
 import ./geometry { Side }
-import ./helpers {
-  boundary, garden_plan, house, needy_plan, open_site, open_with, read_out, saved_plan, shed_at,
-  unbroken,
-}
+import ./helpers { boundary, garden_plan, house, needy_plan, open_site, read_out, shed_at }
 import ./needs { will_do }
 import ./needs_wording { shortfalls, trespasses }
+import ./page_helpers { headlines, open_with, saved_plan, store_plan, unbroken }
 import ./plan { Building, Lot, Plan, Roof, Shed, Site }
 import ./rounding { round_suggestions }
 import ./suggestions { suggestions }
@@ -92,7 +89,7 @@ test "the page shows the whole answer for each garden, and a button takes just i
   tab = open_tab("/")
   for seed in 0..24 {
     current = garden_plan(seed)
-    tab.store(:local, "plan", json.encode(current))
+    store_plan(tab, current)
     expect_the_whole_answer(tab, current)
     for suggestion in suggestions(current.site, current.needs, current.shed) {
       tab.click("Use this: {headline(current, suggestion)}")
@@ -108,7 +105,7 @@ test "her needs change nothing in the verdict, and a button leaves them as they 
   tab = open_tab("/")
   for seed in 0..16 {
     current = needy_plan(seed)
-    tab.store(:local, "plan", json.encode(current))
+    store_plan(tab, current)
     expect_the_whole_answer(tab, current)
     suggestion = suggestions(current.site, current.needs, current.shed).first() else continue
     tab.click("Use this: {headline(current, suggestion)}")
@@ -123,7 +120,7 @@ test "round figures change only the suggestions, and a button takes just the rou
   verdict = css(".ruling, .findings li, .unmet, .no-way")
   for seed in 0..12 {
     current = needy_plan(seed)
-    tab.store(:local, "plan", json.encode(current))
+    store_plan(tab, current)
     if will_do(current.site, current.needs, current.shed) { continue }
     said = tab.texts(verdict)
     tab.click("Round figures")
@@ -150,7 +147,7 @@ test "on a lot that has shrunk, the page names and marks each building that stic
     var current = garden_plan(seed)
     current.site.lot.width = 500 + 40 * seed
     current.site.lot.depth = 1500 - 30 * seed
-    tab.store(:local, "plan", json.encode(current))
+    store_plan(tab, current)
     expect_the_whole_answer(tab, current)
   }
 }
@@ -185,7 +182,7 @@ test "the paper has the corner lot's drawings and its whole answer, and none of 
   expect tab.texts(css(".elevation .peak-height")) == ["3.60 m", "3.60 m"]
   expect tab.texts(css(".ruling h2, .failures strong"))
     == ["This needs a permit", "0.90 m too close", "0.46 m too high"]
-  expect tab.texts(css(".alternatives h3")).size == 2 and tab.texts(css(".passes h3")).size == 7
+  expect headlines(tab).size == 2 and tab.texts(css(".passes h3")).size == 7
   expect_the_whole_answer(tab, examples.corner_lot)
 }
 
@@ -194,7 +191,7 @@ test "the paper has the whole answer for each garden" {
   tab = open_tab("/")
   tab.set_printing(true)
   for seed in 0..12 {
-    tab.store(:local, "plan", json.encode(garden_plan(seed)))
+    store_plan(tab, garden_plan(seed))
     expect_the_whole_answer(tab, garden_plan(seed))
   }
 }

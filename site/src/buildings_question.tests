@@ -1,5 +1,6 @@
 import test_tabs { BrowserTab, css, open_tab, role, wait }
-import ./helpers { answer, drawn, open_site, open_with, plan_a, saved_plan, shed_at, unbroken }
+import ./helpers { open_site, plan_a, shed_at }
+import ./page_helpers { answer, drawn, misses, open_plan, open_with, saved_plan, unbroken }
 
 with test_tabs
 
@@ -63,7 +64,7 @@ test "a house that's wider than the lot is pointed out, and counts only inside i
 
 // Plan A on a lot that's 14 m wide, where the house is 1 m past the right fence.
 fn open_a_house_that_sticks_out() -> BrowserTab {
-  tab = open_with(plan_a.site, plan_a.shed)
+  tab = open_plan(plan_a)
   answer(tab, "Lot width", "14")
   tab.click("Buildings")
   tab.click("Measure House")
@@ -107,7 +108,7 @@ test "an arrow key or a drag brings a house that sticks out back onto the lot" {
 }
 
 test "a house that's wider than the lot is told the one distance that it can be given" {
-  tab = open_with(plan_a.site, plan_a.shed)
+  tab = open_plan(plan_a)
   answer(tab, "Lot width", "6")
   tab.click("Buildings")
   tab.click("Measure House")
@@ -118,24 +119,24 @@ test "a house that's wider than the lot is told the one distance that it can be 
 }
 
 test "a house that's typed too wide stays where it is, and correcting that gives plan A again" {
-  tab = open_with(plan_a.site, plan_a.shed)
+  tab = open_plan(plan_a)
   tab.click("House on the plan")
   answer(tab, "Width", "12")
   expect tab.value("From the left fence") == "6.00"
   expect tab.texts(css(".warning li"))[0] == "The house sticks out 2.00 m past the right fence."
-  expect tab.texts(css(".failures strong")) == ["17.00 m² too much"]
+  expect misses(tab) == ["17.00 m² too much"]
   tab.click("Measure Garage")
   for depth in ["6", "7"] { answer(tab, "Depth", depth) }
   tab.click("Measure House")
   answer(tab, "Width", "9")
-  expect saved_plan(tab) == plan_a and tab.texts(css(".failures strong")) == ["6.00 m² too much"]
+  expect saved_plan(tab) == plan_a and misses(tab) == ["6.00 m² too much"]
   for depth in ["21", "11"] { answer(tab, "Depth", depth) }
   expect saved_plan(tab) == plan_a
 }
 
 test "a house that sticks out takes its true measurement back after a slip" {
   (label, slip, was) = each(("Width", "5", "9"), ("From the left fence", "0", "6"))
-  tab = open_with(plan_a.site, plan_a.shed)
+  tab = open_plan(plan_a)
   answer(tab, "Lot width", "8")
   before = saved_plan(tab)
   tab.click("House on the plan")

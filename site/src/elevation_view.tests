@@ -1,5 +1,6 @@
 import test_tabs { BrowserTab, css, open_tab }
-import ./helpers { open_site, open_with, shed_at }
+import ./helpers { open_site, shed_at }
+import ./page_helpers { open_with }
 import ./plan { Lot, Roof, Site }
 
 with test_tabs

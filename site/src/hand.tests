@@ -1,8 +1,8 @@
-import json
 import random
-import test_tabs { BrowserTab, becomes_true, css, open_blank_tab, open_tab, wait }
+import test_tabs { BrowserTab, becomes_true, css, open_tab, wait }
 import ./examples
-import ./helpers { drawn, house, open_with, patch, plan_a, saved_plan, shed_at, unbroken }
+import ./helpers { house, patch, plan_a, shed_at }
+import ./page_helpers { drawn, open_plan, open_with, saved_plan, store_plan, unbroken }
 import ./pieces { pieces, walls_of }
 import ./plan { Building, Needs, Site }
 
@@ -90,9 +90,7 @@ test "an answer that's still being typed survives a drag" {
 }
 
 test "a finger drags the shed that it has picked, and an interrupted touch puts it back" {
-  tab = open_blank_tab()
-  tab.add_touch_screen()
-  tab.visit("/")
+  tab = open_plan(examples.corner_lot, has_touch_screen: true)
   tab.tap("Shed on the plan")
   (from, to) = (pixel(tab, 12.0, 22.0), pixel(tab, 8.0, 19.0))
   tab.finger_down(css(".plan"), from.0, from.1)
@@ -105,10 +103,7 @@ test "a finger drags the shed that it has picked, and an interrupted touch puts 
 test "a finger drags a house that sticks out back onto the lot, by the part that's inside" {
   var start = copy plan_a
   start.site.buildings[0].x = 800
-  tab = open_blank_tab()
-  tab.add_touch_screen()
-  tab.store(:local, "plan", json.encode(start))
-  tab.visit("/")
+  tab = open_plan(start, has_touch_screen: true)
   tab.tap("House on the plan")
   (from, to) = (pixel(tab, 12.0, 8.0), pixel(tab, 10.0, 8.0))
   tab.finger_down(css(".plan"), from.0, from.1)
@@ -181,11 +176,8 @@ test "Enter and Space each open any piece's questions, and neither moves it or s
 
 // Opens a plan on a touch screen that's 390 px wide.
 fn open_phone(start: Plan) -> BrowserTab {
-  tab = open_blank_tab()
-  tab.add_touch_screen()
+  tab = open_plan(start, has_touch_screen: true)
   tab.resize(390, 800)
-  tab.store(:local, "plan", json.encode(start))
-  tab.visit("/")
   tab
 }
 
@@ -303,7 +295,7 @@ test "a piece that takes the picked one's place, by a removal or from another ta
   } else {
     var swapped = copy plan_a
     swapped.site.buildings.reverse()
-    tab.store(:local, "plan", json.encode(swapped))
+    store_plan(tab, swapped)
   }
 
   scroll_to_the_top(tab)

@@ -1,7 +1,10 @@
-import test_tabs { BrowserTab, css, open_tab }
+import test_tabs { css, open_tab }
 import ./examples { Example }
-import ./helpers { add_patch, answer, no_needs, open_with, patch, plan_a, saved_plan, unbroken }
+import ./helpers { no_needs, patch, plan_a }
 import ./needs { stands_on }
+import ./page_helpers {
+  add_patch, answer, copied_link, headlines, open_at, open_plan, saved_plan, unbroken,
+}
 import ./plan { Needs, Plan }
 
 with test_tabs
@@ -13,14 +16,8 @@ const labels: List<Text> = [
   "Least height of the ridge",
 ]
 
-fn open_needs() -> BrowserTab {
-  tab = open_tab("/")
-  tab.click("Needs")
-  tab
-}
-
 test "each need starts blank, is saved as it's typed, and is cleared by emptying its field" {
-  tab = open_needs()
+  tab = open_at(examples.corner_lot, "Needs")
   expect tab.is_visible("Step 6 of 6") and labels.all(it => tab.value(it) == "")
   for i, text in ["1.5", "2,85", "1.8", "3 m"] { answer(tab, labels[i], text) }
   needs = Needs { length: 150, breadth: 285, eaves: 180, peak: 300 }
@@ -37,7 +34,7 @@ test "each need starts blank, is saved as it's typed, and is cleared by emptying
 }
 
 test "a need that's out of range is refused, and no other field may be emptied" {
-  tab = open_needs()
+  tab = open_at(examples.corner_lot, "Needs")
   answer(tab, "Least length", "8.01")
   expect tab.is_visible(
     unbroken("“Least length” takes 1.50 to 8.00 m, in whole centimetres. It's still blank.")
@@ -49,7 +46,7 @@ test "a need that's out of range is refused, and no other field may be emptied" 
 }
 
 test "an arrow key steps a blank need from the least that it could be" {
-  tab = open_needs()
+  tab = open_at(examples.corner_lot, "Needs")
   tab.press_in("Least length", "up")
   expect tab.value("Least length") == "1.60"
   tab.press("escape")
@@ -62,7 +59,7 @@ test "an arrow key steps a blank need from the least that it could be" {
 }
 
 test "the least ridge can still be cleared under a flat roof" {
-  tab = open_needs()
+  tab = open_at(examples.corner_lot, "Needs")
   answer(tab, "Least height of the ridge", "5")
   for target in ["Roof", "Flat", "Needs"] { tab.click(target) }
   expect tab.is_visible("A flat roof ignores the second height.")
@@ -73,15 +70,15 @@ test "the least ridge can still be cleared under a flat roof" {
 
 test "the corner lot keeps its trim just while that holds her least size, and its verdict always" {
   move = "Move it 1.15 m to the left and 0.30 m to the front"
-  tab = open_needs()
+  tab = open_at(examples.corner_lot, "Needs")
   for (length, breadth, has_trim) in [
     ("2.4", "2.85", true), ("2.85", "2.4", true), ("3", "2.5", false),
   ] {
     answer(tab, "Least length", length)
     answer(tab, "Least breadth", breadth)
-    headlines = tab.texts(css(".alternatives h3"))
-    expect headlines.has(move)
-    expect headlines.filter(it => it.starts_with("Trim")).join("")
+    offered = headlines(tab)
+    expect offered.has(move)
+    expect offered.filter(it => it.starts_with("Trim")).join("")
       == if has_trim { "Trim it to 2.85 × 2.40 m" } else { "" }
     expect tab.texts(css(".ruling p, .failures strong"))
       == ["It misses 2 of 9 checks.", "0.90 m too close", "0.46 m too high"]
@@ -92,14 +89,12 @@ test "a tree sends the corner lot's move round it, and outlasts that move, a rel
   tab = open_tab("/")
   add_patch(tab, "Tree", ["2", "2", "7", "20"])
   move = "Move it 1.15 m to the left and 3.80 m to the front"
-  expect tab.texts(css(".alternatives h3")).has(move)
-  expect tab.texts(css(".alternatives h3")).has("Trim it to 2.85 × 2.40 m")
+  expect headlines(tab).has(move)
+  expect headlines(tab).has("Trim it to 2.85 × 2.40 m")
   tab.click(unbroken("Use this: {move}"))
   expect tab.texts(css(".ruling h2")) == ["No permit needed"]
   tab.reload()
-  tab.click("Copy link")
-  fragment = tab.copied()?.cut('#').1 else panic("no link was copied")
-  for it in [tab, open_tab("/#{fragment}", browser: "friend")] {
+  for it in [tab, open_tab(copied_link(tab), browser: "friend")] {
     expect saved_plan(it).needs == Needs { patches: [patch(:tree, 700, 2000, 200, 200)] }
   }
 }
@@ -124,7 +119,7 @@ test "a patch stays put on a lot that shrinks, and doesn't qualify the pass by s
     needs: Needs { patches: [patch(:patio, 500, 1900, 300, 400)] },
   }
 
-  tab = open_with(start.site, start.shed, needs: start.needs)
+  tab = open_plan(start)
   answer(tab, "Lot width", "7")
   expect saved_plan(tab).needs == start.needs
   expect tab.texts(css(".ruling h2")) == ["No permit needed"] and tab.count(css(".qualified")) == 0
@@ -142,7 +137,7 @@ test "undoing the patch that's open leaves the page whole" {
 }
 
 test "a patio that's made wider stays where it was measured, though it then sticks out" {
-  tab = open_with(plan_a.site, plan_a.shed)
+  tab = open_plan(plan_a)
   add_patch(tab, "Patio", ["3", "4", "12", "19"])
   answer(tab, "Width", "6")
   expect saved_plan(tab).needs.patches == [patch(:patio, 1200, 1900, 600, 400)]

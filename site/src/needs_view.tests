@@ -1,8 +1,7 @@
 import test_tabs { BrowserTab, css }
 import ./examples { Example }
-import ./helpers {
-  add_patch, answer, house, open_site, open_with, patch, plan_a, shed_at, slim_plan,
-}
+import ./helpers { house, open_site, patch, plan_a, shed_at, slim_plan }
+import ./page_helpers { add_patch, answer, headlines, misses, open_at, open_with }
 import ./plan { Needs, Plan, Roof, Site }
 
 with test_tabs
@@ -10,24 +9,17 @@ with test_tabs
 const clash = "Nothing will do it. However this shed is moved, turned or cut down, it misses one of the city's rules or one of your needs."
 const no_room = "Nothing will do it. Even a low shed of 1.50 × 1.50 m breaks a rule wherever it stands on this lot, so you'll have to apply."
 
-fn open_needs(start: Plan) -> BrowserTab {
-  tab = open_with(start.site, start.shed, needs: start.needs)
-  tab.click("Needs")
-  tab
-}
-
 fn least_size(tab: BrowserTab, length: Str, breadth: Str) {
   tab.click("Needs")
   answer(tab, "Least length", length)
   answer(tab, "Least breadth", breadth)
 }
 
-fn headlines(tab: BrowserTab) -> List<Text> { tab.texts(css(".alternatives h3")) }
 fn notes(tab: BrowserTab) -> List<Text> { tab.texts(css(".verdict + .unmet li")) }
 fn no_way(tab: BrowserTab) -> Text { tab.texts(css(".no-way")).join(" ") }
 
 test "plan A's trim grows with her least size until nothing will do, and a full lot blames no need" {
-  tab = open_needs(plan_a)
+  tab = open_at(plan_a, "Needs")
   expect headlines(tab).has("Trim it to 4.00 × 1.50 m")
   least_size(tab, "2", "2")
   expect headlines(tab).has("Trim it to 2.00 × 3.00 m")
@@ -50,19 +42,19 @@ test "roofs that are just on the coverage limit aren't said to be over it" {
 }
 
 test "the narrow garden's lowering goes once it's too low, and all go if the shed is already" {
-  tab = open_needs(Example.narrow.plan())
+  tab = open_at(Example.narrow.plan(), "Needs")
   answer(tab, "Least height of the high edge", "2.76")
   four = headlines(tab)
   expect four.size == 4 and four.has("Lower the high edge to 2.76 m")
-  expect tab.texts(css(".failures strong")) == ["0.24 m too high"]
+  expect misses(tab) == ["0.24 m too high"]
   answer(tab, "Least height of the high edge", "2.77")
   expect headlines(tab) == four.filter(it => not it.starts_with("Lower"))
   expect ["Turn", "Move", "Trim"].all(way => headlines(tab).any(it => it.starts_with(way)))
-  expect notes(tab) == [] and tab.texts(css(".failures strong")) == ["0.24 m too high"]
+  expect notes(tab) == [] and misses(tab) == ["0.24 m too high"]
   answer(tab, "Least height of the low edge", "2.21")
   expect notes(tab) == ["Its low edge is 0.01 m lower than you need."]
   expect headlines(tab) == [] and no_way(tab) == "" and tab.is_visible(css(".on-hold"))
-  expect tab.texts(css(".failures strong")) == ["0.24 m too high"]
+  expect misses(tab) == ["0.24 m too high"]
 }
 
 test "every shortfall and every patch that it's on is given exactly, under a plain pass" {
@@ -85,7 +77,7 @@ test "every shortfall and every patch that it's on is given exactly, under a pla
 }
 
 test "a shed on a patio still passes, and is offered ways off it until it only touches" {
-  tab = open_needs(Example.empty.plan())
+  tab = open_at(Example.empty.plan(), "Needs")
   add_patch(tab, "Patio", ["3", "4", "4.5", "19"])
   expect tab.texts(css(".verdict:not(.fails, .qualified) h2")) == ["No permit needed"]
   expect tab.texts(css(".passes p")).any(it => it.starts_with("Roofs cover 9.86 m²,"))
@@ -98,11 +90,8 @@ test "a shed on a patio still passes, and is offered ways off it until it only t
 }
 
 test "a slim lot takes a turned mix, whatever the least ridge, until one need or two have to give" {
-  tab = open_needs(Plan {
-    ..slim_plan,
-    needs: Needs { ..slim_plan.needs, peak: each(none, some(500)) },
-  })
-
+  needs = Needs { ..slim_plan.needs, peak: each(none, some(500)) }
+  tab = open_at(Plan { ..slim_plan, needs }, "Needs")
   expect notes(tab) == []
     and tab.texts(css(".alternatives li p")) == [
       "Turn it a quarter clockwise. Then make it 3.00 × 4.00 m and stand it 1.00 m from the left fence and 2.40 m from the rear fence.",

@@ -1,10 +1,10 @@
-import json
 import test_tabs { BrowserTab, css, open_tab }
 import ./editing { with_roof, with_value }
 import ./examples { Example }
 import ./geometry { Side }
-import ./helpers { open_with, patch, plan_a }
+import ./helpers { patch, plan_a }
 import ./measures { Measure, value_of }
+import ./page_helpers { headlines, open_plan, open_with, store_plan }
 import ./pieces { Piece }
 import ./plan { Needs, Roof, Shape }
 
@@ -25,8 +25,8 @@ test "the paper has the patio, how far the shed is onto it, and the ways off it"
   expect tab.texts(css(".patch-edge, .ruling h2, .unmet li"))
     == ["Patio", "No permit needed", "The shed is 0.50 m onto the patio."]
   expect tab.texts(css(".passes p")).any(it => it.starts_with("Roofs cover 9.86 m²,"))
-  headlines = tab.texts(css(".alternatives h3"))
-  expect headlines.has("Move it 0.50 m to the left") and headlines.has("Trim it to 2.50 × 2.50 m")
+  offered = headlines(tab)
+  expect offered.has("Move it 0.50 m to the left") and offered.has("Trim it to 2.50 × 2.50 m")
 }
 
 test "the paper lists each need and each building, and says if nothing will do" {
@@ -65,14 +65,14 @@ test "the paper lists each example's shed as she entered it" {
     ),
   )
 
-  tab = open_with(example.plan().site, example.plan().shed)
+  tab = open_plan(example.plan())
   tab.set_printing(true)
   expect tab.texts(css(".measurements section:first-child :is(h2, li)"))
     == ["Your shed, as you entered it", walls, roof]
 }
 
 fn printed(tab: BrowserTab, current: Plan) -> Text {
-  tab.store(:local, "plan", json.encode(current))
+  store_plan(tab, current)
   tab.texts(css(".lot-size, .measurements li")).join(" ")
 }
 

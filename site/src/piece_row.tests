@@ -1,7 +1,7 @@
-import json
 import test_tabs { BrowserTab, css, open_tab, role, wait }
 import ./examples
-import ./helpers { add_patch, house, open_site, open_with, patch, saved_plan, shed_at }
+import ./helpers { house, open_site, patch, shed_at }
+import ./page_helpers { add_patch, open_with, saved_plan, store_plan }
 import ./pieces { pieces }
 import ./plan { Lot, Needs, Plan, Shed, Site }
 
@@ -34,7 +34,7 @@ fn after_press(
   target: Str,
   press: Press,
 ) -> (Plan, Text, List<Text>) {
-  tab.store(:local, "plan", json.encode(start))
+  store_plan(tab, start)
   tab.reload()
   tab.click(step)
   if open is some(name) { tab.click("Measure {name}") }

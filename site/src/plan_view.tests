@@ -1,5 +1,6 @@
 import test_tabs { BrowserTab, css }
-import ./helpers { drawn, house, number_in, open_site, open_with, patch, shed_at, unbroken }
+import ./helpers { house, open_site, patch, shed_at }
+import ./page_helpers { drawn, number_in, open_with, unbroken }
 import ./plan { Lot, Needs, Roof, Site }
 
 with test_tabs

@@ -1,13 +1,14 @@
 import test_tabs { BrowserTab, css, open_tab }
 import ./examples { Example }
-import ./helpers {
-  answer, drawn, house, open_site, open_with, plan_a, saved_plan, shed_at, unbroken,
-}
+import ./helpers { house, open_site, plan_a, shed_at }
+import ./page_helpers { answer, drawn, open_at, open_plan, open_with, saved_plan, unbroken }
 import ./plan { Lot, Roof, Shape, Shed, Site }
 
 with test_tabs
 
-fn misses(tab: BrowserTab) -> List<Text> { tab.texts(css(".failures h3, .failures strong")) }
+fn names_and_misses(tab: BrowserTab) -> List<Text> {
+  tab.texts(css(".failures h3, .failures strong"))
+}
 
 test "answering each question in turn gives the verdict for those answers" {
   tab = open_with(open_site, shed_at(700, 1500))
@@ -43,10 +44,10 @@ test "answering each question in turn gives the verdict for those answers" {
     "Height of the high edge",
     "0.24 m too high",
   ]
-  expect misses(tab) == expected
+  expect names_and_misses(tab) == expected
   expect drawn(tab, ".shed .walls", lot_width: 1250) == (275, 1840, 320, 250)
   tab.reload()
-  expect misses(tab) == expected
+  expect names_and_misses(tab) == expected
 }
 
 test "an answer that can't be used is marked, explained and left out" {
@@ -65,7 +66,7 @@ test "an answer that can't be used is marked, explained and left out" {
 
 test "in the narrow garden, each field takes a true measurement and refuses one past its range" {
   narrow = Example.narrow.plan()
-  tab = open_with(narrow.site, narrow.shed)
+  tab = open_plan(narrow)
   for (opener, label, taken, refused) in [
     ("Shed", "Shed depth", "8.00", "8.01"),
     ("Shed", "Shed width", "7.00", "7.01"),
@@ -90,11 +91,11 @@ test "a value on the way to an answer moves nothing for good" {
 }
 
 test "a slip in the lot's width that's corrected leaves the buildings and the verdict alone" {
-  tab = open_with(plan_a.site, plan_a.shed)
+  tab = open_plan(plan_a)
   answer(tab, "Lot width", "6")
   answer(tab, "Lot width", "16")
   expect saved_plan(tab) == plan_a
-  expect misses(tab) == ["Ground covered", "6.00 m² too much"]
+  expect names_and_misses(tab) == ["Ground covered", "6.00 m² too much"]
 }
 
 test "the arrow keys step a measurement as far as its limit, and Escape puts it back" {
@@ -121,7 +122,7 @@ test "a flat roof isn't asked for a ridge, but the ridge is remembered" {
   tab = open_tab("/")
   tab.click("Roof")
   tab.click("Flat")
-  expect tab.count(css(".questions input")) == 2 and misses(tab).size == 2
+  expect tab.count(css(".questions input")) == 2 and names_and_misses(tab).size == 2
   tab.click("Gable")
   expect tab.value("Height of the ridge") == "3.60"
 }
@@ -229,14 +230,8 @@ test "however she leaves a field, her answer is saved or else she's told why not
   }
 }
 
-fn open_example(example: Example, step: Str) -> BrowserTab {
-  tab = open_with(example.plan().site, example.plan().shed)
-  tab.click(step)
-  tab
-}
-
 test "a corrected width leaves the shed where it was, and Undo goes back into the row" {
-  tab = open_example(:narrow, "Shed")
+  tab = open_at(Example.narrow.plan(), "Shed")
   answer(tab, "From the left fence", "0.9")
   for width in ["5.5", "3"] { answer(tab, "Shed width", width) }
   expect tab.value("From the left fence") == "0.90"
@@ -247,7 +242,7 @@ test "a corrected width leaves the shed where it was, and Undo goes back into th
 }
 
 test "corrected eaves leave the ridge as it was, unless something else was changed between" {
-  tab = open_example(:empty, "Roof")
+  tab = open_at(Example.empty.plan(), "Roof")
   for height in ["4.1", "2.1"] { answer(tab, "Height of the eaves", height) }
   expect tab.value("Height of the ridge") == "2.90" and tab.is_visible("No permit needed")
   answer(tab, "Height of the eaves", "4.1")
@@ -257,7 +252,7 @@ test "corrected eaves leave the ridge as it was, unless something else was chang
 }
 
 test "a reload ends a row, so eaves that are corrected after one leave the ridge up" {
-  tab = open_example(:empty, "Roof")
+  tab = open_at(Example.empty.plan(), "Roof")
   answer(tab, "Height of the eaves", "4.1")
   tab.reload()
   expect tab.is_disabled("Undo")
@@ -267,7 +262,7 @@ test "a reload ends a row, so eaves that are corrected after one leave the ridge
 }
 
 test "each quarter turn is about where the shed first stood, so four leave the plan as it was" {
-  tab = open_example(:empty, "Shed")
+  tab = open_at(Example.empty.plan(), "Shed")
   answer(tab, "Shed width", "6")
   answer(tab, "From the rear fence", "0.5")
   before = saved_plan(tab)
@@ -280,7 +275,7 @@ test "each quarter turn is about where the shed first stood, so four leave the p
 }
 
 test "Undo goes back into a row of turns, and any other change ends it" {
-  tab = open_example(:empty, "Shed")
+  tab = open_at(Example.empty.plan(), "Shed")
   answer(tab, "Shed width", "6")
   answer(tab, "From the rear fence", "0.5")
   for target in ["Turn it a quarter", "Turn it a quarter", "Undo", "Turn it a quarter"] {

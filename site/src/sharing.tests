@@ -1,5 +1,7 @@
-import test_tabs { BrowserTab, open_tab }
-import ./helpers { garden_plan, open_with, patch, plan_a, saved_plan }
+import codec
+import test_tabs { open_tab }
+import ./helpers { garden_plan, patch, plan_a }
+import ./page_helpers { copied_link, open_plan, open_with, saved_plan }
 import ./plan { Needs }
 
 with test_tabs
@@ -8,10 +10,9 @@ with test_tabs
 fn shared_address() -> Text {
   tab = open_tab("/", browser: "sender")
   tab.type("Lot width", "18.5")
-  tab.click("Copy link")
+  link = copied_link(tab)
   expect tab.is_visible("A link to this plan has been copied.")
-  link = tab.copied() else panic("nothing was copied")
-  "/#{link.cut('#').1 else panic("the link has no fragment")}"
+  link
 }
 
 test "a link opens the same plan in another browser, where it's then saved" {
@@ -23,10 +24,8 @@ test "a link opens the same plan in another browser, where it's then saved" {
 
 test "a link carries every measurement of a plan" {
   sent = garden_plan(each(0..4))
-  sender = open_with(sent.site, sent.shed)
-  sender.click("Copy link")
-  fragment = sender.copied()?.cut('#').1 else panic("no link was copied")
-  expect saved_plan(open_tab("/#{fragment}", browser: "friend")) == sent
+  sender = open_plan(sent)
+  expect saved_plan(open_tab(copied_link(sender), browser: "friend")) == sent
 }
 
 test "a link carries each of her needs" {
@@ -39,9 +38,7 @@ test "a link carries each of her needs" {
   }
 
   sender = open_with(plan_a.site, plan_a.shed, needs: needs)
-  sender.click("Copy link")
-  fragment = sender.copied()?.cut('#').1 else panic("no link was copied")
-  expect saved_plan(open_tab("/#{fragment}", browser: "friend")) == Plan { ..plan_a, needs }
+  expect saved_plan(open_tab(copied_link(sender), browser: "friend")) == Plan { ..plan_a, needs }
 }
 
 test "a link from before there were needs opens with none, even over a plan that has some" {
@@ -53,12 +50,12 @@ test "a link from before there were needs opens with none, even over a plan that
 }
 
 test "a link asks before it replaces someone's own plan" {
-  (answer, width) = each(("Keep mine", "30.00"), ("Open it", "18.50"))
+  (choice, width) = each(("Keep mine", "30.00"), ("Open it", "18.50"))
   own = open_tab("/")
   own.type("Lot width", "30")
   own.press("enter")
   tab = open_tab(shared_address())
-  tab.click(answer)
+  tab.click(choice)
   expect tab.value("Lot width") == width and tab.address() == "/"
 }
 

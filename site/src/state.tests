@@ -3,10 +3,9 @@ import random
 import test_tabs { BrowserTab, css, open_blank_tab, open_tab, role }
 import ./editing
 import ./geometry { Side }
-import ./helpers {
-  answer, boundary, garden_plan, house, open_with, patch, plan_a, saved_plan, unbroken,
-}
+import ./helpers { boundary, garden_plan, house, patch, plan_a }
 import ./measures { Measure, limits_of, value_of }
+import ./page_helpers { answer, open_plan, saved_plan, store_plan, unbroken }
 import ./pieces { Piece }
 import ./plan { Lot, Needs, Site }
 import ./units { bare_metres }
@@ -17,7 +16,7 @@ with test_tabs
 const near_the_left = Plan { ..plan_a, shed: plan_a.shed.at(150, 2050) }
 
 test "slips in the lot's size that are corrected leave the shed by its own fences" {
-  tab = open_with(near_the_left.site, near_the_left.shed)
+  tab = open_plan(near_the_left)
   answer(tab, "Lot width", "6")
   answer(tab, "Lot depth", "15")
   answer(tab, "Lot width", "16")
@@ -45,7 +44,7 @@ test "any row of changes to the lot's size leaves the plan as its last size alon
   set_time_limit(120s)
   seed = each(0..6)
   start = garden_plan(seed)
-  tab = open_with(start.site, start.shed)
+  tab = open_plan(start)
   var rng = random.new(seed), lot = copy start.site.lot
   for _ in 0..8 {
     length = 500 + rng.below(2000)
@@ -75,7 +74,7 @@ test "any row of changes to the lot's size leaves the plan as its last size alon
 
 test "a size that's changed straight back leaves even a shed that a link put off the lot" {
   start = Plan { ..plan_a, shed: plan_a.shed.at(1500, 2400) }
-  tab = open_with(start.site, start.shed)
+  tab = open_plan(start)
   for (label, slip, size) in [("Lot width", "6", "16"), ("Lot depth", "52", "25")] {
     answer(tab, label, slip)
     answer(tab, label, size)
@@ -84,7 +83,7 @@ test "a size that's changed straight back leaves even a shed that a link put off
 }
 
 test "a row of sizes doesn't bring back a shed that has been moved since, here or in another tab" {
-  first = open_with(near_the_left.site, near_the_left.shed)
+  first = open_plan(near_the_left)
   mover = if each(true, false) { first } else { open_tab("/") }
   answer(first, "Lot width", "18")
   mover.press_in("Shed on the plan", "right")
@@ -149,7 +148,7 @@ test "in every field, a row of numbers ends as the last alone would, and the fir
   set_time_limit(120s)
   seed = each(0..2)
   start = full_plan(seed)
-  tab = open_with(start.site, start.shed, needs: start.needs)
+  tab = open_plan(start)
   var rng = random.new(seed)
   for (opener, label, measure) in fields(start.site.lot) {
     tab.press_in(opener, "enter")
@@ -179,7 +178,7 @@ test "however the shed stands, every second quarter turn puts its walls back, an
       shed.at(lot.width - shed.width, shed.y),
       shed.at(shed.x, lot.depth - shed.depth),
     ][seed % 4]
-    tab.store(:local, "plan", json.encode(start))
+    store_plan(tab, start)
     for quarters in 1..=8 {
       tab.click("Turn it a quarter")
       now = saved_plan(tab)

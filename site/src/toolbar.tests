@@ -1,18 +1,17 @@
-import codec
-import json
-import test_tabs { BrowserTab, css, open_tab, role }
-import ./helpers { answer, choose_example, garden_plan, open_with, saved_plan, unbroken }
+import test_tabs { css, open_tab, role }
+import ./helpers { garden_plan }
+import ./page_helpers {
+  answer, choose_example, headlines, link_to, misses, open_plan, saved_plan, unbroken,
+}
 
 with test_tabs
-
-fn headlines(tab: BrowserTab) -> List<Text> { tab.texts(css(".alternatives h3")) }
 
 test "the crowded lot's shed can tuck under the house's eaves" {
   tab = open_tab("/")
   choose_example(tab, "A crowded lot")
 
   // The 0.41 m² is 10 cm along the 4.1 m side of the roof, or 12.5 cm along the 3.3 m side.
-  expect tab.texts(css(".failures strong")) == ["0.41 m² too much"]
+  expect misses(tab) == ["0.41 m² too much"]
   expect headlines(tab)
     == ["Cut the overhang to 0.27 m", "Trim it to 3.50 × 2.60 m", "Move it 2.80 m to the front"]
   expect tab.has_text(css(".alternatives li"), "Its roof then shares enough ground with another")
@@ -78,7 +77,7 @@ test "a slip onto an example doesn't cost her own plan, even after a reload" {
 
 test "nothing takes the place of her own plan unless she agrees" {
   (own, shared) = (garden_plan(1), garden_plan(2))
-  tab = open_with(own.site, own.shed)
+  tab = open_plan(own)
   for example in Example.all {
     choose_example(tab, example.label)
     expect saved_plan(tab) == own
@@ -87,7 +86,7 @@ test "nothing takes the place of her own plan unless she agrees" {
   }
 
   for other in [shared] + Example.all.map(it => it.plan()) {
-    tab.visit("/#plan={codec.base64(json.encode(other))}")
+    tab.visit(link_to(other))
     expect saved_plan(tab) == own
     tab.click("Keep mine")
     expect saved_plan(tab) == own

@@ -1,4 +1,5 @@
-import ./helpers { read_out, unbroken }
+import ./helpers { read_out }
+import ./page_helpers { unbroken }
 
 test "an amount has just the places that it needs to be exact" {
   expect [metres(5), metres(1200), metres(-30)] == ["0.05 m", "12.00 m", "−0.30 m"].map(unbroken)

@@ -1,7 +1,6 @@
-import codec
-import json
 import test_tabs { BrowserTab, css, open_tab }
-import ./helpers { answer, drawn, house, open_site, open_with, plan_a, saved_plan, shed_at }
+import ./helpers { house, open_site, plan_a, shed_at }
+import ./page_helpers { answer, drawn, link_to, open_plan, open_with, saved_plan }
 import ./plan { Lot, Roof, Site }
 
 with test_tabs
@@ -89,7 +88,7 @@ fn warning(tab: BrowserTab) -> List<Text> { tab.texts(css(".ruling h2 + .warning
 test "a link with a house over the fence gets a qualified pass, on a desktop, a phone and paper" {
   var linked = copy plan_a
   linked.site.buildings[0].x = 1200
-  tab = open_tab("/#plan={codec.base64(json.encode(linked))}")
+  tab = open_tab(link_to(linked))
   for is_printing in [false, true, false] {
     tab.set_printing(is_printing)
     expect tab.texts(css(".ruling h2")) == [qualified]
@@ -104,7 +103,7 @@ test "a link with a house over the fence gets a qualified pass, on a desktop, a 
 }
 
 test "a slip in the lot's width is warned of until it's corrected" {
-  tab = open_with(plan_a.site, plan_a.shed)
+  tab = open_plan(plan_a)
   answer(tab, "Lot width", "6")
   expect tab.texts(css(".ruling h2")) == [qualified]
   expect warning(tab) == ["The house sticks out 9.00 m past the right fence.", counted]
@@ -124,7 +123,7 @@ test "walls on a boundary get no warning, and nor does an overhang past it" {
 }
 
 test "the warning gives each boundary that's crossed and the exact amount, whatever the verdict" {
-  tab = open_with(plan_a.site, plan_a.shed)
+  tab = open_plan(plan_a)
   answer(tab, "Lot width", "14.99")
   expect warning(tab) == ["The house sticks out 0.01 m past the right fence.", counted]
   answer(tab, "Lot width", "14")
@@ -139,7 +138,7 @@ test "the warning gives each boundary that's crossed and the exact amount, whate
 }
 
 test "the warning stays while the house sticks out, and goes when it's measured onto the lot" {
-  tab = open_with(plan_a.site, plan_a.shed)
+  tab = open_plan(plan_a)
   answer(tab, "Lot width", "14")
   tab.click("Buildings")
   tab.click("Measure House")

@@ -1,5 +1,6 @@
 // The findings are proved exact. These read each one back from its sentences.
-import ./helpers { boundary, garden_plan, house, open_site, read_out, shed_at, unbroken }
+import ./helpers { boundary, garden_plan, house, open_site, read_out, shed_at }
+import ./page_helpers { unbroken }
 import ./plan { Building, Roof, Shed }
 import ./verdict { findings, height_finding }
 
