@@ -1,6 +1,5 @@
-import ./helpers { house, open_site, shed_at }
+import ./helpers { house, measures_of, open_site, shed_at }
 import ./measures { limits_of }
-import ./pieces { pieces }
 import ./plan { Site }
 
 // The shed is 1 m from the right fence and 2 m from the rear one.
@@ -38,17 +37,7 @@ test "a measurement that's allowed reads back as it was given" (measure: Measure
 
 // A link can hold a plan that the page would never make, with things that are off the lot.
 test "no measurement that's allowed panics, on any plan" (current: Plan, value: u16) {
-  var measures: List<Measure> = [:lot_width, :lot_depth, :shed_overhang, :eaves, :peak]
-  measures.extend([
-    :least(:length), :least(:breadth), :least(:height(:eaves)), :least(:height(:peak)),
-  ])
-  for piece in pieces(current) {
-    measures.extend([:width(piece), :depth(piece)])
-    if piece is :building(index) { measures.push(:building_overhang(index)) }
-    for side in Side.all { measures.push(:distance(piece, side)) }
-  }
-
-  for measure in measures {
+  for measure in measures_of(current) {
     limits = limits_of(current, measure)
     _ = with_value(current, measure, Int(value).clamp(limits.least, limits.most))
   }

@@ -1,6 +1,8 @@
 // Plans to test with, and a reader of the page's sentences.
 import random
 import ./geometry { Side }
+import ./measures { Least, Measure }
+import ./pieces { pieces }
 import ./plan { Building, Feature, Kind, Lot, Needs, Patch, Plan, Roof, Shape, Shed, Site }
 
 // 20 by 30 m, with only the front street and nothing built. 35% of it is 210 m².
@@ -97,6 +99,19 @@ pub fn needy_plan(seed: Int) -> Plan {
   }
 
   Plan { ..current, needs }
+}
+
+// Every measurement of a plan. measures.tests checks that none is missing.
+pub fn measures_of(current: Plan) -> List<Measure> {
+  var all: List<Measure> = [:lot_width, :lot_depth, :shed_overhang, :eaves, :peak]
+  for least in [Least.length, :breadth, :height(:eaves), :height(:peak)] { all.push(:least(least)) }
+  for piece in pieces(current) {
+    all.extend([:width(piece), :depth(piece)])
+    for side in Side.all { all.push(:distance(piece, side)) }
+    if piece is :building(index) { all.push(:building_overhang(index)) }
+  }
+
+  all
 }
 
 // Reads a sentence as a person would, without the page's own code. It gives the words, with a # for

@@ -1,4 +1,5 @@
 import ./examples { Example }
+import ./helpers { measures_of }
 
 // The lot is 7 by 26 m, the house 7 by 7 m and the shed 3 by 3 m, with eaves at 2.20 m.
 fn range_in_the_narrow_garden(measure: Measure) -> (Int, Int) {
@@ -27,4 +28,8 @@ test range_in_the_narrow_garden {
   :distance(:building(0), :left)  => (0, 0)
   :distance(:building(0), :front) => (0, 1900)
   :building_overhang(0)           => (0, 150)
+}
+
+test "the tests' list of measurements has each one that a plan has" (current: Plan, it: Measure) {
+  expect measures_of(current).has(it) == is_on(current, it)
 }

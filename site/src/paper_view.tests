@@ -2,10 +2,9 @@ import test_tabs { BrowserTab, css, open_tab }
 import ./editing { with_roof, with_value }
 import ./examples { Example }
 import ./geometry { Side }
-import ./helpers { patch, plan_a }
-import ./measures { Measure, value_of }
+import ./helpers { measures_of, patch, plan_a }
+import ./measures { value_of }
 import ./page_helpers { headlines, open_plan, open_with, store_plan }
-import ./pieces { Piece }
 import ./plan { Needs, Roof, Shape }
 
 with test_tabs
@@ -87,16 +86,8 @@ test "every measurement that she enters is on the paper, whatever the roof, and 
     patches: [patch(:tree, 110, 120, 130, 140)],
   }
 
-  var measures: List<Measure> = [
-    :lot_width, :lot_depth, :eaves, :peak, :shed_overhang, :building_overhang(1),
-  ]
-  measures.extend([
-    :least(:length), :least(:breadth), :least(:height(:eaves)), :least(:height(:peak)),
-  ])
-  for it in [Piece.shed, :building(1), :patch(0)] {
-    measures.extend([:width(it), :depth(it), :distance(it, :left), :distance(it, :front)])
-  }
-
+  // The paper gives a place from the left and the front.
+  listed = measures_of(start).filter(it => it is not :distance(_, :right | :rear))
   tab = open_tab("/")
   tab.set_printing(true)
   var papers = Set<Text>()
@@ -107,7 +98,7 @@ test "every measurement that she enters is on the paper, whatever the roof, and 
     }
 
     // Each measurement in turn is the only one that ends in 7 cm.
-    for measure in measures {
+    for measure in listed {
       length = value_of(start, measure) / 10 * 10 + 7
       is_listed = printed(tab, with_value(start, measure, length))
         .contains("{length / 100}.{(length % 100).zero_pad(2)}")

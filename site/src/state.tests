@@ -2,8 +2,7 @@ import json
 import random
 import test_tabs { BrowserTab, css, open_blank_tab, open_tab, role }
 import ./editing
-import ./geometry { Side }
-import ./helpers { boundary, garden_plan, house, patch, plan_a }
+import ./helpers { boundary, garden_plan, house, measures_of, patch, plan_a }
 import ./measures { Measure, limits_of, value_of }
 import ./page_helpers { answer, open_plan, saved_plan, store_plan, unbroken }
 import ./pieces { Piece }
@@ -110,38 +109,32 @@ fn full_plan(seed: Int) -> Plan {
   start
 }
 
-// Every field, as what to press to reach it, its label and what it measures.
-fn fields(lot: Lot) -> List<(Text, Text, Measure)> {
-  var all: List<(Text, Text, Measure)> = [
-    ("Lot", "Lot width", :lot_width),
-    ("Lot", "Lot depth", :lot_depth),
-    ("Shed", "Shed width", :width(:shed)),
-    ("Shed", "Shed depth", :depth(:shed)),
-    ("Roof", "Height of the eaves", :eaves),
-    ("Roof", "Height of the ridge", :peak),
-    ("Roof", "Overhang", :shed_overhang),
-    ("Needs", "Least length", :least(:length)),
-    ("Needs", "Least breadth", :least(:breadth)),
-    ("Needs", "Least height of the eaves", :least(:height(:eaves))),
-    ("Needs", "Least height of the ridge", :least(:height(:peak))),
-    ("House on the plan", "Roof overhang", :building_overhang(0)),
-  ]
-
-  for side in Side.all {
-    all.push(("Shed", "From the {boundary(lot, side)}", :distance(:shed, side)))
+// What to press to reach a measurement's field on a full plan, and the field's label.
+fn field_of(lot: Lot, measure: Measure) -> (Text, Text)? {
+  match measure {
+    :lot_width => ("Lot", "Lot width")
+    :lot_depth => ("Lot", "Lot depth")
+    :width(:shed) => ("Shed", "Shed width")
+    :depth(:shed) => ("Shed", "Shed depth")
+    :width(piece) => (opener_of(piece), "Width")
+    :depth(piece) => (opener_of(piece), "Depth")
+    :distance(:building(_) | :patch(_), :right | :rear) => none
+    :distance(piece, side) => (opener_of(piece), "From the {boundary(lot, side)}")
+    :building_overhang(_) => ("House on the plan", "Roof overhang")
+    :shed_overhang => ("Roof", "Overhang")
+    :eaves => ("Roof", "Height of the eaves")
+    :peak => ("Roof", "Height of the ridge")
+    :least(:length) => ("Needs", "Least length")
+    :least(:breadth) => ("Needs", "Least breadth")
+    :least(:height(:eaves)) => ("Needs", "Least height of the eaves")
+    :least(:height(:peak)) => ("Needs", "Least height of the ridge")
   }
+}
 
-  for (opener, piece) in [
-    ("House on the plan", Piece.building(0)), ("Patio on the plan", :patch(0)),
-  ] {
-    all.push((opener, "Width", :width(piece)))
-    all.push((opener, "Depth", :depth(piece)))
-    for side in [Side.left, :front] {
-      all.push((opener, "From the {boundary(lot, side)}", :distance(piece, side)))
-    }
-  }
-
-  all
+table opener_of(piece: Piece) -> Text {
+  :shed        => "Shed"
+  :building(_) => "House on the plan"
+  :patch(_)    => "Patio on the plan"
 }
 
 test "in every field, a row of numbers ends as the last alone would, and the first brings all back" {
@@ -150,7 +143,8 @@ test "in every field, a row of numbers ends as the last alone would, and the fir
   start = full_plan(seed)
   tab = open_plan(start)
   var rng = random.new(seed)
-  for (opener, label, measure) in fields(start.site.lot) {
+  for measure in measures_of(start) {
+    (opener, label) = field_of(start.site.lot, measure) else continue
     tab.press_in(opener, "enter")
     limits = limits_of(start, measure)
     for length in [limits.most, limits.least + rng.below(limits.most - limits.least + 1)] {
