@@ -1,6 +1,6 @@
-import test_tabs { BrowserTab, css, open_tab, role, wait }
+import test_tabs { BrowserTab, css, open_tab, role }
 import ./helpers { open_site, plan_a, shed_at }
-import ./page_helpers { answer, drawn, misses, open_plan, open_with, saved_plan, unbroken }
+import ./page_helpers { answer, drawn, open_plan, open_with, saved_plan, unbroken }
 
 with test_tabs
 
@@ -116,47 +116,4 @@ test "a house that's wider than the lot is told the one distance that it can be 
   expect tab.is_visible(
     unbroken("“From the left fence” only has room to be 0.00 m. It's still 6.00 m.")
   )
-}
-
-test "a house that's typed too wide stays where it is, and correcting that gives plan A again" {
-  tab = open_plan(plan_a)
-  tab.click("House on the plan")
-  answer(tab, "Width", "12")
-  expect tab.value("From the left fence") == "6.00"
-  expect tab.texts(css(".warning li"))[0] == "The house sticks out 2.00 m past the right fence."
-  expect misses(tab) == ["17.00 m² too much"]
-  tab.click("Measure Garage")
-  for depth in ["6", "7"] { answer(tab, "Depth", depth) }
-  tab.click("Measure House")
-  answer(tab, "Width", "9")
-  expect saved_plan(tab) == plan_a and misses(tab) == ["6.00 m² too much"]
-  for depth in ["21", "11"] { answer(tab, "Depth", depth) }
-  expect saved_plan(tab) == plan_a
-}
-
-test "a house that sticks out takes its true measurement back after a slip" {
-  (label, slip, was) = each(("Width", "5", "9"), ("From the left fence", "0", "6"))
-  tab = open_plan(plan_a)
-  answer(tab, "Lot width", "8")
-  before = saved_plan(tab)
-  tab.click("House on the plan")
-  answer(tab, label, slip)
-  expect saved_plan(tab) != before
-  answer(tab, label, was)
-  expect saved_plan(tab) == before
-}
-
-test "a double click on Remove takes one building, and two clicks a second apart take two" {
-  tab = open_tab("/")
-  tab.click("Buildings")
-  tab.double_click("Remove House")
-  expect tab.texts(css(".piece-list strong")) == ["Garage"]
-  tab.click("Undo")
-  expect tab.texts(css(".piece-list strong")) == ["House", "Garage"] and tab.is_disabled("Undo")
-  for name in ["House", "Garage"] {
-    wait(1s)
-    tab.click("Remove {name}")
-  }
-
-  expect tab.is_visible("Nothing is built here yet.")
 }

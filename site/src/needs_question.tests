@@ -142,10 +142,3 @@ test "a patio that's made wider stays where it was measured, though it then stic
   answer(tab, "Width", "6")
   expect saved_plan(tab).needs.patches == [patch(:patio, 1200, 1900, 600, 400)]
 }
-
-test "a double click on the first of three patches' Remove leaves two" {
-  tab = open_tab("/")
-  for kind in ["Tree", "Patio", "Drain"] { add_patch(tab, kind, []) }
-  tab.double_click("Remove Tree")
-  expect tab.texts(css(".piece-list strong")) == ["Patio", "Drain"]
-}

@@ -7,6 +7,58 @@ import ./plan { Lot, Needs, Plan, Shed, Site }
 
 with test_tabs
 
+fn open_rows(tab: BrowserTab) -> List<Text> { tab.texts(css(".piece-list .open strong")) }
+
+test "each list keeps its own row open, whatever is opened or removed in the other" {
+  corner = examples.corner_lot
+  tree = patch(:tree, 100, 100, 200, 200)
+  tab = open_with(corner.site, corner.shed, needs: Needs { patches: [tree] })
+  for target in ["Buildings", "Measure Garage", "Needs", "Measure Tree", "Buildings"] {
+    tab.click(target)
+  }
+
+  expect open_rows(tab) == ["Garage"] and tab.value("Width") == "3.20"
+  tab.click("Needs")
+  expect open_rows(tab) == ["Tree"] and tab.value("Width") == "2.00"
+  for target in ["Remove Tree", "Buildings"] { tab.click(target) }
+  expect saved_plan(tab) == corner
+  expect open_rows(tab) == ["Garage"] and tab.value("Width") == "3.20"
+}
+
+test "with no free place, a new house or patio goes in the front left corner, and fits the lot" {
+  tab = open_with(
+    Site { lot: Lot { width: 500, depth: 500 } },
+    Shed { ..shed_at(100, 100), width: 300 },
+  )
+  for target in ["Buildings", "Add a building", role(:menuitem, "House")] { tab.click(target) }
+  expect saved_plan(tab).site.buildings == [house(0, 0, 500, 500, overhang: 40)]
+  expect tab.count(css(".warning, .overflow, .sticks-out")) == 0
+  add_patch(tab, "Patio", [])
+  expect saved_plan(tab).needs.patches == [patch(:patio, 0, 0, 300, 400)]
+}
+
+test "a double click on Remove takes one building, and two clicks a second apart take two" {
+  tab = open_tab("/")
+  tab.click("Buildings")
+  tab.double_click("Remove House")
+  expect tab.texts(css(".piece-list strong")) == ["Garage"]
+  tab.click("Undo")
+  expect tab.texts(css(".piece-list strong")) == ["House", "Garage"] and tab.is_disabled("Undo")
+  for name in ["House", "Garage"] {
+    wait(1s)
+    tab.click("Remove {name}")
+  }
+
+  expect tab.is_visible("Nothing is built here yet.")
+}
+
+test "a double click on the first of three patches' Remove leaves two" {
+  tab = open_tab("/")
+  for kind in ["Tree", "Patio", "Drain"] { add_patch(tab, kind, []) }
+  tab.double_click("Remove Tree")
+  expect tab.texts(css(".piece-list strong")) == ["Patio", "Drain"]
+}
+
 // The first two of each list are alike, so nothing about a row tells it from the next.
 const start = Plan {
   site: Site {
@@ -21,8 +73,6 @@ const start = Plan {
     ],
   },
 }
-
-fn open_rows(tab: BrowserTab) -> List<Text> { tab.texts(css(".piece-list .open strong")) }
 
 type Press = click | double_click | double_tap
 
@@ -80,32 +130,4 @@ test "whatever moves under the pointer, a double click or tap on Remove does wha
       }
     }
   }
-}
-
-test "each list keeps its own row open, whatever is opened or removed in the other" {
-  corner = examples.corner_lot
-  tree = patch(:tree, 100, 100, 200, 200)
-  tab = open_with(corner.site, corner.shed, needs: Needs { patches: [tree] })
-  for target in ["Buildings", "Measure Garage", "Needs", "Measure Tree", "Buildings"] {
-    tab.click(target)
-  }
-
-  expect open_rows(tab) == ["Garage"] and tab.value("Width") == "3.20"
-  tab.click("Needs")
-  expect open_rows(tab) == ["Tree"] and tab.value("Width") == "2.00"
-  for target in ["Remove Tree", "Buildings"] { tab.click(target) }
-  expect saved_plan(tab) == corner
-  expect open_rows(tab) == ["Garage"] and tab.value("Width") == "3.20"
-}
-
-test "with no free place, a new house or patio goes in the front left corner, and fits the lot" {
-  tab = open_with(
-    Site { lot: Lot { width: 500, depth: 500 } },
-    Shed { ..shed_at(100, 100), width: 300 },
-  )
-  for target in ["Buildings", "Add a building", role(:menuitem, "House")] { tab.click(target) }
-  expect saved_plan(tab).site.buildings == [house(0, 0, 500, 500, overhang: 40)]
-  expect tab.count(css(".warning, .overflow, .sticks-out")) == 0
-  add_patch(tab, "Patio", [])
-  expect saved_plan(tab).needs.patches == [patch(:patio, 0, 0, 300, 400)]
 }

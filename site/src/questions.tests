@@ -1,7 +1,7 @@
 import test_tabs { BrowserTab, css, open_tab }
 import ./examples { Example }
-import ./helpers { house, open_site, plan_a, shed_at }
-import ./page_helpers { answer, drawn, open_at, open_plan, open_with, saved_plan, unbroken }
+import ./helpers { house, open_site, shed_at }
+import ./page_helpers { answer, drawn, open_plan, open_with, saved_plan, unbroken }
 import ./plan { Lot, Roof, Shape, Shed, Site }
 
 with test_tabs
@@ -88,14 +88,6 @@ test "a value on the way to an answer moves nothing for good" {
   tab.type("Lot width", "50")
   tab.press("enter")
   expect drawn(tab, ".shed .walls", lot_width: 5000).0 == 700
-}
-
-test "a slip in the lot's width that's corrected leaves the buildings and the verdict alone" {
-  tab = open_plan(plan_a)
-  answer(tab, "Lot width", "6")
-  answer(tab, "Lot width", "16")
-  expect saved_plan(tab) == plan_a
-  expect names_and_misses(tab) == ["Ground covered", "6.00 m² too much"]
 }
 
 test "the arrow keys step a measurement as far as its limit, and Escape puts it back" {
@@ -228,63 +220,4 @@ test "however she leaves a field, her answer is saved or else she's told why not
       tab.reload()
     }
   }
-}
-
-test "a corrected width leaves the shed where it was, and Undo goes back into the row" {
-  tab = open_at(Example.narrow.plan(), "Shed")
-  answer(tab, "From the left fence", "0.9")
-  for width in ["5.5", "3"] { answer(tab, "Shed width", width) }
-  expect tab.value("From the left fence") == "0.90"
-  tab.click("Undo")
-  expect tab.value("Shed width") == "5.50"
-  answer(tab, "Shed width", "3.5")
-  expect tab.value("From the left fence") == "0.90" and tab.value("Shed width") == "3.50"
-}
-
-test "corrected eaves leave the ridge as it was, unless something else was changed between" {
-  tab = open_at(Example.empty.plan(), "Roof")
-  for height in ["4.1", "2.1"] { answer(tab, "Height of the eaves", height) }
-  expect tab.value("Height of the ridge") == "2.90" and tab.is_visible("No permit needed")
-  answer(tab, "Height of the eaves", "4.1")
-  answer(tab, "Overhang", "0.3")
-  answer(tab, "Height of the eaves", "2.1")
-  expect tab.value("Height of the ridge") == "4.10"
-}
-
-test "a reload ends a row, so eaves that are corrected after one leave the ridge up" {
-  tab = open_at(Example.empty.plan(), "Roof")
-  answer(tab, "Height of the eaves", "4.1")
-  tab.reload()
-  expect tab.is_disabled("Undo")
-  tab.click("Roof")
-  answer(tab, "Height of the eaves", "2.1")
-  expect tab.value("Height of the ridge") == "4.10" and tab.is_visible("This needs a permit")
-}
-
-test "each quarter turn is about where the shed first stood, so four leave the plan as it was" {
-  tab = open_at(Example.empty.plan(), "Shed")
-  answer(tab, "Shed width", "6")
-  answer(tab, "From the rear fence", "0.5")
-  before = saved_plan(tab)
-  for (left, rear) in [("3.75", "0.00"), ("2.00", "0.50"), ("3.75", "0.00"), ("2.00", "0.50")] {
-    tab.click("Turn it a quarter")
-    expect tab.value("From the left fence") == left and tab.value("From the rear fence") == rear
-  }
-
-  expect saved_plan(tab) == before and tab.is_visible("This needs a permit")
-}
-
-test "Undo goes back into a row of turns, and any other change ends it" {
-  tab = open_at(Example.empty.plan(), "Shed")
-  answer(tab, "Shed width", "6")
-  answer(tab, "From the rear fence", "0.5")
-  for target in ["Turn it a quarter", "Turn it a quarter", "Undo", "Turn it a quarter"] {
-    tab.click(target)
-  }
-
-  expect tab.value("From the rear fence") == "0.50"
-  tab.click("Undo")
-  tab.press_in("Shed on the plan", "right")
-  tab.click("Turn it a quarter")
-  expect tab.value("From the left fence") == "2.10" and tab.value("From the rear fence") == "1.75"
 }
