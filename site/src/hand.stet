@@ -1,12 +1,10 @@
-// Moving and resizing things on the plan, with a pointer or the arrow keys.
+// Moving and resizing things on the plan, with a pointer.
 import widgets/toasts
 import ./dragging { Grip, dragged }
 import ./fingers
 import ./frame { Frame }
-import ./geometry { Side }
 import ./guide
 import ./pieces { Piece }
-import ./placing { nudged }
 import ./plan { Plan }
 import ./state
 import ./wording { drag_report }
@@ -76,23 +74,4 @@ pub fn cancel_finger() {
 
 pub fn cancel() {
   if @drag.take() is not none { state.drop_draft() }
-}
-
-pub fn press_key(event: KeyEvent, piece: Piece) {
-  if event.alt or event.ctrl or event.meta { return }
-  toward: Side = match event.key {
-    "ArrowLeft" => :left
-    "ArrowRight" => :right
-    "ArrowUp" => :rear
-    "ArrowDown" => :front
-    "Enter" | " " => {
-      event.prevent_default()
-      return guide.choose(piece)
-    }
-    "Escape" => return cancel()
-    else => return
-  }
-
-  event.prevent_default()
-  state.save(nudged(state.shown, piece, toward, if event.shift { 1 } else { 10 }))
 }

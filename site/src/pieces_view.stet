@@ -3,6 +3,7 @@ import ./dragging { Grip }
 import ./frame { Frame }
 import ./geometry { Rect, Side }
 import ./hand
+import ./keys
 import ./patches_view { PatchGround }
 import ./pieces { Piece }
 import ./plan { Patch }
@@ -68,7 +69,7 @@ view Movable(piece: Piece, children: view(), ...g) {
     tabindex="0"
     role="button"
     aria-describedby="plan-hint"
-    on.keydown={hand.press_key(event, piece)}
+    on.keydown={keys.press(event, piece)}
     ...
   >
     children()
