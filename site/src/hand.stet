@@ -30,11 +30,7 @@ pub fn grab(event: PointerEvent, piece: Piece, grip: Grip) {
 // Opens a piece's measurements, and gives it the keys.
 pub fn open(piece: Piece) {
   guide.choose(piece)
-  match piece {
-    :shed => Window.focus("shed")
-    :building(index) => Window.focus("building-{index}")
-    :patch(index) => Window.focus("patch-{index}")
-  }
+  Window.focus(piece.element_id())
 }
 
 // The event has to be the whole drawing's, since its size gives the scale.

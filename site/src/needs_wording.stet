@@ -1,9 +1,9 @@
 // How the shed stands with her needs, in sentences.
 import ./impasse { Impasse, Need }
 import ./needs { height_shortfall, size_shortfall, slide_to_leave }
-import ./plan { Level, Needs, Plan, min_shed_side }
+import ./plan { Level, Plan, min_shed_side }
 import ./units { metres, size, square_metres }
-import ./wording { least_height_name, level_name, patch_name }
+import ./wording { least_height_name, level_name, the_patch }
 import ./zoning
 
 // A sentence for each way in which the shed is smaller or lower than she needs.
@@ -40,12 +40,6 @@ pub fn trespasses(current: Plan) -> List<Text> {
   }
 
   sentences
-}
-
-// One that has a number takes no "the".
-fn the_patch(needs: Needs, index: Int) -> Text {
-  name = patch_name(needs, index)
-  if name == needs.patches[index].kind.label { "the {name.lower_ascii()}" } else { name }
 }
 
 // That nothing will do, and then her way on.

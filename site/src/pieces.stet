@@ -5,6 +5,15 @@ import ./plan { Plan }
 // A building or a patch is known by its place in its list.
 pub type Piece = shed | building(Int) | patch(Int)
 
+// The id of its element on the drawing.
+pub fn Piece.element_id(self) -> HtmlName {
+  match self {
+    :shed => "shed"
+    :building(index) => "building-{index}"
+    :patch(index) => "patch-{index}"
+  }
+}
+
 pub fn pieces(current: Plan) -> List<Piece> {
   List.filled_by(current.site.buildings.size, index => Piece.building(index))
     + List.filled_by(current.needs.patches.size, index => Piece.patch(index))

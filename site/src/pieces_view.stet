@@ -23,7 +23,6 @@ pub view Pieces(frame: Frame) {
     area = frame.area(needs.patches[index].bounds())
     <Movable
       piece={:patch(index)}
-      id="patch-{index}"
       class="patch"
       aria-label="{patch_name(needs, index)} on the plan"
     >
@@ -35,7 +34,6 @@ pub view Pieces(frame: Frame) {
     name = building_name(site, index)
     <Movable
       piece={:building(index)}
-      id="building-{index}"
       class="building"
       class.sticks-out={sticks_out(site.lot, building)}
       aria-label="{name} on the plan"
@@ -45,7 +43,6 @@ pub view Pieces(frame: Frame) {
   }
   <Movable
     piece={:shed}
-    id="shed"
     class="shed"
     class.fails={state.ruling == :needs_permit}
     class.qualified={state.ruling == :qualified}
@@ -66,6 +63,7 @@ view Movable(piece: Piece, children: view(), ...g) {
   <Grabbable
     piece={piece}
     grip={:whole}
+    id={piece.element_id()}
     tabindex="0"
     role="button"
     aria-describedby="plan-hint"

@@ -6,19 +6,36 @@ import ./units { metres, metres_from_mm, square_metres }
 import ./verdict { Finding, miss_at_cap, miss_beside }
 import ./zoning
 
-pub fn building_name(site: Site, index: Int) -> Text {
-  numbered(site.buildings.map(it => Text(it.kind.label)), index)
-}
+// Things of one kind are told apart by a number, which one that's alone of its kind doesn't have.
+data Name { label: Text, number: Int? }
 
-pub fn patch_name(needs: Needs, index: Int) -> Text {
-  numbered(needs.patches.map(it => Text(it.kind.label)), index)
-}
-
-// Things of one kind are told apart by a number.
-fn numbered(labels: [Text], index: Int) -> Text {
+fn Name.new(labels: [Text], index: Int) -> Name {
   label = labels[index]
-  if labels.count(it => it == label) == 1 { return label }
-  "{label} {labels[..index].count(it => it == label) + 1}"
+  if labels.count(it => it == label) == 1 { return Name { label, number: none } }
+  Name { label, number: labels[..index].count(it => it == label) + 1 }
+}
+
+fn Name.alone(self) -> Text {
+  if @number is some(number) { "{@label} {number}" } else { @label }
+}
+
+// It's "the tree", but "Tree 2".
+fn Name.in_a_sentence(self) -> Text {
+  if @number is none { "the {@label.lower_ascii()}" } else { @alone() }
+}
+
+fn building_labels(site: Site) -> List<Text> { site.buildings.map(it => Text(it.kind.label)) }
+fn patch_labels(needs: Needs) -> List<Text> { needs.patches.map(it => Text(it.kind.label)) }
+
+pub fn building_name(site: Site, index: Int) -> Text { Name(building_labels(site), index).alone() }
+pub fn patch_name(needs: Needs, index: Int) -> Text { Name(patch_labels(needs), index).alone() }
+
+fn the_building(site: Site, index: Int) -> Text {
+  Name(building_labels(site), index).in_a_sentence()
+}
+
+pub fn the_patch(needs: Needs, index: Int) -> Text {
+  Name(patch_labels(needs), index).in_a_sentence()
 }
 
 pub fn boundary_name(lot: Lot, side: Side) -> Text {
@@ -48,7 +65,7 @@ pub fn crossing_warnings(site: Site) -> List<Text> {
     places = crossings(site.lot, building)
       .map(it => "{metres(it.length)} past the {boundary_name(site.lot, it.side)}")
     if places.is_empty() { continue }
-    sentences.push("{subject(site, index)} sticks out {places.join(" and ")}.")
+    sentences.push("{capitalized(the_building(site, index))} sticks out {places.join(" and ")}.")
   }
 
   sentences
@@ -58,13 +75,7 @@ pub fn crossing_warnings(site: Site) -> List<Text> {
 pub fn drag_report(before: Site, after: Site, index: Int) -> Text {
   (was, now) = (before.buildings[index], after.buildings[index])
   change = if (was.width, was.depth) == (now.width, now.depth) { "moved" } else { "resized" }
-  "{subject(after, index)} has been {change}. Undo puts it back."
-}
-
-// A building's name at the start of a sentence.
-fn subject(site: Site, index: Int) -> Text {
-  name = building_name(site, index)
-  if name == site.buildings[index].kind.label { "The {name.lower_ascii()}" } else { name }
+  "{capitalized(the_building(after, index))} has been {change}. Undo puts it back."
 }
 
 pub fn title(current: Plan, finding: Finding) -> Text {
