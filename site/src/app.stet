@@ -7,7 +7,6 @@ import ./alternatives { Alternatives }
 import ./elevation_view { Elevations }
 import ./needs_view { UnmetNeeds }
 import ./paper_view { Measurements }
-import ./piece_row { keep_focus_after_removal }
 import ./plan_view { PlanDrawing }
 import ./questions { Questions }
 import ./rules_view { Rules }
@@ -32,7 +31,7 @@ view Page() {
     }
   }
 
-  <div class="page" on.keydown={press(event)} on.mousedown={keep_focus_after_removal(event)}>
+  <div class="page" on.keydown={press(event)}>
     <header class="masthead">
       <span class="emblem"><Icon name={icons.warehouse}/></span>
       <hgroup>

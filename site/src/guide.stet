@@ -1,5 +1,6 @@
 // Which question is open, and which building or patch it's about.
-import ./pieces { Piece, pieces }
+import ./groups { Group }
+import ./pieces { Piece }
 import ./state
 
 pub table Step | label: Str  | question: Str {
@@ -12,14 +13,23 @@ pub table Step | label: Str  | question: Str {
 }
 
 pub var step = Step.lot
-pub var building: Int? = none
-pub var patch: Int? = none
 
-// The piece that has handles on the plan. An undo may have taken the open one away.
-pub live chosen: Piece = match (@step, @building, @patch) {
-  (:buildings, some(index), _) if pieces(state.shown).has(:building(index)) => :building(index)
-  (:needs, _, some(index)) if pieces(state.shown).has(:patch(index)) => :patch(index)
-  else => :shed
+// Each group keeps its own open row while she's at another question.
+var open_rows = Map<Group, Int>()
+
+// The piece whose measurements are open, which has handles on the plan.
+pub live chosen: Piece = open_piece() else :shed
+
+table question_on(group: Group) -> Step {
+  :buildings => :buildings
+  :patches => :needs
+}
+
+// An undo may have taken it away.
+fn open_piece() -> Piece? {
+  group = try Group.all.first_where(it => question_on(it) == @step)
+  index = try @open_rows.get(group)
+  if index < group.size(state.shown) { group.piece(index) } else { none }
 }
 
 pub fn go_to(next: Step) {
@@ -27,21 +37,26 @@ pub fn go_to(next: Step) {
   @step = next
 }
 
-pub fn choose_building(index: Int?) {
-  go_to(:buildings)
-  @building = index
+pub fn start_over() {
+  go_to(:lot)
+  @open_rows.clear()
 }
 
-pub fn choose_patch(index: Int?) {
-  go_to(:needs)
-  @patch = index
+pub fn open_row(group: Group, index: Int) {
+  go_to(question_on(group))
+  @open_rows[group] = index
+}
+
+pub fn close_row(group: Group) {
+  state.keep_draft()
+  _ = @open_rows.swap_remove(group)
 }
 
 // Opens the questions about a piece, unless they're open already.
 pub fn choose(piece: Piece) {
   match piece {
-    :building(index) => choose_building(index)
-    :patch(index) => choose_patch(index)
+    :building(index) => open_row(:buildings, index)
+    :patch(index) => open_row(:patches, index)
     :shed => go_to(if @step == :roof { :roof } else { :shed })
   }
 }

@@ -12,9 +12,7 @@ action start_from(example: Example) {
   skip if running
 
   if not await replace_plan(example.plan(), "Open the example?") { return }
-  guide.choose_building(none)
-  guide.choose_patch(none)
-  guide.go_to(:lot)
+  guide.start_over()
   toasts.show("{example.label} is on the plan. Undo brings back what you had.")
 }
 

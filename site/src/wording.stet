@@ -1,5 +1,6 @@
 // What things are called, and each finding in a sentence.
 import ./geometry { Side }
+import ./groups { Group }
 import ./plan { Level, Lot, Needs, Plan, Shape, Site }
 import ./ruling { crossings }
 import ./units { metres, metres_from_mm, square_metres }
@@ -29,6 +30,13 @@ fn patch_labels(needs: Needs) -> List<Text> { needs.patches.map(it => Text(it.ki
 
 pub fn building_name(site: Site, index: Int) -> Text { Name(building_labels(site), index).alone() }
 pub fn patch_name(needs: Needs, index: Int) -> Text { Name(patch_labels(needs), index).alone() }
+
+pub fn row_name(current: Plan, group: Group, index: Int) -> Text {
+  match group {
+    :buildings => building_name(current.site, index)
+    :patches => patch_name(current.needs, index)
+  }
+}
 
 fn the_building(site: Site, index: Int) -> Text {
   Name(building_labels(site), index).in_a_sentence()
