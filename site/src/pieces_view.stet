@@ -1,8 +1,7 @@
 // The patches, the buildings and the shed on the plan, as things that can be picked up.
-import ./dragging { Grip }
 import ./frame { Frame }
 import ./geometry { Rect, Side }
-import ./hand
+import ./hand { Grabbable }
 import ./keys
 import ./patches_view { PatchGround }
 import ./pieces { Piece }
@@ -72,20 +71,6 @@ view Movable(piece: Piece, children: view(), ...g) {
   >
     children()
   </Grabbable>
-}
-
-// The empty pointermove keeps the pointer's events coming once it has left the element, and a touch
-// that has taken hold mustn't scroll the page.
-view Grabbable(piece: Piece, grip: Grip, children: view(), ...g) {
-  <g
-    on.pointerdown={hand.grab(event, piece, grip)}
-    on.pointermove={}
-    on.mousedown.prevent={}
-    on.touchstart={if hand.is_holding { event.prevent_default() }}
-    ...
-  >
-    children()
-  </g>
 }
 
 fn outline_of(piece: Piece) -> Rect {

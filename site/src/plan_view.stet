@@ -1,12 +1,12 @@
 // The plan of the lot, from above.
 import ./alternatives
-import ./fingers
 import ./frame { Area, Frame, Point }
 import ./geometry { Side }
 import ./ground_view { Lawn, Streets }
 import ./guide
-import ./hand
+import ./hand { Surface }
 import ./patches_view { PatchEdges }
+import ./picking
 import ./pieces_view { Handles, PickMark, Pieces }
 import ./plan { Plan }
 import ./ruling { sticks_out }
@@ -18,15 +18,8 @@ import ./zoning
 pub view PlanDrawing() {
   live frame = Frame.around(state.shown)
 
-  <figure class="plan" on.mount={fingers.watch()}>
-    <svg
-      viewBox="0 0 {@frame.width} {@frame.height}"
-      role="group"
-      aria-label="Plan of the lot"
-      on.pointermove={hand.follow(event, @frame)}
-      on.pointerup={hand.let_go(event)}
-      on.pointercancel={hand.cancel()}
-    >
+  <figure class="plan">
+    <Surface frame={@frame} role="group" aria-label="Plan of the lot">
       <pattern
         id="hatch"
         width="7"
@@ -47,12 +40,12 @@ pub view PlanDrawing() {
         <Rectangle class="outline" area={@frame.area(suggestion.shed.roof_outline())}/>
       }
       <PatchEdges needs={state.shown.needs} frame={@frame} taken={taken(state.shown, @frame)}/>
-      if fingers.picked is some(piece) { <PickMark piece={piece} frame={@frame}/> }
+      if picking.picked is some(piece) { <PickMark piece={piece} frame={@frame}/> }
       <ShedName current={state.shown} frame={@frame}/>
       <LotSize current={state.shown} frame={@frame}/>
       <ShedDistances current={state.shown} frame={@frame}/>
       <Handles piece={guide.chosen} frame={@frame}/>
-    </svg>
+    </Surface>
     <figcaption>
       <p id="plan-hint">
         <span class="no-touch">"Drag anything to move it, or a corner to resize it."</span>
