@@ -4,21 +4,21 @@ import ./patches { with_patch, without_patch }
 import ./pieces { Piece }
 import ./plan { Feature, Kind, Plan, max_buildings, max_patches }
 
-pub table Group | one: Str | many: Str | max_size: Int {
-  buildings | "building" | "buildings" | max_buildings
-  patches | "patch" | "patches" | max_patches
+pub table Group | one: Str   | many: Str   | max_size: Int {
+  buildings     | "building" | "buildings" | max_buildings
+  patches       | "patch"    | "patches"   | max_patches
 }
 
 pub type PieceKind = building(Kind) | patch(Feature)
 
 pub table PieceKind.label(self) -> Str {
   :building(kind) => kind.label
-  :patch(kind) => kind.label
+  :patch(kind)    => kind.label
 }
 
 pub table Group.kinds(self) -> List<PieceKind> {
   :buildings => Kind.all.map(it => PieceKind.building(it))
-  :patches => Feature.all.map(it => PieceKind.patch(it))
+  :patches   => Feature.all.map(it => PieceKind.patch(it))
 }
 
 pub fn Group.size(self, current: Plan) -> Int {

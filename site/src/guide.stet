@@ -22,7 +22,7 @@ pub live chosen: Piece = open_piece() else :shed
 
 table question_on(group: Group) -> Step {
   :buildings => :buildings
-  :patches => :needs
+  :patches   => :needs
 }
 
 // An undo may have taken it away.
@@ -33,7 +33,7 @@ fn open_piece() -> Piece? {
 }
 
 pub fn go_to(next: Step) {
-  state.keep_draft()
+  state.save_draft()
   @step = next
 }
 
@@ -48,7 +48,7 @@ pub fn open_row(group: Group, index: Int) {
 }
 
 pub fn close_row(group: Group) {
-  state.keep_draft()
+  state.save_draft()
   _ = @open_rows.swap_remove(group)
 }
 

@@ -93,7 +93,7 @@ fn grab(event: PointerEvent, piece: Piece, grip: Grip) {
   press.piece = piece
   if press.is_finger and picking.picked != some(piece) { return }
   open(piece)
-  @drag = Drag { pointer: event.id, piece, grip, from: state.saved }
+  @drag = Drag { pointer: event.id, piece, grip, from: state.saved.plan }
 }
 
 // Opens a piece's measurements, and gives it the keys.
@@ -115,7 +115,7 @@ fn drag_along(event: PointerEvent, frame: Frame) {
   if held.pointer != event.id or press.is_tap() { return }
 
   // Something else has changed the plan meanwhile, such as a key or another tab.
-  if held.from != state.saved { return cancel() }
+  if held.from != state.saved.plan { return cancel() }
 
   (right, down) = press.travel_to(event.client_x, event.client_y)
   if max(right.abs(), down.abs()) < click_slop { return state.drop_draft() }
@@ -137,14 +137,14 @@ fn lift(event: browser.PointerEvent) {
 
 fn let_go(press: Press) {
   held = @drag.take() else return
-  has_changed_it = held.from == state.saved and state.shown != state.saved
-  state.keep_draft()
+  has_changed_it = held.from == state.saved.plan and state.shown != state.saved.plan
+  state.save_draft()
   if not press.is_finger or not has_changed_it { return }
 
   // A pick is of one plan, so it has to be made again on the new one.
   picking.pick(held.piece)
   if held.piece is :building(index) {
-    toasts.show(drag_report(held.from.site, state.saved.site, index))
+    toasts.show(drag_report(held.from.site, state.saved.plan.site, index))
   }
 }
 

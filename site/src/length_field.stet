@@ -2,7 +2,7 @@
 // field clears the need.
 import unicode
 import ./measures { Measure, is_blank, limits_of, value_of }
-import ./state { Entry }
+import ./state { Entry, Reading }
 import ./units { bare_metres, metres, read_metres }
 
 const arrow_step = 10
@@ -12,18 +12,12 @@ pub view LengthField(label: Str, measure: Measure) {
 
   fn try_out(text: Str) {
     // A draft that's there before she types belongs to some other change.
-    if @entry is none { state.keep_draft() }
-    if measure is :least(least) and unicode.trim(text).is_empty() {
-      state.preview_blank(Entry { measure, text }, least)
-    } else if read_metres(text) is some(length) and state.allows(measure, length) {
-      state.preview_entry(Entry { measure, text }, length)
-    } else {
-      state.preview_entry(Entry { measure, text, refusal: refusal(label, measure) }, none)
-    }
+    if @entry is none { state.save_draft() }
+    state.preview_entry(Entry { measure, text, reading: reading_of(label, measure, text) })
   }
 
   fn finish() {
-    if @entry is not none { state.keep_draft() }
+    if @entry is not none { state.save_draft() }
   }
 
   fn cancel() {
@@ -31,7 +25,7 @@ pub view LengthField(label: Str, measure: Measure) {
   }
 
   fn step(by_length: Int) {
-    limits = limits_of(state.saved, measure)
+    limits = limits_of(state.saved.plan, measure)
     try_out(
       bare_metres((value_of(state.shown, measure) + by_length).clamp(limits.least, limits.most))
     )
@@ -44,7 +38,7 @@ pub view LengthField(label: Str, measure: Measure) {
         inputmode="decimal"
         autocomplete="off"
         aria-label={label}
-        aria-invalid={@entry?.refusal is not none}
+        aria-invalid={@entry?.reading is some(:refused(_))}
         placeholder={if measure is :least(_) { "any" } else { none }}
         value={@entry?.text else written(measure)}
         on.input={try_out(value)}
@@ -59,12 +53,22 @@ pub view LengthField(label: Str, measure: Measure) {
   </label>
 }
 
+fn reading_of(label: Str, measure: Measure, text: Str) -> Reading {
+  if measure is :least(least) and unicode.trim(text).is_empty() { return :blank(least) }
+  if read_metres(text) is some(length) and state.saved.allows(measure, length) {
+    return :length(length)
+  }
+
+  :refused(refusal(label, measure))
+}
+
 fn written(measure: Measure) -> Text {
   if is_blank(state.shown, measure) { "" } else { bare_metres(value_of(state.shown, measure)) }
 }
 
 fn refusal(label: Str, measure: Measure) -> Text {
-  (limits, kept) = (limits_of(state.saved, measure), value_of(state.saved, measure))
+  saved = state.saved.plan
+  (limits, kept) = (limits_of(saved, measure), value_of(saved, measure))
   if limits.least == kept == limits.most {
     return "“{label}” stays at {metres(kept)}, since there's no room to change it."
   }
@@ -74,6 +78,6 @@ fn refusal(label: Str, measure: Measure) -> Text {
   }
 
   range = "{bare_metres(limits.least)} to {metres(limits.most)}"
-  still = if is_blank(state.saved, measure) { "blank" } else { metres(kept) }
+  still = if is_blank(saved, measure) { "blank" } else { metres(kept) }
   "“{label}” takes {range}, in whole centimetres. It's still {still}."
 }

@@ -9,12 +9,12 @@ data Pick { piece: Piece, plan: Plan }
 
 var last_pick: Pick? = none
 
-pub live picked: Piece? = if @last_pick?.plan == some(state.saved) {
+pub live picked: Piece? = if @last_pick?.plan == some(state.saved.plan) {
   @last_pick?.piece
 } else {
   none
 }
 
-pub fn pick(piece: Piece) { @last_pick = Pick { piece, plan: state.saved } }
+pub fn pick(piece: Piece) { @last_pick = Pick { piece, plan: state.saved.plan } }
 
 pub fn drop_pick() { @last_pick = none }

@@ -7,8 +7,9 @@ import ./state
 
 // Returns false if she keeps her own.
 pub fn replace_plan(next: Plan, question: Str) -> Bool {
-  state.keep_draft()
-  is_her_own = state.saved != next and Example.all.all(it => it.plan() != state.saved)
+  state.save_draft()
+  saved = state.saved.plan
+  is_her_own = saved != next and Example.all.all(it => it.plan() != saved)
   if is_her_own and not await agrees(question) { return false }
   state.save(next)
   true

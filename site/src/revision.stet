@@ -5,7 +5,7 @@
 // of one kind is applied to the plan that the row began with. Any other change begins a new row.
 import ./edit_promises { stays_where_measured }
 import ./editing
-import ./measures { Measure, is_on, value_of }
+import ./measures { Least, Measure, is_on, value_of }
 import ./placing { slid_onto_lot, with_lot }
 import ./plan { LotSide, Plan }
 import ./reshaping { turns }
@@ -69,6 +69,14 @@ pub fn Revision.with_value(self, measure: Measure, value: Int) -> Revision {
   }
 
   Revision { plan, row, row_start }
+}
+
+// A need changes nothing but itself, so clearing one has nothing to take back, and needs no row.
+pub fn Revision.with_blank(self, least: Least) -> Revision {
+  claim measures.is_blank(result.plan, :least(least)) and result.row is none
+  claim result.plan == editing.with_least(@plan, least, none)
+
+  Revision(editing.with_least(@plan, least, none))
 }
 
 // A quarter turn clockwise.

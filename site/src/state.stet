@@ -1,11 +1,11 @@
 // The plan that's being worked on, which is saved in the browser.
 //
-// While a number is being typed or a piece dragged, the page shows a draft. Each new draft is made
-// from the saved plan, so the values on the way leave no trace, and a draft can simply be dropped.
+// There are two versions of it: the `saved` one, and a `draft` while a number is being typed or a
+// piece dragged. `shown` is the draft's plan if there is one. Each new draft is made from the saved
+// version, so the values on the way leave no trace, and a draft can simply be dropped.
 import storage
 import extra/undo { History }
 import widgets/toasts
-import ./editing { with_least }
 import ./examples
 import ./measures { Least, Measure }
 import ./plan { Plan }
@@ -13,25 +13,31 @@ import ./revision { Revision }
 import ./ruling { ruling_on }
 import ./verdict
 
+// What the text in a field comes to. Only a need may be blank.
+pub type Reading = length(Int) | blank(Least) | refused(reason: Text)
+
 // What's in the field that she's typing in. It comes and goes with the draft, so that a field never
 // shows a number that isn't either being judged or marked as refused.
-pub data Entry { measure: Measure, text: Text, refusal: Text? = none }
+pub data Entry { measure: Measure, text: Text, reading: Reading }
 
-live store = storage.slot("plan", examples.corner_lot, on.outside_change: forget())
+// The browser holds only the plan, so a reload ends a row of changes.
+live store = storage.slot("plan", examples.corner_lot, on.outside_change: follow_other_tab())
+
+pub var saved = Revision(@store.value)
+var draft: Revision? = none
+pub live shown = @draft?.plan else @saved.plan
+
+pub var entry: Entry? = none
 
 // Undo never forgets a step, since the oldest may be the plan that an example replaced.
 var history = History<Revision>.new(max_steps: Size.largest())
-var draft: Revision? = none
-pub var entry: Entry? = none
 
-// What this tab last saved, unless another has saved since. Only its plan outlasts a reload.
-var last_saved: Revision? = none
+// She has changed the plan here, since it was loaded or came from another tab.
+var has_changed_it = false
 
-pub live saved = @store.value
-live latest = @last_saved else Revision(@saved)
-pub live shown = @draft?.plan else @saved
-pub live can_undo = @history.can_undo() or @shown != @saved
-pub live can_redo = @history.can_redo() and @shown == @saved
+live has_unsaved_change = @shown != @saved.plan
+pub live can_undo = @history.can_undo() or @has_unsaved_change
+pub live can_redo = @history.can_redo() and not @has_unsaved_change
 pub live findings = verdict.findings(@shown.site, @shown.shed)
 pub live failures = @findings.filter(it => not it.passes())
 pub live ruling = ruling_on(@shown.site, @shown.shed)
@@ -39,30 +45,26 @@ pub live ruling = ruling_on(@shown.site, @shown.shed)
 // The example is standing in for a plan that couldn't be read. A typed change counts at once, since
 // the page would otherwise shift under the click that leaves its field.
 pub live is_stand_in =
-  @store.is_unreadable and @last_saved is none and (@entry is none or @shown == @saved)
+  @store.is_unreadable and not @has_changed_it and (@entry is none or not @has_unsaved_change)
 
 // A number that's still being typed when the tab is closed or reloaded isn't lost. A phone may
 // close a hidden page with no warning.
-task keep_on_leaving {
+task save_on_leaving {
   loop {
     await Window.wait_for(["pagehide", "visibilitychange"])
-    keep_draft()
+    save_draft()
   }
 }
 
 pub fn preview(next: Plan) { @draft = Revision(next) }
 
-pub fn allows(measure: Measure, length: Int) -> Bool { @latest.allows(measure, length) }
-
-// A refused entry has no length, and so no draft.
-pub fn preview_entry(typed: Entry, length: Int?) {
+pub fn preview_entry(typed: Entry) {
   @entry = typed
-  @draft = if length is some(allowed) { @latest.with_value(typed.measure, allowed) } else { none }
-}
-
-pub fn preview_blank(typed: Entry, least: Least) {
-  @entry = typed
-  preview(with_least(@saved, least, none))
+  @draft = match typed.reading {
+    :length(length) => @saved.with_value(typed.measure, length)
+    :blank(least) => @saved.with_blank(least)
+    :refused(_) => none
+  }
 }
 
 pub fn drop_draft() {
@@ -70,43 +72,46 @@ pub fn drop_draft() {
   @draft = none
 }
 
-pub fn keep_draft() { keep(copy (@draft else @latest)) }
+// Every change is saved through here, as one step to undo.
+pub fn save_draft() {
+  if @entry?.reading is some(:refused(reason)) { toasts.show(reason, kind: :warning) }
+  @entry = none
+  next = @draft.take() else return
+  if next.plan == @saved.plan { return }
+  @history.record(replace(edit @saved, next))
+  update_store()
+}
 
-pub fn save(next: Plan) { keep(Revision(next)) }
+pub fn save(next: Plan) {
+  preview(next)
+  save_draft()
+}
 
 pub fn turn_shed() {
-  keep_draft()
-  keep(@latest.turned())
-}
-
-fn keep(next: Revision) {
-  if @entry?.refusal is some(refusal) { toasts.show(refusal, kind: :warning) }
-  drop_draft()
-  if next.plan == @saved { return }
-  @history.record(copy @latest)
-  write(next)
-}
-
-fn write(next: Revision) {
-  @last_saved = next
-  @store.set(next.plan)
+  save_draft()
+  @draft = @saved.turned()
+  save_draft()
 }
 
 pub fn undo() {
-  keep_draft()
-  var current = copy @latest
-  if @history.undo(edit current) { write(current) }
+  save_draft()
+  if @history.undo(edit @saved) { update_store() }
 }
 
 pub fn redo() {
-  keep_draft()
-  var current = copy @latest
-  if @history.redo(edit current) { write(current) }
+  save_draft()
+  if @history.redo(edit @saved) { update_store() }
 }
 
-// Another tab has changed the plan, and an Undo here would erase its work.
-fn forget() {
+fn update_store() {
+  @has_changed_it = true
+  @store.set(@saved.plan)
+}
+
+// The history goes, since an Undo here would erase the other tab's work.
+fn follow_other_tab() {
   drop_draft()
   @history.clear()
-  @last_saved = none
+  @saved = Revision(@store.value)
+  @has_changed_it = false
 }
