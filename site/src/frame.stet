@@ -28,7 +28,7 @@ pub data Frame { width: F64, height: F64, scale: F64, origin: Point, far_corner:
 pub fn Frame.around(current: Plan) -> Frame {
   lot = current.site.lot
 
-  // After the lot has shrunk, a building or a patch can stick out of it.
+  // Any piece can stick out of the lot, and the drawing has to take it in.
   var width: Int = lot.width, depth: Int = lot.depth
   for piece in pieces(current) {
     width = max(width, walls_of(current, piece).right)

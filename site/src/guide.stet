@@ -3,16 +3,16 @@ import ./groups { Group }
 import ./pieces { Piece }
 import ./state
 
-pub table Step | label: Str  | question: Str {
-  lot          | "Lot"       | "How big is your lot?"
-  streets      | "Streets"   | "Where are the streets?"
-  buildings    | "Buildings" | "What's there already?"
-  shed         | "Shed"      | "How big is the shed, and where?"
-  roof         | "Roof"      | "What roof will it have?"
-  needs        | "Needs"     | "What do you need of it?"
+pub table Question | label: Str  | heading: Str {
+  lot              | "Lot"       | "How big is your lot?"
+  streets          | "Streets"   | "Where are the streets?"
+  buildings        | "Buildings" | "What's there already?"
+  shed             | "Shed"      | "How big is the shed, and where?"
+  roof             | "Roof"      | "What roof will it have?"
+  needs            | "Needs"     | "What do you need of it?"
 }
 
-pub var step = Step.lot
+pub var question = Question.lot
 
 // Each group keeps its own open row while she's at another question.
 var open_rows = Map<Group, Int>()
@@ -20,21 +20,21 @@ var open_rows = Map<Group, Int>()
 // The piece whose measurements are open, which has handles on the plan.
 pub live chosen: Piece = open_piece() else :shed
 
-table question_on(group: Group) -> Step {
+table question_on(group: Group) -> Question {
   :buildings => :buildings
   :patches   => :needs
 }
 
 // An undo may have taken it away.
 fn open_piece() -> Piece? {
-  group = try Group.all.first_where(it => question_on(it) == @step)
+  group = try Group.all.first_where(it => question_on(it) == @question)
   index = try @open_rows.get(group)
   if index < group.size(state.shown) { group.piece(index) } else { none }
 }
 
-pub fn go_to(next: Step) {
+pub fn go_to(next: Question) {
   state.save_draft()
-  @step = next
+  @question = next
 }
 
 pub fn start_over() {
@@ -57,6 +57,6 @@ pub fn choose(piece: Piece) {
   match piece {
     :building(index) => open_row(:buildings, index)
     :patch(index) => open_row(:patches, index)
-    :shed => go_to(if @step == :roof { :roof } else { :shed })
+    :shed => go_to(if @question == :roof { :roof } else { :shed })
   }
 }

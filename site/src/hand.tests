@@ -29,7 +29,7 @@ test "Escape drops a drag, and a click moves nothing" {
   expect shed_walls(tab) == first_place
 }
 
-test "a corner resizes the shed, or the building that was last picked" {
+test "a corner resizes the shed, or the building that was last clicked" {
   tab = open_tab("/")
   start_drag(tab, (9.65, 20.55), (8.65, 21.05))
   tab.pointer_up()

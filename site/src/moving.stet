@@ -159,12 +159,14 @@ pub spec fn none_is_nearer(
 ) -> Bool {
   every x: Position {
     every y: Position {
-      if region.has(x, y) and is_usable(site, needs, shed.at(x, y)) { is_as_near(shed, best, x, y) }
+      if region.has(x, y) and is_usable(site, needs, shed.at(x, y)) {
+        is_as_short_a_move(shed, best, x, y)
+      }
     }
   }
 }
 
-pub fn is_as_near(shed: Shed, best: Shed?, x: Position, y: Position) -> Bool {
+pub fn is_as_short_a_move(shed: Shed, best: Shed?, x: Position, y: Position) -> Bool {
   best is some(found) and distance_squared(shed, found.x, found.y) <= distance_squared(shed, x, y)
 }
 
@@ -179,7 +181,7 @@ pub fn nearest_place(site: Site, needs: Needs, shed: Shed, within: Region) -> Sh
 pub fn nearer_place(site: Site, needs: Needs, shed: Shed, within: Region, best: Shed?) -> Shed? {
   claim result == best
     or (result is some(moved) and is_passing_move(site, needs, shed, within, moved))
-  claim if best is some(earlier) { is_as_near(shed, result, earlier.x, earlier.y) }
+  claim if best is some(earlier) { is_as_short_a_move(shed, result, earlier.x, earlier.y) }
   claim none_is_nearer(site, needs, shed, within, result)
 
   if not is_big_enough(needs, shed) { return best }
@@ -233,13 +235,13 @@ fn search(
   proved require is_covered_already(site, already)
   claim result == best
     or (result is some(moved) and is_passing_move(site, needs, shed, region, moved))
-  claim if best is some(earlier) { is_as_near(shed, result, earlier.x, earlier.y) }
+  claim if best is some(earlier) { is_as_short_a_move(shed, result, earlier.x, earlier.y) }
   claim none_is_nearer(site, needs, shed, region, result)
   decreases region.max_x - region.min_x + region.max_y - region.min_y
 
   nearest = region.pull(shed)
   proof pull_is_nearest(shed, region)
-  if is_as_near(shed, best, nearest.x, nearest.y) { return best }
+  if is_as_short_a_move(shed, best, nearest.x, nearest.y) { return best }
   if is_blocked(site, needs, shed, region) or covers_too_much(site, already, shed, region) {
     return best
   }
@@ -343,7 +345,7 @@ proof fn adds_what_it_does_not_share(site: Site, shed: Shed) {
 proof fn pull_is_nearest(shed: Shed, region: Region) {
   claim every x: Position {
     every y: Position {
-      if region.has(x, y) { is_as_near(shed, region.pull(shed), x, y) }
+      if region.has(x, y) { is_as_short_a_move(shed, region.pull(shed), x, y) }
     }
   }
 }

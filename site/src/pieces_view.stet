@@ -1,4 +1,4 @@
-// The patches, the buildings and the shed on the plan, as things that can be picked up.
+// The patches, the buildings and the shed on the plan, as things that can be dragged.
 import ./frame { Frame }
 import ./geometry { Rect, Side }
 import ./hand { Grabbable }
@@ -13,7 +13,7 @@ import ./state
 import ./wording { building_name, patch_name }
 
 // Anything that's drawn smaller than this is hard to grab, and handles would hide it.
-const finger = 32.0
+const least_grab_size = 32.0
 
 pub view Pieces(frame: Frame) {
   (site, shed, needs) = (state.shown.site, state.shown.shed, state.shown.needs)
@@ -25,7 +25,7 @@ pub view Pieces(frame: Frame) {
       class="patch"
       aria-label="{patch_name(needs, index)} on the plan"
     >
-      <circle class="reach" cx={area.middle().x} cy={area.middle().y} r={finger / 2.0}/>
+      <circle class="reach" cx={area.middle().x} cy={area.middle().y} r={least_grab_size / 2.0}/>
       <PatchGround area={area}/>
     </Movable>
   }
@@ -48,12 +48,12 @@ pub view Pieces(frame: Frame) {
     aria-label="Shed on the plan"
   >
     middle = frame.area(shed.walls()).middle()
-    <circle class="reach" cx={middle.x} cy={middle.y} r={finger / 2.0}/>
+    <circle class="reach" cx={middle.x} cy={middle.y} r={least_grab_size / 2.0}/>
     <ShedRoof shed={shed} frame={frame}/>
   </Movable>
 }
 
-// A drain in a patio has to be on top, or it couldn't be picked up.
+// A drain in a patio has to be on top, or it couldn't be grabbed.
 fn largest_first(patches: [Patch]) -> List<Int> {
   List.filled_by(patches.size, index => index).sorted_by(index => -patches[index].bounds().area())
 }
@@ -94,7 +94,7 @@ pub view Handles(piece: Piece, frame: Frame) {
   roof = frame.area(outline_of(piece))
 
   // They're hidden and not removed, since one of them may be in her hand.
-  <g class="handles" class.tiny={min(roof.width, roof.height) < finger * 0.75}>
+  <g class="handles" class.tiny={min(roof.width, roof.height) < least_grab_size * 0.75}>
     for flank in [Side.left, :right] {
       for end in [Side.front, :rear] {
         x = if flank == :left { roof.x } else { roof.x + roof.width }

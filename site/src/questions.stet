@@ -1,9 +1,9 @@
-// The questions, a step at a time.
+// The questions, one at a time.
 import icons { Icon }
 import widgets/tabs
 import ./buildings_question { BuildingsQuestion }
 import ./geometry { Side }
-import ./guide { Step }
+import ./guide { Question }
 import ./length_field { LengthField }
 import ./needs_question { NeedsQuestion }
 import ./roof_question { RoofQuestion }
@@ -18,15 +18,15 @@ pub view Questions() {
     <tabs.Tabs
       id="steps"
       aria-label="Questions"
-      items={Step.all}
-      selected={guide.step}
+      items={Question.all}
+      selected={guide.question}
       on.select={guide.go_to(value)}
     >
-      view label(step) { {step.label} }
+      view label(question) { {question.label} }
     </tabs.Tabs>
     <tabs.Panel id="steps">
-      <h2 id="question" tabindex="-1">{guide.step.question}</h2>
-      match guide.step {
+      <h2 id="question" tabindex="-1">{guide.question.heading}</h2>
+      match guide.question {
         :lot => <LotQuestion/>
         :streets => <StreetsQuestion/>
         :buildings => <BuildingsQuestion/>
@@ -34,23 +34,23 @@ pub view Questions() {
         :roof => <RoofQuestion/>
         :needs => <NeedsQuestion/>
       }
-      <StepButtons/>
+      <BackAndNext/>
     </tabs.Panel>
   </section>
 }
 
-view StepButtons() {
-  fn go_to(step: Step) {
-    guide.go_to(step)
+view BackAndNext() {
+  fn go_to(question: Question) {
+    guide.go_to(question)
     Window.focus("question")
   }
 
   <footer>
-    <small class="muted">"Step {Int(guide.step) + 1} of {Step.all.size}"</small>
-    if Step.all.get(Int(guide.step) - 1) is some(previous) {
+    <small class="muted">"Step {Int(guide.question) + 1} of {Question.all.size}"</small>
+    if Question.all.get(Int(guide.question) - 1) is some(previous) {
       <button class="ghost" on.click={go_to(previous)}>"Back"</button>
     }
-    if Step.all.get(Int(guide.step) + 1) is some(next) {
+    if Question.all.get(Int(guide.question) + 1) is some(next) {
       <button class="primary" on.click={go_to(next)}>
         "Next: {next.label}" <Icon name={icons.arrow_right}/>
       </button>

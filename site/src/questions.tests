@@ -163,7 +163,7 @@ test "a distance that a shed wider than the lot can't have is refused, and not p
   )
 }
 
-test "an answer that can't be used is explained even if she next picks up a building" {
+test "an answer that can't be used is explained even if she next clicks a building" {
   tab = open_tab("/")
   tab.click("Shed")
   tab.type("Shed width", "9")

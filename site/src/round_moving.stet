@@ -4,11 +4,11 @@
 // ground, as wide as has no round place in it, and asks again on each side.
 import ./figures { Tape, round_step, stands_round }
 import ./geometry { Side }
-import ./moving { Region, around, is_as_near, is_passing_move, nearer_place }
+import ./moving { Region, around, is_as_short_a_move, is_passing_move, nearer_place }
 import ./plan { Plan, Position, Shed }
 import ./zoning { wall_distance }
 
-pub fn keeps_distance(current: Plan, shed: Shed, side: Side) -> Bool {
+fn has_typed_distance(current: Plan, shed: Shed, side: Side) -> Bool {
   wall_distance(current.site.lot, shed, side) == wall_distance(current.site.lot, current.shed, side)
 }
 
@@ -20,8 +20,8 @@ pub spec fn is_round_place(current: Plan, start: Shed, within: Region, placed: S
 // It has each of `start`'s distances that the exact suggestion left alone.
 pub spec fn is_in_line(current: Plan, exact: Shed, start: Shed, placed: Shed) -> Bool {
   (flank, end) = exact.nearest_boundaries(current.site.lot)
-  (placed.x == start.x or not keeps_distance(current, exact, flank))
-    and (placed.y == start.y or not keeps_distance(current, exact, end))
+  (placed.x == start.x or not has_typed_distance(current, exact, flank))
+    and (placed.y == start.y or not has_typed_distance(current, exact, end))
 }
 
 pub spec fn is_as_good_a_place(
@@ -32,7 +32,7 @@ pub spec fn is_as_good_a_place(
   other: Shed,
 ) -> Bool {
   if is_in_line(current, exact, start, placed) == is_in_line(current, exact, start, other) {
-    is_as_near(start, placed, other.x, other.y)
+    is_as_short_a_move(start, placed, other.x, other.y)
   } else {
     is_in_line(current, exact, start, placed)
   }
@@ -51,11 +51,11 @@ pub fn round_place(current: Plan, exact: Shed, start: Shed, within: Region) -> S
 
   (flank, end) = exact.nearest_boundaries(current.site.lot)
   var line = within
-  if keeps_distance(current, exact, flank) {
+  if has_typed_distance(current, exact, flank) {
     line = Region { ..line, min_x: start.x, max_x: start.x }
   }
 
-  if keeps_distance(current, exact, end) {
+  if has_typed_distance(current, exact, end) {
     line = Region { ..line, min_y: start.y, max_y: start.y }
   }
 
@@ -63,16 +63,18 @@ pub fn round_place(current: Plan, exact: Shed, start: Shed, within: Region) -> S
   if line == within { none } else { nearest_round_place(current, start, within) }
 }
 
-spec fn none_is_nearer(current: Plan, start: Shed, region: Region, best: Shed?) -> Bool {
+spec fn no_round_place_is_nearer(current: Plan, start: Shed, region: Region, best: Shed?) -> Bool {
   every other: Shed {
-    if is_round_place(current, start, region, other) { is_as_near(start, best, other.x, other.y) }
+    if is_round_place(current, start, region, other) {
+      is_as_short_a_move(start, best, other.x, other.y)
+    }
   }
 }
 
 fn nearest_round_place(current: Plan, start: Shed, within: Region) -> Shed? {
   proved require within.has(start.x, start.y)
   claim if result is some(placed) { is_round_place(current, start, within, placed) }
-  claim none_is_nearer(current, start, within, result)
+  claim no_round_place_is_nearer(current, start, within, result)
 
   // There's nearly always a place close by, and then the rest of the lot is dropped at once.
   close = around(start, round_step)
@@ -91,8 +93,8 @@ fn nearest_round_place(current: Plan, start: Shed, within: Region) -> Shed? {
 fn search(current: Plan, start: Shed, region: Region, best: Shed?) -> Shed? {
   claim result == best
     or (result is some(placed) and is_round_place(current, start, region, placed))
-  claim if best is some(earlier) { is_as_near(start, result, earlier.x, earlier.y) }
-  claim none_is_nearer(current, start, region, result)
+  claim if best is some(earlier) { is_as_short_a_move(start, result, earlier.x, earlier.y) }
+  claim no_round_place_is_nearer(current, start, region, result)
   decreases region.max_x - region.min_x + region.max_y - region.min_y
 
   found = nearer_place(current.site, current.needs, start, region, best) else return best

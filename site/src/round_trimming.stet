@@ -18,7 +18,7 @@ pub fn round_trim(current: Plan, exact: Shed) -> Shed? {
   claim if result is some(trim) { is_round_trim(current, trim) }
   claim every other: Shed {
     if is_round_trim(current, other) {
-      is_as_near(current.shed, exact, result, other.width, other.depth)
+      is_as_near_a_trim(current.shed, exact, result, other.width, other.depth)
     }
   }
 
@@ -57,7 +57,7 @@ spec fn is_beaten(current: Plan, exact: Shed, best: Shed?, width: Int, depth: In
     if is_round_trim(current, other)
         and (other.width, other.depth) == (width, depth)
         and width + depth <= girth(exact) {
-      is_as_near(current.shed, exact, best, width, depth)
+      is_as_near_a_trim(current.shed, exact, best, width, depth)
     }
   }
 }
@@ -70,14 +70,17 @@ fn nearer_trim(current: Plan, exact: Shed, width: ShedSide, depth: ShedSide, bes
       and is_passing_trim(current.site, current.needs, current.shed, trim)
       and (trim.width, trim.depth) == (width, depth))
   claim if best is some(earlier) {
-    is_as_near(current.shed, exact, result, earlier.width, earlier.depth)
+    is_as_near_a_trim(current.shed, exact, result, earlier.width, earlier.depth)
   }
 
   claim is_beaten(current, exact, result, width, depth)
 
   // No trim leaves more than the exact one.
   typed = current.shed
-  if width + depth > girth(exact) or is_as_near(typed, exact, best, width, depth) { return best }
+  if width + depth > girth(exact) or is_as_near_a_trim(typed, exact, best, width, depth) {
+    return best
+  }
+
   start = like_exact(typed, exact, width, depth)
   trim =
     nearest_place(current.site, current.needs, start, inside(typed, width, depth)) else return best
@@ -85,7 +88,7 @@ fn nearer_trim(current: Plan, exact: Shed, width: ShedSide, depth: ShedSide, bes
 }
 
 // Of two that fall as far short, the larger is the nearer, so that nothing comes off needlessly.
-pub fn is_as_near(typed: Shed, exact: Shed, best: Shed?, width: Int, depth: Int) -> Bool {
+pub fn is_as_near_a_trim(typed: Shed, exact: Shed, best: Shed?, width: Int, depth: Int) -> Bool {
   trim = best else return false
   (own, other) =
     (shortfall(typed, exact, trim.width, trim.depth), shortfall(typed, exact, width, depth))

@@ -67,7 +67,7 @@ spec fn is_nearest(current: Plan, exact: Suggestion, found: Shed?) -> Bool {
   every other: Shed {
     if exact.way != :mix and is_rounding(current, exact, other) {
       found is some(it)
-        and is_as_near(current, exact, it, other)
+        and is_as_near_a_rounding(current, exact, it, other)
         and (leaves_alone(current, exact, it) or not leaves_alone(current, exact, other))
     }
   }
@@ -92,12 +92,13 @@ spec fn leaves_alone(current: Plan, exact: Suggestion, shed: Shed) -> Bool {
     }
 }
 
-spec fn is_as_near(current: Plan, exact: Suggestion, found: Shed, other: Shed) -> Bool {
+spec fn is_as_near_a_rounding(current: Plan, exact: Suggestion, found: Shed, other: Shed) -> Bool {
   match exact.way {
     :lower => found.roof.eaves >= other.roof.eaves and found.roof.peak >= other.roof.peak
     :overhang => found.roof.overhang >= other.roof.overhang
     :move | :turn => is_as_good_a_place(current, exact.shed, exact.shed, found, other)
-    :trim => round_trimming.is_as_near(current.shed, exact.shed, found, other.width, other.depth)
+    :trim =>
+      round_trimming.is_as_near_a_trim(current.shed, exact.shed, found, other.width, other.depth)
     :mix => false
   }
 }
