@@ -1,12 +1,12 @@
 // Adding and removing what already stands on the lot.
-import ./plan { Building, Kind, Plan, Site, max_buildings }
+import ./plan { Building, BuildingKind, Plan, Site, max_buildings }
 import ./zoning
 
 // A new building is tried at places this far apart.
 const grid_step = 50
 
 // A width, a depth and an overhang to start from.
-table usual_size(kind: Kind) -> (Int, Int, Int) {
+table usual_size(kind: BuildingKind) -> (Int, Int, Int) {
   :house      => (800, 900, 40)
   :extension  => (400, 300, 20)
   :garage     => (320, 560, 20)
@@ -15,7 +15,7 @@ table usual_size(kind: Kind) -> (Int, Int, Int) {
   :store      => (180, 120, 10)
 }
 
-pub fn with_building(current: Plan, kind: Kind) -> Plan {
+pub fn with_building(current: Plan, kind: BuildingKind) -> Plan {
   require current.site.buildings.size < max_buildings
   claim result.shed == current.shed and result.site.lot == current.site.lot
   claim result.needs == current.needs

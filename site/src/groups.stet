@@ -2,14 +2,14 @@
 import ./buildings { with_building, without_building }
 import ./patches { with_patch, without_patch }
 import ./pieces { Piece }
-import ./plan { Feature, Kind, Plan, max_buildings, max_patches }
+import ./plan { BuildingKind, PatchKind, Plan, max_buildings, max_patches }
 
 pub table Group | one: Str   | many: Str   | max_size: Int {
   buildings     | "building" | "buildings" | max_buildings
   patches       | "patch"    | "patches"   | max_patches
 }
 
-pub type PieceKind = building(Kind) | patch(Feature)
+pub type PieceKind = building(BuildingKind) | patch(PatchKind)
 
 pub table PieceKind.label(self) -> Str {
   :building(kind) => kind.label
@@ -17,8 +17,8 @@ pub table PieceKind.label(self) -> Str {
 }
 
 pub table Group.kinds(self) -> List<PieceKind> {
-  :buildings => Kind.all.map(it => PieceKind.building(it))
-  :patches   => Feature.all.map(it => PieceKind.patch(it))
+  :buildings => BuildingKind.all.map(it => PieceKind.building(it))
+  :patches   => PatchKind.all.map(it => PieceKind.patch(it))
 }
 
 pub fn Group.size(self, current: Plan) -> Int {

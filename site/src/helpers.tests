@@ -3,7 +3,9 @@ import random
 import ./geometry { Side }
 import ./measures { Least, Measure }
 import ./pieces { pieces }
-import ./plan { Building, Feature, Kind, Lot, Needs, Patch, Plan, Roof, Shape, Shed, Site }
+import ./plan {
+  Building, BuildingKind, Lot, Needs, Patch, PatchKind, Plan, Roof, Shape, Shed, Site,
+}
 
 // 20 by 30 m, with only the front street and nothing built. 35% of it is 210 m².
 pub const open_site = Site { lot: Lot { width: 2000, depth: 3000 } }
@@ -21,7 +23,7 @@ pub fn house(x: Int, y: Int, width: Int, depth: Int, overhang: Int = 0) -> Build
 
 pub const no_needs = Needs {}
 
-pub fn patch(kind: Feature, x: Int, y: Int, width: Int, depth: Int) -> Patch {
+pub fn patch(kind: PatchKind, x: Int, y: Int, width: Int, depth: Int) -> Patch {
   Patch { kind, x, y, width, depth }
 }
 
@@ -60,7 +62,7 @@ pub fn garden_plan(seed: Int) -> Plan {
   var buildings = List<Building>()
   for _ in 0..rng.below(9) {
     buildings.push(Building {
-      kind: Kind.all[rng.below(Kind.all.size)],
+      kind: BuildingKind.all[rng.below(BuildingKind.all.size)],
       x: rng.below(lot.width),
       y: rng.below(lot.depth * 2 / 3),
       width: 50 + rng.below(600),
@@ -94,7 +96,7 @@ pub fn needy_plan(seed: Int) -> Plan {
   if rng.below(3) == 0 { needs.peak = max(180, shed.roof.peak - rng.below(80)) }
   for _ in 0..rng.below(7) {
     (x, y) = (rng.below(lot.width), rng.below(lot.depth))
-    kind = Feature.all[rng.below(Feature.all.size)]
+    kind = PatchKind.all[rng.below(PatchKind.all.size)]
     needs.patches.push(patch(kind, x, y, 50 + rng.below(900), 50 + rng.below(900)))
   }
 

@@ -86,8 +86,10 @@ pub fn limits_of(current: Plan, measure: Measure) -> Limits {
     :lot_width | :lot_depth => (plan.min_lot_side, plan.max_lot_side)
     :width(:shed) => (plan.min_shed_side, min(plan.max_shed_side, lot.width))
     :depth(:shed) => (plan.min_shed_side, min(plan.max_shed_side, lot.depth))
-    :width(:building(_) | :patch(_)) => (plan.min_building_side, lot.width)
-    :depth(:building(_) | :patch(_)) => (plan.min_building_side, lot.depth)
+    :width(:building(_)) => (plan.min_building_side, lot.width)
+    :depth(:building(_)) => (plan.min_building_side, lot.depth)
+    :width(:patch(_)) => (plan.min_patch_side, lot.width)
+    :depth(:patch(_)) => (plan.min_patch_side, lot.depth)
     :distance(piece, side) => distance_range(lot, walls_of(current, piece), side)
     :shed_overhang => (0, plan.max_shed_overhang)
     :building_overhang(_) => (0, plan.max_building_overhang)

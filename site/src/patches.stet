@@ -1,12 +1,12 @@
 // Adding and removing the patches that the shed has to stay off.
 import ./pieces { pieces, walls_of }
-import ./plan { Feature, Needs, Patch, Plan, max_patches }
+import ./plan { Needs, Patch, PatchKind, Plan, max_patches }
 
 // A new patch is tried at places this far apart.
 const grid_step = 50
 
 // A width and a depth to start from. Each fits on the smallest lot.
-table usual_size(kind: Feature) -> (Int, Int) {
+table usual_size(kind: PatchKind) -> (Int, Int) {
   :tree       => (200, 200)
   :patio      => (300, 400)
   :path       => (100, 500)
@@ -14,7 +14,7 @@ table usual_size(kind: Feature) -> (Int, Int) {
   :flower_bed => (300, 100)
 }
 
-pub fn with_patch(current: Plan, kind: Feature) -> Plan {
+pub fn with_patch(current: Plan, kind: PatchKind) -> Plan {
   require current.needs.patches.size < max_patches
   claim result
     == Plan { ..current, needs: Needs { ..current.needs, patches: result.needs.patches } }

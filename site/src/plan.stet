@@ -13,6 +13,7 @@ pub const max_shed_side = 800
 pub const max_shed_overhang = 60
 pub const min_height = 180
 pub const max_height = 600
+pub const min_patch_side = 50
 pub const max_patches = 6
 
 pub type Position = Int where 0 <= it <= max_lot_side
@@ -21,6 +22,7 @@ pub type BuildingSide = Int where min_building_side <= it <= max_lot_side
 pub type BuildingOverhang = Int where 0 <= it <= max_building_overhang
 pub type ShedSide = Int where min_shed_side <= it <= max_shed_side
 pub type ShedOverhang = Int where 0 <= it <= max_shed_overhang
+pub type PatchSide = Int where min_patch_side <= it <= max_lot_side
 pub type Height = Int where min_height <= it <= max_height
 
 pub data Lot {
@@ -44,20 +46,20 @@ pub fn Lot.has_street(self, side: Side) -> Bool {
   }
 }
 
-pub table Kind | label: Str {
-  house        | "House"
-  extension    | "Extension"
-  garage       | "Garage"
-  porch        | "Porch"
-  greenhouse   | "Greenhouse"
-  store        | "Tool store"
+pub table BuildingKind | label: Str {
+  house                | "House"
+  extension            | "Extension"
+  garage               | "Garage"
+  porch                | "Porch"
+  greenhouse           | "Greenhouse"
+  store                | "Tool store"
 }
 
-pub Kind is Json
+pub BuildingKind is Json
 
 // Something that's already on the lot. x and y place the front left corner of its walls.
 pub data Building {
-  kind: Kind,
+  kind: BuildingKind,
   x: Position,
   y: Position,
   width: BuildingSide,
@@ -144,18 +146,18 @@ pub fn Shed.inset_mm(self, level: Level, side: Side) -> Int {
   }
 }
 
-pub table Feature | label: Str {
-  tree            | "Tree"
-  patio           | "Patio"
-  path            | "Path"
-  drain           | "Drain"
-  flower_bed      | "Flower bed"
+pub table PatchKind | label: Str {
+  tree              | "Tree"
+  patio             | "Patio"
+  path              | "Path"
+  drain             | "Drain"
+  flower_bed        | "Flower bed"
 }
 
-pub Feature is Json
+pub PatchKind is Json
 
-// Ground that the shed's walls have to stay off. It's measured as a building is.
-pub data Patch { kind: Feature, x: Position, y: Position, width: BuildingSide, depth: BuildingSide }
+// Ground that the shed's walls have to stay off. x and y place its front left corner.
+pub data Patch { kind: PatchKind, x: Position, y: Position, width: PatchSide, depth: PatchSide }
 pub Patch is Json
 
 pub fn Patch.bounds(self) -> Rect {
