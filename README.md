@@ -1,208 +1,185 @@
 # Does my shed need permission?
 
-A planning guide for Marrowgate, an invented city. It asks about a lot, its streets, what's built there and a new shed, and draws the plan as you answer. It then says whether the shed needs a permit, why, and the smallest move or trim that would avoid one and still suit your needs.
+This page is for a homeowner who wants a garden office and can't make sense of the zoning code of Marrowgate, an invented city. It asks about her lot, its streets, what's built there and the new shed, and draws the plan as she answers. It then says whether the shed needs a permit and why, and offers the smallest changes that would avoid one and still suit her needs.
 
-Go through the six questions, or drag things about on the plan, where Enter or Space opens a piece's measurements. On a touch screen, tap a piece first. Point at a suggestion to see it outlined, and press **Use this** to take it. The plan is saved in your browser, and can be undone, printed or sent as a link. There's no server.
+There's no server. The plan is saved in the browser, and can be undone, printed or sent as a link.
 
-It's written in Stet, whose pages are experimental and have been tried mostly in Chromium.
+## Run it and get a verdict
 
-    stet run --watch    # serves the page, and prints its address
-    stet test           # runs the tests, some of them in Chromium
-    stet prove          # proves the claims
-    stet release        # writes site/dist, to be served at the top of a site
+Run `stet run --watch`, and open the address that it prints.
 
-## The city's rules
+1. Press **Start from**, and choose **A corner lot**, which is also what a first visit shows. Its shed is 4 by 3 m, and has a street on its right.
+2. The verdict is "This needs a permit", with two misses. The right street is "0.90 m too close", and the height of the ridge is "0.46 m too high".
+3. Below that are two suggestions: "Move it 1.15 m to the left and 0.30 m to the front" and "Trim it to 2.85 × 2.40 m". Point at one to see it outlined on the plan.
+4. Press **Use this** beside either. The verdict becomes "No permit needed".
 
-A shed needs no permit if it keeps all four. Being exactly on a limit passes.
+To try a lot of your own, go through the six questions, or drag things about on the plan. On a touch screen, tap a piece first.
 
-1. **Setbacks.** Its walls are at least 6 m from the front street, 3 m from any other street and 1 m from a fence.
-2. **Height.** No part of its roof, overhang included, is over a limit that's 2.4 m on each boundary and rises 0.4 m a metre, up to 4 m.
-3. **Coverage.** All the roofs together cover at most 35% of the lot. Ground under several roofs counts once.
-4. **Gap.** Its walls are at least 0.6 m from any other building's, measured square to them. Roofs may overlap. The brief doesn't name this rule, but without it the best way to cover less ground would be to put the shed inside the house.
+    stet test       # runs the tests, some of them in Chromium
+    stet prove      # proves the claims
+    stet release    # writes site/dist, to be served at the top of a site
 
-The owner has decided that:
+The page is written in Stet, whose pages are experimental and have been tried mostly in Chromium.
 
-- **The 0.6 m gap stays, measured square to the walls,** though past a corner it can refuse a shed that's up to 0.83 m away.
-- **The smallest trim is the fewest centimetres,** and not the least floor. So 20 cm off the depth of an 8 by 2 m shed beats 30 cm off its width.
-- **A good mix is enough.** No one wall, height or overhang in it is cut needlessly, but a different mix may be less trouble or leave more floor. It turns the shed only if nothing unturned will do.
-- **A suggestion that can't be rounded stays exact, and says so.**
-- **The [known limits](#known-limits) that the reviews found stay as they are.**
+## What's proved, and what's only tested
 
-These must always hold:
+These are proved of the answers that the page works out, for every plan that it accepts.
 
-- Changing the lot's size never moves or resizes an existing building.
-- Changing the lot's size and changing it straight back leaves the plan exactly as it was.
+- **The verdict is right.** A shed needs no permit exactly when it keeps all four rules, with overlapping roofs counted once. Each miss is exact, and a pass is qualified exactly when a building crosses a boundary.
+- **Every suggestion passes all four rules and keeps her needs,** rounded or not. Following its steps gives just the suggested shed.
+- **If a move, a trim, a lowering or an overhang cut will do, the least of that kind is offered,** in exact figures. Rounding loses no suggestion, and only a mix can stay exact when the same change could be round.
+- **She's told that nothing will do only when that's true,** and the blame goes rightly to the city's rules or to her needs. Each miss of a need is exact, and her needs can't change the verdict.
+- **The number that she types is the one that's judged.** No typed size moves a building or a patch, and a drag leaves the other pieces alone. Correcting a number straight back restores the plan, and so do four quarter turns.
+- **The checks and the searches always end without a panic,** given enough stack and memory.
+
+These are only tested, against cases worked out by hand and on generated plans.
+
+- The page words, draws and prints the proved answer, and each field and button makes the right change.
+- Turns and mixes are offered when they should be, though they may not be the smallest. A rounded mix or trim is near to the exact one.
+- A field accepts the whole of its range, and a drag ends where it should. A need that's filled in and emptied again leaves no trace, and a drag or a reload ends a row of changes.
+- A finger changes only the piece that she has picked. Double clicks, Undo, saving and links work as the rules below say.
+- An answer in exact figures comes in good time.
+
+A typed length, a saved plan and a link are checked as they come in, and refused if a measurement is out of its range. The colours have only been looked at, and no test splits the print into sheets.
+
+## What must always hold
+
 - The page never gives a plain "No permit needed" while a building's walls cross a boundary.
 - Every suggestion passes all of the city's rules and keeps all of her needs.
-- Her needs never change whether the page says that a permit is needed.
+- Her needs never change the verdict's heading, colour or checks.
 - The page says that nothing will do only when that's true.
-- A finger never changes a piece that she hasn't picked.
-- Typing a size never moves a building or a patch.
+- Typing a size never moves a building or a patch, even if it then sticks out, and the lot's size resizes nothing.
 - A number that she types and corrects straight back leaves the plan exactly as it was.
+- A finger never changes a piece that she hasn't picked.
 
-Where the brief is silent, the page decides like this:
+## The rules
 
-- Lots and buildings are level rectangles, square to each other. A lot is 5 to 100 m each way and has up to eight buildings, and a shed is 1.5 to 8 m.
-- Lengths are typed in whole centimetres. Misses are shown in full, to the millimetre or the square centimetre. The coverage limit is rounded down to a square centimetre.
-- Existing buildings count only toward coverage and the gap, and only their part inside the lot is counted as cover.
-- A building whose walls cross a boundary is marked on the plan, and named under the verdict's heading with each boundary and the exact amount. A pass then reads "No permit needed, if these measurements are right", and is amber. Walls that are exactly on a boundary, or an overhang alone, get no warning.
-- If a roof hangs over a boundary, the height limit goes on falling at the same slope.
-- The smallest move is the shortest in a straight line. The smallest trim takes the fewest centimetres off the width and depth together, inside the old walls and with the same heights.
-- Lowering the roof and cutting the overhang are offered too, and so is a turn if it saves a third of the move. If fewer than two of all these work, a mix of changes is tried, and offered if it's less trouble by a rough measure.
-- When the lot's size changes, a building keeps its distances from the left and the front, even if it then sticks out. The shed keeps its distances from its nearest boundaries, or slides back onto the lot if there's no room for them. It's never resized.
-- Several numbers in a row in any one field leave the plan as the last alone would have, and the lot's two sizes share a row. Presses of **Turn it a quarter** make a row too, and each turns the shed about where it stood when the row began. Any other change to the plan, a change in another tab or a reload ends the row. Undo takes one change at a time, and goes back into the row.
-- A building or a patch that's given a new width or depth stays where she measured it, even if it then sticks out.
-- A building that sticks out shows its true measurements, and typing one over again changes nothing. Until its row ends, a field takes back the measurement that it had, though that's outside its range.
-- A new distance from the left brings such a building onto the lot sideways only, and one from the front only forward or back. Dragging it whole, or an arrow key, brings it back both ways.
+### The city's rules and the verdict
+
+A shed needs no permit if it keeps all four of these. Being exactly on a limit passes.
+
+1. **Setbacks.** Its walls are at least 6 m from the front street, 3 m from any other street and 1 m from a fence.
+2. **Height.** No part of its roof, overhang included, is over a limit that's 2.4 m on each boundary and rises 0.4 m a metre, up to 4 m. Past a boundary, the limit goes on falling at the same slope.
+3. **Coverage.** All the roofs together cover at most 35% of the lot, rounded down to a square centimetre. Ground under several roofs counts once, and only ground inside the lot counts.
+4. **Gap.** Its walls are at least 0.6 m from any other building's, though roofs may overlap. That's measured square to the walls, so past a corner it can refuse a shed that's up to 0.83 m away. Without this rule, the best way to cover less ground would be to put the shed inside the house.
+
+Existing buildings count only toward coverage and the gap. Misses are shown in full, to the millimetre or the square centimetre.
+
+A building whose walls cross a boundary is marked on the plan, and named under the verdict's heading with each boundary and the exact amount. A pass then reads "No permit needed, if these measurements are right", and is amber. Walls that are exactly on a boundary get no warning, and nor does an overhang alone.
+
+### Measuring
+
+- Lots and buildings are level rectangles, square to each other. A lot is 5 to 100 m each way and has up to eight buildings, and a shed is 1.5 to 8 m. A piece can't be given a size that's longer than the lot.
+- A building or a patch is at least 0.5 m each way, and is measured from the left and the front. A new one goes in a free place, or else in the front left corner.
+- Lengths are typed in whole centimetres. A number is saved when she leaves its field or the page, or else its refusal is explained.
+- When the lot or the shed changes size, the shed keeps its distances from its nearest boundaries, or slides back onto the lot if there's no room for them.
+- Eaves that pass the ridge push it up. A flat roof remembers the ridge that it had, and no suggestion changes that.
+- A building that sticks out shows its true measurements, and typing one over again changes nothing. A new distance brings it onto the lot only in that direction, while a drag of the whole or an arrow key brings it back both ways.
 - Something that's longer than the lot can only be put against the left or the front, and sticks out opposite.
-- A double click or a double tap on **Remove** removes one.
-- The paper lists the shed as she entered it: its size, its distances from the left and the front, and its roof's shape, direction, heights and overhang. Her needs and the buildings follow.
-- A flat roof remembers the ridge that it had, and no suggestion changes that.
-- An example or a link asks before it replaces a plan of your own. Undo reaches every change since the page was loaded, or another tab changed the plan.
-- A saved plan that can't be read gives way to the corner lot, with a notice that stays until the plan is changed.
-- A typed number is saved when you leave its field or the page, or else its refusal is explained. One that's half typed is dropped if another tab changes the plan.
+- A double click or a double tap on **Remove** does what one click does.
 
-## Fingers
+### Rows of changes
 
-A finger moves or resizes only a piece that she has picked. The mouse and the keys need no pick.
+- Several numbers in a row in one field leave the plan as the last alone would have, and the lot's two sizes share a row. Until its row ends, a field takes back the measurement that it had, even one that's outside its range.
+- Presses of **Turn it a quarter** make a row too, and each turns the shed about where it stood when the row began.
+- Any other change to the plan ends the row, and so does a change in another tab or a reload. Undo takes one change at a time, and goes back into the row.
 
-- A tap picks a piece, opens its measurements and marks it. A tap anywhere else drops it, and nothing is picked at first.
-- A finger that goes less than 10 px has only tapped.
-- Any other swipe on the plan scrolls the page. A pinch changes nothing, wherever it starts.
-- When a finger has moved or resized a building, a message names it.
+### The mouse, the keys and fingers
 
-The page also decides like this:
+- The mouse and a pen drag any piece or its corners, with no pick. The arrow keys move the piece that has the focus, and Enter or Space opens its measurements.
+- A finger that goes less than 10 px in a straight line has only tapped. A tap picks a piece, opens its measurements and marks it. A tap anywhere else on the page drops it, and nothing is picked at first.
+- A swipe from the picked piece drags it, and any other swipe scrolls the page. A pinch changes nothing, since a second finger anywhere puts back what the first was dragging.
+- A piece stays picked while she drags it about and scrolls. It isn't picked on a plan that anything else has changed, since another piece could have taken its place.
+- When a finger has moved or resized a building, a message names it. The shed and the patches get none.
 
-- "Anywhere else" is the whole page, so a tap on a field or on Undo drops the piece too.
-- A piece stays picked while she drags it about and scrolls. It isn't picked on a plan that anything else has changed, such as a key or another tab, since another piece could have taken its place.
-- The 10 px are in a straight line. A second finger anywhere on the page puts back what the first was dragging.
-- The shed and the patches get no message. A pen works as a mouse does.
+### Her needs
 
-## Her needs
-
-The sixth step asks what she needs of the shed. Each need is optional, and being exactly on one keeps it. They're part of the plan, and neither **Use this** nor the lot's size changes one. They aren't law, so they never change the verdict's heading, colour or checks.
+Each need is optional, and being exactly on one keeps it. Emptying its field clears it. The needs are part of the plan, and neither **Use this** nor the lot's size changes one.
 
 - **A least size** is two lengths of 1.5 to 8 m, which the walls have to hold either way round. A blank length counts as 1.5 m.
-- **Least heights,** of 1.8 to 6 m, are for the eaves, low edge or flat roof, and for the ridge or high edge. A flat roof ignores the second.
+- **Least heights,** of 1.8 to 6 m, are for the eaves, low edge or flat roof, and for the ridge or high edge. A flat roof ignores the second, but keeps its field so that it can be cleared.
 - **Up to six patches** are rectangles to stay off. The walls may touch one, and the overhang may pass over it. A patch covers no ground, needs no gap, and may overlap anything or stick out of the lot.
 
-The move, the trim, the lowering and the overhang cut are each the least that keeps both the rules and her needs. No suggestion enlarges or raises the shed.
+If the shed stands on a patch, a note below the verdict gives the least slide that would leave it, whatever else is in the way. There are then suggestions even if it needs no permit. If it's smaller or lower than she needs, the note says by how much, measuring longer side against longer length, and there are no suggestions.
 
-- If the shed stands on a patch, a note below the verdict gives the least slide that would leave it, and there are suggestions even if it needs no permit.
-- If it's smaller or lower than she needs, the note says by how much, and there are no suggestions.
-- Nothing will do only if no moving, turning and cutting down keeps both. If the city's rules alone leave no room, she's told to apply, and by how much the existing roofs are over the limit, if they are. Otherwise each need is named that would leave a way if it alone were given up, or she's told that more than one has to give.
+### Suggestions
 
-The page also decides like this:
+- No suggestion enlarges or raises the shed, or tries another shape of roof.
+- The move is the shortest in a straight line. The trim takes the fewest centimetres off the width and depth together, inside the old walls and with the same heights. So 20 cm off the depth of an 8 by 2 m shed beats 30 cm off its width, though it leaves less floor.
+- The least lowering of the roof and the least cut of the overhang are offered too, and so is a turn if it saves a third of the move.
+- If fewer than two of all these work, a mix of changes is tried, and offered if it's less trouble by a rough measure. No one wall, height or overhang in it is cut needlessly, but a different mix may be better. It turns the shed only if nothing unturned will do, and then gives the width and depth as they are after the turn.
+- Nothing will do if no moving, turning and cutting down keeps both the rules and her needs. Each need is then named that would leave a way if it alone were given up, or she's told that more than one has to give.
+- If the city's rules alone leave no room, she's told to apply, even while the shed is smaller or lower than she needs. If the existing roofs are over the limit, she's told by how much.
 
-- Emptying a field clears its need. The least ridge keeps its field under a flat roof, so that it can still be cleared.
-- A shed that's too small is measured longer side against longer length, which asks for the fewest centimetres.
-- If the city's rules alone leave no room, the page says so even while the shed is smaller or lower than she needs, since settling that wouldn't help.
-- A patch is measured as a building is: from the left and the front, and at least 0.5 m each way. The slide that leaves one takes no account of boundaries or of other patches.
-- A mix that turns the shed gives its width and depth as they are after the turn.
+### Round figures
 
-## Round figures
+With **Round figures** ticked, each suggestion gives the figures that it changes in multiples of 5 cm, as near to its exact ones as the page can find. Those are the shed's new width, depth, heights and overhang, and the distances at which she's told to stand it. How far it moves, what comes off a wall and the floor that's left follow exactly from them.
 
-Tick **Round figures**, beside the suggestions, and each gives the figures that it changes in multiples of 5 cm, as near to its exact ones as the page can find. Those are the shed's new width, depth, heights and overhang, and the distances from the boundaries at which she's told to stand it. The outline, **Use this** and the paper all have the rounded shed, and the paper says that it's rounded.
-
-- A figure that the suggestion leaves alone stays as she typed it. How far it moves, what comes off a wall and the floor that's left follow exactly from the new figures.
-- The box starts unticked, and is remembered in this browser. It isn't part of the plan, so Undo, the examples and links leave it alone.
-- It changes neither the plan nor the verdict, nor whether anything will do. The checks and the notes on her needs stay exact, and the fields still take any centimetre.
-
-The page also decides like this:
-
-- A suggestion for which no round figures are found says so on the paper too. A roof that has to be at least 2.76 m high, and may be no higher, is still lowered to 2.76 m. Rounding it would break a rule or a need, and dropping it could hide her only way.
-- Any round figure that's found to pass comes before an exact one. So where a gap only fits the shed at an odd centimetre, the rounded move goes elsewhere, which may be far. A mix is first cut a little more, within 0.5 m of its exact place.
-- Rounding changes a figure that the exact suggestion left alone only if it finds no other way, or for a mix none within that 0.5 m, and that figure is then round too. A high edge that comes down to 2.75 m takes a low edge of 2.77 m with it.
+- The box is shown whenever the suggestions' heading is. It starts unticked, and is remembered in this browser apart from the plan, so Undo, the examples and links leave it alone.
+- The outline, **Use this** and the paper all have the rounded shed, and the paper says that it's rounded. The plan, the verdict, the notes on her needs and the fields are the same either way.
+- Which suggestions are offered, and which way a turn goes, is settled in exact figures. The list is then sorted by the rounded ones.
+- Any round figure that's found to pass comes before an exact one, so a rounded move may go far. A mix is first cut a little more, within 0.5 m of its exact place. It's rounded from the exact one's figures, even if that leaves room to give some of one back.
+- A figure that the exact suggestion left alone stays as she typed it, unless there's no other way, or for a mix none within that 0.5 m. It's then round too, as when a high edge that comes down to 2.75 m takes a low edge of 2.77 m with it.
 - The nearest trim is the one that falls the fewest centimetres short of the exact one, and then the largest. It loses its extra centimetres from the walls that were coming in anyway, if that passes.
-- Which suggestions are offered, and which way a turn goes, is settled in exact figures. The list is then sorted by the rounded ones. A mix is rounded from the exact one's figures, even if rounding one leaves room to give some of another back.
-- The box is shown whenever the suggestions' heading is, even if nothing will do.
+- A suggestion for which no round figures are found stays exact, since it may be her only way, and says so on the screen and on the paper.
+
+### Saving, Undo and the paper
+
+- An example or a link asks before it replaces a plan of her own.
+- Undo reaches every change since the page was loaded, or since another tab changed the plan. Such a change also drops a number that's half typed.
+- A saved plan that can't be read gives way to the corner lot, with a notice that stays until the plan is changed.
+- The paper lists the shed as she entered it: its size, its distances from the left and the front, and its roof's shape, direction, heights and overhang. Her needs and the buildings follow.
 
 ## Known limits
 
-REVIEWS.md has an input for most of these.
+Lengths here are in metres. A size is width by depth, and a place is from the left and then from the front. A lot has only the front street, and a building no overhang, unless that's said.
 
-- The side views don't mark a roof that's too high only past a boundary, though the check fails it.
+**Drawing and input**
+
+- The side views don't mark a roof that's too high only past a boundary, though the check fails it. In "An empty lot", give the shed a flat roof at 2.35 with an overhang of 0.50, and put it 0.10 from the left fence.
 - Now and then one label on a drawing overlaps another.
-- Dragging an outer corner of a building that sticks out cuts it back to the boundary, even if the drag is along that boundary.
-- Ctrl+Z in a field is the browser's own undo, which can change another field to a number that she never chose.
-- The only suggestion can cost far more floor than a mix would, such as a trim that leaves 7.6 m² where a mix would leave 11.8 m².
-- A mix can, rarely, cut a few centimetres of width that two opposite walls could have had back together.
-- A mix can, rarely, stay exact though a round one passes.
-- The note under rounded suggestions says that each new distance is a multiple of 5 cm, but a trim can leave a wall 1.02 m from a fence.
-- On a very hard lot, round figures can hold up the page for over two seconds at each key or move of a drag.
-- A rounded mix can stand far from the exact one, over 30 m on that lot.
-- No field reads a minus sign, so a shed that a hand-made link has put off the lot gets such a distance back only by Undo.
+- Dragging an outer corner of a building that sticks out cuts it back to the boundary. Make "A corner lot" 10 wide, and drag the house's rear right corner straight up. Its width goes from 8 to 5.50.
+- Ctrl+Z in a field is the browser's own undo, which can change another field to a number that she never chose. In "A corner lot", type 3.50 for the shed's width, use the move, and press Ctrl+Z twice in its depth.
+- No field reads a minus sign. If a hand-made link puts the shed off the lot, its negative distance comes back after a slip only by Undo.
 - A double tap on **Remove** may move the focus.
 - Touch has only been emulated in Chromium, and no real phone has been tried.
 
-## What's proved
+**Suggestions**
 
-These hold for every plan that the page accepts. They're about the answers that the page works out. That it then words, draws and prints each answer correctly, and that each field and button makes the right change, is only tested.
+- The only suggestion can cost far more floor than a mix would. A lot of 15.50 by 18.50 has a house of 10.80 by 7.50 at 3.90 and 3.90, with an overhang of 0.20. The shed is 1.85 by 7.15 at 1.70 and 10, with a flat roof at 2.95 and an overhang of 0.30. Its trim leaves 7.6 m², though 1.65 by 7.15 at 1.65 and 9.95 passes with no overhang, and leaves 11.8 m².
+- A mix can, rarely, cut a few centimetres that two opposite walls could have had back together. A lot of 5.50 by 23 has a house of 5.50 by 5 at 0 and 6. The shed is 3.50 by 3.50 at 0.20 and 17.10, with a front-to-rear gable of 2.20 and 3.50 and an overhang of 0.30. The mix is 3.40 wide, though 3.48 passes.
+- A mix can, rarely, stay exact though a round one passes. A lot of 5.79 by 15.01 has a house of 5.79 by 3.80 at 0 and 5. The shed is 4 by 4.40 at 1.41 and 8.81, with a side-to-side gable of 2.99 and 3.72 and an overhang of 0.05. She needs a length of 3.40 and a ridge of 3.55. With **Round figures** ticked, the mix stays 3.40 by 2.47, though 3.45 by 2.40 can pass.
+- The note under rounded suggestions says that each new distance is a multiple of 5 cm, but a trim gives only sizes. In "An empty lot", put the shed 0.77 from the left fence, and its rounded trim leaves that wall at 1.02.
 
-The verdict:
+**Very hard lots**
 
-- **A shed needs no permit exactly when it keeps all four rules.** That takes in both streets of a corner lot, and every point of a sloping roof. The proof states the rules a second time, with their own numbers and geometry (promises.stet).
-- **Every roof and overhang on the lot counts, and overlaps count once,** to the square centimetre (coverage.stet, promises.stet).
-- **Each check is listed once, with its exact measurement, limit and miss.** A permit is needed exactly when a check fails. A height's miss is exact at each boundary and at the 4 m cap (verdict.stet).
-- **A pass says "if these measurements are right" exactly when a building's walls cross a boundary.** Each crossing is found, with its exact amount (ruling.stet).
-- **Her needs can't change the verdict.** Nor can adding, measuring, dragging or removing a patch (editing.stet, dragging.stet, patches.stet).
-- **Each miss of a need is exact:** how much too small or too low the shed is, and the least slide that leaves a patch (needs.stet).
+- The suggestions are worked out afresh at each key and each move of a drag. That's quick on an ordinary lot, but has taken up to a second with eight large buildings and almost no cover to spare.
+- On such a lot, round figures can take over two seconds, and a rounded mix can stand over 30 m from the exact one. Both happen on a lot of 50.24 by 85.84 with the buildings below. The shed is 7.05 by 6.27 at 0.39 and 72.08, with a side-to-side gable of 3.91 and 4.56 and an overhang of 0.51. She needs 3.46 by 1.56, eaves of 2.95 and a ridge of 3.05.
 
-The suggestions:
-
-- **Every suggestion passes all four rules and keeps all of her needs,** in round figures too. It changes only what its name says, and never enlarges or raises the shed. A shed that's too small or too low for her gets none (suggestions.stet, rounding.stet).
-- **Following a suggestion's steps gives just the suggested shed,** if she leaves alone whatever they don't mention (steps.stet).
-- **If a move, a trim, a lowering or an overhang cut will do, the least one of that kind is offered,** with **Round figures** unticked (suggestions.stet). A turn or a mix isn't proved to be the least.
-- **No one wall, height or overhang of an unrounded mix could have a centimetre back** without needing a permit or standing on a patch (restoring.stet). That's less than cutting nothing needlessly, since two opposite walls can sometimes come back together (REVIEWS.md). A mix turns the shed only if nothing unturned will do (suggestions.stet).
-- **She's told that nothing will do only if no moving, turning and cutting down will.** Other roof shapes aren't tried. A shed that won't do as it is, but is large and high enough for her, always gets either that answer or a suggestion (impasse.stet).
-- **When nothing will do, the right thing is blamed.** It's the city's rules exactly when no shed at all could stand on the lot. Otherwise each need is named that would leave a way if it alone were given up, and no other (impasse.stet). The amount by which the existing roofs are over the limit is only tested.
-- **The checks and the searches always end, without a panic,** given enough stack and memory. How long they take isn't proved.
-
-Round figures:
-
-- **Rounding loses no suggestion and adds none.** Each is either round or just as it was, and one that was round already doesn't change (rounding.stet).
-- **A suggestion counts as round exactly when each figure that it tells her to build to is a multiple of 5 cm, or is what she typed** (steps.stet). A trim gives only sizes, so it can leave a wall 1.02 m from a fence.
-- **Only a mix can stay exact when a round one would do.** Any other suggestion keeps the figures that the exact one left alone, if it can, and is then as near to the exact one as it can be. A turn is compared only with those that face the same way (rounding.stet). For a trim, the measure of nearness and which walls come in are only tested.
-
-Changing the plan:
-
-- **A number that a field accepts is the one that's judged,** without a panic, and typing it over again changes nothing. It changes no other size, except that eaves push the peak up, or let it back down within a row. It moves no other piece, except that the lot's size can move the shed (editing.stet).
-- **No typed size moves a building or a patch,** whether it's the lot's, the shed's or its own (revision.stet). A distance moves one only the way that it's measured (editing.stet).
-- **A field accepts the measurement that a piece on the lot already has, and its range has no size that's longer than the lot** (editing.stet). That it accepts the rest of its range, so that no true measurement within the page's limits is refused, is only tested.
-- **A new lot size moves no building, changes no need and resizes nothing.** The shed ends up on the lot if it fits, and keeps its distances from its nearest boundaries if there's room (editing.stet).
-- **Several numbers in a row in one field, or several lot sizes, give the plan that the last alone would.** A number that's changed straight back is accepted, and restores the plan exactly (revision.stet). A number in another field ends the row. That the page's other changes do is only tested, and so is filling in a blank need and emptying it again.
-- **Four quarter turns in a row restore the plan exactly.** Each swaps the shed's width and depth, turns its roof, and changes no building or need (revision.stet). Where it stands between is only tested.
-- **Moving a piece resizes nothing, and dragging, adding or removing one leaves the rest alone.** A drag or an arrow key leaves a piece on the lot if it fits, and an arrow key moves it the whole way or to the boundary (editing.stet, dragging.stet, buildings.stet, patches.stet). Just where a drag ends up, and that these edits don't panic, are only tested.
-
-## What's only tested
-
-- **The words.** A builder in advice.tests follows each suggestion from its sentences alone, and has to arrive at the suggested shed. wording.tests reads every figure of a check back from its sentences. Both run on generated plans, and on cases worked out by hand.
-- **That the page shows all of the proved answer,** on screen and with its print styles, and that **Use this** saves the shed that it names and leaves her needs alone (app.tests). The notes on her needs and the paper's lists are compared with cases worked out by hand, and each kind of measurement is looked for on the paper (paper_view.tests).
-- **The turn and the mix.** They're proved to pass, but may not be the smallest possible. When they're offered is only tested, and so is the rough measure of trouble that the list is sorted by, and that a mix widens on both sides at once where a ridge that she needs only fits in the very middle.
-- **How near a rounded mix is.** It's proved to pass, but a nearer one may be missed, and so may the only round one. On generated gardens it's compared with every round mix within 7 cm of the exact one (rounding.tests).
-- **The Round figures box:** that it's remembered apart from the plan, changes neither the plan nor the verdict, works by keyboard and fits a phone (alternatives.tests, app.tests).
-- **That a finger changes only the piece that she has picked,** on generated runs of taps, swipes and pinches (hand.tests). Touch is emulated in Chromium, and no real phone has been tried.
-- **That an answer comes in good time** with **Round figures** unticked, on generated lots where thousands of places miss the coverage limit by a hair (suggestions.tests).
-- The drawings, reading a typed length, dragging, double clicks, undo, saving, the notice of an unreadable plan and links. Page tests compare these with answers worked out by hand. The colours have only been looked at, and no test splits the print into sheets.
-
-## What's checked as it runs
-
-A plan from a link or from the browser's storage is refused if any measurement is out of its range, and so is a typed length.
-
-The suggestions are worked out afresh at each key and each move of a drag. That's quick for ordinary lots, but took up to half a second for the worst of some 1,800 plans that were made to be hard, with up to eight large buildings and almost no cover to spare. Needs cost most when a lean-to's high edge has to stay near 4 m and nothing will do, which took about a tenth of a second in the worst of 1,500 gardens. Round figures add little to an ordinary lot. A review of some 1,000 more hard lots, with needs, found one that took a second either way, and one that took over two seconds when rounded (REVIEWS.md).
+| Size | Place | Overhang |
+|-|-|-|
+| 28.91 by 24.61 | 14.85 and 2.97 | 0.68 |
+| 7.99 by 26.79 | 17.77 and 10.14 | 1.13 |
+| 16.23 by 14.83 | 10.93 and 17.54 | 0.67 |
+| 8.77 by 13.99 | 19.83 and 18.32 | 0 |
+| 12.85 by 26.49 | 23.81 and 38.51 | 0 |
+| 10.53 by 13.84 | 16.85 and 22.79 | 0.32 |
+| 12.91 by 14.78 | 9.46 and 40.86 | 0 |
+| 13.26 by 11.73 | 18.87 and 4.91 | 1.18 |
 
 ## The code
 
-It's all in site/src, with its styles in site/styles.
+It's all in site/src, with its styles in site/styles. Each claim stands on the function that it's about. promises.stet states the city's rules a second time for the proofs, and edit_promises.stet says what a change has to leave alone.
 
 | Part | Files |
 |-|-|
 | The plan and the rules | geometry, plan, coverage, zoning, promises, verdict, ruling, needs |
 | The searches | moving, sliding, trimming, lowering, reshaping, paring, restoring, suggestions, impasse |
 | Round figures | figures, rounding, round_moving, round_trimming, round_mixing |
-| Changing a plan | editing, revision, buildings, patches, dragging, examples |
+| Changing a plan | pieces, measures, editing, placing, dragging, streets, groups, buildings, patches, revision, edit_promises, examples |
 | Words and drawing sums | units, wording, needs_wording, steps, advice, frame, elevation |
-| State | state, guide, hand, fingers, sharing, replacing, alternatives |
-| Views | app, toolbar, the questions, length_field, piece_row, shapes, and each `_view` |
+| State and input | state, guide, hand, picking, keys, sharing, replacing, alternatives |
+| Views | app, toolbar, the questions, length_field, piece_list, shapes, and each `_view` |
+| What the tests share | helpers, page_helpers, pointer_helpers |
 
-It uses Stet's look, icons, tabs, menus, dialog, toasts, shortcuts and extra/undo. It leaves two parts that might have fitted. extra/zoomable pans on a drag, which here moves a building. extra/data_table is for rows to sort and filter, and the checks and the paper's measurements are a few sentences in a fixed order.
+The page uses Stet's look, icons, tabs, menus, dialog, toasts, shortcuts and extra/undo. It leaves two parts that might have fitted. extra/zoomable pans on a drag, which here moves a building. extra/data_table is for rows to sort and filter, and the checks and the paper's measurements are a few sentences in a fixed order.

@@ -5,7 +5,7 @@ import ./geometry { Side }
 import ./helpers { boundary, garden_plan, house, needy_plan, open_site, read_out, shed_at }
 import ./needs { will_do }
 import ./needs_wording { shortfalls, trespasses }
-import ./page_helpers { headlines, open_with, saved_plan, store_plan, unbroken }
+import ./page_helpers { headlines, open_example, open_with, saved_plan, store_plan, unbroken }
 import ./plan { Building, Lot, Plan, Roof, Shed, Site }
 import ./rounding { round_suggestions }
 import ./suggestions { suggestions }
@@ -24,6 +24,24 @@ test "the page opens with its question, and gives the rules that it goes by" {
     "Leave a garden. All the roofs together cover at most 35% of the lot. Overhangs count, and overlaps count once.",
     "Leave a path. Its walls are at least 0.60 m from any other building's, measured square to them.",
   ]
+}
+
+test "the README's example works as it's shown" {
+  tab = open_example("A corner lot")
+  expect tab.texts(css(".ruling h2, .failures h3, .failures strong")) == [
+    "This needs a permit",
+    "Right street",
+    "0.90 m too close",
+    "Height of the ridge",
+    "0.46 m too high",
+  ]
+  ways: List<Text> = [
+    "Move it 1.15 m to the left and 0.30 m to the front",
+    "Trim it to 2.85 × 2.40 m",
+  ]
+  expect headlines(tab) == ways
+  tab.click(unbroken("Use this: {ways[each(0..2)]}"))
+  expect tab.texts(css(".ruling h2")) == ["No permit needed"]
 }
 
 fn expect_shown(tab: BrowserTab, selector: Str, wanted: [Text]) {
