@@ -34,12 +34,13 @@ pub spec fn moves_only_what_it_may(before: Plan, after: Plan, measure: Measure) 
     :depth(piece) => is_resized_in_place(before, after, piece, :front)
     :distance(piece, :left | :right) => is_moved_one_way(before, after, piece, :left)
     :distance(piece, :front | :rear) => is_moved_one_way(before, after, piece, :front)
-    :building_overhang(_) | :shed_overhang | :eaves | :peak | :least(_) => every it in pieces(
-      before
-    ) {
-      walls_of(after, it) == walls_of(before, it)
-    }
+    :building_overhang(_) | :shed_overhang | :eaves | :peak | :least(_) =>
+      moves_nothing(before, after)
   }
+}
+
+spec fn moves_nothing(before: Plan, after: Plan) -> Bool {
+  every it in pieces(before) { walls_of(after, it) == walls_of(before, it) }
 }
 
 // A building or a patch stays where she measured it, whatever size she gives it. The shed keeps its
